@@ -1,0 +1,71 @@
+// The stretch of time that the records cover, and the twelve-month windows that fit in it.
+import time { Date }
+import ./countries { Country }
+
+// Ten years, which keeps the page quick.
+pub const max_days = 3653
+
+// A run of days, each of which is numbered by its place in the period. `end` isn't one of them.
+pub data Span { start: Size, end: Size } where start <= end
+
+pub fn Span.size(self) -> Int { @end - @start }
+
+pub fn Span.has(self, day: Int) -> Bool { @start <= day < @end }
+
+// The days that are in both spans, which may be none at all.
+pub fn Span.overlap(self, other: Span) -> Span {
+  claim every day: Int { result.has(day) == (@has(day) and other.has(day)) }
+
+  end = min(@end, other.end)
+  Span { start: min(max(@start, other.start), end), end }
+}
+
+// The adviser says where the client began and ended, so that every stay has two ends to check.
+pub data Period { first: Date, last: Date, starts_in: Country, ends_in: Country }
+  where days_in_twelve_months(first) <= time.days_between(first, last) + 1 <= max_days,
+    "must be from twelve months to ten years long"
+
+pub type Refusal = too_short | too_long
+
+pub fn Period.new(first: Date, last: Date, starts_in: Country, ends_in: Country) -> Period {
+  size = time.days_between(first, last) + 1
+  if size < days_in_twelve_months(first) { fail Refusal.too_short }
+  if size > max_days { fail Refusal.too_long }
+  Period { first, last, starts_in, ends_in }
+}
+
+// Twelve months end on the day before the same date next year, so they have 366 days just when
+// they take in a February 29.
+pub fn days_in_twelve_months(from: Date) -> Int {
+  claim 365 <= result <= 366
+
+  year_of_february = if from.month <= 2 { from.year } else { from.year + 1 }
+  if time.days_in_month(year_of_february, 2) == 29 { 366 } else { 365 }
+}
+
+pub fn Period.size(self) -> Size { time.days_between(@first, @last) + 1 }
+
+// A date's place in the period, which is out of range for a date that isn't in it.
+pub fn Period.day_of(self, date: Date) -> Int { time.days_between(@first, date) }
+
+pub fn Period.has(self, date: Date) -> Bool { 0 <= @day_of(date) < @size() }
+
+pub fn Period.date_of(self, day: Int) -> Date {
+  @first.plus_days(day) else panic("the day is far outside the period")
+}
+
+// Every twelve-month window that fits, in order. A window's place in the list is its first day.
+pub fn Period.windows(self) -> List<Span> {
+  claim every start, window in result {
+    window.start == start and 365 <= window.size() <= 366 and window.end <= @size()
+  }
+
+  var windows = List<Span>()
+  for start in 0..@size() {
+    end = start + days_in_twelve_months(@date_of(start))
+    if end > @size() { break }
+    windows.push(Span { start, end })
+  }
+
+  windows
+}
