@@ -1,0 +1,48 @@
+// One account, laid out day by day.
+import ./period { Period }
+import ./route { Leg, Place }
+
+// Everywhere that the client was on one date, from morning to midnight.
+pub data Day { places: List<Place> }
+
+// A day is known only if every part of it is.
+pub fn Day.is_known(self) -> Bool { not @places.is_empty() and not @places.has(:unknown) }
+
+spec fn covers(period: Period, leg: Leg, day: Int) -> Bool {
+  period.day_of(leg.from.date) <= day <= period.day_of(leg.to.date)
+}
+
+spec fn places_on(period: Period, legs: [Leg], day: Int) -> [Place] {
+  legs.filter(leg => covers(period, leg, day)).map(leg => leg.place())
+}
+
+pub fn lay_out(period: Period, legs: [Leg]) -> List<Day> {
+  claim result.size == period.size()
+  claim every at, day in result { day.places == places_on(period, legs, at) }
+
+  // Where a trip is missing, no day is known, from the crossing before it to the one after.
+  claim every leg in legs {
+    every at, day in result {
+      if leg.place() == :unknown and covers(period, leg, at) { not day.is_known() }
+    }
+  }
+
+  var days = List.filled(period.size(), Day { places: [] })
+  for done, leg in legs {
+    invariant days.size == period.size()
+    invariant every at, day in days { day.places == places_on(period, legs[..done], at) }
+
+    mark(edit days, period.day_of(leg.from.date), period.day_of(leg.to.date), leg.place())
+  }
+
+  days
+}
+
+fn mark(edit days: List<Day>, first: Int, last: Int, place: Place) {
+  claim days.size == old days.size
+  claim every at, day in old days {
+    days[at].places == if first <= at <= last { day.places + [place] } else { day.places }
+  }
+
+  for at in max(first, 0)..min(last + 1, days.size) { days[at].places.push(place) }
+}

@@ -1,0 +1,104 @@
+// Puts one account's crossings in order, and says where the client was between each and the next.
+import time { Date }
+import ./countries { Country }
+import ./period { Period }
+import ./records { Crossing }
+
+// A flight across the date line can land two dates after it left. Anything longer hides a stay.
+pub const max_nights = 2
+
+pub type Place = stay(Country) | journey(from: Country, to: Country, nights: Int) | unknown
+
+// The time from one crossing to the next.
+pub data Leg { from: Crossing, to: Crossing }
+
+pub fn Leg.nights(self) -> Int { time.days_between(@from.date, @to.date) }
+
+// Two crossings that don't fit together leave the place unknown. Nothing is guessed.
+pub fn Leg.place(self) -> Place {
+  // She's put in a country only from an arrival there until a departure from there.
+  claim every country: Country {
+    (result == :stay(country))
+      == (@from == records.arrival(@from.date, country)
+        and @to == records.departure(@to.date, country))
+  }
+
+  claim if result is :journey(from, to, nights) {
+    @from == records.departure(@from.date, from)
+      and @to == records.arrival(@to.date, to)
+      and from != to
+      and nights == @nights()
+      and nights <= 2
+  }
+
+  is_same_country = @from.country == @to.country
+  match (@from.direction, @to.direction) {
+    (:arrival, :departure) if is_same_country => :stay(@from.country)
+    (:departure, :arrival) if not is_same_country and @nights() <= max_nights =>
+      :journey(@from.country, @to.country, @nights())
+    else => :unknown
+  }
+}
+
+// Joins the crossings end to end, from where the period starts to where it ends.
+pub fn legs(period: Period, crossings: [Crossing]) -> List<Leg> {
+  spec ordered = in_order(period, crossings)
+  claim result.size == ordered.size + 1
+  claim result[0].from == records.arrival(period.first, period.starts_in)
+  claim result[ordered.size].to == records.departure(period.last, period.ends_in)
+  claim every i, crossing in ordered { result[i].to == crossing and result[i + 1].from == crossing }
+
+  var joined = List<Leg>(), from = records.arrival(period.first, period.starts_in)
+  for to in in_order(period, crossings) {
+    joined.push(Leg { from, to })
+    from = to
+  }
+
+  joined.push(Leg { from, to: records.departure(period.last, period.ends_in) })
+  joined
+}
+
+// The crossings that are in the period. A ticket and a stamp that say the same thing count once.
+pub fn in_order(period: Period, crossings: [Crossing]) -> List<Crossing> {
+  // No crossing is made up, and none is lost.
+  claim every it: Crossing {
+    result.has(it) == (crossings.has(it) and period.has(it.date))
+  }
+
+  claim every i in 1..result.size {
+    period.day_of(result[i - 1].date) <= period.day_of(result[i].date)
+  }
+
+  var found = List<Crossing>()
+  for crossing in crossings {
+    if period.has(crossing.date) and not found.has(crossing) { found.push(crossing) }
+  }
+
+  turns = turns_within_days(found, period.starts_in)
+  found.sorted_by(it => (period.day_of(it.date), turns.get(it) else panic("it has a turn")))
+}
+
+// Records have no times, so each day's crossings are numbered in the order that makes a route.
+fn turns_within_days(crossings: [Crossing], starts_in: Country) -> Map<Crossing, Int> {
+  var by_date = Map<Date, List<Crossing>>()
+  for crossing in crossings.sorted_by(it => it.date.day_number()) {
+    by_date.get_or_insert(crossing.date, []).push(crossing)
+  }
+
+  var turns = Map<Crossing, Int>(), woke_in: Country? = starts_in
+  for _, day in by_date {
+    ordered = day.sorted_by(it => (stage(it, day, woke_in), Int(it.country), Int(it.direction)))
+    for turn, crossing in ordered {
+      turns[crossing] = turn
+      woke_in = if crossing.direction == :arrival { crossing.country } else { none }
+    }
+  }
+
+  turns
+}
+
+// A day of travel begins with a departure, goes through its stopovers, and ends with an arrival.
+fn stage(crossing: Crossing, day: [Crossing], woke_in: Country?) -> Int {
+  is_stopover = woke_in != crossing.country and day.count(it => it.country == crossing.country) == 2
+  if is_stopover { 1 } else if crossing.direction == :departure { 0 } else { 2 }
+}
