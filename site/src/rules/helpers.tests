@@ -1,7 +1,9 @@
 import time { Date }
 import ./countries
+import ./counting { Rule }
+import ./dossier { Dossier }
 import ./period { Period }
-import ./records { Crossing }
+import ./records { Crossing, Record, Source }
 
 pub fn date(text: Str) -> Date { Date.parse(text) else panic("{text} isn't a date") }
 
@@ -25,4 +27,14 @@ pub fn crossings(text: Str) -> List<Crossing> {
       country: countries.named(code) else panic("{code} isn't a country"),
     }
   })
+}
+
+// A client who needs 330 full days abroad in 2025.
+pub fn dossier_of(diary: Str, tickets: Str, stamps: Str = "") -> Dossier {
+  var made = Dossier("Ada", year(), Rule { region: :abroad, presence: :whole_day, threshold: 330 })
+  for (source, text) in [(Source.diary, diary), (Source.ticket, tickets), (Source.stamp, stamps)] {
+    for crossing in crossings(text) { made.add(Record { source, crossing }) }
+  }
+
+  made
 }

@@ -1,0 +1,138 @@
+// One client's records, and the adviser's rulings on them.
+import json { Json }
+import time { Date }
+import ./counting { Rule }
+import ./period { Period }
+import ./records { Crossing, Record, Side }
+
+pub data Entry { key id: Int, record: Record }
+
+// What the adviser has decided did happen, what didn't, and why.
+pub data Decision { confirmed: List<Crossing>, rejected: List<Crossing> = [], reason: Text = "" }
+
+// A ruling sets records aside by their ids, so one that's entered later is never overruled unseen.
+pub data Ruling {
+  key id: Int,
+  made_on: Date,
+  confirmed: List<Crossing>,
+  set_aside: List<Int>,
+  reason: Text,
+}
+
+pub type Dossier {
+  pub client: Text,
+  pub period: Period,
+  pub rule: Rule,
+  pub readonly entries: List<Entry> = [],
+  pub readonly rulings: List<Ruling> = [],
+  next_id: Int = 1,
+}
+  claim every entry in @entries { entry.id < @next_id }
+  claim every ruling in @rulings {
+    ruling.id < @next_id and every id in ruling.set_aside { id < @next_id }
+  }
+
+pub Dossier is Json { is_saved = true }
+
+pub fn Dossier.new(client: Str, period: Period, rule: Rule) -> Dossier {
+  claim result.entries.is_empty() and result.rulings.is_empty()
+
+  Dossier { client, period, rule }
+}
+
+pub fn Dossier.is_set_aside(self, id: Int) -> Bool { @rulings.any(it => it.set_aside.has(id)) }
+
+pub fn Dossier.is_confirmed(self, crossing: Crossing) -> Bool {
+  @rulings.any(it => it.confirmed.has(crossing))
+}
+
+// The entries that no ruling has set aside.
+pub fn Dossier.in_force(self) -> List<Entry> { @entries.filter(it => not @is_set_aside(it.id)) }
+
+// What one side says, with the rulings applied.
+pub fn Dossier.crossings(self, side: Side) -> List<Crossing> {
+  // A side has its own records and what the adviser has confirmed, and borrows nothing else.
+  claim every crossing: Crossing {
+    result.has(crossing)
+      == (@is_confirmed(crossing) or any entry in @entries {
+        entry.record.crossing == crossing
+          and entry.record.source.side == side
+          and not @is_set_aside(entry.id)
+      })
+  }
+
+  own = @in_force().filter(it => it.record.source.side == side).map(it => it.record.crossing)
+  own + @rulings.flat_map(it => it.confirmed)
+}
+
+// The entry that already says this, from the same source.
+pub fn Dossier.twin_of(self, record: Record) -> Entry? {
+  @entries.first_where(
+    it => it.record.source == record.source and it.record.crossing == record.crossing
+  )
+}
+
+// Returns false, and adds nothing, if the record is there already.
+pub fn Dossier.add(edit self, record: Record) -> ignorable Bool {
+  claim @rulings == old @rulings
+  claim if result {
+    @entries == old @entries + [Entry { id: old @next_id, record }]
+      and not @is_set_aside(old @next_id)
+  } else {
+    identical(self, old self)
+  }
+
+  if @twin_of(record) is not none { return false }
+  @entries.push(Entry { id: @next_id, record })
+  @next_id += 1
+  true
+}
+
+// Any change but one to the note reopens the rulings that rested on the record.
+pub fn Dossier.correct(edit self, id: Int, record: Record) {
+  claim every ruling in @rulings { (old @rulings).has(ruling) }
+
+  at = @entries.find_where(it => it.id == id) else return
+  before = copy @entries[at]
+  if record != (Record { ..before.record, note: record.note }) { @reopen_rulings_on(before) }
+  @entries[at].record = record
+}
+
+pub fn Dossier.remove(edit self, id: Int) {
+  claim every ruling in @rulings { (old @rulings).has(ruling) }
+
+  at = @entries.find_where(it => it.id == id) else return
+  @reopen_rulings_on(@entries.remove(at))
+}
+
+fn Dossier.reopen_rulings_on(edit self, entry: Entry) {
+  @rulings.retain(
+    it => not it.set_aside.has(entry.id) and not it.confirmed.has(entry.record.crossing)
+  )
+}
+
+// This is the only way for a crossing to count without a record of it on each side.
+pub fn Dossier.settle(edit self, decision: Decision, today: Date) {
+  claim @entries == old @entries
+  claim every crossing: Crossing {
+    @is_confirmed(crossing) == (old @is_confirmed(crossing) or decision.confirmed.has(crossing))
+  }
+
+  overruled = @in_force().filter(it => decision.rejected.has(it.record.crossing))
+  @rulings.push(Ruling {
+    id: @next_id,
+    made_on: today,
+    confirmed: decision.confirmed,
+    set_aside: overruled.map(it => it.id),
+    reason: decision.reason,
+  })
+
+  @next_id += 1
+}
+
+pub fn Dossier.reopen(edit self, ruling_id: Int) {
+  claim @entries == old @entries
+  claim @rulings == (old @rulings).filter(it => it.id != ruling_id)
+
+  @rulings.retain(it => it.id != ruling_id)
+}

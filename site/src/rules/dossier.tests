@@ -1,0 +1,54 @@
+import ./helpers { crossings, date, dossier_of }
+
+const by_diary = "03-01 leaves PT"
+const by_ticket = "03-04 leaves PT"
+
+// The diary's entry has the id 1, and the ticket's has 2.
+fn settled_by_ticket() -> Dossier {
+  var file = dossier_of(by_diary, by_ticket)
+  file.settle(
+    Decision { confirmed: crossings(by_ticket), rejected: crossings(by_diary) },
+    date("2026-01-05"),
+  )
+  file
+}
+
+test "a ruling corrects both sides, and reopening it brings the records back" {
+  var file = settled_by_ticket()
+  expect file.crossings(:diary) == crossings(by_ticket)
+  file.reopen(file.rulings[0].id)
+  expect file.crossings(:diary) == crossings(by_diary)
+  expect file.crossings(:documents) == crossings(by_ticket)
+}
+
+test "a stamp that turns up later isn't overruled by an earlier ruling" {
+  var file = settled_by_ticket()
+  expect file.add(Record { source: :stamp, crossing: crossings(by_diary)[0] })
+  expect file.crossings(:documents).has(crossings(by_diary)[0])
+}
+
+test "a record isn't added twice" {
+  var file = dossier_of(by_diary, "")
+  expect not file.add(Record { source: :diary, crossing: crossings(by_diary)[0], note: "again" })
+  expect file.entries.size == 1
+}
+
+test "changing or removing a record reopens its ruling, but changing its note doesn't" {
+  at = each(0, 1)
+  var file = settled_by_ticket()
+  entry = copy file.entries[at]
+  file.correct(entry.id, Record { ..entry.record, note: "page 4" })
+  expect file.rulings.size == 1 and file.entries[at].record.note == "page 4"
+  file.correct(entry.id, Record { ..entry.record, crossing: crossings("03-09 leaves PT")[0] })
+  expect file.rulings.is_empty()
+
+  file = settled_by_ticket()
+  file.remove(entry.id)
+  expect file.rulings.is_empty() and file.entries.size == 1
+}
+
+test "a saved file reads back, and one whose ids could be used again doesn't" {
+  text = json.encode(settled_by_ticket())
+  expect json.try_decode<Dossier>(text) == settled_by_ticket()
+  expect json.try_decode<Dossier>(text.replace(`"next_id":4`, `"next_id":2`)) is none
+}
