@@ -1,0 +1,120 @@
+// Pairs each departure with its arrival, and each of the diary's trips with the documents'.
+import ./period { Period, Span }
+import ./records { Crossing, Side }
+import ./route { Leg }
+
+// A lone stamp gives just one end of a trip.
+pub data Trip { departure: Crossing?, arrival: Crossing? }
+  where departure is not none or arrival is not none
+
+pub fn Trip.ends(self) -> List<Crossing> { [@departure, @arrival].filter_map(it => it) }
+
+pub fn Trip.is_whole(self) -> Bool { @departure is not none and @arrival is not none }
+
+fn Trip.touches(self, period: Period, span: Span) -> Bool {
+  days = @ends().map(it => period.day_of(it.date))
+  days[0] < span.end and days[days.size - 1] >= span.start
+}
+
+pub fn trips_along(legs: [Leg]) -> List<Trip> {
+  var trips = List<Trip>()
+  for leg in legs {
+    if leg.place() is :journey(_, _, _) {
+      trips.push(Trip { departure: leg.from, arrival: leg.to })
+      continue
+    }
+
+    if leg.from.direction == :departure { trips.push(Trip { departure: leg.from, arrival: none }) }
+    if leg.to.direction == :arrival { trips.push(Trip { departure: none, arrival: leg.to }) }
+  }
+
+  trips
+}
+
+// The same trip as each side tells it.
+pub data Pair { diary: Trip?, documents: Trip? } where diary is not none or documents is not none
+
+pub fn Pair.on(self, side: Side) -> Trip? {
+  if side == :diary { @diary } else { @documents }
+}
+
+pub fn Pair.trips(self) -> List<Trip> { [@diary, @documents].filter_map(it => it) }
+
+pub fn Pair.ends(self) -> List<Crossing> { @trips().flat_map(it => it.ends()) }
+
+// The telling that names both ends, if either does.
+pub fn Pair.fullest(self) -> Trip { @trips().first_where(it => it.is_whole()) else @trips()[0] }
+
+pub fn Pair.touches(self, period: Period, span: Span) -> Bool {
+  @trips().any(it => it.touches(period, span))
+}
+
+pub table Agreement | label: Str {
+  agreed            | "Agreed"
+  dates_differ      | "Dates differ"
+  countries_differ  | "Countries differ"
+  incomplete        | "One end missing"
+  diary_only        | "No documents"
+  documents_only    | "Not in diary"
+}
+
+pub fn Pair.agreement(self) -> Agreement {
+  diary = @diary else return :documents_only
+  documents = @documents else return :diary_only
+  if not have_same_route(diary, documents) { return :countries_differ }
+  if not diary.is_whole() or not documents.is_whole() { return :incomplete }
+  if diary == documents { :agreed } else { :dates_differ }
+}
+
+// Whether the ends that both trips have are in the same countries, and there's at least one.
+fn have_same_route(a: Trip, b: Trip) -> Bool {
+  shared = shared_ends(a, b)
+  not shared.is_empty() and shared.all(((x, y)) => x.country == y.country)
+}
+
+fn shared_ends(a: Trip, b: Trip) -> List<(Crossing, Crossing)> {
+  [(a.departure, b.departure), (a.arrival, b.arrival)].filter_map(((x, y)) => (try x, try y))
+}
+
+// Trips that differ are paired only within one disputed stretch, so that two separate visits to a
+// country aren't taken for one. The pairs explain a gap, and no count depends on them.
+pub fn pair_up(period: Period, diary: [Trip], documents: [Trip], disputed: [Span]) -> List<Pair> {
+  var unpaired = List<Trip>()
+  for trip in documents {
+    if not diary.has(trip) { unpaired.push(trip) }
+  }
+
+  var pairs = List<Pair>()
+  for trip in diary {
+    if documents.has(trip) {
+      pairs.push(Pair { diary: trip, documents: trip })
+      continue
+    }
+
+    nearby = unpaired.filter(
+      other => disputed.any(span => trip.touches(period, span) and other.touches(period, span))
+    )
+    partner = closest(trip, nearby, diary.filter(it => not documents.has(it)))
+    unpaired.retain(it => it != partner)
+    pairs.push(Pair { diary: trip, documents: partner })
+  }
+
+  for trip in unpaired { pairs.push(Pair { diary: none, documents: trip }) }
+  pairs.sorted_by(pair => pair.ends()[0].date.day_number())
+}
+
+// The candidate that's most like the trip, leaving out any that's more like one of its rivals.
+fn closest(trip: Trip, candidates: [Trip], rivals: [Trip]) -> Trip? {
+  suitable = candidates.filter(it => {
+    distance(trip, it) is some(own) and rivals.all(rival => (distance(rival, it) else own) >= own)
+  })
+
+  suitable.min_by(it => distance(trip, it) else 0)
+}
+
+// How many days apart two tellings are, or none if they can't be of the same trip.
+fn distance(a: Trip, b: Trip) -> Int? {
+  shared = shared_ends(a, b)
+  if not have_same_route(a, b) and not shared.any(((x, y)) => x == y) { return none }
+  shared.sum(((x, y)) => (x.date.day_number() - y.date.day_number()).abs())
+}
