@@ -17,29 +17,30 @@ fn account(file: Dossier, side: Side) -> Account {
 
 pub data Window { span: Span, tally: Tally, outcome: Outcome }
 
-pub data Reconciliation {
-  period: Period,
-  rule: Rule,
-  diary: Account,
-  documents: Account,
-  verdicts: List<Verdict>,
-  windows: List<Window>,
+pub type Reconciliation {
+  pub readonly period: Period,
+  pub readonly rule: Rule,
+  pub readonly diary: Account,
+  pub readonly documents: Account,
+  pub readonly verdicts: List<Verdict>,
+  pub readonly windows: List<Window>,
 }
+  // Every date has one verdict, and every window counts each of its dates once.
+  claim @diary.days.size == @verdicts.size and @documents.days.size == @verdicts.size
+  claim every day, verdict in @verdicts {
+    verdict == @rule.judge(@diary.days[day], @documents.days[day])
+  }
+  claim every window in @windows {
+    window.span.end <= @verdicts.size and is_counted_right(window, @verdicts, @rule)
+  }
 
 pub fn reconcile(file: Dossier) -> Reconciliation {
+  claim result.period == file.period and result.rule == file.rule
   claim result.diary.legs == route.legs(file.period, file.crossings(:diary))
   claim result.documents.legs == route.legs(file.period, file.crossings(:documents))
   claim result.diary.days == calendar.lay_out(file.period, result.diary.legs)
   claim result.documents.days == calendar.lay_out(file.period, result.documents.legs)
-
-  // Every date has one verdict, and every window counts each of its dates once.
-  claim result.verdicts.size == file.period.size()
-  claim every day, verdict in result.verdicts {
-    verdict == file.rule.judge(result.diary.days[day], result.documents.days[day])
-  }
-
   claim result.windows.map(it => it.span) == file.period.windows()
-  claim every window in result.windows { is_counted_right(window, result.verdicts, file.rule) }
 
   (diary, documents) = (account(file, :diary), account(file, :documents))
   verdicts =
@@ -66,7 +67,7 @@ fn count_window(span: Span, verdicts: [Verdict], rule: Rule) -> Window {
   Window { span, tally, outcome: tally.outcome(rule.threshold) }
 }
 
-pub fn Reconciliation.account(self, side: Side) -> Account {
+pub fn Reconciliation.account(self, side: Side) -> read Account {
   if side == :diary { @diary } else { @documents }
 }
 

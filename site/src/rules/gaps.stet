@@ -1,0 +1,129 @@
+// Finds the stretches where the two sides don't agree, and weighs each against the threshold.
+import ./counting { Outcome, Tally, Threshold }
+import ./period { Span }
+import ./reconciliation { Reconciliation, Window }
+import ./records { Side }
+import ./route { Leg }
+import ./trips { Pair }
+
+// Two crossings in a row that can't both be right unless another is missing.
+pub data Break { leg: Leg, sides: List<Side> }
+
+// A stretch of disputed days, with the trips and the impossible sequences that fall in it.
+pub data Gap { span: Span, pairs: List<Pair>, breaks: List<Break> }
+
+pub data Findings { pairs: List<Pair>, gaps: List<Gap> }
+
+pub fn find(found: Reconciliation) -> Findings {
+  // No day is left uncertain without a gap that shows why, and no two gaps share a day.
+  claim every day, verdict in found.verdicts {
+    verdict != :uncertain or result.gaps.any(it => it.span.has(day))
+  }
+
+  claim every i in 1..result.gaps.size { result.gaps[i - 1].span.end < result.gaps[i].span.start }
+
+  spans = disputed_spans(found)
+  (diary, documents) =
+    (trips.trips_along(found.diary.legs), trips.trips_along(found.documents.legs))
+  pairs = trips.pair_up(found.period, diary, documents, spans)
+  gaps = spans.map(span => Gap {
+    span,
+    pairs: pairs.filter(it => it.touches(found.period, span)),
+    breaks: breaks_in(found, span),
+  })
+
+  Findings { pairs, gaps }
+}
+
+fn is_disputed(found: Reconciliation, day: Int) -> Bool {
+  not found.diary.days[day].is_known() or found.diary.days[day] != found.documents.days[day]
+}
+
+fn disputed_spans(found: Reconciliation) -> List<Span> {
+  claim every day in 0..found.verdicts.size {
+    is_disputed(found, day) == result.any(it => it.has(day))
+  }
+
+  claim every i in 1..result.size { result[i - 1].end < result[i].start }
+
+  var spans = List<Span>()
+  for day in 0..found.verdicts.size {
+    if not is_disputed(found, day) { continue }
+    if spans.last() is some(last) and last.end == day {
+      spans[spans.size - 1].end += 1
+    } else {
+      spans.push(Span { start: day, end: day + 1 })
+    }
+  }
+
+  spans
+}
+
+fn breaks_in(found: Reconciliation, span: Span) -> List<Break> {
+  var breaks = Map<Leg, List<Side>>()
+  for side in Side.all {
+    for leg in found.account(side).legs {
+      if leg.place() == :unknown and span.has(found.period.day_of(leg.from.date)) {
+        breaks.get_or_insert(leg, []).push(side)
+      }
+    }
+  }
+
+  breaks.map((leg, sides) => Break { leg, sides }).sorted_by(it => it.leg.from.date.day_number())
+}
+
+// What settling one gap could do to a window's result.
+pub type Weight = decides | could_meet | could_fail | with_others | no_effect
+
+// The outcome once `days` uncertain days are settled, and `gained` of them turn out to qualify.
+spec fn outcome_after(tally: Tally, threshold: Int, days: Int, gained: Int) -> Outcome {
+  if tally.qualifying + gained >= threshold { return :met }
+  if tally.qualifying + tally.uncertain - (days - gained) < threshold {
+    :not_met
+  } else {
+    :undecided
+  }
+}
+
+pub fn weigh(tally: Tally, threshold: Threshold, days: Size) -> Weight {
+  require days <= tally.uncertain
+  spec is_open = tally.outcome(threshold) == :undecided
+  claim (result is :decides | :could_meet)
+    == (is_open and outcome_after(tally, threshold, days, days) == :met)
+  claim (result is :decides | :could_fail)
+    == (is_open and outcome_after(tally, threshold, days, 0) == :not_met)
+  claim (result == :no_effect) == (not is_open or days == 0)
+
+  // The adviser is never told to ignore a gap that could change the result.
+  claim every gained in 0..=days {
+    result != :no_effect
+      or outcome_after(tally, threshold, days, gained) == tally.outcome(threshold)
+  }
+
+  if days == 0 or tally.outcome(threshold) != :undecided { return :no_effect }
+  match (tally.qualifying + days >= threshold, tally.possible() - days < threshold) {
+    (true, true) => :decides
+    (true, false) => :could_meet
+    (false, true) => :could_fail
+    (false, false) => :with_others
+  }
+}
+
+// A gap, with the number of the window's uncertain days that it accounts for.
+pub data Stake { gap: Gap, days: Size, weight: Weight }
+
+// Puts the gaps that matter most to this window first.
+pub fn rank(found: Reconciliation, gaps: [Gap], window: Window) -> List<Stake> {
+  claim result.size == gaps.size and every gap in gaps { result.any(it => it.gap == gap) }
+  claim every i in 1..result.size { result[i - 1].days >= result[i].days }
+
+  gaps.map(gap => stake_in(found, gap, window)).sorted_by(it => -it.days)
+}
+
+fn stake_in(found: Reconciliation, gap: Gap, window: Window) -> Stake {
+  claim result.gap == gap
+
+  shared = gap.span.overlap(window.span)
+  days = counting.tally(found.verdicts[shared.start..shared.end]).uncertain
+  Stake { gap, days, weight: weigh(window.tally, found.rule.threshold, days) }
+}
