@@ -1,0 +1,47 @@
+// The answer for the window that's showing.
+import ../desk
+import ../rules/counting { Tally }
+import ../wording
+
+pub view Summary() {
+  live tally = desk.window.tally
+
+  <section class="summary" aria-label="Result">
+    <div class="stamp" data-outcome={desk.window.outcome.name} role="status">
+      <strong id="outcome">{desk.window.outcome.label}</strong>
+      <span id="window-dates">{wording.span(desk.found.period, desk.window.span)}</span>
+    </div>
+    <div class="figures">
+      <dl id="counts">
+        <div><dt>"Firm days"</dt><dd class="firm">{@tally.qualifying}</dd></div>
+        <div><dt>"Possible days"</dt><dd>{@tally.possible()}</dd></div>
+      </dl>
+      <p id="standing">{wording.standing(@tally, desk.found.rule.threshold)}</p>
+      <Meter tally={@tally} size={desk.window.span.size()} threshold={desk.found.rule.threshold}/>
+    </div>
+  </section>
+}
+
+// The window's days end to end, with a mark at the threshold.
+view Meter(tally: Tally, size: Int, threshold: Int) {
+  live parts = [
+    (counting.Verdict.qualifying, tally.qualifying),
+    (counting.Verdict.uncertain, tally.uncertain),
+    (counting.Verdict.nonqualifying, tally.nonqualifying),
+  ]
+
+  <div class="meter" aria-hidden="true">
+    for (verdict, count) in @parts key verdict {
+      <span class="is-{verdict.name}" style.width="{percent(count, size)}%"></span>
+    }
+    <b style.left="{percent(min(threshold, size), size)}%"><small>{threshold}</small></b>
+  </div>
+  <ul class="legend" id="split">
+    for (verdict, count) in @parts key verdict {
+      <li><i class="swatch is-{verdict.name}"></i>"{count} {verdict.name}"</li>
+    }
+    <li class="total">"{size} dates in all"</li>
+  </ul>
+}
+
+fn percent(part: Int, whole: Int) -> F64 { F64(part) * 100.0 / F64(whole) }

@@ -1,0 +1,52 @@
+// How the page words dates, places and rules.
+import locale
+import messages
+import time { Date }
+import ./rules/counting { Presence, Rule, Tally }
+import ./rules/countries { Country }
+import ./rules/period { Period, Span }
+
+pub fn days(count: Int) -> Text { count.with_noun("day", "days") }
+
+pub fn dates(first: Date, last: Date) -> Text {
+  if first == last { return locale.date(first) }
+  style: messages.DateStyle = if first.year == last.year { :month_and_day } else { :medium }
+  "{locale.date(first, style)} – {locale.date(last)}"
+}
+
+pub fn span(covered: Period, days_in: Span) -> Text {
+  dates(covered.date_of(days_in.start), covered.date_of(days_in.end - 1))
+}
+
+// A country's name as it goes in a sentence.
+pub fn country(place: Country) -> Text {
+  takes_article = place.label.starts_with("United")
+    or place.label.ends_with("Islands")
+    or place.label.ends_with("Republic")
+    or place is :bahamas | :gambia | :maldives | :netherlands | :philippines
+  if takes_article { "the {place.label}" } else { place.label }
+}
+
+pub table unit(presence: Presence) -> Str {
+  :whole_day   => "full days"
+  :at_midnight => "midnights"
+  :any_part    => "days or part days"
+}
+
+pub fn question(rule: Rule) -> Text {
+  place = if rule.region is :country(only) { country(only) } else { "foreign countries" }
+  "{rule.threshold} {unit(rule.presence)} in {place} in twelve months"
+}
+
+// Says how far a window is from the threshold.
+pub fn standing(tally: Tally, threshold: counting.Threshold) -> Text {
+  match tally.outcome(threshold) {
+    :met if tally.qualifying == threshold =>
+      "The firm days reach {threshold} exactly, with none to spare."
+    :met => "The firm days reach {threshold}, with {tally.qualifying - threshold} to spare."
+    :undecided => "The firm count is {days(threshold - tally.qualifying)} short of {threshold}, with {days(tally.uncertain)} still uncertain."
+    :not_met if tally.uncertain == 0 =>
+      "The count is {days(threshold - tally.qualifying)} short of {threshold}."
+    :not_met => "Even if every uncertain day qualified, the count would be {days(threshold - tally.possible())} short of {threshold}."
+  }
+}
