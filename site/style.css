@@ -9,9 +9,10 @@
   --uncertain: light-dark(#f3b73f, #d9a02f);
   --uncertain-ink: light-dark(#975a06, #f0bd5a);
   --nonqualifying: light-dark(#cdc7bb, #4d4b46);
+  --label-width: clamp(4.2rem, 9vw, 6rem);
 }
 
-body { background: var(--paper); }
+html, body { background: var(--paper); }
 
 main {
   display: grid;
@@ -23,7 +24,7 @@ main {
 }
 
 h1 { font-size: 2rem; overflow-wrap: anywhere; }
-h2 { font-size: 1.3rem; }
+h2 { font-family: var(--font-heading); font-size: 1.4rem; }
 
 .sheet {
   display: grid;
@@ -35,6 +36,10 @@ h2 { font-size: 1.3rem; }
   border-radius: 0.75rem;
   background: var(--card);
 }
+
+.sheet-head { display: flex; flex-wrap: wrap; gap: 0.5rem 1rem; align-items: start; justify-content: space-between; }
+.sheet-head hgroup { flex: 1 1 16rem; }
+.sheet-head p { margin: 0.15rem 0 0; color: var(--muted-foreground); font-size: 0.9rem; }
 
 /* Uncertain days are hatched wherever they're drawn, so that they don't depend on color. */
 .is-qualifying { background: var(--qualifying); }
@@ -57,5 +62,6 @@ h2 { font-size: 1.3rem; }
 .swatch { display: inline-block; width: 0.75rem; height: 0.75rem; margin-inline-end: 0.4rem; border-radius: 3px; vertical-align: -1px; }
 
 @media print {
-  body { background: none; print-color-adjust: exact; }
+  html, body { background: none; print-color-adjust: exact; }
+  .no-print { display: none; }
 }

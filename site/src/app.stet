@@ -1,6 +1,8 @@
 // Compares a client's travel diary with her tickets and stamps, and counts her days.
+import widgets/tooltips
 import ./desk
 import ./views/summary { Summary }
+import ./views/timeline { Timeline }
 import ./wording
 
 view Page() {
@@ -10,5 +12,7 @@ view Page() {
       <p id="question">"Are there {wording.question(desk.file.rule)}?"</p>
     </header>
     <div class="sheet"><Summary/></div>
+    <Timeline/>
+    <tooltips.Tooltips/>
   </main>
 }

@@ -14,9 +14,16 @@ Clients is Json
 live store =
   storage.slot("clients", Clients { all: [Client { id: 1, file: example.dossier() }], next_id: 2 })
 
+// Until the adviser moves the window, it follows the best one.
+var window_start: Int? = none
+
 pub live file = @store.value.all[0].file
 pub live found = reconciliation.reconcile(@file)
 pub live findings = gaps.find(@found)
 pub live best_window = @found.best_window()
-pub live window = @best_window
+pub live window = if @window_start is some(day) { @found.window_from(day) } else { @best_window }
 pub live stakes = gaps.rank(@found, @findings.gaps, @window)
+
+pub fn slide_to(day: Int) { @window_start = day }
+
+pub fn show_best_window() { @window_start = none }

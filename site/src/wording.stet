@@ -2,9 +2,11 @@
 import locale
 import messages
 import time { Date }
+import ./rules/calendar { Day }
 import ./rules/counting { Presence, Rule, Tally }
 import ./rules/countries { Country }
 import ./rules/period { Period, Span }
+import ./rules/reconciliation { Window }
 
 pub fn days(count: Int) -> Text { count.with_noun("day", "days") }
 
@@ -25,6 +27,13 @@ pub fn country(place: Country) -> Text {
     or place.label.ends_with("Republic")
     or place is :bahamas | :gambia | :maldives | :netherlands | :philippines
   if takes_article { "the {place.label}" } else { place.label }
+}
+
+// Where one side puts the client on one date, as in "Portugal → Spain".
+pub fn whereabouts(day: Day) -> Text {
+  if not day.is_known() { return "Unknown" }
+  if day.places is [:journey(_, _, _)] { return "Traveling" }
+  day.places.map(it => if it is :stay(place) { place.label } else { "→" }).join(" ")
 }
 
 pub table unit(presence: Presence) -> Str {
@@ -49,4 +58,11 @@ pub fn standing(tally: Tally, threshold: counting.Threshold) -> Text {
       "The count is {days(threshold - tally.qualifying)} short of {threshold}."
     :not_met => "Even if every uncertain day qualified, the count would be {days(threshold - tally.possible())} short of {threshold}."
   }
+}
+
+pub fn all_windows(windows: [Window]) -> Text {
+  met = windows.count(it => it.outcome == :met)
+  undecided = windows.count(it => it.outcome == :undecided)
+  "Of the {windows.size.with_commas()} windows that fit: {met.with_commas()} met, "
+    + "{undecided.with_commas()} undecided, {(windows.size - met - undecided).with_commas()} not met."
 }

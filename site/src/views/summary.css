@@ -37,7 +37,7 @@ p { max-width: 26rem; margin: 0 0 0.25rem; }
 .meter b { position: absolute; inset-block: -0.35rem; border-left: 2px solid var(--foreground); }
 .meter small { position: absolute; bottom: 100%; translate: -50%; color: var(--foreground); }
 .legend { grid-column: 1 / -1; }
-.total { margin-inline-start: auto; }
+.legend .total { margin-inline-start: auto; }
 
 @media (max-width: 52rem) {
   .summary, .figures { grid-template-columns: 1fr; }

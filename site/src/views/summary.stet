@@ -1,5 +1,6 @@
 // The answer for the window that's showing.
 import ../desk
+import ../drawing { percent }
 import ../rules/counting { Tally }
 import ../wording
 
@@ -43,5 +44,3 @@ view Meter(tally: Tally, size: Int, threshold: Int) {
     <li class="total">"{size} dates in all"</li>
   </ul>
 }
-
-fn percent(part: Int, whole: Int) -> F64 { F64(part) * 100.0 / F64(whole) }
