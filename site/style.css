@@ -37,6 +37,9 @@ h2 { font-family: var(--font-heading); font-size: 1.4rem; }
   background: var(--card);
 }
 
+.halves { display: grid; grid-template-columns: repeat(auto-fit, minmax(min(28rem, 100%), 1fr)); gap: 1.25rem; align-items: start; }
+.halves > .stack { display: grid; grid-template-columns: minmax(0, 1fr); gap: 1.25rem; }
+
 .sheet-head { display: flex; flex-wrap: wrap; gap: 0.5rem 1rem; align-items: start; justify-content: space-between; }
 .sheet-head hgroup { flex: 1 1 16rem; }
 .sheet-head p { margin: 0.15rem 0 0; color: var(--muted-foreground); font-size: 0.9rem; }

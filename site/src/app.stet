@@ -1,6 +1,9 @@
 // Compares a client's travel diary with her tickets and stamps, and counts her days.
+import widgets/toasts
 import widgets/tooltips
 import ./desk
+import ./views/gap_list { GapList }
+import ./views/requests { Requests }
 import ./views/summary { Summary }
 import ./views/timeline { Timeline }
 import ./wording
@@ -13,6 +16,11 @@ view Page() {
     </header>
     <div class="sheet"><Summary/></div>
     <Timeline/>
+    <div class="halves">
+      <GapList/>
+      <div class="stack"><Requests/></div>
+    </div>
+    <toasts.ToastList/>
     <tooltips.Tooltips/>
   </main>
 }

@@ -7,6 +7,7 @@ import ./rules/counting { Presence, Rule, Tally }
 import ./rules/countries { Country }
 import ./rules/period { Period, Span }
 import ./rules/reconciliation { Window }
+import ./rules/trips { Trip }
 
 pub fn days(count: Int) -> Text { count.with_noun("day", "days") }
 
@@ -34,6 +35,15 @@ pub fn whereabouts(day: Day) -> Text {
   if not day.is_known() { return "Unknown" }
   if day.places is [:journey(_, _, _)] { return "Traveling" }
   day.places.map(it => if it is :stay(place) { place.label } else { "→" }).join(" ")
+}
+
+pub fn route(trip: Trip) -> Text {
+  "{trip.departure?.country.label else "?"} → {trip.arrival?.country.label else "?"}"
+}
+
+pub fn trip_dates(trip: Trip) -> Text {
+  ends = trip.ends()
+  dates(ends[0].date, ends[ends.size - 1].date)
 }
 
 pub table unit(presence: Presence) -> Str {

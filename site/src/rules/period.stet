@@ -1,6 +1,7 @@
 // The stretch of time that the records cover, and the twelve-month windows that fit in it.
 import time { Date }
 import ./countries { Country }
+import ./records { Crossing }
 
 // Ten years, which keeps the page quick.
 pub const max_days = 3653
@@ -42,6 +43,11 @@ pub fn days_in_twelve_months(from: Date) -> Int {
   year_of_february = if from.month <= 2 { from.year } else { from.year + 1 }
   if time.days_in_month(year_of_february, 2) == 29 { 366 } else { 365 }
 }
+
+// The period's two ends stand as the first and last crossings of every route.
+pub fn Period.opening(self) -> Crossing { records.arrival(@first, @starts_in) }
+
+pub fn Period.closing(self) -> Crossing { records.departure(@last, @ends_in) }
 
 pub fn Period.size(self) -> Size { time.days_between(@first, @last) + 1 }
 

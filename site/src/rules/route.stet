@@ -40,6 +40,11 @@ pub fn Leg.place(self) -> Place {
   }
 }
 
+// Whether she arrives in one country and next leaves another.
+pub fn Leg.lacks_a_trip(self) -> Bool {
+  @from.direction == :arrival and @to.direction == :departure and @from.country != @to.country
+}
+
 // Joins the crossings end to end, from where the period starts to where it ends.
 pub fn legs(period: Period, crossings: [Crossing]) -> List<Leg> {
   spec ordered = in_order(period, crossings)
@@ -48,13 +53,13 @@ pub fn legs(period: Period, crossings: [Crossing]) -> List<Leg> {
   claim result[ordered.size].to == records.departure(period.last, period.ends_in)
   claim every i, crossing in ordered { result[i].to == crossing and result[i + 1].from == crossing }
 
-  var joined = List<Leg>(), from = records.arrival(period.first, period.starts_in)
+  var joined = List<Leg>(), from = period.opening()
   for to in in_order(period, crossings) {
     joined.push(Leg { from, to })
     from = to
   }
 
-  joined.push(Leg { from, to: records.departure(period.last, period.ends_in) })
+  joined.push(Leg { from, to: period.closing() })
   joined
 }
 

@@ -1,0 +1,100 @@
+// Puts a gap into words: what's wrong, what would settle it, and how much it matters.
+import locale
+import ./rules/gaps { Gap, Stake, Weight }
+import ./rules/period { Period }
+import ./rules/records { Crossing }
+import ./rules/route { Leg }
+import ./rules/settling
+import ./rules/trips { Pair, Trip }
+import ./wording
+
+pub fn disputed_pairs(gap: Gap) -> List<Pair> { gap.pairs.filter(it => it.diary != it.documents) }
+
+pub fn headline(gap: Gap) -> Text {
+  if gap.breaks.first_where(it => it.leg.lacks_a_trip()) is some(missing) {
+    return "Missing trip from {wording.country(missing.leg.from.country)} to {wording.country(missing.leg.to.country)}"
+  }
+
+  disputed = disputed_pairs(gap)
+  first = disputed.first() else return "Impossible sequence"
+  if disputed.all(it => it.agreement() == :incomplete) {
+    return "Only one end of a trip is on record"
+  }
+
+  if not gap.breaks.is_empty() { return "Impossible sequence" }
+
+  place = wording.country(first.fullest().arrival?.country else first.ends()[0].country)
+  match first.agreement() {
+    _ if disputed.any(it => it.agreement() != first.agreement()) => "The accounts differ"
+    :dates_differ => "Dates differ for the trip to {place}"
+    :diary_only => "No documents for the trip to {place}"
+    :documents_only => "The trip to {place} isn't in the diary"
+    else => "The accounts differ"
+  }
+}
+
+pub fn sequence(covered: Period, leg: Leg) -> Text {
+  from = if leg.from == covered.opening() {
+    "starts the period in {wording.country(leg.from.country)}"
+  } else {
+    event(leg.from)
+  }
+
+  to = if leg.to == covered.closing() {
+    "ends the period in {wording.country(leg.to.country)}"
+  } else {
+    event(leg.to)
+  }
+
+  "The client {from}, and next {to}, with nothing in between."
+}
+
+fn event(crossing: Crossing) -> Text {
+  verb = if crossing.direction == :arrival { "arrives in" } else { "leaves" }
+  "{verb} {wording.country(crossing.country)} on {locale.date(crossing.date)}"
+}
+
+// The papers that would settle a gap.
+pub fn wanted(gap: Gap) -> List<Text> {
+  papers = disputed_pairs(gap).map(paper_for)
+  if settling.can_follow(gap, :diary) or settling.can_follow(gap, :documents) { return papers }
+
+  // Neither side tells the whole story, so something is missing from both.
+  gap.breaks.filter(it => it.sides.has(:documents)).map(it => paper_between(it.leg)) + papers
+}
+
+fn paper_for(pair: Pair) -> Text {
+  trip = "{wording.route(pair.fullest())}, {wording.trip_dates(pair.fullest())}"
+  match (pair.diary, pair.documents) {
+    (some(_), none) => "Ticket or stamp for {trip}"
+    (some(diary), some(documents)) if pair.agreement() == :dates_differ => "Boarding pass for {wording.route(diary)}, to choose between {wording.trip_dates(diary)} and {wording.trip_dates(documents)}"
+    (some(_), some(documents)) if not documents.is_whole() => "Ticket for {trip}"
+    else => "Boarding pass, or the client's word, for {trip}"
+  }
+}
+
+fn paper_between(leg: Leg) -> Text {
+  dates = wording.dates(leg.from.date, leg.to.date)
+  if not leg.lacks_a_trip() { return "Tickets or stamps for all travel in {dates}" }
+  "Ticket or stamp for {leg.from.country.label} → {leg.to.country.label}, at some time in {dates}"
+}
+
+pub table verdict_on(weight: Weight) -> Str {
+  :decides     => "Could decide it either way"
+  :could_meet  => "Could meet the threshold alone"
+  :could_fail  => "Could rule it out alone"
+  :with_others => "Matters together with others"
+  :no_effect   => "Can't change this result"
+}
+
+pub fn at_stake(stake: Stake, window: period.Span) -> Text {
+  if stake.days > 0 {
+    return "{stake.days.with_noun("uncertain day", "uncertain days")} in this window"
+  }
+
+  if stake.gap.span.overlap(window).size() == 0 {
+    "Outside this window"
+  } else {
+    "Counts the same either way"
+  }
+}

@@ -1,0 +1,70 @@
+// The places where the diary and the documents don't agree, with the weightiest first.
+import icons { Icon }
+import locale
+import ../desk
+import ../explaining
+import ../rules/gaps { Gap, Stake }
+import ../rules/records { Side }
+import ../wording
+
+pub view GapList() {
+  <section class="sheet" aria-labelledby="gaps-title">
+    <header class="sheet-head">
+      <hgroup>
+        <h2 id="gaps-title">"Gaps that matter most"</h2>
+        <p>"A day stays uncertain until both accounts agree on it, or you rule."</p>
+      </hgroup>
+    </header>
+    <ol id="gaps" tabindex="-1">
+      for stake in desk.stakes key stake.gap.span.start { <GapCard stake={stake}/> }
+    </ol>
+    if desk.stakes.is_empty() {
+      <p class="all-clear">
+        <Icon name={icons.circle_check}/>"The diary and the documents agree on every day."
+      </p>
+    }
+  </section>
+}
+
+view GapCard(stake: Stake) {
+  <li class="gap" data-weight={stake.weight.name}>
+    <header>
+      <h3>{explaining.headline(stake.gap)}</h3>
+      <span class="badge" class.warning={stake.weight != :no_effect}>
+        {explaining.verdict_on(stake.weight)}
+      </span>
+    </header>
+    <p class="stake">
+      "{wording.span(desk.found.period, stake.gap.span)} · "
+      <b>{explaining.at_stake(stake, desk.window.span)}</b>
+    </p>
+    for broken in stake.gap.breaks key broken.leg {
+      <p class="break">
+        <b>"{locale.list(broken.sides.map(it => it.label))}: "</b>
+        {explaining.sequence(desk.found.period, broken.leg)}
+      </p>
+    }
+    <Comparison gap={stake.gap}/>
+  </li>
+}
+
+// The disputed trips, as each side tells them.
+view Comparison(gap: Gap) {
+  live pairs = explaining.disputed_pairs(gap)
+
+  if not @pairs.is_empty() {
+    <div class="comparison">
+      for side in Side.all {
+        <div class="says-{side.name}">
+          <h4>{side.label}</h4>
+          for i, pair in @pairs key i {
+            if pair.on(side) is some(trip) {
+              <p>"{wording.route(trip)} " <small>{wording.trip_dates(trip)}</small></p>
+            }
+          }
+          if @pairs.all(it => it.on(side) is none) { <p class="muted">"No record"</p> }
+        </div>
+      }
+    </div>
+  }
+}
