@@ -44,6 +44,12 @@ h2 { font-family: var(--font-heading); font-size: 1.4rem; }
 .sheet-head hgroup { flex: 1 1 16rem; }
 .sheet-head p { margin: 0.15rem 0 0; color: var(--muted-foreground); font-size: 0.9rem; }
 
+.form-dialog { width: min(36rem, 100vw - 1.5rem); max-width: none; }
+.form-dialog hgroup p { margin: 0.2rem 0 0; color: var(--muted-foreground); font-size: 0.9rem; }
+.form-dialog .segmented { justify-self: start; }
+.field-pair { display: grid; grid-template-columns: repeat(auto-fit, minmax(9rem, 1fr)); gap: 0.75rem; align-items: start; }
+.field-pair :is(input, select) { width: 100%; }
+
 /* Uncertain days are hatched wherever they're drawn, so that they don't depend on color. */
 .is-qualifying { background: var(--qualifying); }
 .is-nonqualifying { background: var(--nonqualifying); }

@@ -2,8 +2,10 @@
 import widgets/toasts
 import widgets/tooltips
 import ./desk
+import ./dialogs
 import ./views/gap_list { GapList }
 import ./views/requests { Requests }
+import ./views/ruling_dialog { RulingDialog }
 import ./views/summary { Summary }
 import ./views/timeline { Timeline }
 import ./wording
@@ -20,7 +22,19 @@ view Page() {
       <GapList/>
       <div class="stack"><Requests/></div>
     </div>
+    <OpenDialog/>
     <toasts.ToastList/>
     <tooltips.Tooltips/>
   </main>
+}
+
+view OpenDialog() {
+  current = dialogs.current else return
+
+  match current {
+    :ruling(span, follows) => if desk.findings.gaps.first_where(it => it.span == span)
+        is some(gap) {
+      <RulingDialog gap={gap} follows={follows}/>
+    }
+  }
 }

@@ -1,8 +1,10 @@
 // The adviser's clients, which are saved in the browser, and all that follows from the open one.
 import json { Json }
+import locale
 import storage
+import time { Date }
 import ./example
-import ./rules/dossier { Dossier }
+import ./rules/dossier { Decision, Dossier }
 import ./rules/gaps
 import ./rules/reconciliation
 
@@ -27,3 +29,17 @@ pub live stakes = gaps.rank(@found, @findings.gaps, @window)
 pub fn slide_to(day: Int) { @window_start = day }
 
 pub fn show_best_window() { @window_start = none }
+
+pub fn today() -> Date {
+  locale.local_date(Clock.now()) else panic("the clock is out of range")
+}
+
+fn save(changed: Dossier) { @store.change(it => it.all[0].file = copy changed) }
+
+// The window is held still, so that the adviser gets the counts that the preview showed.
+pub fn settle(decision: Decision) {
+  slide_to(@window.span.start)
+  var changed = copy @file
+  changed.settle(decision, today())
+  save(changed)
+}

@@ -7,6 +7,7 @@ import ./rules/counting { Presence, Rule, Tally }
 import ./rules/countries { Country }
 import ./rules/period { Period, Span }
 import ./rules/reconciliation { Window }
+import ./rules/records { Crossing }
 import ./rules/trips { Trip }
 
 pub fn days(count: Int) -> Text { count.with_noun("day", "days") }
@@ -35,6 +36,15 @@ pub fn whereabouts(day: Day) -> Text {
   if not day.is_known() { return "Unknown" }
   if day.places is [:journey(_, _, _)] { return "Traveling" }
   day.places.map(it => if it is :stay(place) { place.label } else { "→" }).join(" ")
+}
+
+pub fn crossing(end: Crossing) -> Text {
+  verb = if end.direction == :arrival { "Arrived in" } else { "Left" }
+  "{verb} {country(end.country)} on {locale.date(end.date)}"
+}
+
+pub fn counts(window: Window) -> Text {
+  "{window.tally.qualifying} firm, {window.tally.possible()} possible, {window.outcome.label.lower_ascii()}"
 }
 
 pub fn route(trip: Trip) -> Text {

@@ -39,6 +39,10 @@ fn is_disputed(found: Reconciliation, day: Int) -> Bool {
   not found.diary.days[day].is_known() or found.diary.days[day] != found.documents.days[day]
 }
 
+pub fn disputed_days(found: Reconciliation, within: Span) -> Int {
+  disputed_spans(found).sum(it => it.overlap(within).size())
+}
+
 fn disputed_spans(found: Reconciliation) -> List<Span> {
   claim every day in 0..found.verdicts.size {
     is_disputed(found, day) == result.any(it => it.has(day))

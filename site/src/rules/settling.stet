@@ -1,6 +1,7 @@
 // Turns the adviser's choices about one gap into a decision.
 import ./dossier { Decision, Dossier }
 import ./gaps { Gap }
+import ./reconciliation { Reconciliation }
 import ./records { Crossing, Side, Source }
 
 // A crossing that the adviser can accept or reject, with the sources that have it.
@@ -51,4 +52,10 @@ pub fn decide(file: Dossier, gap: Gap, accepted: [Crossing], reason: Str = "") -
   // What an earlier ruling confirmed stands until that ruling is reopened.
   open = points(file, gap).filter(it => not it.is_confirmed).map(it => it.crossing)
   Decision { confirmed, rejected: open.filter(it => not accepted.has(it)), reason }
+}
+
+// How things would stand after a decision. The ruling's date makes no difference to that.
+pub fn preview(take file: Dossier, decision: Decision) -> Reconciliation {
+  file.settle(decision, file.period.last)
+  reconciliation.reconcile(file)
 }

@@ -25,3 +25,4 @@ h3 { margin: 0; font-size: 1.02rem; }
 h4 { margin: 0 0 0.2rem; color: var(--muted-foreground); font-size: 0.7rem; letter-spacing: 0.06em; text-transform: uppercase; }
 
 .all-clear { display: flex; gap: 0.5rem; align-items: center; padding: 1rem; border-radius: 0.5rem; background: var(--success-soft); color: var(--success); }
+.choices { display: flex; flex-wrap: wrap; gap: 0.4rem; }

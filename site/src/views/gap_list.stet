@@ -2,9 +2,11 @@
 import icons { Icon }
 import locale
 import ../desk
+import ../dialogs
 import ../explaining
 import ../rules/gaps { Gap, Stake }
 import ../rules/records { Side }
+import ../rules/settling
 import ../wording
 
 pub view GapList() {
@@ -45,7 +47,29 @@ view GapCard(stake: Stake) {
       </p>
     }
     <Comparison gap={stake.gap}/>
+    <Choices gap={stake.gap}/>
   </li>
+}
+
+view Choices(gap: Gap) {
+  live followable = Side.all.filter(side => settling.can_follow(gap, side))
+
+  <div class="choices no-print">
+    for side in @followable {
+      <button class="small" on.click={dialogs.open(:ruling(gap.span, side))}>
+        "Follow the {side.name}…"
+      </button>
+    }
+    if not gap.breaks.is_empty() {
+      <button class="small" on.click={dialogs.open(:ruling(gap.span, none))}>
+        if gap.breaks.any(it => it.leg.lacks_a_trip()) {
+          "Confirm the missing trip…"
+        } else {
+          "Rule on each record…"
+        }
+      </button>
+    }
+  </div>
 }
 
 // The disputed trips, as each side tells them.

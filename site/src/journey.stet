@@ -1,0 +1,74 @@
+// A journey as it's typed into a form, and the checks that turn it into crossings.
+import time { Date }
+import ./rules/countries
+import ./rules/records { Crossing, Direction }
+import ./rules/route { Leg }
+import ./wording
+
+pub table Ends | label: Str {
+  both         | "Whole journey"
+  departure    | "Departure only"
+  arrival      | "Arrival only"
+}
+
+pub data Journey {
+  ends: Ends = :both,
+  from: Text = "",
+  leaves: Date? = none,
+  to: Text = "",
+  lands: Date? = none,
+}
+
+// A sentence that tells the adviser what to put right.
+pub data Mistake { message: Text }
+
+// What a break in a route lacks. The dates are left for the adviser, since no record gives them.
+pub fn missing_in(leg: Leg) -> Journey {
+  (from, to) = (leg.from.country.label, leg.to.country.label)
+  match (leg.from.direction, leg.to.direction) {
+    (:arrival, :departure) => Journey { from, to }
+    (:arrival, :arrival) => Journey { ends: :departure, from }
+    (:departure, :departure) => Journey { ends: :arrival, to }
+    (:departure, :arrival) => Journey { ends: :arrival }
+  }
+}
+
+// The dates have to be from `first` to `last`.
+pub fn Journey.crossings(self, first: Date, last: Date) -> List<Crossing> {
+  var found = List<Crossing>()
+  if @ends != :arrival { found.push(read_end(:departure, @from, @leaves)) }
+  if @ends != :departure { found.push(read_end(:arrival, @to, @lands)) }
+  for crossing in found {
+    if not (first <= crossing.date <= last) {
+      fail Mistake {
+        message: "The {crossing.direction.name} has to be within {wording.dates(first, last)}.",
+      }
+    }
+  }
+
+  if found is [left, landed] {
+    if left.country == landed.country {
+      fail Mistake { message: "The journey has to end in another country." }
+    }
+
+    if landed.date < left.date {
+      fail Mistake {
+        message: "The arrival is before the departure. If it crossed the date line, give both the departure's date.",
+      }
+    }
+  }
+
+  found
+}
+
+fn read_end(direction: Direction, name: Str, typed_date: Date?) -> Crossing {
+  country = read_country(name, "the country of {direction.name}")
+  date = typed_date else fail Mistake { message: "Give the date of {direction.name}." }
+  Crossing { date, direction, country }
+}
+
+pub fn read_country(name: Str, what: Str) -> countries.Country {
+  if name.is_blank() { fail Mistake { message: "Give {what}." } }
+  countries.named(name)
+    else fail Mistake { message: "“{name.trim()}” isn't in the list of countries." }
+}

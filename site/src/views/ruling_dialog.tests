@@ -1,0 +1,73 @@
+import test_tabs { BrowserTab, css, in_row, open_tab }
+
+with test_tabs
+
+const june = "Dates differ for the trip to Portugal"
+
+fn counts(tab: BrowserTab) -> List<Text> { tab.texts(css("#outcome, #counts dd")) }
+
+fn type_return(tab: BrowserTab, leaves: Str, lands: Str) {
+  tab.type("Departure date", leaves)
+  tab.type("Arrival date", lands)
+}
+
+test "following a side narrows the counts as its preview said" {
+  (button, preview, after) = each(
+    ("Follow the diary…", "320 → 324 351 → 351", "Undecided 324 351"),
+    ("Follow the documents…", "320 → 320 351 → 347", "Undecided 320 347"),
+  )
+  tab = open_tab("/")
+  tab.click(in_row(june, button))
+  expect tab.texts(css("#preview dd"))[..2].join(" ") == preview
+  tab.click("Confirm ruling")
+  expect counts(tab).join(" ") == after and not tab.is_visible(june)
+  tab.reload()
+  expect counts(tab).join(" ") == after
+}
+
+test "a missing return has no dates until the adviser gives them, and no effect until she confirms" {
+  tab = open_tab("/")
+  tab.click("Confirm the missing trip…")
+  expect ["Departure from", "Departure date", "Arrival in", "Arrival date"].map(it => tab.value(it))
+    == ["United States", "", "Portugal", ""]
+  tab.click("Confirm ruling")
+  expect tab.is_visible("Give the date of departure.")
+
+  type_return(tab, "2025-12-29", "2025-12-30")
+  expect tab.texts(css("#preview dd")) == ["320 → 330", "351 → 339", "Met"]
+  tab.click("Cancel")
+  expect counts(tab) == ["Undecided", "320", "351"]
+
+  tab.click("Confirm the missing trip…")
+  expect tab.value("Departure date") == ""
+  type_return(tab, "2025-12-29", "2025-12-30")
+  tab.click("Confirm ruling")
+  expect counts(tab) == ["Met", "330", "339"] and tab.count(css("#requests p")) == 0
+}
+
+test "a return one day later leaves the threshold undecided" {
+  tab = open_tab("/")
+  tab.click("Confirm the missing trip…")
+  type_return(tab, "2025-12-30", "2025-12-31")
+  tab.click("Confirm ruling")
+  expect counts(tab) == ["Undecided", "329", "338"]
+}
+
+test "a return outside its gap is refused, and so is a ruling that changes nothing" {
+  tab = open_tab("/")
+  tab.click("Confirm the missing trip…")
+  type_return(tab, "2025-01-02", "2025-01-03")
+  tab.click("Confirm ruling")
+  expect tab.is_visible("The departure has to be within Dec 19, 2025 – Jan 9, 2026.")
+  tab.click("Add travel that no record shows")
+  tab.click("Confirm ruling")
+  expect tab.is_visible("This would change nothing. Untick a record, or add what's missing.")
+}
+
+test "ticks that contradict each other are shown not to close the gap" {
+  tab = open_tab("/")
+  tab.click(in_row(june, "Follow the diary…"))
+  expect tab.is_visible("This closes the gap.")
+  tab.click("Left the United States on Jun 26, 2025")
+  expect tab.is_visible("This leaves 5 days of the gap in dispute.")
+}
