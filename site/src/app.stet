@@ -3,6 +3,8 @@ import widgets/toasts
 import widgets/tooltips
 import ./desk
 import ./dialogs
+import ./views/country_table { CountryTable }
+import ./views/day_grid { DayGrid }
 import ./views/gap_list { GapList }
 import ./views/requests { Requests }
 import ./views/ruling_dialog { RulingDialog }
@@ -20,7 +22,7 @@ view Page() {
     <Timeline/>
     <div class="halves">
       <GapList/>
-      <div class="stack"><Requests/></div>
+      <div class="stack"><Requests/><CountryTable/><DayGrid/></div>
     </div>
     <OpenDialog/>
     <toasts.ToastList/>

@@ -22,6 +22,12 @@ pub fn runs<T: Equal + Copy + Owned>(values: [T]) -> List<Run<T>> {
   found
 }
 
+// Cuts a span at the start of each month.
+pub fn months(covered: Period, span: Span) -> List<Span> {
+  numbers = List.filled_by(span.size(), at => covered.date_of(span.start + at).month)
+  runs(numbers).map(it => Span { start: span.start + it.span.start, end: span.start + it.span.end })
+}
+
 // A day is drawn in the country where it ends, or that she's bound for.
 pub fn country_at_end(day: Day) -> Country? {
   if not day.is_known() { return none }

@@ -6,7 +6,7 @@ import ./rules/calendar { Day }
 import ./rules/counting { Presence, Rule, Tally }
 import ./rules/countries { Country }
 import ./rules/period { Period, Span }
-import ./rules/reconciliation { Window }
+import ./rules/reconciliation { Reconciliation, Window }
 import ./rules/records { Crossing }
 import ./rules/trips { Trip }
 
@@ -32,10 +32,20 @@ pub fn country(place: Country) -> Text {
 }
 
 // Where one side puts the client on one date, as in "Portugal → Spain".
-pub fn whereabouts(day: Day) -> Text {
-  if not day.is_known() { return "Unknown" }
-  if day.places is [:journey(_, _, _)] { return "Traveling" }
-  day.places.map(it => if it is :stay(place) { place.label } else { "→" }).join(" ")
+pub fn whereabouts(on_date: Day) -> Text {
+  if not on_date.is_known() { return "Unknown" }
+  stops = on_date.places.flat_map(place => match place {
+    :stay(at) => [at.label]
+    :journey(_, _, nights) if nights > 0 => ["in transit"]
+    else => List<Str>()
+  })
+
+  stops.join(" → ")
+}
+
+pub fn day(found: Reconciliation, at: Int) -> Text {
+  "{locale.date(found.period.date_of(at))}: {found.verdicts[at].name}. "
+    + "Diary: {whereabouts(found.diary.days[at])}. Documents: {whereabouts(found.documents.days[at])}."
 }
 
 pub fn crossing(end: Crossing) -> Text {
