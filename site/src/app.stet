@@ -3,27 +3,28 @@ import widgets/toasts
 import widgets/tooltips
 import ./desk
 import ./dialogs
+import ./journey
 import ./views/country_table { CountryTable }
 import ./views/day_grid { DayGrid }
 import ./views/gap_list { GapList }
+import ./views/heading { Heading }
+import ./views/record_dialog { RecordDialog }
+import ./views/record_table { RecordTable }
 import ./views/requests { Requests }
 import ./views/ruling_dialog { RulingDialog }
 import ./views/summary { Summary }
 import ./views/timeline { Timeline }
-import ./wording
 
 view Page() {
   <main>
-    <header class="client">
-      <h1>{desk.file.client}</h1>
-      <p id="question">"Are there {wording.question(desk.file.rule)}?"</p>
-    </header>
+    <Heading/>
     <div class="sheet"><Summary/></div>
     <Timeline/>
     <div class="halves">
       <GapList/>
       <div class="stack"><Requests/><CountryTable/><DayGrid/></div>
     </div>
+    <section class="sheet"><RecordTable/></section>
     <OpenDialog/>
     <toasts.ToastList/>
     <tooltips.Tooltips/>
@@ -34,6 +35,15 @@ view OpenDialog() {
   current = dialogs.current else return
 
   match current {
+    :travel(source, trip) => <RecordDialog id={none} first_source={source} first_trip={trip}/>
+    :correction(id) => if desk.file.entries.first_where(it => it.id == id) is some(entry) {
+      <RecordDialog
+        id={id}
+        first_source={entry.record.source}
+        first_trip={journey.of(entry.record.crossing)}
+        first_note={entry.record.note}
+      />
+    }
     :ruling(span, follows) => if desk.findings.gaps.first_where(it => it.span == span)
         is some(gap) {
       <RulingDialog gap={gap} follows={follows}/>

@@ -7,6 +7,7 @@ import ./example
 import ./rules/dossier { Decision, Dossier }
 import ./rules/gaps
 import ./rules/reconciliation
+import ./rules/records { Record }
 
 pub data Client { key id: Int, file: Dossier }
 
@@ -34,12 +35,33 @@ pub fn today() -> Date {
   locale.local_date(Clock.now()) else panic("the clock is out of range")
 }
 
-fn save(changed: Dossier) { @store.change(it => it.all[0].file = copy changed) }
+fn change(make_change: pure fn(edit Dossier)) {
+  @store.change(saved => make_change(edit saved.all[0].file))
+}
+
+// Returns how many of the records were new.
+pub fn add(entered: [Record]) -> Int {
+  before = @file.entries.size
+  change(it => for record in entered { it.add(record) })
+  @file.entries.size - before
+}
+
+// This and `remove` return how many rulings they reopened.
+pub fn correct(id: Int, record: Record) -> Int {
+  before = @file.rulings.size
+  change(it => it.correct(id, record))
+  before - @file.rulings.size
+}
+
+pub fn remove(id: Int) -> Int {
+  before = @file.rulings.size
+  change(it => it.remove(id))
+  before - @file.rulings.size
+}
 
 // The window is held still, so that the adviser gets the counts that the preview showed.
 pub fn settle(decision: Decision) {
   slide_to(@window.span.start)
-  var changed = copy @file
-  changed.settle(decision, today())
-  save(changed)
+  made_on = today()
+  change(it => it.settle(decision, made_on))
 }

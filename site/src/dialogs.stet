@@ -1,8 +1,12 @@
 // Which dialog is open, if any.
+import ./journey { Journey }
 import ./rules/period { Span }
-import ./rules/records { Side }
+import ./rules/records { Side, Source }
 
-pub type Dialog = ruling(gap: Span, follows: Side?)
+pub type Dialog =
+  | ruling(gap: Span, follows: Side?)
+  | travel(source: Source, trip: Journey)
+  | correction(entry_id: Int)
 
 pub var current: Dialog? = none
 

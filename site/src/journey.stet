@@ -1,6 +1,7 @@
 // A journey as it's typed into a form, and the checks that turn it into crossings.
 import time { Date }
 import ./rules/countries
+import ./rules/gaps { Gap }
 import ./rules/records { Crossing, Direction }
 import ./rules/route { Leg }
 import ./wording
@@ -23,13 +24,27 @@ pub data Journey {
 pub data Mistake { message: Text }
 
 // What a break in a route lacks. The dates are left for the adviser, since no record gives them.
-pub fn missing_in(leg: Leg) -> Journey {
+fn missing_in(leg: Leg) -> Journey {
   (from, to) = (leg.from.country.label, leg.to.country.label)
   match (leg.from.direction, leg.to.direction) {
     (:arrival, :departure) => Journey { from, to }
     (:arrival, :arrival) => Journey { ends: :departure, from }
     (:departure, :departure) => Journey { ends: :arrival, to }
     (:departure, :arrival) => Journey { ends: :arrival }
+  }
+}
+
+// The journey that a gap most needs a document for, again without its dates.
+pub fn wanted_in(gap: Gap) -> Journey {
+  if gap.breaks.first() is some(broken) { return missing_in(broken.leg) }
+  trip = gap.pairs.first_where(it => it.diary != it.documents)?.fullest() else return Journey {}
+  Journey { from: trip.departure?.country.label else "", to: trip.arrival?.country.label else "" }
+}
+
+pub fn of(crossing: Crossing) -> Journey {
+  match crossing.direction {
+    :departure => Journey { ends: :departure, from: crossing.country.label, leaves: crossing.date }
+    :arrival => Journey { ends: :arrival, to: crossing.country.label, lands: crossing.date }
   }
 }
 

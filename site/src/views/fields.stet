@@ -37,7 +37,9 @@ pub view JourneyFields(edit typed: Journey, choices: [Ends] = Ends.all) {
   if @typed.ends != :arrival {
     <div class="field-pair">
       <CountryField label="Departure from" name={edit @typed.from}/>
-      <label>"Departure date" <input type="date" value={edit @typed.leaves}/></label>
+      <label>
+        "Departure date" <input type="date" id="departure-date" value={edit @typed.leaves}/>
+      </label>
     </div>
   }
   if @typed.ends != :departure {

@@ -4,6 +4,7 @@ import locale
 import ../desk
 import ../dialogs
 import ../explaining
+import ../journey
 import ../rules/gaps { Gap, Stake }
 import ../rules/records { Side }
 import ../rules/settling
@@ -69,6 +70,9 @@ view Choices(gap: Gap) {
         }
       </button>
     }
+    <button class="small ghost" on.click={dialogs.open(:travel(:ticket, journey.wanted_in(gap)))}>
+      "Add a document…"
+    </button>
   </div>
 }
 

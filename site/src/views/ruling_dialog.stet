@@ -17,12 +17,7 @@ pub view RulingDialog(gap: Gap, follows: Side?) {
   live points = settling.points(desk.file, gap)
   var ticked = first_ticks(gap, follows)
   var adds_trip = follows is none and gap.breaks.any(it => it.leg.lacks_a_trip())
-  var trip = if gap.breaks.first() is some(broken) {
-    journey.missing_in(broken.leg)
-  } else {
-    Journey {}
-  }
-
+  var trip = journey.wanted_in(gap)
   var reason = ""
   var problem: Text? = none
 

@@ -1,10 +1,9 @@
 import test_tabs { BrowserTab, css, in_row, open_tab }
+import ../helpers { counts }
 
 with test_tabs
 
 const june = "Dates differ for the trip to Portugal"
-
-fn counts(tab: BrowserTab) -> List<Text> { tab.texts(css("#outcome, #counts dd")) }
 
 fn type_return(tab: BrowserTab, leaves: Str, lands: Str) {
   tab.type("Departure date", leaves)
@@ -20,9 +19,9 @@ test "following a side narrows the counts as its preview said" {
   tab.click(in_row(june, button))
   expect tab.texts(css("#preview dd"))[..2].join(" ") == preview
   tab.click("Confirm ruling")
-  expect counts(tab).join(" ") == after and not tab.is_visible(june)
+  expect counts(tab) == after and not tab.is_visible(june)
   tab.reload()
-  expect counts(tab).join(" ") == after
+  expect counts(tab) == after
 }
 
 test "a missing return has no dates until the adviser gives them, and no effect until she confirms" {
@@ -36,13 +35,13 @@ test "a missing return has no dates until the adviser gives them, and no effect 
   type_return(tab, "2025-12-29", "2025-12-30")
   expect tab.texts(css("#preview dd")) == ["320 → 330", "351 → 339", "Met"]
   tab.click("Cancel")
-  expect counts(tab) == ["Undecided", "320", "351"]
+  expect counts(tab) == "Undecided 320 351"
 
   tab.click("Confirm the missing trip…")
   expect tab.value("Departure date") == ""
   type_return(tab, "2025-12-29", "2025-12-30")
   tab.click("Confirm ruling")
-  expect counts(tab) == ["Met", "330", "339"] and tab.count(css("#requests p")) == 0
+  expect counts(tab) == "Met 330 339" and tab.count(css("#requests p")) == 0
 }
 
 test "a return one day later leaves the threshold undecided" {
@@ -50,7 +49,7 @@ test "a return one day later leaves the threshold undecided" {
   tab.click("Confirm the missing trip…")
   type_return(tab, "2025-12-30", "2025-12-31")
   tab.click("Confirm ruling")
-  expect counts(tab) == ["Undecided", "329", "338"]
+  expect counts(tab) == "Undecided 329 338"
 }
 
 test "a return outside its gap is refused, and so is a ruling that changes nothing" {

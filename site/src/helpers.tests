@@ -1,0 +1,16 @@
+import test_tabs { BrowserTab, css }
+
+// The result, the firm days and the possible days.
+pub fn counts(tab: BrowserTab) -> Text { tab.texts(css("#outcome, #counts dd")).join(" ") }
+
+pub fn choose_country(tab: BrowserTab, field: Str, name: Str) {
+  tab.type(field, name)
+  tab.press("enter")
+}
+
+pub fn type_journey(tab: BrowserTab, from: Str, leaves: Str, to: Str, lands: Str) {
+  choose_country(tab, "Departure from", from)
+  tab.type("Departure date", leaves)
+  choose_country(tab, "Arrival in", to)
+  tab.type("Arrival date", lands)
+}

@@ -1,0 +1,20 @@
+// Who the client is, and what's being asked.
+import icons { Icon }
+import ../desk
+import ../dialogs
+import ../journey { Journey }
+import ../wording
+
+pub view Heading() {
+  <header>
+    <hgroup>
+      <h1>{desk.file.client}</h1>
+      <p id="question">"Are there {wording.question(desk.file.rule)}?"</p>
+    </hgroup>
+    <div class="row no-print">
+      <button class="primary" on.click={dialogs.open(:travel(:diary, Journey {}))}>
+        <Icon name={icons.plus}/>"Add travel"
+      </button>
+    </div>
+  </header>
+}
