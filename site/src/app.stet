@@ -6,10 +6,10 @@ import ./dialogs
 import ./journey
 import ./views/country_table { CountryTable }
 import ./views/day_grid { DayGrid }
+import ./views/evidence { Evidence }
 import ./views/gap_list { GapList }
 import ./views/heading { Heading }
 import ./views/record_dialog { RecordDialog }
-import ./views/record_table { RecordTable }
 import ./views/requests { Requests }
 import ./views/ruling_dialog { RulingDialog }
 import ./views/summary { Summary }
@@ -24,7 +24,7 @@ view Page() {
       <GapList/>
       <div class="stack"><Requests/><CountryTable/><DayGrid/></div>
     </div>
-    <section class="sheet"><RecordTable/></section>
+    <Evidence/>
     <OpenDialog/>
     <toasts.ToastList/>
     <tooltips.Tooltips/>

@@ -65,3 +65,5 @@ pub fn settle(decision: Decision) {
   made_on = today()
   change(it => it.settle(decision, made_on))
 }
+
+pub fn reopen(ruling_id: Int) { change(it => it.reopen(ruling_id)) }

@@ -14,3 +14,8 @@ pub fn type_journey(tab: BrowserTab, from: Str, leaves: Str, to: Str, lands: Str
   choose_country(tab, "Arrival in", to)
   tab.type("Arrival date", lands)
 }
+
+pub fn show_tab(tab: BrowserTab, name: Str) {
+  label = tab.texts(css("[role=tab]")).first_where(it => it.starts_with(name)) else panic("no tab")
+  tab.click(label)
+}

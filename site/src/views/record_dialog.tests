@@ -1,5 +1,5 @@
 import test_tabs { css, in_row, open_tab }
-import ../helpers { counts, type_journey }
+import ../helpers { counts, show_tab, type_journey }
 
 with test_tabs
 
@@ -43,6 +43,7 @@ test "a record that's there already is refused, and the form keeps what was type
 
 test "correcting the diary's date moves the counts" {
   tab = open_tab("/")
+  show_tab(tab, "Records")
   tab.click("Correct {diary_return}")
   expect tab.value("Note") == "Flew back on the Sunday, I think"
   tab.type("Departure date", "2025-06-21")
@@ -54,6 +55,7 @@ test "deleting a record reopens the ruling that set it aside" {
   tab = open_tab("/")
   tab.click(in_row(june, "Follow the documents…"))
   tab.click("Confirm ruling")
+  show_tab(tab, "Records")
   expect tab.texts(css("#records tbody tr:has(.badge)")) == [
     "Jun 22, 2025 Departure United States Diary Flew back on the Sunday, I think Set aside",
     "Jun 23, 2025 Arrival Portugal Diary Flew back on the Sunday, I think Set aside",

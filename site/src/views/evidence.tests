@@ -1,0 +1,36 @@
+import test_tabs { css, in_row, open_tab }
+import ../helpers { counts, show_tab }
+
+with test_tabs
+
+test "the trips are paired, with each side's dates" {
+  tab = open_tab("/")
+  expect tab.is_visible("Trips (18)")
+  expect tab.texts(css("#trips tbody tr:has(.warning)")) == [
+    "Portugal → Spain Apr 17, 2025 — No documents",
+    "Spain → Portugal Apr 21, 2025 — No documents",
+    "United States → Portugal Jun 22 – Jun 23, 2025 Jun 26 – Jun 27, 2025 Dates differ",
+    "Portugal → United States — Sep 24, 2025 Not in diary",
+    "United States → Portugal — Sep 27 – Sep 28, 2025 Not in diary",
+  ]
+}
+
+test "a ruling is listed with its reason, and reopening it brings its gap back" {
+  tab = open_tab("/")
+  tab.click(in_row("Dates differ for the trip to Portugal", "Follow the documents…"))
+  tab.type("Reason, for the file", "The stamp is clear.")
+  tab.click("Confirm ruling")
+  expect tab.texts(css("#trips tbody tr:nth-child(5)"))
+    == ["United States → Portugal Jun 26 – Jun 27, 2025 Jun 26 – Jun 27, 2025 Settled by ruling"]
+
+  show_tab(tab, "Rulings")
+  expect tab.texts(css("#rulings p")) == [
+    "Confirmed: Left the United States on Jun 26, 2025",
+    "Confirmed: Arrived in Portugal on Jun 27, 2025",
+    "Diary set aside: Left the United States on Jun 22, 2025",
+    "Diary set aside: Arrived in Portugal on Jun 23, 2025",
+    "Reason: The stamp is clear.",
+  ]
+  tab.click("Reopen ruling 1")
+  expect counts(tab) == "Undecided 320 351" and tab.is_visible("Rulings (0)")
+}

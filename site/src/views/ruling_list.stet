@@ -1,0 +1,42 @@
+// What the adviser has confirmed and set aside, with her reasons.
+import locale
+import widgets/toasts
+import ../desk
+import ../rules/dossier { Ruling }
+import ../wording
+
+pub view RulingList() {
+  <ol class="list" id="rulings" tabindex="-1">
+    for i, ruling in desk.file.rulings { <RulingRow number={i + 1} ruling={ruling}/> }
+  </ol>
+  if desk.file.rulings.is_empty() {
+    <p class="muted">"There are no rulings yet. Each gap that you settle will be listed here."</p>
+  }
+}
+
+view RulingRow(number: Int, ruling: Ruling) {
+  live overruled = desk.file.entries.filter(it => ruling.set_aside.has(it.id))
+
+  fn reopen() {
+    desk.reopen(ruling.id)
+    toasts.show("Ruling reopened: {wording.counts(desk.window)}.")
+  }
+
+  <li>
+    <div>
+      <h3>"Ruling {number} " <small>"made {locale.date(ruling.made_on)}"</small></h3>
+      for crossing in ruling.confirmed key crossing {
+        <p><b>"Confirmed: "</b>{wording.crossing(crossing)}</p>
+      }
+      for entry in @overruled {
+        <p>
+          <b>"{entry.record.source.label} set aside: "</b>{wording.crossing(entry.record.crossing)}
+        </p>
+      }
+      if not ruling.reason.is_empty() { <p><b>"Reason: "</b>{ruling.reason}</p> }
+    </div>
+    <button class="small no-print" aria-label="Reopen ruling {number}" on.click={reopen()}>
+      "Reopen"
+    </button>
+  </li>
+}
