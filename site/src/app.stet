@@ -11,6 +11,7 @@ import ./views/gap_list { GapList }
 import ./views/heading { Heading }
 import ./views/record_dialog { RecordDialog }
 import ./views/requests { Requests }
+import ./views/rule_dialog { RuleDialog }
 import ./views/ruling_dialog { RulingDialog }
 import ./views/summary { Summary }
 import ./views/timeline { Timeline }
@@ -35,6 +36,7 @@ view OpenDialog() {
   current = dialogs.current else return
 
   match current {
+    :counting_rule => <RuleDialog rule={desk.file.rule}/>
     :travel(source, trip) => <RecordDialog id={none} first_source={source} first_trip={trip}/>
     :correction(id) => if desk.file.entries.first_where(it => it.id == id) is some(entry) {
       <RecordDialog

@@ -4,6 +4,7 @@ import locale
 import storage
 import time { Date }
 import ./example
+import ./rules/counting { Rule }
 import ./rules/dossier { Decision, Dossier }
 import ./rules/gaps
 import ./rules/reconciliation
@@ -67,3 +68,9 @@ pub fn settle(decision: Decision) {
 }
 
 pub fn reopen(ruling_id: Int) { change(it => it.reopen(ruling_id)) }
+
+// A different question has a different best window.
+pub fn set_rule(rule: Rule) {
+  change(it => it.rule = rule)
+  show_best_window()
+}

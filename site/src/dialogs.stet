@@ -7,6 +7,7 @@ pub type Dialog =
   | ruling(gap: Span, follows: Side?)
   | travel(source: Source, trip: Journey)
   | correction(entry_id: Int)
+  | counting_rule
 
 pub var current: Dialog? = none
 
