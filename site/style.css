@@ -74,3 +74,6 @@ h2 { font-family: var(--font-heading); font-size: 1.4rem; }
   html, body { background: none; print-color-adjust: exact; }
   .no-print { display: none; }
 }
+
+.beginning { justify-items: center; padding-block: 4rem; }
+.beginning ol { margin: 0; line-height: 1.9; }

@@ -1,54 +1,53 @@
 // Compares a client's travel diary with her tickets and stamps, and counts her days.
+import widgets/dialog
 import widgets/toasts
 import widgets/tooltips
 import ./desk
-import ./dialogs
-import ./journey
 import ./views/country_table { CountryTable }
 import ./views/day_grid { DayGrid }
 import ./views/evidence { Evidence }
 import ./views/gap_list { GapList }
 import ./views/heading { Heading }
-import ./views/record_dialog { RecordDialog }
+import ./views/open_dialog { OpenDialog }
 import ./views/requests { Requests }
-import ./views/rule_dialog { RuleDialog }
-import ./views/ruling_dialog { RulingDialog }
 import ./views/summary { Summary }
 import ./views/timeline { Timeline }
+import ./views/top_bar { TopBar }
 
 view Page() {
   <main>
+    <TopBar/>
     <Heading/>
-    <div class="sheet"><Summary/></div>
-    <Timeline/>
-    <div class="halves">
-      <GapList/>
-      <div class="stack"><Requests/><CountryTable/><DayGrid/></div>
-    </div>
-    <Evidence/>
+    if desk.file.entries.is_empty() and desk.file.rulings.is_empty() {
+      <Beginning/>
+    } else {
+      <Results key={desk.client.id}/>
+    }
     <OpenDialog/>
+    <dialog.ConfirmDialog/>
     <toasts.ToastList/>
     <tooltips.Tooltips/>
   </main>
 }
 
-view OpenDialog() {
-  current = dialogs.current else return
+view Results() {
+  <div class="sheet"><Summary/></div>
+  <Timeline/>
+  <div class="halves">
+    <GapList/>
+    <div class="stack"><Requests/><CountryTable/><DayGrid/></div>
+  </div>
+  <Evidence/>
+}
 
-  match current {
-    :counting_rule => <RuleDialog rule={desk.file.rule}/>
-    :travel(source, trip) => <RecordDialog id={none} first_source={source} first_trip={trip}/>
-    :correction(id) => if desk.file.entries.first_where(it => it.id == id) is some(entry) {
-      <RecordDialog
-        id={id}
-        first_source={entry.record.source}
-        first_trip={journey.of(entry.record.crossing)}
-        first_note={entry.record.note}
-      />
-    }
-    :ruling(span, follows) => if desk.findings.gaps.first_where(it => it.span == span)
-        is some(gap) {
-      <RulingDialog gap={gap} follows={follows}/>
-    }
-  }
+// With no records at all, the two sides would agree on a result that nothing supports.
+view Beginning() {
+  <section class="sheet beginning">
+    <h2>"Start with the diary"</h2>
+    <ol>
+      <li>"Use " <b>"Add travel"</b> " for each journey in the client's diary."</li>
+      <li>"Do the same for the tickets and the passport stamps."</li>
+      <li>"Settle the gaps that turn up, and watch the counts narrow."</li>
+    </ol>
+  </section>
 }

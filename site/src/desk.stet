@@ -1,27 +1,27 @@
 // The adviser's clients, which are saved in the browser, and all that follows from the open one.
-import json { Json }
 import locale
 import storage
 import time { Date }
 import ./example
+import ./rules/clients { Clients }
 import ./rules/counting { Rule }
 import ./rules/dossier { Decision, Dossier }
 import ./rules/gaps
+import ./rules/period { Period }
 import ./rules/reconciliation
 import ./rules/records { Record }
 
-pub data Client { key id: Int, file: Dossier }
+live store = storage.slot("clients", Clients(example.dossier()))
 
-data Clients { all: List<Client>, next_id: Int } where not all.is_empty()
-Clients is Json
-
-live store =
-  storage.slot("clients", Clients { all: [Client { id: 1, file: example.dossier() }], next_id: 2 })
+// Each tab can have its own client open.
+var open_id = @store.value.last_opened
 
 // Until the adviser moves the window, it follows the best one.
 var window_start: Int? = none
 
-pub live file = @store.value.all[0].file
+pub live all_clients = @store.value.all
+pub live client = @all_clients.first_where(it => it.id == @open_id) else @all_clients[0]
+pub live file = @client.file
 pub live found = reconciliation.reconcile(@file)
 pub live findings = gaps.find(@found)
 pub live best_window = @found.best_window()
@@ -37,7 +37,8 @@ pub fn today() -> Date {
 }
 
 fn change(make_change: pure fn(edit Dossier)) {
-  @store.change(saved => make_change(edit saved.all[0].file))
+  id = @client.id
+  @store.change(saved => saved.change(id, make_change))
 }
 
 // Returns how many of the records were new.
@@ -73,4 +74,22 @@ pub fn reopen(ruling_id: Int) { change(it => it.reopen(ruling_id)) }
 pub fn set_rule(rule: Rule) {
   change(it => it.rule = rule)
   show_best_window()
+}
+
+pub fn set_details(name: Str, covered: Period) {
+  change(it => (it.client, it.period) = (name, covered))
+  show_best_window()
+}
+
+pub fn open_client(id: Int) {
+  @store.change(saved => saved.last_opened = id)
+  @open_id = id
+  show_best_window()
+}
+
+pub fn add_client(added: Dossier) { open_client(@store.change(saved => saved.add(added))) }
+
+pub fn delete_client(id: Int) {
+  @store.change(saved => saved.remove(id, example.dossier()))
+  open_client(@client.id)
 }

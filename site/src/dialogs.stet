@@ -8,6 +8,8 @@ pub type Dialog =
   | travel(source: Source, trip: Journey)
   | correction(entry_id: Int)
   | counting_rule
+  | details
+  | new_client
 
 pub var current: Dialog? = none
 

@@ -1,6 +1,6 @@
 // An invented client, with one of each kind of trouble, for the first visit.
 import time { Date }
-import ./rules/counting { Rule }
+import ./rules/counting
 import ./rules/countries { Country }
 import ./rules/dossier { Dossier }
 import ./rules/period { Period }
@@ -37,8 +37,7 @@ pub fn dossier() -> Dossier {
     ends_in: :portugal,
   }
 
-  rule = Rule { region: :abroad, presence: :whole_day, threshold: 330 }
-  var file = Dossier("Nora Whitlock (example)", covered, rule)
+  var file = Dossier("Nora Whitlock (example)", covered, counting.physical_presence)
   for (letters, from, leaves, to, lands, note) in journeys {
     ends = [
       records.departure(date(leaves), country(from)),

@@ -19,3 +19,15 @@ pub fn show_tab(tab: BrowserTab, name: Str) {
   label = tab.texts(css("[role=tab]")).first_where(it => it.starts_with(name)) else panic("no tab")
   tab.click(label)
 }
+
+// A client who begins and ends 2024 in Portugal.
+pub fn new_client(tab: BrowserTab, name: Str) {
+  tab.click("Clients")
+  tab.click("New client…")
+  tab.type("Name", name)
+  tab.type("First day", "2024-01-01")
+  choose_country(tab, "Began it in", "Portugal")
+  tab.type("Last day", "2024-12-31")
+  choose_country(tab, "Ended it in", "Portugal")
+  tab.click("Save")
+}

@@ -18,6 +18,9 @@ pub data Rule {
   threshold: Threshold,
 }
 
+// The test for the foreign earned income exclusion, which a new client starts with.
+pub const physical_presence = Rule { region: :abroad, presence: :whole_day, threshold: 330 }
+
 pub fn Region.has(self, country: Country) -> Bool {
   match self {
     :abroad => countries.is_foreign(country)

@@ -12,6 +12,9 @@ pub view Heading() {
       <p id="question">"Are there {wording.question(desk.file.rule)}?"</p>
     </hgroup>
     <div class="row no-print">
+      <button on.click={dialogs.open(:details)}>
+        <Icon name={icons.calendar_range}/>"Client and period"
+      </button>
       <button on.click={dialogs.open(:counting_rule)}>
         <Icon name={icons.sliders_horizontal}/>"Counting rule"
       </button>

@@ -1,0 +1,80 @@
+import test_tabs { BrowserTab, css, open_tab }
+import ../helpers { choose_country, counts, new_client, type_journey }
+
+with test_tabs
+
+fn pick(tab: BrowserTab, item: Str) {
+  tab.click("Clients")
+  tab.click(item)
+}
+
+test "a new client has no result until there's travel, and is kept apart from the others" {
+  tab = open_tab("/")
+  new_client(tab, "Ada")
+  expect tab.is_visible("Start with the diary") and counts(tab) == ""
+
+  tab.click("Add travel")
+  type_journey(tab, "PT", "2024-12-20", "US", "2024-12-20")
+  tab.click("Save")
+  expect counts(tab) == "Met 354 366"
+  expect tab.texts(css(".gap h3")) == ["Missing trip from the United States to Portugal"]
+
+  tab.reload()
+  expect tab.texts(css("h1")) == ["Ada"]
+  pick(tab, "Nora Whitlock (example)")
+  expect counts(tab) == "Undecided 320 351"
+}
+
+test "a period that's too short, too long or not yet over is refused" {
+  tab = open_tab("/")
+  tab.click("Client and period")
+  for (first, last, message) in [
+    ("2025-01-01", "2025-12-30", "The period has to be at least twelve months long."),
+    ("2001-01-01", "2025-12-30", "The period can be ten years long at most."),
+    (
+      "2085-01-01",
+      "2090-01-01",
+      "The last day has to be before today, since a day can't be counted until it's over.",
+    ),
+  ] {
+    tab.type("First day", first)
+    tab.type("Last day", last)
+    tab.click("Save")
+    expect tab.is_visible(message)
+  }
+}
+
+test "a shorter period leaves out the records beyond it" {
+  tab = open_tab("/")
+  tab.type("Window start", "181")
+  tab.click("Client and period")
+  tab.type("Last day", "2025-12-31")
+  choose_country(tab, "Ended it in", "US")
+  tab.click("Save")
+  expect counts(tab) == "Not met 288 297" and tab.count(css(".gap")) == 3
+}
+
+test "a client is deleted only on a yes, and the last one gives way to the example" {
+  tab = open_tab("/")
+  new_client(tab, "Ada")
+  pick(tab, "Nora Whitlock (example)")
+  pick(tab, "Delete this client…")
+  tab.click("Cancel")
+  expect tab.texts(css("h1")) == ["Nora Whitlock (example)"]
+  for left in ["Ada", "Nora Whitlock (example)"] {
+    pick(tab, "Delete this client…")
+    tab.click("Delete")
+    expect tab.texts(css("h1")) == [left]
+  }
+}
+
+test "a form isn't saved to another client when its own is deleted in a second tab" {
+  tab = open_tab("/")
+  new_client(tab, "Ada")
+  tab.click("Add travel")
+  expect tab.is_visible("Save")
+  other = open_tab("/")
+  pick(other, "Delete this client…")
+  other.click("Delete")
+  expect not tab.is_visible("Save") and counts(tab) == "Undecided 320 351"
+}

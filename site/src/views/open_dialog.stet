@@ -1,0 +1,53 @@
+// Draws whichever dialog is open.
+import widgets/toasts
+import ../desk
+import ../dialogs
+import ../journey
+import ./client_dialog { ClientDialog }
+import ./record_dialog { RecordDialog }
+import ./rule_dialog { RuleDialog }
+import ./ruling_dialog { RulingDialog }
+
+pub view OpenDialog() {
+  // Another tab can delete this client, and a form mustn't then be saved to the next one.
+  task close_with_client {
+    restart on desk.client.id
+
+    dialogs.close()
+  }
+
+  current = dialogs.current else return
+
+  match current {
+    :new_client => <ClientDialog file={none}/>
+    :details => <ClientDialog file={desk.file}/>
+    :counting_rule => <RuleDialog rule={desk.file.rule}/>
+    :travel(source, trip) => <RecordDialog id={none} first_source={source} first_trip={trip}/>
+    :correction(id) => if desk.file.entries.first_where(it => it.id == id) is some(entry) {
+      <RecordDialog
+        id={id}
+        first_source={entry.record.source}
+        first_trip={journey.of(entry.record.crossing)}
+        first_note={entry.record.note}
+      />
+    } else {
+      <Overtaken/>
+    }
+    :ruling(span, follows) => if desk.findings.gaps.first_where(it => it.span == span)
+        is some(gap) {
+      <RulingDialog gap={gap} follows={follows}/>
+    } else {
+      <Overtaken/>
+    }
+  }
+}
+
+// Stands in for a dialog whose record or gap has been changed in another tab.
+view Overtaken() {
+  task give_up {
+    toasts.show("That has just been changed in another tab.", kind: :warning)
+    dialogs.close()
+  }
+
+  ""
+}

@@ -1,0 +1,50 @@
+// The page's name, and what can be done with a whole client.
+import icons { Icon }
+import widgets/dialog
+import widgets/menus
+import ../desk
+import ../dialogs
+import ../example
+
+pub view TopBar() {
+  <header class="bar">
+    <p class="name">
+      <Icon name={icons.stamp}/>
+      <b>"Travel Days Reconciled"</b>
+      <span class="wide-only">"A diary, checked against tickets and stamps"</span>
+    </p>
+    <div class="tools no-print">
+      <ClientMenu/>
+    </div>
+  </header>
+}
+
+action ask_to_delete() {
+  skip if running
+
+  (id, name) = (desk.client.id, copy desk.file.client)
+  detail = "All of this client's records and rulings will be erased from this browser."
+  if await dialog.confirm(
+    "Delete {name}?",
+    detail: detail,
+    accept: "Delete",
+    is_destructive: true,
+  ) {
+    desk.delete_client(id)
+  }
+}
+
+view ClientMenu() {
+  <menus.Menu class="ghost">
+    view label() { <Icon name={icons.users}/>"Clients" }
+    for client in desk.all_clients {
+      <menus.RadioItem checked={client.id == desk.client.id} on.click={desk.open_client(client.id)}>
+        {client.file.client}
+      </menus.RadioItem>
+    }
+    <hr/>
+    <menus.MenuItem on.click={dialogs.open(:new_client)}>"New client…"</menus.MenuItem>
+    <menus.MenuItem on.click={desk.add_client(example.dossier())}>"Add the example"</menus.MenuItem>
+    <menus.MenuItem on.click={ask_to_delete()}>"Delete this client…"</menus.MenuItem>
+  </menus.Menu>
+}
