@@ -1,5 +1,6 @@
 // Compares a client's travel diary with her tickets and stamps, and counts her days.
 import widgets/dialog
+import widgets/shortcuts
 import widgets/toasts
 import widgets/tooltips
 import ./desk
@@ -14,8 +15,22 @@ import ./views/summary { Summary }
 import ./views/timeline { Timeline }
 import ./views/top_bar { TopBar }
 
+type Step = back | forward
+
 view Page() {
-  <main>
+  var listener = shortcuts.Listener()
+  live commands = [
+    shortcuts.Command { id: Step.back, label: "Undo", keys: "mod+z" },
+    shortcuts.Command { id: Step.forward, label: "Redo", keys: "mod+shift+z" },
+  ]
+
+  <main
+    on.keydown={
+      if @listener.press(event, @commands) is some(step) {
+        if step == :back { desk.step_back() } else { desk.step_forward() }
+      }
+    }
+  >
     <TopBar/>
     <Heading/>
     if desk.file.entries.is_empty() and desk.file.rulings.is_empty() {

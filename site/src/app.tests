@@ -1,4 +1,5 @@
-import test_tabs { css, open_tab }
+import test_tabs { BrowserTab, css, in_row, open_tab }
+import ./helpers { counts, new_client }
 
 with test_tabs
 
@@ -13,4 +14,44 @@ test "the example opens on its best window, which is undecided" {
   expect tab.texts(css("#split li"))
     == ["320 qualifying", "31 uncertain", "14 nonqualifying", "365 dates in all"]
   expect tab.is_visible("The firm count is 10 days short of 330, with 31 days still uncertain.")
+}
+
+fn follow_diary(tab: BrowserTab, gap: Str) {
+  tab.click(in_row(gap, "Follow the diary…"))
+  tab.click("Confirm ruling")
+}
+
+const june = "Dates differ for the trip to Portugal"
+const september = "The trip to the United States isn't in the diary"
+
+test "Undo and Redo step through the changes, by button or by key" {
+  tab = open_tab("/")
+  expect tab.is_disabled("Undo")
+  follow_diary(tab, june)
+  follow_diary(tab, september)
+  expect counts(tab) == "Undecided 329 351"
+  tab.click("Undo")
+  expect counts(tab) == "Undecided 324 351"
+  tab.press("ctrl+z")
+  expect counts(tab) == "Undecided 320 351" and tab.is_disabled("Undo")
+  tab.press("ctrl+shift+z")
+  tab.reload()
+  expect counts(tab) == "Undecided 324 351"
+}
+
+test "Undo doesn't reach from one client to another" {
+  tab = open_tab("/")
+  follow_diary(tab, june)
+  new_client(tab, "Ada")
+  expect tab.is_disabled("Undo")
+}
+
+test "two tabs keep each other's rulings, and a gap isn't ruled on twice" {
+  (one, other) = (open_tab("/"), open_tab("/"))
+  follow_diary(one, june)
+  one.click(in_row(september, "Follow the documents…"))
+  follow_diary(other, september)
+  expect one.is_visible("That has just been changed in another tab.")
+  expect not one.is_visible("Confirm ruling") and one.is_disabled("Undo")
+  expect counts(one) == "Undecided 329 351" and counts(other) == "Undecided 329 351"
 }

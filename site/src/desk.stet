@@ -2,6 +2,7 @@
 import locale
 import storage
 import time { Date }
+import extra/undo
 import ./example
 import ./rules/clients { Clients }
 import ./rules/counting { Rule }
@@ -11,10 +12,15 @@ import ./rules/period { Period }
 import ./rules/reconciliation
 import ./rules/records { Record }
 
-live store = storage.slot("clients", Clients(example.dossier()))
+live store =
+  storage.slot("clients", Clients(example.dossier()), on.outside_change: @history.clear())
 
 // Each tab can have its own client open.
 var open_id = @store.value.last_opened
+
+// The open client's earlier versions. It's cleared when another tab saves, so that Undo can't erase
+// that tab's work.
+pub var history = undo.History<Dossier>.new(max_steps: 200)
 
 // Until the adviser moves the window, it follows the best one.
 var window_start: Int? = none
@@ -37,8 +43,24 @@ pub fn today() -> Date {
 }
 
 fn change(make_change: pure fn(edit Dossier)) {
+  before = copy @file
+  save(make_change)
+  if @file != before { @history.record(before) }
+}
+
+fn save(make_change: pure fn(edit Dossier)) {
   id = @client.id
   @store.change(saved => saved.change(id, make_change))
+}
+
+pub fn step_back() {
+  var version = copy @file
+  if @history.undo(edit version) { save(it => it = copy version) }
+}
+
+pub fn step_forward() {
+  var version = copy @file
+  if @history.redo(edit version) { save(it => it = copy version) }
 }
 
 // Returns how many of the records were new.
@@ -84,6 +106,7 @@ pub fn set_details(name: Str, covered: Period) {
 pub fn open_client(id: Int) {
   @store.change(saved => saved.last_opened = id)
   @open_id = id
+  @history.clear()
   show_best_window()
 }
 

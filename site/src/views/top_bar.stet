@@ -14,6 +14,24 @@ pub view TopBar() {
       <span class="wide-only">"A diary, checked against tickets and stamps"</span>
     </p>
     <div class="tools no-print">
+      <button
+        class="ghost icon"
+        aria-label="Undo"
+        data-tip="Undo"
+        disabled={not desk.history.can_undo()}
+        on.click={desk.step_back()}
+      >
+        <Icon name={icons.undo_2}/>
+      </button>
+      <button
+        class="ghost icon"
+        aria-label="Redo"
+        data-tip="Redo"
+        disabled={not desk.history.can_redo()}
+        on.click={desk.step_forward()}
+      >
+        <Icon name={icons.redo_2}/>
+      </button>
       <ClientMenu/>
     </div>
   </header>
