@@ -60,7 +60,13 @@ view Beginning() {
   <section class="sheet beginning">
     <h2>"Start with the diary"</h2>
     <ol>
-      <li>"Use " <b>"Add travel"</b> " for each journey in the client's diary."</li>
+      <li>
+        "Use "
+        <b>"Add travel"</b>
+        " or "
+        <b>"Paste rows"</b>
+        " for the journeys in the client's diary."
+      </li>
       <li>"Do the same for the tickets and the passport stamps."</li>
       <li>"Settle the gaps that turn up, and watch the counts narrow."</li>
     </ol>

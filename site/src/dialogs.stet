@@ -8,6 +8,7 @@ pub type Dialog =
   | travel(source: Source, trip: Journey)
   | correction(entry_id: Int)
   | counting_rule
+  | pasting
   | details
   | new_client
 

@@ -18,6 +18,9 @@ pub view Heading() {
       <button on.click={dialogs.open(:counting_rule)}>
         <Icon name={icons.sliders_horizontal}/>"Counting rule"
       </button>
+      <button on.click={dialogs.open(:pasting)}>
+        <Icon name={icons.clipboard_paste}/>"Paste rows"
+      </button>
       <button class="primary" on.click={dialogs.open(:travel(:diary, Journey {}))}>
         <Icon name={icons.plus}/>"Add travel"
       </button>

@@ -4,6 +4,7 @@ import ../desk
 import ../dialogs
 import ../journey
 import ./client_dialog { ClientDialog }
+import ./paste_dialog { PasteDialog }
 import ./record_dialog { RecordDialog }
 import ./rule_dialog { RuleDialog }
 import ./ruling_dialog { RulingDialog }
@@ -19,6 +20,7 @@ pub view OpenDialog() {
   current = dialogs.current else return
 
   match current {
+    :pasting => <PasteDialog/>
     :new_client => <ClientDialog file={none}/>
     :details => <ClientDialog file={desk.file}/>
     :counting_rule => <RuleDialog rule={desk.file.rule}/>

@@ -2,6 +2,7 @@
 import ../desk
 import ../drawing { percent }
 import ../rules/counting { Tally }
+import ../rules/records { Side }
 import ../wording
 
 pub view Summary() {
@@ -20,7 +21,17 @@ pub view Summary() {
       <p id="standing">{wording.standing(@tally, desk.found.rule.threshold)}</p>
       <Meter tally={@tally} size={desk.window.span.size()} threshold={desk.found.rule.threshold}/>
     </div>
+    for side in Side.all {
+      if not desk.file.entries.any(it => it.record.source.side == side) {
+        <p class="alert warning">{without(side)}</p>
+      }
+    }
   </section>
+}
+
+table without(side: Side) -> Str {
+  :diary     => "There's no diary yet, so the firm days rest on the documents alone."
+  :documents => "There are no tickets or stamps yet, so the firm days rest on the diary alone."
 }
 
 // The window's days end to end, with a mark at the threshold.

@@ -1,0 +1,32 @@
+import messages
+import ./rules/helpers { crossings, year }
+
+with Intl = messages.English {}
+
+fn mistake_in(text: Str) -> Text {
+  _ = read_records(text, year()) catch mistake { return mistake.message }
+  "none"
+}
+
+test "rows are read with commas or tabs, with or without a heading, and with either end blank" {
+  rows = "Diary, US, 2025-03-01, Portugal, 2025-03-02, Late, again\n\nstamp,,,PT,2025-03-02\nSTAMP,PT,2025-04-01"
+  text = each(rows, "Source,From,Left,To,Arrived\n{rows}\n,,,,\n", rows.replace(",", "\t"))
+  found = read_records(text, year())
+  expect found.map(it => it.crossing)
+    == crossings("03-01 leaves US, 03-02 enters PT, 03-02 enters PT, 04-01 leaves PT")
+  expect found.map(it => it.source) == [:diary, :diary, :stamp, :stamp]
+  expect found[0].note == "Late, again"
+}
+
+test "a bad row is named by its line" {
+  good = "diary,US,2025-03-01,PT,2025-03-02\n"
+  expect mistake_in("{good}visa,US,2025-03-01")
+    == "Line 2: The source has to be diary, ticket or stamp."
+  expect mistake_in("diary,US,3/4/2025")
+    == "Line 1: “3/4/2025” isn't a date written like 2025-03-31."
+  expect mistake_in("diary,US,2025-03-01,PT") == "Line 1: Give the date of arrival."
+  expect mistake_in("{good}diary,\"US") == "Line 2 can't be read. Check its quotation marks."
+  expect mistake_in(" \n") == "There are no rows to add."
+}
+
+test "no text makes the reader panic" (text: Text) { _ = mistake_in(text) }

@@ -1,0 +1,61 @@
+// Adds many journeys at once, from a spreadsheet.
+import widgets/dialog
+import widgets/toasts
+import ../desk
+import ../dialogs
+import ../spreadsheet
+import ./fields { Problem }
+
+const sample = """
+  diary, US, 2025-02-09, Portugal, 2025-02-10, Moved to Lisbon
+  ticket, US, 2025-02-09, PT, 2025-02-10, TP 218
+  stamp, , , PT, 2025-02-10, Page 6
+  """
+
+pub view PasteDialog() {
+  var text = ""
+  var problem: Text? = none
+
+  fn add() {
+    read = spreadsheet.read_records(@text, desk.file.period) catch mistake {
+      @problem = mistake.message
+      return
+    }
+
+    added = desk.add(read)
+    repeats = if added < read.size {
+      " Skipped {(read.size - added).with_noun("repeat", "repeats")}."
+    } else {
+      ""
+    }
+
+    toasts.show("Added {added.with_noun("record", "records")}.{repeats}")
+    dialogs.close()
+  }
+
+  <dialog.AlertDialog aria-labelledby="paste-title" class="form-dialog" on.close={dialogs.close()}>
+    <form on.submit={add()} on.input={@problem = none}>
+      <hgroup>
+        <h2 id="paste-title">"Paste from a spreadsheet"</h2>
+        <p>
+          "Give a row for each journey: source, from, departure date, to, arrival date and note. "
+          "Leave one end blank for a lone stamp."
+        </p>
+      </hgroup>
+      <label>
+        "Rows"
+        <textarea
+          class="rows"
+          spellcheck="false"
+          placeholder={sample}
+          value={edit @text}
+        ></textarea>
+      </label>
+      <Problem message={@problem}/>
+      <footer>
+        <button type="button" on.click={dialogs.close()}>"Cancel"</button>
+        <button class="primary">"Add these"</button>
+      </footer>
+    </form>
+  </dialog.AlertDialog>
+}

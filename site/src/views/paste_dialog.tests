@@ -1,0 +1,29 @@
+import test_tabs { open_tab }
+import ../helpers { counts, new_client }
+
+with test_tabs
+
+const rows = """
+  diary, PT, 2024-02-20, US, 2024-02-20
+  diary, US, 2024-03-01, PT, 2024-03-02
+  diary, US, 2024-03-01, PT, 2024-03-02
+  """
+
+// February 20 to March 2 is 12 days in a leap year.
+test "rows are added all together or not at all, and repeats are skipped" {
+  tab = open_tab("/")
+  new_client(tab, "Ada")
+  tab.click("Paste rows")
+  tab.type("Rows", "{rows}\nticket, Narnia, 2024-02-20")
+  tab.click("Add these")
+  expect tab.is_visible("Line 4: “Narnia” isn't in the list of countries.")
+
+  tab.type("Rows", rows)
+  tab.click("Add these")
+  expect tab.is_visible("Added 4 records. Skipped 2 repeats.") and counts(tab) == "Met 354 366"
+  expect tab.is_visible(
+    "There are no tickets or stamps yet, so the firm days rest on the diary alone."
+  )
+  tab.click("Undo")
+  expect tab.is_visible("Start with the diary")
+}
