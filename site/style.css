@@ -70,9 +70,14 @@ h2 { font-family: var(--font-heading); font-size: 1.4rem; }
 .legend li { margin: 0; }
 .swatch { display: inline-block; width: 0.75rem; height: 0.75rem; margin-inline-end: 0.4rem; border-radius: 3px; vertical-align: -1px; }
 
+.small-print { color: var(--muted-foreground); font-size: 0.82rem; text-align: center; }
+
+@media screen { .print-only { display: none; } }
 @media print {
   html, body { background: none; print-color-adjust: exact; }
-  .no-print { display: none; }
+  .no-print { display: none !important; }
+  main { padding: 0; }
+  .sheet:not(:has(#gaps)) { break-inside: avoid; }
 }
 
 .beginning { justify-items: center; padding-block: 4rem; }

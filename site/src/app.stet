@@ -4,6 +4,7 @@ import widgets/shortcuts
 import widgets/toasts
 import widgets/tooltips
 import ./desk
+import ./files
 import ./views/country_table { CountryTable }
 import ./views/day_grid { DayGrid }
 import ./views/evidence { Evidence }
@@ -11,6 +12,7 @@ import ./views/gap_list { GapList }
 import ./views/heading { Heading }
 import ./views/open_dialog { OpenDialog }
 import ./views/requests { Requests }
+import ./views/ruling_list { RulingList }
 import ./views/summary { Summary }
 import ./views/timeline { Timeline }
 import ./views/top_bar { TopBar }
@@ -25,6 +27,7 @@ view Page() {
   ]
 
   <main
+    on.drop={for dropped in event.files { files.open_client(dropped) }}
     on.keydown={
       if @listener.press(event, @commands) is some(step) {
         if step == :back { desk.step_back() } else { desk.step_forward() }
@@ -32,12 +35,22 @@ view Page() {
     }
   >
     <TopBar/>
+    if desk.is_unreadable {
+      <p class="alert danger" role="alert">
+        "The clients that this browser had saved couldn't be read, so this is the example."
+      </p>
+    }
     <Heading/>
-    if desk.file.entries.is_empty() and desk.file.rulings.is_empty() {
+    if desk.is_blank {
       <Beginning/>
     } else {
       <Results key={desk.client.id}/>
     }
+    <footer class="small-print">
+      "Everything stays in this browser, so export a client's file to keep a copy. "
+      "A trip that neither the diary nor the documents mention can't be detected. "
+      "These are counts of days, and not tax advice."
+    </footer>
     <OpenDialog/>
     <dialog.ConfirmDialog/>
     <toasts.ToastList/>
@@ -53,6 +66,7 @@ view Results() {
     <div class="stack"><Requests/><CountryTable/><DayGrid/></div>
   </div>
   <Evidence/>
+  <section class="sheet print-only"><h2>"Rulings"</h2><RulingList/></section>
 }
 
 // With no records at all, the two sides would agree on a result that nothing supports.

@@ -27,7 +27,13 @@ pub type Dossier {
   pub readonly rulings: List<Ruling> = [],
   next_id: Int = 1,
 }
+  // No id is used twice, even in a file that has been edited by hand.
   claim every entry in @entries { entry.id < @next_id }
+  claim every i in 1..@entries.size { @entries[i - 1].id < @entries[i].id }
+  // allow(slow-guard): Rulings are made one at a time by hand, so there are few.
+  claim every later in 0..@rulings.size {
+    every earlier in 0..later { @rulings[earlier].id != @rulings[later].id }
+  }
   claim every ruling in @rulings {
     ruling.id < @next_id and every id in ruling.set_aside { id < @next_id }
   }

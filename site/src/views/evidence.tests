@@ -24,7 +24,7 @@ test "a ruling is listed with its reason, and reopening it brings its gap back" 
     == ["United States → Portugal Jun 26 – Jun 27, 2025 Jun 26 – Jun 27, 2025 Settled by ruling"]
 
   show_tab(tab, "Rulings")
-  expect tab.texts(css("#rulings p")) == [
+  expect tab.texts(css(".rulings p")) == [
     "Confirmed: Left the United States on Jun 26, 2025",
     "Confirmed: Arrived in Portugal on Jun 27, 2025",
     "Diary set aside: Left the United States on Jun 22, 2025",

@@ -6,7 +6,7 @@ import ../rules/dossier { Ruling }
 import ../wording
 
 pub view RulingList() {
-  <ol class="list" id="rulings" tabindex="-1">
+  <ol class="list rulings" tabindex="-1">
     for i, ruling in desk.file.rulings { <RulingRow number={i + 1} ruling={ruling}/> }
   </ol>
   if desk.file.rulings.is_empty() {
@@ -25,7 +25,7 @@ view RulingRow(number: Int, ruling: Ruling) {
   <li>
     <div>
       <h3>"Ruling {number} " <small>"made {locale.date(ruling.made_on)}"</small></h3>
-      for crossing in ruling.confirmed key crossing {
+      for i, crossing in ruling.confirmed key i {
         <p><b>"Confirmed: "</b>{wording.crossing(crossing)}</p>
       }
       for entry in @overruled {

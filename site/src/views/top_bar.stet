@@ -1,10 +1,12 @@
 // The page's name, and what can be done with a whole client.
 import icons { Icon }
+import uploads
 import widgets/dialog
 import widgets/menus
 import ../desk
 import ../dialogs
 import ../example
+import ../files
 
 pub view TopBar() {
   <header class="bar">
@@ -33,6 +35,15 @@ pub view TopBar() {
         <Icon name={icons.redo_2}/>
       </button>
       <ClientMenu/>
+      <uploads.FileButton
+        class="ghost"
+        accept=".json"
+        multiple={false}
+        on.files={for chosen in value { files.open_client(chosen) }}
+      >
+        <Icon name={icons.folder_open}/>"Open"
+      </uploads.FileButton>
+      <ExportMenu/>
     </div>
   </header>
 }
@@ -64,5 +75,16 @@ view ClientMenu() {
     <menus.MenuItem on.click={dialogs.open(:new_client)}>"New client…"</menus.MenuItem>
     <menus.MenuItem on.click={desk.add_client(example.dossier())}>"Add the example"</menus.MenuItem>
     <menus.MenuItem on.click={ask_to_delete()}>"Delete this client…"</menus.MenuItem>
+  </menus.Menu>
+}
+
+view ExportMenu() {
+  <menus.Menu class="ghost">
+    view label() { <Icon name={icons.download}/>"Export" }
+    <menus.MenuItem on.click={files.download_client()}>"Client file, to open later"</menus.MenuItem>
+    <menus.MenuItem disabled={desk.is_blank} on.click={files.download_days()}>
+      "This window's days, as CSV"
+    </menus.MenuItem>
+    <menus.MenuItem on.click={Window.print()}>"Print the report"</menus.MenuItem>
   </menus.Menu>
 }
