@@ -27,6 +27,7 @@ h1 { font-size: 2rem; overflow-wrap: anywhere; }
 h2 { font-family: var(--font-heading); font-size: 1.4rem; }
 
 .sheet {
+  --background: var(--card);
   display: grid;
   grid-template-columns: minmax(0, 1fr);
   gap: 1rem;

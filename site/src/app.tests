@@ -14,6 +14,7 @@ test "the example opens on its best window, which is undecided" {
   expect tab.texts(css("#split li"))
     == ["320 qualifying", "31 uncertain", "14 nonqualifying", "365 dates in all"]
   expect tab.is_visible("The firm count is 10 days short of 330, with 31 days still uncertain.")
+  expect tab.is_visible("Start here: Missing trip from the United States to Portugal ↓")
 }
 
 fn follow_diary(tab: BrowserTab, gap: Str) {

@@ -77,6 +77,12 @@ pub fn question(rule: Rule) -> Text {
   "{rule.threshold} {unit(rule.presence)} in {place} in twelve months"
 }
 
+pub fn terms(covered: Period, rule: Rule) -> Text {
+  extent = "The records cover {dates(covered.first, covered.last)}."
+  if rule.region != :abroad { return extent }
+  "{extent} Overnight journeys abroad {if rule.allows_overnight { "count" } else { "don't count" }}."
+}
+
 // Says how far a window is from the threshold.
 pub fn standing(tally: Tally, threshold: counting.Threshold) -> Text {
   match tally.outcome(threshold) {

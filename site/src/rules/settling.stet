@@ -2,30 +2,21 @@
 import ./dossier { Decision, Dossier }
 import ./gaps { Gap }
 import ./reconciliation { Reconciliation }
-import ./records { Crossing, Side, Source }
+import ./records { Crossing, Record, Side }
 
-// A crossing that the adviser can accept or reject, with the sources that have it.
-pub data Point { crossing: Crossing, sources: List<Source>, is_confirmed: Bool }
+// A crossing that the adviser can accept or reject, with the records that have it.
+pub data Point { crossing: Crossing, evidence: List<Record>, is_confirmed: Bool }
 
 pub fn points(file: Dossier, gap: Gap) -> List<Point> {
-  entries = file.in_force()
+  in_force = file.in_force().map(it => it.record)
   var found = List<Point>()
   for crossing in gap.pairs.flat_map(it => it.ends()) {
     if found.any(it => it.crossing == crossing) { continue }
-    found.push(Point {
-      crossing,
-      sources: sources_of(entries, crossing),
-      is_confirmed: file.is_confirmed(crossing),
-    })
+    evidence = in_force.filter(it => it.crossing == crossing).sorted_by(it => Int(it.source))
+    found.push(Point { crossing, evidence, is_confirmed: file.is_confirmed(crossing) })
   }
 
   found.sorted_by(it => it.crossing.date.day_number())
-}
-
-pub fn sources_of(entries: [dossier.Entry], crossing: Crossing) -> List<Source> {
-  Source.all.filter(
-    source => entries.any(it => it.record.source == source and it.record.crossing == crossing)
-  )
 }
 
 // A side can settle a gap only if its own story holds together there.

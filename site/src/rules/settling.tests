@@ -3,7 +3,7 @@
 import ./counting { Presence, Region, Rule }
 import ./countries { Country }
 import ./helpers { crossings, date, dossier_of, year }
-import ./records { Record }
+import ./records { Source }
 import ./reconciliation { reconcile }
 
 type Small = Int where 0 <= it <= 3

@@ -79,11 +79,8 @@ fn shared_ends(a: Trip, b: Trip) -> List<(Crossing, Crossing)> {
 // Trips that differ are paired only within one disputed stretch, so that two separate visits to a
 // country aren't taken for one. The pairs explain a gap, and no count depends on them.
 pub fn pair_up(period: Period, diary: [Trip], documents: [Trip], disputed: [Span]) -> List<Pair> {
-  var unpaired = List<Trip>()
-  for trip in documents {
-    if not diary.has(trip) { unpaired.push(trip) }
-  }
-
+  undocumented = diary.filter(it => not documents.has(it))
+  var unpaired = documents.filter(it => not diary.has(it))
   var pairs = List<Pair>()
   for trip in diary {
     if documents.has(trip) {
@@ -91,10 +88,9 @@ pub fn pair_up(period: Period, diary: [Trip], documents: [Trip], disputed: [Span
       continue
     }
 
-    nearby = unpaired.filter(
-      other => disputed.any(span => trip.touches(period, span) and other.touches(period, span))
-    )
-    partner = closest(trip, nearby, diary.filter(it => not documents.has(it)))
+    stretches = disputed.filter(span => trip.touches(period, span))
+    nearby = unpaired.filter(other => stretches.any(span => other.touches(period, span)))
+    partner = closest(trip, nearby, undocumented)
     unpaired.retain(it => it != partner)
     pairs.push(Pair { diary: trip, documents: partner })
   }

@@ -6,7 +6,11 @@ import ../rules/countries
 pub view CountryField(label: Str, edit name: Text) {
   // A code such as GE is spelled out, so that the adviser sees which country it was taken for.
   fn spell_out() {
-    if countries.named(@name) is some(country) { @name = country.label }
+    if countries.named(@name) is some(country) {
+      @name = country.label
+    } else if countries.matching(@name) is [only] {
+      @name = only.label
+    }
   }
 
   <label>

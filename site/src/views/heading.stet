@@ -10,6 +10,7 @@ pub view Heading() {
     <hgroup>
       <h1>{desk.file.client}</h1>
       <p id="question">"Are there {wording.question(desk.file.rule)}?"</p>
+      <p id="terms">{wording.terms(desk.file.period, desk.file.rule)}</p>
     </hgroup>
     <div class="row no-print">
       <button on.click={dialogs.open(:details)}>

@@ -40,7 +40,7 @@ pub view Requests() {
     </ul>
     if @weighty.is_empty() {
       <p class="muted" id="no-requests">
-        "None for this window: its result stands however the gaps are settled."
+        "None for this window: its result stands whichever way the uncertain days go."
         if desk.window.outcome == :not_met and desk.best_window.outcome != :not_met {
           " Another window does better, so go to the best one."
         }

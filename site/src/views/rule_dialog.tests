@@ -44,6 +44,9 @@ test "the form opens on the rule that was saved" {
   tab.click(overnight)
   tab.type("How much of the day", "The midnight at its end")
   tab.click("Save")
+  expect tab.is_visible(
+    "The records cover Jan 1, 2025 – Jun 30, 2026. Overnight journeys abroad count."
+  )
   tab.click("Counting rule")
   expect tab.is_checked(overnight) and tab.value("How much of the day") == "at_midnight"
 }

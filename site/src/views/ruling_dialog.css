@@ -11,3 +11,4 @@ dl { display: flex; flex-wrap: wrap; gap: 0.4rem 2rem; margin: 0; }
 dt { color: var(--muted-foreground); font-size: 0.8rem; }
 dd { margin: 0; font: 1.3rem var(--font-heading); font-variant-numeric: lining-nums; }
 .preview p { margin: 0.3rem 0 0; font-size: 0.88rem; }
+q { display: block; color: var(--muted-foreground); font-size: 0.8rem; font-style: italic; overflow-wrap: anywhere; }

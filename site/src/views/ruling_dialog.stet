@@ -98,12 +98,17 @@ view PointRow(point: Point, is_ticked: Bool, on.tick: Bool) {
       disabled={point.is_confirmed}
       on.change={on.tick(checked)}
     />
-    <span class="what">{wording.crossing(point.crossing)}</span>
+    <span>
+      <span class="what">{wording.crossing(point.crossing)}</span>
+      for i, record in point.evidence.filter(it => not it.note.is_empty()) key i {
+        <q>{record.note}</q>
+      }
+    </span>
     <small>
       if point.is_confirmed {
         "Earlier ruling"
       } else {
-        {point.sources.map(it => it.label).join(", ")}
+        {point.evidence.map(it => it.source.label).join(", ")}
       }
     </small>
   </label>

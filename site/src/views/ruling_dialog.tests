@@ -67,6 +67,8 @@ test "ticks that contradict each other are shown not to close the gap" {
   tab = open_tab("/")
   tab.click(in_row(june, "Follow the diary…"))
   expect tab.is_visible("This closes the gap.")
+  expect tab.texts(css(".point small")) == ["Diary", "Diary", "Ticket", "Ticket, Stamp"]
+  expect tab.texts(css(".point.rejected q")) == ["Rebooked flight", "Rebooked flight"]
   tab.click("Left the United States on Jun 26, 2025")
   expect tab.is_visible("This leaves 5 days of the gap in dispute.")
 }

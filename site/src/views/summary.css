@@ -30,7 +30,7 @@ dl { display: flex; gap: 2rem; margin: 0; }
 dt { color: var(--muted-foreground); font-size: 0.85rem; }
 dd { margin: 0; font: 400 3rem/1 var(--font-heading); font-variant-numeric: lining-nums; }
 dd.firm { color: var(--primary-text); font-weight: 700; }
-#standing { max-width: 26rem; margin: 0 0 0.25rem; }
+#standing { display: grid; gap: 0.15rem; justify-items: start; margin: 0 0 0.25rem; }
 .alert { grid-column: 1 / -1; margin: 0; }
 
 .meter { position: relative; display: flex; grid-column: 1 / -1; height: 1.1rem; margin-top: 0.75rem; }

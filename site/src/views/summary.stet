@@ -1,6 +1,7 @@
 // The answer for the window that's showing.
 import ../desk
 import ../drawing { percent }
+import ../explaining
 import ../rules/counting { Tally }
 import ../rules/records { Side }
 import ../wording
@@ -18,7 +19,14 @@ pub view Summary() {
         <div><dt>"Firm days"</dt><dd class="firm">{@tally.qualifying}</dd></div>
         <div><dt>"Possible days"</dt><dd>{@tally.possible()}</dd></div>
       </dl>
-      <p id="standing">{wording.standing(@tally, desk.found.rule.threshold)}</p>
+      <p id="standing">
+        <span>{wording.standing(@tally, desk.found.rule.threshold)}</span>
+        if desk.stakes.first() is some(first) and first.weight != :no_effect {
+          <a href="#gaps-title" class="no-print">
+            "Start here: {explaining.headline(first.gap)} ↓"
+          </a>
+        }
+      </p>
       <Meter tally={@tally} size={desk.window.span.size()} threshold={desk.found.rule.threshold}/>
     </div>
     for side in Side.all {
