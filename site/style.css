@@ -9,7 +9,7 @@
   --uncertain: light-dark(#f3b73f, #d9a02f);
   --uncertain-ink: light-dark(#975a06, #f0bd5a);
   --nonqualifying: light-dark(#cdc7bb, #4d4b46);
-  --label-width: clamp(4.2rem, 9vw, 6rem);
+  --track-names-width: clamp(4.2rem, 9vw, 6rem);
 }
 
 html, body { background: var(--paper); }
@@ -27,7 +27,6 @@ h1 { font-size: 2rem; overflow-wrap: anywhere; }
 h2 { font-family: var(--font-heading); font-size: 1.4rem; }
 
 .sheet {
-  --background: var(--card);
   display: grid;
   grid-template-columns: minmax(0, 1fr);
   gap: 1rem;
@@ -40,6 +39,9 @@ h2 { font-family: var(--font-heading); font-size: 1.4rem; }
 
 .halves { display: grid; grid-template-columns: repeat(auto-fit, minmax(min(28rem, 100%), 1fr)); gap: 1.25rem; align-items: start; }
 .halves > .stack { display: grid; grid-template-columns: minmax(0, 1fr); gap: 1.25rem; }
+
+.sheet tr { --row-background: var(--card); }
+.sheet thead th { background: var(--card); }
 
 .sheet-head { display: flex; flex-wrap: wrap; gap: 0.5rem 1rem; align-items: start; justify-content: space-between; }
 .sheet-head hgroup { flex: 1 1 16rem; }

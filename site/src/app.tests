@@ -56,3 +56,25 @@ test "two tabs keep each other's rulings, and a gap isn't ruled on twice" {
   expect not one.is_visible("Confirm ruling") and one.is_disabled("Undo")
   expect counts(one) == "Undecided 329 351" and counts(other) == "Undecided 329 351"
 }
+
+test "the page fits a phone" {
+  tab = open_tab("/")
+  tab.resize(360, 800)
+  expect not tab.overflows_horizontally(css("html"))
+  (table, sheet) = (tab.bounding_box(css("#countries table")), tab.bounding_box(css("#countries")))
+  expect table.x + table.width <= sheet.x + sheet.width
+}
+
+test "saved text that can't be read is reported" {
+  tab = open_tab("/")
+  tab.store(:local, "clients", "\{\"all\": []}")
+  tab.reload()
+  expect tab.is_visible(
+    "The clients that this browser had saved couldn't be read, so this is the example."
+  )
+}
+
+test "clicking and typing at random breaks nothing" {
+  set_time_limit(180s)
+  open_tab("/").run_random_steps(60)
+}

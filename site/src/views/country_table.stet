@@ -4,21 +4,19 @@ import extra/data_table
 import ../desk
 import ../wording
 
-data Line { country: Text, firm: Int, uncertain: Int, possible: Int }
+data Line { country: Text, firm: Int, possible: Int }
 Line is fields.Fields
 
 pub view CountryTable() {
   live lines = desk.found.days_by_country(desk.window.span).map(it => Line {
     country: it.country.label,
     firm: it.tally.qualifying,
-    uncertain: it.tally.uncertain,
     possible: it.tally.possible(),
   })
 
   live columns = [
     data_table.column("country", "Country"),
     data_table.column("firm", "Firm"),
-    data_table.column("uncertain", "Uncertain"),
     data_table.column("possible", "Possible"),
   ]
   live table = data_table.table(@lines, line => line.country, @columns)

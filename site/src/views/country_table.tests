@@ -8,11 +8,11 @@ with test_tabs
 test "each country has its firm and possible days" {
   tab = open_tab("/")
   expect tab.texts(css("#countries tbody tr")) == [
-    "Portugal 292 36 328",
-    "United States 11 28 39",
-    "United Kingdom 8 22 30",
-    "Morocco 6 22 28",
-    "France 4 22 26",
-    "Spain 0 25 25",
+    "Portugal 292 328",
+    "United States 11 39",
+    "United Kingdom 8 30",
+    "Morocco 6 28",
+    "France 4 26",
+    "Spain 0 25",
   ]
 }

@@ -23,7 +23,14 @@ pub view Evidence() {
   }
 
   <section class="sheet no-print" aria-labelledby="evidence-title">
-    <h2 id="evidence-title">"The evidence"</h2>
+    <header class="sheet-head">
+      <hgroup>
+        <h2 id="evidence-title">"The evidence"</h2>
+        <p>
+          "Departures and arrivals are paired into trips, and each side's trips with the other's."
+        </p>
+      </hgroup>
+    </header>
     <tabs.Tabs
       id="evidence"
       aria-label="Evidence"

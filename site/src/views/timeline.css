@@ -1,4 +1,4 @@
-.ribbons { display: grid; grid-template-columns: var(--label-width) minmax(0, 1fr); }
+.ribbons { display: grid; grid-template-columns: var(--track-names-width) minmax(0, 1fr); }
 .names, .tracks { display: grid; grid-auto-rows: 1.9rem; gap: 0.3rem; padding-block: 0.45rem; }
 .names { align-items: center; font-size: 0.85rem; font-weight: 600; }
 .tracks { position: relative; cursor: grab; touch-action: pan-y; user-select: none; }
@@ -38,7 +38,7 @@
 .axis { position: relative; grid-column: 2; height: 1.3rem; margin-top: 0.2rem; overflow: hidden; }
 .axis span { position: absolute; padding-left: 0.25rem; border-left: 1px solid var(--input); color: var(--muted-foreground); font-size: 0.72rem; }
 .axis .year { color: var(--foreground); font-weight: 700; }
-.key { margin: -0.5rem 0 0 var(--label-width); }
+.key { margin: -0.5rem 0 0 var(--track-names-width); }
 
 @media (max-width: 40rem) {
   .names { font-size: 0.7rem; }

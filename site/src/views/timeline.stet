@@ -36,6 +36,7 @@ pub view Timeline() {
 view Ribbons() {
   // How many days into the window the pointer holds it.
   var grip: Int? = none
+  var taken_from = 0
   live size = desk.found.period.size()
   live span = desk.window.span
 
@@ -44,11 +45,18 @@ view Ribbons() {
   }
 
   fn take_hold(day: Int) {
+    @taken_from = @span.start
     @grip = if @span.has(day) { day - @span.start } else { @span.size() / 2 }
     drag_to(day)
   }
 
   fn drag_to(day: Int) { desk.slide_to(day - (@grip else return)) }
+
+  // A finger that was only scrolling the page leaves the window where it was.
+  fn put_back() {
+    if @grip is not none { desk.slide_to(@taken_from) }
+    @grip = none
+  }
 
   <div class="ribbons">
     <div class="names"><span>"Diary"</span><span>"Documents"</span><span>"Counted"</span></div>
@@ -58,7 +66,7 @@ view Ribbons() {
       on.pointerdown={if event.button == 0 { take_hold(day_under(event)) }}
       on.pointermove={drag_to(day_under(event))}
       on.pointerup={@grip = none}
-      on.pointercancel={@grip = none}
+      on.pointercancel={put_back()}
     >
       for side in Side.all { <CountryRibbon side={side}/> }
       <VerdictRibbon/>

@@ -55,3 +55,12 @@ test "the window follows a drag, stops at the period's end, and stays when it's 
   tab.point_at(tracks, 10.0, 20.0)
   expect tab.texts(css("#window-dates")) == ["Jul 1, 2025 – Jun 30, 2026"]
 }
+
+test "an interrupted touch puts the window back" {
+  tab = open_tab("/")
+  tracks = css("#tracks")
+  tab.finger_down(tracks, tab.bounding_box(tracks).width - 5.0, 20.0)
+  expect tab.texts(css("#window-dates")) == ["Jul 1, 2025 – Jun 30, 2026"]
+  tab.cancel_touch()
+  expect tab.texts(css("#window-dates")) == ["Feb 11, 2025 – Feb 10, 2026"]
+}

@@ -1,6 +1,6 @@
 .chart {
   display: grid;
-  grid-template-columns: var(--label-width) minmax(0, 1fr);
+  grid-template-columns: var(--track-names-width) minmax(0, 1fr);
   padding-top: 1rem;
   border-top: 1px solid var(--border);
 }
@@ -21,7 +21,7 @@ polyline.possible { stroke: var(--uncertain); }
 .cursor b { position: absolute; left: -1px; width: 0.7rem; height: 0.7rem; border: 2px solid var(--card); border-radius: 50%; translate: -50% -50%; }
 .cursor .firm { background: var(--qualifying); }
 .cursor .possible { background: var(--uncertain); }
-.cursor span { position: absolute; left: 0.8rem; font-size: 0.78rem; white-space: nowrap; }
+.cursor span { position: absolute; left: 0.8rem; padding-inline: 0.25rem; border-radius: 4px; background: color-mix(in srgb, var(--card) 88%, transparent); font-size: 0.78rem; white-space: nowrap; }
 .cursor .firm span { top: 0.3rem; }
 .cursor .possible span { bottom: 0.3rem; }
 .flipped span { right: 0.8rem; left: auto; }
