@@ -120,12 +120,19 @@ pub data Stake { gap: Gap, days: Size, weight: Weight }
 pub fn rank(found: Reconciliation, gaps: [Gap], window: Window) -> List<Stake> {
   claim result.size == gaps.size and every gap in gaps { result.any(it => it.gap == gap) }
   claim every i in 1..result.size { result[i - 1].days >= result[i].days }
+  claim every stake in result { is_weighed_right(stake, found, window) }
 
   gaps.map(gap => stake_in(found, gap, window)).sorted_by(it => -it.days)
 }
 
+spec fn is_weighed_right(stake: Stake, found: Reconciliation, window: Window) -> Bool {
+  shared = stake.gap.span.overlap(window.span)
+  stake.days == found.verdicts[shared.start..shared.end].count(it => it == :uncertain)
+    and stake.weight == weigh(window.tally, found.rule.threshold, stake.days)
+}
+
 fn stake_in(found: Reconciliation, gap: Gap, window: Window) -> Stake {
-  claim result.gap == gap
+  claim result.gap == gap and is_weighed_right(result, found, window)
 
   shared = gap.span.overlap(window.span)
   days = counting.tally(found.verdicts[shared.start..shared.end]).uncertain

@@ -81,6 +81,10 @@ pub fn Reconciliation.best_window(self) -> Window {
   require not @windows.is_empty()
   claim @windows.has(result) and every other in @windows { merit(other) <= merit(result) }
 
+  // A client who meets the threshold in some window is never shown a worse one as her best.
+  claim if @windows.any(it => it.outcome == :met) { result.outcome == :met }
+  claim if result.outcome == :not_met { @windows.all(it => it.outcome == :not_met) }
+
   var best = copy @windows[0]
   for window in @windows {
     if merit(window) > merit(best) { best = window }
