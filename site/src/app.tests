@@ -78,3 +78,12 @@ test "clicking and typing at random breaks nothing" {
   set_time_limit(180s)
   open_tab("/").run_random_steps(60)
 }
+
+test "the meter is drawn to scale, with its mark at the threshold" {
+  tab = open_tab("/")
+  meter = tab.bounding_box(css(".meter"))
+  day = meter.width / 365.0
+  expect tab.bounding_boxes(css(".meter span")).map(it => (it.width / day).round())
+    == [320.0, 31.0, 14.0]
+  expect ((tab.bounding_box(css(".meter b")).x - meter.x) / day).round() == 330.0
+}

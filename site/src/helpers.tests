@@ -15,6 +15,12 @@ pub fn type_journey(tab: BrowserTab, from: Str, leaves: Str, to: Str, lands: Str
   tab.type("Arrival date", lands)
 }
 
+pub fn paste_rows(tab: BrowserTab, rows: Str) {
+  tab.click("Paste rows")
+  tab.type("Rows", rows)
+  tab.click("Add these")
+}
+
 pub fn show_tab(tab: BrowserTab, name: Str) {
   label = tab.texts(css("[role=tab]")).first_where(it => it.starts_with(name)) else panic("no tab")
   tab.click(label)

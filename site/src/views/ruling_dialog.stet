@@ -68,6 +68,11 @@ pub view RulingDialog(gap: Gap, follows: Side?) {
           />
         }
       </div>
+      if @points.any(it => it.is_confirmed) {
+        <small class="muted">
+          "To untick what an earlier ruling confirmed, reopen it under Rulings."
+        </small>
+      }
       <label>
         <input type="checkbox" checked={edit @adds_trip}/>"Add travel that no record shows"
       </label>

@@ -1,5 +1,5 @@
 import test_tabs { BrowserTab, css, in_row, open_tab }
-import ../helpers { counts }
+import ../helpers { counts, paste_rows }
 
 with test_tabs
 
@@ -71,4 +71,29 @@ test "ticks that contradict each other are shown not to close the gap" {
   expect tab.texts(css(".point.rejected q")) == ["Rebooked flight", "Rebooked flight"]
   tab.click("Left the United States on Jun 26, 2025")
   expect tab.is_visible("This leaves 5 days of the gap in dispute.")
+}
+
+test "a ticket that contradicts a confirmed return puts its days back in doubt" {
+  tab = open_tab("/")
+  tab.click("Confirm the missing trip…")
+  type_return(tab, "2025-12-27", "2025-12-28")
+  tab.click("Confirm ruling")
+  expect tab.texts(css(".toast")) == ["Ruling made: 332 firm, 341 possible, met. ×"]
+
+  paste_rows(tab, "ticket, US, 2026-01-02, PT, 2026-01-03")
+  expect counts(tab) == "Undecided 326 342"
+  tab.click("Confirm the missing trip…")
+  expect tab.is_disabled("Left the United States on Dec 27, 2025")
+  expect tab.is_visible("To untick what an earlier ruling confirmed, reopen it under Rulings.")
+}
+
+// The trip takes 41 days from the first windows, and none from the last.
+test "a ruling leaves the window where its preview had it, even if another is now better" {
+  tab = open_tab("/")
+  paste_rows(tab, "diary, PT, 2025-03-01, GU, 2025-03-01\ndiary, GU, 2025-04-10, PT, 2025-04-10")
+  tab.click(in_row("No documents for the trip to Guam", "Follow the diary…"))
+  tab.click("Confirm ruling")
+  expect counts(tab) == "Not met 279 310"
+  tab.click("Go to the best window")
+  expect tab.texts(css("#counts dd"))[0] == "301"
 }
