@@ -11,3 +11,11 @@ test "the grid has each of the window's dates once, in its own color" {
   expect tab.attribute(css("[data-date='2025-06-26']"), "data-tip")
     == "Jun 26, 2025: uncertain. Diary: Portugal. Documents: United States → in transit."
 }
+
+test "each date is under its day of the month" {
+  tab = open_tab("/")
+  fifteenth = tab.bounding_box(css(".heading span", text: "15")).x
+  for date in ["2025-02-15", "2025-12-15"] {
+    expect tab.bounding_box(css("[data-date='{date}']")).x == fifteenth
+  }
+}

@@ -64,3 +64,15 @@ test "an interrupted touch puts the window back" {
   tab.cancel_touch()
   expect tab.texts(css("#window-dates")) == ["Feb 11, 2025 – Feb 10, 2026"]
 }
+
+test "the chart's cursor stands at the window's start, on either side of the threshold" {
+  tab = open_tab("/")
+  tab.type("Window start", "60")
+  plot = tab.bounding_box(css(".plot"))
+  expect ((tab.bounding_box(css(".cursor")).x + 1.0 - plot.x) / plot.width * 181.0).round() == 60.0
+
+  // The chart runs down from 359 to 276.
+  heights = tab.bounding_boxes(css(".threshold, .cursor b")).map(it => it.y + it.height / 2.0)
+  expect heights.map(y => (359.0 - (y - plot.y) / plot.height * 83.0).round())
+    == [330.0, 342.0, 311.0]
+}
