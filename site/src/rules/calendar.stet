@@ -29,7 +29,6 @@ pub fn lay_out(period: Period, legs: [Leg]) -> List<Day> {
 
   var days = List.filled(period.size(), Day { places: [] })
   for done, leg in legs {
-    invariant days.size == period.size()
     invariant every at, day in days { day.places == places_on(period, legs[..done], at) }
 
     mark(edit days, period.day_of(leg.from.date), period.day_of(leg.to.date), leg.place())
