@@ -29,7 +29,7 @@ test "the slider moves the window, and the button brings the best one back" {
     and tab.is_disabled("This is the best window")
 }
 
-// The counts run from 284 to 351, so with its margin of 8 the chart's top is 359.
+// The counts run from 283 to 351, so with its margin of 8 the chart's top is 359.
 test "the chart's lines pass through each window's counts" {
   tab = open_tab("/")
   firm = (tab.attribute(css("polyline.firm"), "points") else "").split(' ').list()
@@ -71,8 +71,8 @@ test "the chart's cursor stands at the window's start, on either side of the thr
   plot = tab.bounding_box(css(".plot"))
   expect ((tab.bounding_box(css(".cursor")).x + 1.0 - plot.x) / plot.width * 181.0).round() == 60.0
 
-  // The chart runs down from 359 to 276.
+  // The chart runs down from 359 to 275.
   heights = tab.bounding_boxes(css(".threshold, .cursor b")).map(it => it.y + it.height / 2.0)
-  expect heights.map(y => (359.0 - (y - plot.y) / plot.height * 83.0).round())
+  expect heights.map(y => (359.0 - (y - plot.y) / plot.height * 84.0).round())
     == [330.0, 342.0, 311.0]
 }
