@@ -1,4 +1,5 @@
-import test_tabs { css, open_tab }
+import test_tabs { BrowserTab, css, open_tab }
+import ../helpers { counts, new_client, paste_rows, type_journey }
 
 with test_tabs
 
@@ -45,4 +46,58 @@ test "only the documents that could change the result are asked for" {
   expect tab.count(css("#requests p")) == 0
     and tab.has_text(css("#no-requests"), "Another window does better")
   expect tab.texts(css(".gap .stake b"))[2..] == ["Outside this window", "Outside this window"]
+}
+
+const out = "PT, 2024-03-01, US, 2024-03-01"
+const back = "US, 2024-03-11, PT, 2024-03-12"
+const to_spain = "PT, 2024-03-20, ES, 2024-03-20"
+const from_spain = "ES, 2024-03-20, PT, 2024-03-20"
+
+fn open_with(diary: [Str], tickets: [Str]) -> BrowserTab {
+  tab = open_tab("/")
+  new_client(tab, "Ada")
+  paste_rows(tab, (diary.map(it => "diary, {it}") + tickets.map(it => "ticket, {it}")).join("\n"))
+  tab
+}
+
+test "a return that's missing before a day trip leaves only the days up to it in doubt" {
+  tab = open_with([out, to_spain, from_spain], [out, to_spain, from_spain])
+  expect counts(tab) == "Met 346 366"
+  expect tab.texts(css(".gap h3, .gap .stake")) == [
+    "Missing trip from the United States to Portugal",
+    "Mar 1 – Mar 20, 2024 · 20 uncertain days in this window",
+  ]
+
+  tab.click("Confirm the missing trip…")
+  type_journey(tab, "US", "2024-03-11", "PT", "2024-03-12")
+  tab.click("Confirm ruling")
+  expect counts(tab) == "Met 354 354" and tab.count(css(".gap")) == 0
+}
+
+test "a day trip after a break began in the country that she next leaves" {
+  trips = [out, to_spain, from_spain, "ES, 2024-03-25, PT, 2024-03-25"]
+  tab = open_with(trips, trips)
+  expect counts(tab) == "Met 346 366"
+  expect tab.texts(css(".gap h3, .gap .stake")) == [
+    "Missing trip from the United States to Spain",
+    "Mar 1 – Mar 20, 2024 · 20 uncertain days in this window",
+  ]
+}
+
+test "a return that only the diary has, before a day trip, is all that's in doubt" {
+  tab = open_with([out, back, to_spain, from_spain], [out, to_spain, from_spain])
+  expect counts(tab) == "Met 346 366"
+  expect tab.texts(css(".gap .stake"))
+    == ["Mar 1 – Mar 20, 2024 · 20 uncertain days in this window"]
+
+  tab.click("Counting rule")
+  tab.type("Threshold, in days", "350")
+  tab.click("Save")
+  expect counts(tab) == "Undecided 346 366"
+  expect tab.texts(css("#requests p"))
+    == ["Ticket or stamp for United States → Portugal, Mar 11 – Mar 12, 2024"]
+
+  tab.click("Follow the diary…")
+  tab.click("Confirm ruling")
+  expect counts(tab) == "Met 354 354"
 }
