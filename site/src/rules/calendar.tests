@@ -1,4 +1,6 @@
 import ./helpers { crossings, year }
+import ./countries
+import ./records
 
 // The calendar in short, with a count for each run of days that are alike.
 fn sketch(text: Str) -> Text {
@@ -59,4 +61,51 @@ test "an arrival before its departure is impossible" {
 test "travel on the first and last days is laid out" {
   expect sketch("01-01 leaves PT, 01-01 enters ES, 12-31 leaves ES, 12-31 enters PT")
     == "1 PT>ES, 363 ES, 1 ES>PT"
+}
+
+fn day_trip(on: Str) -> Text {
+  "{on} leaves PT, {on} enters ES, {on} leaves ES, {on} enters PT"
+}
+
+const to_america = "01-10 leaves PT, 01-10 enters US"
+
+test "day trips after a break take their order from the first record that can give it" {
+  trips = "{to_america}, {day_trip("01-20")}, {day_trip("01-25")}"
+  expect sketch(trips) == "9 PT, 11 ?, 4 PT, 1 PT>ES>PT, 340 PT"
+  expect sketch("{trips}, 01-30 leaves ES, 01-30 enters PT")
+    == "9 PT, 11 ?, 4 ES, 1 ES>PT>ES, 4 ES, 1 ES>PT, 335 PT"
+}
+
+test "a day trip that fits equally well either way begins where she was, or else alphabetically" {
+  expect sketch("{day_trip("01-05")}, 01-30 leaves ES, 01-30 enters PT") == "4 PT, 26 ?, 335 PT"
+  expect sketch("01-02 leaves PT, 01-02 enters ES, {day_trip("01-05")}")
+    == "1 PT, 1 PT>ES, 2 ES, 361 ?"
+  from_france = "01-30 leaves FR, 01-30 enters PT"
+  expect sketch("{to_america}, {day_trip("01-20")}, {day_trip("01-25")}, {from_france}")
+    == "9 PT, 11 ?, 4 PT, 6 ?, 335 PT"
+}
+
+test "a day trip isn't taken apart just to move a break" {
+  expect sketch("{to_america}, 01-19 leaves US, {day_trip("01-20")}")
+    == "9 PT, 1 PT>US, 8 US, 2 ?, 345 PT"
+  expect sketch("{to_america}, 01-20 leaves PT, 01-20 enters PT") == "9 PT, 11 ?, 345 PT"
+}
+
+// A flight from Spain to America, and then a day trip from Portugal, would make one break too.
+test "a missing return isn't hidden inside a day that has stopovers" {
+  stopovers = "01-10 enters PT, 01-10 leaves PT, 01-10 enters GB, 01-10 leaves GB"
+  expect sketch("01-02 leaves PT, 01-02 enters ES, 01-10 leaves ES, {stopovers}, 01-10 enters US")
+    == "1 PT, 1 PT>ES, 7 ES, 356 ?"
+}
+
+test "a day trip that lacks its middle journey puts only that day in doubt" {
+  expect sketch("01-05 leaves PT, 01-05 enters FR, 01-05 leaves ES, 01-05 enters PT")
+    == "4 PT, 1 ?, 360 PT"
+}
+
+test "a day that names every country is laid out" {
+  on = year().date_of(9)
+  everywhere =
+    countries.Country.all.flat_map(it => [records.arrival(on, it), records.departure(on, it)])
+  expect lay_out(year(), route.legs(year(), everywhere)).all(it => it.is_known())
 }

@@ -1,6 +1,7 @@
 // Puts one account's crossings in order, and says where the client was between each and the next.
-import time { Date }
+import time
 import ./countries { Country }
+import ./ordering
 import ./period { Period }
 import ./records { Crossing }
 
@@ -79,31 +80,6 @@ pub fn in_order(period: Period, crossings: [Crossing]) -> List<Crossing> {
     if period.has(crossing.date) and not found.has(crossing) { found.push(crossing) }
   }
 
-  turns = turns_within_days(found, period.starts_in)
+  turns = ordering.turns_within_days(period, found)
   found.sorted_by(it => (period.day_of(it.date), turns.get(it) else panic("it has a turn")))
-}
-
-// Records have no times, so each day's crossings are numbered in the order that makes a route.
-fn turns_within_days(crossings: [Crossing], starts_in: Country) -> Map<Crossing, Int> {
-  var by_date = Map<Date, List<Crossing>>()
-  for crossing in crossings.sorted_by(it => it.date.day_number()) {
-    by_date.get_or_insert(crossing.date, []).push(crossing)
-  }
-
-  var turns = Map<Crossing, Int>(), woke_in: Country? = starts_in
-  for _, day in by_date {
-    ordered = day.sorted_by(it => (stage(it, day, woke_in), Int(it.country), Int(it.direction)))
-    for turn, crossing in ordered {
-      turns[crossing] = turn
-      woke_in = if crossing.direction == :arrival { crossing.country } else { none }
-    }
-  }
-
-  turns
-}
-
-// A day of travel begins with a departure, goes through its stopovers, and ends with an arrival.
-fn stage(crossing: Crossing, day: [Crossing], woke_in: Country?) -> Int {
-  is_stopover = woke_in != crossing.country and day.count(it => it.country == crossing.country) == 2
-  if is_stopover { 1 } else if crossing.direction == :departure { 0 } else { 2 }
 }

@@ -1,0 +1,110 @@
+// Records have no times, so the crossings on one date are read in the order that fits best.
+import ./period { Period }
+import ./records { Crossing }
+import ./route { Leg }
+
+// How badly an order fits, where less is better and breaks count most. A day's flaws are what keeps
+// it from being a whole route by itself, from a departure to an arrival.
+data Misfit { breaks: Int = 0, flaws: Int = 0 }
+
+Misfit is Ordered
+
+// One order for a day, with its misfit from there to the end of the period.
+data Reading { order: List<Crossing>, misfit: Misfit }
+
+fn is_break(from: Crossing, to: Crossing) -> Bool { (Leg { from, to }).place() == :unknown }
+
+fn Reading.misfit_after(self, from: Crossing) -> Misfit {
+  Misfit { ..@misfit, breaks: @misfit.breaks + Int(is_break(from, @order[0])) }
+}
+
+// Of readings that fit equally well, it's the first that goes on from where she was.
+fn best_after(from: Crossing, readings: [Reading]) -> read Reading {
+  readings.min_by(it => (it.misfit_after(from), is_break(from, it.order[0])))
+    else panic("every day has a reading")
+}
+
+// Numbers each day's crossings, which all have to differ.
+pub fn turns_within_days(period: Period, crossings: [Crossing]) -> Map<Crossing, Int> {
+  sorted = crossings.sorted_by(it => (it.date.day_number(), Int(it.country), Int(it.direction)))
+
+  // A day's order can hang on any later day's, so the days are weighed from the last to the first.
+  var days: List<List<Reading>> = [[Reading { order: [period.closing()], misfit: Misfit {} }]]
+  for day in reverse sorted.chunks_by(it => it.date) {
+    days.push(readings_of(day, days[days.size - 1]))
+  }
+
+  var turns = Map<Crossing, Int>(), from = period.opening()
+  for readings in reverse days[1..] {
+    for turn, crossing in best_after(copy from, readings).order {
+      turns[crossing] = turn
+      from = crossing
+    }
+  }
+
+  turns
+}
+
+// The best reading that begins with each of the day's crossings.
+fn readings_of(day: [Crossing], next_day: [Reading]) -> List<Reading> {
+  onward = Map.of(day, it => (it, best_after(it, next_day).misfit_after(it)))
+  by_country = day.group_by(it => it.country)
+  endings = day.reversed().sorted_by(it => onward[it])
+  day.map(first => {
+    var tried = Set<(records.Direction, Int, Bool)>(), found = List<Reading>()
+    for last in endings {
+      // Endings of one kind make the same breaks within the day, so only the best is tried.
+      kind = (last.direction, by_country[last.country].size, last.country == first.country)
+      if (last == first and day.size > 1) or tried.has(kind) { continue }
+      tried.add(kind)
+
+      order = order_between(first, last, day)
+      breaks = breaks_within(order)
+      flaws = breaks + Int(first.direction == :arrival) + Int(last.direction == :departure)
+      rest = onward[last]
+      found.push(Reading {
+        order,
+        misfit: Misfit { breaks: breaks + rest.breaks, flaws: flaws + rest.flaws },
+      })
+    }
+
+    found.min_by(it => it.misfit) else panic("a day has an end")
+  })
+}
+
+fn breaks_within(order: [Crossing]) -> Int {
+  var breaks = 0
+  for i in 1..order.size { breaks += Int(is_break(order[i - 1], order[i])) }
+  breaks
+}
+
+// The first journey goes by way of all the stopovers, and then departures and arrivals take turns.
+// `day` is sorted by country, with an arrival before a departure.
+fn order_between(first: Crossing, last: Crossing, day: [Crossing]) -> List<Crossing> {
+  if first == last { return [first] }
+  between = day.filter(it => it != first and it != last)
+  var stopovers = List<Crossing>(), departures = List<Crossing>(), arrivals = List<Crossing>()
+  for visit in between.chunks_by(it => it.country) {
+    if visit.size == 2 {
+      stopovers.extend(visit)
+    } else if visit[0].direction == :departure {
+      departures.extend(visit)
+    } else {
+      arrivals.extend(visit)
+    }
+  }
+
+  // A stay at either end of the day is kept together, and no journey ends where it began.
+  departures.sort_by(it => (it.country != first.country, it.country != last.country))
+  arrivals.sort_by(it => (it.country == last.country, it.country == first.country))
+  var order: List<Crossing> = [first], ending: List<Crossing> = [last]
+  if first.direction == :arrival and not departures.is_empty() { order.push(departures.remove(0)) }
+  if last.direction == :departure and arrivals.pop() is some(landing) { ending.insert(0, landing) }
+
+  order.extend(stopovers)
+  for i in 0..max(arrivals.size, departures.size) {
+    order.extend([arrivals.get(i), departures.get(i)].filter_map(it => it))
+  }
+
+  order + ending
+}
