@@ -101,3 +101,25 @@ test "a return that only the diary has, before a day trip, is all that's in doub
   tab.click("Confirm ruling")
   expect counts(tab) == "Met 354 354"
 }
+
+const missing_return =
+  "Ticket or stamp for United States → Portugal, at some time in Mar 1 – Dec 31, 2024"
+
+test "a return that neither side has is asked for, though only one side has the trip out" {
+  is_in_diary = each(true, false)
+  tab = if is_in_diary { open_with([out], []) } else { open_with([], [out]) }
+  paper = if is_in_diary { "Ticket or stamp" } else { "Boarding pass, or the client's word," }
+  papers: List<Text> = [missing_return, "{paper} for Portugal → United States, Mar 1, 2024"]
+  expect counts(tab) == "Undecided 60 366"
+  expect tab.texts(css("#requests p")) == papers and tab.texts(css("#requests b")) == ["306 days"]
+  tab.click("Copy list")
+  expect tab.copied() == "Could you look for these?\n- {papers.join("\n- ")}"
+}
+
+test "a return that one side has is asked for just once, by its own dates" {
+  is_in_diary = each(true, false)
+  tab = if is_in_diary { open_with([out, back], [out]) } else { open_with([out], [out, back]) }
+  paper = if is_in_diary { "Ticket or stamp" } else { "Boarding pass, or the client's word," }
+  expect tab.texts(css("#requests p"))
+    == ["{paper} for United States → Portugal, Mar 11 – Mar 12, 2024"]
+}
