@@ -1,6 +1,8 @@
 import messages
+import ./rules/countries { Country }
 import ./rules/helpers { dossier_of, year }
 import ./rules/reconciliation
+import ./rules/records { Record, Side, Source }
 
 with Intl = messages.English {}
 
@@ -33,4 +35,80 @@ test "the end of the period isn't described as a departure" {
   out = "12-20 leaves PT, 12-20 enters US"
   expect sequence(year(), only_gap(out, out).breaks[0].leg)
     .contains("next ends the period in Portugal")
+}
+
+type Choice = Int where 0 <= it <= 2
+data Move { to: Choice, is_in_diary: Bool, has_ticket: Bool }
+data Flight { from: Country, to: Country, day: Int, sides: List<Side> }
+
+const places: List<Country> = [:portugal, :united_states, :spain]
+
+// A client's true flights, ten days apart, each of which either side may lack.
+fn flights_of(moves: [Move]) -> List<Flight> {
+  var flights = List<Flight>(), here = Country.portugal
+  for move in moves.first_items(10) {
+    to = places[move.to]
+    if to == here { continue }
+    sides = Side.all.filter(it => if it == :diary { move.is_in_diary } else { move.has_ticket })
+    flights.push(Flight { from: here, to, day: 10 + 10 * flights.size, sides })
+    here = to
+  }
+
+  flights
+}
+
+fn gaps_among(flights: [Flight]) -> List<Gap> {
+  var file = dossier_of("", "")
+  file.period.ends_in = flights.last()?.to else :portugal
+  for flight in flights {
+    on = year().date_of(flight.day)
+    for source in [Source.diary, Source.ticket].filter(it => flight.sides.has(it.side)) {
+      file.add(Record { source, crossing: records.departure(on, flight.from) })
+      file.add(Record { source, crossing: records.arrival(on, flight.to) })
+    }
+  }
+
+  gaps.find(reconciliation.reconcile(file)).gaps
+}
+
+// Whether a side lacks this flight and has those on both sides of it, which shows that it's
+// missing.
+fn is_missed(flights: [Flight], at: Int) -> Bool {
+  neighbors = [flights.get(at - 1), flights.get(at + 1)].filter_map(it => it)
+  Side.all.any(side => not flights[at].sides.has(side) and neighbors.all(it => it.sides.has(side)))
+}
+
+fn at_some_time(flight: Flight, first_day: Int, last_day: Int) -> Text {
+  dates = wording.dates(year().date_of(first_day), year().date_of(last_day))
+  "Ticket or stamp for {flight.from.label} → {flight.to.label}, at some time in {dates}"
+}
+
+test "a missed flight that neither side has is asked for, between dates that it falls in" (
+  moves: List<Move>,
+) {
+  flights = flights_of(moves)
+  papers = gaps_among(flights).flat_map(wanted)
+  days = [0, 364].list() + flights.map(it => it.day)
+  for at, flight in flights {
+    if not flight.sides.is_empty() or not is_missed(flights, at) { continue }
+    (earlier, later) = (days.filter(it => it < flight.day), days.filter(it => it > flight.day))
+    expect earlier.any(first => later.any(last => papers.has(at_some_time(flight, first, last))))
+  }
+}
+
+test "a missed flight that one side has is asked for once, by its own date" (moves: List<Move>) {
+  flights = flights_of(moves)
+  found = gaps_among(flights)
+  papers = found.flat_map(wanted)
+  for at, flight in flights {
+    if flight.sides.is_empty() or not is_missed(flights, at) { continue }
+    date = locale.date(year().date_of(flight.day))
+    by_date = papers.filter(it => it.contains(date) and not it.contains("at some time"))
+    expect by_date.size == 1
+
+    // A diary's flight that has been paired with another flight's ticket still needs its own.
+    if flight.sides == [:diary] and by_date[0].starts_with("Boarding pass") { continue }
+    (first, last) = (flights.get(at - 1)?.day else 0, flights.get(at + 1)?.day else 364)
+    expect not papers.has(at_some_time(flight, first, last))
+  }
 }
