@@ -1,18 +1,18 @@
 // Puts a gap into words: what's wrong, what would settle it, and how much it matters.
 import locale
 import ./rules/gaps { Gap, Stake, Weight }
+import ./rules/missing
 import ./rules/period { Period }
 import ./rules/records { Crossing }
 import ./rules/route { Leg }
-import ./rules/settling
 import ./rules/trips { Pair, Trip }
 import ./wording
 
 pub fn disputed_pairs(gap: Gap) -> List<Pair> { gap.pairs.filter(it => it.diary != it.documents) }
 
 pub fn headline(gap: Gap) -> Text {
-  if gap.breaks.first_where(it => it.leg.lacks_a_trip()) is some(missing) {
-    return "Missing trip from {wording.country(missing.leg.from.country)} to {wording.country(missing.leg.to.country)}"
+  if gap.breaks.first_where(it => it.leg.lacks_a_trip()) is some(broken) {
+    return "Missing trip from {wording.country(broken.leg.from.country)} to {wording.country(broken.leg.to.country)}"
   }
 
   disputed = disputed_pairs(gap)
@@ -56,11 +56,7 @@ fn event(crossing: Crossing) -> Text {
 
 // The papers that would settle a gap.
 pub fn wanted(gap: Gap) -> List<Text> {
-  papers = disputed_pairs(gap).map(paper_for)
-  if settling.can_follow(gap, :diary) or settling.can_follow(gap, :documents) { return papers }
-
-  // Neither side tells the whole story, so something is missing from both.
-  gap.breaks.filter(it => it.sides.has(:documents)).map(it => paper_between(it.leg)) + papers
+  missing.to_ask_about(gap).map(paper_between) + disputed_pairs(gap).map(paper_for)
 }
 
 fn paper_for(pair: Pair) -> Text {

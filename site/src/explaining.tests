@@ -37,6 +37,69 @@ test "the end of the period isn't described as a departure" {
     .contains("next ends the period in Portugal")
 }
 
+// Reads journeys that take no night, as in "03-01 PT US, 03-10 US PT". A lone end has a ? beside
+// it.
+fn spelled_out(journeys: Str) -> Text {
+  journeys.split(',')
+    .list()
+    .filter(it => not it.is_blank())
+    .flat_map(journey => {
+      [on, from, to] = journey.words().list() else panic("{journey} isn't a journey")
+      ["{on} leaves {from}", "{on} enters {to}"].filter(it => not it.ends_with("?"))
+    })
+    .join(", ")
+}
+
+// The missing trips that are asked for without dates of their own.
+fn undated(diary: Str, tickets: Str) -> Text {
+  papers = wanted(only_gap(spelled_out(diary), spelled_out(tickets)))
+  papers
+    .filter(it => it.contains("at some time"))
+    .join("; ")
+    .replace("Ticket or stamp for ", "")
+    .replace("United States → Portugal, at some time in ", "")
+    .replace(", 2025", "")
+}
+
+test "another trip isn't taken for the missing return" {
+  (diary, tickets, dates) = each(
+    ("03-01 PT US", "06-01 PT ES, 06-05 ES PT", "Mar 1 – Dec 31"),
+    ("03-01 PT US", "03-01 PT ?, 06-01 PT ?, 06-05 ? PT", "Mar 1 – Dec 31"),
+    ("03-01 PT US", "03-01 PT CA, 03-11 CA PT", "Mar 1 – Dec 31"),
+    ("03-01 PT US", "03-01 PT ?", "Mar 1 – Dec 31"),
+    ("03-01 PT US", "02-01 PT US, 03-01 US PT", "Mar 1 – Dec 31"),
+    ("03-01 PT US, 06-01 PT US", "03-01 PT US, 03-11 US PT", "Jun 1 – Dec 31"),
+    ("03-01 PT US, 06-01 PT US", "03-01 PT US, 06-01 US PT", "Jun 1 – Dec 31"),
+    ("03-01 PT US, 06-01 PT US", "06-01 PT US, 06-11 US PT", "Mar 1 – Jun 1"),
+    ("03-01 PT US, 03-11 US PT, 03-13 PT US", "03-01 PT US, 03-14 US PT", "Mar 13 – Dec 31"),
+  )
+  expect undated(diary, tickets) == dates
+}
+
+test "a trip isn't asked for again if a side has it in stages, in part, or on other dates" {
+  (diary, tickets) = each(
+    ("03-01 PT US", "03-01 PT US, 03-10 US FR, 03-12 FR PT"),
+    ("03-01 PT US", "03-01 PT ?, 03-12 ? PT"),
+    ("03-01 PT US", "03-01 PT US, 03-12 US ?"),
+    ("03-01 PT US", "03-01 PT US, 03-01 US PT"),
+    ("03-01 PT US", "03-03 PT US, 03-12 US PT"),
+    ("03-01 PT US, 03-10 PT FR, 03-20 FR PT", "03-01 PT US, 03-11 US PT, 03-14 PT FR, 03-20 FR PT"),
+    ("03-12 US PT", "03-01 PT US"),
+    ("03-10 PT ES, 03-20 PT ES, 03-20 ES PT, 03-25 ES PT", "03-20 PT ES, 03-20 ES PT, 03-25 ES PT"),
+  )
+  expect undated(diary, tickets) == ""
+}
+
+test "each return that both sides lack is asked for once, whatever dates they give around it" {
+  (diary, tickets, dates) = each(
+    ("03-01 PT US", "03-03 PT US", "Mar 3 – Dec 31"),
+    ("03-01 PT US, 06-03 PT US", "03-01 PT US, 06-01 PT US", "Mar 1 – Jun 1; Jun 1 – Dec 31"),
+    ("03-01 PT US, 06-03 PT US", "06-01 PT US", "Mar 1 – Jun 3; Jun 1 – Dec 31"),
+    ("03-01 PT US, 03-11 US PT, 06-01 PT US", "03-01 PT US, 06-01 PT US", "Jun 1 – Dec 31"),
+  )
+  expect undated(diary, tickets) == dates
+}
+
 type Choice = Int where 0 <= it <= 2
 data Move { to: Choice, is_in_diary: Bool, has_ticket: Bool }
 data Flight { from: Country, to: Country, day: Int, sides: List<Side> }
@@ -106,8 +169,8 @@ test "a missed flight that one side has is asked for once, by its own date" (mov
     by_date = papers.filter(it => it.contains(date) and not it.contains("at some time"))
     expect by_date.size == 1
 
-    // A diary's flight that has been paired with another flight's ticket still needs its own.
-    if flight.sides == [:diary] and by_date[0].starts_with("Boarding pass") { continue }
+    // A record that may be another flight's, misdated, doesn't show that this one is on record.
+    if by_date[0].contains("to choose between") { continue }
     (first, last) = (flights.get(at - 1)?.day else 0, flights.get(at + 1)?.day else 364)
     expect not papers.has(at_some_time(flight, first, last))
   }

@@ -1,0 +1,96 @@
+// Picks the breaks in a gap that need a request of their own, as no trip on record stands for them.
+import time
+import ./gaps { Break, Gap }
+import ./records { Side }
+import ./route { Leg }
+import ./settling
+import ./trips { Pair }
+
+pub fn to_ask_about(gap: Gap) -> List<Leg> {
+  // If neither side tells the whole story, the documents' breaks are asked about whatever they
+  // lack.
+  is_stuck = not Side.all.any(side => settling.can_follow(gap, side))
+  in_documents = gap.breaks
+    .filter(it => it.sides.has(:documents))
+    .filter(it => is_unrecorded(gap, it) or (is_stuck and not is_in_diary(gap, it)))
+    .map(it => it.leg)
+
+  var in_diary =
+    gap.breaks.filter(it => it.sides == [:diary] and is_unrecorded(gap, it)).map(it => it.leg)
+
+  // A trip that both sides lack is asked for once, even if they put it between different dates.
+  for leg in in_documents {
+    twin = in_diary.filter(it => could_lack_same_trip(it, leg)).max_by(it => shared_nights(it, leg))
+    in_diary.retain(it => it != twin)
+  }
+
+  (in_documents + in_diary).sorted_by(it => it.from.date.day_number())
+}
+
+fn could_lack_same_trip(a: Leg, b: Leg) -> Bool {
+  a.lacks_a_trip()
+    and b.lacks_a_trip()
+    and (a.from.country, a.to.country) == (b.from.country, b.to.country)
+    and a.from.date < b.to.date
+    and b.from.date < a.to.date
+}
+
+fn shared_nights(a: Leg, b: Leg) -> Int {
+  time.days_between(max(a.from.date, b.from.date), min(a.to.date, b.to.date))
+}
+
+// Whether the break shows a missing trip that the other side has no record of, whether direct, by
+// way of other countries, or as a lone end.
+fn is_unrecorded(gap: Gap, broken: Break) -> Bool {
+  leg = broken.leg
+  if not leg.lacks_a_trip() { return false }
+  other = Side.all.first_where(it => not broken.sides.has(it)) else return true
+  if is_bridged(gap, leg, other) { return false }
+
+  told = told_during(gap, leg, other)
+    .filter_map(it => it.on(other))
+    .sorted_by(it => it.ends()[0].date.day_number())
+  if told.find_where(it => it.departure?.country == leg.from.country) is some(at) {
+    return told[at].is_whole() and not told[at..].any(it => it.arrival?.country == leg.to.country)
+  }
+
+  not (told.first() is some(trip)
+    and trip.departure is none
+    and trip.arrival?.country == leg.to.country)
+}
+
+// Whether the diary has the very trip that the documents lack, which is asked for by its own dates.
+fn is_in_diary(gap: Gap, broken: Break) -> Bool {
+  leg = broken.leg
+  broken.sides == [:documents] and leg.lacks_a_trip() and told_during(gap, leg, :diary).any(it => {
+    it.documents is none
+      and it.diary?.departure?.country == leg.from.country
+      and it.diary?.arrival?.country == leg.to.country
+  })
+}
+
+// An unbroken side that has the same arrival, and all the same trips, shows how she went on from
+// there, even if it's by other dates.
+fn is_bridged(gap: Gap, leg: Leg, other: Side) -> Bool {
+  settling.can_follow(gap, other)
+    and shares_arrival(gap, leg, other)
+    and gap.pairs.all(it => it.on(other) is not none and it.agreement() != :countries_differ)
+}
+
+// Whether the other side also has the arrival that the break begins with.
+fn shares_arrival(gap: Gap, leg: Leg, other: Side) -> Bool {
+  gap.pairs.all(it => not it.ends().has(leg.from) or it.on(other)?.arrival == leg.from)
+}
+
+// The other side's trips that set out during a break. Unless that side has the same arrival, a trip
+// on that date, or one that's paired already, may belong to an earlier visit.
+fn told_during(gap: Gap, leg: Leg, other: Side) -> List<Pair> {
+  is_same_visit = shares_arrival(gap, leg, other)
+  gap.pairs.filter(pair => {
+    trip = pair.on(other) else return false
+    date = trip.ends()[0].date
+    if pair.diary == pair.documents or pair.ends().has(leg.from) { return false }
+    leg.from.date <= date <= leg.to.date
+      and (is_same_visit or (date != leg.from.date and pair.trips().size == 1))
+  })
+}
