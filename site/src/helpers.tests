@@ -37,3 +37,9 @@ pub fn new_client(tab: BrowserTab, name: Str) {
   choose_country(tab, "Ended it in", "Portugal")
   tab.click("Save")
 }
+
+// Whether the whole of an element shows in the open dialog, without scrolling.
+pub fn is_in_sight(tab: BrowserTab, target: Str) -> Bool {
+  (frame, box) = (tab.bounding_box(css("dialog")), tab.bounding_box(target))
+  frame.y <= box.y and box.y + box.height <= frame.y + frame.height
+}

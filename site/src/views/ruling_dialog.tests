@@ -1,5 +1,5 @@
 import test_tabs { BrowserTab, css, in_row, open_tab }
-import ../helpers { counts, paste_rows }
+import ../helpers { counts, is_in_sight, paste_rows }
 
 with test_tabs
 
@@ -96,4 +96,13 @@ test "a ruling leaves the window where its preview had it, even if another is no
   expect counts(tab) == "Not met 279 310"
   tab.click("Go to the best window")
   expect tab.texts(css("#counts dd"))[0] == "301"
+}
+
+test "the buttons and the preview stay in sight once the missing trip has its dates" {
+  tab = open_tab("/")
+  tab.resize(1280, 800)
+  tab.click("Confirm the missing trip…")
+  type_return(tab, "2025-12-29", "2025-12-30")
+  expect is_in_sight(tab, "Confirm ruling") and is_in_sight(tab, "Cancel")
+  expect is_in_sight(tab, css("#preview"))
 }
