@@ -47,7 +47,19 @@ h2 { font-family: var(--font-heading); font-size: 1.4rem; }
 .sheet-head hgroup { flex: 1 1 16rem; }
 .sheet-head p { margin: 0.15rem 0 0; color: var(--muted-foreground); font-size: 0.9rem; }
 
-.form-dialog { width: min(36rem, 100vw - 1.5rem); max-width: none; }
+.form-dialog { width: min(36rem, 100vw - 1.5rem); max-width: none; padding: 1.5rem 1.5rem 0; scroll-padding-bottom: 13rem; }
+/* A form scrolls under its footer, and the scroll padding keeps a focused field clear of that. */
+.form-dialog footer {
+  position: sticky;
+  bottom: 0;
+  flex-wrap: wrap;
+  align-items: center;
+  margin: 0 -1.5rem;
+  padding: 0.75rem 1.5rem;
+  border-top: 1px solid var(--border);
+  background: var(--card);
+}
+.form-dialog footer .alert { flex-basis: 100%; margin: 0; }
 .form-dialog hgroup p { margin: 0.2rem 0 0; color: var(--muted-foreground); font-size: 0.9rem; }
 .form-dialog .segmented { justify-self: start; }
 .field-pair { display: grid; grid-template-columns: repeat(auto-fit, minmax(9rem, 1fr)); gap: 0.75rem; align-items: start; }

@@ -76,8 +76,8 @@ pub view ClientDialog(file: Dossier?) {
         <label>"Last day" <input type="date" value={edit @last}/></label>
         <CountryField label="Ended it in" name={edit @ends_in}/>
       </div>
-      <Problem message={@problem}/>
       <footer>
+        <Problem message={@problem}/>
         <button type="button" on.click={dialogs.close()}>"Cancel"</button>
         <button class="primary">"Save"</button>
       </footer>

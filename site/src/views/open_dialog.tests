@@ -9,8 +9,8 @@ test "in a small window, every form keeps its buttons in sight, and says why it 
   tab = open_tab("/")
   tab.resize(width, height)
   forms: List<(Str, Str, Str)> = [
-    ("Confirm the missing trip…", "Departure from", "Confirm ruling"),
-    ("Add travel", "Departure from", "Save"),
+    ("Confirm the missing trip…", "Departure date", "Confirm ruling"),
+    ("Add travel", "Departure date", "Save"),
     ("Paste rows", "Rows", "Add these"),
     ("Counting rule", "Threshold, in days", "Save"),
     ("Client and period", "Name", "Save"),

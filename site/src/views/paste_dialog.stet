@@ -51,8 +51,8 @@ pub view PasteDialog() {
           value={edit @text}
         ></textarea>
       </label>
-      <Problem message={@problem}/>
       <footer>
+        <Problem message={@problem}/>
         <button type="button" on.click={dialogs.close()}>"Cancel"</button>
         <button class="primary">"Add these"</button>
       </footer>

@@ -65,8 +65,8 @@ pub view RecordDialog(id: Int?, first_source: Source, first_trip: Journey, first
       </label>
       <JourneyFields typed={edit @trip} choices={Ends.all.filter(it => id is none or it != :both)}/>
       <label>"Note" <input value={edit @note} placeholder="Flight number, passport page…"/></label>
-      <Problem message={@problem}/>
       <footer>
+        <Problem message={@problem}/>
         <button type="button" on.click={dialogs.close()}>"Cancel"</button>
         if id is none {
           <button type="button" on.click={save_and_go_on()}>"Save and add another"</button>

@@ -93,8 +93,8 @@ pub view RuleDialog(rule: Rule) {
         </small>
       }
       <label>"Threshold, in days" <input inputmode="numeric" value={edit @threshold}/></label>
-      <Problem message={@problem}/>
       <footer>
+        <Problem message={@problem}/>
         <button type="button" on.click={dialogs.close()}>"Cancel"</button>
         <button class="primary">"Save"</button>
       </footer>

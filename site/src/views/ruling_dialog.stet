@@ -78,9 +78,9 @@ pub view RulingDialog(gap: Gap, follows: Side?) {
       </label>
       if @adds_trip { <JourneyFields typed={edit @trip}/> }
       <label>"Reason, for the file" <input value={edit @reason} placeholder="Optional"/></label>
-      if @proposed is some(decided) { <Preview gap={gap} decided={decided}/> }
-      <Problem message={@problem}/>
       <footer>
+        if @proposed is some(decided) { <Preview gap={gap} decided={decided}/> }
+        <Problem message={@problem}/>
         <button type="button" on.click={dialogs.close()}>"Cancel"</button>
         <button class="primary">"Confirm ruling"</button>
       </footer>
