@@ -47,9 +47,8 @@ fn is_unrecorded(gap: Gap, broken: Break) -> Bool {
   other = Side.all.first_where(it => not broken.sides.has(it)) else return true
   if is_bridged(gap, leg, other) { return false }
 
-  told = told_during(gap, leg, other)
-    .filter_map(it => it.on(other))
-    .sorted_by(it => it.ends()[0].date.day_number())
+  told =
+    told_during(gap, leg, other).filter_map(it => it.on(other)).sorted_by(it => it.first_date())
   if told.find_where(it => it.departure?.country == leg.from.country) is some(at) {
     return told[at].is_whole() and not told[at..].any(it => it.arrival?.country == leg.to.country)
   }
@@ -73,24 +72,24 @@ fn is_in_diary(gap: Gap, broken: Break) -> Bool {
 // there, even if it's by other dates.
 fn is_bridged(gap: Gap, leg: Leg, other: Side) -> Bool {
   settling.can_follow(gap, other)
-    and shares_arrival(gap, leg, other)
+    and shares_arrival(gap, leg)
     and gap.pairs.all(it => it.on(other) is not none and it.agreement() != :countries_differ)
 }
 
-// Whether the other side also has the arrival that the break begins with.
-fn shares_arrival(gap: Gap, leg: Leg, other: Side) -> Bool {
-  gap.pairs.all(it => not it.ends().has(leg.from) or it.on(other)?.arrival == leg.from)
+// Whether both sides have the arrival that the break begins with.
+fn shares_arrival(gap: Gap, leg: Leg) -> Bool {
+  gap.pairs.all(it => (it.diary?.arrival == leg.from) == (it.documents?.arrival == leg.from))
 }
 
 // The other side's trips that set out during a break. Unless that side has the same arrival, a trip
 // on that date, or one that's paired already, may belong to an earlier visit.
 fn told_during(gap: Gap, leg: Leg, other: Side) -> List<Pair> {
-  is_same_visit = shares_arrival(gap, leg, other)
+  is_same_visit = shares_arrival(gap, leg)
   gap.pairs.filter(pair => {
-    trip = pair.on(other) else return false
-    date = trip.ends()[0].date
-    if pair.diary == pair.documents or pair.ends().has(leg.from) { return false }
+    date = pair.on(other)?.first_date() else return false
     leg.from.date <= date <= leg.to.date
+      and pair.diary != pair.documents
+      and not pair.ends().has(leg.from)
       and (is_same_visit or (date != leg.from.date and pair.trips().size == 1))
   })
 }

@@ -1,4 +1,5 @@
 // Pairs each departure with its arrival, and each of the diary's trips with the documents'.
+import time { Date }
 import ./period { Period, Span }
 import ./records { Crossing, Side }
 import ./route { Leg }
@@ -8,6 +9,10 @@ pub data Trip { departure: Crossing?, arrival: Crossing? }
   where departure is not none or arrival is not none
 
 pub fn Trip.ends(self) -> List<Crossing> { [@departure, @arrival].filter_map(it => it) }
+
+pub fn Trip.first_date(self) -> Date {
+  @departure?.date else @arrival?.date else panic("it has an end")
+}
 
 pub fn Trip.is_whole(self) -> Bool { @departure is not none and @arrival is not none }
 
