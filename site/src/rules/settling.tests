@@ -8,7 +8,7 @@ import ./reconciliation { reconcile }
 
 type Small = Int where 0 <= it <= 3
 type Slip = exact | late(Small) | forgotten | only_departure | only_arrival | wrong_country
-data Move { to: Small, after: Small, is_overnight: Bool, slip: Slip }
+data Move { to: Small, after: Small, is_overnight: Bool, slip: Slip, same_day_return: Slip? }
 data Flight { from: Country, leaves: Int, to: Country, lands: Int, slip: Slip }
 
 const places: List<Country> = [:portugal, :spain, :united_states, :puerto_rico]
@@ -21,7 +21,11 @@ fn flights_of(moves: [Move]) -> List<Flight> {
     leaves = day + 1 + move.after * 2
     day = leaves + Int(move.is_overnight)
     flights.push(Flight { from: here, leaves, to, lands: day, slip: move.slip })
-    here = to
+    if move.same_day_return is some(slip) and not move.is_overnight {
+      flights.push(Flight { from: to, leaves, to: here, lands: day, slip })
+    } else {
+      here = to
+    }
   }
 
   flights
@@ -61,17 +65,21 @@ fn truly_qualifies(flights: [Flight], day: Int, rule: Rule) -> Bool {
     it is :portugal | :spain
   })
 
-  today = flights.first_where(it => it.leaves <= day <= it.lands)
-  flight = today else return inside.has(flights.last_where(it => it.lands < day)?.to else :portugal)
+  today = flights.filter(it => it.leaves <= day <= it.lands)
+  last =
+    today.last() else return inside.has(flights.last_where(it => it.lands < day)?.to else :portugal)
 
-  is_quick = flight.leaves == flight.lands or rule.allows_overnight
-  flies_inside = is_quick and inside.has(flight.from) and inside.has(flight.to)
-  wakes_inside = flight.leaves == day and inside.has(flight.from)
-  sleeps_inside = flight.lands == day and inside.has(flight.to)
+  flown_inside = today.map(
+    it => (it.leaves == it.lands or rule.allows_overnight)
+      and inside.has(it.from)
+      and inside.has(it.to)
+  )
+  leaves_inside = today.any(it => it.leaves == day and inside.has(it.from))
+  sleeps_inside = last.lands == day and inside.has(last.to)
   match rule.presence {
-    :whole_day => flies_inside
-    :at_midnight => flies_inside or sleeps_inside
-    :any_part => flies_inside or sleeps_inside or wakes_inside
+    :whole_day => not flown_inside.has(false)
+    :at_midnight => flown_inside.last() == true or sleeps_inside
+    :any_part => flown_inside.has(true) or sleeps_inside or leaves_inside
   }
 }
 
