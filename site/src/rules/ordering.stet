@@ -49,6 +49,8 @@ pub fn turns_within_days(period: Period, crossings: [Crossing]) -> Map<Crossing,
 fn readings_of(day: [Crossing], next_day: [Reading]) -> List<Reading> {
   onward = Map.of(day, it => (it, best_after(it, next_day).misfit_after(it)))
   by_country = day.group_by(it => it.country)
+
+  // Of endings that fit equally well, the last in the alphabet is tried first.
   endings = day.reversed().sorted_by(it => onward[it])
   day.map(first => {
     var tried = Set<(records.Direction, Int, Bool)>(), found = List<Reading>()
