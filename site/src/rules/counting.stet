@@ -54,15 +54,46 @@ pub table Verdict | label: Str {
   nonqualifying   | "Nonqualifying"
 }
 
+// These three say what README.md does, and share no code with the functions that they check.
+pub spec fn is_time_in(rule: Rule, place: Place) -> Bool {
+  if rule.region is :country(only) { return place == :stay(only) }
+  match place {
+    :stay(country) => countries.is_foreign(country)
+    :journey(from, to, nights) => countries.is_foreign(from)
+      and countries.is_foreign(to)
+      and (nights <= 0 or (nights == 1 and rule.allows_overnight))
+    :unknown => false
+  }
+}
+
+pub spec fn is_accounted_for(day: Day) -> Bool {
+  day.places.size > 0 and every place in day.places { place != :unknown }
+}
+
+pub spec fn should_count(rule: Rule, day: Day) -> Bool {
+  match rule.presence {
+    :whole_day => every place in day.places { is_time_in(rule, place) }
+    :at_midnight => day.places.size > 0 and is_time_in(rule, day.places[day.places.size - 1])
+    :any_part => any place in day.places { is_time_in(rule, place) }
+  }
+}
+
 // A day is certain only if both accounts know where she was, and it counts the same way in each.
 pub fn Rule.judge(self, diary: Day, documents: Day) -> Verdict {
-  spec are_known = diary.is_known() and documents.is_known()
-  claim (result == :qualifying) == (are_known and @counts(diary) and @counts(documents))
-  claim (result == :nonqualifying) == (are_known and not @counts(diary) and not @counts(documents))
+  spec are_known = is_accounted_for(diary) and is_accounted_for(documents)
+  claim (result == :qualifying)
+    == (are_known and should_count(self, diary) and should_count(self, documents))
+  claim (result == :nonqualifying)
+    == (are_known and not should_count(self, diary) and not should_count(self, documents))
 
-  // A day is never a full day abroad if either account has her in the United States for any of it.
+  // A day is never a full day abroad if either account has her in the United States for any of it,
+  // or on her way to or from there.
   claim if result == :qualifying and @region == :abroad and @presence == :whole_day {
-    not (diary.places + documents.places).has(:stay(:united_states))
+    every place in diary.places + documents.places {
+      place is not :stay(:united_states)
+        | :journey(:united_states, _, _)
+        | :journey(_, :united_states, _)
+    }
   }
 
   // No day counts toward a country unless both accounts put her there.
@@ -129,4 +160,19 @@ pub proof fn no_doubt_overturns_a_result(now: [Verdict], later: [Verdict], thres
   claim tally(later).possible() <= tally(now).possible()
   claim tally(now).outcome(threshold) == :undecided
     or tally(later).outcome(threshold) == tally(now).outcome(threshold)
+}
+
+// A day that's firm under a strict rule is firm under a looser one, and a country's days are days
+// abroad if it's foreign.
+pub proof fn a_looser_rule_loses_no_day(rule: Rule, diary: Day, documents: Day) {
+  require rule.judge(diary, documents) == :qualifying
+  claim (Rule { ..rule, presence: :any_part }).judge(diary, documents) == :qualifying
+  claim (Rule { ..rule, allows_overnight: true }).judge(diary, documents) == :qualifying
+  claim if rule.presence == :whole_day {
+    (Rule { ..rule, presence: :at_midnight }).judge(diary, documents) == :qualifying
+  }
+
+  claim if rule.region is :country(only) and countries.is_foreign(only) {
+    (Rule { ..rule, region: :abroad }).judge(diary, documents) == :qualifying
+  }
 }

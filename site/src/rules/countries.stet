@@ -259,6 +259,12 @@ pub table is_foreign(country: Country) -> Bool {
   else                                 => true
 }
 
+// The same places by their codes, so that a slip in either list is caught.
+claim every country: Country {
+  is_foreign(country)
+    == (country.code is not "US" | "PR" | "GU" | "VI" | "AS" | "MP" | "UM" | "AQ" | "XZ")
+}
+
 table other_name(country: Country) -> Str? {
   :united_states        => "USA"
   :united_kingdom       => "UK"
@@ -290,3 +296,9 @@ expect named("uk") == Country.united_kingdom and named("GB") == Country.united_k
 expect named("Port") is none and named("") is none
 expect matching("us").first() == Country.united_states
 expect matching("port") == [Country.portugal]
+
+test "each place is found by its own name and by its own code" {
+  for country in Country.all {
+    expect named(country.label) == country and named(country.code) == country
+  }
+}

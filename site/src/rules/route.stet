@@ -24,12 +24,15 @@ pub fn Leg.place(self) -> Place {
         and @to == records.departure(@to.date, country))
   }
 
+  // A departure and then an arrival somewhere else make a journey, if it took two nights at most.
+  spec took = @to.date.day_number() - @from.date.day_number()
+  claim (result is :journey(_, _, _))
+    == (@from.direction == :departure
+      and @to.direction == :arrival
+      and @from.country != @to.country
+      and took <= 2)
   claim if result is :journey(from, to, nights) {
-    @from == records.departure(@from.date, from)
-      and @to == records.arrival(@to.date, to)
-      and from != to
-      and nights == @nights()
-      and nights <= 2
+    from == @from.country and to == @to.country and nights == took
   }
 
   is_same_country = @from.country == @to.country
