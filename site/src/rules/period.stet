@@ -35,10 +35,18 @@ pub fn Period.new(first: Date, last: Date, starts_in: Country, ends_in: Country)
   Period { first, last, starts_in, ends_in }
 }
 
+// Whether `date` comes before the same month and day as `from` in the next year.
+pub spec fn is_within_a_year(from: Date, date: Date) -> Bool {
+  (date.year, date.month, date.day) < (from.year + 1, from.month, from.day)
+}
+
 // Twelve months end on the day before the same date next year, so they have 366 days just when
 // they take in a February 29.
 pub fn days_in_twelve_months(from: Date) -> Int {
   claim 365 <= result <= 366
+  claim every date: Date {
+    (time.days_between(from, date) < result) == is_within_a_year(from, date)
+  }
 
   year_of_february = if from.month <= 2 { from.year } else { from.year + 1 }
   if time.days_in_month(year_of_february, 2) == 29 { 366 } else { 365 }
@@ -57,6 +65,8 @@ pub fn Period.day_of(self, date: Date) -> Int { time.days_between(@first, date) 
 pub fn Period.has(self, date: Date) -> Bool { 0 <= @day_of(date) < @size() }
 
 pub fn Period.date_of(self, day: Int) -> Date {
+  claim @day_of(result) == day
+
   @first.plus_days(day) else panic("the day is far outside the period")
 }
 
@@ -64,6 +74,19 @@ pub fn Period.date_of(self, day: Int) -> Date {
 pub fn Period.windows(self) -> List<Span> {
   claim every start, window in result {
     window.start == start and 365 <= window.size() <= 366 and window.end <= @size()
+  }
+
+  // A window has every date from its first to the day before the same date next year.
+  claim every window in result {
+    every date: Date {
+      (@day_of(date) < window.end) == is_within_a_year(@date_of(window.start), date)
+    }
+  }
+
+  // A date begins a window just when its twelve months are over by the period's last day.
+  claim not result.is_empty()
+  claim every start in 0..@size() {
+    (start < result.size) == (start + days_in_twelve_months(@date_of(start)) <= @size())
   }
 
   var windows = List<Span>()
