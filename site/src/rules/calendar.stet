@@ -8,11 +8,11 @@ pub data Day { places: List<Place> }
 // A day is known only if every part of it is.
 pub fn Day.is_known(self) -> Bool { not @places.is_empty() and not @places.has(:unknown) }
 
-spec fn covers(period: Period, leg: Leg, day: Int) -> Bool {
+pub spec fn covers(period: Period, leg: Leg, day: Int) -> Bool {
   period.day_of(leg.from.date) <= day <= period.day_of(leg.to.date)
 }
 
-spec fn places_on(period: Period, legs: [Leg], day: Int) -> [Place] {
+pub spec fn places_on(period: Period, legs: [Leg], day: Int) -> [Place] {
   legs.filter(leg => covers(period, leg, day)).map(leg => leg.place())
 }
 

@@ -176,3 +176,12 @@ pub proof fn a_looser_rule_loses_no_day(rule: Rule, diary: Day, documents: Day) 
     (Rule { ..rule, region: :abroad }).judge(diary, documents) == :qualifying
   }
 }
+
+// Unless part of a day is enough, no date is firm in two countries.
+pub proof fn no_day_is_in_two_countries(one: Rule, other: Rule, diary: Day, documents: Day) {
+  require one.region != :abroad and other.region != :abroad
+  require one.presence != :any_part and other.presence != :any_part
+  require one.judge(diary, documents) == :qualifying
+  require other.judge(diary, documents) == :qualifying
+  claim one.region == other.region
+}

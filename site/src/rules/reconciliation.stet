@@ -10,6 +10,11 @@ import ./route { Leg }
 // What one side says.
 pub data Account { legs: List<Leg>, days: List<Day> }
 
+spec fn Account.is_laid_out(self, period: Period) -> Bool {
+  @days.size == period.size()
+    and every at, day in @days { day.places == calendar.places_on(period, @legs, at) }
+}
+
 fn account(file: Dossier, side: Side) -> Account {
   legs = route.legs(file.period, file.crossings(side))
   Account { days: calendar.lay_out(file.period, legs), legs }
@@ -25,6 +30,7 @@ pub type Reconciliation {
   pub readonly verdicts: List<Verdict>,
   pub readonly windows: List<Window>,
 }
+  claim @diary.is_laid_out(@period) and @documents.is_laid_out(@period) and not @windows.is_empty()
   // Every date has one verdict, and every window counts each of its dates once.
   claim @diary.days.size == @verdicts.size and @documents.days.size == @verdicts.size
   claim every day, verdict in @verdicts {
@@ -73,12 +79,14 @@ pub fn Reconciliation.account(self, side: Side) -> read Account {
 
 // The window that starts on this day, or the nearest one that there is.
 pub fn Reconciliation.window_from(self, day: Int) -> Window {
+  claim @windows.has(result)
+  claim if 0 <= day < @windows.size { result == @windows[day] }
+
   @windows[day.clamp(0, @windows.size - 1)]
 }
 
 // The window that comes closest to the threshold. Of several that tie, it's the earliest.
 pub fn Reconciliation.best_window(self) -> Window {
-  require not @windows.is_empty()
   claim @windows.has(result) and every other in @windows { merit(other) <= merit(result) }
 
   // A client who meets the threshold in some window is never shown a worse one as her best.
@@ -101,25 +109,87 @@ pub data CountryDays { country: Country, tally: Tally }
 
 // Counts each country that either side has her in, by the same rule, with the most days first.
 pub fn Reconciliation.days_by_country(self, span: Span) -> List<CountryDays> {
-  var visited = Set<Country>()
-  for leg in @diary.legs + @documents.legs {
-    if @period.day_of(leg.from.date) < span.end and @period.day_of(leg.to.date) >= span.start {
-      if leg.place() is :stay(country) { visited.add(country) }
-      for crossing in [leg.from, leg.to] {
-        if span.has(@period.day_of(crossing.date)) { visited.add(crossing.country) }
-      }
+  require span.end <= @verdicts.size
+  claim every row in result { @is_tally_of(row.country, span, row.tally) }
+
+  // No country that she was in is left out.
+  claim every day in span.start..span.end {
+    every country: Country {
+      if @is_ever_in(country, day) { result.any(it => it.country == country) }
     }
   }
 
   var counted = List<CountryDays>()
-  for country in visited {
+  for country in @countries_in(span) {
     counted.push(CountryDays { country, tally: @days_in(country, span) })
   }
 
   counted.sorted_by(it => (-it.tally.qualifying, -it.tally.possible(), Int(it.country)))
 }
 
+// Whether either side has her in the country for part of the day.
+spec fn Reconciliation.is_ever_in(self, country: Country, day: Int) -> Bool {
+  require 0 <= day < @verdicts.size
+
+  @diary.days[day].places.has(:stay(country)) or @documents.days[day].places.has(:stay(country))
+}
+
+fn Reconciliation.countries_in(self, span: Span) -> Set<Country> {
+  proved require span.end <= @verdicts.size
+  claim every day in span.start..span.end {
+    every country: Country {
+      if @is_ever_in(country, day) { result.has(country) }
+    }
+  }
+
+  var visited = Set<Country>()
+  @diary.add_countries(edit visited, @period, span)
+  @documents.add_countries(edit visited, @period, span)
+  visited
+}
+
+fn Account.add_countries(self, edit visited: Set<Country>, period: Period, span: Span) {
+  proved require @is_laid_out(period) and span.end <= @days.size
+  claim every country in old visited { visited.has(country) }
+  claim every day in span.start..span.end {
+    every country: Country {
+      if @days[day].places.has(:stay(country)) { visited.has(country) }
+    }
+  }
+
+  for done, leg in @legs {
+    invariant every country in old visited { visited.has(country) }
+    invariant every seen in @legs[..done] {
+      if period.day_of(seen.from.date) < span.end
+          and period.day_of(seen.to.date) >= span.start
+          and seen.place() is :stay(country) {
+        visited.has(country)
+      }
+    }
+
+    if period.day_of(leg.from.date) < span.end and period.day_of(leg.to.date) >= span.start {
+      if leg.place() is :stay(country) { visited.add(country) }
+      if span.has(period.day_of(leg.from.date)) { visited.add(leg.from.country) }
+      if span.has(period.day_of(leg.to.date)) { visited.add(leg.to.country) }
+    }
+  }
+}
+
+spec fn Reconciliation.is_tally_of(self, country: Country, span: Span, tally: Tally) -> Bool {
+  require span.end <= @verdicts.size
+
+  rule = Rule { ..@rule, region: :country(country) }
+  verdicts =
+    range_list(span.start, span.end).map(day => rule.judge(@diary.days[day], @documents.days[day]))
+  tally.qualifying == verdicts.count(it => it == :qualifying)
+    and tally.uncertain == verdicts.count(it => it == :uncertain)
+    and tally.possible() + tally.nonqualifying == span.size()
+}
+
 fn Reconciliation.days_in(self, country: Country, span: Span) -> Tally {
+  require span.end <= @verdicts.size
+  claim @is_tally_of(country, span, result)
+
   rule = Rule { ..@rule, region: :country(country) }
   counting.tally(
     List.filled_by(
