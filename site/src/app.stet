@@ -4,18 +4,44 @@ import widgets/shortcuts
 import widgets/toasts
 import widgets/tooltips
 import ./desk
+import ./example
 import ./files
+import ./rules/dossier
+import ./rules/settling
+import ./ruling_form
+import ./views/client_dialog
 import ./views/country_table { CountryTable }
 import ./views/day_grid { DayGrid }
 import ./views/evidence { Evidence }
 import ./views/gap_list { GapList }
 import ./views/heading { Heading }
 import ./views/open_dialog { OpenDialog }
+import ./views/paste_dialog
+import ./views/record_dialog
 import ./views/requests { Requests }
+import ./views/ruling_dialog
 import ./views/ruling_list { RulingList }
 import ./views/summary { Summary }
 import ./views/timeline { Timeline }
 import ./views/top_bar { TopBar }
+
+// Only "Confirm ruling" makes a ruling, and it's the one that the form comes to. The preview tries
+// one on a copy.
+claim before desk.settle(decision) { ruling_form.RulingForm.decision returned decision }
+
+claim never uses desk.settle except [ruling_dialog.ConfirmButton]
+claim never uses dossier.Dossier.settle except [desk.settle, settling.preview]
+claim never uses settling.preview except [ruling_dialog.Preview]
+
+// Nor can a trip be filled in by way of the records, or by changing where the period ends.
+claim never uses dossier.Dossier.add except [
+  record_dialog.RecordDialog,
+  paste_dialog.PasteDialog,
+  example.dossier,
+]
+
+claim never uses dossier.Dossier.correct except [record_dialog.RecordDialog]
+claim never uses desk.set_details except [client_dialog.ClientDialog]
 
 type Step = back | forward
 

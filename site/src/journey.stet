@@ -36,6 +36,8 @@ fn missing_in(leg: Leg) -> Journey {
 
 // The journey that a gap most needs a document for, again without its dates.
 pub fn wanted_in(gap: Gap) -> Journey {
+  claim result.leaves is none and result.lands is none
+
   if gap.breaks.first() is some(broken) { return missing_in(broken.leg) }
   trip = gap.pairs.first_where(it => it.diary != it.documents)?.fullest() else return Journey {}
   Journey { from: trip.departure?.country.label else "", to: trip.arrival?.country.label else "" }
@@ -48,8 +50,26 @@ pub fn of(crossing: Crossing) -> Journey {
   }
 }
 
+// Whether the fields that are showing have this crossing's date and country.
+pub spec fn Journey.names(self, crossing: Crossing) -> Bool {
+  match crossing.direction {
+    :departure =>
+      @ends != :arrival and @leaves == crossing.date and countries.named(@from) == crossing.country
+    :arrival =>
+      @ends != :departure and @lands == crossing.date and countries.named(@to) == crossing.country
+  }
+}
+
 // The dates have to be from `first` to `last`.
 pub fn Journey.crossings(self, first: Date, last: Date) -> List<Crossing> {
+  claim if succeeds {
+    every crossing: Crossing { result.has(crossing) == @names(crossing) }
+  }
+
+  claim if succeeds {
+    every crossing in result { first <= crossing.date <= last }
+  }
+
   var found = List<Crossing>()
   if @ends != :arrival { found.push(read_end(:departure, @from, @leaves)) }
   if @ends != :departure { found.push(read_end(:arrival, @to, @lands)) }

@@ -37,6 +37,10 @@ pub type Dossier {
   claim every ruling in @rulings {
     ruling.id < @next_id and every id in ruling.set_aside { id < @next_id }
   }
+  // Only `settle` makes a ruling, and nothing changes one.
+  claim every method except [settle] {
+    every ruling in @rulings { (old @rulings).has(ruling) }
+  }
 
 pub Dossier is Json { is_saved = true }
 
@@ -96,8 +100,6 @@ pub fn Dossier.add(edit self, record: Record) -> ignorable Bool {
 
 // Any change but one to the note reopens the rulings that rested on the record.
 pub fn Dossier.correct(edit self, id: Int, record: Record) {
-  claim every ruling in @rulings { (old @rulings).has(ruling) }
-
   at = @entries.find_where(it => it.id == id) else return
   before = copy @entries[at]
   if record != (Record { ..before.record, note: record.note }) { @reopen_rulings_on(before) }
@@ -105,8 +107,6 @@ pub fn Dossier.correct(edit self, id: Int, record: Record) {
 }
 
 pub fn Dossier.remove(edit self, id: Int) {
-  claim every ruling in @rulings { (old @rulings).has(ruling) }
-
   at = @entries.find_where(it => it.id == id) else return
   @reopen_rulings_on(@entries.remove(at))
 }

@@ -2,7 +2,7 @@
 import ./counting { Outcome, Tally, Threshold }
 import ./period { Span }
 import ./reconciliation { Reconciliation, Window }
-import ./records { Side }
+import ./records { Crossing, Side }
 import ./route { Leg }
 import ./trips { Pair }
 
@@ -11,6 +11,8 @@ pub data Break { leg: Leg, sides: List<Side> }
 
 // A stretch of disputed days, with the trips and the impossible sequences that fall in it.
 pub data Gap { span: Span, pairs: List<Pair>, breaks: List<Break> }
+
+pub fn Gap.ends(self) -> List<Crossing> { @pairs.flat_map(it => it.ends()) }
 
 pub data Findings { pairs: List<Pair>, gaps: List<Gap> }
 

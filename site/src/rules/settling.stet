@@ -8,9 +8,18 @@ import ./records { Crossing, Record, Side }
 pub data Point { crossing: Crossing, evidence: List<Record>, is_confirmed: Bool }
 
 pub fn points(file: Dossier, gap: Gap) -> List<Point> {
+  claim every crossing in gap.ends() { result.any(it => it.crossing == crossing) }
+  claim every point in result {
+    gap.ends().has(point.crossing) and point.is_confirmed == file.is_confirmed(point.crossing)
+  }
+
   in_force = file.in_force().map(it => it.record)
+  ends = gap.ends()
   var found = List<Point>()
-  for crossing in gap.pairs.flat_map(it => it.ends()) {
+  for done, crossing in ends {
+    invariant every point in found { ends.has(point.crossing) }
+    invariant every end in ends[..done] { found.any(it => it.crossing == end) }
+
     if found.any(it => it.crossing == crossing) { continue }
     evidence = in_force.filter(it => it.crossing == crossing).sorted_by(it => Int(it.source))
     found.push(Point { crossing, evidence, is_confirmed: file.is_confirmed(crossing) })
@@ -30,8 +39,17 @@ pub fn version(gap: Gap, side: Side) -> List<Crossing> {
 // `accepted` is all that the adviser says happened in the gap, including any trip that no record
 // has.
 pub fn decide(file: Dossier, gap: Gap, accepted: [Crossing], reason: Str = "") -> Decision {
-  claim every crossing in result.confirmed { accepted.has(crossing) }
-  claim every crossing in result.rejected { not accepted.has(crossing) }
+  // It confirms what she accepted and a side lacks, and rejects the rest of the gap's records.
+  claim every it: Crossing {
+    result.confirmed.has(it)
+      == (accepted.has(it)
+        and not (file.crossings(:diary).has(it) and file.crossings(:documents).has(it)))
+  }
+
+  claim every it: Crossing {
+    result.rejected.has(it)
+      == (gap.ends().has(it) and not accepted.has(it) and not file.is_confirmed(it))
+  }
 
   (diary, documents) = (file.crossings(:diary), file.crossings(:documents))
   var confirmed = List<Crossing>()
@@ -41,8 +59,8 @@ pub fn decide(file: Dossier, gap: Gap, accepted: [Crossing], reason: Str = "") -
   }
 
   // What an earlier ruling confirmed stands until that ruling is reopened.
-  open = points(file, gap).filter(it => not it.is_confirmed).map(it => it.crossing)
-  Decision { confirmed, rejected: open.filter(it => not accepted.has(it)), reason }
+  rejected = gap.ends().filter(it => not accepted.has(it) and not file.is_confirmed(it))
+  Decision { confirmed, rejected, reason }
 }
 
 // How things would stand after a decision. The ruling's date makes no difference to that.

@@ -4,54 +4,23 @@ import widgets/toasts
 import ../desk
 import ../dialogs
 import ../explaining
-import ../journey { Journey, Mistake }
 import ../rules/dossier { Decision }
 import ../rules/gaps { Gap }
 import ../rules/reconciliation
-import ../rules/records { Crossing, Side }
+import ../rules/records { Side }
 import ../rules/settling { Point }
+import ../ruling_form { RulingForm }
 import ../wording
 import ./fields { JourneyFields, Problem }
 
 pub view RulingDialog(gap: Gap, follows: Side?) {
   live points = settling.points(desk.file, gap)
-  var ticked = first_ticks(gap, follows)
-  var adds_trip = follows is none and gap.breaks.any(it => it.leg.lacks_a_trip())
-  var trip = journey.wanted_in(gap)
-  var reason = ""
+  var form = RulingForm(gap, follows)
   var problem: Text? = none
-
-  fn decision() -> Decision {
-    covered = desk.found.period
-    added = if @adds_trip {
-      @trip.crossings(covered.date_of(gap.span.start), covered.date_of(gap.span.end - 1))
-    } else {
-      []
-    }
-
-    decided = settling.decide(desk.file, gap, @ticked + added)
-    if decided.confirmed.is_empty() and decided.rejected.is_empty() {
-      fail Mistake { message: "This would change nothing. Untick a record, or add what's missing." }
-    }
-
-    decided
-  }
-
-  live proposed: Decision? = decision() catch _ { none }
-
-  fn confirm() {
-    decided = decision() catch mistake {
-      @problem = mistake.message
-      return
-    }
-
-    desk.settle(Decision { ..decided, reason: @reason.trim() })
-    dialogs.close()
-    toasts.show("Ruling made: {wording.counts(desk.window)}.", kind: :success)
-  }
+  live proposed: Decision? = @form.decision(desk.file, gap) catch _ { none }
 
   <dialog.AlertDialog aria-labelledby="ruling-title" class="form-dialog" on.close={dialogs.close()}>
-    <form on.submit={confirm()} on.input={@problem = none}>
+    <form on.input={@problem = none}>
       <hgroup>
         <h2 id="ruling-title">{explaining.headline(gap)}</h2>
         <p>"Tick what happened. The rest is set aside, and you can reopen the ruling later."</p>
@@ -60,10 +29,10 @@ pub view RulingDialog(gap: Gap, follows: Side?) {
         for point in @points key point.crossing {
           <PointRow
             point={point}
-            is_ticked={@ticked.has(point.crossing)}
+            is_ticked={@form.ticked.has(point.crossing)}
             on.tick={
-              @ticked.retain(it => it != point.crossing)
-              if value { @ticked.push(point.crossing) }
+              @form.ticked.retain(it => it != point.crossing)
+              if value { @form.ticked.push(point.crossing) }
             }
           />
         }
@@ -74,24 +43,37 @@ pub view RulingDialog(gap: Gap, follows: Side?) {
         </small>
       }
       <label>
-        <input type="checkbox" checked={edit @adds_trip}/>"Add travel that no record shows"
+        <input type="checkbox" checked={edit @form.adds_trip}/>"Add travel that no record shows"
       </label>
-      if @adds_trip { <JourneyFields typed={edit @trip}/> }
-      <label>"Reason, for the file" <input value={edit @reason} placeholder="Optional"/></label>
+      if @form.adds_trip { <JourneyFields typed={edit @form.trip}/> }
+      <label>
+        "Reason, for the file" <input value={edit @form.reason} placeholder="Optional"/>
+      </label>
       <footer>
         if @proposed is some(decided) { <Preview gap={gap} decided={decided}/> }
         <Problem message={@problem}/>
         <button type="button" on.click={dialogs.close()}>"Cancel"</button>
-        <button class="primary">"Confirm ruling"</button>
+        <ConfirmButton gap={gap} form={@form} problem={edit @problem}/>
       </footer>
     </form>
   </dialog.AlertDialog>
 }
 
-// Unless a side is being followed, every record starts out ticked.
-fn first_ticks(gap: Gap, follows: Side?) -> List<Crossing> {
-  if follows is some(side) { return settling.version(gap, side) }
-  settling.version(gap, :diary) + settling.version(gap, :documents)
+// Only this view may make a ruling (app.stet), so keep it to the one button. Enter in a field
+// presses it too.
+view ConfirmButton(gap: Gap, form: RulingForm, edit problem: Text?) {
+  fn confirm() {
+    decided = form.decision(desk.file, gap) catch mistake {
+      @problem = mistake.message
+      return
+    }
+
+    desk.settle(decided)
+    dialogs.close()
+    toasts.show("Ruling made: {wording.counts(desk.window)}.", kind: :success)
+  }
+
+  <button class="primary" on.click.prevent={confirm()}>"Confirm ruling"</button>
 }
 
 view PointRow(point: Point, is_ticked: Bool, on.tick: Bool) {
