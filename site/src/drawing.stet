@@ -32,7 +32,7 @@ pub fn months(covered: Period, span: Span) -> List<Span> {
 pub fn country_at_end(day: Day) -> Country? {
   if not day.is_known() { return none }
   match try day.places.last() {
-    :stay(country) | :journey(_, country, _) => country
+    :stay(country) | :journey(_, country, _) | :night_in_doubt(country) => country
     :unknown => none
   }
 }

@@ -1,5 +1,6 @@
 // Puts a gap into words: what's wrong, what would settle it, and how much it matters.
 import locale
+import time { Date }
 import ./rules/gaps { Gap, Stake, Weight }
 import ./rules/missing
 import ./rules/period { Period }
@@ -10,12 +11,18 @@ import ./wording
 
 pub fn disputed_pairs(gap: Gap) -> List<Pair> { gap.pairs.filter(it => it.diary != it.documents) }
 
+// Whether the sides agree and neither is broken, which leaves nothing to rule on.
+pub fn is_only_unordered(gap: Gap) -> Bool {
+  not gap.unordered.is_empty() and gap.breaks.is_empty() and disputed_pairs(gap).is_empty()
+}
+
 pub fn headline(gap: Gap) -> Text {
   if gap.breaks.first_where(it => it.leg.lacks_a_trip()) is some(broken) {
     return "Missing trip from {wording.country(broken.leg.from.country)} to {wording.country(broken.leg.to.country)}"
   }
 
   disputed = disputed_pairs(gap)
+  if is_only_unordered(gap) { return "The order of the stopovers isn't known" }
   first = disputed.first() else return "Impossible sequence"
   if disputed.all(it => it.agreement() == :incomplete) {
     return "Only one end of a trip is on record"
@@ -56,7 +63,13 @@ fn event(crossing: Crossing) -> Text {
 
 // The papers that would settle a gap.
 pub fn wanted(gap: Gap) -> List<Text> {
-  missing.to_ask_about(gap).map(paper_between) + disputed_pairs(gap).map(paper_for)
+  missing.to_ask_about(gap).map(paper_between)
+    + disputed_pairs(gap).map(paper_for)
+    + gap.unordered.map(itinerary_for)
+}
+
+fn itinerary_for(date: Date) -> Text {
+  "Itinerary that shows where the overnight journey on {locale.date(date)} began and ended"
 }
 
 fn paper_for(pair: Pair) -> Text {

@@ -37,6 +37,7 @@ pub fn whereabouts(on_date: Day) -> Text {
   stops = on_date.places.flat_map(place => match place {
     :stay(at) => [at.label]
     :journey(_, _, nights) if nights > 0 => ["in transit"]
+    :night_in_doubt(_) => ["in transit"]
     else => List<Str>()
   })
 

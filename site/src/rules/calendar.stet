@@ -1,6 +1,7 @@
 // One account, laid out day by day.
 import ./period { Period }
 import ./route { Leg, Place }
+import ./stopovers
 
 // Everywhere that the client was on one date, from morning to midnight.
 pub data Day { places: List<Place> }
@@ -13,7 +14,8 @@ pub spec fn covers(period: Period, leg: Leg, day: Int) -> Bool {
 }
 
 pub spec fn places_on(period: Period, legs: [Leg], day: Int) -> [Place] {
-  legs.filter(leg => covers(period, leg, day)).map(leg => leg.place())
+  crossings = stopovers.crossings_along(legs)
+  legs.filter(leg => covers(period, leg, day)).map(leg => stopovers.place_among(crossings, leg))
 }
 
 pub fn lay_out(period: Period, legs: [Leg]) -> List<Day> {
@@ -27,11 +29,17 @@ pub fn lay_out(period: Period, legs: [Leg]) -> List<Day> {
     }
   }
 
+  places = stopovers.places_along(legs)
+  spec crossings = stopovers.crossings_along(legs)
   var days = List.filled(period.size(), Day { places: [] })
   for done, leg in legs {
-    invariant every at, day in days { day.places == places_on(period, legs[..done], at) }
+    invariant every at, day in days {
+      day.places == legs[..done]
+        .filter(it => covers(period, it, at))
+        .map(it => stopovers.place_among(crossings, it))
+    }
 
-    mark(edit days, period.day_of(leg.from.date), period.day_of(leg.to.date), leg.place())
+    mark(edit days, period.day_of(leg.from.date), period.day_of(leg.to.date), places[done])
   }
 
   days

@@ -28,23 +28,27 @@ pub fn Region.has(self, country: Country) -> Bool {
   }
 }
 
+// Whether a night that's in doubt is taken to have been between foreign countries.
+pub type Doubt = against | in_favor
+
 // A short journey between two foreign countries is time abroad. No other is in any region.
-fn Rule.takes_in(self, place: Place) -> Bool {
+fn Rule.takes_in(self, place: Place, doubt: Doubt) -> Bool {
   match place {
     :stay(country) => @region.has(country)
     :journey(from, to, nights) => @region == :abroad
       and @region.has(from)
       and @region.has(to)
       and nights <= Int(@allows_overnight)
+    :night_in_doubt(_) => doubt == :in_favor and @region == :abroad and @allows_overnight
     :unknown => false
   }
 }
 
-fn Rule.counts(self, day: Day) -> Bool {
+fn Rule.counts(self, day: Day, doubt: Doubt) -> Bool {
   match @presence {
-    :whole_day => day.places.all(place => @takes_in(place))
-    :at_midnight => day.places.last() is some(place) and @takes_in(place)
-    :any_part => day.places.any(place => @takes_in(place))
+    :whole_day => day.places.all(place => @takes_in(place, doubt))
+    :at_midnight => day.places.last() is some(place) and @takes_in(place, doubt)
+    :any_part => day.places.any(place => @takes_in(place, doubt))
   }
 }
 
@@ -55,13 +59,14 @@ pub table Verdict | label: Str {
 }
 
 // These three say what README.md does, and share no code with the functions that they check.
-pub spec fn is_time_in(rule: Rule, place: Place) -> Bool {
+pub spec fn is_time_in(rule: Rule, place: Place, doubt: Doubt) -> Bool {
   if rule.region is :country(only) { return place == :stay(only) }
   match place {
     :stay(country) => countries.is_foreign(country)
     :journey(from, to, nights) => countries.is_foreign(from)
       and countries.is_foreign(to)
       and (nights <= 0 or (nights == 1 and rule.allows_overnight))
+    :night_in_doubt(_) => rule.allows_overnight and doubt == :in_favor
     :unknown => false
   }
 }
@@ -70,11 +75,11 @@ pub spec fn is_accounted_for(day: Day) -> Bool {
   day.places.size > 0 and every place in day.places { place != :unknown }
 }
 
-pub spec fn should_count(rule: Rule, day: Day) -> Bool {
+pub spec fn should_count(rule: Rule, day: Day, doubt: Doubt) -> Bool {
   match rule.presence {
-    :whole_day => every place in day.places { is_time_in(rule, place) }
-    :at_midnight => day.places.size > 0 and is_time_in(rule, day.places[day.places.size - 1])
-    :any_part => any place in day.places { is_time_in(rule, place) }
+    :whole_day => every place in day.places { is_time_in(rule, place, doubt) }
+    :at_midnight => day.places.size > 0 and is_time_in(rule, day.places[day.places.size - 1], doubt)
+    :any_part => any place in day.places { is_time_in(rule, place, doubt) }
   }
 }
 
@@ -82,9 +87,13 @@ pub spec fn should_count(rule: Rule, day: Day) -> Bool {
 pub fn Rule.judge(self, diary: Day, documents: Day) -> Verdict {
   spec are_known = is_accounted_for(diary) and is_accounted_for(documents)
   claim (result == :qualifying)
-    == (are_known and should_count(self, diary) and should_count(self, documents))
+    == (are_known
+      and should_count(self, diary, :against)
+      and should_count(self, documents, :against))
   claim (result == :nonqualifying)
-    == (are_known and not should_count(self, diary) and not should_count(self, documents))
+    == (are_known
+      and not should_count(self, diary, :in_favor)
+      and not should_count(self, documents, :in_favor))
 
   // A day is never a full day abroad if either account has her in the United States for any of it,
   // or on her way to or from there.
@@ -93,6 +102,7 @@ pub fn Rule.judge(self, diary: Day, documents: Day) -> Verdict {
       place is not :stay(:united_states)
         | :journey(:united_states, _, _)
         | :journey(_, :united_states, _)
+        | :night_in_doubt(_)
     }
   }
 
@@ -102,11 +112,17 @@ pub fn Rule.judge(self, diary: Day, documents: Day) -> Verdict {
   }
 
   if not diary.is_known() or not documents.is_known() { return :uncertain }
-  match (@counts(diary), @counts(documents)) {
-    (true, true) => :qualifying
-    (false, false) => :nonqualifying
-    else => :uncertain
+  if @counts(diary, :against) and @counts(documents, :against) { return :qualifying }
+  if @counts(diary, :in_favor) or @counts(documents, :in_favor) {
+    :uncertain
+  } else {
+    :nonqualifying
   }
+}
+
+// Whether it's only the order of some stopovers that keeps this account's day from being certain.
+pub fn Rule.hangs_on_order(self, day: Day) -> Bool {
+  day.is_known() and @judge(day, day) == :uncertain
 }
 
 pub data Tally { qualifying: Size, uncertain: Size, nonqualifying: Size }

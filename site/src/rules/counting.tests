@@ -64,3 +64,27 @@ test "a threshold is met at its own number, by certain days alone" {
   expect Tally { qualifying: 329, uncertain: 1, nonqualifying: 35 }.outcome(330) == :undecided
   expect Tally { qualifying: 328, uncertain: 1, nonqualifying: 36 }.outcome(330) == :not_met
 }
+
+test "a night beside stopovers is uncertain where their order could change the day" {
+  lenient = Rule { ..rule(:abroad, :whole_day), allows_overnight: true }
+  stops = "01-03 enters PR, 01-03 leaves PR, 01-03 enters ES, 01-03 leaves ES"
+  before = "01-03 leaves PT, {stops}, 01-04 enters FR, 01-20 leaves FR, 01-20 enters PT"
+  after = "01-02 leaves PT, {stops}, 01-03 enters FR, 01-20 leaves FR, 01-20 enters PT"
+  (trip, by, expected) = each(
+    (before, lenient, "YYn?YYYYYY"),
+    (after, lenient, "Y?nYYYYYYY"),
+    (before, Rule { ..lenient, presence: :at_midnight }, "YY?YYYYYYY"),
+    (before, Rule { ..lenient, presence: :any_part }, "YYYYYYYYYY"),
+    (before, Rule { ..lenient, allows_overnight: false }, "YYnnYYYYYY"),
+    (before.replace("PR", "GB"), lenient, "YYYYYYYYYY"),
+    (before.replace("ES", "US"), lenient, "YYnnYYYYYY"),
+    (before.replace("01-04", "01-05"), lenient, "YYnnnYYYYY"),
+  )
+  expect first_days(by, trip, trip) == expected
+}
+
+test "a lone stopover fixes where the night's journey began" {
+  lenient = Rule { ..rule(:abroad, :whole_day), allows_overnight: true }
+  trip = "01-01 leaves PT, 01-01 enters US, 01-03 leaves US, 01-03 enters CA, 01-03 leaves CA, 01-04 enters PT"
+  expect first_days(lenient, trip, trip) == "nnnYYYYYYY"
+}

@@ -1,4 +1,5 @@
 // Finds the stretches where the two sides don't agree, and weighs each against the threshold.
+import time { Date }
 import ./counting { Outcome, Tally, Threshold }
 import ./period { Span }
 import ./reconciliation { Reconciliation, Window }
@@ -10,7 +11,8 @@ import ./trips { Pair }
 pub data Break { leg: Leg, sides: List<Side> }
 
 // A stretch of disputed days, with the trips and the impossible sequences that fall in it.
-pub data Gap { span: Span, pairs: List<Pair>, breaks: List<Break> }
+// `unordered` has its dates that hang on the order of some stopovers.
+pub data Gap { span: Span, pairs: List<Pair>, breaks: List<Break>, unordered: List<Date> }
 
 pub fn Gap.ends(self) -> List<Crossing> { @pairs.flat_map(it => it.ends()) }
 
@@ -32,13 +34,14 @@ pub fn find(found: Reconciliation) -> Findings {
     span,
     pairs: pairs.filter(it => it.touches(found.period, span)),
     breaks: breaks_in(found, span),
+    unordered: unordered_in(found, span),
   })
 
   Findings { pairs, gaps }
 }
 
 fn is_disputed(found: Reconciliation, day: Int) -> Bool {
-  not found.diary.days[day].is_known() or found.diary.days[day] != found.documents.days[day]
+  found.verdicts[day] == :uncertain or found.diary.days[day] != found.documents.days[day]
 }
 
 pub fn disputed_days(found: Reconciliation, within: Span) -> Int {
@@ -76,6 +79,17 @@ fn breaks_in(found: Reconciliation, span: Span) -> List<Break> {
   }
 
   breaks.map((leg, sides) => Break { leg, sides }).sorted_by(it => it.leg.from.date.day_number())
+}
+
+fn unordered_in(found: Reconciliation, span: Span) -> List<Date> {
+  var dates = List<Date>()
+  for day in span.start..span.end {
+    if Side.all.any(side => found.rule.hangs_on_order(found.account(side).days[day])) {
+      dates.push(found.period.date_of(day))
+    }
+  }
+
+  dates
 }
 
 // What settling one gap could do to a window's result.

@@ -8,7 +8,12 @@ import ./records { Crossing }
 // A flight across the date line can land two dates after it left. Anything longer hides a stay.
 pub const max_nights = 2
 
-pub type Place = stay(Country) | journey(from: Country, to: Country, nights: Int) | unknown
+pub type Place =
+  | stay(Country)
+  | journey(from: Country, to: Country, nights: Int)
+  // An overnight journey that may or may not be between foreign countries (stopovers.stet).
+  | night_in_doubt(bound_for: Country)
+  | unknown
 
 // The time from one crossing to the next.
 pub data Leg { from: Crossing, to: Crossing }
@@ -34,6 +39,8 @@ pub fn Leg.place(self) -> Place {
   claim if result is :journey(from, to, nights) {
     from == @from.country and to == @to.country and nights == took
   }
+
+  claim result is not :night_in_doubt(_)
 
   is_same_country = @from.country == @to.country
   match (@from.direction, @to.direction) {

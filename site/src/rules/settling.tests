@@ -1,86 +1,16 @@
-// These tests invent a client's true travels, spoil the records of them, and compare the counts
-// with a plain model that never sees a record.
-import ./counting { Presence, Region, Rule }
-import ./countries { Country }
-import ./helpers { crossings, date, dossier_of, year }
-import ./records { Source }
+// These tests compare the counts with those of the plain model in travels.tests.
+import ./counting { Presence, Region, Rule, Verdict }
+import ./helpers { crossings, date, dossier_of }
 import ./reconciliation { reconcile }
-
-type Small = Int where 0 <= it <= 3
-type Slip = exact | late(Small) | forgotten | only_departure | only_arrival | wrong_country
-data Move { to: Small, after: Small, is_overnight: Bool, slip: Slip, same_day_return: Slip? }
-data Flight { from: Country, leaves: Int, to: Country, lands: Int, slip: Slip }
-
-const places: List<Country> = [:portugal, :spain, :united_states, :puerto_rico]
-
-fn flights_of(moves: [Move]) -> List<Flight> {
-  var flights = List<Flight>(), here = Country.portugal, day = 0
-  for move in moves[..min(moves.size, 12)] {
-    to = places[move.to]
-    if to == here { continue }
-    leaves = day + 1 + move.after * 2
-    day = leaves + Int(move.is_overnight)
-    flights.push(Flight { from: here, leaves, to, lands: day, slip: move.slip })
-    if move.same_day_return is some(slip) and not move.is_overnight {
-      flights.push(Flight { from: to, leaves, to: here, lands: day, slip })
-    } else {
-      here = to
-    }
-  }
-
-  flights
-}
-
-fn told(flight: Flight, slip: Slip) -> List<Crossing> {
-  delay = if slip is :late(days) { days } else { 0 }
-  left = records.departure(year().date_of(flight.leaves + delay), flight.from)
-  to = if slip == :wrong_country { Country.france } else { flight.to }
-  landed = records.arrival(year().date_of(flight.lands + delay), to)
-  match slip {
-    :forgotten => []
-    :only_departure => [left]
-    :only_arrival => [landed]
-    else => [left, landed]
-  }
-}
+import ./travels { Flight, Move, Small, flights_of, places, truly_qualifies }
 
 // One side has the truth, and the other has the slips.
 fn dossier_with(flights: [Flight], careless: Side) -> Dossier {
-  var file = dossier_of("", "")
-  file.period.ends_in = flights.last()?.to else :portugal
-  for flight in flights {
-    for source in [Source.diary, Source.ticket] {
-      slip = if source.side == careless { flight.slip } else { Slip.exact }
-      for crossing in told(flight, slip) { file.add(Record { source, crossing }) }
-    }
-  }
-
-  file
-}
-
-fn truly_qualifies(flights: [Flight], day: Int, rule: Rule) -> Bool {
-  inside = places.filter(it => if rule.region is :country(only) {
-    it == only
+  travels.dossier_with(flights, (at, side) => if side == careless {
+    flights[at].slip
   } else {
-    it is :portugal | :spain
+    :exact
   })
-
-  today = flights.filter(it => it.leaves <= day <= it.lands)
-  last =
-    today.last() else return inside.has(flights.last_where(it => it.lands < day)?.to else :portugal)
-
-  flown_inside = today.map(
-    it => (it.leaves == it.lands or rule.allows_overnight)
-      and inside.has(it.from)
-      and inside.has(it.to)
-  )
-  leaves_inside = today.any(it => it.leaves == day and inside.has(it.from))
-  sleeps_inside = last.lands == day and inside.has(last.to)
-  match rule.presence {
-    :whole_day => not flown_inside.has(false)
-    :at_midnight => flown_inside.last() == true or sleeps_inside
-    :any_part => flown_inside.has(true) or sleeps_inside or leaves_inside
-  }
 }
 
 test "no certain day is wrong, and following the true side makes every day certain" (
@@ -108,9 +38,12 @@ test "no certain day is wrong, and following the true side makes every day certa
   }
 
   after = reconcile(file)
-  expect after.verdicts
-    == truth.map(it => if it { counting.Verdict.qualifying } else { :nonqualifying })
-  expect gaps.find(after).gaps.is_empty()
+  for day, verdict in after.verdicts {
+    if verdict == :uncertain and travels.may_hang_on_order(flights, day, file.rule) { continue }
+    expect verdict == if truth[day] { Verdict.qualifying } else { :nonqualifying }
+  }
+
+  expect gaps.find(after).gaps.sum(it => it.span.size()) == after.windows[0].tally.uncertain
 }
 
 test "following either side closes just that gap, and changes no certain day" (
@@ -143,4 +76,28 @@ test "a return that both sides lack is filled in only by a decision that names i
   file.settle(decision, date("2026-01-05"))
   expect reconcile(file).windows[0].tally
     == counting.Tally { qualifying: 356, uncertain: 0, nonqualifying: 9 }
+}
+
+// Each number stands for a run of flights that never waits, with a digit for each: three choices of
+// where to go, by day or overnight.
+test "no day of connecting flights is certain and wrong, whatever the rule" {
+  set_time_limit(120s)
+  rules = travels.all_rules().filter(it => it.region is :abroad | :country(:spain))
+  for number in 0..Int(6).pow(4) {
+    var flights = List<Flight>()
+    for place in 0..4 {
+      digit = number / Int(6).pow(place) % 6
+      others = places.filter(it => it != (flights.last()?.to else :portugal))
+      travels.fly(edit flights, others[digit % 3], Int(place == 0), digit / 3)
+    }
+
+    found = reconcile(dossier_with(flights, :diary))
+    for rule in rules {
+      for day in 0..7 {
+        verdict = rule.judge(found.diary.days[day], found.documents.days[day])
+        expect verdict == :uncertain
+          or (verdict == :qualifying) == truly_qualifies(flights, day, rule)
+      }
+    }
+  }
 }

@@ -48,7 +48,14 @@ view GapCard(stake: Stake) {
       </p>
     }
     <Comparison gap={stake.gap}/>
-    <Choices gap={stake.gap}/>
+    if explaining.is_only_unordered(stake.gap) {
+      <p class="muted">
+        "Records have no times, so they don't show whether the overnight journey was between foreign countries. "
+        "No ruling can give the order, so this stays uncertain."
+      </p>
+    } else {
+      <Choices gap={stake.gap}/>
+    }
   </li>
 }
 

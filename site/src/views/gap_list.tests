@@ -123,3 +123,25 @@ test "a return that one side has is asked for just once, by its own dates" {
   expect tab.texts(css("#requests p"))
     == ["{paper} for United States → Portugal, Mar 11 – Mar 12, 2024"]
 }
+
+// She may have flown overnight from Puerto Rico or from Spain, and March 2 counts only if it was
+// Spain.
+test "a threshold isn't met by a day that hangs on the order of two stopovers" {
+  legs = [
+    "PT, 2024-03-01, ES, 2024-03-01",
+    "ES, 2024-03-01, PR, 2024-03-01",
+    "PR, 2024-03-01, PT, 2024-03-02",
+  ]
+  tab = open_with(legs, legs)
+  expect counts(tab) == "Met 364 364" and tab.count(css(".gap")) == 0
+
+  tab.click("Counting rule")
+  tab.click("Count overnight journeys between foreign countries")
+  tab.type("Threshold, in days", "365")
+  tab.click("Save")
+  expect counts(tab) == "Undecided 364 365"
+  expect tab.texts(css(".gap h3, .gap .stake, .gap button"))
+    == ["The order of the stopovers isn't known", "Mar 2, 2024 · 1 uncertain day in this window"]
+  expect tab.texts(css("#requests p"))
+    == ["Itinerary that shows where the overnight journey on Mar 2, 2024 began and ended"]
+}
