@@ -75,11 +75,11 @@ pub spec fn is_accounted_for(day: Day) -> Bool {
   day.places.size > 0 and every place in day.places { place != :unknown }
 }
 
-pub spec fn should_count(rule: Rule, day: Day, doubt: Doubt) -> Bool {
+pub spec fn should_count(rule: Rule, places: [Place], doubt: Doubt) -> Bool {
   match rule.presence {
-    :whole_day => every place in day.places { is_time_in(rule, place, doubt) }
-    :at_midnight => day.places.size > 0 and is_time_in(rule, day.places[day.places.size - 1], doubt)
-    :any_part => any place in day.places { is_time_in(rule, place, doubt) }
+    :whole_day => every place in places { is_time_in(rule, place, doubt) }
+    :at_midnight => places.size > 0 and is_time_in(rule, places[places.size - 1], doubt)
+    :any_part => any place in places { is_time_in(rule, place, doubt) }
   }
 }
 
@@ -88,12 +88,12 @@ pub fn Rule.judge(self, diary: Day, documents: Day) -> Verdict {
   spec are_known = is_accounted_for(diary) and is_accounted_for(documents)
   claim (result == :qualifying)
     == (are_known
-      and should_count(self, diary, :against)
-      and should_count(self, documents, :against))
+      and should_count(self, diary.places, :against)
+      and should_count(self, documents.places, :against))
   claim (result == :nonqualifying)
     == (are_known
-      and not should_count(self, diary, :in_favor)
-      and not should_count(self, documents, :in_favor))
+      and not should_count(self, diary.places, :in_favor)
+      and not should_count(self, documents.places, :in_favor))
 
   // A day is never a full day abroad if either account has her in the United States for any of it,
   // or on her way to or from there.

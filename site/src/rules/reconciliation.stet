@@ -11,7 +11,8 @@ import ./route { Leg }
 pub data Account { legs: List<Leg>, days: List<Day> }
 
 spec fn Account.is_laid_out(self, period: Period) -> Bool {
-  @days.size == period.size()
+  route.is_joined(period, @legs)
+    and @days.size == period.size()
     and every at, day in @days { day.places == calendar.places_on(period, @legs, at) }
 }
 

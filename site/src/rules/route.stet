@@ -56,6 +56,17 @@ pub fn Leg.lacks_a_trip(self) -> Bool {
   @from.direction == :arrival and @to.direction == :departure and @from.country != @to.country
 }
 
+// The legs run end to end, and forward in time, from the period's opening to its closing.
+pub spec fn is_joined(period: Period, legs: [Leg]) -> Bool {
+  legs.size > 0
+    and legs[0].from == period.opening()
+    and legs[legs.size - 1].to == period.closing()
+    and (every i in 1..legs.size { legs[i].from == legs[i - 1].to })
+    and every leg in legs {
+      0 <= period.day_of(leg.from.date) <= period.day_of(leg.to.date) < period.size()
+    }
+}
+
 // Joins the crossings end to end, from where the period starts to where it ends.
 pub fn legs(period: Period, crossings: [Crossing]) -> List<Leg> {
   spec ordered = in_order(period, crossings)
@@ -63,6 +74,7 @@ pub fn legs(period: Period, crossings: [Crossing]) -> List<Leg> {
   claim result[0].from == records.arrival(period.first, period.starts_in)
   claim result[ordered.size].to == records.departure(period.last, period.ends_in)
   claim every i, crossing in ordered { result[i].to == crossing and result[i + 1].from == crossing }
+  claim is_joined(period, result)
 
   var joined = List<Leg>(), from = period.opening()
   for to in in_order(period, crossings) {
@@ -76,9 +88,13 @@ pub fn legs(period: Period, crossings: [Crossing]) -> List<Leg> {
 
 // The crossings that are in the period. A ticket and a stamp that say the same thing count once.
 pub fn in_order(period: Period, crossings: [Crossing]) -> List<Crossing> {
-  // No crossing is made up, and none is lost.
+  // No crossing is made up, lost or repeated.
   claim every it: Crossing {
     result.has(it) == (crossings.has(it) and period.has(it.date))
+  }
+
+  claim every later in 0..result.size {
+    every earlier in 0..later { result[earlier] != result[later] }
   }
 
   claim every i in 1..result.size {
