@@ -81,15 +81,14 @@ proof fn has_like_places(
       is_time_in(rule, like, doubt) == is_time_in(rule, place, doubt)
     }
   } by {
-    if one.find_where(
-      leg => covers(period, leg, day) and place_among(crossings_along(one), leg) == place
-    ) is some(at) {
+    if one.find_where(leg => covers(period, leg, day) and place_among(one, leg) == place)
+        is some(at) {
       has_a_like_leg(period, one, other, rule, doubt, day, at)
       if other.first_where(
         leg => covers(period, leg, day)
           and is_in(other, leg, rule, doubt) == is_in(one, one[at], rule, doubt)
       ) is some(leg) {
-        prove places_on(period, other, day).has(place_among(crossings_along(other), leg))
+        prove places_on(period, other, day).has(place_among(other, leg))
       }
     }
   }
@@ -120,7 +119,7 @@ spec fn counts_along(period: Period, legs: [Leg], rule: Rule, doubt: Doubt, day:
 spec fn day_of(crossing: Crossing) -> Int { crossing.date.day_number() }
 
 spec fn is_in(legs: [Leg], leg: Leg, rule: Rule, doubt: Doubt) -> Bool {
-  is_time_in(rule, place_among(crossings_along(legs), leg), doubt)
+  is_time_in(rule, place_among(legs, leg), doubt)
 }
 
 // Stays and journeys take turns.
@@ -251,19 +250,27 @@ proof fn same_date(one: Crossing, other: Crossing) {
   time.epoch_day_round_trip(other.date)
 }
 
-proof fn have_same_choices(these: [Crossing], those: [Crossing], one: Crossing, other: Crossing) {
-  require is_permutation(these, those) and day_of(one) == day_of(other)
-  require one == other
-    or (these.has(one)
-      and is_stopover(these, one)
-      and those.has(other)
-      and is_stopover(those, other))
-  claim every abroad: Bool {
-    could_be(these, one, abroad) == could_be(those, other, abroad)
-  }
+proof fn have_same_choices(
+  period: Period,
+  one: [Leg],
+  other: [Leg],
+  end: Crossing,
+  like: Crossing,
+) {
+  spec these = crossings_along(one)
+  spec those = crossings_along(other)
 
-  same_date(one, other)
-  prove every it: Crossing { these.has(it) == those.has(it) }
+  require are_two_orders(period, one, other)
+    and day_of(end) == day_of(like)
+    and end.direction == like.direction
+  require end == like or (is_stopover(these, end) and is_stopover(those, like))
+
+  claim every abroad: Bool { could_be(one, end, abroad) == could_be(other, like, abroad) }
+
+  same_date(end, like)
+  prove every it: Crossing {
+    crossings_along(one).has(it) == crossings_along(other).has(it)
+  }
 }
 
 // A leg that passes a midnight is in the region in both orders, or in neither.
@@ -293,8 +300,8 @@ proof fn spend_nights_alike(
     leaves_alike(period, other, one, at)
     lands_alike(period, one, other, at)
     lands_alike(period, other, one, at)
-    have_same_choices(crossings_along(one), crossings_along(other), one[at].from, other[at].from)
-    have_same_choices(crossings_along(one), crossings_along(other), one[at].to, other[at].to)
+    have_same_choices(period, one, other, one[at].from, other[at].from)
+    have_same_choices(period, one, other, one[at].to, other[at].to)
   }
 }
 
@@ -360,7 +367,7 @@ spec fn at_midnight(period: Period, legs: [Leg], day: Int, last: Int) -> Int {
 proof fn ends_the_day(period: Period, legs: [Leg], day: Int, at: Int) {
   require is_unbroken(period, legs) and 0 <= at < legs.size and covers(period, legs[at], day)
   require at == legs.size - 1 or period.day_of(legs[at].to.date) > day
-  claim places_on(period, legs, day).last() == place_among(crossings_along(legs), legs[at])
+  claim places_on(period, legs, day).last() == place_among(legs, legs[at])
 
   prove every i in at + 1..legs.size { not covers(period, legs[i], day) } by {
     goes_forward(period, legs, at, i)

@@ -14,8 +14,7 @@ pub spec fn covers(period: Period, leg: Leg, day: Int) -> Bool {
 }
 
 pub spec fn places_on(period: Period, legs: [Leg], day: Int) -> [Place] {
-  crossings = stopovers.crossings_along(legs)
-  legs.filter(leg => covers(period, leg, day)).map(leg => stopovers.place_among(crossings, leg))
+  legs.filter(leg => covers(period, leg, day)).map(leg => stopovers.place_among(legs, leg))
 }
 
 pub fn lay_out(period: Period, legs: [Leg]) -> List<Day> {
@@ -30,13 +29,12 @@ pub fn lay_out(period: Period, legs: [Leg]) -> List<Day> {
   }
 
   places = stopovers.places_along(legs)
-  spec crossings = stopovers.crossings_along(legs)
   var days = List.filled(period.size(), Day { places: [] })
   for done, leg in legs {
     invariant every at, day in days {
       day.places == legs[..done]
         .filter(it => covers(period, it, at))
-        .map(it => stopovers.place_among(crossings, it))
+        .map(it => stopovers.place_among(legs, it))
     }
 
     mark(edit days, period.day_of(leg.from.date), period.day_of(leg.to.date), places[done])

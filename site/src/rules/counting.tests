@@ -88,3 +88,10 @@ test "a lone stopover fixes where the night's journey began" {
   trip = "01-01 leaves PT, 01-01 enters US, 01-03 leaves US, 01-03 enters CA, 01-03 leaves CA, 01-04 enters PT"
   expect first_days(lenient, trip, trip) == "nnnYYYYYYY"
 }
+
+// She truly flew overnight to America, and the flight from there to Portugal is a day late.
+test "a night that ends on a broken day isn't taken to end at the arrival that fits best" {
+  lenient = Rule { ..rule(:abroad, :whole_day), allows_overnight: true }
+  trip = "01-03 leaves PT, 01-04 enters US, 01-04 leaves PT, 01-04 enters ES, 01-05 leaves US, 01-05 enters PT"
+  expect first_days(lenient, trip, trip) == "YY??nYYYYY"
+}

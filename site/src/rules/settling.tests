@@ -46,22 +46,71 @@ test "no certain day is wrong, and following the true side makes every day certa
   expect gaps.find(after).gaps.sum(it => it.span.size()) == after.windows[0].tally.uncertain
 }
 
+// Whether there's a date on which she leaves every country that she enters, as on a day trip.
+// Beside a break, that day may fit as well either way round, and README.md's rule for ties then
+// decides.
+fn has_a_day_trip(told: [Crossing]) -> Bool {
+  told.group_by(it => it.date).any((_, day) => {
+    day.size > 2 and day.all(it => day.count(other => other.country == it.country) == 2)
+  })
+}
+
+test "no certain day is wrong when each side has spoiled a different flight" (moves: List<Move>) {
+  set_time_limit(120s)
+  flights = flights_of(moves).first_items(6).list()
+  for in_diary, one in flights {
+    for in_documents, other in flights {
+      // A mistake that both make can't be detected, and nor can a tie that misleads both.
+      if in_diary == in_documents or (one.slip is :late(_) and other.slip is :late(_)) { continue }
+      file = travels.dossier_with(flights, (at, side) => {
+        if at == (if side == :diary { in_diary } else { in_documents }) {
+          flights[at].slip
+        } else {
+          :exact
+        }
+      })
+
+      if Side.all.any(side => has_a_day_trip(file.crossings(side))) { continue }
+      expect wrong_days(flights, reconcile(file), travels.all_rules()) == []
+    }
+  }
+}
+
+fn wrong_days(flights: [Flight], found: Reconciliation, rules: [Rule]) -> List<(Rule, Int)> {
+  var wrong = List<(Rule, Int)>()
+  for rule in rules {
+    for day in 0..(flights.last()?.lands else 0) + 5 {
+      verdict = rule.judge(found.diary.days[day], found.documents.days[day])
+      if verdict != :uncertain and (verdict == :qualifying) != truly_qualifies(flights, day, rule) {
+        wrong.push((rule, day))
+      }
+    }
+  }
+
+  wrong
+}
+
 test "following either side closes just that gap, and changes no certain day" (
   moves: List<Move>,
   side: Side,
 ) {
-  var file = dossier_with(flights_of(moves), :documents)
-  before = reconcile(file)
+  flights = flights_of(moves)
+  var file = dossier_with(flights, :documents)
+  (before, told) = (reconcile(file), Set.of(file.crossings(side)))
   open = gaps.find(before).gaps
   gap = open.first_where(it => can_follow(it, side)) else return
   file.settle(decide(file, gap, version(gap, side)), date("2026-01-05"))
 
   after = reconcile(file)
-  expect gaps.find(after).gaps.map(it => it.span)
-    == open.map(it => it.span).filter(it => it != gap.span)
+  expect Set.of(file.crossings(side)) == told
   for day, verdict in before.verdicts {
     expect verdict == :uncertain or after.verdicts[day] == verdict
   }
+
+  // Stopovers that nights link to another gap can be read anew, which widens that gap.
+  if flights.any(it => travels.is_night_beside_stopovers(flights, it)) { return }
+  expect gaps.find(after).gaps.map(it => it.span)
+    == open.map(it => it.span).filter(it => it != gap.span)
 }
 
 test "a return that both sides lack is filled in only by a decision that names it" {
@@ -91,13 +140,6 @@ test "no day of connecting flights is certain and wrong, whatever the rule" {
       travels.fly(edit flights, others[digit % 3], Int(place == 0), digit / 3)
     }
 
-    found = reconcile(dossier_with(flights, :diary))
-    for rule in rules {
-      for day in 0..7 {
-        verdict = rule.judge(found.diary.days[day], found.documents.days[day])
-        expect verdict == :uncertain
-          or (verdict == :qualifying) == truly_qualifies(flights, day, rule)
-      }
-    }
+    expect wrong_days(flights, reconcile(dossier_with(flights, :diary)), rules) == []
   }
 }

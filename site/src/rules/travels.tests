@@ -107,13 +107,19 @@ pub fn truly_qualifies(flights: [Flight], day: Int, rule: Rule) -> Bool {
   }
 }
 
-// Whether the day has a night's flight that begins or ends on a date with two stopovers or more,
-// under a rule that could count it. Even true records needn't make such a day certain.
+// Whether the flight takes a night or more, and begins or ends on a date with several stopovers.
+pub fn is_night_beside_stopovers(flights: [Flight], flight: Flight) -> Bool {
+  flight.lands > flight.leaves
+    and [flight.leaves, flight.lands].any(on => stopovers_on(flights, on) >= 2)
+}
+
+// Whether the day has such a night's flight, under a rule that could count it. Even true records
+// needn't make that day certain.
 pub fn may_hang_on_order(flights: [Flight], day: Int, rule: Rule) -> Bool {
-  rule.region == :abroad and rule.allows_overnight and flights.any(night => {
-    night.lands == night.leaves + 1
-      and night.leaves <= day <= night.lands
-      and [night.leaves, night.lands].any(on => stopovers_on(flights, on) >= 2)
+  rule.region == :abroad and rule.allows_overnight and flights.any(it => {
+    it.lands == it.leaves + 1
+      and it.leaves <= day <= it.lands
+      and is_night_beside_stopovers(flights, it)
   })
 }
 
