@@ -100,6 +100,69 @@ test "each return that both sides lack is asked for once, whatever dates they gi
   expect undated(diary, tickets) == dates
 }
 
+fn papers_wanted(diary: Str, tickets: Str) -> List<Text> {
+  file = dossier_of(spelled_out(diary), spelled_out(tickets))
+  gaps.find(reconciliation.reconcile(file)).gaps.flat_map(wanted)
+}
+
+test "a lone stamp has the rest of its round trip asked for, unless the diary has that" {
+  expect papers_wanted("", "03-01 PT ?") == [
+    "Tickets or stamps for all travel in Mar 1 – Dec 31, 2025",
+    "Boarding pass, or the client's word, for Portugal → ?, Mar 1, 2025",
+  ]
+  expect papers_wanted("", "03-10 ? PT")[0]
+    == "Tickets or stamps for all travel in Jan 1 – Mar 10, 2025"
+  expect papers_wanted("03-01 PT US, 03-10 US PT", "03-01 PT ?") == [
+    "Ticket for Portugal → United States, Mar 1, 2025",
+    "Ticket or stamp for United States → Portugal, Mar 10, 2025",
+  ]
+  expect papers_wanted("03-01 PT ?", "03-02 PT ?").count(it => it.contains("all travel")) == 1
+}
+
+// Generated travels found each of these.
+test "a record that may be another visit's doesn't keep a missing trip off the list" {
+  (diary, tickets, route, dates) = each(
+    // The tickets have that departure from Portugal as well.
+    ("03-04 PT ES, 03-05 ES PT", "03-03 ES ?, 03-04 PT ?", "Portugal → Spain", "Jan 1 – Mar 3"),
+    // The diary's flights could fill the tickets' second break.
+    (
+      "03-03 PT ES, 03-04 ES PT, 03-05 PT ES, 03-09 ES PT",
+      "03-01 ES PT, 03-09 ES PT",
+      "Portugal → Spain",
+      "Jan 1 – Mar 1",
+    ),
+    // The ticket is eight days too late.
+    (
+      "01-10 PT US, 01-30 ES PT",
+      "01-10 PT US, 02-07 US ES, 02-09 ES PT",
+      "United States → Spain",
+      "Jan 10 – Jan 30",
+    ),
+    // The two sides' breaks overlap only because one flight's dates differ.
+    ("01-05 PT FR, 01-10 ES PT, 01-20 ES PT", "01-11 ES PT", "Portugal → Spain", "Jan 10 – Jan 20"),
+    // The lone departure may have come after she left Portugal that day.
+    (
+      "03-01 PT US, 03-11 PT FR, 03-20 FR PT",
+      "03-01 PT US, 03-11 US ?",
+      "United States → Portugal",
+      "Mar 1 – Mar 11",
+    ),
+    // The ticket lands after she has left Portugal again.
+    (
+      "01-02 PT ES, 01-03 PT FR, 01-20 FR PT",
+      "01-02 PT ES, 01-03 ES ?, 01-04 ? PT",
+      "Spain → Portugal",
+      "Jan 2 – Jan 3",
+    ),
+  )
+  expect papers_wanted(diary, tickets)
+    .has("Ticket or stamp for {route}, at some time in {dates}, 2025")
+}
+
+test "a ticket that's a week later than the diary allows is still taken for the same trip" {
+  expect undated("01-10 PT US, 01-30 ES PT", "01-10 PT US, 02-06 US ES, 02-09 ES PT") == ""
+}
+
 type Choice = Int where 0 <= it <= 2
 data Move { to: Choice, is_in_diary: Bool, has_ticket: Bool }
 data Flight { from: Country, to: Country, day: Int, sides: List<Side> }

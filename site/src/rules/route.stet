@@ -56,6 +56,12 @@ pub fn Leg.lacks_a_trip(self) -> Bool {
   @from.direction == :arrival and @to.direction == :departure and @from.country != @to.country
 }
 
+// Whether a whole trip has to be missing. That's so too if she leaves one country twice running, or
+// enters it twice, though the records then name only one end of that trip.
+pub fn Leg.hides_a_trip(self) -> Bool {
+  @lacks_a_trip() or (@from.direction == @to.direction and @from.country == @to.country)
+}
+
 // The legs run end to end, and forward in time, from the period's opening to its closing.
 pub spec fn is_joined(period: Period, legs: [Leg]) -> Bool {
   legs.size > 0

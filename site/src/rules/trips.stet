@@ -43,6 +43,11 @@ pub fn Pair.on(self, side: Side) -> Trip? {
   if side == :diary { @diary } else { @documents }
 }
 
+// The trip, if this side has it and the other has no record of it.
+pub fn Pair.only_on(self, side: Side) -> Trip? {
+  if @diary is none or @documents is none { @on(side) } else { none }
+}
+
 pub fn Pair.trips(self) -> List<Trip> { [@diary, @documents].filter_map(it => it) }
 
 pub fn Pair.ends(self) -> List<Crossing> { @trips().flat_map(it => it.ends()) }
