@@ -1,7 +1,7 @@
 // Finds the stretches where the two sides don't agree, and weighs each against the threshold.
 import time { Date }
 import ./counting { Outcome, Tally, Threshold }
-import ./period { Span }
+import ./period { Period, Span }
 import ./reconciliation { Reconciliation, Window }
 import ./records { Crossing, Side }
 import ./route { Leg }
@@ -26,18 +26,36 @@ pub fn find(found: Reconciliation) -> Findings {
 
   claim every i in 1..result.gaps.size { result.gaps[i - 1].span.end < result.gaps[i].span.start }
 
+  // A gap has each break that begins in it, with just the sides that have that break.
+  claim every gap in result.gaps { has_its_breaks(found, gap.span, gap.breaks) }
+
+  // It has each of either side's trips that touches it, and no trip that the side doesn't have.
+  claim every gap in result.gaps { has_its_trips(found, gap.span, gap.pairs) }
+
   spans = disputed_spans(found)
   (diary, documents) =
     (trips.trips_along(found.diary.legs), trips.trips_along(found.documents.legs))
   pairs = trips.pair_up(found.period, diary, documents, spans)
   gaps = spans.map(span => Gap {
     span,
-    pairs: pairs.filter(it => it.touches(found.period, span)),
+    pairs: trips.touching(pairs, found.period, span),
     breaks: breaks_in(found, span),
     unordered: unordered_in(found, span),
   })
 
   Findings { pairs, gaps }
+}
+
+pub spec fn has_its_trips(found: Reconciliation, span: Span, pairs: [Pair]) -> Bool {
+  (diary, documents) =
+    (trips.trips_along(found.diary.legs), trips.trips_along(found.documents.legs))
+  (every trip in diary {
+    not trip.touches(found.period, span) or pairs.any(it => it.diary == trip)
+  })
+    and (every trip in documents {
+      not trip.touches(found.period, span) or pairs.any(it => it.documents == trip)
+    })
+    and every pair in pairs { trips.is_drawn_from(pair, diary, documents) }
 }
 
 fn is_disputed(found: Reconciliation, day: Int) -> Bool {
@@ -68,17 +86,51 @@ fn disputed_spans(found: Reconciliation) -> List<Span> {
   spans
 }
 
-fn breaks_in(found: Reconciliation, span: Span) -> List<Break> {
-  var breaks = Map<Leg, List<Side>>()
-  for side in Side.all {
-    for leg in found.account(side).legs {
-      if leg.place() == :unknown and span.has(found.period.day_of(leg.from.date)) {
-        breaks.get_or_insert(leg, []).push(side)
-      }
+fn is_broken_in(period: Period, span: Span, leg: Leg) -> Bool {
+  leg.place() == :unknown and span.has(period.day_of(leg.from.date))
+}
+
+pub spec fn has_its_breaks(found: Reconciliation, span: Span, breaks: [Break]) -> Bool {
+  (every leg in found.diary.legs + found.documents.legs {
+    not is_broken_in(found.period, span, leg) or breaks.any(it => it.leg == leg)
+  })
+    and every broken in breaks {
+      is_broken_in(found.period, span, broken.leg)
+        and not broken.sides.is_empty()
+        and broken.sides
+          == sides_with(found.diary.legs.has(broken.leg), found.documents.legs.has(broken.leg))
     }
+}
+
+table sides_with(in_diary: Bool, in_documents: Bool) -> List<Side> {
+  true  | true  => [:diary, :documents]
+  true  | false => [:diary]
+  false | true  => [:documents]
+  false | false => []
+}
+
+fn breaks_in(found: Reconciliation, span: Span) -> List<Break> {
+  claim has_its_breaks(found, span, result)
+
+  diary = found.diary.legs.filter(leg => is_broken_in(found.period, span, leg))
+  documents = found.documents.legs.filter(leg => is_broken_in(found.period, span, leg))
+  merged(diary, documents)
+}
+
+fn merged(diary: [Leg], documents: [Leg]) -> List<Break> {
+  claim every leg: Leg {
+    result.any(it => it.leg == leg) == (diary.has(leg) or documents.has(leg))
   }
 
-  breaks.map((leg, sides) => Break { leg, sides }).sorted_by(it => it.leg.from.date.day_number())
+  claim every it in result {
+    it.sides == sides_with(diary.has(it.leg), documents.has(it.leg))
+  }
+
+  (in_diary, in_documents) = (Set.of(diary), Set.of(documents))
+  legs = (diary.list() + documents.filter(leg => not in_diary.has(leg))).sorted_by(
+    it => it.from.date.day_number()
+  )
+  legs.map(leg => Break { leg, sides: sides_with(in_diary.has(leg), in_documents.has(leg)) })
 }
 
 fn unordered_in(found: Reconciliation, span: Span) -> List<Date> {

@@ -16,12 +16,23 @@ pub fn Trip.first_date(self) -> Date {
 
 pub fn Trip.is_whole(self) -> Bool { @departure is not none and @arrival is not none }
 
-fn Trip.touches(self, period: Period, span: Span) -> Bool {
-  days = @ends().map(it => period.day_of(it.date))
-  days[0] < span.end and days[days.size - 1] >= span.start
+pub fn Trip.touches(self, period: Period, span: Span) -> Bool {
+  last_date = @arrival?.date else @first_date()
+  period.day_of(@first_date()) < span.end and period.day_of(last_date) >= span.start
 }
 
 pub fn trips_along(legs: [Leg]) -> List<Trip> {
+  // Every journey is a trip, and every other crossing is a lone end.
+  claim every leg in legs {
+    if leg.place() is :journey(_, _, _) {
+      result.has(Trip { departure: leg.from, arrival: leg.to })
+    } else {
+      (leg.from.direction == :arrival or result.has(Trip { departure: leg.from, arrival: none }))
+        and (leg.to.direction == :departure
+          or result.has(Trip { departure: none, arrival: leg.to }))
+    }
+  }
+
   var trips = List<Trip>()
   for leg in legs {
     if leg.place() is :journey(_, _, _) {
@@ -55,8 +66,16 @@ pub fn Pair.ends(self) -> List<Crossing> { @trips().flat_map(it => it.ends()) }
 // The telling that names both ends, if either does.
 pub fn Pair.fullest(self) -> Trip { @trips().first_where(it => it.is_whole()) else @trips()[0] }
 
-pub fn Pair.touches(self, period: Period, span: Span) -> Bool {
-  @trips().any(it => it.touches(period, span))
+pub fn touching(pairs: [Pair], period: Period, span: Span) -> List<Pair> {
+  claim every pair in result { pairs.has(pair) }
+  claim every pair in pairs {
+    (if pair.diary is some(trip) and trip.touches(period, span) { result.has(pair) })
+      and (if pair.documents is some(trip) and trip.touches(period, span) { result.has(pair) })
+  }
+
+  pairs.filter(
+    pair => Side.all.any(side => pair.on(side) is some(trip) and trip.touches(period, span))
+  )
 }
 
 pub table Agreement | label: Str {
@@ -86,13 +105,30 @@ fn shared_ends(a: Trip, b: Trip) -> List<(Crossing, Crossing)> {
   [(a.departure, b.departure), (a.arrival, b.arrival)].filter_map(((x, y)) => (try x, try y))
 }
 
+pub spec fn is_drawn_from(pair: Pair, diary: [Trip], documents: [Trip]) -> Bool {
+  (if pair.diary is some(trip) { diary.has(trip) })
+    and (if pair.documents is some(trip) { documents.has(trip) })
+}
+
 // Trips that differ are paired only within one disputed stretch, so that two separate visits to a
 // country aren't taken for one. The pairs explain a gap, and no count depends on them.
 pub fn pair_up(period: Period, diary: [Trip], documents: [Trip], disputed: [Span]) -> List<Pair> {
+  // No trip is lost or made up.
+  claim every trip in diary { result.any(it => it.diary == trip) }
+  claim every trip in documents { result.any(it => it.documents == trip) }
+  claim every pair in result { is_drawn_from(pair, diary, documents) }
+
   undocumented = diary.filter(it => not documents.has(it))
   var unpaired = documents.filter(it => not diary.has(it))
   var pairs = List<Pair>()
-  for trip in diary {
+  for done, trip in diary {
+    invariant every pair in pairs { is_drawn_from(pair, diary, documents) }
+    invariant every other in unpaired { documents.has(other) }
+    invariant every seen in diary[..done] { pairs.any(it => it.diary == seen) }
+    invariant every other in documents {
+      unpaired.has(other) or diary[done..].has(other) or pairs.any(it => it.documents == other)
+    }
+
     if documents.has(trip) {
       pairs.push(Pair { diary: trip, documents: trip })
       continue
@@ -105,12 +141,16 @@ pub fn pair_up(period: Period, diary: [Trip], documents: [Trip], disputed: [Span
     pairs.push(Pair { diary: trip, documents: partner })
   }
 
-  for trip in unpaired { pairs.push(Pair { diary: none, documents: trip }) }
+  pairs.extend(unpaired.map(trip => Pair { diary: none, documents: trip }))
+  prove every trip in unpaired { pairs.has(Pair { diary: none, documents: trip }) }
+  prove every trip in documents { pairs.any(it => it.documents == trip) }
   pairs.sorted_by(pair => pair.ends()[0].date.day_number())
 }
 
 // The candidate that's most like the trip, leaving out any that's more like one of its rivals.
 fn closest(trip: Trip, candidates: [Trip], rivals: [Trip]) -> Trip? {
+  claim if result is some(chosen) { candidates.has(chosen) }
+
   suitable = candidates.filter(it => {
     distance(trip, it) is some(own) and rivals.all(rival => (distance(rival, it) else own) >= own)
   })
