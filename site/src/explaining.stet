@@ -1,8 +1,7 @@
 // Puts a gap into words: what's wrong, what would settle it, and how much it matters.
 import locale
-import time { Date }
 import ./rules/gaps { Gap, Stake, Weight }
-import ./rules/missing
+import ./rules/papers
 import ./rules/period { Period }
 import ./rules/records { Crossing }
 import ./rules/route { Leg }
@@ -63,13 +62,12 @@ fn event(crossing: Crossing) -> Text {
 
 // The papers that would settle a gap.
 pub fn wanted(gap: Gap) -> List<Text> {
-  missing.to_ask_about(gap).map(paper_between)
-    + disputed_pairs(gap).map(paper_for)
-    + gap.unordered.map(itinerary_for)
-}
-
-fn itinerary_for(date: Date) -> Text {
-  "Itinerary that shows where the overnight journey on {locale.date(date)} began and ended"
+  papers.for_gap(gap).map(paper => match paper {
+    :between(leg) => paper_between(leg)
+    :trip(pair) => paper_for(pair)
+    :itinerary(date) =>
+      "Itinerary that shows where the overnight journey on {locale.date(date)} began and ended"
+  })
 }
 
 fn paper_for(pair: Pair) -> Text {

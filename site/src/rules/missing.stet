@@ -4,29 +4,119 @@ import ./gaps { Break, Gap }
 import ./records { Side }
 import ./route { Leg }
 import ./settling
-import ./trips { Pair }
+import ./trips { Pair, Trip }
+
+// Whether asking for `asked` also asks for the trip that `leg` hides. Their dates overlap, and it
+// names the same countries, or more.
+pub spec fn stands_for(asked: Leg, leg: Leg) -> Bool {
+  asked == leg
+    or (asked.hides_a_trip()
+      and asked.from.date < leg.to.date
+      and leg.from.date < asked.to.date
+      and (if leg.from.direction == :arrival {
+        asked.from == records.arrival(asked.from.date, leg.from.country)
+      })
+      and (if leg.to.direction == :departure {
+        asked.to == records.departure(asked.to.date, leg.to.country)
+      }))
+}
+
+// Whether the side's disputed trips lead from the one country to the other, or have the only end of
+// the hidden trip that either side knows.
+pub spec fn is_on_record(gap: Gap, leg: Leg, side: Side) -> Bool {
+  (leg.lacks_a_trip()
+      and (any pair in gap.pairs {
+        disputed(pair, side) is some(trip)
+          and is_in_time(gap, leg, trip)
+          and trip.departure?.country == leg.from.country
+      })
+      and any pair in gap.pairs {
+        disputed(pair, side) is some(trip)
+          and is_in_time(gap, leg, trip)
+          and trip.arrival?.country == leg.to.country
+      })
+    or any pair in gap.pairs {
+      disputed(pair, side) is some(trip) and has_the_only_end(leg, trip)
+    }
+}
+
+spec fn disputed(pair: Pair, side: Side) -> Trip? {
+  if pair.diary == pair.documents { none } else { pair.on(side) }
+}
+
+// A misdated trip counts only in a gap that has one break, and then only if it's a week late at
+// most.
+spec fn is_in_time(gap: Gap, leg: Leg, trip: Trip) -> Bool {
+  leg.from.date <= trip.first_date() <= leg.to.date
+    or (gap.breaks.size <= 1 and trip.first_date().day_number() <= leg.to.date.day_number() + 7)
+}
+
+spec fn has_the_only_end(leg: Leg, trip: Trip) -> Bool {
+  leaves = leg.from.direction == :arrival
+    and trip.departure is some(end)
+    and end.country == leg.from.country
+    and leg.from.date < end.date < leg.to.date
+  lands = leg.to.direction == :departure
+    and trip.arrival is some(end)
+    and end.country == leg.to.country
+    and leg.from.date < end.date < leg.to.date
+  (leaves or lands) and not (leg.lacks_a_trip() and trip.is_whole())
+}
+
+spec fn is_dealt_with(gap: Gap, broken: Break, asked: [Leg]) -> Bool {
+  asked.any(it => stands_for(it, broken.leg)) or any side: Side {
+    not broken.sides.has(side) and is_on_record(gap, broken.leg, side)
+  }
+}
 
 pub fn to_ask_about(gap: Gap) -> List<Leg> {
-  // If neither side tells the whole story, the documents' breaks are asked about whatever they
-  // lack.
-  is_stuck = not Side.all.any(side => settling.can_follow(gap, side))
-  in_documents = gap.breaks
-    .filter(it => it.sides.has(:documents))
-    .filter(it => is_unrecorded(gap, it) or (is_stuck and not is_in_diary(gap, it)))
-    .map(it => it.leg)
-
-  var in_diary =
-    gap.breaks.filter(it => it.sides == [:diary] and is_unrecorded(gap, it)).map(it => it.leg)
-
-  // A trip that both sides lack is asked for once, even if they put it between different dates.
-  for leg in in_documents {
-    twin = in_diary
-      .filter(it => could_lack_same_trip(it, leg) and not are_in_turn(gap, it, leg))
-      .max_by(it => shared_nights(it, leg))
-    in_diary.retain(it => it != twin)
+  // A missing trip is asked for, unless the other side has it.
+  claim every broken in gap.breaks {
+    if broken.leg.hides_a_trip() { is_dealt_with(gap, broken, result) }
   }
 
-  (in_documents + in_diary).sorted_by(it => it.from.date.day_number())
+  (in_diary, in_documents) = (asked_of(gap, :diary), asked_of(gap, :documents))
+  once_each(gap, in_diary, in_documents)
+}
+
+// A break that both sides have is the documents'.
+fn asked_of(gap: Gap, side: Side) -> List<Leg> {
+  claim every broken in gap.breaks {
+    if owner(broken) == side and is_unrecorded(gap, broken) { result.has(broken.leg) }
+  }
+
+  // If neither side tells the whole story, the documents' breaks are asked about whatever they
+  // lack.
+  is_stuck = side == :documents and not Side.all.any(it => settling.can_follow(gap, it))
+  gap.breaks
+    .filter(
+      it => owner(it) == side
+        and (is_unrecorded(gap, it) or (is_stuck and not is_in_diary(gap, it)))
+    )
+    .map(it => it.leg)
+}
+
+fn owner(broken: Break) -> Side {
+  if broken.sides.has(:documents) { :documents } else { :diary }
+}
+
+// A trip that both sides lack is asked for once, even if they put it between different dates.
+fn once_each(gap: Gap, in_diary: [Leg], in_documents: [Leg]) -> List<Leg> {
+  claim every leg in in_diary {
+    result.has(leg) or in_documents.any(it => stands_for(it, leg))
+  }
+
+  var kept = in_diary.list()
+  for leg in in_documents {
+    invariant every one in in_diary { kept.has(one) or in_documents.any(it => stands_for(it, one)) }
+
+    twin = kept
+      .filter(it => could_lack_same_trip(it, leg) and not are_in_turn(gap, it, leg))
+      .max_by(it => shared_nights(it, leg))
+    kept.retain(it => it != twin)
+  }
+
+  (in_documents.list() + kept).sorted_by(it => it.from.date.day_number())
 }
 
 // Whether `b` overlaps `a`, and names every end of the missing trip that `a` does.
@@ -58,26 +148,35 @@ fn shared_nights(a: Leg, b: Leg) -> Int {
 // Whether the break shows a missing trip that the other side has no record of, whether direct, by
 // way of other countries, or as a lone end.
 fn is_unrecorded(gap: Gap, broken: Break) -> Bool {
+  claim result or not broken.leg.hides_a_trip() or any side: Side {
+    not broken.sides.has(side) and is_on_record(gap, broken.leg, side)
+  }
+
   leg = broken.leg
   if not leg.hides_a_trip() { return false }
   other = Side.all.first_where(it => not broken.sides.has(it)) else return true
   if not leg.lacks_a_trip() { return not has_the_known_end(gap, leg, other) }
-  if is_bridged(gap, leg, other) { return false }
+  not is_bridged(gap, leg, other) and not is_told(gap, leg, other)
+}
 
-  told =
-    told_during(gap, leg, other).filter_map(it => it.on(other)).sorted_by(it => it.first_date())
+fn is_told(gap: Gap, leg: Leg, other: Side) -> Bool {
+  claim if result and leg.lacks_a_trip() { is_on_record(gap, leg, other) }
+
+  told = trips_during(gap, leg, other)
   if told.find_where(it => it.departure?.country == leg.from.country) is some(at) {
-    return told[at].is_whole() and not told[at..].any(it => it.arrival?.country == leg.to.country)
+    return not told[at].is_whole() or told[at..].any(it => it.arrival?.country == leg.to.country)
   }
 
-  not (told.first() is some(trip)
-    and trip.departure is none
-    and trip.arrival?.country == leg.to.country)
+  told.first() is some(trip) and trip.departure is none and trip.arrival?.country == leg.to.country
 }
 
 // Whether the other side alone has her come back between two departures, or leave between two
 // arrivals.
 fn has_the_known_end(gap: Gap, leg: Leg, other: Side) -> Bool {
+  claim if result and leg.hides_a_trip() and not leg.lacks_a_trip() {
+    is_on_record(gap, leg, other)
+  }
+
   gap.pairs.any(pair => {
     trip = pair.only_on(other) else return false
     end = (if leg.from.direction == :departure { trip.arrival } else { trip.departure })
@@ -103,6 +202,8 @@ const max_days_late = 7
 // country to the other, shows how she went on, even if it's by other dates. With a second break,
 // those trips could belong there.
 fn is_bridged(gap: Gap, leg: Leg, other: Side) -> Bool {
+  claim if result and leg.lacks_a_trip() { is_on_record(gap, leg, other) }
+
   if gap.breaks.size > 1 or not shares_arrival(gap, leg) { return false }
   extra = gap.pairs
     .filter_map(it => it.only_on(other))
@@ -132,4 +233,14 @@ fn told_during(gap: Gap, leg: Leg, other: Side) -> List<Pair> {
       and not pair.ends().has(leg.from)
       and (is_same_visit or (date != leg.from.date and pair.trips().size == 1))
   })
+}
+
+fn trips_during(gap: Gap, leg: Leg, other: Side) -> List<Trip> {
+  claim every trip in result {
+    gap.pairs.any(pair => disputed(pair, other) == trip)
+      and leg.from.date <= trip.first_date() <= leg.to.date
+      and (trip.is_whole() or leg.from.date < trip.first_date() < leg.to.date)
+  }
+
+  told_during(gap, leg, other).filter_map(it => it.on(other)).sorted_by(it => it.first_date())
 }

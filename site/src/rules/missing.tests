@@ -1,5 +1,6 @@
 // These tests spoil both sides' records of true travels, and look for the flights that neither has.
 import ./helpers { year }
+import ./papers
 import ./reconciliation { reconcile }
 import ./travels { Flight, Slip, Small, places }
 
@@ -126,4 +127,11 @@ test "a round trip that only one stamp shows has its other flight asked for" (mo
       .flat_map(to_ask_about)
       .any(leg => takes_in(leg, flight, 3))
   }
+}
+
+test "every gap has something to ask for" (moves: List<Move>, least_wait: Small) {
+  (flights, made) = travels_of(moves, least_wait)
+  var file = travels.dossier_with(flights, (at, side) => made[at].slip(side))
+  file.rule.allows_overnight = true
+  expect gaps.find(reconcile(file)).gaps.all(gap => not papers.for_gap(gap).is_empty())
 }

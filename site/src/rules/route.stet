@@ -59,6 +59,12 @@ pub fn Leg.lacks_a_trip(self) -> Bool {
 // Whether a whole trip has to be missing. That's so too if she leaves one country twice running, or
 // enters it twice, though the records then name only one end of that trip.
 pub fn Leg.hides_a_trip(self) -> Bool {
+  claim result == match (@from.direction, @to.direction) {
+    (:arrival, :departure) => @from.country != @to.country
+    (:departure, :arrival) => false
+    else => @from.country == @to.country
+  }
+
   @lacks_a_trip() or (@from.direction == @to.direction and @from.country == @to.country)
 }
 

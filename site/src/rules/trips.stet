@@ -17,6 +17,9 @@ pub fn Trip.first_date(self) -> Date {
 pub fn Trip.is_whole(self) -> Bool { @departure is not none and @arrival is not none }
 
 pub fn Trip.touches(self, period: Period, span: Span) -> Bool {
+  spec days = @ends().map(it => period.day_of(it.date))
+  claim result == (days[0] < span.end and days[days.size - 1] >= span.start)
+
   last_date = @arrival?.date else @first_date()
   period.day_of(@first_date()) < span.end and period.day_of(last_date) >= span.start
 }

@@ -3,15 +3,16 @@ import icons { Icon }
 import widgets/toasts
 import ../desk
 import ../explaining
+import ../rules/papers
 import ../wording
 
-live weighty = desk.stakes.filter(it => it.weight != :no_effect)
+live weighty = papers.worth_asking(desk.stakes)
 
 action copy_list() {
   skip if running
 
-  papers = @weighty.flat_map(it => explaining.wanted(it.gap)).map(it => "- {it}")
-  if await Clipboard.write("Could you look for these?\n{papers.join("\n")}") {
+  lines = @weighty.flat_map(it => explaining.wanted(it.gap)).map(it => "- {it}")
+  if await Clipboard.write("Could you look for these?\n{lines.join("\n")}") {
     toasts.show("Copied the list.", kind: :success)
   } else {
     toasts.show("This browser wouldn't copy the list.", kind: :error)

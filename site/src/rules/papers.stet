@@ -1,0 +1,122 @@
+// The documents that could change the result.
+import time { Date }
+import ./calendar
+import ./gaps { Gap, Stake }
+import ./missing
+import ./reconciliation { Reconciliation, Window }
+import ./records { Side }
+import ./route { Leg }
+import ./stopovers
+import ./trips { Pair }
+
+// What's asked for: the travel that a break hides, a trip that the sides disagree on, or the order
+// of the stopovers beside a night's journey.
+pub type Paper = between(Leg) | trip(Pair) | itinerary(Date)
+
+pub fn for_gap(gap: Gap) -> List<Paper> {
+  claim every broken in gap.breaks {
+    if broken.leg.hides_a_trip() {
+      (any paper in result {
+        paper is :between(asked) and missing.stands_for(asked, broken.leg)
+      })
+        or any side: Side {
+          not broken.sides.has(side) and missing.is_on_record(gap, broken.leg, side)
+        }
+    }
+  }
+
+  claim every pair: Pair {
+    result.has(:trip(pair)) == (gap.pairs.has(pair) and pair.diary != pair.documents)
+  }
+
+  claim every date: Date { result.has(:itinerary(date)) == gap.unordered.has(date) }
+
+  missing.to_ask_about(gap).map(leg => Paper.between(leg))
+    + gap.pairs.filter(it => it.diary != it.documents).map(pair => Paper.trip(pair))
+    + gap.unordered.map(date => Paper.itinerary(date))
+}
+
+// The gaps whose papers are asked for.
+pub fn worth_asking(stakes: [Stake]) -> List<Stake> {
+  claim every stake: Stake {
+    result.has(stake) == (stakes.has(stake) and stake.weight != :no_effect)
+  }
+
+  stakes.filter(it => it.weight != :no_effect)
+}
+
+// While a window is undecided, each missing trip that either side shows in it is among the breaks
+// of a gap that's asked about. `for_gap` then has it, or the other side's record of it.
+pub proof fn no_missing_trip_is_left_off(
+  found: Reconciliation,
+  window: Window,
+  side: Side,
+  leg: Leg,
+  day: Int,
+) {
+  require found.windows.has(window) and window.outcome == :undecided and window.span.has(day)
+  require found.account(side).legs.has(leg) and leg.hides_a_trip()
+  require calendar.covers(found.period, leg, day)
+
+  spec all = gaps.find(found).gaps
+  spec stakes = gaps.rank(found, all, window)
+
+  require gaps.find(found) returns _ and gaps.rank(found, all, window) returns _
+
+  claim any stake in worth_asking(stakes) {
+    any broken in stake.gap.breaks { broken.leg == leg }
+  }
+
+  is_uncertain(found, side, leg, day)
+  if all.find_where(it => it.span.has(day)) is some(at) {
+    gap = all[at]
+    begins_in_the_gap(found, all, side, leg, at, day)
+    if stakes.first_where(it => it.gap == gap) is some(stake) {
+      shared = gap.span.overlap(window.span)
+      prove found.verdicts[shared.start..shared.end][day - shared.start] == :uncertain
+      prove stake.days > 0
+      prove worth_asking(stakes).has(stake)
+      prove gap.breaks.any(it => it.leg == leg)
+    }
+  }
+}
+
+proof fn is_uncertain(found: Reconciliation, side: Side, leg: Leg, day: Int) {
+  require found.account(side).legs.has(leg)
+    and leg.hides_a_trip()
+    and calendar.covers(found.period, leg, day)
+  claim 0 <= day < found.verdicts.size and found.verdicts[day] == :uncertain
+
+  legs = found.account(side).legs
+  prove legs.filter(it => calendar.covers(found.period, it, day)).has(leg)
+  prove stopovers.place_among(legs, leg) == :unknown
+  prove calendar.places_on(found.period, legs, day).has(:unknown)
+}
+
+// A break's days are all uncertain, and gaps don't touch, so they're all in one gap.
+proof fn begins_in_the_gap(
+  found: Reconciliation,
+  all: [Gap],
+  side: Side,
+  leg: Leg,
+  at: Int,
+  day: Int,
+) {
+  require found.account(side).legs.has(leg)
+    and leg.hides_a_trip()
+    and calendar.covers(found.period, leg, day)
+  require every on, verdict in found.verdicts {
+    verdict != :uncertain or all.any(it => it.span.has(on))
+  }
+
+  require every i in 1..all.size { all[i - 1].span.end < all[i].span.start }
+  require 0 <= at < all.size and all[at].span.has(day)
+  claim all[at].span.has(found.period.day_of(leg.from.date))
+
+  before = all[at].span.start - 1
+  if before < found.period.day_of(leg.from.date) { return }
+  is_uncertain(found, side, leg, before)
+  prove every later in 0..all.size {
+    every earlier in 0..later { all[earlier].span.end < all[later].span.start }
+  }
+}
