@@ -1,7 +1,6 @@
 // Proves that it doesn't matter how a date's crossings are ordered, so long as the route is
 // unbroken. So if one side's records are true, its calendar counts each day as her true route
 // would.
-import time
 import ./calendar { covers, places_on }
 import ./counting { Doubt, Rule, is_time_in, should_count }
 import ./countries { Country }
@@ -84,12 +83,6 @@ proof fn has_like_places(
     if one.find_where(leg => covers(period, leg, day) and place_among(one, leg) == place)
         is some(at) {
       has_a_like_leg(period, one, other, rule, doubt, day, at)
-      if other.first_where(
-        leg => covers(period, leg, day)
-          and is_in(other, leg, rule, doubt) == is_in(one, one[at], rule, doubt)
-      ) is some(leg) {
-        prove places_on(period, other, day).has(place_among(other, leg))
-      }
     }
   }
 }
@@ -155,7 +148,6 @@ proof fn have_same_dates(period: Period, one: [Leg], other: [Leg]) {
   }
 
   (these, those) = (crossings_along(one).map(day_of), crossings_along(other).map(day_of))
-  permutation_map(crossings_along(one), crossings_along(other), day_of)
   is_in_date_order(period, one)
   is_in_date_order(period, other)
   permutation_sorted(these, those, (a, b) => a < b)
@@ -198,7 +190,6 @@ proof fn sleeps_by_the_net(period: Period, legs: [Leg], country: Country, at: In
   }
 
   prove net(crossings[at..], country, until) == 0
-  prove crossings == crossings[..at] + crossings[at..]
 }
 
 // A night's journey leaves from the date's only crossing, or else from a stopover.
@@ -232,7 +223,6 @@ proof fn lands_alike(period: Period, one: [Leg], other: [Leg], at: Int) {
   prove crossings[at] == one[at].to
   if at + 2 < one.size and day_of(one[at + 1].to) == day_of(one[at].to) {
     prove crossings[at + 1] == one[at + 1].to
-    same_date(one[at + 1].to, one[at].to)
   } else {
     prove crossings_along(other)[at] == other[at].to
     if crossings.find(other[at].to) is some(i) {
@@ -245,9 +235,6 @@ proof fn lands_alike(period: Period, one: [Leg], other: [Leg], at: Int) {
 proof fn same_date(one: Crossing, other: Crossing) {
   require day_of(one) == day_of(other)
   claim one.date == other.date
-
-  time.epoch_day_round_trip(one.date)
-  time.epoch_day_round_trip(other.date)
 }
 
 proof fn have_same_choices(
@@ -294,8 +281,8 @@ proof fn spend_nights_alike(
     sleeps_by_the_net(period, other, country, at)
     prove net(crossings_along(one), country, day_of(one[at].from))
       == net(crossings_along(other), country, day_of(one[at].from))
-    prove other[at].place() == :stay(country)
   } else {
+    // At each end, the two orders have the same crossing, or each has a stopover.
     leaves_alike(period, one, other, at)
     leaves_alike(period, other, one, at)
     lands_alike(period, one, other, at)
@@ -333,8 +320,6 @@ proof fn has_a_like_leg(
 
   have_same_dates(period, one, other)
   takes_turns(period, one, at)
-  takes_turns(period, other, at)
-  prove covers(period, other[at], day)
   if day_of(one[at].from) < day_of(one[at].to) {
     spend_nights_alike(period, one, other, rule, doubt, at)
     return

@@ -108,8 +108,6 @@ fn once_each(gap: Gap, in_diary: [Leg], in_documents: [Leg]) -> List<Leg> {
 
   var kept = in_diary.list()
   for leg in in_documents {
-    invariant every one in in_diary { kept.has(one) or in_documents.any(it => stands_for(it, one)) }
-
     twin = kept
       .filter(it => could_lack_same_trip(it, leg) and not are_in_turn(gap, it, leg))
       .max_by(it => shared_nights(it, leg))

@@ -16,10 +16,7 @@ pub fn points(file: Dossier, gap: Gap) -> List<Point> {
   in_force = file.in_force().map(it => it.record)
   ends = gap.ends()
   var found = List<Point>()
-  for done, crossing in ends {
-    invariant every point in found { ends.has(point.crossing) }
-    invariant every end in ends[..done] { found.any(it => it.crossing == end) }
-
+  for crossing in ends {
     if found.any(it => it.crossing == crossing) { continue }
     evidence = in_force.filter(it => it.crossing == crossing).sorted_by(it => Int(it.source))
     found.push(Point { crossing, evidence, is_confirmed: file.is_confirmed(crossing) })

@@ -145,7 +145,6 @@ pub fn pair_up(period: Period, diary: [Trip], documents: [Trip], disputed: [Span
   }
 
   pairs.extend(unpaired.map(trip => Pair { diary: none, documents: trip }))
-  prove every trip in unpaired { pairs.has(Pair { diary: none, documents: trip }) }
   prove every trip in documents { pairs.any(it => it.documents == trip) }
   pairs.sorted_by(pair => pair.ends()[0].date.day_number())
 }
