@@ -26,15 +26,15 @@ pub fn show_tab(tab: BrowserTab, name: Str) {
   tab.click(label)
 }
 
-// A client who begins and ends 2024 in Portugal.
-pub fn new_client(tab: BrowserTab, name: Str) {
+// A client who begins and ends 2024 at home.
+pub fn new_client(tab: BrowserTab, name: Str, home: Str = "Portugal") {
   tab.click("Clients")
   tab.click("New client…")
   tab.type("Name", name)
   tab.type("First day", "2024-01-01")
-  choose_country(tab, "Began it in", "Portugal")
+  choose_country(tab, "Began it in", home)
   tab.type("Last day", "2024-12-31")
-  choose_country(tab, "Ended it in", "Portugal")
+  choose_country(tab, "Ended it in", home)
   tab.click("Save")
 }
 

@@ -53,9 +53,9 @@ const back = "US, 2024-03-11, PT, 2024-03-12"
 const to_spain = "PT, 2024-03-20, ES, 2024-03-20"
 const from_spain = "ES, 2024-03-20, PT, 2024-03-20"
 
-fn open_with(diary: [Str], tickets: [Str]) -> BrowserTab {
+fn open_with(diary: [Str], tickets: [Str], home: Str = "Portugal") -> BrowserTab {
   tab = open_tab("/")
-  new_client(tab, "Ada")
+  new_client(tab, "Ada", home: home)
   paste_rows(tab, (diary.map(it => "diary, {it}") + tickets.map(it => "ticket, {it}")).join("\n"))
   tab
 }
@@ -100,6 +100,26 @@ test "a return that only the diary has, before a day trip, is all that's in doub
   tab.click("Follow the diary…")
   tab.click("Confirm ruling")
   expect counts(tab) == "Met 354 354"
+}
+
+// She came home from Canada either before the day trip or after it, and the records don't say
+// which.
+test "a missing return that could be on either side of a day trip leaves both sides uncertain" {
+  (came_home, result) = each(("2024-01-20", "Not met 9 9"), ("2024-12-20", "Met 343 343"))
+  trips = [
+    "US, 2024-01-10, CA, 2024-01-10",
+    "US, 2024-12-15, CA, 2024-12-15",
+    "CA, 2024-12-15, US, 2024-12-15",
+  ]
+  tab = open_with(trips, trips, home: "US")
+  expect counts(tab) == "Undecided 0 357"
+  expect tab.texts(css("#requests p"))
+    == ["Ticket or stamp for Canada → United States, at some time in Jan 10 – Dec 31, 2024"]
+
+  tab.click("Confirm the missing trip…")
+  type_journey(tab, "CA", came_home, "US", came_home)
+  tab.click("Confirm ruling")
+  expect counts(tab) == result and tab.count(css(".gap")) == 0
 }
 
 const missing_return =
