@@ -1,6 +1,7 @@
 // These tests compare the counts with those of the plain model in travels.tests.
 import ./counting { Presence, Region, Rule, Verdict }
 import ./helpers { crossings, date, dossier_of }
+import ./papers
 import ./reconciliation { reconcile }
 import ./travels { Flight, Move, Small, flights_of, places, truly_qualifies }
 
@@ -73,6 +74,45 @@ test "no certain day is wrong when each side has spoiled a different flight" (mo
       if Side.all.any(side => has_a_day_trip(file.crossings(side))) { continue }
       expect wrong_days(flights, reconcile(file), travels.all_rules()) == []
     }
+  }
+}
+
+fn check_each_forgotten(flights: [Flight]) {
+  for lost, flight in flights {
+    found = reconcile(travels.dossier_with(flights, (at, _) => if at == lost {
+      :forgotten
+    } else {
+      :exact
+    }))
+
+    expect wrong_days(flights, found, travels.all_rules()) == []
+    expect gaps.find(found).gaps.flat_map(papers.for_gap).any(paper => {
+      paper is :between(leg)
+        and found.period.day_of(leg.from.date) <= flight.leaves
+        and flight.lands <= found.period.day_of(leg.to.date)
+    })
+  }
+}
+
+test "a flight that both sides forget makes no certain day wrong, and its dates are asked about" (
+  moves: List<Move>,
+) {
+  set_time_limit(120s)
+  check_each_forgotten(flights_of(moves))
+}
+
+// Each number has a digit for each flight: three choices of where to go, at once or after a stay.
+test "that holds for every run of five flights, with their day trips and stopovers" {
+  set_time_limit(120s)
+  for number in 0..Int(6).pow(5) {
+    var flights = List<Flight>()
+    for place in 0..5 {
+      digit = number / Int(6).pow(place) % 6
+      others = places.filter(it => it != (flights.last()?.to else :portugal))
+      travels.fly(edit flights, others[digit % 3], digit / 3 * 3, 0)
+    }
+
+    check_each_forgotten(flights)
   }
 }
 
