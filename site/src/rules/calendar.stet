@@ -3,11 +3,14 @@ import ./period { Period }
 import ./route { Leg, Place }
 import ./stopovers
 
-// Everywhere that the client was on one date, from morning to midnight.
-pub data Day { places: List<Place> }
+// Everywhere that the client was on one date, from morning to midnight. It's tied if another order
+// of the crossings fits as well, and tells it differently.
+pub data Day { places: List<Place>, is_tied: Bool = false }
 
 // A day is known only if every part of it is.
-pub fn Day.is_known(self) -> Bool { not @places.is_empty() and not @places.has(:unknown) }
+pub fn Day.is_known(self) -> Bool {
+  not @places.is_empty() and not @places.has(:unknown) and not @is_tied
+}
 
 pub spec fn covers(period: Period, leg: Leg, day: Int) -> Bool {
   period.day_of(leg.from.date) <= day <= period.day_of(leg.to.date)
@@ -17,9 +20,12 @@ pub spec fn places_on(period: Period, legs: [Leg], day: Int) -> [Place] {
   legs.filter(leg => covers(period, leg, day)).map(leg => stopovers.place_among(legs, leg))
 }
 
-pub fn lay_out(period: Period, legs: [Leg]) -> List<Day> {
+pub fn lay_out(period: Period, legs: [Leg], ties: [Leg]) -> List<Day> {
   claim result.size == period.size()
   claim every at, day in result { day.places == places_on(period, legs, at) }
+  claim every at, day in result {
+    day.is_tied == any tie in ties { covers(period, tie, at) }
+  }
 
   // Where a trip is missing, no day is known, from the crossing before it to the one after.
   claim every leg in legs {
@@ -29,7 +35,11 @@ pub fn lay_out(period: Period, legs: [Leg]) -> List<Day> {
   }
 
   places = stopovers.places_along(legs)
-  var days = List.filled(period.size(), Day { places: [] })
+  var days = List.filled_by(period.size(), at => Day {
+    places: [],
+    is_tied: ties.any(it => period.day_of(it.from.date) <= at <= period.day_of(it.to.date)),
+  })
+
   for done, leg in legs {
     invariant every at, day in days {
       day.places == legs[..done]
@@ -46,7 +56,8 @@ pub fn lay_out(period: Period, legs: [Leg]) -> List<Day> {
 fn mark(edit days: List<Day>, first: Int, last: Int, place: Place) {
   claim days.size == old days.size
   claim every at, day in old days {
-    days[at].places == if first <= at <= last { day.places + [place] } else { day.places }
+    days[at].is_tied == day.is_tied
+      and days[at].places == if first <= at <= last { day.places + [place] } else { day.places }
   }
 
   for at in max(first, 0)..min(last + 1, days.size) { days[at].places.push(place) }

@@ -1,11 +1,11 @@
-import ./helpers { crossings, year }
+import ./helpers { crossings, days_of, year }
 import ./countries
 import ./records
 
 // The calendar in short, with a count for each run of days that are alike.
 fn sketch(text: Str) -> Text {
   var runs = List<(Text, Int)>()
-  for day in lay_out(year(), route.legs(year(), crossings(text))) {
+  for day in days_of(crossings(text)) {
     name = if day.is_known() { day.places.map(symbol).join("") } else { "?" }
     if runs.last()?.0 == name { runs[runs.size - 1].1 += 1 } else { runs.push((name, 1)) }
   }
@@ -76,13 +76,12 @@ test "day trips after a break take their order from the first record that can gi
     == "9 PT, 11 ?, 4 ES, 1 ES>PT>ES, 4 ES, 1 ES>PT, 335 PT"
 }
 
-test "a day trip that fits equally well either way begins where she was, or else alphabetically" {
-  expect sketch("{day_trip("01-05")}, 01-30 leaves ES, 01-30 enters PT") == "4 PT, 26 ?, 335 PT"
-  expect sketch("01-02 leaves PT, 01-02 enters ES, {day_trip("01-05")}")
-    == "1 PT, 1 PT>ES, 2 ES, 361 ?"
+test "a day trip that fits equally well either way leaves unknown the days that hang on it" {
+  expect sketch("{day_trip("01-05")}, 01-30 leaves ES, 01-30 enters PT") == "30 ?, 335 PT"
+  expect sketch("01-02 leaves PT, 01-02 enters ES, {day_trip("01-05")}") == "1 PT, 364 ?"
   from_france = "01-30 leaves FR, 01-30 enters PT"
   expect sketch("{to_america}, {day_trip("01-20")}, {day_trip("01-25")}, {from_france}")
-    == "9 PT, 11 ?, 4 PT, 6 ?, 335 PT"
+    == "9 PT, 21 ?, 335 PT"
 }
 
 test "a day trip isn't taken apart just to move a break" {
@@ -107,5 +106,5 @@ test "a day that names every country is laid out" {
   on = year().date_of(9)
   everywhere =
     countries.Country.all.flat_map(it => [records.arrival(on, it), records.departure(on, it)])
-  expect lay_out(year(), route.legs(year(), everywhere)).all(it => it.is_known())
+  expect days_of(everywhere).all(it => it.is_known())
 }

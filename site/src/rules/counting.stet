@@ -72,7 +72,7 @@ pub spec fn is_time_in(rule: Rule, place: Place, doubt: Doubt) -> Bool {
 }
 
 pub spec fn is_accounted_for(day: Day) -> Bool {
-  day.places.size > 0 and every place in day.places { place != :unknown }
+  day.places.size > 0 and not day.is_tied and every place in day.places { place != :unknown }
 }
 
 pub spec fn should_count(rule: Rule, places: [Place], doubt: Doubt) -> Bool {

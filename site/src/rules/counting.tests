@@ -1,9 +1,9 @@
-import ./helpers { crossings, year }
+import ./helpers { crossings, days_of, year }
 
 // The verdicts on the first ten days of the year: Y qualifies, n doesn't, and ? is uncertain.
 fn first_days(rule: Rule, diary: Str, documents: Str) -> Text {
-  in_diary = calendar.lay_out(year(), route.legs(year(), crossings(diary)))
-  in_documents = calendar.lay_out(year(), route.legs(year(), crossings(documents)))
+  in_diary = days_of(crossings(diary))
+  in_documents = days_of(crossings(documents))
   List.filled_by(10, at => letter(rule.judge(in_diary[at], in_documents[at]))).join("")
 }
 

@@ -11,8 +11,15 @@ import ./trips { Pair }
 pub data Break { leg: Leg, sides: List<Side> }
 
 // A stretch of disputed days, with the trips and the impossible sequences that fall in it.
-// `unordered` has its dates that hang on the order of some stopovers.
-pub data Gap { span: Span, pairs: List<Pair>, breaks: List<Break>, unordered: List<Date> }
+// `ties` has either side's ties there, in order, and `unordered` has its dates that hang on the
+// order of some stopovers.
+pub data Gap {
+  span: Span,
+  pairs: List<Pair>,
+  breaks: List<Break>,
+  ties: List<Leg>,
+  unordered: List<Date>,
+}
 
 pub fn Gap.ends(self) -> List<Crossing> { @pairs.flat_map(it => it.ends()) }
 
@@ -40,6 +47,7 @@ pub fn find(found: Reconciliation) -> Findings {
     span,
     pairs: trips.touching(pairs, found.period, span),
     breaks: breaks_in(found, span),
+    ties: ties_in(found, span),
     unordered: unordered_in(found, span),
   })
 
@@ -131,6 +139,12 @@ fn merged(diary: [Leg], documents: [Leg]) -> List<Break> {
     it => it.from.date.day_number()
   )
   legs.map(leg => Break { leg, sides: sides_with(in_diary.has(leg), in_documents.has(leg)) })
+}
+
+fn ties_in(found: Reconciliation, span: Span) -> List<Leg> {
+  (found.diary.ties + found.documents.ties)
+    .filter(it => span.has(found.period.day_of(it.from.date)))
+    .sorted_by(it => it.from.date.day_number())
 }
 
 fn unordered_in(found: Reconciliation, span: Span) -> List<Date> {

@@ -1,8 +1,10 @@
 import time { Date }
+import ./calendar { Day }
 import ./countries
 import ./counting { Rule }
 import ./dossier { Dossier }
 import ./period { Period }
+import ./reconciliation
 import ./records { Crossing, Record, Source }
 
 pub fn date(text: Str) -> Date { Date.parse(text) else panic("{text} isn't a date") }
@@ -37,4 +39,11 @@ pub fn dossier_of(diary: Str, tickets: Str, stamps: Str = "") -> Dossier {
   }
 
   made
+}
+
+// The calendar of a diary that has these crossings.
+pub fn days_of(told: [Crossing]) -> List<Day> {
+  var file = dossier_of("", "")
+  for crossing in told { file.add(Record { source: :diary, crossing }) }
+  reconciliation.reconcile(file).diary.days
 }

@@ -1,15 +1,23 @@
 // Picks the breaks in a gap that need a request of their own, as no trip on record stands for them.
 import time
 import ./gaps { Break, Gap }
-import ./records { Side }
+import ./records { Crossing, Side }
 import ./route { Leg }
 import ./settling
 import ./trips { Pair, Trip }
 
+// Whether `wide` is the same break as `leg`, over at least the same dates.
+pub spec fn takes_in(wide: Leg, leg: Leg) -> Bool {
+  wide.from == Crossing { ..leg.from, date: wide.from.date }
+    and wide.to == Crossing { ..leg.to, date: wide.to.date }
+    and wide.from.date <= leg.from.date
+    and leg.to.date <= wide.to.date
+}
+
 // Whether asking for `asked` also asks for the trip that `leg` hides. Their dates overlap, and it
 // names the same countries, or more.
 pub spec fn stands_for(asked: Leg, leg: Leg) -> Bool {
-  asked == leg
+  takes_in(asked, leg)
     or (asked.hides_a_trip()
       and asked.from.date < leg.to.date
       and leg.from.date < asked.to.date

@@ -9,8 +9,9 @@ data Misfit { breaks: Int = 0, flaws: Int = 0 }
 
 Misfit is Ordered
 
-// One order for a day, with its misfit from there to the end of the period.
-data Reading { order: List<Crossing>, misfit: Misfit }
+// One order for a day, with its misfit from there to the end of the period. `endings` has the last
+// crossing of every order that begins the same way and fits as well.
+data Reading { order: List<Crossing>, endings: List<Crossing>, misfit: Misfit }
 
 fn is_break(from: Crossing, to: Crossing) -> Bool { (Leg { from, to }).place() == :unknown }
 
@@ -26,16 +27,8 @@ fn best_after(from: Crossing, readings: [Reading]) -> read Reading {
 
 // Numbers each day's crossings, which all have to differ.
 pub fn turns_within_days(period: Period, crossings: [Crossing]) -> Map<Crossing, Int> {
-  sorted = crossings.sorted_by(it => (it.date.day_number(), Int(it.country), Int(it.direction)))
-
-  // A day's order can hang on any later day's, so the days are weighed from the last to the first.
-  var days: List<List<Reading>> = [[Reading { order: [period.closing()], misfit: Misfit {} }]]
-  for day in reverse sorted.chunks_by(it => it.date) {
-    days.push(readings_of(day, days[days.size - 1]))
-  }
-
   var turns = Map<Crossing, Int>(), from = period.opening()
-  for readings in reverse days[1..] {
+  for readings in reverse weigh_days(period, crossings)[1..] {
     for turn, crossing in best_after(copy from, readings).order {
       turns[crossing] = turn
       from = crossing
@@ -43,6 +36,47 @@ pub fn turns_within_days(period: Period, crossings: [Crossing]) -> Map<Crossing,
   }
 
   turns
+}
+
+// Where orders that fit equally well disagree on where she was from one date to the next, this has
+// each of their legs between those dates. The crossings all have to differ.
+pub fn ties(period: Period, crossings: [Crossing]) -> List<Leg> {
+  var tied = List<Leg>(), endings = Set.of([period.opening()])
+  for readings in reverse weigh_days(period, crossings) {
+    var legs = List<Leg>(), next_endings = Set<Crossing>()
+    for from in endings {
+      least = best_after(from, readings).misfit_after(from)
+      for reading in readings {
+        if reading.misfit_after(from) != least { continue }
+        legs.push(Leg { from, to: reading.order[0] })
+        for ending in reading.endings { next_endings.add(ending) }
+      }
+    }
+
+    // Which stopover a journey began or ended at is left to stopovers.stet.
+    places = legs.map(it => it.place())
+    if places.any(it => it != places[0]) and places.any(it => it is not :journey(_, _, _)) {
+      tied.extend(legs)
+    }
+
+    endings = next_endings
+  }
+
+  tied
+}
+
+// A day's order can hang on any later day's, so the days are weighed from the last to the first,
+// and returned in that order, after the period's closing.
+fn weigh_days(period: Period, crossings: [Crossing]) -> List<List<Reading>> {
+  sorted = crossings.sorted_by(it => (it.date.day_number(), Int(it.country), Int(it.direction)))
+  var days: List<List<Reading>> = [
+    [Reading { order: [period.closing()], endings: [], misfit: Misfit {} }],
+  ]
+  for day in reverse sorted.chunks_by(it => it.date) {
+    days.push(readings_of(day, days[days.size - 1]))
+  }
+
+  days
 }
 
 // The best reading that begins with each of the day's crossings.
@@ -53,24 +87,27 @@ fn readings_of(day: [Crossing], next_day: [Reading]) -> List<Reading> {
   // Of endings that fit equally well, the last in the alphabet is tried first.
   endings = day.reversed().sorted_by(it => onward[it])
   day.map(first => {
-    var tried = Set<(records.Direction, Int, Bool)>(), found = List<Reading>()
-    for last in endings {
-      // Endings of one kind make the same breaks within the day, so only the best is tried.
-      kind = (last.direction, by_country[last.country].size, last.country == first.country)
-      if (last == first and day.size > 1) or tried.has(kind) { continue }
-      tried.add(kind)
-
+    // Endings of one kind make the same breaks within the day, so only the best is tried.
+    kinds = endings
+      .filter(it => it != first or day.size == 1)
+      .group_by(it => (it.direction, by_country[it.country].size, it.country == first.country))
+    found = kinds.map((_, alike) => {
+      (last, rest) = (alike[0], onward[alike[0]])
       order = order_between(first, last, day)
       breaks = breaks_within(order)
       flaws = breaks + Int(first.direction == :arrival) + Int(last.direction == :departure)
-      rest = onward[last]
-      found.push(Reading {
+      Reading {
         order,
+        endings: alike.filter(it => onward[it] == rest),
         misfit: Misfit { breaks: breaks + rest.breaks, flaws: flaws + rest.flaws },
-      })
-    }
+      }
+    })
 
-    found.min_by(it => it.misfit) else panic("a day has an end")
+    best = found.min_by(it => it.misfit) else panic("a day has an end")
+    Reading {
+      ..best,
+      endings: found.filter(it => it.misfit == best.misfit).flat_map(it => it.endings),
+    }
   })
 }
 

@@ -4,7 +4,7 @@ import ./calendar
 import ./gaps { Gap, Stake }
 import ./missing
 import ./reconciliation { Reconciliation, Window }
-import ./records { Side }
+import ./records { Crossing, Side }
 import ./route { Leg }
 import ./stopovers
 import ./trips { Pair }
@@ -31,9 +31,29 @@ pub fn for_gap(gap: Gap) -> List<Paper> {
 
   claim every date: Date { result.has(:itinerary(date)) == gap.unordered.has(date) }
 
-  missing.to_ask_about(gap).map(leg => Paper.between(leg))
+  missing.to_ask_about(gap).map(leg => Paper.between(widened(leg, gap.ties)))
     + gap.pairs.filter(it => it.diary != it.documents).map(pair => Paper.trip(pair))
     + gap.unordered.map(date => Paper.itinerary(date))
+}
+
+// Stretches a break over the dates to which an order that fits as well would move it.
+fn widened(leg: Leg, ties: [Leg]) -> Leg {
+  claim missing.takes_in(result, leg)
+
+  alike = ties.filter(
+    it => it.from == Crossing { ..leg.from, date: it.from.date }
+      and it.to == Crossing { ..leg.to, date: it.to.date }
+  )
+  var wide = leg
+  for tie in reverse alike {
+    if tie.from.date < wide.from.date <= tie.to.date { wide.from.date = tie.from.date }
+  }
+
+  for tie in alike {
+    if tie.from.date <= wide.to.date < tie.to.date { wide.to.date = tie.to.date }
+  }
+
+  wide
 }
 
 // The gaps whose papers are asked for.

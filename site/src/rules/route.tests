@@ -1,7 +1,11 @@
 // These tests draw records that have several crossings on one date, and check the order that
 // they're read in.
 import random
-import ./helpers { year }
+import ./gaps
+import ./helpers { dossier_of, year }
+import ./papers
+import ./reconciliation
+import ./records { Record, Source }
 
 type Small = Int where 0 <= it <= 3
 type Visit = absent | left | entered | left_and_entered
@@ -66,6 +70,21 @@ test "the order in which records are entered makes no difference" (drawn: List<D
   expect legs(year(), shuffled) == legs(year(), told)
 }
 
+test "a tie is never without a break, or without something to ask for" (
+  drawn: List<Drawn>,
+  ends_in: Small,
+) {
+  var file = dossier_of("", "")
+  file.period.ends_in = places[ends_in]
+  for crossing in days_of(drawn).flatten() {
+    for source in Source.all { file.add(Record { source, crossing }) }
+  }
+
+  for gap in gaps.find(reconciliation.reconcile(file)).gaps {
+    expect not gap.breaks.is_empty() and not papers.for_gap(gap).is_empty()
+  }
+}
+
 type Abroad = Int where 0 <= it <= 2
 data Outing { after: Small, stopover: Abroad?, to: Abroad }
 
@@ -111,4 +130,5 @@ test "a forgotten flight is the only break, and spans just the time between its 
   }
 
   expect breaks_in(covered, earlier + later) == [missing]
+  expect ordering.ties(covered, earlier + later) == []
 }

@@ -48,8 +48,7 @@ test "no certain day is wrong, and following the true side makes every day certa
 }
 
 // Whether there's a date on which she leaves every country that she enters, as on a day trip.
-// Beside a break, that day may fit as well either way round, and README.md's rule for ties then
-// decides.
+// Lone ends of night flights can look just like one.
 fn has_a_day_trip(told: [Crossing]) -> Bool {
   told.group_by(it => it.date).any((_, day) => {
     day.size > 2 and day.all(it => day.count(other => other.country == it.country) == 2)
@@ -59,9 +58,10 @@ fn has_a_day_trip(told: [Crossing]) -> Bool {
 test "no certain day is wrong when each side has spoiled a different flight" (moves: List<Move>) {
   set_time_limit(120s)
   flights = flights_of(moves).first_items(6).list()
+  has_a_night = flights.any(it => it.lands > it.leaves)
   for in_diary, one in flights {
     for in_documents, other in flights {
-      // A mistake that both make can't be detected, and nor can a tie that misleads both.
+      // A mistake that both make can't be detected, and nor can a day trip that both seem to have.
       if in_diary == in_documents or (one.slip is :late(_) and other.slip is :late(_)) { continue }
       file = travels.dossier_with(flights, (at, side) => {
         if at == (if side == :diary { in_diary } else { in_documents }) {
@@ -71,7 +71,7 @@ test "no certain day is wrong when each side has spoiled a different flight" (mo
         }
       })
 
-      if Side.all.any(side => has_a_day_trip(file.crossings(side))) { continue }
+      if has_a_night and Side.all.any(side => has_a_day_trip(file.crossings(side))) { continue }
       expect wrong_days(flights, reconcile(file), travels.all_rules()) == []
     }
   }

@@ -47,6 +47,12 @@ view GapCard(stake: Stake) {
         {explaining.sequence(desk.found.period, broken.leg)}
       </p>
     }
+    if not stake.gap.ties.is_empty() {
+      <p class="muted">
+        "Records have no times, and a date's travel here fits just as well in another order. "
+        "So what's missing could be before that date or after it."
+      </p>
+    }
     <Comparison gap={stake.gap}/>
     if explaining.is_only_unordered(stake.gap) {
       <p class="muted">

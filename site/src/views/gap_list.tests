@@ -113,6 +113,7 @@ test "a missing return that could be on either side of a day trip leaves both si
   ]
   tab = open_with(trips, trips, home: "US")
   expect counts(tab) == "Undecided 0 357"
+  expect tab.has_text(css(".gap"), "what's missing could be before that date or after it")
   expect tab.texts(css("#requests p"))
     == ["Ticket or stamp for Canada → United States, at some time in Jan 10 – Dec 31, 2024"]
 
