@@ -1,5 +1,5 @@
-import test_tabs { open_tab }
-import ../helpers { counts, new_client }
+import test_tabs { in_row, open_tab }
+import ../helpers { counts, new_client, paste_rows }
 
 with test_tabs
 
@@ -26,4 +26,18 @@ test "rows are added all together or not at all, and repeats are skipped" {
   )
   tab.click("Undo")
   expect tab.is_visible("Start with the diary")
+}
+
+fn september_rows(note: Str) -> Text {
+  "ticket, PT, 2025-09-24, US, 2025-09-24, {note}\nticket, US, 2025-09-27, PT, 2025-09-28, {note}"
+}
+
+test "a boarding pass for a flight whose booking was set aside puts its days back in doubt" {
+  tab = open_tab("/")
+  tab.click(in_row("The trip to the United States isn't in the diary", "Follow the diary…"))
+  tab.click("Confirm ruling")
+  expect counts(tab) == "Undecided 325 351"
+
+  paste_rows(tab, september_rows("Boarding pass"))
+  expect counts(tab) == "Undecided 320 351"
 }
