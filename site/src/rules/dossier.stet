@@ -92,6 +92,13 @@ pub fn Dossier.add(edit self, record: Record) -> ignorable Bool {
     identical(self, old self)
   }
 
+  // No earlier ruling keeps a record from counting, unless this very one was there to be ruled on.
+  claim (old @entries).any(it => it.record == record) or any entry in @entries {
+    entry.record.source == record.source
+      and entry.record.crossing == record.crossing
+      and not @is_set_aside(entry.id)
+  }
+
   if @twin_of(record) is not none { return false }
   @entries.push(Entry { id: @next_id, record })
   @next_id += 1
