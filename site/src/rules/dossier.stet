@@ -75,11 +75,18 @@ pub fn Dossier.crossings(self, side: Side) -> List<Crossing> {
   own + @rulings.flat_map(it => it.confirmed)
 }
 
-// The entry that already says this, from the same source.
+// The entry that already says this, from the same source. One that's been set aside has to have the
+// same note too, or this may be another document, which the ruling didn't weigh.
 pub fn Dossier.twin_of(self, record: Record) -> Entry? {
-  @entries.first_where(
+  alike = @entries.filter(
     it => it.record.source == record.source and it.record.crossing == record.crossing
   )
+  alike.first_where(it => not @is_set_aside(it.id))
+    else alike.first_where(it => it.record == record)
+}
+
+pub fn Dossier.has_set_aside(self, record: Record) -> Bool {
+  @twin_of(record) is some(twin) and @is_set_aside(twin.id)
 }
 
 // Returns false, and adds nothing, if the record is there already.

@@ -30,6 +30,13 @@ pub view PasteDialog() {
     }
 
     toasts.show("Added {added.with_noun("record", "records")}.{repeats}")
+    if read.any(it => desk.file.has_set_aside(it)) {
+      toasts.show(
+        "A ruling has set aside some of those repeats. If they're other documents, say which in their notes.",
+        kind: :warning,
+      )
+    }
+
     dialogs.close()
   }
 

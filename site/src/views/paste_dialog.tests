@@ -38,6 +38,13 @@ test "a boarding pass for a flight whose booking was set aside puts its days bac
   tab.click("Confirm ruling")
   expect counts(tab) == "Undecided 325 351"
 
+  // The same spreadsheet can be pasted again without undoing the ruling.
+  paste_rows(tab, september_rows("Booked by her employer"))
+  expect counts(tab) == "Undecided 325 351"
+  expect tab.is_visible(
+    "A ruling has set aside some of those repeats. If they're other documents, say which in their notes."
+  )
+
   paste_rows(tab, september_rows("Boarding pass"))
   expect counts(tab) == "Undecided 320 351"
 }

@@ -18,10 +18,19 @@ pub view RecordDialog(id: Int?, first_source: Source, first_trip: Journey, first
   fn typed_records() -> List<Record> {
     crossings = @trip.crossings(desk.file.period.first, desk.file.period.last)
     typed = crossings.map(crossing => Record { source: @source, crossing, note: @note.trim() })
+
+    // A change to just the note makes no new repeat.
+    if id is not none and @source == first_source and @trip == first_trip { return typed }
     for record in typed {
       if desk.file.twin_of(record) is some(twin) and twin.id != id {
+        advice = if desk.file.is_set_aside(twin.id) {
+          " A ruling has set it aside. If this is another document, say which in the note."
+        } else {
+          ""
+        }
+
         fail Mistake {
-          message: "That's on record already. {@source.label}: {wording.crossing(record.crossing)}.",
+          message: "That's on record already. {@source.label}: {wording.crossing(record.crossing)}.{advice}",
         }
       }
     }

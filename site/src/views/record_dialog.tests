@@ -64,3 +64,25 @@ test "deleting a record reopens the ruling that set it aside" {
   expect tab.is_visible("Deleted the record. That reopened 1 ruling that rested on it.")
   expect tab.count(css(".gap")) == 4
 }
+
+test "a record that was set aside can be entered again as another document" {
+  tab = open_tab("/")
+  tab.click(in_row(june, "Follow the diary…"))
+  tab.click("Confirm ruling")
+  tab.click("Add travel")
+  tab.type("Source", "ticket")
+  type_journey(tab, "US", "2025-06-26", "PT", "2025-06-27")
+  tab.type("Note", "Rebooked flight")
+  tab.click("Save")
+  expect tab.has_text(css("dialog .alert"), "A ruling has set it aside.")
+  tab.type("Note", "Boarding pass")
+  tab.click("Save")
+  expect tab.count(css(".gap")) == 4
+
+  show_tab(tab, "Records")
+  tab.type(css("input[type=search]"), "Rebooked")
+  tab.click("Correct ticket: Left the United States on Jun 26, 2025")
+  tab.type("Note", "Rebooked flight, TP 218")
+  tab.click("Save")
+  expect tab.is_visible("Corrected the record.")
+}
