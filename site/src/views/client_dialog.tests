@@ -1,5 +1,5 @@
 import test_tabs { BrowserTab, css, open_tab }
-import ../helpers { choose_country, counts, new_client, type_journey }
+import ../helpers { choose_country, counts, new_client, paste_rows, show_tab, type_journey }
 
 with test_tabs
 
@@ -52,6 +52,23 @@ test "a shorter period leaves out the records beyond it" {
   choose_country(tab, "Ended it in", "US")
   tab.click("Save")
   expect counts(tab) == "Not met 288 297" and tab.count(css(".gap")) == 3
+}
+
+fn move_period_to(tab: BrowserTab, first: Str, last: Str) {
+  tab.click("Client and period")
+  tab.type("First day", first)
+  tab.type("Last day", last)
+  tab.click("Save")
+}
+
+test "a period that has none of the records has no result, and keeps them in reach" {
+  tab = open_tab("/")
+  new_client(tab, "Ada")
+  paste_rows(tab, "diary, PT, 2024-12-20, US, 2024-12-20")
+  move_period_to(tab, "2023-01-01", "2023-12-31")
+  expect counts(tab) == "" and tab.is_visible("Start with the diary")
+  show_tab(tab, "Records")
+  expect tab.texts(css("#records .badge")) == ["Outside the period", "Outside the period"]
 }
 
 test "a client is deleted only on a yes, and the last one gives way to the example" {
