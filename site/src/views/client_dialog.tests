@@ -71,6 +71,32 @@ test "a period that has none of the records has no result, and keeps them in rea
   expect tab.texts(css("#records .badge")) == ["Outside the period", "Outside the period"]
 }
 
+// What the page says of 2024, if these sources have a visit to Spain then, and those have one in
+// 2023.
+fn report_on(inside: [Str], outside: [Str], browser: Str) -> List<Text> {
+  tab = open_tab("/", browser: browser)
+  new_client(tab, "Ada")
+  move_period_to(tab, "2023-01-01", "2024-12-31")
+  for (sources, year) in [(inside, 2024), (outside, 2023)] {
+    for source in sources {
+      paste_rows(
+        tab,
+        "{source}, PT, {year}-05-01, ES, {year}-05-01\n{source}, ES, {year}-05-09, PT, {year}-05-09",
+      )
+    }
+  }
+
+  move_period_to(tab, "2024-01-01", "2024-12-31")
+  tab.texts(css(".beginning, .summary, #gaps, .all-clear, #requests, #countries"))
+}
+
+test "records outside the period make no difference to what's reported" {
+  set_time_limit(120s)
+  choices: List<List<Str>> = [[], ["diary"], ["ticket"], ["diary", "ticket"]]
+  inside = choices[each(0..4)]
+  expect report_on(inside, ["diary", "ticket"], "one") == report_on(inside, [], "other")
+}
+
 test "a client is deleted only on a yes, and the last one gives way to the example" {
   tab = open_tab("/")
   new_client(tab, "Ada")
