@@ -69,6 +69,10 @@ view Page() {
     <Heading/>
     if desk.is_blank {
       <Beginning/>
+      if not desk.file.entries.is_empty() or not desk.file.rulings.is_empty() {
+        <p class="alert warning">"All of this client's records are outside the period."</p>
+        <Evidence/>
+      }
     } else {
       <Results key={desk.client.id}/>
     }
@@ -95,7 +99,7 @@ view Results() {
   <section class="sheet print-only"><h2>"Rulings"</h2><RulingList/></section>
 }
 
-// With no records at all, the two sides would agree on a result that nothing supports.
+// With no records in the period, the two sides would agree on a result that nothing supports.
 view Beginning() {
   <section class="sheet beginning">
     <h2>"Start with the diary"</h2>

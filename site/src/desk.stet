@@ -28,7 +28,7 @@ var window_start: Int? = none
 pub live all_clients = @store.value.all
 pub live client = @all_clients.first_where(it => it.id == @open_id) else @all_clients[0]
 pub live file = @client.file
-pub live is_blank = @file.entries.is_empty() and @file.rulings.is_empty()
+pub live is_blank = @file.is_blank()
 pub live is_unreadable = @store.is_unreadable
 pub live found = reconciliation.reconcile(@file)
 pub live findings = gaps.find(@found)

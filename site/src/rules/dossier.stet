@@ -75,6 +75,16 @@ pub fn Dossier.crossings(self, side: Side) -> List<Crossing> {
   own + @rulings.flat_map(it => it.confirmed)
 }
 
+pub fn Dossier.has_records_in_period(self, side: Side) -> Bool {
+  @entries.any(it => it.record.source.side == side and @period.has(it.record.crossing.date))
+}
+
+// Whether nothing at all has been recorded or confirmed in the period.
+pub fn Dossier.is_blank(self) -> Bool {
+  not Side.all.any(side => @has_records_in_period(side))
+    and not @rulings.any(ruling => ruling.confirmed.any(it => @period.has(it.date)))
+}
+
 // The entry that already says this, from the same source. One that's been set aside has to have the
 // same note too, or this may be another document, which the ruling didn't weigh.
 pub fn Dossier.twin_of(self, record: Record) -> Entry? {

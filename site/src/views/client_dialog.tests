@@ -67,6 +67,7 @@ test "a period that has none of the records has no result, and keeps them in rea
   paste_rows(tab, "diary, PT, 2024-12-20, US, 2024-12-20")
   move_period_to(tab, "2023-01-01", "2023-12-31")
   expect counts(tab) == "" and tab.is_visible("Start with the diary")
+  expect tab.is_visible("All of this client's records are outside the period.")
   show_tab(tab, "Records")
   expect tab.texts(css("#records .badge")) == ["Outside the period", "Outside the period"]
 }

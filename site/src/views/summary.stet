@@ -30,7 +30,7 @@ pub view Summary() {
       <Meter tally={@tally} size={desk.window.span.size()} threshold={desk.found.rule.threshold}/>
     </div>
     for side in Side.all {
-      if not desk.file.entries.any(it => it.record.source.side == side) {
+      if not desk.file.has_records_in_period(side) {
         <p class="alert warning">{without(side)}</p>
       }
     }
