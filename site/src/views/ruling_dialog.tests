@@ -44,6 +44,18 @@ test "a missing return has no dates until the adviser gives them, and no effect 
   expect counts(tab) == "Met 330 339" and tab.count(css("#requests p")) == 0
 }
 
+test "the form offers the missing trip, though another break comes first in its gap" {
+  tab = open_tab("/")
+  new_client(tab, "Ada")
+  paste_rows(tab, "diary, PT, 2024-03-01, US, 2024-03-01\nstamp, , , US, 2024-03-01")
+  expect tab.texts(css(".gap h3")) == ["Missing trip from the United States to Portugal"]
+  tab.click("Confirm the missing trip…")
+  expect (tab.value("Departure from"), tab.value("Arrival in")) == ("United States", "Portugal")
+  type_return(tab, "2024-03-11", "2024-03-12")
+  tab.click("Confirm ruling")
+  expect counts(tab) == "Met 354 354"
+}
+
 test "a return one day later leaves the threshold undecided" {
   tab = open_tab("/")
   tab.click("Confirm the missing trip…")
