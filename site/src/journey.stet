@@ -38,6 +38,11 @@ fn missing_in(leg: Leg) -> Journey {
 pub fn wanted_in(gap: Gap) -> Journey {
   claim result.leaves is none and result.lands is none
 
+  // If the gap lacks a whole trip, that's the one.
+  claim if gap.breaks.first_where(it => it.leg.lacks_a_trip()) is some(broken) {
+    result == Journey { from: broken.leg.from.country.label, to: broken.leg.to.country.label }
+  }
+
   if gap.breaks.first() is some(broken) { return missing_in(broken.leg) }
   trip = gap.pairs.first_where(it => it.diary != it.documents)?.fullest() else return Journey {}
   Journey { from: trip.departure?.country.label else "", to: trip.arrival?.country.label else "" }
