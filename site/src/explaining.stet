@@ -16,8 +16,8 @@ pub fn is_only_unordered(gap: Gap) -> Bool {
 }
 
 pub fn headline(gap: Gap) -> Text {
-  if gap.breaks.first_where(it => it.leg.lacks_a_trip()) is some(broken) {
-    return "Missing trip from {wording.country(broken.leg.from.country)} to {wording.country(broken.leg.to.country)}"
+  if gap.missing_trip() is some(leg) {
+    return "Missing trip from {wording.country(leg.from.country)} to {wording.country(leg.to.country)}"
   }
 
   disputed = disputed_pairs(gap)

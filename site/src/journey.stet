@@ -43,7 +43,7 @@ pub fn wanted_in(gap: Gap) -> Journey {
     result == Journey { from: broken.leg.from.country.label, to: broken.leg.to.country.label }
   }
 
-  if gap.breaks.first() is some(broken) { return missing_in(broken.leg) }
+  if (gap.missing_trip() else gap.breaks.first()?.leg) is some(leg) { return missing_in(leg) }
   trip = gap.pairs.first_where(it => it.diary != it.documents)?.fullest() else return Journey {}
   Journey { from: trip.departure?.country.label else "", to: trip.arrival?.country.label else "" }
 }

@@ -15,7 +15,7 @@ pub fn RulingForm.new(gap: Gap, follows: Side?) -> RulingForm {
   sides = Side.all.filter(it => follows is none or it == follows)
   RulingForm {
     ticked: sides.flat_map(side => settling.version(gap, side)),
-    adds_trip: follows is none and gap.breaks.any(it => it.leg.lacks_a_trip()),
+    adds_trip: follows is none and gap.missing_trip() is not none,
     trip: journey.wanted_in(gap),
   }
 }

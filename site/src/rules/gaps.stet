@@ -23,6 +23,9 @@ pub data Gap {
 
 pub fn Gap.ends(self) -> List<Crossing> { @pairs.flat_map(it => it.ends()) }
 
+// The first break that names both ends of a missing trip.
+pub fn Gap.missing_trip(self) -> Leg? { @breaks.first_where(it => it.leg.lacks_a_trip())?.leg }
+
 pub data Findings { pairs: List<Pair>, gaps: List<Gap> }
 
 pub fn find(found: Reconciliation) -> Findings {

@@ -76,7 +76,7 @@ view Choices(gap: Gap) {
     }
     if not gap.breaks.is_empty() {
       <button class="small" on.click={dialogs.open(:ruling(gap.span, none))}>
-        if gap.breaks.any(it => it.leg.lacks_a_trip()) {
+        if gap.missing_trip() is not none {
           "Confirm the missing trip…"
         } else {
           "Rule on each record…"
