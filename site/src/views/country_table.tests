@@ -1,4 +1,6 @@
 import test_tabs { css, open_tab }
+import ../helpers { new_client, paste_rows }
+import ../rules/countries { Country }
 
 with test_tabs
 
@@ -15,4 +17,24 @@ test "each country has its firm and possible days" {
     "France 4 26",
     "Spain 0 25",
   ]
+}
+
+// The countries in the printed report of a client who makes a day trip to each of these.
+fn printed_after_visiting(visited: [Country]) -> List<Text> {
+  tab = open_tab("/")
+  new_client(tab, "Ada")
+  var rows = ""
+  for at, country in visited {
+    on = "2024-{(at / 28 + 1).zero_pad(2)}-{(at % 28 + 1).zero_pad(2)}"
+    rows.add("diary, PT, {on}, {country.code}, {on}\ndiary, {country.code}, {on}, PT, {on}\n")
+  }
+
+  paste_rows(tab, rows)
+  tab.set_printing(true)
+  tab.texts(css("#countries tbody tr > :first-child"))
+}
+
+test "the printed report has all of thirty countries" {
+  set_time_limit(120s)
+  expect printed_after_visiting(Country.all[..29]).size == 30
 }
