@@ -34,7 +34,9 @@ fn printed_after_visiting(visited: [Country]) -> List<Text> {
   tab.texts(css("#countries tbody tr > :first-child"))
 }
 
-test "the printed report has all of thirty countries" {
+test "the printed report has every country, however many there are" {
   set_time_limit(120s)
-  expect printed_after_visiting(Country.all[..29]).size == 30
+  elsewhere = Country.all.filter(it => it != :portugal)
+  visited = elsewhere[..each(29, elsewhere.size)]
+  expect printed_after_visiting(visited) == ["Portugal"] + visited.map(it => Text(it.label))
 }
