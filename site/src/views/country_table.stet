@@ -2,6 +2,7 @@
 import fields
 import extra/data_table
 import ../desk
+import ../rules/countries { Country }
 import ../wording
 
 data Line { country: Text, firm: Int, possible: Int }
@@ -19,7 +20,16 @@ pub view CountryTable() {
     data_table.column("firm", "Firm"),
     data_table.column("possible", "Possible"),
   ]
-  live table = data_table.table(@lines, line => line.country, @columns)
+
+  // They're all on one page, since a printed report has only the page that's showing.
+  var query = data_table.Query { page_size: Country.all.size }
+  live table = data_table.table(
+    @lines,
+    line => line.country,
+    @columns,
+    query: @query,
+    on.query: @query = value,
+  )
 
   <section class="sheet" id="countries" aria-labelledby="countries-title">
     <header class="sheet-head">
@@ -32,6 +42,5 @@ pub view CountryTable() {
       </hgroup>
     </header>
     <data_table.Table table={@table} label="Days in each country" cards={false}/>
-    if @table.page_count > 1 { <data_table.Footer table={@table}/> }
   </section>
 }

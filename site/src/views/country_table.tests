@@ -1,5 +1,5 @@
 import test_tabs { css, open_tab }
-import ../helpers { new_client, paste_rows }
+import ../helpers { new_client }
 import ../rules/countries { Country }
 
 with test_tabs
@@ -19,6 +19,12 @@ test "each country has its firm and possible days" {
   ]
 }
 
+test "the countries can be sorted by name" {
+  tab = open_tab("/")
+  tab.click(css("#countries th button", text: "Country"))
+  expect tab.texts(css("#countries tbody tr > :first-child"))[..2] == ["France", "Morocco"]
+}
+
 // The countries in the printed report of a client who makes a day trip to each of these.
 fn printed_after_visiting(visited: [Country]) -> List<Text> {
   tab = open_tab("/")
@@ -29,7 +35,10 @@ fn printed_after_visiting(visited: [Country]) -> List<Text> {
     rows.add("diary, PT, {on}, {country.code}, {on}\ndiary, {country.code}, {on}, PT, {on}\n")
   }
 
-  paste_rows(tab, rows)
+  // Typing this many rows into Chromium would take minutes.
+  tab.click("Paste rows")
+  tab.paste("Rows", rows)
+  tab.click("Add these")
   tab.set_printing(true)
   tab.texts(css("#countries tbody tr > :first-child"))
 }
