@@ -1,4 +1,7 @@
-import ./helpers { dossier_of }
+import ./dossier
+import ./helpers { date, dossier_of }
+import ./records { Record, Source }
+import ./travels { Flight, Slip }
 
 fn visit(code: Str, leaves: Str, returns: Str) -> Text {
   "{leaves} leaves PT, {leaves} enters {code}, {returns} leaves {code}, {returns} enters PT"
@@ -36,4 +39,28 @@ test "a return that both sides lack is one break, in one gap" {
 
 test "records that agree leave no gap" {
   expect find(reconciliation.reconcile(dossier_of(undocumented, undocumented))).gaps.is_empty()
+}
+
+const many_flights = 3000
+
+// Ten years of flights to America and back, which the diary has right.
+fn commuter(on_stamps: Slip) -> dossier.Dossier {
+  var file = dossier_of("", "")
+  file.period = Period { ..file.period, last: date("2034-12-31") }
+  for at in 0..many_flights {
+    (from, to) = (travels.places[at % 2 * 2], travels.places[2 - at % 2 * 2])
+    flight = Flight { from, leaves: 1 + at, to, lands: 1 + at }
+    for (source, slip) in [(Source.diary, Slip.exact), (Source.stamp, on_stamps)] {
+      for crossing in travels.told(flight, slip) { file.add(Record { source, crossing }) }
+    }
+  }
+
+  file
+}
+
+// This takes seconds, unless the time grows with the cube of the flights.
+test "ten years of entry stamps are paired with the diary's trips in good time" {
+  set_time_limit(60s)
+  pairs = find(reconciliation.reconcile(commuter(:only_arrival))).pairs
+  expect pairs.size == many_flights and pairs.all(it => it.agreement() == :incomplete)
 }
