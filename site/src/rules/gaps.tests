@@ -1,5 +1,6 @@
 import ./dossier
 import ./helpers { date, dossier_of }
+import ./papers
 import ./records { Record, Source }
 import ./travels { Flight, Slip }
 
@@ -63,4 +64,11 @@ test "ten years of entry stamps are paired with the diary's trips in good time" 
   set_time_limit(60s)
   pairs = find(reconciliation.reconcile(commuter(:only_arrival))).pairs
   expect pairs.size == many_flights and pairs.all(it => it.agreement() == :incomplete)
+}
+
+test "ten years of any one slip get their gaps and their papers in good time" {
+  set_time_limit(120s)
+  slip = each(Slip.only_departure, Slip.wrong_country, Slip.late(1), Slip.forgotten)
+  expect find(reconciliation.reconcile(commuter(slip))).gaps
+    .all(it => not papers.for_gap(it).is_empty())
 }
