@@ -123,6 +123,7 @@ pub fn pair_up(period: Period, diary: [Trip], documents: [Trip], disputed: [Span
 
   undocumented = diary.filter(it => not documents.has(it))
   var unpaired = documents.filter(it => not diary.has(it))
+  nearest = Map.of(unpaired, other => (other, undocumented.filter_map(it => distance(it, other)).min()))
   var pairs = List<Pair>()
   for done, trip in diary {
     invariant every pair in pairs { is_drawn_from(pair, diary, documents) }
@@ -139,7 +140,7 @@ pub fn pair_up(period: Period, diary: [Trip], documents: [Trip], disputed: [Span
 
     stretches = disputed.filter(span => trip.touches(period, span))
     nearby = unpaired.filter(other => stretches.any(span => other.touches(period, span)))
-    partner = closest(trip, nearby, undocumented)
+    partner = closest(trip, nearby, nearest)
     unpaired.retain(it => it != partner)
     pairs.push(Pair { diary: trip, documents: partner })
   }
@@ -150,13 +151,11 @@ pub fn pair_up(period: Period, diary: [Trip], documents: [Trip], disputed: [Span
 }
 
 // The candidate that's most like the trip, leaving out any that's more like one of its rivals.
-fn closest(trip: Trip, candidates: [Trip], rivals: [Trip]) -> Trip? {
+// `nearest` has each candidate's least distance from the trip or a rival.
+fn closest(trip: Trip, candidates: [Trip], nearest: Map<Trip, Int?>) -> Trip? {
   claim if result is some(chosen) { candidates.has(chosen) }
 
-  suitable = candidates.filter(it => {
-    distance(trip, it) is some(own) and rivals.all(rival => (distance(rival, it) else own) >= own)
-  })
-
+  suitable = candidates.filter(it => distance(trip, it) is some(own) and nearest[it] == own)
   suitable.min_by(it => distance(trip, it) else 0)
 }
 
