@@ -18,6 +18,7 @@ import ./views/heading { Heading }
 import ./views/open_dialog { OpenDialog }
 import ./views/paste_dialog
 import ./views/record_dialog
+import ./views/record_table
 import ./views/requests { Requests }
 import ./views/ruling_dialog
 import ./views/ruling_list { RulingList }
@@ -41,6 +42,9 @@ claim never uses dossier.Dossier.add except [
 ]
 
 claim never uses dossier.Dossier.correct except [record_dialog.RecordDialog]
+
+// Nor can a missing return be hidden by deleting the trip out.
+claim never uses dossier.Dossier.remove except [record_table.Actions]
 claim never uses desk.set_details except [client_dialog.ClientDialog]
 
 type Step = back | forward

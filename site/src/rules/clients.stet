@@ -25,6 +25,8 @@ pub fn Clients.add(edit self, file: Dossier) -> Int {
 
 // Does nothing if the client has gone, as when another tab has deleted her.
 pub fn Clients.change(edit self, id: Int, make_change: pure fn(edit Dossier)) {
+  claim every other in old @all { other.id == id or @all.has(other) }
+
   at = @all.find_where(it => it.id == id) else return
   make_change(edit @all[at].file)
 }

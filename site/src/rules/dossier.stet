@@ -124,6 +124,13 @@ pub fn Dossier.add(edit self, record: Record) -> ignorable Bool {
 
 // Any change but one to the note reopens the rulings that rested on the record.
 pub fn Dossier.correct(edit self, id: Int, record: Record) {
+  claim @entries == (old @entries).map(it => if it.id == id { Entry { id, record } } else { it })
+  claim every entry in old @entries {
+    if entry.id == id and entry.record.crossing != record.crossing {
+      not @is_set_aside(id) and not @is_confirmed(entry.record.crossing)
+    }
+  }
+
   at = @entries.find_where(it => it.id == id) else return
   before = copy @entries[at]
   if record != (Record { ..before.record, note: record.note }) { @reopen_rulings_on(before) }
@@ -131,6 +138,15 @@ pub fn Dossier.correct(edit self, id: Int, record: Record) {
 }
 
 pub fn Dossier.remove(edit self, id: Int) {
+  claim every entry: Entry {
+    @entries.has(entry) == ((old @entries).has(entry) and entry.id != id)
+  }
+
+  // A trip doesn't stay filled in once a record that it rested on has gone.
+  claim every entry in old @entries {
+    if entry.id == id { not @is_confirmed(entry.record.crossing) }
+  }
+
   at = @entries.find_where(it => it.id == id) else return
   @reopen_rulings_on(@entries.remove(at))
 }
@@ -148,12 +164,31 @@ pub fn Dossier.settle(edit self, decision: Decision, today: Date) {
     @is_confirmed(crossing) == (old @is_confirmed(crossing) or decision.confirmed.has(crossing))
   }
 
+  // It sets aside the records of what was rejected, and no others.
+  claim every entry in @entries {
+    @is_set_aside(entry.id)
+      == ((old self).is_set_aside(entry.id) or decision.rejected.has(entry.record.crossing))
+  }
+
+  prove every later in 0..@entries.size {
+    every earlier in 0..later { @entries[earlier].id < @entries[later].id }
+  }
+
+  prove every one in @entries {
+    every other in @entries { one.id != other.id or one == other }
+  }
+
   overruled = @in_force().filter(it => decision.rejected.has(it.record.crossing))
+  set_aside = overruled.map(it => it.id)
+  prove every entry in @entries {
+    set_aside.has(entry.id) == overruled.has(entry)
+  }
+
   @rulings.push(Ruling {
     id: @next_id,
     made_on: today,
     confirmed: decision.confirmed,
-    set_aside: overruled.map(it => it.id),
+    set_aside,
     reason: decision.reason,
   })
 

@@ -123,7 +123,8 @@ pub fn pair_up(period: Period, diary: [Trip], documents: [Trip], disputed: [Span
 
   undocumented = diary.filter(it => not documents.has(it))
   var unpaired = documents.filter(it => not diary.has(it))
-  nearest = Map.of(unpaired, other => (other, undocumented.filter_map(it => distance(it, other)).min()))
+  nearest =
+    Map.of(unpaired, other => (other, undocumented.filter_map(it => distance(it, other)).min()))
   var pairs = List<Pair>()
   for done, trip in diary {
     invariant every pair in pairs { is_drawn_from(pair, diary, documents) }
