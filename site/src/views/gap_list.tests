@@ -123,6 +123,28 @@ test "a missing return that could be on either side of a day trip leaves both si
   expect counts(tab) == result and tab.count(css(".gap")) == 0
 }
 
+fn counts_with(rows: [Str]) -> Text { counts(open_with(rows, rows)) }
+
+test "two journeys that could have come in either order leave the months between them uncertain" {
+  rows = [
+    "PT, 2024-03-01, ES, 2024-03-01",
+    "GB, 2024-03-01, US, 2024-03-01",
+    "US, 2024-09-01, GB, 2024-09-01",
+    "ES, 2024-09-01, PT, 2024-09-01",
+  ]
+  expect counts_with(rows) == "Undecided 181 366"
+}
+
+test "a day that could as well end with a departure leaves the stay after it uncertain" {
+  departures = ["PT, 2024-06-01, ES, 2024-06-01", "ES, 2024-06-01, ,", "US, 2024-06-01, ,"]
+  expect counts_with(departures + ["ES, 2024-09-01, PT, 2024-09-01"]) == "Undecided 273 366"
+}
+
+test "a night that's a journey in one order and a break in another is uncertain" {
+  arrivals = ["PT, 2024-05-31, US, 2024-06-01", ", , PT, 2024-06-01"]
+  expect counts_with(arrivals + ["US, 2024-09-01, PT, 2024-09-01"]) == "Undecided 272 366"
+}
+
 const missing_return =
   "Ticket or stamp for United States → Portugal, at some time in Mar 1 – Dec 31, 2024"
 
