@@ -1,5 +1,5 @@
 import test_tabs { BrowserTab, css, open_tab }
-import ../helpers { counts, new_client, paste_rows, type_journey }
+import ../helpers { counts, new_client, paste_rows, show_tab, type_journey }
 
 with test_tabs
 
@@ -143,6 +143,63 @@ test "a day that could as well end with a departure leaves the stay after it unc
 test "a night that's a journey in one order and a break in another is uncertain" {
   arrivals = ["PT, 2024-05-31, US, 2024-06-01", ", , PT, 2024-06-01"]
   expect counts_with(arrivals + ["US, 2024-09-01, PT, 2024-09-01"]) == "Undecided 272 366"
+}
+
+const connection = ["ES, 2024-06-01, PT, 2024-06-01", "PT, 2024-06-01, US, 2024-06-01"]
+
+test "a connection isn't taken for a round trip, and the trips that it leaves missing are asked for" {
+  is_in_diary = each(true, false)
+  tab = open_with(connection.filter(_ => is_in_diary), connection)
+  expect counts(tab) == "Undecided 0 366"
+  expect tab.texts(css("#requests p")).filter(it => it.contains("at some time")) == [
+    "Ticket or stamp for Portugal → Spain, at some time in Jan 1 – Jun 1, 2024",
+    "Ticket or stamp for United States → Portugal, at some time in Jun 1 – Dec 31, 2024",
+    "Ticket or stamp for United States → Spain, at some time in Jun 1, 2024",
+  ]
+}
+
+test "a connection puts in doubt only the days between its neighbors" {
+  rows = connection.list() + [
+    "PT, 2024-05-10, FR, 2024-05-10",
+    "FR, 2024-05-20, PT, 2024-05-20",
+    "PT, 2024-06-10, FR, 2024-06-10",
+    "FR, 2024-06-12, PT, 2024-06-12",
+  ]
+  tab = open_with(rows, rows)
+  expect counts(tab) == "Met 344 366"
+  expect tab.texts(css(".gap .stake"))
+    == ["May 20 – Jun 10, 2024 · 22 uncertain days in this window"]
+}
+
+fn confirm_trip(tab: BrowserTab, from: Str, leaves: Str, to: Str, lands: Str) {
+  tab.click("Confirm the missing trip…")
+  type_journey(tab, from, leaves, to, lands)
+  tab.click("Confirm ruling")
+}
+
+test "the trips that a connection leaves missing can be confirmed in either order" {
+  (is_return_first, between) = each((false, "Undecided 152 366"), (true, "Not met 122 275"))
+  tab = open_with(connection, connection)
+  for (is_return, after) in [(is_return_first, between), (not is_return_first, "Not met 274 274")] {
+    if is_return {
+      confirm_trip(tab, "US", "2024-08-30", "PT", "2024-08-31")
+    } else {
+      confirm_trip(tab, "PT", "2024-05-25", "ES", "2024-05-25")
+    }
+
+    expect counts(tab) == after
+  }
+
+  expect tab.count(css(".gap")) == 0
+}
+
+test "confirming the middle journey makes a connection a round trip, until that's reopened" {
+  tab = open_with(connection, connection)
+  confirm_trip(tab, "US", "2024-06-01", "ES", "2024-06-01")
+  expect counts(tab) == "Met 365 365" and tab.count(css(".gap")) == 0
+  show_tab(tab, "Rulings")
+  tab.click("Reopen ruling 1")
+  expect counts(tab) == "Undecided 0 366"
 }
 
 const missing_return =
