@@ -2,9 +2,9 @@
 import random
 import ./calendar { Day }
 import ./countries { Country }
-import ./helpers { dossier_of, year }
+import ./helpers { crossings, dossier_of, year }
 import ./reconciliation
-import ./records { Record }
+import ./records { Direction, Record }
 import ./route { Place }
 import ./travels
 
@@ -52,6 +52,27 @@ fn best_orders(covered: Period, days: [List<List<Crossing>>]) -> List<List<Cross
   attempts.map(it => it.order)
 }
 
+// One unbroken route from one country to a different one, by way of others.
+fn is_connection(order: [Crossing]) -> Bool {
+  (first, last) = (order[0], order[order.size - 1])
+  order.size > 2
+    and breaks_in(order) == 0
+    and (first.direction, last.direction) == (Direction.departure, Direction.arrival)
+    and first.country != last.country
+}
+
+// The best orders, for each choice of the days that are held to be connections.
+fn possible_orders(covered: Period, days: [List<Crossing>]) -> List<List<Crossing>> {
+  var ways: List<List<List<List<Crossing>>>> = [[]]
+  for day in days {
+    free = choices_for(day)
+    options = [free, free.filter(it => is_connection(it))].filter(it => not it.is_empty())
+    ways = ways.flat_map(way => options.map(it => way + [it]))
+  }
+
+  ways.flat_map(it => best_orders(covered, it))
+}
+
 // How an order tells each date.
 fn tellings(covered: Period, orders: [List<Crossing>]) -> List<Set<List<Place>>> {
   var told = List.filled(last_day + 1, Set<List<Place>>())
@@ -82,7 +103,7 @@ fn check(days: [List<Crossing>], ends_in: Country) {
   file.period.ends_in = ends_in
   for crossing in days.flatten() { file.add(Record { source: :diary, crossing }) }
   read = reconciliation.reconcile(file).diary.days
-  possible = best_orders(file.period, days.map(it => choices_for(it)))
+  possible = possible_orders(file.period, days)
   rules = travels.all_rules()
   for at, told in tellings(file.period, possible) {
     // A day is known just when every order that's possible knows it, and they agree.
@@ -133,4 +154,14 @@ test "a day is certain just when the orders that are possible agree on it" (seed
 test "that holds for the same thirty thousand drawings each time" {
   set_time_limit(120s)
   for seed in 0..30_000 { check_drawn(u32(seed)) }
+}
+
+// Drawings seldom have a day that's in doubt only if one connection is held to, and another isn't.
+test "that holds where the connections on two dates are read in different ways" {
+  days = [
+    "01-06 enters PT, 01-06 enters ES, 01-06 enters US, 01-06 leaves PT, 01-06 leaves PR",
+    "01-07 enters ES, 01-07 enters US, 01-07 enters PR, 01-07 leaves PT, 01-07 leaves ES, 01-07 leaves US",
+    "01-08 enters PT, 01-08 enters US, 01-08 enters PR, 01-08 leaves ES, 01-08 leaves US, 01-08 leaves PR",
+  ]
+  check(days.map(it => crossings(it)), :puerto_rico)
 }

@@ -77,16 +77,17 @@ test "no certain day is wrong when each side has spoiled a different flight" (mo
   }
 }
 
-fn check_each_forgotten(flights: [Flight]) {
-  for lost, flight in flights {
-    found = reconcile(travels.dossier_with(flights, (at, _) => if at == lost {
-      :forgotten
-    } else {
-      :exact
-    }))
+fn check_forgotten(flights: [Flight], lost: [Int]) {
+  found = reconcile(travels.dossier_with(flights, (at, _) => if lost.has(at) {
+    :forgotten
+  } else {
+    :exact
+  }))
 
-    expect wrong_days(flights, found, travels.all_rules()) == []
-    expect gaps.find(found).gaps.flat_map(papers.for_gap).any(paper => {
+  expect wrong_days(flights, found, travels.all_rules()) == []
+  asked = gaps.find(found).gaps.flat_map(papers.for_gap)
+  for flight in lost.map(at => flights[at]) {
+    expect asked.any(paper => {
       paper is :between(leg)
         and found.period.day_of(leg.from.date) <= flight.leaves
         and flight.lands <= found.period.day_of(leg.to.date)
@@ -94,7 +95,28 @@ fn check_each_forgotten(flights: [Flight]) {
   }
 }
 
-test "a flight that both sides forget makes no certain day wrong, and its dates are asked about" (
+fn is_connection_on(flights: [Flight], day: Int) -> Bool {
+  today = flights.filter(it => it.leaves == day or it.lands == day)
+  today.size > 1
+    and today.all(it => it.leaves == it.lands)
+    and today[0].from != today[today.size - 1].to
+}
+
+// Forgets each flight in turn, and then each two that have a connection between them.
+fn check_each_forgotten(flights: [Flight]) {
+  for at, flight in flights {
+    check_forgotten(flights, [at])
+    for earlier_at, earlier in flights[..at] {
+      if flights.any(
+        it => earlier.lands < it.leaves < flight.leaves and is_connection_on(flights, it.leaves)
+      ) {
+        check_forgotten(flights, [earlier_at, at])
+      }
+    }
+  }
+}
+
+test "flights that both sides forget make no certain day wrong, and their dates are asked about" (
   moves: List<Move>,
 ) {
   set_time_limit(120s)
