@@ -60,6 +60,13 @@ fn event(crossing: Crossing) -> Text {
   "{verb} {wording.country(crossing.country)} on {locale.date(crossing.date)}"
 }
 
+// The other way to read a connection, which lacks this journey.
+pub fn other_reading(middle: Leg) -> Text {
+  "The travel on {locale.date(middle.from.date)} is read as a connection. If it lacks a journey "
+    + "from {wording.country(middle.from.country)} to {wording.country(middle.to.country)} "
+    + "that day, confirm that one instead."
+}
+
 // The papers that would settle a gap.
 pub fn wanted(gap: Gap) -> List<Text> {
   papers.for_gap(gap).map(paper => match paper {

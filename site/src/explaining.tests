@@ -119,6 +119,26 @@ test "a lone stamp has the rest of its round trip asked for, unless the diary ha
   expect papers_wanted("03-01 PT ?", "03-02 PT ?").count(it => it.contains("all travel")) == 1
 }
 
+test "a connection's middle journey is asked for once, and only if another order lacks it" {
+  connection = "06-01 US PT, 06-01 PT ES"
+  expect papers_wanted(connection, connection).filter(it => it.contains("Spain → United States"))
+    == ["Ticket or stamp for Spain → United States, at some time in Jun 1, 2025"]
+  expect papers_wanted("{connection}, 06-01 ES US", connection)
+      .filter(it => it.contains("Spain → United States"))
+    == ["Ticket or stamp for Spain → United States, Jun 1, 2025"]
+  expect papers_wanted("05-01 PT US, {connection}", "05-01 PT US, {connection}")
+    == ["Ticket or stamp for Spain → Portugal, at some time in Jun 1 – Dec 31, 2025"]
+}
+
+test "the trips that a connection leaves missing could be on either side of a day trip" {
+  told = "05-01 PT ES, 05-01 ES PT, 06-01 ES PT, 06-01 PT US, 07-01 PT US, 07-01 US PT"
+  expect papers_wanted(told, told) == [
+    "Ticket or stamp for Portugal → Spain, at some time in Jan 1 – Jun 1, 2025",
+    "Ticket or stamp for United States → Portugal, at some time in Jun 1 – Dec 31, 2025",
+    "Ticket or stamp for United States → Spain, at some time in Jun 1, 2025",
+  ]
+}
+
 // Generated travels found each of these.
 test "a record that may be another visit's doesn't keep a missing trip off the list" {
   (diary, tickets, route, dates) = each(

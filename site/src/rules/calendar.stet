@@ -4,7 +4,7 @@ import ./route { Leg, Place }
 import ./stopovers
 
 // Everywhere that the client was on one date, from morning to midnight. It's tied if another order
-// of the crossings fits as well, and tells it differently.
+// of the crossings is possible, and tells it differently.
 pub data Day { places: List<Place>, is_tied: Bool = false }
 
 // A day is known only if every part of it is.

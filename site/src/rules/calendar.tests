@@ -97,9 +97,14 @@ test "a missing return isn't hidden inside a day that has stopovers" {
     == "1 PT, 1 PT>ES, 7 ES, 356 ?"
 }
 
-test "a day trip that lacks its middle journey puts only that day in doubt" {
-  expect sketch("01-05 leaves PT, 01-05 enters FR, 01-05 leaves ES, 01-05 enters PT")
-    == "4 PT, 1 ?, 360 PT"
+test "a day trip that lacks its middle journey could be a connection, with a trip missing each side" {
+  expect sketch("01-05 leaves PT, 01-05 enters FR, 01-05 leaves ES, 01-05 enters PT") == "365 ?"
+}
+
+test "a connection that joins up with its neighbors adds no doubt" {
+  connection = "01-05 leaves ES, 01-05 enters PT, 01-05 leaves PT, 01-05 enters US"
+  expect sketch("01-02 leaves PT, 01-02 enters ES, {connection}, 01-09 leaves US, 01-09 enters PT")
+    == "1 PT, 1 PT>ES, 2 ES, 1 ES>PT>US, 3 US, 1 US>PT, 356 PT"
 }
 
 test "a day that names every country is laid out" {

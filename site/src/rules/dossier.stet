@@ -180,9 +180,7 @@ pub fn Dossier.settle(edit self, decision: Decision, today: Date) {
 
   overruled = @in_force().filter(it => decision.rejected.has(it.record.crossing))
   set_aside = overruled.map(it => it.id)
-  prove every entry in @entries {
-    set_aside.has(entry.id) == overruled.has(entry)
-  }
+  prove every entry in @entries { set_aside.has(entry.id) == overruled.has(entry) }
 
   @rulings.push(Ruling {
     id: @next_id,

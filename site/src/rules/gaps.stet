@@ -11,13 +11,14 @@ import ./trips { Pair }
 pub data Break { leg: Leg, sides: List<Side> }
 
 // A stretch of disputed days, with the trips and the impossible sequences that fall in it.
-// `ties` has either side's ties there, in order, and `unordered` has its dates that hang on the
-// order of some stopovers.
+// `ties` and `middles` have either side's there, in order (ordering.Ties), and `unordered` has its
+// dates that hang on the order of some stopovers.
 pub data Gap {
   span: Span,
   pairs: List<Pair>,
   breaks: List<Break>,
   ties: List<Leg>,
+  middles: List<Leg>,
   unordered: List<Date>,
 }
 
@@ -50,7 +51,8 @@ pub fn find(found: Reconciliation) -> Findings {
     span,
     pairs: trips.touching(pairs, found.period, span),
     breaks: breaks_in(found, span),
-    ties: ties_in(found, span),
+    ties: legs_in(found.period, span, found.diary.ties.legs, found.documents.ties.legs),
+    middles: legs_in(found.period, span, found.diary.ties.middles, found.documents.ties.middles),
     unordered: unordered_in(found, span),
   })
 
@@ -144,10 +146,11 @@ fn merged(diary: [Leg], documents: [Leg]) -> List<Break> {
   legs.map(leg => Break { leg, sides: sides_with(in_diary.has(leg), in_documents.has(leg)) })
 }
 
-fn ties_in(found: Reconciliation, span: Span) -> List<Leg> {
-  (found.diary.ties + found.documents.ties)
-    .filter(it => span.has(found.period.day_of(it.from.date)))
-    .sorted_by(it => it.from.date.day_number())
+// Either side's legs that begin in the span, once each.
+fn legs_in(period: Period, span: Span, diary: [Leg], documents: [Leg]) -> List<Leg> {
+  within =
+    [diary, documents].flat_map(legs => legs.filter(it => span.has(period.day_of(it.from.date))))
+  Set.of(within).keys().sorted_by(it => it.from.date.day_number())
 }
 
 fn unordered_in(found: Reconciliation, span: Span) -> List<Date> {

@@ -1,3 +1,4 @@
+import ./countries { Country }
 import ./dossier
 import ./helpers { date, dossier_of }
 import ./papers
@@ -64,6 +65,26 @@ test "ten years of entry stamps are paired with the diary's trips in good time" 
   set_time_limit(60s)
   pairs = find(reconciliation.reconcile(commuter(:only_arrival))).pairs
   expect pairs.size == many_flights and pairs.all(it => it.agreement() == :incomplete)
+}
+
+// Each day doubles the ways to choose which connections to hold to.
+test "ten years of daily connections, each with trips missing, get their papers in good time" {
+  set_time_limit(60s)
+  var file = dossier_of("", "")
+  file.period = Period { ..file.period, last: date("2034-12-31") }
+  for on in 1..=many_flights {
+    for (from, to) in [
+      (Country.spain, Country.portugal),
+      (Country.portugal, Country.united_states),
+    ] {
+      for crossing in travels.told(Flight { from, leaves: on, to, lands: on }, :exact) {
+        file.add(Record { source: :ticket, crossing })
+      }
+    }
+  }
+
+  [gap] = find(reconciliation.reconcile(file)).gaps else panic("one gap")
+  expect gap.middles.size == many_flights and not papers.for_gap(gap).is_empty()
 }
 
 test "ten years of any one slip get their gaps and their papers in good time" {

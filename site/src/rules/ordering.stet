@@ -1,4 +1,5 @@
-// Records have no times, so the crossings on one date are read in the order that fits best.
+// Records have no times, so the crossings on one date are read in the order that fits best. If they
+// make a connection, that stays possible too, however badly it fits the other dates.
 import ./period { Period }
 import ./records { Crossing }
 import ./route { Leg }
@@ -25,11 +26,31 @@ fn best_after(from: Crossing, readings: [Reading]) -> read Reading {
     else panic("every day has a reading")
 }
 
-// Numbers each day's crossings, which all have to differ.
+// A day's readings, for some choice of the connections to hold to, from that day on. `next` has the
+// positions of the next day's outlooks that these can go on to.
+data Outlook { readings: List<Reading>, next: List<Int> }
+
+// A day's first outlook holds to every connection.
+data WeighedDay { connection: Connection?, outlooks: List<Outlook> }
+
+// The ends of one unbroken route from one country to a different one, by way of others.
+data Connection { first: Crossing, last: Crossing }
+
+// The connection that has all of a day's crossings, if they make one.
+fn connection_in(day: [Crossing]) -> Connection? {
+  ends = day.group_by(it => it.country).values().filter(it => it.size == 1).flatten()
+  if ends.size != 2 or day.size == 2 { return none }
+  Connection {
+    first: try ends.first_where(it => it.direction == :departure),
+    last: try ends.first_where(it => it.direction == :arrival),
+  }
+}
+
+// Numbers each day's crossings, which all have to differ. A connection is always read as one.
 pub fn turns_within_days(period: Period, crossings: [Crossing]) -> Map<Crossing, Int> {
   var turns = Map<Crossing, Int>(), from = period.opening()
-  for readings in reverse weigh_days(period, crossings)[1..] {
-    for turn, crossing in best_after(copy from, readings).order {
+  for day in reverse weigh_days(period, crossings)[1..] {
+    for turn, crossing in best_after(copy from, day.outlooks[0].readings).order {
       turns[crossing] = turn
       from = crossing
     }
@@ -38,25 +59,41 @@ pub fn turns_within_days(period: Period, crossings: [Crossing]) -> Map<Crossing,
   turns
 }
 
-// Where orders that fit equally well disagree on where she was from one date to the next, this has
-// each of their legs between those dates. The crossings all have to differ.
-pub fn ties(period: Period, crossings: [Crossing]) -> List<Leg> {
-  var tied = List<Leg>(), endings = Set.of([period.opening()])
-  for readings in reverse weigh_days(period, crossings) {
-    var legs = List<Leg>(), next_endings = Set<Crossing>()
-    for from in endings {
-      least = best_after(from, readings).misfit_after(from)
-      for reading in readings {
+// Where the orders that are possible disagree on where she was from one date to the next, `legs`
+// has each of their legs between those dates. Where one doesn't read a connection as such,
+// `middles` has the journey that it lacks in the middle of that day.
+pub data Ties { legs: List<Leg>, middles: List<Leg> }
+
+// An order is possible if none fits better, once some of the connections are held to, or none. The
+// crossings all have to differ.
+pub fn ties(period: Period, crossings: [Crossing]) -> Ties {
+  days = weigh_days(period, crossings)
+  var tied = Ties { legs: [], middles: [] }
+  var endings =
+    Set.of(List.filled_by(days[days.size - 1].outlooks.size, at => (period.opening(), at)))
+  for day in reverse days {
+    var legs = List<Leg>(), next_endings = Set<(Crossing, Int)>()
+    for (from, at) in endings {
+      outlook = day.outlooks[at]
+      least = best_after(from, outlook.readings).misfit_after(from)
+      for reading in outlook.readings {
         if reading.misfit_after(from) != least { continue }
         legs.push(Leg { from, to: reading.order[0] })
-        for ending in reading.endings { next_endings.add(ending) }
+        for ending in reading.endings {
+          for next in outlook.next { next_endings.add((ending, next)) }
+        }
       }
     }
 
     // Which stopover a journey began or ended at is left to stopovers.stet.
     places = legs.map(it => it.place())
     if places.any(it => it != places[0]) and places.any(it => it is not :journey(_, _, _)) {
-      tied.extend(legs)
+      tied.legs.extend(legs)
+    }
+
+    // Another order only saves a break by having her go from the connection's end to its start.
+    if day.connection is some(connection) and legs.any(it => it.to != connection.first) {
+      tied.middles.push(Leg { from: connection.last, to: connection.first })
     }
 
     endings = next_endings
@@ -67,16 +104,52 @@ pub fn ties(period: Period, crossings: [Crossing]) -> List<Leg> {
 
 // A day's order can hang on any later day's, so the days are weighed from the last to the first,
 // and returned in that order, after the period's closing.
-fn weigh_days(period: Period, crossings: [Crossing]) -> List<List<Reading>> {
+fn weigh_days(period: Period, crossings: [Crossing]) -> List<WeighedDay> {
   sorted = crossings.sorted_by(it => (it.date.day_number(), Int(it.country), Int(it.direction)))
-  var days: List<List<Reading>> = [
-    [Reading { order: [period.closing()], endings: [], misfit: Misfit {} }],
+  closing = Reading { order: [period.closing()], endings: [], misfit: Misfit {} }
+  var days: List<WeighedDay> = [
+    WeighedDay { connection: none, outlooks: [Outlook { readings: [closing], next: [] }] },
   ]
   for day in reverse sorted.chunks_by(it => it.date) {
-    days.push(readings_of(day, days[days.size - 1]))
+    days.push(weigh_day(day, days[days.size - 1].outlooks))
   }
 
   days
+}
+
+fn weigh_day(day: [Crossing], next_day: [Outlook]) -> WeighedDay {
+  connection = connection_in(day)
+  var outlooks = List<Outlook>()
+  if connection is some(held) {
+    order = order_between(held.first, held.last, day)
+    outlooks.push(Outlook {
+      readings: [Reading { order, endings: [held.last], misfit: Misfit {} }],
+      next: List.filled_by(next_day.size, at => at),
+    })
+  }
+
+  // Choices that make no difference by this day share an outlook, which keeps them few.
+  for at, next in next_day {
+    readings = relative(readings_of(day, next.readings))
+    if outlooks.find_where(it => it.readings == readings) is some(same) {
+      outlooks[same].next.push(at)
+    } else {
+      outlooks.push(Outlook { readings, next: [at] })
+    }
+  }
+
+  WeighedDay { connection, outlooks }
+}
+
+// Only the differences between a day's misfits matter, so they're counted from the first.
+fn relative(take readings: List<Reading>) -> List<Reading> {
+  base = copy readings[0].misfit
+  for edit reading in readings {
+    reading.misfit.breaks -= base.breaks
+    reading.misfit.flaws -= base.flaws
+  }
+
+  readings
 }
 
 // The best reading that begins with each of the day's crossings.

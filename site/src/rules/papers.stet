@@ -7,7 +7,7 @@ import ./reconciliation { Reconciliation, Window }
 import ./records { Crossing, Side }
 import ./route { Leg }
 import ./stopovers
-import ./trips { Pair }
+import ./trips { Pair, Trip }
 
 // What's asked for: the travel that a break hides, a trip that the sides disagree on, or the order
 // of the stopovers beside a night's journey.
@@ -32,11 +32,22 @@ pub fn for_gap(gap: Gap) -> List<Paper> {
   claim every date: Date { result.has(:itinerary(date)) == gap.unordered.has(date) }
 
   missing.to_ask_about(gap).map(leg => Paper.between(widened(leg, gap.ties)))
+    + unrecorded_middles(gap).map(leg => Paper.between(leg))
     + gap.pairs.filter(it => it.diary != it.documents).map(pair => Paper.trip(pair))
     + gap.unordered.map(date => Paper.itinerary(date))
 }
 
-// Stretches a break over the dates to which an order that fits as well would move it.
+// A middle journey would show that its date had no connection. One that a side has is asked for as
+// a trip.
+fn unrecorded_middles(gap: Gap) -> List<Leg> {
+  recorded = Set.of(gap.pairs.flat_map(it => it.trips()))
+  gap.middles.filter(it => not recorded.has(Trip {
+    departure: records.departure(it.from.date, it.from.country),
+    arrival: records.arrival(it.to.date, it.to.country),
+  }))
+}
+
+// Stretches a break over the dates to which another order that's possible would move it.
 fn widened(leg: Leg, ties: [Leg]) -> Leg {
   claim missing.takes_in(result, leg)
 

@@ -3,13 +3,13 @@ import ./calendar { Day }
 import ./counting { Outcome, Rule, Tally, Verdict }
 import ./countries { Country }
 import ./dossier { Dossier }
-import ./ordering
+import ./ordering { Ties }
 import ./period { Period, Span }
 import ./records { Side }
 import ./route { Leg }
 
 // What one side says.
-pub data Account { legs: List<Leg>, ties: List<Leg>, days: List<Day> }
+pub data Account { legs: List<Leg>, ties: Ties, days: List<Day> }
 
 spec fn Account.is_laid_out(self, period: Period) -> Bool {
   route.is_joined(period, @legs)
@@ -20,7 +20,7 @@ spec fn Account.is_laid_out(self, period: Period) -> Bool {
 fn account(file: Dossier, side: Side) -> Account {
   legs = route.legs(file.period, file.crossings(side))
   ties = ordering.ties(file.period, legs[1..].map(it => it.from))
-  Account { days: calendar.lay_out(file.period, legs, ties), legs, ties }
+  Account { days: calendar.lay_out(file.period, legs, ties.legs), legs, ties }
 }
 
 pub data Window { span: Span, tally: Tally, outcome: Outcome }
@@ -47,9 +47,10 @@ pub fn reconcile(file: Dossier) -> Reconciliation {
   claim result.period == file.period and result.rule == file.rule
   claim result.diary.legs == route.legs(file.period, file.crossings(:diary))
   claim result.documents.legs == route.legs(file.period, file.crossings(:documents))
-  claim result.diary.days == calendar.lay_out(file.period, result.diary.legs, result.diary.ties)
+  claim result.diary.days
+    == calendar.lay_out(file.period, result.diary.legs, result.diary.ties.legs)
   claim result.documents.days
-    == calendar.lay_out(file.period, result.documents.legs, result.documents.ties)
+    == calendar.lay_out(file.period, result.documents.legs, result.documents.ties.legs)
   claim result.windows.map(it => it.span) == file.period.windows()
 
   (diary, documents) = (account(file, :diary), account(file, :documents))

@@ -58,9 +58,26 @@ fn fewest_breaks(covered: Period, days: [List<Crossing>]) -> Int {
   fewest.values().min() else panic("there's always an order")
 }
 
-test "no other order of the days' records has fewer breaks" (drawn: List<Drawn>, ends_in: Small) {
+// The parts of a day that have to come in turn: a connection's departure, stopovers and arrival, or
+// else the whole day.
+fn parts_of(day: [Crossing]) -> List<List<Crossing>> {
+  stopovers = day.filter(it => day.count(other => other.country == it.country) == 2)
+  left = day.filter(it => not stopovers.has(it) and it.direction == :departure)
+  entered = day.filter(it => not stopovers.has(it) and it.direction == :arrival)
+  if left.size == 1 and entered.size == 1 and not stopovers.is_empty() {
+    [left, stopovers, entered]
+  } else {
+    [day.list()]
+  }
+}
+
+test "no other order that keeps the connections has fewer breaks" (
+  drawn: List<Drawn>,
+  ends_in: Small,
+) {
   (covered, days) = (Period { ..year(), ends_in: places[ends_in] }, days_of(drawn))
-  expect breaks_in(covered, days.flatten()).size == fewest_breaks(covered, days)
+  expect breaks_in(covered, days.flatten()).size
+    == fewest_breaks(covered, days.flat_map(it => parts_of(it)))
 }
 
 test "the order in which records are entered makes no difference" (drawn: List<Drawn>, seed: u32) {
@@ -130,5 +147,5 @@ test "a forgotten flight is the only break, and spans just the time between its 
   }
 
   expect breaks_in(covered, earlier + later) == [missing]
-  expect ordering.ties(covered, earlier + later) == []
+  expect ordering.ties(covered, earlier + later).legs == []
 }

@@ -47,7 +47,10 @@ view GapCard(stake: Stake) {
         {explaining.sequence(desk.found.period, broken.leg)}
       </p>
     }
-    if not stake.gap.ties.is_empty() {
+    for middle in stake.gap.middles key middle {
+      <p class="muted">{explaining.other_reading(middle)}</p>
+    }
+    if not stake.gap.ties.is_empty() and stake.gap.middles.is_empty() {
       <p class="muted">
         "Records have no times, and a date's travel here fits just as well in another order. "
         "So what's missing could be before that date or after it."

@@ -195,6 +195,10 @@ test "the trips that a connection leaves missing can be confirmed in either orde
 
 test "confirming the middle journey makes a connection a round trip, until that's reopened" {
   tab = open_with(connection, connection)
+  expect tab.texts(css(".gap h3, .gap .muted")) == [
+    "Missing trip from Portugal to Spain",
+    "The travel on Jun 1, 2024 is read as a connection. If it lacks a journey from the United States to Spain that day, confirm that one instead.",
+  ]
   confirm_trip(tab, "US", "2024-06-01", "ES", "2024-06-01")
   expect counts(tab) == "Met 365 365" and tab.count(css(".gap")) == 0
   show_tab(tab, "Rulings")
