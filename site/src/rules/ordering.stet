@@ -119,26 +119,19 @@ fn weigh_days(period: Period, crossings: [Crossing]) -> List<WeighedDay> {
 
 fn weigh_day(day: [Crossing], next_day: [Outlook]) -> WeighedDay {
   connection = connection_in(day)
-  var outlooks = List<Outlook>()
+  var leads_to = Map<List<Reading>, List<Int>>()
   if connection is some(held) {
     order = order_between(held.first, held.last, day)
-    outlooks.push(Outlook {
-      readings: [Reading { order, endings: [held.last], misfit: Misfit {} }],
-      next: List.filled_by(next_day.size, at => at),
-    })
+    only: List<Reading> = [Reading { order, endings: [held.last], misfit: Misfit {} }]
+    leads_to[only] = List.filled_by(next_day.size, at => at)
   }
 
   // Choices that make no difference by this day share an outlook, which keeps them few.
   for at, next in next_day {
-    readings = relative(readings_of(day, next.readings))
-    if outlooks.find_where(it => it.readings == readings) is some(same) {
-      outlooks[same].next.push(at)
-    } else {
-      outlooks.push(Outlook { readings, next: [at] })
-    }
+    leads_to.get_or_insert(relative(readings_of(day, next.readings)), []).push(at)
   }
 
-  WeighedDay { connection, outlooks }
+  WeighedDay { connection, outlooks: leads_to.map((readings, next) => Outlook { readings, next }) }
 }
 
 // Only the differences between a day's misfits matter, so they're counted from the first.
