@@ -26,10 +26,14 @@ pub fn show_tab(tab: BrowserTab, name: Str) {
   tab.click(label)
 }
 
+pub fn pick(tab: BrowserTab, item: Str) {
+  tab.click("Clients")
+  tab.click(item)
+}
+
 // A client who begins and ends 2024 at home.
 pub fn new_client(tab: BrowserTab, name: Str, home: Str = "Portugal") {
-  tab.click("Clients")
-  tab.click("New client…")
+  pick(tab, "New client…")
   tab.type("Name", name)
   tab.type("First day", "2024-01-01")
   choose_country(tab, "Began it in", home)

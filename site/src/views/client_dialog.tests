@@ -1,12 +1,7 @@
 import test_tabs { BrowserTab, css, open_tab }
-import ../helpers { choose_country, counts, new_client, paste_rows, show_tab, type_journey }
+import ../helpers { choose_country, counts, new_client, paste_rows, pick, show_tab, type_journey }
 
 with test_tabs
-
-fn pick(tab: BrowserTab, item: Str) {
-  tab.click("Clients")
-  tab.click(item)
-}
 
 test "a new client has no result until there's travel, and is kept apart from the others" {
   tab = open_tab("/")
