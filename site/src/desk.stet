@@ -3,6 +3,7 @@ import locale
 import storage
 import time { Date }
 import extra/undo
+import ./dialogs
 import ./example
 import ./rules/clients { Clients }
 import ./rules/counting { Rule }
@@ -13,7 +14,7 @@ import ./rules/reconciliation
 import ./rules/records { Record }
 
 live store =
-  storage.slot("clients", Clients(example.dossier()), on.outside_change: @history.clear())
+  storage.slot("clients", Clients(example.dossier()), on.outside_change: hear_other_tab())
 
 // Each tab can have its own client open.
 var open_id = @store.value.last_opened
@@ -36,6 +37,18 @@ pub live best_window = @found.best_window()
 pub live window = if @window_start is some(day) { @found.window_from(day) } else { @best_window }
 pub live stakes = gaps.rank(@found, @findings.gaps, @window)
 
+// The open client as this tab last had her, which shows what another tab's save has changed.
+var last_seen = @client
+
+fn hear_other_tab() {
+  @history.clear()
+  if dialogs.current is some(dialog) and dialog.is_overtaken(@last_seen, @client, @findings.gaps) {
+    dialogs.close_as_overtaken()
+  }
+
+  @last_seen = @client
+}
+
 pub fn slide_to(day: Int) { @window_start = day }
 
 pub fn show_best_window() { @window_start = none }
@@ -53,6 +66,7 @@ fn change(make_change: pure fn(edit Dossier)) {
 fn save(make_change: pure fn(edit Dossier)) {
   id = @client.id
   @store.change(saved => saved.change(id, make_change))
+  @last_seen = @client
 }
 
 pub fn step_back() {
@@ -108,6 +122,7 @@ pub fn set_details(name: Str, covered: Period) {
 pub fn open_client(id: Int) {
   @store.change(saved => saved.last_opened = id)
   @open_id = id
+  @last_seen = @client
   @history.clear()
   show_best_window()
 }

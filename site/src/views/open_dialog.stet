@@ -1,5 +1,4 @@
 // Draws whichever dialog is open.
-import widgets/toasts
 import ../desk
 import ../dialogs
 import ../journey
@@ -44,12 +43,9 @@ pub view OpenDialog() {
   }
 }
 
-// Stands in for a dialog whose record or gap has been changed in another tab.
+// Stands in for a dialog whose record or gap has gone.
 view Overtaken() {
-  task give_up {
-    toasts.show("That has just been changed in another tab.", kind: :warning)
-    dialogs.close()
-  }
+  task give_up { dialogs.close_as_overtaken() }
 
   ""
 }

@@ -114,6 +114,19 @@ test "a ruling's form doesn't set aside a return that another tab has since adde
   expect is_overtaken(one)
 }
 
+// The first ruling confirms just the arrival in America, which leaves the gap's dates as they were.
+test "a ruling's form doesn't confirm again what another tab has reopened" {
+  (one, other) = two_tabs()
+  paste_rows(one, "diary, {to_america}\nticket, PT, 2024-12-20, ,")
+  one.click("Confirm the missing trip…")
+  one.click("Add travel that no record shows")
+  one.click("Confirm ruling")
+  one.click("Confirm the missing trip…")
+  show_tab(other, "Rulings")
+  other.click("Reopen ruling 1")
+  expect is_overtaken(one)
+}
+
 table Form   | opener: Str                                    | field: Str             | typed: Str                  | button: Str {
   details    | "Client and period"                            | "Name"                 | "Ada King"                  | "Save"
   rule       | "Counting rule"                                | "Threshold, in days"   | "310"                       | "Save"
