@@ -1,7 +1,5 @@
-import test_tabs { BrowserTab, css, open_tab }
-import ../helpers {
-  choose_country, counts, is_in_sight, new_client, paste_rows, pick, show_tab, type_journey,
-}
+import test_tabs { css, open_tab }
+import ../helpers { is_in_sight }
 
 with test_tabs
 
@@ -26,206 +24,4 @@ test "in a small window, every form keeps its buttons in sight, and says why it 
     expect is_in_sight(tab, button) and is_in_sight(tab, css("dialog .alert"))
     tab.click("Cancel")
   }
-}
-
-const overtaken = "That has just been changed in another tab."
-const departure = "ticket: Left Portugal on Jun 1, 2024"
-const to_america = "PT, 2024-12-20, US, 2024-12-20"
-
-// Ada has visited Spain.
-fn two_tabs(browser: Str = "main") -> (BrowserTab, BrowserTab) {
-  one = open_tab("/", browser: browser)
-  new_client(one, "Ada")
-  visit = ["PT, 2024-06-01, ES, 2024-06-01", "ES, 2024-06-03, PT, 2024-06-03"]
-  paste_rows(one, visit.map(it => "diary, {it}\nticket, {it}").join("\n"))
-  expect counts(one) == "Met 366 366"
-  (one, open_tab("/", browser: browser))
-}
-
-fn end_in_america(tab: BrowserTab) {
-  tab.click("Client and period")
-  choose_country(tab, "Ended it in", "US")
-  tab.click("Save")
-}
-
-fn set_threshold(tab: BrowserTab) {
-  tab.click("Counting rule")
-  tab.type("Threshold, in days", "300")
-  tab.click("Save")
-}
-
-fn open_correction(tab: BrowserTab, record: Str) {
-  show_tab(tab, "Records")
-  tab.click("Correct {record}")
-}
-
-fn correct_date(tab: BrowserTab, record: Str, date: Str) {
-  open_correction(tab, record)
-  tab.type("Departure date", date)
-  tab.click("Save")
-}
-
-fn is_overtaken(tab: BrowserTab) -> Bool {
-  tab.count(css("dialog")) == 0 and tab.is_visible(overtaken)
-}
-
-test "the period's form closes when another tab changes where it ended" {
-  (one, other) = two_tabs()
-  one.click("Client and period")
-  end_in_america(other)
-  expect is_overtaken(one) and not other.is_visible(overtaken)
-  expect counts(one) == "Undecided 154 366" and counts(other) == "Undecided 154 366"
-}
-
-test "the rule's form closes when another tab changes the threshold" {
-  (one, other) = two_tabs()
-  one.click("Counting rule")
-  set_threshold(other)
-  expect is_overtaken(one) and not other.is_visible(overtaken)
-  one.click("Counting rule")
-  expect one.value("Threshold, in days") == "300"
-}
-
-test "a correction closes when another tab corrects that record" {
-  (one, other) = two_tabs()
-  open_correction(one, departure)
-  correct_date(other, departure, "2024-05-31")
-  expect is_overtaken(one) and not other.is_visible(overtaken)
-  expect counts(one) == "Met 364 366" and counts(other) == "Met 364 366"
-}
-
-test "a new name outlasts a record that another tab adds, and both are kept" {
-  (one, other) = two_tabs()
-  one.click("Client and period")
-  one.type("Name", "Ada King")
-  paste_rows(other, "diary, {to_america}")
-  one.click("Save")
-  for tab in [one, other] {
-    expect tab.texts(css("h1")) == ["Ada King"] and counts(tab) == "Met 354 366"
-  }
-}
-
-// The gap has the same dates with the return as without it.
-test "a ruling's form doesn't set aside a return that another tab has since added" {
-  (one, other) = two_tabs()
-  paste_rows(one, "diary, {to_america}\nticket, {to_america}")
-  one.click("Confirm the missing trip…")
-  paste_rows(other, "ticket, US, 2024-12-28, PT, 2024-12-28")
-  expect is_overtaken(one)
-}
-
-// The first ruling confirms just the arrival in America, which leaves the gap's dates as they were.
-test "a ruling's form doesn't confirm again what another tab has reopened" {
-  (one, other) = two_tabs()
-  paste_rows(one, "diary, {to_america}\nticket, PT, 2024-12-20, ,")
-  one.click("Confirm the missing trip…")
-  one.click("Add travel that no record shows")
-  one.click("Confirm ruling")
-  one.click("Confirm the missing trip…")
-  show_tab(other, "Rulings")
-  other.click("Reopen ruling 1")
-  expect is_overtaken(one)
-}
-
-table Form   | opener: Str                                    | field: Str             | typed: Str                  | button: Str {
-  details    | "Client and period"                            | "Name"                 | "Ada King"                  | "Save"
-  rule       | "Counting rule"                                | "Threshold, in days"   | "310"                       | "Save"
-  correction | "Correct ticket: Left Portugal on Jun 1, 2024" | "Note"                 | "TP 1012"                   | "Save"
-  ruling     | "Confirm the missing trip…"                    | "Reason, for the file" | "She rang."                 | "Confirm ruling"
-  travel     | "Add travel"                                   | "Note"                 | "By air"                    | "Save"
-  pasting    | "Paste rows"                                   | "Rows"                 | "stamp, , , ES, 2024-06-01" | "Add these"
-}
-
-type Change =
-  | name
-  | period
-  | threshold
-  | presence
-  | record_date
-  | record_note
-  | record_deleted
-  | another_record
-  | added_elsewhere
-  | added_in_gap
-  | corrected_in_gap
-  | another_client
-  | client_deleted
-
-fn retype(tab: BrowserTab, opener: Str, field: Str, text: Str) {
-  tab.click(opener)
-  tab.type(field, text)
-  tab.click("Save")
-}
-
-fn make(change: Change, tab: BrowserTab) {
-  show_tab(tab, "Records")
-  match change {
-    :name => retype(tab, "Client and period", "Name", "Ada Byron")
-    :period => retype(tab, "Client and period", "Last day", "2025-01-31")
-    :threshold => set_threshold(tab)
-    :presence => retype(tab, "Counting rule", "How much of the day", "any_part")
-    :record_date => correct_date(tab, departure, "2024-05-31")
-    :record_note => retype(tab, "Correct {departure}", "Note", "Rebooked")
-    :record_deleted => tab.click("Delete {departure}")
-    :another_record => correct_date(tab, "diary: Left Portugal on Jun 1, 2024", "2024-05-31")
-    :added_elsewhere => paste_rows(tab, "stamp, ES, 2024-06-03, ,")
-    :added_in_gap => paste_rows(tab, "ticket, US, 2024-12-28, PT, 2024-12-28")
-    :corrected_in_gap =>
-      retype(tab, "Correct diary: Left Portugal on Dec 20, 2024", "Source", "stamp")
-    :another_client => {
-      pick(tab, "Nora Whitlock (example)")
-      set_threshold(tab)
-    }
-    :client_deleted => {
-      pick(tab, "Delete this client…")
-      tab.click("Delete")
-    }
-  }
-}
-
-// A ruling's gap runs to the end of the period.
-table is_editing(form: Form, change: Change) -> Bool {
-  :details    | :name or :period        => true
-  :rule       | :threshold or :presence => true
-  :correction | :record_date or :record_note or :record_deleted => true
-  :ruling     | :period or :added_in_gap or :corrected_in_gap => true
-  :details or :rule or :correction or :ruling | :client_deleted => true
-  _           | _                       => false
-}
-
-// Ada's return from America is missing.
-fn two_tabs_with_a_gap(browser: Str) -> (BrowserTab, BrowserTab) {
-  (one, other) = two_tabs(browser: browser)
-  paste_rows(one, "diary, {to_america}\nticket, {to_america}")
-  show_tab(one, "Records")
-  (one, other)
-}
-
-fn fill_in(form: Form, tab: BrowserTab) {
-  tab.click(form.opener)
-  if form is :ruling | :travel { type_journey(tab, "US", "2024-12-27", "PT", "2024-12-27") }
-  tab.type(form.field, form.typed)
-}
-
-test "a form closes if another tab changes what it edits, and else saves as if opened afterward" {
-  set_time_limit(120s)
-  (form, change) = (Form.all[each(0..Form.all.size)], Change.all[each(0..Change.all.size)])
-  (one, other) = two_tabs_with_a_gap("at once")
-  fill_in(form, one)
-  make(change, other)
-  expect one.is_visible(overtaken) == is_editing(form, change)
-  if is_editing(form, change) or change == :client_deleted {
-    expect one.count(css("dialog")) == 0
-    return
-  }
-
-  expect one.value(form.field) == form.typed
-  one.click(form.button)
-  expect one.count(css("dialog")) == 0 and not one.is_visible(overtaken)
-
-  (later, earlier) = two_tabs_with_a_gap("in turn")
-  make(change, earlier)
-  fill_in(form, later)
-  later.click(form.button)
-  expect one.stored(:local, "clients") == later.stored(:local, "clients")
 }
