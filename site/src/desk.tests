@@ -105,6 +105,23 @@ test "a ruling's form doesn't confirm again what another tab has reopened" {
   expect is_overtaken(one)
 }
 
+test "Undo outlasts another tab's work on another client, and takes away only its own change" {
+  (one, other) = two_tabs()
+  paste_rows(one, "diary, {to_america}")
+  pick(other, "Nora Whitlock (example)")
+  set_threshold(other)
+  expect counts(one) == "Met 354 366" and not one.is_disabled("Undo")
+  one.click("Undo")
+  expect counts(one) == "Met 366 366" and other.has_text(css("#question"), "300 full days")
+}
+
+test "Undo is cleared when another tab adds a record for this client" {
+  (one, other) = two_tabs()
+  paste_rows(one, "diary, {to_america}")
+  paste_rows(other, "ticket, {to_america}")
+  expect one.is_disabled("Undo")
+}
+
 table Form   | opener: Str                                    | field: Str             | typed: Str                  | button: Str {
   details    | "Client and period"                            | "Name"                 | "Ada King"                  | "Save"
   rule       | "Counting rule"                                | "Threshold, in days"   | "310"                       | "Save"
