@@ -223,3 +223,43 @@ test "a form closes if another tab changes what it edits, and else saves as if o
   one.click(form.button)
   expect with_both != changed and saved_by(one) == with_both
 }
+
+// Ada's file has one step to undo, and one to redo.
+fn two_tabs_with_steps() -> (BrowserTab, BrowserTab) {
+  (one, other) = two_tabs(and_then: [to_america])
+  retype(one, "Client and period", "Name", "Ada King")
+  retype(one, "Client and period", "Name", "Ada Lovelace")
+  one.click("Undo")
+  (one, other)
+}
+
+test "Undo and Redo are cleared just when another tab changes or deletes this client" {
+  set_time_limit(120s)
+  change = Change.all[each(0..Change.all.size)]
+  (one, other) = two_tabs_with_steps()
+  make(change, other)
+  is_cleared = change != :another_client
+  expect (one.is_disabled("Undo"), one.is_disabled("Redo")) == (is_cleared, is_cleared)
+}
+
+test "Undo and Redo leave alone whatever another tab does with its other clients" {
+  set_time_limit(120s)
+  (one, other) = two_tabs_with_steps()
+  match each("reopen", "open", "add", "delete") {
+    "reopen" => pick(other, "Ada King")
+    "open" => pick(other, "Nora Whitlock (example)")
+    "add" => new_client(other, "Bea")
+    else => {
+      pick(other, "Nora Whitlock (example)")
+      make(:client_deleted, other)
+    }
+  }
+
+  saved = saved_by(other)
+  expect not one.is_disabled("Undo") and not one.is_disabled("Redo")
+  one.click("Redo")
+  expect saved_by(one) == saved.replace("Ada King", "Ada Lovelace")
+  one.click("Undo")
+  one.click("Undo")
+  expect saved_by(one) == saved.replace("Ada King", "Ada")
+}
