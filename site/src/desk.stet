@@ -19,8 +19,8 @@ live store =
 // Each tab can have its own client open.
 var open_id = @store.value.last_opened
 
-// The open client's earlier versions. It's cleared when another tab saves, so that Undo can't erase
-// that tab's work.
+// The open client's earlier versions. It's cleared when another tab changes or deletes her, so that
+// Undo can't erase that tab's work.
 pub var history = undo.History<Dossier>.new(max_steps: 200)
 
 // Until the adviser moves the window, it follows the best one.
@@ -41,6 +41,7 @@ pub live stakes = gaps.rank(@found, @findings.gaps, @window)
 var last_seen = @client
 
 fn hear_other_tab() {
+  if @client == @last_seen { return }
   @history.clear()
   if dialogs.current is some(dialog) and dialog.is_overtaken(@last_seen, @client, @findings.gaps) {
     dialogs.close_as_overtaken()
