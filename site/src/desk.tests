@@ -263,3 +263,42 @@ test "Undo and Redo leave alone whatever another tab does with its other clients
   one.click("Undo")
   expect saved_by(one) == saved.replace("Ada King", "Ada")
 }
+
+// Takes back the change, and saves it again without the first tab's hearing, once that has begun.
+fn miss(change: Change, begin: fn(BrowserTab)) -> (BrowserTab, Text) {
+  (one, other) = two_tabs(and_then: [to_america])
+  before = saved_by(one)
+  make(change, other)
+  changed = saved_by(other)
+  other.close()
+  one.store(:local, "clients", before)
+  begin(one)
+  one.store(:local, "clients", changed, is_heard: false)
+  (one, changed)
+}
+
+// A tab that's frozen, or in the back/forward cache, isn't told of other tabs' saves.
+test "a form that missed another tab's change to what it edits saves nothing" {
+  set_time_limit(120s)
+  (form, change) = each(
+    (Form.details, Change.period),
+    (Form.rule, Change.presence),
+    (Form.correction, Change.record_date),
+    (Form.ruling, Change.added_in_gap),
+    (Form.ruling, Change.period),
+    (Form.rule, Change.client_deleted),
+  )
+  (tab, changed) = miss(change, it => fill_in(form, it))
+  tab.click(form.button)
+  expect is_overtaken(tab) and saved_by(tab) == changed
+  expect not tab.screen().contains("Corrected the record")
+    and not tab.screen().contains("Ruling made")
+}
+
+test "Undo doesn't take back another tab's change that this one missed" {
+  set_time_limit(120s)
+  (tab, changed) = miss(:threshold, it => paste_rows(it, "stamp, , , ES, 2024-06-01"))
+  if each(false, true) { paste_rows(tab, "stamp, ES, 2024-06-03, ,") }
+  tab.click("Undo")
+  expect saved_by(tab) == changed and tab.is_disabled("Undo")
+}
