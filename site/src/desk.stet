@@ -50,6 +50,14 @@ fn hear_other_tab() {
   @last_seen = @client
 }
 
+// A tab that's frozen misses other tabs' saves. Returns false if one of those has closed the form
+// or deleted the client, so that the change in hand has to be dropped.
+pub fn catch_up() -> Bool {
+  (id, form) = (@client.id, copy dialogs.current)
+  @store.read_again()
+  @client.id == id and dialogs.current == form
+}
+
 pub fn slide_to(day: Int) { @window_start = day }
 
 pub fn show_best_window() { @window_start = none }
@@ -59,6 +67,7 @@ pub fn today() -> Date {
 }
 
 fn change(make_change: pure fn(edit Dossier)) {
+  if not catch_up() { return }
   before = copy @file
   save(make_change)
   if @file != before { @history.record(before) }
@@ -71,11 +80,13 @@ fn save(make_change: pure fn(edit Dossier)) {
 }
 
 pub fn step_back() {
+  if not catch_up() { return }
   var version = copy @file
   if @history.undo(edit version) { save(it => it = copy version) }
 }
 
 pub fn step_forward() {
+  if not catch_up() { return }
   var version = copy @file
   if @history.redo(edit version) { save(it => it = copy version) }
 }

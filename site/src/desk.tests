@@ -302,3 +302,13 @@ test "Undo doesn't take back another tab's change that this one missed" {
   tab.click("Undo")
   expect saved_by(tab) == changed and tab.is_disabled("Undo")
 }
+
+test "changes that couldn't be saved aren't lost by looking for another tab's" {
+  (one, _) = two_tabs()
+  one.set_storage_full(true)
+  paste_rows(one, "diary, {to_america}")
+  set_threshold(one)
+  expect counts(one) == "Met 354 366" and one.has_text(css("#question"), "300 full days")
+  one.click("Undo")
+  expect counts(one) == "Met 354 366" and one.has_text(css("#question"), "330 full days")
+}

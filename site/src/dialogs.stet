@@ -37,7 +37,7 @@ pub fn Dialog.is_overtaken(self, before: Client, now: Client, open_gaps: [Gap]) 
     :counting_rule => was.rule != file.rule
     :correction(id) =>
       was.entries.first_where(it => it.id == id) != file.entries.first_where(it => it.id == id)
-    :ruling(span, _) => open_gaps.any(gap => gap.span == span and has_news(gap, was, file))
+    :ruling(span, _) => not open_gaps.any(gap => gap.span == span and not has_news(gap, was, file))
   }
 
   is_changed or before.id != now.id

@@ -39,6 +39,7 @@ pub view RecordDialog(id: Int?, first_source: Source, first_trip: Journey, first
   }
 
   fn save() -> Bool {
+    if not desk.catch_up() { return false }
     typed = typed_records() catch mistake {
       @problem = mistake.message
       return false

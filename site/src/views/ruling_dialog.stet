@@ -63,6 +63,7 @@ pub view RulingDialog(gap: Gap, follows: Side?) {
 // presses it too.
 view ConfirmButton(gap: Gap, form: RulingForm, edit problem: Text?) {
   fn confirm() {
+    if not desk.catch_up() { return }
     decided = form.decision(desk.file, gap) catch mistake {
       @problem = mistake.message
       return
