@@ -43,10 +43,7 @@ var last_seen = @client
 fn hear_other_tab() {
   if @client == @last_seen { return }
   @history.clear()
-  if dialogs.current is some(dialog) and dialog.is_overtaken(@last_seen, @client, @findings.gaps) {
-    dialogs.close_as_overtaken()
-  }
-
+  dialogs.close_if_overtaken(@last_seen, @client, @findings.gaps)
   @last_seen = @client
 }
 

@@ -73,6 +73,13 @@ test "a correction closes when another tab corrects that record" {
   expect counts(one) == "Met 364 366" and counts(other) == "Met 364 366"
 }
 
+test "a form closes in a tab that has only just been opened, and has saved nothing" {
+  (one, fresh) = two_tabs()
+  fresh.click("Client and period")
+  end_in_america(one)
+  expect is_overtaken(fresh)
+}
+
 test "a new name outlasts a record that another tab adds, and both are kept" {
   (one, other) = two_tabs()
   one.click("Client and period")

@@ -22,14 +22,17 @@ pub fn open(dialog: Dialog) { @current = dialog }
 
 pub fn close() { @current = none }
 
-pub fn close_as_overtaken() {
-  toasts.show("That has just been changed in another tab.", kind: :warning)
-  close()
+// Another tab has changed the client. `open_gaps` are those that she has now.
+pub fn close_if_overtaken(before: Client, now: Client, open_gaps: [Gap]) {
+  if @current is some(dialog) and dialog.is_overtaken(before, now, open_gaps) {
+    toasts.show("That has just been changed in another tab.", kind: :warning)
+    close()
+  }
 }
 
 // Whether the dialog edits something that differs between these two, so that saving it could undo
-// that change. `open_gaps` are those that there are now.
-pub fn Dialog.is_overtaken(self, before: Client, now: Client, open_gaps: [Gap]) -> Bool {
+// that change.
+fn Dialog.is_overtaken(self, before: Client, now: Client, open_gaps: [Gap]) -> Bool {
   (was, file) = (before.file, now.file)
   is_changed = match self {
     :travel(_, _) | :pasting | :new_client => return false

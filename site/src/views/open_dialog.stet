@@ -31,21 +31,10 @@ pub view OpenDialog() {
         first_trip={journey.of(entry.record.crossing)}
         first_note={entry.record.note}
       />
-    } else {
-      <Overtaken/>
     }
     :ruling(span, follows) => if desk.findings.gaps.first_where(it => it.span == span)
         is some(gap) {
       <RulingDialog gap={gap} follows={follows}/>
-    } else {
-      <Overtaken/>
     }
   }
-}
-
-// Stands in for a dialog whose record or gap has gone.
-view Overtaken() {
-  task give_up { dialogs.close_as_overtaken() }
-
-  ""
 }
