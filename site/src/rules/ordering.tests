@@ -156,12 +156,22 @@ test "that holds for the same thirty thousand drawings each time" {
   for seed in 0..30_000 { check_drawn(u32(seed)) }
 }
 
+// Reads days as in "01-06 +PT -ES", where she enters Portugal and leaves Spain.
+fn spelled_out(days: Str) -> List<List<Crossing>> {
+  days.split(',').list().map(day => {
+    words = day.words().list()
+    words[1..].flat_map(
+      it => crossings("{words[0]} {it.replace("+", "enters ").replace("-", "leaves ")}")
+    )
+  })
+}
+
 // Drawings seldom have a day that's in doubt only if one connection is held to, and another isn't.
 test "that holds where the connections on two dates are read in different ways" {
-  days = [
-    "01-06 enters PT, 01-06 enters ES, 01-06 enters US, 01-06 leaves PT, 01-06 leaves PR",
-    "01-07 enters ES, 01-07 enters US, 01-07 enters PR, 01-07 leaves PT, 01-07 leaves ES, 01-07 leaves US",
-    "01-08 enters PT, 01-08 enters US, 01-08 enters PR, 01-08 leaves ES, 01-08 leaves US, 01-08 leaves PR",
-  ]
-  check(days.map(it => crossings(it)), :puerto_rico)
+  days = each(
+    "01-06 +PT +ES +US -PT -PR, 01-07 +ES +US +PR -PT -ES -US, 01-08 +PT +US +PR -ES -US -PR",
+    "01-04 -ES -PT +PT +PR, 01-08 -PR +ES +US +PR -PT, 01-10 -PR -US +US +PR, 01-11 -PT -PR +PR +ES, 01-12 +ES -ES -PT -PR",
+    "01-02 +PR -US -PT, 01-05 -US -PR +PR +PT, 01-06 -PR -ES -US +ES +US +PR, 01-09 -US -PR +PR +US, 01-12 +US -PT -PR +PR",
+  )
+  check(spelled_out(days), :puerto_rico)
 }
