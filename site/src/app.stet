@@ -46,6 +46,7 @@ claim never uses dossier.Dossier.correct except [record_dialog.RecordDialog]
 // Nor can a missing return be hidden by deleting the trip out.
 claim never uses dossier.Dossier.remove except [record_table.Actions]
 claim never uses desk.set_details except [client_dialog.ClientDialog]
+claim never uses dossier.Dossier.set_period except [desk.set_details]
 
 type Step = back | forward
 

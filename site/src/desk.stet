@@ -124,7 +124,11 @@ pub fn set_rule(rule: Rule) {
 }
 
 pub fn set_details(name: Str, covered: Period) {
-  change(it => (it.client, it.period) = (name, covered))
+  change(it => {
+    it.client = name
+    it.set_period(covered)
+  })
+
   show_best_window()
 }
 

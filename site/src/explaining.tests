@@ -205,7 +205,7 @@ fn flights_of(moves: [Move]) -> List<Flight> {
 
 fn gaps_among(flights: [Flight]) -> List<Gap> {
   var file = dossier_of("", "")
-  file.period.ends_in = flights.last()?.to else :portugal
+  file.set_period(Period { ..file.period, ends_in: flights.last()?.to else :portugal })
   for flight in flights {
     on = year().date_of(flight.day)
     for source in [Source.diary, Source.ticket].filter(it => flight.sides.has(it.side)) {

@@ -4,6 +4,7 @@ import time { Date }
 import ./counting { Rule }
 import ./period { Period }
 import ./records { Crossing, Record, Side }
+import ./tax_year { TaxYear }
 
 pub data Entry { key id: Int, record: Record }
 
@@ -21,12 +22,14 @@ pub data Ruling {
 
 pub type Dossier {
   pub client: Text,
-  pub period: Period,
+  pub readonly period: Period,
   pub rule: Rule,
+  pub readonly tax_year: TaxYear? = none,
   pub readonly entries: List<Entry> = [],
   pub readonly rulings: List<Ruling> = [],
   next_id: Int = 1,
 }
+  claim if @tax_year is some(chosen) { @period.touches(chosen.year) }
   // No id is used twice, even in a file that has been edited by hand.
   claim every entry in @entries { entry.id < @next_id }
   claim every i in 1..@entries.size { @entries[i - 1].id < @entries[i].id }
@@ -48,6 +51,27 @@ pub fn Dossier.new(client: Str, period: Period, rule: Rule) -> Dossier {
   claim result.entries.is_empty() and result.rulings.is_empty()
 
   Dossier { client, period, rule }
+}
+
+// A tax year that the new period misses is cleared, and its maximum with it.
+pub fn Dossier.set_period(edit self, covered: Period) {
+  claim identical(self, Dossier { ..old self, period: covered, tax_year: @tax_year })
+  claim @tax_year
+    == if old @tax_year is some(chosen) and covered.touches(chosen.year) {
+      some(chosen)
+    } else {
+      none
+    }
+
+  if @tax_year is some(chosen) and not covered.touches(chosen.year) { @tax_year = none }
+  @period = covered
+}
+
+pub fn Dossier.set_tax_year(edit self, chosen: TaxYear?) {
+  require chosen is not some(it) or @period.touches(it.year)
+  claim identical(self, Dossier { ..old self, tax_year: chosen })
+
+  @tax_year = chosen
 }
 
 pub fn Dossier.is_set_aside(self, id: Int) -> Bool { @rulings.any(it => it.set_aside.has(id)) }

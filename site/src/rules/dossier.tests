@@ -52,3 +52,26 @@ test "a saved file reads back, and one whose ids could be used again doesn't" {
   expect json.try_decode<Dossier>(text) == settled_by_ticket()
   expect json.try_decode<Dossier>(text.replace(`"next_id":4`, `"next_id":2`)) is none
 }
+
+test "a tax year is kept while the period touches it, even by a day, and is cleared if not" {
+  (first, last, is_kept) = each(
+    ("2024-01-02", "2025-01-01", true),
+    ("2024-01-01", "2024-12-31", false),
+    ("2025-12-31", "2026-12-30", true),
+    ("2026-01-01", "2026-12-31", false),
+  )
+  var file = dossier_of("", "")
+  chosen = TaxYear { year: 2025, maximum: 130_000 }
+  file.set_tax_year(chosen)
+  file.set_period(Period { ..file.period, first: date(first), last: date(last) })
+  expect file.tax_year == if is_kept { some(chosen) } else { none }
+}
+
+test "a tax year reads back, unless its year or its maximum is out of range" {
+  var file = settled_by_ticket()
+  file.set_tax_year(TaxYear { year: 2025, maximum: 130_000 })
+  text = json.encode(file)
+  expect json.try_decode<Dossier>(text) == file
+  expect json.try_decode<Dossier>(text.replace(`"year":2025`, `"year":2024`)) is none
+  expect json.try_decode<Dossier>(text.replace("130000", "0")) is none
+}

@@ -48,7 +48,7 @@ const many_flights = 3000
 // Ten years of flights to America and back, which the diary has right.
 fn commuter(on_stamps: Slip) -> dossier.Dossier {
   var file = dossier_of("", "")
-  file.period = Period { ..file.period, last: date("2034-12-31") }
+  file.set_period(Period { ..file.period, last: date("2034-12-31") })
   for at in 0..many_flights {
     (from, to) = (travels.places[at % 2 * 2], travels.places[2 - at % 2 * 2])
     flight = Flight { from, leaves: 1 + at, to, lands: 1 + at }
@@ -71,7 +71,7 @@ test "ten years of entry stamps are paired with the diary's trips in good time" 
 test "ten years of daily connections, each with trips missing, get their papers in good time" {
   set_time_limit(60s)
   var file = dossier_of("", "")
-  file.period = Period { ..file.period, last: date("2034-12-31") }
+  file.set_period(Period { ..file.period, last: date("2034-12-31") })
   for on in 1..=many_flights {
     for (from, to) in [
       (Country.spain, Country.portugal),

@@ -100,7 +100,7 @@ fn nights(day: [Place]) -> List<Place?> {
 
 fn check(days: [List<Crossing>], ends_in: Country) {
   var file = dossier_of("", "")
-  file.period.ends_in = ends_in
+  file.set_period(Period { ..file.period, ends_in })
   for crossing in days.flatten() { file.add(Record { source: :diary, crossing }) }
   read = reconciliation.reconcile(file).diary.days
   possible = possible_orders(file.period, days)

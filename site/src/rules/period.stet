@@ -64,6 +64,8 @@ pub fn Period.day_of(self, date: Date) -> Int { time.days_between(@first, date) 
 
 pub fn Period.has(self, date: Date) -> Bool { 0 <= @day_of(date) < @size() }
 
+pub fn Period.touches(self, year: Int) -> Bool { @first.year <= year <= @last.year }
+
 pub fn Period.date_of(self, day: Int) -> Date {
   claim @day_of(result) == day
 

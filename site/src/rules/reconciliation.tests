@@ -12,7 +12,7 @@ test "a trip that only the diary has keeps the result open" {
 
 test "the window slides off a trip a day at a time, and the best is the first clear of it" {
   var file = dossier_of(january, january)
-  file.period.last = date("2026-03-31")
+  file.set_period(Period { ..file.period, last: date("2026-03-31") })
   found = reconcile(file)
   expect found.windows.size == 91
   expect [0, 1, 30, 31, 90].map(it => found.windows[it].tally.qualifying)
@@ -24,7 +24,7 @@ test "the window slides off a trip a day at a time, and the best is the first cl
 test "a window that could be met is better than a firmer one that can't" {
   trips = "01-03 leaves PT, 01-03 enters US, 01-04 leaves US, 01-04 enters PT, 12-31 leaves PT"
   var file = dossier_of(trips, trips)
-  file.period.last = date("2026-01-31")
+  file.set_period(Period { ..file.period, last: date("2026-01-31") })
   file.rule.threshold = 365
   found = reconcile(file)
   expect found.windows[0].tally.qualifying == 362 and found.windows[0].outcome == :not_met

@@ -92,7 +92,7 @@ test "a tie is never without a break, or without something to ask for" (
   ends_in: Small,
 ) {
   var file = dossier_of("", "")
-  file.period.ends_in = places[ends_in]
+  file.set_period(Period { ..file.period, ends_in: places[ends_in] })
   for crossing in days_of(drawn).flatten() {
     for source in Source.all { file.add(Record { source, crossing }) }
   }

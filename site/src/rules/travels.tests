@@ -4,6 +4,7 @@ import ./counting { Presence, Region, Rule }
 import ./countries { Country }
 import ./dossier { Dossier }
 import ./helpers { dossier_of, year }
+import ./period { Period }
 import ./records { Crossing, Record, Side, Source }
 
 pub type Small = Int where 0 <= it <= 3
@@ -57,7 +58,7 @@ pub fn told(flight: Flight, slip: Slip) -> List<Crossing> {
 // `slip_of` says how one side tells the flight that has this number.
 pub fn dossier_with(flights: [Flight], slip_of: fn(Int, Side) -> Slip) -> Dossier {
   var file = dossier_of("", "")
-  file.period.ends_in = flights.last()?.to else :portugal
+  file.set_period(Period { ..file.period, ends_in: flights.last()?.to else :portugal })
   for at, flight in flights {
     for source in [Source.diary, Source.ticket] {
       for crossing in told(flight, slip_of(at, source.side)) {
