@@ -12,6 +12,7 @@ import ./rules/gaps
 import ./rules/period { Period }
 import ./rules/reconciliation
 import ./rules/records { Record }
+import ./rules/tax_year { TaxYear }
 
 live store =
   storage.slot("clients", Clients(example.dossier()), on.outside_change: hear_other_tab())
@@ -120,6 +121,11 @@ pub fn reopen(ruling_id: Int) { change(it => it.reopen(ruling_id)) }
 // A different question has a different best window.
 pub fn set_rule(rule: Rule) {
   change(it => it.rule = rule)
+  show_best_window()
+}
+
+pub fn set_tax_year(chosen: TaxYear?) {
+  change(it => it.set_tax_year(chosen))
   show_best_window()
 }
 

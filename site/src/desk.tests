@@ -1,6 +1,9 @@
 // These tests work in two tabs at once.
 import test_tabs { BrowserTab, css, open_tab }
-import ./helpers { choose_country, counts, new_client, paste_rows, pick, show_tab, type_journey }
+import ./helpers {
+  choose_country, counts, new_client, paste_rows, pick, saved_tax_year, choose_year, show_tab,
+  type_journey,
+}
 
 with test_tabs
 
@@ -63,6 +66,24 @@ test "the rule's form closes when another tab changes the threshold" {
   expect is_overtaken(one) and not other.is_visible(overtaken)
   one.click("Counting rule")
   expect one.value("Threshold, in days") == "300"
+}
+
+test "the tax year's form closes when another tab changes just the maximum" {
+  (one, other) = two_tabs()
+  choose_year(one)
+  one.click("Tax year")
+  choose_year(other, maximum: "120000")
+  expect is_overtaken(one) and saved_tax_year(one) == ("2024", "120,000")
+}
+
+test "the tax year's form closes when another tab moves the period off the year chosen in it" {
+  (one, other) = two_tabs()
+  retype(one, "Client and period", "Last day", "2025-01-31")
+  year = each("2024", "2025")
+  one.click("Tax year")
+  one.type("Year", year)
+  retype(other, "Client and period", "Last day", "2024-12-31")
+  expect is_overtaken(one) == (year == "2025")
 }
 
 test "a correction closes when another tab corrects that record" {
@@ -132,6 +153,7 @@ test "Undo is cleared when another tab adds a record for this client" {
 table Form   | opener: Str                                    | field: Str             | typed: Str                  | button: Str {
   details    | "Client and period"                            | "Name"                 | "Ada King"                  | "Save"
   rule       | "Counting rule"                                | "Threshold, in days"   | "310"                       | "Save"
+  tax_year   | "Tax year"                                     | "Year"                 | "2024"                      | "Save"
   correction | "Correct ticket: Left Portugal on Jun 1, 2024" | "Note"                 | "TP 1012"                   | "Save"
   ruling     | "Confirm the missing trip…"                    | "Reason, for the file" | "She rang."                 | "Confirm ruling"
   travel     | "Add travel"                                   | "Note"                 | "By air"                    | "Save"
@@ -143,6 +165,7 @@ type Change =
   | period
   | threshold
   | presence
+  | tax_year
   | record_date
   | record_note
   | record_deleted
@@ -166,6 +189,7 @@ fn make(change: Change, tab: BrowserTab) {
     :period => retype(tab, "Client and period", "Last day", "2025-01-31")
     :threshold => set_threshold(tab)
     :presence => retype(tab, "Counting rule", "How much of the day", "any_part")
+    :tax_year => choose_year(tab)
     :record_date => correct_date(tab, departure, "2024-05-31")
     :record_note => retype(tab, "Correct {departure}", "Note", "Rebooked")
     :record_deleted => tab.click("Delete {departure}")
@@ -189,9 +213,10 @@ fn make(change: Change, tab: BrowserTab) {
 table is_editing(form: Form, change: Change) -> Bool {
   :details    | :name or :period        => true
   :rule       | :threshold or :presence => true
+  :tax_year   | :tax_year               => true
   :correction | :record_date or :record_note or :record_deleted => true
   :ruling     | :period or :added_in_gap or :corrected_in_gap => true
-  :details or :rule or :correction or :ruling | :client_deleted => true
+  :details or :rule or :tax_year or :correction or :ruling | :client_deleted => true
   _           | _                       => false
 }
 
@@ -290,6 +315,7 @@ test "a form that missed another tab's change to what it edits saves nothing" {
   (form, change) = each(
     (Form.details, Change.period),
     (Form.rule, Change.presence),
+    (Form.tax_year, Change.tax_year),
     (Form.correction, Change.record_date),
     (Form.ruling, Change.added_in_gap),
     (Form.ruling, Change.period),

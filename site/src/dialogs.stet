@@ -1,4 +1,5 @@
 // Which dialog is open, if any.
+import time { Year }
 import widgets/toasts
 import ./journey { Journey }
 import ./rules/clients { Client }
@@ -12,6 +13,7 @@ pub type Dialog =
   | travel(source: Source, trip: Journey)
   | correction(entry_id: Int)
   | counting_rule
+  | tax_year(chosen: Year?)
   | pasting
   | details
   | new_client
@@ -38,6 +40,8 @@ fn Dialog.is_overtaken(self, before: Client, now: Client, open_gaps: [Gap]) -> B
     :travel(_, _) | :pasting | :new_client => return false
     :details => was.client != file.client or was.period != file.period
     :counting_rule => was.rule != file.rule
+    :tax_year(chosen) =>
+      was.tax_year != file.tax_year or (chosen is some(year) and not file.period.touches(year))
     :correction(id) =>
       was.entries.first_where(it => it.id == id) != file.entries.first_where(it => it.id == id)
     :ruling(span, _) => not open_gaps.any(gap => gap.span == span and not has_news(gap, was, file))

@@ -1,5 +1,5 @@
 import test_tabs { BrowserTab, css, in_row, open_tab }
-import ./helpers { counts }
+import ./helpers { counts, open_the_move, saved_tax_year, choose_year }
 
 with test_tabs
 
@@ -31,6 +31,33 @@ test "a client's file opens in another browser, with its rulings" {
   other = open_tab("/", browser: "colleague")
   open_file(other, saved)
   expect counts(other) == "Undecided 324 351"
+}
+
+test "a client's file opens with its tax year and its maximum" {
+  tab = open_the_move()
+  choose_year(tab)
+  other = open_tab("/", browser: "colleague")
+  open_file(other, download(tab, "Client file, to open later"))
+  expect saved_tax_year(other) == ("2024", "126,500")
+}
+
+const before_tax_years = `{"client":"Ada","period":{"first":"2025-01-01","last":"2025-12-31",`
+  + `"starts_in":"portugal","ends_in":"portugal"},"rule":{"region":"abroad",`
+  + `"presence":"whole_day","allows_overnight":false,"threshold":330},"entries":[{"id":1,`
+  + `"record":{"source":"diary","crossing":{"date":"2025-03-01","direction":"departure",`
+  + `"country":"portugal"},"note":""}}],"rulings":[],"next_id":2}`
+
+test "a client from before there were tax years has none, in a file or in the browser" {
+  tab = open_tab("/")
+  if each(true, false) {
+    open_file(tab, before_tax_years)
+  } else {
+    clients = `{"all":[{"id":1,"file":` + before_tax_years + `}],"last_opened":1,"next_id":2}`
+    tab.store(:local, "clients", clients)
+    tab.reload()
+  }
+
+  expect tab.texts(css("h1")) == ["Ada"] and saved_tax_year(tab) == ("", "")
 }
 
 test "a file that's damaged, or that covers the future, is refused" {

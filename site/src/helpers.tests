@@ -1,4 +1,4 @@
-import test_tabs { BrowserTab, css }
+import test_tabs { BrowserTab, css, open_tab }
 
 // The result, the firm days and the possible days.
 pub fn counts(tab: BrowserTab) -> Text { tab.texts(css("#outcome, #counts dd")).join(" ") }
@@ -33,13 +33,56 @@ pub fn pick(tab: BrowserTab, item: Str) {
 
 // A client who begins and ends 2024 at home.
 pub fn new_client(tab: BrowserTab, name: Str, home: Str = "Portugal") {
+  new_client_over(tab, name, 2024, home, 2024, home)
+}
+
+fn new_client_over(tab: BrowserTab, name: Str, first: Int, starts_in: Str, last: Int, ends_in: Str) {
   pick(tab, "New client…")
   tab.type("Name", name)
-  tab.type("First day", "2024-01-01")
-  choose_country(tab, "Began it in", home)
-  tab.type("Last day", "2024-12-31")
-  choose_country(tab, "Ended it in", home)
+  tab.type("First day", "{first}-01-01")
+  choose_country(tab, "Began it in", starts_in)
+  tab.type("Last day", "{last}-12-31")
+  choose_country(tab, "Ended it in", ends_in)
   tab.click("Save")
+}
+
+// Ada's period is of whole years, and both sides have the `agreed` journeys.
+pub fn open_ada(
+  first: Int,
+  starts_in: Str,
+  last: Int,
+  ends_in: Str,
+  agreed: [Str],
+  tickets_only: [Str] = [],
+) -> BrowserTab {
+  tab = open_tab("/")
+  new_client_over(tab, "Ada", first, starts_in, last, ends_in)
+  rows = agreed.map(it => "diary, {it}\nticket, {it}") + tickets_only.map(it => "ticket, {it}")
+  paste_rows(tab, rows.join("\n"))
+  tab
+}
+
+// Ada moves to Portugal in the middle of 2024, and her period runs to the end of 2025.
+pub fn open_the_move(and_then: [Str] = [], tickets_only: [Str] = []) -> BrowserTab {
+  agreed = ["US, 2024-06-30, PT, 2024-07-01"].list() + and_then.list()
+  open_ada(2024, "US", 2025, "PT", agreed, tickets_only: tickets_only)
+}
+
+pub const maximum_field = "Maximum exclusion, in dollars"
+
+pub fn choose_year(tab: BrowserTab, year: Str = "2024", maximum: Str = "126500") {
+  tab.click("Tax year")
+  tab.type("Year", year)
+  if not maximum.is_empty() { tab.type(maximum_field, maximum) }
+  tab.click("Save")
+}
+
+// The year and the maximum that the form opens on.
+pub fn saved_tax_year(tab: BrowserTab) -> (Text, Text) {
+  tab.click("Tax year")
+  fields = (tab.value("Year"), tab.value(maximum_field))
+  tab.click("Cancel")
+  fields
 }
 
 // Whether the whole of an element shows in the open dialog, without scrolling.

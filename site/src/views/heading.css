@@ -8,4 +8,5 @@ button:not(.primary):hover { background: var(--secondary); }
 
 @media (max-width: 40rem) {
   .row { display: grid; flex: 1; grid-template-columns: 1fr 1fr; }
+  .primary { grid-column: 1 / -1; }
 }

@@ -19,6 +19,9 @@ pub view Heading() {
       <button on.click={dialogs.open(:counting_rule)}>
         <Icon name={icons.sliders_horizontal}/>"Counting rule"
       </button>
+      <button on.click={dialogs.open(:tax_year(desk.file.tax_year?.year))}>
+        <Icon name={icons.landmark}/>"Tax year"
+      </button>
       <button on.click={dialogs.open(:pasting)}>
         <Icon name={icons.clipboard_paste}/>"Paste rows"
       </button>

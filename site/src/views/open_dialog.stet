@@ -7,6 +7,7 @@ import ./paste_dialog { PasteDialog }
 import ./record_dialog { RecordDialog }
 import ./rule_dialog { RuleDialog }
 import ./ruling_dialog { RulingDialog }
+import ./year_dialog { YearDialog }
 
 pub view OpenDialog() {
   // Another tab can delete this client, and a form mustn't then be saved to the next one.
@@ -23,6 +24,7 @@ pub view OpenDialog() {
     :new_client => <ClientDialog file={none}/>
     :details => <ClientDialog file={desk.file}/>
     :counting_rule => <RuleDialog rule={desk.file.rule}/>
+    :tax_year(chosen) => <YearDialog year={chosen}/>
     :travel(source, trip) => <RecordDialog id={none} first_source={source} first_trip={trip}/>
     :correction(id) => if desk.file.entries.first_where(it => it.id == id) is some(entry) {
       <RecordDialog
