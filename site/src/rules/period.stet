@@ -1,5 +1,5 @@
 // The stretch of time that the records cover, and the twelve-month windows that fit in it.
-import time { Date }
+import time { Date, Year }
 import ./countries { Country }
 import ./records { Crossing }
 
@@ -64,8 +64,6 @@ pub fn Period.day_of(self, date: Date) -> Int { time.days_between(@first, date) 
 
 pub fn Period.has(self, date: Date) -> Bool { 0 <= @day_of(date) < @size() }
 
-pub fn Period.touches(self, year: Int) -> Bool { @first.year <= year <= @last.year }
-
 pub fn Period.date_of(self, day: Int) -> Date {
   claim @day_of(result) == day
 
@@ -99,4 +97,21 @@ pub fn Period.windows(self) -> List<Span> {
   }
 
   windows
+}
+
+pub fn new_years_day(year: Year) -> Date { Date { year, month: 1, day: 1 } }
+
+pub fn new_years_eve(year: Year) -> Date { Date { year, month: 12, day: 31 } }
+
+pub fn Period.touches(self, year: Int) -> Bool { @first.year <= year <= @last.year }
+
+// The period's days that are in a calendar year.
+pub fn Period.part_in(self, year: Year) -> Span {
+  require @touches(year)
+  claim every date: Date { result.has(@day_of(date)) == (@has(date) and date.year == year) }
+
+  Span {
+    start: max(@day_of(new_years_day(year)), 0),
+    end: min(@day_of(new_years_eve(year)) + 1, @size()),
+  }
 }

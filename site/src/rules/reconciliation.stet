@@ -25,6 +25,8 @@ fn account(file: Dossier, side: Side) -> Account {
 
 pub data Window { span: Span, tally: Tally, outcome: Outcome }
 
+pub fn Window.days_of(self, year: Span) -> Int { @span.overlap(year).size() }
+
 pub type Reconciliation {
   pub readonly period: Period,
   pub readonly rule: Rule,
@@ -98,8 +100,15 @@ pub fn Reconciliation.best_window(self) -> Window {
   claim if @windows.any(it => it.outcome == :met) { result.outcome == :met }
   claim if result.outcome == :not_met { @windows.all(it => it.outcome == :not_met) }
 
-  var best = copy @windows[0]
-  for window in @windows {
+  best_of(@windows)
+}
+
+pub fn best_of(windows: [Window]) -> Window {
+  require not windows.is_empty()
+  claim windows.has(result) and every other in windows { merit(other) <= merit(result) }
+
+  var best = copy windows[0]
+  for window in windows {
     if merit(window) > merit(best) { best = window }
   }
 

@@ -1,0 +1,78 @@
+// Finds the days of a tax year that are in a qualifying twelve months, and the windows to cite.
+import time { Year }
+import ./period { Span }
+import ./reconciliation { Reconciliation, Window }
+
+// `span` has the year's dates that are in the period, and the counts are of those that are covered.
+pub data Coverage {
+  year: Year,
+  span: Span,
+  firm: Size,
+  possible: Size,
+  cited: List<Window>,
+  best: Window,
+}
+
+pub spec fn is_firmly_covered(found: Reconciliation, day: Int) -> Bool {
+  any window in found.windows { window.outcome == :met and window.span.has(day) }
+}
+
+pub spec fn is_possibly_covered(found: Reconciliation, day: Int) -> Bool {
+  any window in found.windows { window.outcome != :not_met and window.span.has(day) }
+}
+
+spec fn days_in(span: Span) -> [Int] { range_list(span.start, span.end) }
+
+pub fn of(found: Reconciliation, year: Year) -> Coverage {
+  require found.period.touches(year)
+  spec dates = found.period.part_in(year)
+  claim result.year == year and result.span == dates
+
+  // Each date of the year is counted once, however many windows have it.
+  claim result.firm == days_in(dates).count(day => is_firmly_covered(found, day))
+  claim result.possible == days_in(dates).count(day => is_possibly_covered(found, day))
+
+  // The cited windows are met, and have exactly the dates that are firmly covered.
+  claim result.cited.size <= 2
+  claim every window in result.cited { found.windows.has(window) and window.outcome == :met }
+  claim every day in dates.start..dates.end {
+    result.cited.any(it => it.span.has(day)) == is_firmly_covered(found, day)
+  }
+
+  // No met window has more of the year than the best one, which is met if any that touches it is.
+  claim found.windows.has(result.best) and result.best.days_of(dates) > 0
+  claim every window in found.windows {
+    if window.outcome == :met and window.days_of(dates) > 0 {
+      result.cited.has(result.best) and window.days_of(dates) <= result.best.days_of(dates)
+    }
+  }
+
+  span = found.period.part_in(year)
+  cited = widest(found.windows, span, it => it.outcome == :met)
+  Coverage {
+    year,
+    span,
+    firm: days_covered(cited, span),
+    possible: days_covered(widest(found.windows, span, it => it.outcome != :not_met), span),
+    cited,
+    best: cited.min_by(it => -it.days_of(span))
+      else reconciliation.best_of(found.windows.filter(it => it.days_of(span) > 0)),
+  }
+}
+
+// Of the windows that count and touch the year, the last that starts by its first day, and the
+// first that starts from then on. Every window runs past one end of the year, so no other adds a
+// date.
+fn widest(windows: [Window], year: Span, counts: pure fn(Window) -> Bool) -> List<Window> {
+  early = windows.last_where(it => it.span.has(year.start) and counts(it))
+  late = windows.first_where(it => year.has(it.span.start) and counts(it))
+  [early, if late == early { none } else { late }].filter_map(it => it)
+}
+
+fn days_covered(windows: [Window], year: Span) -> Size {
+  claim result == days_in(year).count(day => windows.any(it => it.span.has(day)))
+
+  var covered = 0
+  for day in year.start..year.end { covered += Int(windows.any(it => it.span.has(day))) }
+  covered
+}
