@@ -25,6 +25,7 @@ import ./views/ruling_list { RulingList }
 import ./views/summary { Summary }
 import ./views/timeline { Timeline }
 import ./views/top_bar { TopBar }
+import ./views/year_summary { YearSummary }
 
 // Only "Confirm ruling" makes a ruling, and it's the one that the form comes to. The preview tries
 // one on a copy.
@@ -95,6 +96,9 @@ view Page() {
 
 view Results() {
   <div class="sheet"><Summary/></div>
+  if desk.file.tax_year is some(chosen) and desk.covered is some(covered) {
+    <YearSummary chosen={chosen} covered={covered}/>
+  }
   <Timeline/>
   <div class="halves">
     <GapList/>

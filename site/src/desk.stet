@@ -7,6 +7,7 @@ import ./dialogs
 import ./example
 import ./rules/clients { Clients }
 import ./rules/counting { Rule }
+import ./rules/coverage
 import ./rules/dossier { Decision, Dossier }
 import ./rules/gaps
 import ./rules/period { Period }
@@ -34,7 +35,8 @@ pub live is_blank = @file.is_blank()
 pub live is_unreadable = @store.is_unreadable
 pub live found = reconciliation.reconcile(@file)
 pub live findings = gaps.find(@found)
-pub live best_window = @found.best_window()
+pub live covered = @file.tax_year.map(it => coverage.of(@found, it.year))
+pub live best_window = @covered?.best else @found.best_window()
 pub live window = if @window_start is some(day) { @found.window_from(day) } else { @best_window }
 pub live stakes = gaps.rank(@found, @findings.gaps, @window)
 
@@ -129,10 +131,10 @@ pub fn set_tax_year(chosen: TaxYear?) {
   show_best_window()
 }
 
-pub fn set_details(name: Str, covered: Period) {
+pub fn set_details(name: Str, extent: Period) {
   change(it => {
     it.client = name
-    it.set_period(covered)
+    it.set_period(extent)
   })
 
   show_best_window()

@@ -90,3 +90,11 @@ pub fn is_in_sight(tab: BrowserTab, target: Str) -> Bool {
   (frame, box) = (tab.bounding_box(css("dialog")), tab.bounding_box(target))
   frame.y <= box.y and box.y + box.height <= frame.y + frame.height
 }
+
+// The firmly and the possibly covered days, each with its dollars if they're shown.
+pub fn covered(tab: BrowserTab) -> Text { tab.texts(css("#covered b")).join(" ") }
+
+// The window on the screen, with its result and counts.
+pub fn window_shown(tab: BrowserTab) -> Text {
+  "{tab.texts(css("#window-dates")).join("")}: {counts(tab)}"
+}
