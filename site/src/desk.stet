@@ -5,6 +5,7 @@ import time { Date }
 import extra/undo
 import ./dialogs
 import ./example
+import ./rules/bearing
 import ./rules/clients { Clients }
 import ./rules/counting { Rule }
 import ./rules/coverage
@@ -38,7 +39,8 @@ pub live findings = gaps.find(@found)
 pub live covered = @file.tax_year.map(it => coverage.of(@found, it.year))
 pub live best_window = @covered?.best else @found.best_window()
 pub live window = if @window_start is some(day) { @found.window_from(day) } else { @best_window }
-pub live stakes = gaps.rank(@found, @findings.gaps, @window)
+live gains = @file.tax_year.map(it => bearing.gains(@found, @findings.gaps, it.year)) else Map()
+pub live stakes = bearing.put_first(gaps.rank(@found, @findings.gaps, @window), @gains)
 
 // The open client as this tab last had her, which shows what another tab's save has changed.
 var last_seen = @client

@@ -1,6 +1,6 @@
 // Puts a gap into words: what's wrong, what would settle it, and how much it matters.
 import locale
-import ./rules/gaps { Gap, Stake, Weight }
+import ./rules/gaps { Gain, Gap, Stake, Weight }
 import ./rules/papers
 import ./rules/period { Period }
 import ./rules/records { Crossing }
@@ -93,12 +93,14 @@ fn paper_between(leg: Leg) -> Text {
   "Ticket or stamp for {leg.from.country.label} → {leg.to.country.label}, at some time in {dates}"
 }
 
-pub table verdict_on(weight: Weight) -> Str {
+pub table verdict_on(weight: Weight) -> Text {
   :decides     => "Could decide it either way"
   :could_meet  => "Could meet the threshold alone"
   :could_fail  => "Could rule it out alone"
   :with_others => "Matters together with others"
   :no_effect   => "Can't change this result"
+  :for_year(Gain { year, days: 0 }) => "Matters for {year} together with others"
+  :for_year(gain) => "Could add up to {wording.days(gain.days)} of {gain.year}"
 }
 
 pub fn at_stake(stake: Stake, window: period.Span) -> Text {

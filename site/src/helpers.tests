@@ -98,3 +98,25 @@ pub fn covered(tab: BrowserTab) -> Text { tab.texts(css("#covered b")).join(" ")
 pub fn window_shown(tab: BrowserTab) -> Text {
   "{tab.texts(css("#window-dates")).join("")}: {counts(tab)}"
 }
+
+// After the move she flies to America and has no return on record, and then visits France.
+pub const lost_return: List<Str> = [
+  "PT, 2024-08-10, US, 2024-08-10",
+  "PT, 2024-09-20, FR, 2024-09-20",
+  "FR, 2024-09-23, PT, 2024-09-23",
+]
+
+pub fn confirm_lost_return(tab: BrowserTab) {
+  tab.click("Confirm the missing trip…")
+  type_journey(tab, "US", "2024-08-19", "PT", "2024-08-19")
+  tab.click("Confirm ruling")
+}
+
+pub const three_visits: List<Str> = [
+  "PT, 2024-10-01, US, 2024-10-01",
+  "US, 2024-10-05, PT, 2024-10-05",
+  "PT, 2025-03-01, US, 2025-03-01",
+  "US, 2025-03-12, PT, 2025-03-12",
+  "PT, 2025-11-01, US, 2025-11-01",
+  "US, 2025-11-10, PT, 2025-11-10",
+]

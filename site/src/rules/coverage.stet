@@ -21,7 +21,7 @@ pub spec fn is_possibly_covered(found: Reconciliation, day: Int) -> Bool {
   any window in found.windows { window.outcome != :not_met and window.span.has(day) }
 }
 
-spec fn days_in(span: Span) -> [Int] { range_list(span.start, span.end) }
+pub spec fn days_in(span: Span) -> [Int] { range_list(span.start, span.end) }
 
 pub fn of(found: Reconciliation, year: Year) -> Coverage {
   require found.period.touches(year)
@@ -63,13 +63,13 @@ pub fn of(found: Reconciliation, year: Year) -> Coverage {
 // Of the windows that count and touch the year, the last that starts by its first day, and the
 // first that starts from then on. Every window runs past one end of the year, so no other adds a
 // date.
-fn widest(windows: [Window], year: Span, counts: pure fn(Window) -> Bool) -> List<Window> {
+pub fn widest(windows: [Window], year: Span, counts: pure fn(Window) -> Bool) -> List<Window> {
   early = windows.last_where(it => it.span.has(year.start) and counts(it))
   late = windows.first_where(it => year.has(it.span.start) and counts(it))
   [early, if late == early { none } else { late }].filter_map(it => it)
 }
 
-fn days_covered(windows: [Window], year: Span) -> Size {
+pub fn days_covered(windows: [Window], year: Span) -> Size {
   claim result == days_in(year).count(day => windows.any(it => it.span.has(day)))
 
   var covered = 0

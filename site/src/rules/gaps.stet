@@ -1,5 +1,5 @@
 // Finds the stretches where the two sides don't agree, and weighs each against the threshold.
-import time { Date }
+import time { Date, Year }
 import ./counting { Outcome, Tally, Threshold }
 import ./period { Period, Span }
 import ./reconciliation { Reconciliation, Window }
@@ -164,8 +164,12 @@ fn unordered_in(found: Reconciliation, span: Span) -> List<Date> {
   dates
 }
 
-// What settling one gap could do to a window's result.
-pub type Weight = decides | could_meet | could_fail | with_others | no_effect
+// The firmly covered days that a tax year would gain if one gap's uncertain days all qualified.
+pub data Gain { year: Year, days: Size }
+
+// What settling one gap could do to a window's result, or to the tax year if it bears on that
+// (bearing.stet).
+pub type Weight = decides | could_meet | could_fail | with_others | no_effect | for_year(Gain)
 
 // The outcome once `days` uncertain days are settled, and `gained` of them turn out to qualify.
 spec fn outcome_after(tally: Tally, threshold: Int, days: Int, gained: Int) -> Outcome {

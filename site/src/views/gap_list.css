@@ -12,7 +12,7 @@ p { margin: 0; }
   border-radius: 0.5rem;
   break-inside: avoid;
 }
-.gap[data-weight="no_effect"] { border-inline-start-color: var(--nonqualifying); }
+.gap.idle { border-inline-start-color: var(--nonqualifying); }
 .gap header { display: flex; flex-wrap: wrap; gap: 0.3rem 0.75rem; align-items: baseline; justify-content: space-between; }
 h3 { margin: 0; font-size: 1.02rem; }
 .stake { margin-top: -0.35rem; color: var(--muted-foreground); font-size: 0.85rem; }

@@ -30,7 +30,7 @@ pub view GapList() {
 }
 
 view GapCard(stake: Stake) {
-  <li class="gap" data-weight={stake.weight.name}>
+  <li class="gap" class.idle={stake.weight == :no_effect}>
     <header>
       <h3>{explaining.headline(stake.gap)}</h3>
       <span class="badge" class.warning={stake.weight != :no_effect}>

@@ -32,7 +32,15 @@ pub view Requests() {
     <ul id="requests">
       for stake in @weighty key stake.gap.span.start {
         <li>
-          <span class="worth">"up to " <b>{wording.days(stake.days)}</b></span>
+          <span class="worth">
+            match stake.weight {
+              :for_year(gain) if gain.days == 0 => "for {gain.year}, with others"
+              :for_year(gain) => {
+                "up to " <b>{wording.days(gain.days)}</b> " of {gain.year}"
+              }
+              else => { "up to " <b>{wording.days(stake.days)}</b> }
+            }
+          </span>
           <div>
             for i, paper in explaining.wanted(stake.gap) key i { <p>{paper}</p> }
           </div>

@@ -1,0 +1,103 @@
+// Finds the gaps that bear on the tax year, and puts them ahead of the rest.
+import time { Year }
+import ./coverage { days_covered, days_in, is_firmly_covered, widest }
+import ./gaps { Gain, Gap, Stake }
+import ./period { Span }
+import ./reconciliation { Reconciliation, Window }
+
+// Whether the window is undecided, and has a date of the year that isn't firmly covered.
+spec fn is_open(found: Reconciliation, year: Span, window: Window) -> Bool {
+  window.outcome == :undecided and any day in year.start..year.end {
+    window.span.has(day) and not is_firmly_covered(found, day)
+  }
+}
+
+pub spec fn bears_on(found: Reconciliation, year: Span, gap: Span) -> Bool {
+  any window in found.windows {
+    is_open(found, year, window) and any day, verdict in found.verdicts {
+      verdict == :uncertain and gap.has(day) and window.span.has(day)
+    }
+  }
+}
+
+// Whether the day would be firmly covered if the gap's uncertain days all qualified.
+spec fn would_be_covered(found: Reconciliation, gap: Span, day: Int) -> Bool {
+  any window in found.windows {
+    window.span.has(day)
+      and window.tally.qualifying + uncertain_in(found, gap, window) >= found.rule.threshold
+  }
+}
+
+spec fn is_gain_of(found: Reconciliation, year: Span, gap: Span, days: Int) -> Bool {
+  days
+    == days_in(year).count(day => would_be_covered(found, gap, day))
+      - days_in(year).count(day => is_firmly_covered(found, day))
+}
+
+// What each gap that bears on the year could add to it, by the gap's span.
+pub fn gains(found: Reconciliation, all: [Gap], year: Year) -> Map<Span, Gain> {
+  require found.period.touches(year)
+  spec dates = found.period.part_in(year)
+  claim every gap in all { result.has(gap.span) == bears_on(found, dates, gap.span) }
+  claim every gap, gain in result {
+    gain.year == year and is_gain_of(found, dates, gap, gain.days)
+  }
+
+  span = found.period.part_in(year)
+  cited = widest(found.windows, span, it => it.outcome == :met)
+  firm = days_covered(cited, span)
+  open = found.windows.filter(it => it.outcome == :undecided and adds_a_day(it, cited, span))
+  var found_gains = Map<Span, Gain>()
+  for gap in all {
+    if open.any(window => uncertain_in(found, gap.span, window) > 0) {
+      found_gains[gap.span] = Gain { year, days: covered_with(found, span, gap.span) - firm }
+    }
+  }
+
+  found_gains
+}
+
+fn adds_a_day(window: Window, cited: [Window], year: Span) -> Bool {
+  days_covered(cited, window.span.overlap(year)) < window.days_of(year)
+}
+
+fn covered_with(found: Reconciliation, year: Span, gap: Span) -> Size {
+  met = widest(
+    found.windows,
+    year,
+    it => it.tally.qualifying + uncertain_in(found, gap, it) >= found.rule.threshold,
+  )
+  days_covered(met, year)
+}
+
+fn uncertain_in(found: Reconciliation, gap: Span, window: Window) -> Size {
+  require window.span.end <= found.verdicts.size
+
+  shared = gap.overlap(window.span)
+  found.verdicts[shared.start..shared.end].count(it => it == :uncertain)
+}
+
+// The gaps that bear on the year are weighed against it, and lead by most days gained and then by
+// date. The rest follow as they were.
+pub fn put_first(stakes: [Stake], gained: Map<Span, Gain>) -> List<Stake> {
+  spec leaders = stakes.count(it => gained.has(it.gap.span))
+  claim result.size == stakes.size
+  claim result[leaders..] == stakes.filter(it => not gained.has(it.gap.span))
+  claim every stake in stakes {
+    if gained.get(stake.gap.span) is some(gain) {
+      result[..leaders].has(Stake { ..stake, weight: :for_year(gain) })
+    }
+  }
+
+  claim every i in 1..leaders {
+    (earlier, later) = (result[i - 1].gap.span, result[i].gap.span)
+    gained[earlier].days > gained[later].days
+      or (gained[earlier].days == gained[later].days and earlier.start <= later.start)
+  }
+
+  leading = stakes
+    .filter(it => gained.has(it.gap.span))
+    .map(it => Stake { ..it, weight: :for_year(gained[it.gap.span]) })
+    .sorted_by(it => (-gained[it.gap.span].days, it.gap.span.start))
+  leading + stakes.filter(it => not gained.has(it.gap.span))
+}
