@@ -92,7 +92,7 @@ h2 { font-family: var(--font-heading); font-size: 1.4rem; }
   html, body { background: none; print-color-adjust: exact; }
   .no-print { display: none !important; }
   main { padding: 0; }
-  .sheet:not(:has(#gaps)) { break-inside: avoid; }
+  .sheet:not(:has(#gaps), #stays), #stays tr { break-inside: avoid; }
 }
 
 .beginning { justify-items: center; padding-block: 4rem; }

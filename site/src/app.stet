@@ -22,6 +22,7 @@ import ./views/record_table
 import ./views/requests { Requests }
 import ./views/ruling_dialog
 import ./views/ruling_list { RulingList }
+import ./views/stay_table { StayTable }
 import ./views/summary { Summary }
 import ./views/timeline { Timeline }
 import ./views/top_bar { TopBar }
@@ -104,6 +105,7 @@ view Results() {
     <GapList/>
     <div class="stack"><Requests/><CountryTable/><DayGrid/></div>
   </div>
+  <StayTable/>
   <Evidence/>
   <section class="sheet print-only"><h2>"Rulings"</h2><RulingList/></section>
 }

@@ -14,6 +14,7 @@ import ./rules/gaps
 import ./rules/period { Period }
 import ./rules/reconciliation
 import ./rules/records { Record }
+import ./rules/stays
 import ./rules/tax_year { TaxYear }
 
 live store =
@@ -41,6 +42,7 @@ pub live best_window = @covered?.best else @found.best_window()
 pub live window = if @window_start is some(day) { @found.window_from(day) } else { @best_window }
 live gains = @file.tax_year.map(it => bearing.gains(@found, @findings.gaps, it.year)) else Map()
 pub live stakes = bearing.put_first(gaps.rank(@found, @findings.gaps, @window), @gains)
+pub live stay_rows = stays.rows(@found, @findings.gaps, @window.span)
 
 // The open client as this tab last had her, which shows what another tab's save has changed.
 var last_seen = @client

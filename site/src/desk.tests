@@ -1,7 +1,7 @@
 // These tests work in two tabs at once.
 import test_tabs { BrowserTab, css, open_tab }
 import ./helpers {
-  choose_country, counts, new_client, paste_rows, pick, saved_tax_year, choose_year, show_tab,
+  choose_country, choose_year, counts, new_client, paste_rows, pick, saved_tax_year, show_tab,
   type_journey,
 }
 

@@ -5,8 +5,9 @@ import json
 import widgets/toasts
 import ./desk
 import ./rules/dossier { Dossier }
-import ./rules/period { Span }
+import ./rules/period { Period, Span }
 import ./rules/reconciliation { Reconciliation }
+import ./rules/stays { Row }
 import ./wording
 
 pub fn download_client() {
@@ -14,9 +15,16 @@ pub fn download_client() {
 }
 
 pub fn download_days() {
-  // Excel needs the mark at the start, to read the text as UTF-8.
-  sheet = "\u{feff}{days_as_csv(desk.found, desk.window.span)}"
-  Files.download(File([sheet], "{desk.file.client} days.csv"))
+  download_sheet("days", days_as_csv(desk.found, desk.window.span))
+}
+
+pub fn download_stays() {
+  download_sheet("stays", stays_as_csv(desk.found.period, desk.stay_rows))
+}
+
+// Excel needs the mark at the start, to read the text as UTF-8.
+fn download_sheet(name: Str, text: Str) {
+  Files.download(File(["\u{feff}{text}"], "{desk.file.client} {name}.csv"))
 }
 
 fn days_as_csv(found: Reconciliation, span: Span) -> Text {
@@ -29,6 +37,16 @@ fn days_as_csv(found: Reconciliation, span: Span) -> Text {
       wording.whereabouts(found.diary.days[day]),
       wording.whereabouts(found.documents.days[day]),
     ])
+  }
+
+  out.take_text()
+}
+
+fn stays_as_csv(covered: Period, rows: [Row]) -> Text {
+  var out = csv.Writer.for_people(',')
+  out.write_row(["Country", "Arrived", "Left", "Full days"])
+  for row in rows {
+    out.write_row(wording.stay_cells(covered, row, date => "{date}"))
   }
 
   out.take_text()

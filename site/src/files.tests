@@ -1,5 +1,5 @@
 import test_tabs { BrowserTab, css, in_row, open_tab }
-import ./helpers { counts, open_the_move, saved_tax_year, choose_year }
+import ./helpers { choose_year, counts, covered, open_the_move, saved_tax_year, three_visits }
 
 with test_tabs
 
@@ -22,6 +22,23 @@ test "the spreadsheet has a row for each date in the window" {
   expect rows.has("2025-12-25,Uncertain,Unknown,Unknown")
 }
 
+test "the spreadsheet of stays has the table's rows" {
+  tab = open_the_move(tickets_only: three_visits)
+  choose_year(tab)
+  expect download(tab, "This window's stays, as CSV")
+      .lines()
+      .map(it => Text(it.replace("\u{feff}", "")))
+    == [
+      "Country,Arrived,Left,Full days",
+      "United States,,2024-06-30,16",
+      "Portugal,2024-07-01,Unsettled,91",
+      "Unsettled,2024-10-01,2024-10-05,",
+      "Portugal,Unsettled,Unsettled,146",
+      "Unsettled,2025-03-01,2025-03-12,",
+      "Portugal,Unsettled,Unsettled,93",
+    ]
+}
+
 test "a client's file opens in another browser, with its rulings" {
   tab = open_tab("/")
   tab.click(in_row("Dates differ for the trip to Portugal", "Follow the diary…"))
@@ -39,6 +56,7 @@ test "a client's file opens with its tax year and its maximum" {
   other = open_tab("/", browser: "colleague")
   open_file(other, download(tab, "Client file, to open later"))
   expect saved_tax_year(other) == ("2024", "126,500")
+  expect covered(other) == "218 $75,346 218 $75,346"
 }
 
 const before_tax_years = `{"client":"Ada","period":{"first":"2025-01-01","last":"2025-12-31",`

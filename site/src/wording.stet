@@ -8,6 +8,7 @@ import ./rules/countries { Country }
 import ./rules/period { Period, Span }
 import ./rules/reconciliation { Reconciliation, Window }
 import ./rules/records { Crossing }
+import ./rules/stays { End, Row }
 import ./rules/trips { Trip }
 
 pub fn days(count: Int) -> Text { count.with_noun("day", "days") }
@@ -102,4 +103,22 @@ pub fn all_windows(windows: [Window]) -> Text {
   undecided = windows.count(it => it.outcome == :undecided)
   "Of the {windows.size.with_commas()} windows that fit: {met.with_commas()} met, "
     + "{undecided.with_commas()} undecided, {(windows.size - met - undecided).with_commas()} not met."
+}
+
+pub const unsettled = "Unsettled"
+
+// A row's country, arrival, departure and full days.
+pub fn stay_cells(covered: Period, row: Row, write: fn(Date) -> Text) -> [Text; 4] {
+  match row {
+    :stay(it) => [it.country.label, stay_end(it.arrived, write), stay_end(it.left, write), "{it.full_days}"]
+    :gap(it) => [unsettled, write(covered.date_of(it.start)), write(covered.date_of(it.end - 1)), ""]
+  }
+}
+
+fn stay_end(end: End, write: fn(Date) -> Text) -> Text {
+  match end {
+    :with_period => ""
+    :on(date) => write(date)
+    :unsettled => unsettled
+  }
 }

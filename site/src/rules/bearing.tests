@@ -1,7 +1,6 @@
 // Compares the gaps' gains with a plain model, which settles their days and counts every window
 // again.
 import random
-import ./counting { Verdict }
 import ./visits { Story, dates_of, years_of }
 
 // The year's dates that are in a met window, once `qualifies` has settled each uncertain day.

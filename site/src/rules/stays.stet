@@ -51,7 +51,7 @@ pub fn rows(found: Reconciliation, all: [Gap], window: Span) -> List<Row> {
   listed.sorted_by(it => it.first_day())
 }
 
-fn Row.first_day(self) -> Int {
+pub fn Row.first_day(self) -> Int {
   match self {
     :stay(stay) => stay.first_day
     :gap(span) => span.start

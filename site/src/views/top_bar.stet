@@ -85,6 +85,9 @@ view ExportMenu() {
     <menus.MenuItem disabled={desk.is_blank} on.click={files.download_days()}>
       "This window's days, as CSV"
     </menus.MenuItem>
+    <menus.MenuItem disabled={desk.is_blank} on.click={files.download_stays()}>
+      "This window's stays, as CSV"
+    </menus.MenuItem>
     <menus.MenuItem on.click={Window.print()}>"Print the report"</menus.MenuItem>
   </menus.Menu>
 }

@@ -1,5 +1,5 @@
 import test_tabs { css }
-import ../helpers { maximum_field, open_the_move, saved_tax_year, choose_year }
+import ../helpers { choose_year, maximum_field, open_the_move, saved_tax_year }
 
 with test_tabs
 
