@@ -42,6 +42,7 @@ h2 { font-family: var(--font-heading); font-size: 1.4rem; }
 
 .sheet tr { --row-background: var(--card); }
 .sheet thead th { background: var(--card); }
+@media (max-width: 40rem) { #stays :is(th, td) { padding-inline: 0.3rem; font-size: 0.78rem; white-space: normal; } }
 
 .sheet-head { display: flex; flex-wrap: wrap; gap: 0.5rem 1rem; align-items: start; justify-content: space-between; }
 .sheet-head hgroup { flex: 1 1 16rem; }

@@ -39,7 +39,7 @@ pub view StayTable() {
     <data_table.Table table={@table} label="Stays" cards={false}>
       view cell(line, field) {
         text = @table.cell_text(line, field)
-        if text == wording.unsettled { <span class="badge warning">{text}</span> } else { {text} }
+        if text == wording.unsettled { <span class="unsettled">{text}</span> } else { {text} }
       }
     </data_table.Table>
   </section>

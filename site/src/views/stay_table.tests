@@ -78,3 +78,12 @@ test "the printed report has every stay, however many there are" {
   printed = rows(tab)
   expect printed.size == 121 and printed[119] == "Spain | Jul 19, 2024 | Jul 19, 2024 | 0"
 }
+
+test "the year and all four columns of the stays fit a phone" {
+  tab = open_the_move(tickets_only: three_visits)
+  choose_year(tab)
+  tab.resize(360, 800)
+  expect not tab.overflows_horizontally(css("html"))
+  (table, sheet) = (tab.bounding_box(css("#stays table")), tab.bounding_box(css("#stays")))
+  expect table.x + table.width <= sheet.x + sheet.width
+}

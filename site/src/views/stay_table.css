@@ -1,0 +1,1 @@
+.unsettled { color: var(--uncertain-ink); font-weight: 600; }
