@@ -94,13 +94,13 @@ fn paper_between(leg: Leg) -> Text {
 }
 
 pub table verdict_on(weight: Weight) -> Text {
-  :decides     => "Could decide it either way"
-  :could_meet  => "Could meet the threshold alone"
-  :could_fail  => "Could rule it out alone"
-  :with_others => "Matters together with others"
-  :no_effect   => "Can't change this result"
+  :decides                          => "Could decide it either way"
+  :could_meet                       => "Could meet the threshold alone"
+  :could_fail                       => "Could rule it out alone"
+  :with_others                      => "Matters together with others"
+  :no_effect                        => "Can't change this result"
   :for_year(Gain { year, days: 0 }) => "Matters for {year} together with others"
-  :for_year(gain) => "Could add up to {wording.days(gain.days)} of {gain.year}"
+  :for_year(gain)                   => "Could add up to {wording.days(gain.days)} of {gain.year}"
 }
 
 pub fn at_stake(stake: Stake, window: period.Span) -> Text {

@@ -36,7 +36,14 @@ pub fn new_client(tab: BrowserTab, name: Str, home: Str = "Portugal") {
   new_client_over(tab, name, 2024, home, 2024, home)
 }
 
-fn new_client_over(tab: BrowserTab, name: Str, first: Int, starts_in: Str, last: Int, ends_in: Str) {
+fn new_client_over(
+  tab: BrowserTab,
+  name: Str,
+  first: Int,
+  starts_in: Str,
+  last: Int,
+  ends_in: Str,
+) {
   pick(tab, "New client…")
   tab.type("Name", name)
   tab.type("First day", "{first}-01-01")

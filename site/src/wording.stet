@@ -110,8 +110,18 @@ pub const unsettled = "Unsettled"
 // A row's country, arrival, departure and full days.
 pub fn stay_cells(covered: Period, row: Row, write: fn(Date) -> Text) -> [Text; 4] {
   match row {
-    :stay(it) => [it.country.label, stay_end(it.arrived, write), stay_end(it.left, write), "{it.full_days}"]
-    :gap(it) => [unsettled, write(covered.date_of(it.start)), write(covered.date_of(it.end - 1)), ""]
+    :stay(it) => [
+      it.country.label,
+      stay_end(it.arrived, write),
+      stay_end(it.left, write),
+      "{it.full_days}",
+    ]
+    :gap(it) => [
+      unsettled,
+      write(covered.date_of(it.start)),
+      write(covered.date_of(it.end - 1)),
+      "",
+    ]
   }
 }
 

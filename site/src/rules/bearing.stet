@@ -23,8 +23,9 @@ pub spec fn bears_on(found: Reconciliation, year: Span, gap: Span) -> Bool {
 // Whether the day would be firmly covered if the gap's uncertain days all qualified.
 spec fn would_be_covered(found: Reconciliation, gap: Span, day: Int) -> Bool {
   any window in found.windows {
-    window.span.has(day)
-      and window.tally.qualifying + uncertain_in(found, gap, window) >= found.rule.threshold
+    shared = gap.overlap(window.span)
+    settled = found.verdicts[shared.start..shared.end].count(it => it == :uncertain)
+    window.span.has(day) and window.tally.qualifying + settled >= found.rule.threshold
   }
 }
 
@@ -45,33 +46,84 @@ pub fn gains(found: Reconciliation, all: [Gap], year: Year) -> Map<Span, Gain> {
 
   span = found.period.part_in(year)
   cited = widest(found.windows, span, it => it.outcome == :met)
-  firm = days_covered(cited, span)
-  open = found.windows.filter(it => it.outcome == :undecided and adds_a_day(it, cited, span))
-  var found_gains = Map<Span, Gain>()
-  for gap in all {
-    if open.any(window => uncertain_in(found, gap.span, window) > 0) {
-      found_gains[gap.span] = Gain { year, days: covered_with(found, span, gap.span) - firm }
+  (firm, open) = (days_covered(cited, span), open_windows(found, span, cited))
+  prove firm == days_in(span).count(day => is_firmly_covered(found, day))
+  var gained = Map<Span, Gain>()
+  for done, gap in all {
+    invariant every seen in all[..done] {
+      not bears_on(found, span, seen.span) or gained.has(seen.span)
+    }
+
+    invariant every seen, gain in gained {
+      bears_on(found, span, seen) and gain.year == year and is_gain_of(found, span, seen, gain.days)
+    }
+
+    if is_in_any(found, span, gap.span, open) {
+      gained[gap.span] = Gain { year, days: covered_with(found, span, gap.span) - firm }
     }
   }
 
-  found_gains
+  gained
+}
+
+fn open_windows(found: Reconciliation, year: Span, cited: [Window]) -> List<Window> {
+  proved require every day in year.start..year.end {
+    cited.any(it => it.span.has(day)) == is_firmly_covered(found, day)
+  }
+
+  claim every it: Window {
+    result.has(it) == (found.windows.has(it) and is_open(found, year, it))
+  }
+
+  found.windows.filter(it => it.outcome == :undecided and adds_a_day(it, cited, year))
 }
 
 fn adds_a_day(window: Window, cited: [Window], year: Span) -> Bool {
-  days_covered(cited, window.span.overlap(year)) < window.days_of(year)
+  claim result == any day in year.start..year.end {
+    window.span.has(day) and not cited.any(it => it.span.has(day))
+  }
+
+  shared = window.span.overlap(year)
+  for day in shared.start..shared.end {
+    if not cited.any(it => it.span.has(day)) { return true }
+  }
+
+  false
+}
+
+fn is_in_any(found: Reconciliation, year: Span, gap: Span, open: [Window]) -> Bool {
+  proved require every it: Window {
+    open.has(it) == (found.windows.has(it) and is_open(found, year, it))
+  }
+
+  claim result == bears_on(found, year, gap)
+
+  open.any(window => uncertain_in(found, gap, window) > 0)
 }
 
 fn covered_with(found: Reconciliation, year: Span, gap: Span) -> Size {
+  proved require coverage.slide_across(found.windows, year)
+  claim result == days_in(year).count(day => would_be_covered(found, gap, day))
+
   met = widest(
     found.windows,
     year,
     it => it.tally.qualifying + uncertain_in(found, gap, it) >= found.rule.threshold,
   )
+  prove every day in year.start..year.end {
+    met.any(it => it.span.has(day)) == would_be_covered(found, gap, day)
+  }
+
   days_covered(met, year)
 }
 
 fn uncertain_in(found: Reconciliation, gap: Span, window: Window) -> Size {
   require window.span.end <= found.verdicts.size
+  spec days = gap.overlap(window.span)
+  claim result == found.verdicts[days.start..days.end].count(it => it == :uncertain)
+  claim (result > 0) == any day, verdict in found.verdicts {
+    verdict == :uncertain and gap.has(day) and window.span.has(day)
+  }
 
   shared = gap.overlap(window.span)
   found.verdicts[shared.start..shared.end].count(it => it == :uncertain)
@@ -89,6 +141,13 @@ pub fn put_first(stakes: [Stake], gained: Map<Span, Gain>) -> List<Stake> {
     }
   }
 
+  // The papers of a gap that bears on the year are asked for, and so are all that were before.
+  claim every stake in stakes {
+    if gained.has(stake.gap.span) or stake.weight != :no_effect {
+      result.any(it => it.gap == stake.gap and it.weight != :no_effect)
+    }
+  }
+
   claim every i in 1..leaders {
     (earlier, later) = (result[i - 1].gap.span, result[i].gap.span)
     gained[earlier].days > gained[later].days
@@ -99,5 +158,8 @@ pub fn put_first(stakes: [Stake], gained: Map<Span, Gain>) -> List<Stake> {
     .filter(it => gained.has(it.gap.span))
     .map(it => Stake { ..it, weight: :for_year(gained[it.gap.span]) })
     .sorted_by(it => (-gained[it.gap.span].days, it.gap.span.start))
-  leading + stakes.filter(it => not gained.has(it.gap.span))
+  rest = stakes.filter(it => not gained.has(it.gap.span))
+  prove leading.size == leaders
+  prove rest.size == stakes.size - leaders
+  leading + rest
 }

@@ -60,13 +60,50 @@ pub fn of(found: Reconciliation, year: Year) -> Coverage {
   }
 }
 
+// The windows start a day apart, and none that starts in the year ends before the year does.
+pub spec fn slide_across(windows: [Window], year: Span) -> Bool {
+  year.size() > 0 and every start, window in windows {
+    window.span.start == start
+      and 365 <= window.span.size() <= 366
+      and (start < year.start or window.span.end >= year.end)
+  }
+}
+
 // Of the windows that count and touch the year, the last that starts by its first day, and the
-// first that starts from then on. Every window runs past one end of the year, so no other adds a
-// date.
+// first that starts from then on. No other adds a date to those two.
 pub fn widest(windows: [Window], year: Span, counts: pure fn(Window) -> Bool) -> List<Window> {
-  early = windows.last_where(it => it.span.has(year.start) and counts(it))
+  proved require slide_across(windows, year)
+  claim result.size <= 2
+  claim every it in result { windows.has(it) and counts(it) and it.days_of(year) > 0 }
+  claim every day in year.start..year.end {
+    result.any(it => it.span.has(day)) == windows.any(it => counts(it) and it.span.has(day))
+  }
+
+  claim every window in windows {
+    if counts(window) and window.days_of(year) > 0 {
+      result.any(it => window.days_of(year) <= it.days_of(year))
+    }
+  }
+
+  early =
+    windows.find_last_where(it => it.span.has(year.start) and counts(it)).map(at => windows[at])
   late = windows.first_where(it => year.has(it.span.start) and counts(it))
-  [early, if late == early { none } else { late }].filter_map(it => it)
+  prove every window in windows {
+    if counts(window) and window.span.has(year.start) {
+      early is some(it) and window.span.start <= it.span.start and window.span.end <= it.span.end
+    }
+  }
+
+  prove every window in windows {
+    if counts(window) and year.has(window.span.start) {
+      late is some(it) and it.span.start <= window.span.start and year.end <= it.span.end
+    }
+  }
+
+  var found = List<Window>()
+  if early is some(it) { found.push(it) }
+  if late is some(it) and late != early { found.push(it) }
+  found
 }
 
 pub fn days_covered(windows: [Window], year: Span) -> Size {

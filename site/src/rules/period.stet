@@ -70,11 +70,19 @@ pub fn Period.date_of(self, day: Int) -> Date {
   @first.plus_days(day) else panic("the day is far outside the period")
 }
 
+pub spec fn Period.is_twelve_months(self, span: Span) -> Bool {
+  365 <= span.size() <= 366 and every date: Date {
+    @day_of(date) != span.start or span.size() == days_in_twelve_months(date)
+  }
+}
+
 // Every twelve-month window that fits, in order. A window's place in the list is its first day.
 pub fn Period.windows(self) -> List<Span> {
   claim every start, window in result {
     window.start == start and 365 <= window.size() <= 366 and window.end <= @size()
   }
+
+  claim every window in result { @is_twelve_months(window) }
 
   // A window has every date from its first to the day before the same date next year.
   claim every window in result {
@@ -93,6 +101,7 @@ pub fn Period.windows(self) -> List<Span> {
   for start in 0..@size() {
     end = start + days_in_twelve_months(@date_of(start))
     if end > @size() { break }
+    prove every date: Date { @day_of(date) != start or date == @date_of(start) }
     windows.push(Span { start, end })
   }
 
@@ -108,7 +117,11 @@ pub fn Period.touches(self, year: Int) -> Bool { @first.year <= year <= @last.ye
 // The period's days that are in a calendar year.
 pub fn Period.part_in(self, year: Year) -> Span {
   require @touches(year)
-  claim every date: Date { result.has(@day_of(date)) == (@has(date) and date.year == year) }
+  claim every date: Date {
+    result.has(@day_of(date)) == (@has(date) and date.year == year)
+  }
+
+  claim 0 < result.size() <= days_in_twelve_months(@date_of(result.start)) and result.end <= @size()
 
   Span {
     start: max(@day_of(new_years_day(year)), 0),

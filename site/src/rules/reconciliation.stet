@@ -44,6 +44,10 @@ pub type Reconciliation {
   claim every window in @windows {
     window.span.end <= @verdicts.size and is_counted_right(window, @verdicts, @rule)
   }
+  // The windows start a day apart, and each is twelve months long.
+  claim every start, window in @windows {
+    window.span.start == start and @period.is_twelve_months(window.span)
+  }
 
 pub fn reconcile(file: Dossier) -> Reconciliation {
   claim result.period == file.period and result.rule == file.rule

@@ -44,10 +44,29 @@ pub fn rows(found: Reconciliation, all: [Gap], window: Span) -> List<Row> {
 
   claim every i in 1..result.size { result[i - 1].first_day() <= result[i].first_day() }
 
+  brief = stopovers_in(found, window).map(it => Row.stay(it))
+  unsettled = all.filter(it => it.span.overlap(window).size() > 0).map(it => Row.gap(it.span))
+  overnight = overnight_stays(found, window).map(it => Row.stay(it))
+  prove every it in brief + overnight { it is :stay(_) }
+  prove every country: Country {
+    brief.sum(it => it.full_days_in(country)) == 0
+      and unsettled.sum(it => it.full_days_in(country)) == 0
+      and overnight.sum(it => it.full_days_in(country))
+        == firm_full_days(found, country, window.start, window.end)
+  }
+
   // The sort keeps this order among the rows that begin on one date.
-  listed = stopovers_in(found, window).map(it => Row.stay(it))
-    + all.filter(it => it.span.overlap(window).size() > 0).map(it => Row.gap(it.span))
-    + overnight_stays(found, window).map(it => Row.stay(it))
+  in_date_order(brief + unsettled + overnight)
+}
+
+fn in_date_order(listed: [Row]) -> List<Row> {
+  claim every country: Country {
+    result.sum(it => it.full_days_in(country)) == listed.sum(it => it.full_days_in(country))
+  }
+
+  claim every row: Row { result.has(row) == listed.has(row) }
+  claim every i in 1..result.size { result[i - 1].first_day() <= result[i].first_day() }
+
   listed.sorted_by(it => it.first_day())
 }
 
@@ -59,10 +78,25 @@ pub fn Row.first_day(self) -> Int {
 }
 
 fn overnight_stays(found: Reconciliation, window: Span) -> List<Stay> {
+  proved require window.end <= found.verdicts.size
+  claim every country: Country {
+    result.sum(it => Row.stay(it).full_days_in(country))
+      == firm_full_days(found, country, window.start, window.end)
+  }
+
   var stays = List<Stay>()
 
   // A stay that begins on the window's last day has its first morning just after it.
   for day in window.start..min(window.end + 1, found.verdicts.size) {
+    invariant every it: Country {
+      stays.sum(stay => Row.stay(stay).full_days_in(it))
+        == firm_full_days(found, it, window.start, min(day, window.end))
+    }
+
+    invariant every it: Country {
+      if window.has(day - 1) and is_full_day(found, it, day - 1) { stays.last()?.country == it }
+    }
+
     country = woke_in(found, day) else continue
     if day == window.start or not is_full_day(found, country, day - 1) {
       stays.push(stay_around(found, country, day))
@@ -83,6 +117,10 @@ fn is_full_day(found: Reconciliation, country: Country, day: Int) -> Bool {
 // The country where both calendars have her spend the night before this day. The period's first day
 // has no such night, so there it has to be a full day.
 fn woke_in(found: Reconciliation, day: Int) -> Country? {
+  claim every it: Country {
+    if is_full_day(found, it, day) { result == it }
+  }
+
   country = try woke_by(found.diary, found.period, day)
   is_agreed = woke_by(found.documents, found.period, day) == country
   if is_agreed and (day > 0 or is_full_day(found, country, day)) { country } else { none }
@@ -100,6 +138,8 @@ fn woke_by(account: Account, covered: Period, day: Int) -> Country? {
 
 // The stay that has this day's morning. It runs through its full days, and a part of one each side.
 fn stay_around(found: Reconciliation, country: Country, day: Int) -> Stay {
+  claim result.country == country and result.full_days == 0
+
   var first = day - 1, last = day
   while is_full_day(found, country, first) { first -= 1 }
   while is_full_day(found, country, last) { last += 1 }
@@ -119,6 +159,8 @@ fn end_on(found: Reconciliation, day: Int) -> End {
 }
 
 fn stopovers_in(found: Reconciliation, window: Span) -> List<Stay> {
+  claim every stay in result { stay.full_days == 0 }
+
   var shared = List<Stay>()
   for day in window.start..window.end {
     documented = stopovers_on(found.documents, found.period, day)
@@ -130,6 +172,8 @@ fn stopovers_in(found: Reconciliation, window: Span) -> List<Stay> {
 
 // The stays that begin and end on this day, by a crossing or with the period.
 fn stopovers_on(account: Account, covered: Period, day: Int) -> List<Stay> {
+  claim every stay in result { stay.full_days == 0 }
+
   places = account.days[day].places
   var stays = List<Stay>()
   for at, place in places {
