@@ -45,7 +45,8 @@ pub fn gains(found: Reconciliation, all: [Gap], year: Year) -> Map<Span, Gain> {
   }
 
   span = found.period.part_in(year)
-  cited = widest(found.windows, span, it => it.outcome == :met)
+  proof coverage.windows_slide(found, span)
+  cited = widest(found.windows.filter(it => it.outcome == :met), span)
   (firm, open) = (days_covered(cited, span), open_windows(found, span, cited))
   prove firm == days_in(span).count(day => is_firmly_covered(found, day))
   var gained = Map<Span, Gain>()
@@ -105,16 +106,15 @@ fn covered_with(found: Reconciliation, year: Span, gap: Span) -> Size {
   proved require coverage.slide_across(found.windows, year)
   claim result == days_in(year).count(day => would_be_covered(found, gap, day))
 
-  met = widest(
-    found.windows,
-    year,
-    it => it.tally.qualifying + uncertain_in(found, gap, it) >= found.rule.threshold,
+  met = found.windows.filter(
+    it => it.days_of(year) > 0
+      and it.tally.qualifying + uncertain_in(found, gap, it) >= found.rule.threshold
   )
   prove every day in year.start..year.end {
     met.any(it => it.span.has(day)) == would_be_covered(found, gap, day)
   }
 
-  days_covered(met, year)
+  days_covered(widest(met, year), year)
 }
 
 fn uncertain_in(found: Reconciliation, gap: Span, window: Window) -> Size {

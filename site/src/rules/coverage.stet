@@ -1,5 +1,5 @@
 // Finds the days of a tax year that are in a qualifying twelve months, and the windows to cite.
-import time { Year }
+import time { Date, Year }
 import ./period { Span }
 import ./reconciliation { Reconciliation, Window }
 
@@ -48,58 +48,52 @@ pub fn of(found: Reconciliation, year: Year) -> Coverage {
   }
 
   span = found.period.part_in(year)
-  cited = widest(found.windows, span, it => it.outcome == :met)
+  proof windows_slide(found, span)
+  cited = widest(found.windows.filter(it => it.outcome == :met), span)
   Coverage {
     year,
     span,
     firm: days_covered(cited, span),
-    possible: days_covered(widest(found.windows, span, it => it.outcome != :not_met), span),
+    possible: days_covered(widest(found.windows.filter(it => it.outcome != :not_met), span), span),
     cited,
     best: cited.min_by(it => -it.days_of(span))
       else reconciliation.best_of(found.windows.filter(it => it.days_of(span) > 0)),
   }
 }
 
-// The windows start a day apart, and none that starts in the year ends before the year does.
+// A window that starts later ends no sooner, and none that starts in the year ends before it does.
 pub spec fn slide_across(windows: [Window], year: Span) -> Bool {
-  year.size() > 0 and every start, window in windows {
-    window.span.start == start
-      and 365 <= window.span.size() <= 366
-      and (start < year.start or window.span.end >= year.end)
+  year.size() > 0 and every one in windows {
+    (one.span.start < year.start or one.span.end >= year.end) and every other in windows {
+      one.span.start > other.span.start or one.span.end <= other.span.end
+    }
   }
 }
 
-// Of the windows that count and touch the year, the last that starts by its first day, and the
-// first that starts from then on. No other adds a date to those two.
-pub fn widest(windows: [Window], year: Span, counts: pure fn(Window) -> Bool) -> List<Window> {
+pub proof fn windows_slide(found: Reconciliation, year: Span) {
+  require 0 < year.size() and year.end <= found.period.size()
+  require any date: Date {
+    found.period.day_of(date) == year.start and year.size() <= period.days_in_twelve_months(date)
+  }
+
+  claim slide_across(found.windows, year)
+}
+
+// Of the windows that touch the year, the last that starts by its first day, and the first that
+// starts from then on. No other adds a date to those two.
+pub fn widest(windows: [Window], year: Span) -> List<Window> {
   proved require slide_across(windows, year)
-  claim result.size <= 2
-  claim every it in result { windows.has(it) and counts(it) and it.days_of(year) > 0 }
+  claim result.size <= 2 and every it in result { windows.has(it) and it.days_of(year) > 0 }
   claim every day in year.start..year.end {
-    result.any(it => it.span.has(day)) == windows.any(it => counts(it) and it.span.has(day))
+    result.any(it => it.span.has(day)) == windows.any(it => it.span.has(day))
   }
 
   claim every window in windows {
-    if counts(window) and window.days_of(year) > 0 {
-      result.any(it => window.days_of(year) <= it.days_of(year))
-    }
+    window.days_of(year) == 0 or result.any(it => window.days_of(year) <= it.days_of(year))
   }
 
-  early =
-    windows.find_last_where(it => it.span.has(year.start) and counts(it)).map(at => windows[at])
-  late = windows.first_where(it => year.has(it.span.start) and counts(it))
-  prove every window in windows {
-    if counts(window) and window.span.has(year.start) {
-      early is some(it) and window.span.start <= it.span.start and window.span.end <= it.span.end
-    }
-  }
-
-  prove every window in windows {
-    if counts(window) and year.has(window.span.start) {
-      late is some(it) and it.span.start <= window.span.start and year.end <= it.span.end
-    }
-  }
-
+  early = windows.filter(it => it.span.has(year.start)).max_by(it => it.span.start)
+  late = windows.filter(it => year.has(it.span.start)).min_by(it => it.span.start)
   var found = List<Window>()
   if early is some(it) { found.push(it) }
   if late is some(it) and late != early { found.push(it) }
