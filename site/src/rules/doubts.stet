@@ -36,6 +36,17 @@ pub proof fn covered_days_end_in_range(found: Reconciliation, year: Year, later:
   } by {
     stands(found, later, window)
   }
+
+  days = days_in(found.period.part_in(year))
+  prove every day in days {
+    (if is_firmly_covered(found, day) { ends_covered(found, later, day) })
+      and (if ends_covered(found, later, day) { is_possibly_covered(found, day) })
+  }
+
+  prove days.count(day => is_firmly_covered(found, day))
+    <= days.count(day => ends_covered(found, later, day))
+  prove days.count(day => ends_covered(found, later, day))
+    <= days.count(day => is_possibly_covered(found, day))
 }
 
 // Two outcomes that agree on the gaps that bear on the year cover the same dates of it.
