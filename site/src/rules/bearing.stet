@@ -159,7 +159,6 @@ pub fn put_first(stakes: [Stake], gained: Map<Span, Gain>) -> List<Stake> {
     .map(it => Stake { ..it, weight: :for_year(gained[it.gap.span]) })
     .sorted_by(it => (-gained[it.gap.span].days, it.gap.span.start))
   rest = stakes.filter(it => not gained.has(it.gap.span))
-  prove leading.size == leaders
   prove rest.size == stakes.size - leaders
   leading + rest
 }

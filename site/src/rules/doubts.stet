@@ -31,12 +31,14 @@ pub proof fn covered_days_end_in_range(found: Reconciliation, year: Year, later:
   spec now = coverage.of(found, year)
   claim now.firm <= days_in(now.span).count(day => ends_covered(found, later, day)) <= now.possible
 
+  // A window that's met stays met, and one that's not met can't become so.
   prove every window in found.windows {
     window.outcome == :undecided or is_met(found, later, window) == (window.outcome == :met)
   } by {
     stands(found, later, window)
   }
 
+  // So a firm date stays covered, and a date ends covered only if that was possible.
   days = days_in(found.period.part_in(year))
   prove every day in days {
     (if is_firmly_covered(found, day) { ends_covered(found, later, day) })
@@ -71,6 +73,7 @@ pub proof fn only_those_gaps_matter(
 
   claim ends_covered(found, one, day) == ends_covered(found, other, day)
 
+  // Only an undecided window can go either way.
   prove every window in found.windows {
     window.outcome == :undecided
       or (is_met(found, one, window) == (window.outcome == :met)
@@ -80,6 +83,7 @@ pub proof fn only_those_gaps_matter(
     stands(found, other, window)
   }
 
+  // If one has a date that isn't firm, its uncertain days are all in gaps that bear on the year.
   if is_firmly_covered(found, day) { return }
   prove every window in found.windows {
     if window.outcome == :undecided and window.span.has(day) {

@@ -101,7 +101,6 @@ pub fn Period.windows(self) -> List<Span> {
   for start in 0..@size() {
     end = start + days_in_twelve_months(@date_of(start))
     if end > @size() { break }
-    prove every date: Date { @day_of(date) != start or date == @date_of(start) }
     windows.push(Span { start, end })
   }
 

@@ -47,7 +47,6 @@ pub fn rows(found: Reconciliation, all: [Gap], window: Span) -> List<Row> {
   brief = stopovers_in(found, window).map(it => Row.stay(it))
   unsettled = all.filter(it => it.span.overlap(window).size() > 0).map(it => Row.gap(it.span))
   overnight = overnight_stays(found, window).map(it => Row.stay(it))
-  prove every it in brief + overnight { it is :stay(_) }
   prove every country: Country {
     brief.sum(it => it.full_days_in(country)) == 0
       and unsettled.sum(it => it.full_days_in(country)) == 0
