@@ -1,5 +1,5 @@
 // The gaps and the papers that bear on the tax year.
-import test_tabs { BrowserTab, css }
+import test_tabs { BrowserTab, css, open_tab }
 import ../helpers {
   choose_year, confirm_lost_return, covered, lost_return, open_ada, open_the_move, three_visits,
   window_shown,
@@ -90,4 +90,13 @@ test "gaps that add nothing alone matter together, and are listed by date" {
   expect badges(tab) == List.filled(2, Text("Matters for 2024 together with others"))
   expect asked_for(tab) == ["Jun 1", "Jun {june[1..]}", "Oct 1", "Oct {october[1..]}"]
   expect tab.texts(css("#requests .worth")) == List.filled(2, Text("for 2024, with others"))
+}
+
+// The example's trip to Spain is in its undecided windows, but counts the same either way.
+test "a gap that has no uncertain day doesn't bear on the year" {
+  tab = open_tab("/")
+  choose_year(tab, year: "2025", maximum: "")
+  expect badges(tab)[..3].all(it => it.contains("2025"))
+  expect badges(tab)[3..] == ["Can't change this result"]
+  expect tab.texts(css(".gap h3"))[3] == "No documents for the trip to Spain"
 }

@@ -1,5 +1,5 @@
 import test_tabs { css }
-import ../helpers { choose_year, maximum_field, open_the_move, saved_tax_year }
+import ../helpers { choose_year, is_in_sight, maximum_field, open_the_move, saved_tax_year }
 
 with test_tabs
 
@@ -59,4 +59,12 @@ test "a period that misses the year clears it, and one Undo brings back all thre
   expect saved_tax_year(tab) == ("", "")
   tab.click("Undo")
   expect saved_tax_year(tab) == ("2025", "130,000") and tab.has_text(css("#terms"), "Dec 31, 2025")
+}
+
+test "the form's buttons stay in sight in a small window, under a mistake" {
+  tab = open_the_move()
+  tab.resize(360, 400)
+  choose_year(tab, maximum: "0")
+  expect tab.count(css("dialog .alert")) == 1
+  expect is_in_sight(tab, "Save") and is_in_sight(tab, "Cancel")
 }
