@@ -6,6 +6,7 @@ import widgets/tooltips
 import ./desk
 import ./example
 import ./files
+import ./rules/clearing
 import ./rules/dossier
 import ./rules/settling
 import ./ruling_form

@@ -1,6 +1,7 @@
 // Invents a client in Portugal whose visits to America decide which of her windows are met.
 import time { Year }
 import ./countries { Country }
+import ./dossier { Dossier }
 import ./helpers { date, dossier_of }
 import ./period { Period }
 import ./reconciliation { Reconciliation }
@@ -26,7 +27,9 @@ const first_days = [
   "2024-10-10",
 ]
 
-pub fn Story.reconciled(self) -> Reconciliation {
+pub fn Story.reconciled(self) -> Reconciliation { reconciliation.reconcile(@file()) }
+
+pub fn Story.file(self) -> Dossier {
   first = date(first_days[@begins])
   last = first.plus_days(365 + @lasts * 104) else panic("it's a few years on")
   var file = dossier_of("", "")
@@ -48,7 +51,7 @@ pub fn Story.reconciled(self) -> Reconciliation {
     }
   }
 
-  reconciliation.reconcile(file)
+  file
 }
 
 pub fn years_of(found: Reconciliation) -> List<Year> {

@@ -1,0 +1,98 @@
+// Follows the documents for several gaps at once, where that can do no harm.
+import time { Date }
+import ./calendar { Day }
+import ./dossier { Dossier }
+import ./gaps { Gap, Stake }
+import ./period { Span }
+import ./reconciliation { Reconciliation }
+import ./settling { can_follow, version }
+
+pub const usual_reason = "Followed the documents"
+
+// The harmless gaps in which there's a ruling to make by the documents, in date order.
+pub fn candidates(stakes: [Stake], window: Span) -> List<Gap> {
+  stakes
+    .filter(it => it.weight == :no_effect and it.gap.touches(window) and has_a_ruling(it.gap))
+    .map(it => it.gap)
+    .sorted_by(it => it.span.start)
+}
+
+fn has_a_ruling(gap: Gap) -> Bool {
+  can_follow(gap, :documents) and Set.of(version(gap, :diary)) != Set.of(version(gap, :documents))
+}
+
+// The gaps that were settled, and how things stand after that.
+pub data Clearing { settled: List<Gap>, file: Dossier, found: Reconciliation }
+
+// Settles the gaps that it can, on a copy of the file. A date's order can hang on other dates'
+// crossings (ordering.stet), so a ruling can reach beyond its gap, alone or along with others.
+pub fn clear(
+  file: Dossier,
+  found: Reconciliation,
+  offered: [Gap],
+  reason: Str,
+  today: Date,
+) -> Clearing {
+  if attempt(file, found, offered, reason, today) is some(all) { return all }
+
+  var so_far = attempt(file, found, offered.filter(it => is_fenced(found, it)), reason, today)
+    else Clearing { settled: [], file, found }
+  for gap in offered {
+    if so_far.settled.has(gap) { continue }
+    chosen = offered.filter(it => it == gap or so_far.settled.has(it))
+    if attempt(file, found, chosen, reason, today) is some(more) { so_far = more }
+  }
+
+  so_far
+}
+
+// Whether `clear` would settle a gap. It's asked as the window is dragged, so it only tries if it
+// has to.
+pub fn can_clear(file: Dossier, found: Reconciliation, offered: [Gap]) -> Bool {
+  if offered.is_empty() { return false }
+  offered.any(gap => is_fenced(found, gap))
+    or not clear(file, found, offered, "", file.period.last).settled.is_empty()
+}
+
+// Returns none unless the diary takes the documents' days in those gaps, and nothing else changes.
+fn attempt(
+  file: Dossier,
+  found: Reconciliation,
+  chosen: [Gap],
+  reason: Str,
+  today: Date,
+) -> Clearing? {
+  var ruled = copy file
+  for gap in chosen {
+    ruled.settle(settling.decide(file, gap, version(gap, :documents), reason: reason), today)
+  }
+
+  after = reconciliation.reconcile(ruled)
+  wanted = List.filled_by(found.verdicts.size, day => {
+    if chosen.any(it => it.span.has(day)) {
+      found.documents.days[day]
+    } else {
+      found.diary.days[day]
+    }
+  })
+
+  if after.diary.days != wanted or after.documents.days != found.documents.days { return none }
+  Clearing { settled: chosen, file: ruled, found: after }
+}
+
+// Whether a ruling is sure to stay in the gap, which saves reading the whole period again to see.
+// Another order can only pay off at a break or a night's journey, and doesn't get there past a date
+// that has just one journey, or one end of one.
+fn is_fenced(found: Reconciliation, gap: Gap) -> Bool {
+  days = found.diary.days
+  nearest = [
+    days[..gap.span.start].last_where(it => not is_whole(it)),
+    days[gap.span.end..].first_where(it => not is_whole(it)),
+  ]
+  nearest.all(it => it is not some(day) or day.places is [_, _] | [_, :journey(_, _, 0), _])
+}
+
+// Whether the day has no crossing, or goes unbroken from one stay to another by way of stopovers.
+fn is_whole(day: Day) -> Bool {
+  day.places.size == 1 or (day.places is [:stay(_), _, _, .., :stay(_)] and day.is_known())
+}
