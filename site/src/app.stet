@@ -10,6 +10,7 @@ import ./rules/clearing
 import ./rules/dossier
 import ./rules/settling
 import ./ruling_form
+import ./views/clearing_dialog
 import ./views/client_dialog
 import ./views/country_table { CountryTable }
 import ./views/day_grid { DayGrid }
@@ -29,13 +30,21 @@ import ./views/timeline { Timeline }
 import ./views/top_bar { TopBar }
 import ./views/year_summary { YearSummary }
 
-// Only "Confirm ruling" makes a ruling, and it's the one that the form comes to. The preview tries
-// one on a copy.
+// "Confirm ruling" makes the ruling that its form comes to. The preview tries one on a copy.
 claim before desk.settle(decision) { ruling_form.RulingForm.decision returned decision }
 
 claim never uses desk.settle except [ruling_dialog.ConfirmButton]
-claim never uses dossier.Dossier.settle except [desk.settle, settling.preview]
 claim never uses settling.preview except [ruling_dialog.Preview]
+
+// The only other way to make one is to confirm a clearing. Until then, it's only tried on a copy.
+claim never uses dossier.Dossier.settle except [desk.settle, settling.preview, clearing.clear]
+claim never uses desk.clear_gaps except [clearing_dialog.ConfirmButton]
+
+claim never uses clearing.clear except [
+  desk.clear_gaps,
+  clearing.can_clear,
+  clearing_dialog.Preview,
+]
 
 // Nor can a trip be filled in by way of the records, or by changing where the period ends.
 claim never uses dossier.Dossier.add except [

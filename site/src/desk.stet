@@ -6,6 +6,7 @@ import extra/undo
 import ./dialogs
 import ./example
 import ./rules/bearing
+import ./rules/clearing
 import ./rules/clients { Clients }
 import ./rules/counting { Rule }
 import ./rules/coverage
@@ -42,6 +43,7 @@ pub live best_window = @covered?.best else @found.best_window()
 pub live window = if @window_start is some(day) { @found.window_from(day) } else { @best_window }
 live gains = @file.tax_year.map(it => bearing.gains(@found, @findings.gaps, it.year)) else Map()
 pub live stakes = bearing.put_first(gaps.rank(@found, @findings.gaps, @window), @gains)
+pub live harmless = clearing.candidates(@stakes, @window.span)
 pub live stay_rows = stays.rows(@found, @findings.gaps, @window.span)
 
 // The open client as this tab last had her, which shows what another tab's save has changed.
@@ -120,6 +122,14 @@ pub fn settle(decision: Decision) {
   slide_to(@window.span.start)
   made_on = today()
   change(it => it.settle(decision, made_on))
+}
+
+// It's one change, so one Undo takes it all back. Returns how many gaps it settled.
+pub fn clear_gaps(reason: Str) -> Int {
+  slide_to(@window.span.start)
+  cleared = clearing.clear(@file, @found, @harmless, reason, today())
+  change(it => it = copy cleared.file)
+  cleared.settled.size
 }
 
 pub fn reopen(ruling_id: Int) { change(it => it.reopen(ruling_id)) }

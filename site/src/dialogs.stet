@@ -10,6 +10,7 @@ import ./rules/records { Side, Source }
 
 pub type Dialog =
   | ruling(gap: Span, follows: Side?)
+  | clearing
   | travel(source: Source, trip: Journey)
   | correction(entry_id: Int)
   | counting_rule
@@ -39,6 +40,7 @@ fn Dialog.is_overtaken(self, before: Client, now: Client, open_gaps: [Gap]) -> B
   is_changed = match self {
     :travel(_, _) | :pasting | :new_client => return false
     :details => was.client != file.client or was.period != file.period
+    :clearing => was != file
     :counting_rule => was.rule != file.rule
     :tax_year(chosen) =>
       was.tax_year != file.tax_year or (chosen is some(year) and not file.period.touches(year))

@@ -127,3 +127,29 @@ pub const three_visits: List<Str> = [
   "PT, 2025-11-01, US, 2025-11-01",
   "US, 2025-11-10, PT, 2025-11-10",
 ]
+
+pub const clear_button = "Clear the harmless gaps…"
+
+// Rows for trips to Spain and France in this year, and to America in 2024. In each, the diary is a
+// day off the ticket at one end.
+pub fn three_trips(year: Int, home_on: Str) -> Text {
+  [
+    ("PT", "ES", "{year}-03-03", "{year}-03-04"),
+    ("ES", "PT", "{year}-03-09", "{year}-03-09"),
+    ("PT", "FR", "{year}-05-10", "{year}-05-10"),
+    ("FR", "PT", "{year}-05-13", "{year}-05-14"),
+    ("PT", "US", "2024-08-11", "2024-08-10"),
+    ("US", "PT", "{home_on}", "{home_on}"),
+  ]
+    .map(((from, to, noted, flown)) => {
+      "diary, {from}, {noted}, {to}, {noted}\nticket, {from}, {flown}, {to}, {flown}"
+    })
+    .join("\n")
+}
+
+pub fn open_three_trips(home_on: Str = "2024-08-20") -> BrowserTab {
+  tab = open_tab("/")
+  new_client(tab, "Ada")
+  paste_rows(tab, three_trips(2024, home_on))
+  tab
+}

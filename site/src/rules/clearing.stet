@@ -7,8 +7,6 @@ import ./period { Span }
 import ./reconciliation { Reconciliation }
 import ./settling { can_follow, version }
 
-pub const usual_reason = "Followed the documents"
-
 // The harmless gaps in which there's a ruling to make by the documents, in date order.
 pub fn candidates(stakes: [Stake], window: Span) -> List<Gap> {
   stakes

@@ -4,8 +4,6 @@ import ./counting { Threshold }
 import ./coverage
 import ./helpers { crossings, date, dossier_of }
 import ./reconciliation { reconcile }
-import ./countries { Country }
-import ./period { Period }
 import ./tax_year { TaxYear }
 import ./visits { Story, years_of }
 import ./travels { Move, Slip }

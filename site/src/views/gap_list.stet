@@ -5,18 +5,26 @@ import ../desk
 import ../dialogs
 import ../explaining
 import ../journey
+import ../rules/clearing
 import ../rules/gaps { Gap, Stake }
 import ../rules/records { Side }
 import ../rules/settling
 import ../wording
 
 pub view GapList() {
+  live can_clear = clearing.can_clear(desk.file, desk.found, desk.harmless)
+
   <section class="sheet" aria-labelledby="gaps-title">
     <header class="sheet-head">
       <hgroup>
         <h2 id="gaps-title">"Gaps that matter most"</h2>
         <p>"A day stays uncertain until both accounts agree on it, or you rule."</p>
       </hgroup>
+      if @can_clear {
+        <button class="small no-print" on.click={dialogs.open(:clearing)}>
+          "Clear the harmless gaps…"
+        </button>
+      }
     </header>
     <ol id="gaps" tabindex="-1">
       for stake in desk.stakes key stake.gap.span.start { <GapCard stake={stake}/> }

@@ -2,6 +2,7 @@
 import ../desk
 import ../dialogs
 import ../journey
+import ./clearing_dialog { ClearingDialog }
 import ./client_dialog { ClientDialog }
 import ./paste_dialog { PasteDialog }
 import ./record_dialog { RecordDialog }
@@ -21,6 +22,7 @@ pub view OpenDialog() {
 
   match current {
     :pasting => <PasteDialog/>
+    :clearing => <ClearingDialog/>
     :new_client => <ClientDialog file={none}/>
     :details => <ClientDialog file={desk.file}/>
     :counting_rule => <RuleDialog rule={desk.file.rule}/>

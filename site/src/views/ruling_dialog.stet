@@ -6,7 +6,7 @@ import ../dialogs
 import ../explaining
 import ../rules/dossier { Decision }
 import ../rules/gaps { Gap }
-import ../rules/reconciliation
+import ../rules/reconciliation { Reconciliation }
 import ../rules/records { Side }
 import ../rules/settling { Point }
 import ../ruling_form { RulingForm }
@@ -104,8 +104,20 @@ view PointRow(point: Point, is_ticked: Bool, on.tick: Bool) {
 
 view Preview(gap: Gap, decided: Decision) {
   live after = settling.preview(desk.file, decided)
-  live window = @after.window_from(desk.window.span.start)
   live left = gaps.disputed_days(@after, gap.span)
+
+  <NewCounts after={@after}>
+    if @left == 0 {
+      "This closes the gap."
+    } else {
+      "This leaves {wording.days(@left)} of the gap in dispute."
+    }
+  </NewCounts>
+}
+
+// The counts of the window on the screen, now and afterward, above a sentence.
+pub view NewCounts(after: Reconciliation, children: view()) {
+  live window = after.window_from(desk.window.span.start)
 
   <div class="preview" id="preview" role="status">
     <dl>
@@ -119,12 +131,6 @@ view Preview(gap: Gap, decided: Decision) {
       </div>
       <div><dt>"Result"</dt><dd><b>{@window.outcome.label}</b></dd></div>
     </dl>
-    <p>
-      if @left == 0 {
-        "This closes the gap."
-      } else {
-        "This leaves {wording.days(@left)} of the gap in dispute."
-      }
-    </p>
+    <p>children()</p>
   </div>
 }
