@@ -1,8 +1,8 @@
 // These tests work in two tabs at once.
 import test_tabs { BrowserTab, css, open_tab }
 import ./helpers {
-  choose_country, choose_year, counts, new_client, paste_rows, pick, saved_tax_year, show_tab,
-  type_journey,
+  choose_country, choose_year, clear_button, counts, new_client, open_three_trips, paste_rows, pick,
+  saved_tax_year, show_tab, type_journey,
 }
 
 with test_tabs
@@ -10,6 +10,7 @@ with test_tabs
 const overtaken = "That has just been changed in another tab."
 const departure = "ticket: Left Portugal on Jun 1, 2024"
 const to_america = "PT, 2024-12-20, US, 2024-12-20"
+const day_trip = "diary, PT, 2024-02-01, ES, 2024-02-01\ndiary, ES, 2024-02-01, PT, 2024-02-01"
 
 // Ada has visited Spain, and both sides have any later journeys too.
 fn two_tabs(and_then: [Str] = []) -> (BrowserTab, BrowserTab) {
@@ -131,6 +132,33 @@ test "a ruling's form doesn't confirm again what another tab has reopened" {
   show_tab(other, "Rulings")
   other.click("Reopen ruling 1")
   expect is_overtaken(one)
+}
+
+test "the clearing's form closes when another tab changes the threshold, and makes no ruling" {
+  one = open_three_trips()
+  other = open_tab("/")
+  one.click(clear_button)
+  retype(other, "Counting rule", "Threshold, in days", "356")
+  expect is_overtaken(one) and one.is_visible("Rulings (0)")
+  expect counts(one) == "Undecided 355 356"
+}
+
+test "the clearing's form stays open when another tab changes another client" {
+  one = open_three_trips()
+  other = open_tab("/")
+  one.click(clear_button)
+  make(:another_client, other)
+  one.click("Confirm")
+  expect one.is_visible("Settled 3 gaps. None left in this window.")
+  expect one.is_visible("Rulings (3)") and other.has_text(css("#question"), "300 full days")
+}
+
+test "two tabs that are both asked don't clear the gaps twice" {
+  one = open_three_trips()
+  other = open_tab("/")
+  for tab in [one, other] { tab.click(clear_button) }
+  other.click("Confirm")
+  expect is_overtaken(one) and one.is_visible("Rulings (3)")
 }
 
 test "Undo outlasts another tab's work on another client, and takes away only its own change" {
@@ -256,6 +284,17 @@ test "a form closes if another tab changes what it edits, and else saves as if o
   expect with_both != changed and saved_by(one) == with_both
 }
 
+test "the clearing's form closes at any change to its client" {
+  set_time_limit(120s)
+  change = Change.all[each(0..Change.all.size)]
+  (one, other) = two_tabs(and_then: [to_america])
+  paste_rows(one, day_trip)
+  one.click(clear_button)
+  make(change, other)
+  is_changed = change != :another_client
+  expect is_overtaken(one) == is_changed and one.is_visible("This settles 1 gap.") != is_changed
+}
+
 // Ada's file has one step to undo, and one to redo.
 fn two_tabs_with_steps() -> (BrowserTab, BrowserTab) {
   (one, other) = two_tabs(and_then: [to_america])
@@ -326,6 +365,17 @@ test "a form that missed another tab's change to what it edits saves nothing" {
   expect is_overtaken(tab) and saved_by(tab) == changed
   expect not tab.screen().contains("Corrected the record")
     and not tab.screen().contains("Ruling made")
+}
+
+test "a clearing that missed another tab's change saves nothing" {
+  set_time_limit(120s)
+  (tab, changed) = miss(each(Change.record_note, Change.client_deleted), it => {
+    paste_rows(it, day_trip)
+    it.click(clear_button)
+  })
+
+  tab.click("Confirm")
+  expect is_overtaken(tab) and saved_by(tab) == changed and not tab.screen().contains("Settled")
 }
 
 test "Undo doesn't take back another tab's change that this one missed" {

@@ -1,7 +1,7 @@
 import test_tabs { BrowserTab, css, in_row }
 import ../helpers {
-  choose_year, clear_button, counts, covered, open_ada, open_three_trips, paste_rows, show_tab,
-  three_trips, window_shown,
+  choose_year, clear_button, counts, covered, is_in_sight, open_ada, open_three_trips, paste_rows,
+  show_tab, three_trips, window_shown,
 }
 
 with test_tabs
@@ -171,4 +171,14 @@ test "the button isn't printed" {
   expect tab.is_visible(clear_button)
   tab.set_printing(true)
   expect not tab.is_visible(clear_button) and tab.is_visible("Gaps that matter most")
+}
+
+test "in a small window, the form keeps its buttons and its counts in sight" {
+  set_time_limit(120s)
+  (width, height) = each((1280, 400), (360, 560))
+  tab = open_three_trips()
+  tab.resize(width, height)
+  tab.click(clear_button)
+  expect is_in_sight(tab, "Confirm") and is_in_sight(tab, "Cancel")
+  expect is_in_sight(tab, css("#preview"))
 }
