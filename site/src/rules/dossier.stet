@@ -33,7 +33,7 @@ pub type Dossier {
   // No id is used twice, even in a file that has been edited by hand.
   claim every entry in @entries { entry.id < @next_id }
   claim every i in 1..@entries.size { @entries[i - 1].id < @entries[i].id }
-  // allow(slow-guard): Rulings are made one at a time by hand, so there are few.
+  // allow(slow-guard): A ruling is made for a gap, and ten years have under 2,000 of those.
   claim every later in 0..@rulings.size {
     every earlier in 0..later { @rulings[earlier].id != @rulings[later].id }
   }
@@ -81,7 +81,12 @@ pub fn Dossier.is_confirmed(self, crossing: Crossing) -> Bool {
 }
 
 // The entries that no ruling has set aside.
-pub fn Dossier.in_force(self) -> List<Entry> { @entries.filter(it => not @is_set_aside(it.id)) }
+pub fn Dossier.in_force(self) -> List<Entry> {
+  claim result == @entries.filter(it => not @is_set_aside(it.id))
+
+  set_aside = Set.of(@rulings.flat_map(it => it.set_aside))
+  @entries.filter(it => not set_aside.has(it.id))
+}
 
 // What one side says, with the rulings applied.
 pub fn Dossier.crossings(self, side: Side) -> List<Crossing> {
