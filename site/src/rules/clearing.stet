@@ -79,18 +79,24 @@ fn attempt(
 }
 
 // Whether a ruling is sure to stay in the gap, which saves reading the whole period again to see.
-// Another order can only pay off at a break or a night's journey, and doesn't get there past a date
-// that has just one journey, or one end of one.
+// Another order only pays off at a break or a night's journey, and doesn't get past a date that has
+// just one journey, or one end of one. With no night's journey in the gap, it needs both sides.
 fn is_fenced(found: Reconciliation, gap: Gap) -> Bool {
-  days = found.diary.days
+  (days, start, end) = (found.diary.days, gap.span.start, gap.span.end)
   nearest = [
-    days[..gap.span.start].last_where(it => not is_whole(it)),
-    days[gap.span.end..].first_where(it => not is_whole(it)),
+    days[..start].last_where(it => not is_open(it)),
+    days[end..].first_where(it => not is_open(it)),
   ]
   nearest.all(it => it is not some(day) or day.places is [_, _] | [_, :journey(_, _, 0), _])
+    or (nearest.has(none) and found.documents.days[start..end].all(is_between_stays))
 }
 
-// Whether the day has no crossing, or goes unbroken from one stay to another by way of stopovers.
-fn is_whole(day: Day) -> Bool {
-  day.places.size == 1 or (day.places is [:stay(_), _, _, .., :stay(_)] and day.is_known())
+// Whether another order could pass through the day: it has no crossing, or is an unbroken route
+// with stopovers.
+fn is_open(day: Day) -> Bool {
+  day.places.size == 1 or (day.places.size > 3 and is_between_stays(day))
+}
+
+fn is_between_stays(day: Day) -> Bool {
+  day.is_known() and day.places is [:stay(_)] | [:stay(_), .., :stay(_)]
 }

@@ -1,6 +1,7 @@
 // Compares clearing with following the documents by hand, one gap at a time.
 import ./bearing
 import ./counting { Threshold }
+import ./countries { Country }
 import ./coverage
 import ./helpers { crossings, date, dossier_of }
 import ./reconciliation { reconcile }
@@ -238,4 +239,34 @@ test "clearing does no harm when one of those clients has one more crossing" {
       }
     }
   }
+}
+
+// With the day trip of March 17, the diary's March 15 is read the other way round.
+test "a date with one journey doesn't fence a gap by itself, if it's beside a break" {
+  file = easy(
+    "03-13 leaves US, 03-15 enters ES, 03-15 leaves US, 03-19 enters ES, 03-19 leaves ES",
+    "03-15 enters ES, 03-15 leaves ES, 03-17 leaves ES, 03-17 enters ES, 03-17 leaves US, 03-17 enters US, 03-19 leaves ES",
+  )
+  expect first_dates(file, offered_in(file, reconcile(file), 0)) == "03-17"
+  expect outcome(file) == ("", "01-01 03-17 03-19")
+}
+
+test "a commuter's gaps are offered without being tried, and a year of them is cleared in good time" {
+  set_time_limit(120s)
+  var file = easy("12-31 enters FR", "")
+  for day in 1..364 {
+    on = file.period.date_of(day)
+    for source in [Source.ticket, Source.diary][..1 + day % 2] {
+      for country in [Country.portugal, Country.spain] {
+        for direction in Direction.all {
+          file.add(Record { source, crossing: Crossing { date: on, direction, country } })
+        }
+      }
+    }
+  }
+
+  found = reconcile(file)
+  offered = offered_in(file, found, 0)
+  expect offered.size == 181 and offered.all(it => is_fenced(found, it))
+  expect clear(file, found, offered, "", today).settled == offered
 }
