@@ -148,6 +148,11 @@ pub fn put_first(stakes: [Stake], gained: Map<Span, Gain>) -> List<Stake> {
     }
   }
 
+  // Nor is such a gap ever called harmless.
+  claim every stake in result {
+    stake.weight != :no_effect or (stakes.has(stake) and not gained.has(stake.gap.span))
+  }
+
   claim every i in 1..leaders {
     (earlier, later) = (result[i - 1].gap.span, result[i].gap.span)
     gained[earlier].days > gained[later].days

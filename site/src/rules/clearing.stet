@@ -9,6 +9,15 @@ import ./settling { can_follow, version }
 
 // The harmless gaps in which there's a ruling to make by the documents, in date order.
 pub fn candidates(stakes: [Stake], window: Span) -> List<Gap> {
+  claim every gap: Gap {
+    result.has(gap)
+      == (stakes.any(it => it.gap == gap and it.weight == :no_effect)
+        and gap.touches(window)
+        and has_a_ruling(gap))
+  }
+
+  claim every i in 1..result.size { result[i - 1].span.start <= result[i].span.start }
+
   stakes
     .filter(it => it.weight == :no_effect and it.gap.touches(window) and has_a_ruling(it.gap))
     .map(it => it.gap)
@@ -22,6 +31,43 @@ fn has_a_ruling(gap: Gap) -> Bool {
 // The gaps that were settled, and how things stand after that.
 pub data Clearing { settled: List<Gap>, file: Dossier, found: Reconciliation }
 
+// Whether the diary has taken the documents' days in those gaps, and no other day has changed.
+pub spec fn follows_in(chosen: [Gap], before: Reconciliation, after: Reconciliation) -> Bool {
+  after.documents.days == before.documents.days and every at, day in after.diary.days {
+    if any gap in chosen { gap.span.has(at) } {
+      day == before.documents.days[at]
+    } else {
+      day == before.diary.days[at]
+    }
+  }
+}
+
+// Whether the file has gained a ruling for each of those gaps, in order, and is otherwise the same.
+spec fn has_rulings_on(chosen: [Gap], before: Dossier, after: Dossier, reason: Str) -> Bool {
+  (after.client, after.period, after.rule, after.tax_year)
+      == (before.client, before.period, before.rule, before.tax_year)
+    and after.entries == before.entries
+    and after.rulings.size == before.rulings.size + chosen.size
+    and after.rulings[..before.rulings.size] == before.rulings
+    and every at, gap in chosen {
+      ruling = after.rulings[before.rulings.size + at]
+      ruling.reason == reason and every it in ruling.confirmed { version(gap, :documents).has(it) }
+    }
+}
+
+// Whether the records that it has newly set aside are just those gaps' that the documents lack.
+spec fn sets_aside_in(chosen: [Gap], before: Dossier, after: Dossier) -> Bool {
+  every entry in before.entries {
+    crossing = entry.record.crossing
+    after.is_set_aside(entry.id)
+      == (before.is_set_aside(entry.id) or any gap in chosen {
+        gap.ends().has(crossing)
+          and not version(gap, :documents).has(crossing)
+          and not before.is_confirmed(crossing)
+      })
+  }
+}
+
 // Settles the gaps that it can, on a copy of the file. A date's order can hang on other dates'
 // crossings (ordering.stet), so a ruling can reach beyond its gap, alone or along with others.
 pub fn clear(
@@ -31,6 +77,14 @@ pub fn clear(
   reason: Str,
   today: Date,
 ) -> Clearing {
+  claim every gap in result.settled { offered.has(gap) }
+  claim has_rulings_on(result.settled, file, result.file, reason)
+  claim sets_aside_in(result.settled, file, result.file)
+  claim follows_in(result.settled, found, result.found)
+  claim if found == reconciliation.reconcile(file) {
+    result.found == reconciliation.reconcile(result.file)
+  }
+
   if attempt(file, found, offered, reason, today) is some(all) { return all }
 
   var so_far = attempt(file, found, offered.filter(it => is_fenced(found, it)), reason, today)
@@ -60,8 +114,19 @@ fn attempt(
   reason: Str,
   today: Date,
 ) -> Clearing? {
+  claim if result is some(it) {
+    it.settled == chosen
+      and has_rulings_on(chosen, file, it.file, reason)
+      and sets_aside_in(chosen, file, it.file)
+      and it.found == reconciliation.reconcile(it.file)
+      and follows_in(chosen, found, it.found)
+  }
+
   var ruled = copy file
-  for gap in chosen {
+  for done, gap in chosen {
+    invariant has_rulings_on(chosen[..done], file, ruled, reason)
+    invariant sets_aside_in(chosen[..done], file, ruled)
+
     ruled.settle(settling.decide(file, gap, version(gap, :documents), reason: reason), today)
   }
 

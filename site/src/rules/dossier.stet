@@ -85,6 +85,7 @@ pub fn Dossier.in_force(self) -> List<Entry> {
   claim result == @entries.filter(it => not @is_set_aside(it.id))
 
   set_aside = Set.of(@rulings.flat_map(it => it.set_aside))
+  prove every id: Int { set_aside.has(id) == @is_set_aside(id) }
   @entries.filter(it => not set_aside.has(it.id))
 }
 

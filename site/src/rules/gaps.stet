@@ -24,7 +24,11 @@ pub data Gap {
 
 pub fn Gap.ends(self) -> List<Crossing> { @pairs.flat_map(it => it.ends()) }
 
-pub fn Gap.touches(self, window: Span) -> Bool { @span.overlap(window).size() > 0 }
+pub fn Gap.touches(self, window: Span) -> Bool {
+  claim result == any day in window.start..window.end { @span.has(day) }
+
+  @span.overlap(window).size() > 0
+}
 
 // The first break that names both ends of a missing trip.
 pub fn Gap.missing_trip(self) -> Leg? { @breaks.first_where(it => it.leg.lacks_a_trip())?.leg }

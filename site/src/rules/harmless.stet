@@ -1,0 +1,158 @@
+// Proves that clearing the harmless gaps does no harm.
+import time { Date }
+import ./bearing { bears_on }
+import ./clearing { follows_in }
+import ./coverage { days_in, is_firmly_covered, is_possibly_covered }
+import ./counting
+import ./dossier { Dossier }
+import ./gaps { Gain, Gap }
+import ./period { Span }
+import ./reconciliation { Reconciliation, Window, reconcile }
+
+// It changes no certain day, nor the window's result, nor the tax year's covered days. The
+// requirements say just how desk.stet comes by each value.
+pub proof fn clearing_does_no_harm(
+  file: Dossier,
+  all: [Gap],
+  window: Window,
+  gains: Map<Span, Gain>,
+  reason: Str,
+  today: Date,
+) {
+  require reconcile(file) returns _
+
+  spec before = reconcile(file)
+
+  require before.windows.has(window) and gaps.rank(before, all, window) returns _
+  require if file.tax_year is some(it) {
+    bearing.gains(before, all, it.year) returns _ and bearing.gains(before, all, it.year) == gains
+  }
+
+  require bearing.put_first(gaps.rank(before, all, window), gains) returns _
+
+  spec stakes = bearing.put_first(gaps.rank(before, all, window), gains)
+
+  require clearing.candidates(stakes, window.span) returns _
+
+  spec offered = clearing.candidates(stakes, window.span)
+
+  require clearing.clear(file, before, offered, reason, today) returns _
+
+  spec cleared = clearing.clear(file, before, offered, reason, today)
+
+  require reconcile(cleared.file) returns _
+
+  spec after = reconcile(cleared.file)
+
+  claim every day, verdict in before.verdicts {
+    verdict == :uncertain or after.verdicts[day] == verdict
+  }
+
+  claim after.window_from(window.span.start).span == window.span
+  claim after.window_from(window.span.start).outcome == window.outcome
+  claim if file.tax_year is some(it) {
+    every day in days_in(file.period.part_in(it.year)) {
+      is_firmly_covered(after, day) == is_firmly_covered(before, day)
+        and is_possibly_covered(after, day) == is_possibly_covered(before, day)
+    }
+  }
+
+  chosen = cleared.settled
+  prove follows_in(chosen, before, after)
+  prove after.period == before.period and after.rule == before.rule
+  prove after.windows.map(it => it.span) == before.windows.map(it => it.span)
+  only_doubts_change(before, after, chosen)
+  windows_stand(before, after, chosen)
+
+  prove every gap in chosen { stakes.any(it => it.gap == gap and it.weight == :no_effect) }
+  prove every gap in chosen {
+    all.has(gap) and not gains.has(gap.span) and not could_sway(before, gap, window)
+  } by {
+    means_what_it_says(before, all, window, gains, gap)
+  }
+
+  prove window == before.windows[window.span.start]
+  if file.tax_year is some(it) {
+    year_stands(before, after, chosen, file.period.part_in(it.year))
+  }
+}
+
+// Whether the window is undecided, and has one of the gap's uncertain days.
+spec fn could_sway(found: Reconciliation, gap: Gap, window: Window) -> Bool {
+  window.outcome == :undecided and any day, verdict in found.verdicts {
+    verdict == :uncertain and gap.span.has(day) and window.span.has(day)
+  }
+}
+
+// This is what "Can't change this result" comes to.
+proof fn means_what_it_says(
+  found: Reconciliation,
+  all: [Gap],
+  window: Window,
+  gains: Map<Span, Gain>,
+  gap: Gap,
+) {
+  require found.windows.has(window)
+  require gaps.rank(found, all, window) returns _
+  require bearing.put_first(gaps.rank(found, all, window), gains) returns _
+  require bearing.put_first(gaps.rank(found, all, window), gains)
+    .any(it => it.gap == gap and it.weight == :no_effect)
+  claim all.has(gap) and not gains.has(gap.span) and not could_sway(found, gap, window)
+}
+
+spec fn differ_only_in_doubts(
+  before: Reconciliation,
+  after: Reconciliation,
+  chosen: [Gap],
+) -> Bool {
+  after.verdicts.size == before.verdicts.size and every day, verdict in before.verdicts {
+    after.verdicts[day] == verdict
+      or (verdict == :uncertain and any gap in chosen { gap.span.has(day) })
+  }
+}
+
+// A certain day counts the same way in both calendars, so it does in the documents' alone.
+proof fn only_doubts_change(before: Reconciliation, after: Reconciliation, chosen: [Gap]) {
+  require after.rule == before.rule and follows_in(chosen, before, after)
+  claim differ_only_in_doubts(before, after, chosen)
+}
+
+spec fn keeps_results(before: Reconciliation, after: Reconciliation, chosen: [Gap]) -> Bool {
+  after.windows.size == before.windows.size and every at, window in before.windows {
+    after.windows[at].span == window.span
+      and (after.windows[at].outcome == window.outcome
+        or any gap in chosen { could_sway(before, gap, window) })
+  }
+}
+
+proof fn windows_stand(before: Reconciliation, after: Reconciliation, chosen: [Gap]) {
+  require after.rule == before.rule and differ_only_in_doubts(before, after, chosen)
+  require after.windows.map(it => it.span) == before.windows.map(it => it.span)
+  claim keeps_results(before, after, chosen)
+
+  prove every at, window in before.windows {
+    after.windows[at].outcome == window.outcome
+      or any gap in chosen { could_sway(before, gap, window) }
+  } by {
+    (start, end) = (window.span.start, window.span.end)
+    counting.no_doubt_overturns_a_result(
+      before.verdicts[start..end],
+      after.verdicts[start..end],
+      before.rule.threshold,
+    )
+    prove if window.outcome == :undecided
+        and every gap in chosen { not could_sway(before, gap, window) } {
+      before.verdicts[start..end] == after.verdicts[start..end]
+    }
+  }
+}
+
+// A window that can change has no date of the year but those that a met one already covers.
+proof fn year_stands(before: Reconciliation, after: Reconciliation, chosen: [Gap], year: Span) {
+  require keeps_results(before, after, chosen)
+  require every gap in chosen { not bears_on(before, year, gap.span) }
+  claim every day in days_in(year) {
+    is_firmly_covered(after, day) == is_firmly_covered(before, day)
+      and is_possibly_covered(after, day) == is_possibly_covered(before, day)
+  }
+}
