@@ -124,6 +124,7 @@ fn attempt(
 
   var ruled = copy file
   for done, gap in chosen {
+    // Each decision is made on the file as it was, just as if its gap were the only one.
     invariant has_rulings_on(chosen[..done], file, ruled, reason)
     invariant sets_aside_in(chosen[..done], file, ruled)
 
