@@ -30,3 +30,8 @@ test "a bad row is named by its line" {
 }
 
 test "no text makes the reader panic" (text: Text) { _ = mistake_in(text) }
+
+test "a note can be quoted within its line" {
+  found = read_records(`diary,PT,2025-03-01,,,"Family, then ""work"""`, year())
+  expect found.map(it => it.note) == [`Family, then "work"`]
+}

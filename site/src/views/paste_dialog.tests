@@ -48,3 +48,26 @@ test "a boarding pass for a flight whose booking was set aside puts its days bac
   paste_rows(tab, september_rows("Boarding pass"))
   expect counts(tab) == "Undecided 320 351"
 }
+
+fn with_ditto_marks() -> Text {
+  journeys = [
+    "PT,2024-03-01,ES,2024-03-01,Work",
+    "ES,2024-03-05,PT,2024-03-05,\"",
+    "PT,2024-06-01,US,2024-06-01,Family",
+    "US,2024-08-01,PT,2024-08-01,\"",
+  ]
+  ["diary", "ticket"].flat_map(source => journeys.map(it => "{source},{it}")).join("\n")
+}
+
+test "ditto marks refuse the whole paste, which stays in the form to be put right" {
+  tab = open_tab("/")
+  new_client(tab, "Ada")
+  text = with_ditto_marks().replace(",", each(",", "\t"))
+  paste_rows(tab, text)
+  expect tab.is_visible("Line 2 can't be read. Check its quotation marks.")
+  expect tab.value("Rows") == text and tab.is_visible("Start with the diary")
+
+  tab.type("Rows", text.replace("\"", "same"))
+  tab.click("Add these")
+  expect tab.is_visible("Added 16 records.") and counts(tab) == "Not met 304 304"
+}
