@@ -395,3 +395,15 @@ test "changes that couldn't be saved aren't lost by looking for another tab's" {
   one.click("Undo")
   expect counts(one) == "Met 354 366" and one.has_text(css("#question"), "330 full days")
 }
+
+test "a paste that missed another tab's change counts just its own rows, or is dropped with its client" {
+  change = each(Change.added_in_gap, Change.client_deleted)
+  (tab, changed) = miss(change, it => fill_in(:pasting, it))
+  tab.click("Add these")
+  if change == :client_deleted {
+    expect tab.count(css("dialog")) == 0 and saved_by(tab) == changed
+    expect not tab.screen().contains("Skipped")
+  } else {
+    expect tab.is_visible("Added 1 record.")
+  }
+}

@@ -35,3 +35,34 @@ test "a note can be quoted within its line" {
   found = read_records(`diary,PT,2025-03-01,,,"Family, then ""work"""`, year())
   expect found.map(it => it.note) == [`Family, then "work"`]
 }
+
+type Piece = word | comma | tab | mark | space
+data Line { first_cell: FirstCell, note: List<Piece>, ends_in_cr: Bool }
+type FirstCell = diary | ticket | stamp | source
+
+table text_of(piece: Piece) -> Str {
+  :word  => "same"
+  :comma => ","
+  :tab   => "\t"
+  :mark  => "\""
+  :space => " "
+}
+
+// Each line has a date of its own, by which its records are known.
+test "a paste is refused, or else every line gives its records" (
+  lines: List<Line>,
+  has_tabs: Bool,
+) {
+  var text = "", expected = List<Text>()
+  for day, line in lines.first_items(4) {
+    on = year().date_of(day)
+    cells =
+      "{line.first_cell.name},PT,{on},ES,{on},".replace(",", if has_tabs { "\t" } else { "," })
+    text += cells + line.note.first_items(2).map(text_of).join("")
+    text += if line.ends_in_cr { "\r\n" } else { "\n" }
+    expected += ["{on} PT", "{on} ES"]
+  }
+
+  found = read_records(text, year()) catch _ { return }
+  expect found.map(it => "{it.crossing.date} {it.crossing.country.code}") == expected
+}
