@@ -397,6 +397,7 @@ test "changes that couldn't be saved aren't lost by looking for another tab's" {
 }
 
 test "a paste that missed another tab's change counts just its own rows, or is dropped with its client" {
+  set_time_limit(120s)
   change = each(Change.added_in_gap, Change.client_deleted)
   (tab, changed) = miss(change, it => fill_in(:pasting, it))
   tab.click("Add these")

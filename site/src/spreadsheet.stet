@@ -7,15 +7,19 @@ import ./rules/records { Record, Source }
 
 // Either all of the rows are read, or the first that's wrong is named.
 pub fn read_records(text: Str, covered: Period) -> List<Record> {
-  var rows = csv.reader(text, if text.has('\t') { '\t' } else { ',' })
+  separator: csv.Separator = if text.has('\t') { '\t' } else { ',' }
   var found = List<Record>()
-  while rows.next() catch e {
-    fail Mistake { message: "Line {e.line} can't be read. Check its quotation marks." }
-  } {
-    cells = rows.row.map(it => Text(it.trim()))
-    if cells.all(it => it.is_empty()) or cells[0].equals_no_case_ascii("source") { continue }
+
+  // Each line is read by itself, so that a quoted cell can't run on and swallow the rows below it.
+  for at, line in text.lines() {
+    rows = csv.rows(line, separator) catch _ {
+      fail Mistake { message: "Line {at + 1} can't be read. Check its quotation marks." }
+    }
+
+    cells = rows.flatten().map(it => Text(it.trim()))
+    if cells.all(it => it.is_empty()) or is_heading(cells) { continue }
     read = read_row(cells, covered) catch mistake {
-      fail Mistake { message: "Line {rows.line}: {mistake.message}" }
+      fail Mistake { message: "Line {at + 1}: {mistake.message}" }
     }
 
     found.extend(read)
@@ -23,6 +27,10 @@ pub fn read_records(text: Str, covered: Period) -> List<Record> {
 
   if found.is_empty() { fail Mistake { message: "There are no rows to add." } }
   found
+}
+
+fn is_heading(cells: [Text]) -> Bool {
+  cells[0].equals_no_case_ascii("source") and cells.all(it => Date.parse(it) is none)
 }
 
 fn read_row(cells: [Text], covered: Period) -> List<Record> {

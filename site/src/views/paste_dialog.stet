@@ -17,6 +17,7 @@ pub view PasteDialog() {
   var problem: Text? = none
 
   fn add() {
+    if not desk.catch_up() { return }
     read = spreadsheet.read_records(@text, desk.file.period) catch mistake {
       @problem = mistake.message
       return
