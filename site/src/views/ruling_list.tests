@@ -60,3 +60,69 @@ test "a ruling can be reopened from the gap, and one Undo brings back both" {
   expect counts(tab) == "Undecided 316 346" and tab.is_visible("Rulings (1)")
   expect tab.texts(css(".gap .set-aside :is(h4, p)")) == june
 }
+
+// Each way in which the page can say that a side lacks a trip, or one end of it.
+const denials: List<Str> = [
+  "isn't in the diary", "Not in diary", "No documents", "No record", "—", "Missing trip",
+  "with nothing in between.", "Only one end", "One end missing",
+]
+
+fn denied(tab: BrowserTab) -> List<Str> { denials.filter(it => tab.screen().contains(it)) }
+
+// The later records are of the same visit, whether their dates are the same, or within or around
+// the first ones, or a day off.
+test "neither side is said to lack a visit that was set aside, or can be followed there" {
+  set_time_limit(120s)
+  (early, side, late, other) =
+    each(("diary", "diary", "ticket", "documents"), ("stamp", "documents", "diary", "diary"))
+  (first, then) = each(
+    (("06-01", "06-30"), ("06-01", "06-30")),
+    (("06-01", "06-30"), ("06-01", "06-20")),
+    (("06-01", "06-30"), ("06-10", "06-20")),
+    (("06-10", "06-20"), ("06-01", "06-30")),
+    (("06-01", "06-20"), ("06-10", "06-30")),
+    (("06-01", "06-01"), ("06-02", "06-02")),
+  )
+  tab = open_with_february()
+  paste_rows(tab, visit(early, first.0, first.1))
+  expect denied(tab).size == 4 - Int(side == "diary")
+  follow(tab, other)
+  paste_rows(tab, visit(late, then.0, then.1))
+  expect denied(tab) == [] and tab.count(css(".gap .set-aside p")) == 4
+  expect tab.is_visible("Follow the {other}…") and not tab.is_visible("Follow the {side}…")
+}
+
+test "a return isn't called missing if a ruling set it aside, or one end of it" {
+  set_time_limit(120s)
+  ends: List<Str> = [
+    "Left the United States on Jun 30, 2024",
+    "Arrived in Portugal on Jun 30, 2024",
+  ]
+  unticked = each(ends, ends[..1].list(), ends[1..].list())
+  tab = open_with_february()
+  paste_rows(tab, "{visit("diary", "06-01", "06-30")}\nticket, PT, 2024-06-01, US, 2024-06-01")
+  expect denied(tab).has("Missing trip") and denied(tab).has("with nothing in between.")
+  tab.click("Follow the diary…")
+  for end in unticked { tab.click(end) }
+  tab.click("Confirm ruling")
+  expect denied(tab) == [] and tab.count(css(".gap .set-aside p")) == unticked.size
+}
+
+test "a side that also has records in force can be followed, but isn't said to lack the rest" {
+  tab = open_with_late_tickets()
+  paste_rows(tab, "diary, PT, 2024-06-10, ES, 2024-06-10\ndiary, ES, 2024-06-12, PT, 2024-06-12")
+  expect tab.texts(css(".gap .set-aside :is(h4, p)")) == june
+  expect tab.is_visible("Follow the diary…") and not tab.screen().contains("Not in diary")
+}
+
+test "a ruling on another visit doesn't keep the page from saying what a side does lack" {
+  set_time_limit(120s)
+  (leaves, returns) =
+    each(("03-01", "03-05"), ("05-20", "05-31"), ("05-30", "05-30"), ("07-01", "07-09"))
+  tab = open_with_february()
+  paste_rows(tab, visit("diary", leaves, returns))
+  follow(tab, "documents")
+  paste_rows(tab, visit("ticket", "06-01", "06-30"))
+  expect denied(tab) == ["isn't in the diary", "Not in diary", "No record", "—"]
+  expect tab.is_visible("Follow the diary…") and tab.count(css(".set-aside")) == 0
+}
