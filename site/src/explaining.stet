@@ -1,9 +1,9 @@
 // Puts a gap into words: what's wrong, what would settle it, and how much it matters.
 import locale
-import ./rules/gaps { Gain, Gap, Stake, Weight }
+import ./rules/gaps { Break, Gain, Gap, Stake, Weight }
 import ./rules/papers
 import ./rules/period { Period }
-import ./rules/records { Crossing }
+import ./rules/records { Crossing, Side }
 import ./rules/route { Leg }
 import ./rules/trips { Pair, Trip }
 import ./wording
@@ -15,7 +15,20 @@ pub fn is_only_unordered(gap: Gap) -> Bool {
   not gap.unordered.is_empty() and gap.breaks.is_empty() and disputed_pairs(gap).is_empty()
 }
 
+// Whether a ruling may be why the gap lacks what it does.
+fn is_due_to_a_ruling(gap: Gap) -> Bool {
+  if gap.breaks.first_where(it => it.leg.lacks_a_trip()) is some(broken) {
+    ends = gap.set_aside_in(broken).map(it => (it.direction, it.country))
+    return ends.has((:departure, broken.leg.from.country))
+      or ends.has((:arrival, broken.leg.to.country))
+      or broken.sides.all(it => gap.silenced.has(it))
+  }
+
+  disputed_pairs(gap).any(pair => Side.all.any(side => gap.has_set_aside(pair, side)))
+}
+
 pub fn headline(gap: Gap) -> Text {
+  if is_due_to_a_ruling(gap) { return "A ruling has set aside records of this travel" }
   if gap.missing_trip() is some(leg) {
     return "Missing trip from {wording.country(leg.from.country)} to {wording.country(leg.to.country)}"
   }
@@ -39,7 +52,8 @@ pub fn headline(gap: Gap) -> Text {
   }
 }
 
-pub fn sequence(covered: Period, leg: Leg) -> Text {
+pub fn sequence(covered: Period, gap: Gap, broken: Break) -> Text {
+  leg = broken.leg
   from = if leg.from == covered.opening() {
     "starts the period in {wording.country(leg.from.country)}"
   } else {
@@ -52,7 +66,8 @@ pub fn sequence(covered: Period, leg: Leg) -> Text {
     event(leg.to)
   }
 
-  "The client {from}, and next {to}, with nothing in between."
+  between = if gap.set_aside_in(broken).is_empty() { "nothing" } else { "only what a ruling set aside" }
+  "The client {from}, and next {to}, with {between} in between."
 }
 
 fn event(crossing: Crossing) -> Text {

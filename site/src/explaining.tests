@@ -26,14 +26,15 @@ test "leaving a country twice is impossible" {
   twice = "02-27 leaves PT, {trip}"
   gap = only_gap(twice, twice)
   expect headline(gap) == "Impossible sequence"
-  expect sequence(year(), gap.breaks[0].leg)
+  expect sequence(year(), gap, gap.breaks[0])
     == "The client leaves Portugal on Feb 27, 2025, and next leaves Portugal on Mar 1, 2025, with nothing in between."
   expect wanted(gap) == ["Tickets or stamps for all travel in Feb 27 – Mar 1, 2025"]
 }
 
 test "the end of the period isn't described as a departure" {
   out = "12-20 leaves PT, 12-20 enters US"
-  expect sequence(year(), only_gap(out, out).breaks[0].leg)
+  gap = only_gap(out, out)
+  expect sequence(year(), gap, gap.breaks[0])
     .contains("next ends the period in Portugal")
 }
 

@@ -5,6 +5,7 @@ import ./period { Period, Span }
 import ./reconciliation { Reconciliation, Window }
 import ./records { Crossing, Side }
 import ./route { Leg }
+import ./set_aside { SetAside }
 import ./trips { Pair }
 
 // Two crossings in a row that can't both be right unless another is missing.
@@ -12,7 +13,8 @@ pub data Break { leg: Leg, sides: List<Side> }
 
 // A stretch of disputed days, with the trips and the impossible sequences that fall in it.
 // `ties` and `middles` have either side's there, in order (ordering.Ties), and `unordered` has its
-// dates that hang on the order of some stopovers.
+// dates that hang on the order of some stopovers. `silenced` has each side that has records there,
+// all of which are set aside.
 pub data Gap {
   span: Span,
   pairs: List<Pair>,
@@ -20,6 +22,8 @@ pub data Gap {
   ties: List<Leg>,
   middles: List<Leg>,
   unordered: List<Date>,
+  set_aside: List<SetAside>,
+  silenced: List<Side>,
 }
 
 pub fn Gap.ends(self) -> List<Crossing> { @pairs.flat_map(it => it.ends()) }
@@ -32,6 +36,27 @@ pub fn Gap.touches(self, window: Span) -> Bool {
 
 // The first break that names both ends of a missing trip.
 pub fn Gap.missing_trip(self) -> Leg? { @breaks.first_where(it => it.leg.lacks_a_trip())?.leg }
+
+pub fn Gap.is_unbroken(self, side: Side) -> Bool { not @breaks.any(it => it.sides.has(side)) }
+
+// Whether a ruling may be why the side lacks this trip, or one end of it.
+pub fn Gap.has_set_aside(self, pair: Pair, side: Side) -> Bool {
+  @set_aside.any(it => {
+    crossing = it.record.crossing
+    country = pair.fullest().end(crossing.direction)?.country else crossing.country
+    it.record.source.side == side
+      and pair.on(side)?.end(crossing.direction) is none
+      and (country == crossing.country or @silenced.has(side))
+  })
+}
+
+// The crossings that rulings have taken out of a break.
+pub fn Gap.set_aside_in(self, broken: Break) -> List<Crossing> {
+  @set_aside
+    .filter(it => broken.sides.has(it.record.source.side))
+    .filter(it => it.is_within(broken.leg.from.date, broken.leg.to.date))
+    .map(it => it.record.crossing)
+}
 
 pub data Findings { pairs: List<Pair>, gaps: List<Gap> }
 
@@ -49,20 +74,53 @@ pub fn find(found: Reconciliation) -> Findings {
   // It has each of either side's trips that touches it, and no trip that the side doesn't have.
   claim every gap in result.gaps { has_its_trips(found, gap.span, gap.pairs) }
 
+  // It has each record that a ruling has set aside within its dates.
+  claim every gap in result.gaps { has_its_set_aside(found, gap.span, gap.set_aside) }
+
   spans = disputed_spans(found)
   (diary, documents) =
     (trips.trips_along(found.diary.legs), trips.trips_along(found.documents.legs))
   pairs = trips.pair_up(found.period, diary, documents, spans)
-  gaps = spans.map(span => Gap {
-    span,
-    pairs: trips.touching(pairs, found.period, span),
-    breaks: breaks_in(found, span),
-    ties: legs_in(found.period, span, found.diary.ties.legs, found.documents.ties.legs),
-    middles: legs_in(found.period, span, found.diary.ties.middles, found.documents.ties.middles),
-    unordered: unordered_in(found, span),
+  gaps = spans.map(span => {
+    overruled = set_aside_in(found, span, :diary) + set_aside_in(found, span, :documents)
+    Gap {
+      span,
+      pairs: trips.touching(pairs, found.period, span),
+      breaks: breaks_in(found, span),
+      ties: legs_in(found.period, span, found.diary.ties.legs, found.documents.ties.legs),
+      middles: legs_in(found.period, span, found.diary.ties.middles, found.documents.ties.middles),
+      unordered: unordered_in(found, span),
+      silenced: Side.all.filter(side => is_silenced(found, span, side, overruled)),
+      set_aside: overruled,
+    }
   })
 
   Findings { pairs, gaps }
+}
+
+spec fn has_its_set_aside(found: Reconciliation, span: Span, shown: [SetAside]) -> Bool {
+  every it in found.diary.set_aside + found.documents.set_aside {
+    not span.has(found.period.day_of(it.record.crossing.date)) or shown.has(it)
+  }
+}
+
+fn set_aside_in(found: Reconciliation, span: Span, side: Side) -> List<SetAside> {
+  all = found.account(side).set_aside
+  if all.is_empty() { return [] }
+  (own, others) = (found.account(side).crossings(), crossings_in(found, span, side.other()))
+  (first, last) = (found.period.date_of(span.start), found.period.date_of(span.end - 1))
+  set_aside.running_in(all, own, others, first, :arrival)
+    + all.filter(it => span.has(found.period.day_of(it.record.crossing.date)))
+    + set_aside.running_in(all, own, others, last, :departure)
+}
+
+fn crossings_in(found: Reconciliation, span: Span, side: Side) -> List<Crossing> {
+  found.account(side).crossings().filter(it => span.has(found.period.day_of(it.date)))
+}
+
+fn is_silenced(found: Reconciliation, span: Span, side: Side, overruled: [SetAside]) -> Bool {
+  overruled.any(it => it.record.source.side == side)
+    and not found.account(side).recorded_on.any(it => span.has(found.period.day_of(it)))
 }
 
 pub spec fn has_its_trips(found: Reconciliation, span: Span, pairs: [Pair]) -> Bool {

@@ -3,7 +3,6 @@ import time
 import ./gaps { Break, Gap }
 import ./records { Crossing, Side }
 import ./route { Leg }
-import ./settling
 import ./trips { Pair, Trip }
 
 // Whether `wide` is the same break as `leg`, over at least the same dates.
@@ -95,7 +94,7 @@ fn asked_of(gap: Gap, side: Side) -> List<Leg> {
 
   // If neither side tells the whole story, the documents' breaks are asked about whatever they
   // lack.
-  is_stuck = side == :documents and not Side.all.any(it => settling.can_follow(gap, it))
+  is_stuck = side == :documents and not Side.all.any(it => gap.is_unbroken(it))
   gap.breaks
     .filter(
       it => owner(it) == side

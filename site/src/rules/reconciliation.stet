@@ -1,15 +1,25 @@
 // Compares the diary's calendar with the documents', and slides the window across both.
+import time { Date }
 import ./calendar { Day }
 import ./counting { Outcome, Rule, Tally, Verdict }
 import ./countries { Country }
 import ./dossier { Dossier }
 import ./ordering { Ties }
 import ./period { Period, Span }
-import ./records { Side }
+import ./records { Crossing, Side }
 import ./route { Leg }
+import ./set_aside { SetAside }
 
-// What one side says.
-pub data Account { legs: List<Leg>, ties: Ties, days: List<Day> }
+// What one side says. `recorded_on` has the dates of its own records that are in force.
+pub data Account {
+  legs: List<Leg>,
+  ties: Ties,
+  days: List<Day>,
+  recorded_on: List<Date>,
+  set_aside: List<SetAside>,
+}
+
+pub fn Account.crossings(self) -> List<Crossing> { @legs[1..].map(it => it.from) }
 
 spec fn Account.is_laid_out(self, period: Period) -> Bool {
   route.is_joined(period, @legs)
@@ -20,7 +30,14 @@ spec fn Account.is_laid_out(self, period: Period) -> Bool {
 fn account(file: Dossier, side: Side) -> Account {
   legs = route.legs(file.period, file.crossings(side))
   ties = ordering.ties(file.period, legs[1..].map(it => it.from))
-  Account { days: calendar.lay_out(file.period, legs, ties.legs), legs, ties }
+  own = file.in_force().filter(it => it.record.source.side == side)
+  Account {
+    days: calendar.lay_out(file.period, legs, ties.legs),
+    legs,
+    ties,
+    recorded_on: own.map(it => it.record.crossing.date),
+    set_aside: set_aside.of(file, side),
+  }
 }
 
 pub data Window { span: Span, tally: Tally, outcome: Outcome }
@@ -57,6 +74,8 @@ pub fn reconcile(file: Dossier) -> Reconciliation {
     == calendar.lay_out(file.period, result.diary.legs, result.diary.ties.legs)
   claim result.documents.days
     == calendar.lay_out(file.period, result.documents.legs, result.documents.ties.legs)
+  claim result.diary.set_aside == set_aside.of(file, :diary)
+  claim result.documents.set_aside == set_aside.of(file, :documents)
   claim result.windows.map(it => it.span) == file.period.windows()
 
   (diary, documents) = (account(file, :diary), account(file, :documents))

@@ -24,6 +24,8 @@ pub table Side | label: Str {
   documents    | "Documents"
 }
 
+pub fn Side.other(self) -> Side { if self == :diary { :documents } else { :diary } }
+
 pub table Source | label: Str | side: Side {
   diary          | "Diary"    | :diary
   ticket         | "Ticket"   | :documents

@@ -25,8 +25,8 @@ pub fn points(file: Dossier, gap: Gap) -> List<Point> {
   found.sorted_by(it => it.crossing.date.day_number())
 }
 
-// A side can settle a gap only if its own story holds together there.
-pub fn can_follow(gap: Gap, side: Side) -> Bool { not gap.breaks.any(it => it.sides.has(side)) }
+// A side can settle a gap only if its story holds together there, and is its own.
+pub fn can_follow(gap: Gap, side: Side) -> Bool { gap.is_unbroken(side) and not gap.silenced.has(side) }
 
 // The gap's crossings as one side has them.
 pub fn version(gap: Gap, side: Side) -> List<Crossing> {

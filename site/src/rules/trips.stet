@@ -1,7 +1,7 @@
 // Pairs each departure with its arrival, and each of the diary's trips with the documents'.
 import time { Date }
 import ./period { Period, Span }
-import ./records { Crossing, Side }
+import ./records { Crossing, Direction, Side }
 import ./route { Leg }
 
 // A lone stamp gives just one end of a trip.
@@ -9,6 +9,10 @@ pub data Trip { departure: Crossing?, arrival: Crossing? }
   where departure is not none or arrival is not none
 
 pub fn Trip.ends(self) -> List<Crossing> { [@departure, @arrival].filter_map(it => it) }
+
+pub fn Trip.end(self, direction: Direction) -> Crossing? {
+  if direction == :departure { @departure } else { @arrival }
+}
 
 pub fn Trip.first_date(self) -> Date {
   @departure?.date else @arrival?.date else panic("it has an end")

@@ -10,6 +10,7 @@ import ../rules/gaps { Gap, Stake }
 import ../rules/records { Side }
 import ../rules/settling
 import ../wording
+import ./set_aside_list { SetAsideList }
 
 pub view GapList() {
   live can_clear = clearing.can_clear(desk.file, desk.found, desk.harmless)
@@ -52,7 +53,7 @@ view GapCard(stake: Stake) {
     for broken in stake.gap.breaks key broken.leg {
       <p class="break">
         <b>"{locale.list(broken.sides.map(it => it.label))}: "</b>
-        {explaining.sequence(desk.found.period, broken.leg)}
+        {explaining.sequence(desk.found.period, stake.gap, broken)}
       </p>
     }
     for middle in stake.gap.middles key middle {
@@ -65,6 +66,7 @@ view GapCard(stake: Stake) {
       </p>
     }
     <Comparison gap={stake.gap}/>
+    <SetAsideList gap={stake.gap} can_reopen={true}/>
     if explaining.is_only_unordered(stake.gap) {
       <p class="muted">
         "Records have no times, so they don't show whether the overnight journey was between foreign countries. "
@@ -114,7 +116,10 @@ view Comparison(gap: Gap) {
               <p>"{wording.route(trip)} " <small>{wording.trip_dates(trip)}</small></p>
             }
           }
-          if @pairs.all(it => it.on(side) is none) { <p class="muted">"No record"</p> }
+          if @pairs.all(it => it.on(side) is none) {
+            is_overruled = gap.set_aside.any(it => it.record.source.side == side)
+            <p class="muted">if is_overruled { "Set aside, as below" } else { "No record" }</p>
+          }
         </div>
       }
     </div>

@@ -12,6 +12,7 @@ import ../rules/settling { Point }
 import ../ruling_form { RulingForm }
 import ../wording
 import ./fields { JourneyFields, Problem }
+import ./set_aside_list { SetAsideList }
 
 pub view RulingDialog(gap: Gap, follows: Side?) {
   live points = settling.points(desk.file, gap)
@@ -37,6 +38,7 @@ pub view RulingDialog(gap: Gap, follows: Side?) {
           />
         }
       </div>
+      <SetAsideList gap={gap}/>
       if @points.any(it => it.is_confirmed) {
         <small class="muted">
           "To untick what an earlier ruling confirmed, reopen it under Rulings."

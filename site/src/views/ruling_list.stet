@@ -5,6 +5,11 @@ import ../desk
 import ../rules/dossier { Ruling }
 import ../wording
 
+pub fn reopen(ruling_id: Int) {
+  desk.reopen(ruling_id)
+  toasts.show("Ruling reopened: {wording.counts(desk.window)}.")
+}
+
 pub view RulingList() {
   <ol class="list rulings" tabindex="-1">
     for i, ruling in desk.file.rulings { <RulingRow number={i + 1} ruling={ruling}/> }
@@ -16,11 +21,6 @@ pub view RulingList() {
 
 view RulingRow(number: Int, ruling: Ruling) {
   live overruled = desk.file.entries.filter(it => ruling.set_aside.has(it.id))
-
-  fn reopen() {
-    desk.reopen(ruling.id)
-    toasts.show("Ruling reopened: {wording.counts(desk.window)}.")
-  }
 
   <li>
     <div>
@@ -35,7 +35,7 @@ view RulingRow(number: Int, ruling: Ruling) {
       }
       if not ruling.reason.is_empty() { <p><b>"Reason: "</b>{ruling.reason}</p> }
     </div>
-    <button class="small no-print" aria-label="Reopen ruling {number}" on.click={reopen()}>
+    <button class="small no-print" aria-label="Reopen ruling {number}" on.click={reopen(ruling.id)}>
       "Reopen"
     </button>
   </li>

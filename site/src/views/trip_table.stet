@@ -3,6 +3,7 @@ import fields
 import extra/data_table
 import ../desk
 import ../rules/dossier { Dossier }
+import ../rules/records { Side }
 import ../rules/trips { Agreement, Pair }
 import ../wording
 
@@ -10,6 +11,15 @@ data Line { id: Int, route: Text, diary: Text, documents: Text, status: Text }
 Line is fields.Fields
 
 const settled = "Settled by ruling"
+
+// Each trip that a side lacks, in whole or in part, where a ruling may be the reason.
+live overruled = Set.of(desk.findings.gaps.flat_map(gap => Side.all.flat_map(side => {
+  gap.pairs.filter(it => gap.has_set_aside(it, side)).map(it => (it, side))
+})))
+
+fn dates_on(pair: Pair, side: Side) -> Text {
+  pair.on(side).map(wording.trip_dates) else if @overruled.has((pair, side)) { "Set aside" } else { "—" }
+}
 
 fn line_for(file: Dossier, id: Int, pair: Pair) -> Line {
   routes = pair.trips().map(wording.route)
@@ -21,9 +31,15 @@ fn line_for(file: Dossier, id: Int, pair: Pair) -> Line {
     } else {
       wording.route(pair.fullest())
     },
-    diary: pair.diary.map(wording.trip_dates) else "—",
-    documents: pair.documents.map(wording.trip_dates) else "—",
-    status: if is_settled { settled } else { pair.agreement().label },
+    diary: dates_on(pair, :diary),
+    documents: dates_on(pair, :documents),
+    status: if is_settled {
+      settled
+    } else if Side.all.any(side => @overruled.has((pair, side))) {
+      "Records set aside"
+    } else {
+      pair.agreement().label
+    },
   }
 }
 

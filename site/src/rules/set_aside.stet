@@ -1,0 +1,72 @@
+// What rulings have taken from one side, which a gap has to show lest that side seem to lack it.
+import time { Date }
+import ./dossier { Dossier }
+import ./records { Crossing, Direction, Record, Side }
+
+// Rulings are numbered from 1, as the page lists them.
+pub data SetAside { record: Record, ruling_number: Int }
+
+pub fn SetAside.is_within(self, first: Date, last: Date) -> Bool {
+  first <= @record.crossing.date <= last
+}
+
+pub fn of(file: Dossier, side: Side) -> List<SetAside> {
+  // It has each of the side's records that's set aside, with a ruling that did so, and no others.
+  claim every entry in file.entries {
+    if entry.record.source.side == side and file.is_set_aside(entry.id) {
+      result.any(it => it.record == entry.record)
+    }
+  }
+
+  claim every it in result {
+    it.record.source.side == side
+      and 1 <= it.ruling_number <= file.rulings.size
+      and any entry in file.entries {
+        entry.record == it.record and file.rulings[it.ruling_number - 1].set_aside.has(entry.id)
+      }
+  }
+
+  var numbers = Map<Int, Int>()
+  for at, ruling in file.rulings {
+    for id in ruling.set_aside { numbers[id] = at + 1 }
+  }
+
+  file.entries
+    .filter(it => it.record.source.side == side)
+    .filter_map(it => SetAside { record: it.record, ruling_number: try numbers.get(it.id) })
+}
+
+// A visit that was set aside can run into a gap from outside its dates. This gives the side's
+// records on their nearest date, if they begin a visit that the other side begins in the gap. That
+// date is before `edge` for an `:arrival`, and for a `:departure` it's after, and they end one.
+// `own` has all of the side's crossings, and `others` has the other side's in the gap, in order.
+pub fn running_in(
+  all: [SetAside],
+  own: [Crossing],
+  others: [Crossing],
+  edge: Date,
+  heading: Direction,
+) -> List<SetAside> {
+  claim every it in result { all.has(it) }
+
+  outside = all.map(it => days_outside(it.record.crossing, edge, heading)).filter(it => it > 0)
+  nearest = outside.min() else return []
+  if own.any(it => 0 < days_outside(it, edge, heading) < nearest) { return [] }
+  beside = all.filter(it => days_outside(it.record.crossing, edge, heading) == nearest)
+  crossings = beside.map(it => it.record.crossing)
+  runs_in = crossings.filter(it => it.direction == heading).any(end => {
+    there = others.filter(it => it.country == end.country)
+    like = (if heading == :arrival { there.first() } else { there.last() }) else return false
+
+    // A day trip runs into nothing, but one on the very next date may just be a day off.
+    is_day_trip = crossings.any(it => it.country == end.country and it.direction != heading)
+    like.direction == heading and not own.has(like) and (nearest == 1 or not is_day_trip)
+  })
+
+  if runs_in { beside } else { [] }
+}
+
+fn days_outside(crossing: Crossing, edge: Date, heading: Direction) -> Int {
+  before = time.days_between(crossing.date, edge)
+  if heading == :arrival { before } else { -before }
+}
