@@ -166,6 +166,35 @@ test "a harmless gap in which the documents can't be followed isn't offered, but
   expect gap_dates(tab) == ["Dec 20 – Dec 31, 2024"]
 }
 
+const four_gaps = """
+  diary, PT, 2024-03-03, ES, 2024-03-03
+  ticket, PT, 2024-03-04, ES, 2024-03-04
+  diary, PT, 2024-06-01, US, 2024-06-01
+  diary, US, 2024-06-10, PT, 2024-06-10
+  ticket, PT, 2024-09-10, FR, 2024-09-10
+  ticket, FR, 2024-09-13, PT, 2024-09-13
+  ticket, US, 2024-12-20, PT, 2024-12-20
+  """
+
+test "a visit that one side lacks and a missing return are left for the adviser's own ruling" {
+  tab = open_ada(2024, "PT", 2024, "PT", [
+    "ES, 2024-03-09, PT, 2024-03-09",
+    "PT, 2024-12-10, US, 2024-12-10",
+  ])
+  paste_rows(tab, four_gaps)
+  expect counts(tab) == "Met 334 366"
+  expect tab.count(css(".gap .badge", text: "Can't change this result")) == 4
+  tab.click(clear_button)
+  expect asked(tab) == ["334 → 334", "366 → 366", "Met", "This settles 1 gap."]
+  tab.click("Confirm")
+  expect tab.is_visible("Settled 1 gap. 3 left in this window.")
+  expect rulings(tab) == ["{march} | {usual}"] and not tab.is_visible(clear_button)
+
+  tab.click(in_row("Missing trip from the United States to Portugal", "Follow the documents…"))
+  tab.click("Confirm ruling")
+  expect counts(tab) == "Met 345 355"
+}
+
 test "the button isn't printed" {
   tab = open_three_trips()
   expect tab.is_visible(clear_button)
