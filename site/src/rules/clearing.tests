@@ -8,7 +8,8 @@ import ./reconciliation { reconcile }
 import ./tax_year { TaxYear }
 import ./visits { Story, years_of }
 import ./travels { Move, Slip }
-import ./records { Crossing, Direction, Record, Source }
+import ./records { Crossing, Direction, Record, Side, Source }
+import ./route
 
 const today = date("2026-01-05")
 
@@ -35,6 +36,12 @@ fn checked(file: Dossier, start: Int = 0) -> Clearing {
 
   for day, verdict in before.verdicts {
     expect verdict == :uncertain or after.verdicts[day] == verdict
+  }
+
+  // It fills in no missing trip, and neither side gains a journey or loses one.
+  for side in Side.all {
+    expect breaks_of(after, side) == breaks_of(before, side)
+    expect route_of(after, side) == route_of(before, side)
   }
 
   expect after.window_from(start).outcome == before.window_from(start).outcome
@@ -69,11 +76,20 @@ fn checked(file: Dossier, start: Int = 0) -> Clearing {
   cleared
 }
 
+fn breaks_of(found: Reconciliation, side: Side) -> List<route.Leg> {
+  found.account(side).legs.filter(it => it.place() == :unknown)
+}
+
+// The countries that she leaves and enters, in order.
+fn route_of(found: Reconciliation, side: Side) -> List<(Direction, Country)> {
+  found.account(side).legs.map(it => (it.to.direction, it.to.country))
+}
+
 // The gaps that share a day with this one, each with its verdicts, its breaks and each side's
 // crossings.
 fn gaps_in(found: Reconciliation, place: Gap) -> List<Text> {
   gaps.find(found).gaps.filter(it => it.touches(place.span)).map(gap => {
-    told = records.Side.all.map(side => version(gap, side).map(it => "{it}").sorted())
+    told = Side.all.map(side => version(gap, side).map(it => "{it}").sorted())
     "{gap.span} {found.verdicts[gap.span.start..gap.span.end]} {gap.breaks} {gap.ties} {told}"
   })
 }

@@ -1,13 +1,16 @@
 // Proves that clearing the harmless gaps does no harm.
 import time { Date }
 import ./bearing { bears_on }
+import ./calendar
 import ./clearing { follows_in }
 import ./coverage { days_in, is_firmly_covered, is_possibly_covered }
 import ./counting
 import ./dossier { Dossier }
-import ./gaps { Gain, Gap }
+import ./gaps { Gain, Gap, Stake }
 import ./period { Span }
 import ./reconciliation { Reconciliation, Window, reconcile }
+import ./records { Side }
+import ./route { Leg }
 
 // It changes no certain day, nor the window's result, nor the tax year's covered days. The
 // requirements say just how desk.stet comes by each value.
@@ -75,6 +78,37 @@ pub proof fn clearing_does_no_harm(
   if file.tax_year is some(it) {
     year_stands(before, after, chosen, file.period.part_in(it.year))
   }
+}
+
+// Whichever gaps are called harmless, a day that a break leaves unknown is still unknown afterward.
+// So a missing trip is filled in only by "Confirm ruling".
+pub proof fn clearing_fills_in_no_missing_trip(
+  file: Dossier,
+  stakes: [Stake],
+  window: Span,
+  reason: Str,
+  today: Date,
+  side: Side,
+  leg: Leg,
+  day: Int,
+) {
+  require reconcile(file) returns _
+
+  spec before = reconcile(file)
+
+  require gaps.find(before) returns _ and clearing.candidates(stakes, window) returns _
+
+  spec all = gaps.find(before).gaps
+  spec offered = clearing.candidates(stakes, window)
+
+  require every stake in stakes { all.has(stake.gap) }
+  require clearing.clear(file, before, offered, reason, today) returns _
+  require before.account(side).legs.has(leg) and leg.place() == :unknown
+  require calendar.covers(before.period, leg, day)
+
+  spec cleared = clearing.clear(file, before, offered, reason, today)
+  claim every gap in cleared.settled { not gap.span.has(day) }
+  claim cleared.found.account(side).days[day].places.has(:unknown)
 }
 
 // Whether the window is undecided, and has one of the gap's uncertain days.
