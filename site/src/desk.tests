@@ -10,7 +10,12 @@ with test_tabs
 const overtaken = "That has just been changed in another tab."
 const departure = "ticket: Left Portugal on Jun 1, 2024"
 const to_america = "PT, 2024-12-20, US, 2024-12-20"
-const day_trip = "diary, PT, 2024-02-01, ES, 2024-02-01\ndiary, ES, 2024-02-01, PT, 2024-02-01"
+const day_trip = """
+  diary, PT, 2024-02-01, ES, 2024-02-01
+  diary, ES, 2024-02-01, PT, 2024-02-01
+  ticket, PT, 2024-02-02, ES, 2024-02-02
+  ticket, ES, 2024-02-02, PT, 2024-02-02
+  """
 
 // Ada has visited Spain, and both sides have any later journeys too.
 fn two_tabs(and_then: [Str] = []) -> (BrowserTab, BrowserTab) {

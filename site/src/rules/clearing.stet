@@ -7,25 +7,30 @@ import ./period { Span }
 import ./reconciliation { Reconciliation }
 import ./settling { can_follow, version }
 
-// The harmless gaps in which there's a ruling to make by the documents, in date order.
+// The harmless gaps in which just the dates differ, in date order.
 pub fn candidates(stakes: [Stake], window: Span) -> List<Gap> {
   claim every gap: Gap {
     result.has(gap)
       == (stakes.any(it => it.gap == gap and it.weight == :no_effect)
         and gap.touches(window)
-        and has_a_ruling(gap))
+        and just_dates_differ(gap)
+        and can_follow(gap, :documents))
   }
 
+  claim every gap in result { gap.breaks.is_empty() and gap.has_one_route }
   claim every i in 1..result.size { result[i - 1].span.start <= result[i].span.start }
 
   stakes
-    .filter(it => it.weight == :no_effect and it.gap.touches(window) and has_a_ruling(it.gap))
+    .filter(it => it.weight == :no_effect and it.gap.touches(window))
     .map(it => it.gap)
+    .filter(it => just_dates_differ(it) and can_follow(it, :documents))
     .sorted_by(it => it.span.start)
 }
 
-fn has_a_ruling(gap: Gap) -> Bool {
-  can_follow(gap, :documents) and Set.of(version(gap, :diary)) != Set.of(version(gap, :documents))
+fn just_dates_differ(gap: Gap) -> Bool {
+  gap.breaks.is_empty()
+    and gap.has_one_route
+    and Set.of(version(gap, :diary)) != Set.of(version(gap, :documents))
 }
 
 // The gaps that were settled, and how things stand after that.
@@ -77,6 +82,8 @@ pub fn clear(
   reason: Str,
   today: Date,
 ) -> Clearing {
+  // A missing trip needs the adviser's own ruling, whatever a caller offers.
+  require every gap in offered { gap.breaks.is_empty() and gap.has_one_route }
   claim every gap in result.settled { offered.has(gap) }
   claim has_rulings_on(result.settled, file, result.file, reason)
   claim sets_aside_in(result.settled, file, result.file)

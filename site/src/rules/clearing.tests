@@ -126,12 +126,14 @@ test "with a tax year, it settles just the gaps in the window that can't change 
     file.set_tax_year(TaxYear { year })
     gains = bearing.gains(found, all, year)
 
-    // Every day of a visit that the diary lacks is uncertain. One that outlasts the period is a
-    // break.
+    // A gap has an uncertain day, and the diary has each of its visits if it has as many records
+    // there as the tickets. A visit that outlasts the period is a break.
     expect checked(file, start: start * 104).settled == all.filter(gap => {
+      within = file.entries.filter(it => gap.span.has(file.period.day_of(it.record.crossing.date)))
       window.outcome != :undecided
         and not gains.has(gap.span)
         and gap.breaks.is_empty()
+        and within.count(it => it.record.source == :diary) * 2 == within.size
         and gap.span.start < window.span.end
         and window.span.start < gap.span.end
     })
@@ -158,10 +160,27 @@ fn outcome(file: Dossier) -> (Text, Text) {
 const out = "03-01 leaves PT, 03-01 enters US"
 const back = "03-09 leaves US, 03-09 enters PT"
 
-test "a missing return is filled in only if the documents have it" {
-  expect outcome(easy(out, "{out}, {back}")) == ("03-01", "")
+test "a missing return is never filled in, whichever side has it" {
+  expect outcome(easy(out, "{out}, {back}")) == ("", "03-01")
   expect outcome(easy("{out}, {back}", out)) == ("", "03-01")
   expect outcome(easy(out, out)) == ("", "03-01")
+}
+
+fn visit(code: Str, leaves: Str, returns: Str) -> Text {
+  "{leaves} leaves PT, {leaves} enters {code}, {returns} leaves {code}, {returns} enters PT"
+}
+
+test "a gap is settled only if both sides have the same countries in the same order" {
+  diary = "{visit("ES", "03-01", "03-05")}, {visit("FR", "03-06", "03-09")}"
+  (tickets, is_settled) = each(
+    ("{visit("ES", "03-01", "03-07")}, {visit("FR", "03-08", "03-10")}", true),
+    ("{visit("FR", "03-01", "03-07")}, {visit("ES", "03-08", "03-10")}", false),
+    ("{visit("ES", "03-01", "03-07")}, {visit("IT", "03-08", "03-10")}", false),
+    (visit("ES", "03-01", "03-10"), false),
+    (Text(), false),
+  )
+  (settled, left) = outcome(easy(diary, tickets))
+  expect (settled != "", left == "") == (is_settled, is_settled)
 }
 
 test "two gaps that share a journey of two nights are both settled" {
@@ -174,17 +193,23 @@ test "two gaps that share a journey of two nights are both settled" {
 }
 
 test "a day that hangs on the order of stopovers is left, and isn't ruled on again" {
-  stopovers = "03-01 leaves PT, 03-01 enters ES, 03-01 leaves ES, 03-01 enters PR, 03-01 leaves PR, 03-02 enters PT"
-  var file = easy("", stopovers)
+  onward = "03-01 leaves PR, 03-01 enters ES, 03-01 leaves ES, 03-02 enters PT"
+  var file = easy(
+    "03-01 leaves PT, 03-01 enters PR, {onward.replace("03-01", "03-02")}",
+    "03-01 leaves PT, 03-01 enters PR, {onward}",
+  )
   file.rule.allows_overnight = true
   expect outcome(file) == ("03-01", "03-02")
   expect outcome(checked(file).file) == ("", "03-02")
 }
 
-// Without the crossings of February 25, the diary fits better with her in Spain for those days.
+// Once the visit is a day trip, the diary fits better with her living in Spain around it.
 fn reaches_a_certain_day() -> Dossier {
   ends = "02-16 enters PT, 03-01 leaves PT"
-  easy("{ends}, 02-16 enters ES, 02-25 leaves PT, 02-25 enters PT, 03-01 leaves ES", ends)
+  easy(
+    "{ends}, 02-16 enters ES, {visit("ES", "02-24", "02-25")}, 03-01 leaves ES",
+    "{ends}, {visit("ES", "02-25", "02-25")}",
+  )
 }
 
 test "a gap is left if following the documents there would change a certain day" {
@@ -194,26 +219,28 @@ test "a gap is left if following the documents there would change a certain day"
   day = file.period.day_of(date("2025-02-20"))
   expect found.verdicts[day] == :qualifying
   expect reconcile(by_hand(file, gap)).verdicts[day] == :uncertain
-  expect outcome(file) == ("", "01-01 02-25 03-01")
+  expect outcome(file) == ("", "01-01 02-24 03-01")
 }
 
 test "such a gap doesn't hold up the others" {
   var file = reaches_a_certain_day()
-  trips = "04-01 leaves PT, 04-01 enters ES, 04-03 leaves ES, 04-03 enters PT"
-  for crossing in crossings(trips) { file.add(Record { source: :ticket, crossing }) }
-  for crossing in crossings("{trips}, {trips.replace("04-", "05-")}") {
-    file.add(Record { source: :diary, crossing })
+  for (source, returns) in [(Source.ticket, "05-03"), (Source.diary, "05-04")] {
+    for crossing in crossings("{visit("ES", "04-01", "04-03")}, {visit("ES", "05-01", returns)}") {
+      file.add(Record { source, crossing })
+    }
   }
 
-  expect outcome(file) == ("05-01", "01-01 02-25 03-01")
+  expect outcome(file) == ("05-03", "01-01 02-24 03-01")
 }
 
-// The lone crossings on January 5 are read by what follows the journey of two nights.
+// The diary's stopovers on February 12 are read by what follows the journey of two nights.
 fn reaches_its_neighbor() -> Dossier {
-  both = "01-04 leaves US, 01-05 enters PT, 01-05 leaves PT, 01-05 leaves US, 01-07 enters PT"
-  before = "01-04 leaves PT, 01-04 enters US, 01-05 enters US"
-  after = "01-07 leaves PT, 01-07 enters ES, 01-07 leaves ES, 01-08 enters US"
-  easy("{both}, {back}", "{before}, {both}, {after}, {back}")
+  there = "02-10 leaves PT, 02-10 enters US, 02-11 leaves US, 02-11 enters PR"
+  nights = "02-12 leaves PR, 02-14 enters US, 02-14 leaves US, 02-14 enters PR"
+  easy(
+    "{there.replace("02-10", "02-12").replace("02-11", "02-12")}, {nights}, 02-15 leaves PR, 02-15 enters PT",
+    "{there}, {nights}, 02-14 leaves PR, 02-14 enters PT",
+  )
 }
 
 test "a gap that would widen its neighbor is settled only along with that one" {
@@ -223,18 +250,21 @@ test "a gap that would widen its neighbor is settled only along with that one" {
   expect gaps.find(reconcile(by_hand(file, second))).gaps[0].span.end > first.span.end
   expect not can_clear(file, found, [second])
   expect clear(file, found, [second], "", today).file == file
-  expect outcome(file) == ("01-01 01-07", "")
+  expect outcome(file) == ("02-10 02-14", "")
 }
 
-// Either date's crossings keep her in Portugal, but with neither she's read as in Spain.
+// Either visit keeps her in Portugal, but once both are day trips she's read as in Spain.
 fn reach_only_together() -> Dossier {
   ends = "02-16 enters PT, 02-27 leaves PT"
-  middle = "02-23 leaves PT, 02-23 enters PT, 02-25 leaves PT, 02-25 enters PT"
-  easy("{ends}, 02-16 enters ES, {middle}, 02-27 leaves ES", ends)
+  visits = "{visit("ES", "02-20", "02-21")}, {visit("ES", "02-24", "02-25")}"
+  easy(
+    "{ends}, 02-16 enters ES, {visits}, 02-27 leaves ES",
+    "{ends}, {visit("ES", "02-21", "02-21")}, {visit("ES", "02-25", "02-25")}",
+  )
 }
 
 test "of two gaps that would change a certain day together, only the earlier is settled" {
-  expect outcome(reach_only_together()) == ("02-23", "01-01 02-25 02-27")
+  expect outcome(reach_only_together()) == ("02-20", "01-01 02-24 02-27")
 }
 
 // Generated travels are hardly ever this tangled, so it's here that a slip in `is_fenced` shows.
@@ -257,22 +287,24 @@ test "clearing does no harm when one of those clients has one more crossing" {
   }
 }
 
-// With the day trip of March 17, the diary's March 15 is read the other way round.
-test "a date with one journey doesn't fence a gap by itself, if it's beside a break" {
+// With one stopover fewer on February 13, the diary's lone departures are read the other way round.
+test "a date with one journey on just one side of a gap doesn't fence it" {
+  both = "02-10 leaves PT, 02-10 enters ES, 02-10 enters PR, 02-11 leaves PR, 02-13 enters ES, 02-19 leaves US, 02-19 enters PR"
   file = easy(
-    "03-13 leaves US, 03-15 enters ES, 03-15 leaves US, 03-19 enters ES, 03-19 leaves ES",
-    "03-15 enters ES, 03-15 leaves ES, 03-17 leaves ES, 03-17 enters ES, 03-17 leaves US, 03-17 enters US, 03-19 leaves ES",
+    "{both}, 02-11 leaves ES, 02-13 leaves ES, 02-13 enters PR, 02-13 leaves PR, 02-15 enters US",
+    "{both}, 02-10 leaves ES, 02-14 leaves ES, 02-14 enters PR, 02-14 leaves PR, 02-16 enters US",
   )
-  expect first_dates(file, offered_in(file, reconcile(file), 0)) == "03-17"
-  expect outcome(file) == ("", "01-01 03-17 03-19")
+  expect first_dates(file, offered_in(file, reconcile(file), 0)) == "02-13"
+  expect outcome(file) == ("", "02-10 02-13 02-19")
 }
 
 test "a commuter's gaps are offered without being tried, and a year of them is cleared in good time" {
   set_time_limit(120s)
   var file = easy("12-31 enters FR", "")
-  for day in 1..364 {
-    on = file.period.date_of(day)
-    for source in [Source.ticket, Source.diary][..1 + day % 2] {
+  for trip in 1..121 {
+    // The diary has each day trip a day late.
+    for source in [Source.ticket, Source.diary] {
+      on = file.period.date_of(trip * 3 + Int(source == :diary))
       for country in [Country.portugal, Country.spain] {
         for direction in Direction.all {
           file.add(Record { source, crossing: Crossing { date: on, direction, country } })
@@ -283,6 +315,6 @@ test "a commuter's gaps are offered without being tried, and a year of them is c
 
   found = reconcile(file)
   offered = offered_in(file, found, 0)
-  expect offered.size == 181 and offered.all(it => is_fenced(found, it))
+  expect offered.size == 119 and offered.all(it => is_fenced(found, it))
   expect clear(file, found, offered, "", today).settled == offered
 }

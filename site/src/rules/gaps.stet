@@ -1,9 +1,10 @@
 // Finds the stretches where the two sides don't agree, and weighs each against the threshold.
 import time { Date, Year }
 import ./counting { Outcome, Tally, Threshold }
+import ./countries { Country }
 import ./period { Period, Span }
 import ./reconciliation { Reconciliation, Window }
-import ./records { Crossing, Side }
+import ./records { Crossing, Direction, Side }
 import ./route { Leg }
 import ./set_aside { SetAside }
 import ./trips { Pair }
@@ -24,6 +25,8 @@ pub data Gap {
   unordered: List<Date>,
   set_aside: List<SetAside>,
   silenced: List<Side>,
+  // Whether both sides have her leave and enter the same countries there, in the same order.
+  has_one_route: Bool,
 }
 
 pub fn Gap.ends(self) -> List<Crossing> { @pairs.flat_map(it => it.ends()) }
@@ -77,6 +80,10 @@ pub fn find(found: Reconciliation) -> Findings {
   // It has each record that a ruling has set aside within its dates.
   claim every gap in result.gaps { has_its_set_aside(found, gap.span, gap.set_aside) }
 
+  claim every gap in result.gaps {
+    gap.has_one_route == (route_in(found, gap.span, :diary) == route_in(found, gap.span, :documents))
+  }
+
   spans = disputed_spans(found)
   (diary, documents) =
     (trips.trips_along(found.diary.legs), trips.trips_along(found.documents.legs))
@@ -92,6 +99,7 @@ pub fn find(found: Reconciliation) -> Findings {
       unordered: unordered_in(found, span),
       silenced: Side.all.filter(side => is_silenced(found, span, side, overruled)),
       set_aside: overruled,
+      has_one_route: route_in(found, span, :diary) == route_in(found, span, :documents),
     }
   })
 
@@ -115,7 +123,11 @@ fn set_aside_in(found: Reconciliation, span: Span, side: Side) -> List<SetAside>
 }
 
 fn crossings_in(found: Reconciliation, span: Span, side: Side) -> List<Crossing> {
-  found.account(side).crossings().filter(it => span.has(found.period.day_of(it.date)))
+  found.account(side).legs[1..].filter(it => span.has(found.period.day_of(it.from.date))).map(it => it.from)
+}
+
+fn route_in(found: Reconciliation, span: Span, side: Side) -> List<(Direction, Country)> {
+  crossings_in(found, span, side).map(it => (it.direction, it.country))
 }
 
 fn is_silenced(found: Reconciliation, span: Span, side: Side, overruled: [SetAside]) -> Bool {

@@ -5,12 +5,13 @@ import ./dossier { Dossier }
 import ./helpers { date, dossier_of }
 import ./period { Period }
 import ./reconciliation { Reconciliation }
-import ./records { Record }
+import ./records { Crossing, Record }
 
 pub type Small = Int where 0 <= it <= 7
 
-// A visit to America. The diary lacks it unless it's agreed, which leaves its days uncertain.
-pub data Visit { after: Small, nights: Small, is_agreed: Bool }
+// A visit to America. Its days are uncertain if the diary lacks it, or has her back the same day.
+pub type Told = agreed | lacking | as_a_day_trip
+pub data Visit { after: Small, nights: Small, in_diary: Told }
 
 // A period of up to three years, which may begin or end at the very edge of a year or on a leap
 // day.
@@ -46,7 +47,10 @@ pub fn Story.file(self) -> Dossier {
       flown = file.period.date_of(on)
       for crossing in [records.departure(flown, from), records.arrival(flown, to)] {
         file.add(Record { source: :ticket, crossing })
-        if visit.is_agreed { file.add(Record { source: :diary, crossing }) }
+        noted = if visit.in_diary == :agreed { flown } else { file.period.date_of(leaves) }
+        if visit.in_diary != :lacking {
+          file.add(Record { source: :diary, crossing: Crossing { ..crossing, date: noted } })
+        }
       }
     }
   }

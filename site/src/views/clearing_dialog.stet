@@ -20,8 +20,8 @@ pub view ClearingDialog() {
       <hgroup>
         <h2 id="clearing-title">"Clear the harmless gaps"</h2>
         <p>
-          "The documents are followed, and the diary is set aside where it differs. "
-          "Each gap gets a ruling of its own, which you can reopen later."
+          "Where both accounts have the same trips and just the dates differ, the documents' dates are followed. "
+          "Each such gap gets a ruling of its own, which you can reopen later. The others are left for you."
         </p>
       </hgroup>
       <label>"Reason, for the file" <input value={edit @reason} placeholder={usual_reason}/></label>

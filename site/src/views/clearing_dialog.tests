@@ -133,11 +133,8 @@ test "a gap that bears on the tax year is left, and the year's figures don't cha
 
 // The last window has least of the diary's visit. Without it, the first of 366 days is the best.
 test "the window stays where it is, though another has become the best" {
-  tab = open_ada(2023, "PT", 2024, "PT", [
-    "PT, 2024-12-31, ES, 2024-12-31",
-    "ES, 2024-12-31, PT, 2024-12-31",
-  ])
-  paste_rows(tab, "diary, PT, 2023-12-20, US, 2023-12-20\ndiary, US, 2024-01-02, PT, 2024-01-02")
+  tab = open_ada(2023, "PT", 2024, "PT", ["PT, 2023-02-20, US, 2023-02-20"])
+  paste_rows(tab, "diary, US, 2024-01-02, PT, 2024-01-02\nticket, US, 2023-02-28, PT, 2023-02-28")
   expect window_shown(tab) == "Jan 1 – Dec 31, 2024: Met 364 366"
   clear(tab)
   expect window_shown(tab) == "Jan 1 – Dec 31, 2024: Met 366 366"
