@@ -18,7 +18,8 @@ live overruled = Set.of(desk.findings.gaps.flat_map(gap => Side.all.flat_map(sid
 })))
 
 fn dates_on(pair: Pair, side: Side) -> Text {
-  pair.on(side).map(wording.trip_dates) else if @overruled.has((pair, side)) { "Set aside" } else { "—" }
+  pair.on(side).map(wording.trip_dates)
+    else if @overruled.has((pair, side)) { "Set aside" } else { "—" }
 }
 
 fn line_for(file: Dossier, id: Int, pair: Pair) -> Line {

@@ -1,0 +1,77 @@
+// The order in which a date's stopovers are listed, wherever the page lists them.
+import test_tabs { BrowserTab, css, open_tab }
+import ../helpers { counts, new_client, paste_rows }
+
+with test_tabs
+
+const journeys: List<Text> = [
+  "PT, 2024-06-01, GB, 2024-06-01",
+  "GB, 2024-06-01, CA, 2024-06-01",
+  "CA, 2024-06-01, US, 2024-06-01",
+  "US, 2024-08-01, PT, 2024-08-01",
+]
+
+const routes: List<Text> = [
+  "Portugal → United Kingdom",
+  "United Kingdom → Canada",
+  "Canada → United States",
+  "United States → Portugal",
+]
+
+fn paste_as(tab: BrowserTab, source: Str, rows: [Text]) {
+  paste_rows(tab, rows.map(it => "{source}, {it}").join("\n"))
+}
+
+fn open_diary(rows: [Text]) -> BrowserTab {
+  tab = open_tab("/")
+  new_client(tab, "Ada")
+  paste_as(tab, "diary", rows)
+  tab
+}
+
+fn trips(tab: BrowserTab) -> List<Text> { tab.texts(css("#trips tbody tr > :first-child")) }
+
+fn statuses(tab: BrowserTab) -> List<Text> { tab.texts(css("#trips .badge")) }
+
+fn stays(tab: BrowserTab) -> List<Text> {
+  tab.texts(css("#stays tbody tr > *")).chunks(4).map(it => it.join(" | ").replace(", 2024", ""))
+}
+
+// A stamp for each end of each journey.
+fn as_stamps(rows: [Text]) -> List<Text> {
+  rows.flat_map(row => {
+    [from, leaves, to, lands] = row.split(',').list() else panic("{row} isn't a journey")
+    ["{from},{leaves}", ",,{to},{lands}"]
+  })
+}
+
+test "the gap, the trips and the list have just the journeys that were entered" {
+  tab = open_diary(each(journeys, journeys.reversed()))
+  if each(false, true) { tab.reload() }
+  dated = List.filled_by(4, at => (routes[at], if at < 3 { "Jun 1, 2024" } else { "Aug 1, 2024" }))
+  expect counts(tab) == "Undecided 304 366" and trips(tab) == routes
+  expect tab.texts(css(".gap .says-diary p")) == dated.map(it => "{it.0} {it.1}")
+  expect tab.texts(css("#requests p")) == dated.map(it => "Ticket or stamp for {it.0}, {it.1}")
+
+  paste_as(tab, "ticket", journeys[..1])
+  expect trips(tab) == routes and statuses(tab)[0] == "Agreed"
+}
+
+test "tickets or lone stamps agree with those journeys, and the stays are in their order" {
+  tab = open_diary(journeys)
+  (source, rows) = each(
+    ("ticket", journeys),
+    ("stamp", as_stamps(journeys)),
+    ("stamp", as_stamps(journeys).sorted()),
+  )
+  paste_as(tab, source, rows)
+  expect counts(tab) == "Not met 304 304" and tab.count(css(".gap")) == 0
+  expect trips(tab) == routes and statuses(tab) == List.filled(4, Text("Agreed"))
+  expect stays(tab) == [
+    "Portugal |  | Jun 1 | 152",
+    "United Kingdom | Jun 1 | Jun 1 | 0",
+    "Canada | Jun 1 | Jun 1 | 0",
+    "United States | Jun 1 | Aug 1 | 60",
+    "Portugal | Aug 1 |  | 152",
+  ]
+}
