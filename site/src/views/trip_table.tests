@@ -75,3 +75,25 @@ test "tickets or lone stamps agree with those journeys, and the stays are in the
     "Portugal | Aug 1 |  | 152",
   ]
 }
+
+// The first flight or the last may be overnight, or neither.
+test "any route through three stopovers is listed as it was entered, in whatever order the rows come" {
+  set_time_limit(120s)
+  var stops: List<(Str, Str)> = [("CA", "Canada"), ("FR", "France"), ("IS", "Iceland")]
+  route = [("PT", "Portugal")].list()
+    + [stops.remove(each(0..3)), stops.remove(each(0..2)), stops.remove(0)].list()
+    + [("US", "United States")]
+  overnight = each(0, 3, 4)
+  rows = List.filled_by(4, at => {
+    (leaves, lands) = (1 + Int(at > overnight), 1 + Int(at >= overnight))
+    "{route[at].0}, 2024-06-0{leaves}, {route[at + 1].0}, 2024-06-0{lands}"
+  })
+
+  tab = open_diary([rows[2], journeys[3], rows[0], rows[3], rows[1]])
+  entered = List.filled_by(4, at => "{route[at].1} → {route[at + 1].1}") + [routes[3]]
+  expect trips(tab) == entered
+
+  paste_as(tab, "stamp", as_stamps(rows + [journeys[3]]).sorted())
+  expect trips(tab) == entered and statuses(tab).all(it => it == "Agreed")
+  expect stays(tab).map(it => it.cut_text(" | ").0) == route.map(it => it.1) + ["Portugal"]
+}
