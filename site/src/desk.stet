@@ -97,10 +97,10 @@ pub fn step_forward() {
   if @history.redo(edit version) { save(it => it = copy version) }
 }
 
-// Returns how many of the records were new.
-pub fn add(entered: [Record]) -> Int {
+// Takes the records of each journey or lone end, and returns how many were new.
+pub fn add(entered: [List<Record>]) -> Int {
   before = @file.entries.size
-  change(it => for record in entered { it.add(record) })
+  change(it => for ends in entered { it.add_travel(ends) })
   @file.entries.size - before
 }
 

@@ -3,6 +3,7 @@ import ./journey { Journey, Mistake }
 import ./rules/dossier { Decision, Dossier }
 import ./rules/gaps { Gap }
 import ./rules/records { Crossing, Side }
+import ./rules/route { Leg }
 import ./rules/settling
 
 pub data RulingForm { ticked: List<Crossing>, adds_trip: Bool, trip: Journey, reason: Text = "" }
@@ -48,5 +49,5 @@ pub fn RulingForm.decision(self, file: Dossier, gap: Gap) -> Decision {
     fail Mistake { message: "This would change nothing. Untick a record, or add what's missing." }
   }
 
-  decided
+  Decision { ..decided, journey: if added is [from, to] { Leg { from, to } } else { none } }
 }

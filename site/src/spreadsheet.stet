@@ -5,10 +5,10 @@ import ./journey { Ends, Journey, Mistake }
 import ./rules/period { Period }
 import ./rules/records { Record, Source }
 
-// Either all of the rows are read, or the first that's wrong is named.
-pub fn read_records(text: Str, covered: Period) -> List<Record> {
+// Gives each row's records. Either all of the rows are read, or the first that's wrong is named.
+pub fn read_rows(text: Str, covered: Period) -> List<List<Record>> {
   separator: csv.Separator = if text.has('\t') { '\t' } else { ',' }
-  var found = List<Record>()
+  var found = List<List<Record>>()
 
   // Each line is read by itself, so that a quoted cell can't run on and swallow the rows below it.
   for at, line in text.lines() {
@@ -22,7 +22,7 @@ pub fn read_records(text: Str, covered: Period) -> List<Record> {
       fail Mistake { message: "Line {at + 1}: {mistake.message}" }
     }
 
-    found.extend(read)
+    found.push(read)
   }
 
   if found.is_empty() { fail Mistake { message: "There are no rows to add." } }

@@ -4,14 +4,14 @@ import ./rules/helpers { crossings, year }
 with Intl = messages.English {}
 
 fn mistake_in(text: Str) -> Text {
-  _ = read_records(text, year()) catch mistake { return mistake.message }
+  _ = read_rows(text, year()) catch mistake { return mistake.message }
   "none"
 }
 
 test "rows are read with commas or tabs, with or without a heading, and with either end blank" {
   rows = "Diary, US, 2025-03-01, Portugal, 2025-03-02, Late, again\n\nstamp,,,PT,2025-03-02\nSTAMP,PT,2025-04-01"
   text = each(rows, "Source,From,Left,To,Arrived\n{rows}\n,,,,\n", rows.replace(",", "\t"))
-  found = read_records(text, year())
+  found = read_rows(text, year()).flatten()
   expect found.map(it => it.crossing)
     == crossings("03-01 leaves US, 03-02 enters PT, 03-02 enters PT, 04-01 leaves PT")
   expect found.map(it => it.source) == [:diary, :diary, :stamp, :stamp]
@@ -32,7 +32,7 @@ test "a bad row is named by its line" {
 test "no text makes the reader panic" (text: Text) { _ = mistake_in(text) }
 
 test "a note can be quoted within its line" {
-  found = read_records(`diary,PT,2025-03-01,,,"Family, then ""work"""`, year())
+  found = read_rows(`diary,PT,2025-03-01,,,"Family, then ""work"""`, year()).flatten()
   expect found.map(it => it.note) == [`Family, then "work"`]
 }
 
@@ -63,6 +63,6 @@ test "a paste is refused, or else every line gives its records" (
     expected += ["{on} PT", "{on} ES"]
   }
 
-  found = read_records(text, year()) catch _ { return }
+  found = read_rows(text, year()).flatten() catch _ { return }
   expect found.map(it => "{it.crossing.date} {it.crossing.country.code}") == expected
 }

@@ -51,7 +51,7 @@ pub spec fn follows_in(chosen: [Gap], before: Reconciliation, after: Reconciliat
 spec fn has_rulings_on(chosen: [Gap], before: Dossier, after: Dossier, reason: Str) -> Bool {
   (after.client, after.period, after.rule, after.tax_year)
       == (before.client, before.period, before.rule, before.tax_year)
-    and after.entries == before.entries
+    and (after.entries, after.links) == (before.entries, before.links)
     and after.rulings.size == before.rulings.size + chosen.size
     and after.rulings[..before.rulings.size] == before.rulings
     and every at, gap in chosen {

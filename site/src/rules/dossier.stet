@@ -4,12 +4,22 @@ import time { Date }
 import ./counting { Rule }
 import ./period { Period }
 import ./records { Crossing, Record, Side }
+import ./route { Leg }
 import ./tax_year { TaxYear }
 
 pub data Entry { key id: Int, record: Record }
 
-// What the adviser has decided did happen, what didn't, and why.
-pub data Decision { confirmed: List<Crossing>, rejected: List<Crossing> = [], reason: Text = "" }
+// The ids of the two ends of a journey that was entered whole. They outlast a correction.
+pub data Link { departure: Int, arrival: Int }
+
+// What the adviser has decided did happen, what didn't, and why. `journey` is one that she typed
+// whole.
+pub data Decision {
+  confirmed: List<Crossing>,
+  rejected: List<Crossing> = [],
+  reason: Text = "",
+  journey: Leg? = none,
+}
 
 // A ruling sets records aside by their ids, so one that's entered later is never overruled unseen.
 pub data Ruling {
@@ -18,6 +28,7 @@ pub data Ruling {
   confirmed: List<Crossing>,
   set_aside: List<Int>,
   reason: Text,
+  journey: Leg? = none,
 }
 
 pub type Dossier {
@@ -27,6 +38,8 @@ pub type Dossier {
   pub readonly tax_year: TaxYear? = none,
   pub readonly entries: List<Entry> = [],
   pub readonly rulings: List<Ruling> = [],
+  // This is none in a file from before they were kept, so read it by `whole`.
+  pub readonly links: List<Link>? = none,
   next_id: Int = 1,
 }
   claim if @tax_year is some(chosen) { @period.touches(chosen.year) }
@@ -50,7 +63,7 @@ pub Dossier is Json { is_saved = true }
 pub fn Dossier.new(client: Str, period: Period, rule: Rule) -> Dossier {
   claim result.entries.is_empty() and result.rulings.is_empty()
 
-  Dossier { client, period, rule }
+  Dossier { client, period, rule, links: some([]) }
 }
 
 // A tax year that the new period misses is cleared, and its maximum with it.
@@ -105,6 +118,34 @@ pub fn Dossier.crossings(self, side: Side) -> List<Crossing> {
   own + @rulings.flat_map(it => it.confirmed)
 }
 
+// An older file shows its journeys only by their ends' having been added one after the other.
+// That's not trusted of stamps, which come singly.
+fn Dossier.whole(self) -> List<Link> {
+  if @links is some(kept) { return kept }
+  var found = List<Link>()
+  for at in 1..@entries.size {
+    (left, landed) = (@entries[at - 1], @entries[at])
+    if landed.id == left.id + 1
+        and (left.record.crossing.direction, landed.record.crossing.direction)
+          == (:departure, :arrival)
+        and landed.record == Record { ..left.record, crossing: landed.record.crossing }
+        and left.record.source != :stamp {
+      found.push(Link { departure: left.id, arrival: landed.id })
+    }
+  }
+
+  found
+}
+
+// The side's journeys that were entered whole and are in force, and those typed into rulings.
+pub fn Dossier.journeys(self, side: Side) -> List<Leg> {
+  own = @in_force().filter(it => it.record.source.side == side)
+  ends = Map.of(own, it => (it.id, it.record.crossing))
+  entered = @whole()
+    .filter_map(it => Leg { from: try ends.get(it.departure), to: try ends.get(it.arrival) })
+  (entered + @rulings.filter_map(it => it.journey)).filter(it => it.place() is :journey(_, _, _))
+}
+
 pub fn Dossier.has_records_in_period(self, side: Side) -> Bool {
   @entries.any(it => it.record.source.side == side and @period.has(it.record.crossing.date))
 }
@@ -150,6 +191,22 @@ pub fn Dossier.add(edit self, record: Record) -> ignorable Bool {
   @entries.push(Entry { id: @next_id, record })
   @next_id += 1
   true
+}
+
+// Adds a journey's two ends, or a lone one. A journey is noted as whole even if its ends are
+// repeats.
+pub fn Dossier.add_travel(edit self, ends: [Record]) {
+  if @links is none { @links = @whole() }
+  var ids = List<Int>()
+  for record in ends {
+    ids.push(
+      if @add(record) { @next_id - 1 } else { @twin_of(record)?.id else panic("it's a repeat") }
+    )
+  }
+
+  [departure, arrival] = ids else return
+  link = Link { departure, arrival }
+  if edit @links is some(kept) and not kept.has(link) { kept.push(link) }
 }
 
 // Any change but one to the note reopens the rulings that rested on the record.
@@ -218,6 +275,7 @@ pub fn Dossier.settle(edit self, decision: Decision, today: Date) {
     confirmed: decision.confirmed,
     set_aside,
     reason: decision.reason,
+    journey: decision.journey,
   })
 
   @next_id += 1

@@ -1,4 +1,5 @@
 import ./helpers { crossings, date, dossier_of }
+import ./records { Source }
 
 const by_diary = "03-01 leaves PT"
 const by_ticket = "03-04 leaves PT"
@@ -74,4 +75,43 @@ test "a tax year reads back, unless its year or its maximum is out of range" {
   expect json.try_decode<Dossier>(text) == file
   expect json.try_decode<Dossier>(text.replace(`"year":2025`, `"year":2024`)) is none
   expect json.try_decode<Dossier>(text.replace("130000", "0")) is none
+}
+
+const flight = "03-01 leaves PT, 03-02 enters US"
+
+fn records_of(source: Source, text: Str) -> List<Record> {
+  crossings(text).map(crossing => Record { source, crossing })
+}
+
+fn journeys_of(file: Dossier) -> List<List<Crossing>> {
+  Side.all.flat_map(side => file.journeys(side)).map(it => [it.from, it.to].list())
+}
+
+test "a journey is whole only once it's been entered so, which may be as a repeat" {
+  var file = dossier_of("", "")
+  for record in records_of(:diary, flight) { file.add_travel([record]) }
+  expect journeys_of(file) == []
+  for _ in 0..2 { file.add_travel(records_of(:diary, flight)) }
+  expect journeys_of(file) == [crossings(flight)] and file.entries.size == 2
+  expect file.journeys(:documents) == []
+  expect json.try_decode<Dossier>(json.encode(file)) == file
+}
+
+test "a journey stays whole when an end is corrected, but not while one is set aside or gone" {
+  var file = dossier_of("", "")
+  file.add_travel(records_of(:ticket, flight))
+  file.correct(2, records_of(:ticket, "03-02 enters CA")[0])
+  expect journeys_of(file) == [crossings(flight.replace("US", "CA"))]
+  file.settle(Decision { confirmed: [], rejected: crossings(by_diary) }, date("2026-01-05"))
+  expect journeys_of(file) == []
+  file.remove(1)
+  expect journeys_of(file) == []
+}
+
+test "an older file's journeys are the ends that were added together, and later lone ends aren't" {
+  made = dossier_of(flight, "03-05 enters ES, 03-07 leaves ES", stamps: flight)
+  var file = json.decode<Dossier>(json.encode(made).replace(`"links":[],`, ""))
+  expect file.links is none and journeys_of(file) == [crossings(flight)]
+  for record in records_of(:ticket, flight) { file.add_travel([record]) }
+  expect journeys_of(file) == [crossings(flight)]
 }

@@ -18,12 +18,13 @@ pub view PasteDialog() {
 
   fn add() {
     if not desk.catch_up() { return }
-    read = spreadsheet.read_records(@text, desk.file.period) catch mistake {
+    rows = spreadsheet.read_rows(@text, desk.file.period) catch mistake {
       @problem = mistake.message
       return
     }
 
-    added = desk.add(read)
+    added = desk.add(rows)
+    read = rows.flatten()
     repeats = if added < read.size {
       " Skipped {(read.size - added).with_noun("repeat", "repeats")}."
     } else {

@@ -48,7 +48,7 @@ pub view RecordDialog(id: Int?, first_source: Source, first_trip: Journey, first
     if id is some(corrected) {
       announce("Corrected the record.", reopened: desk.correct(corrected, typed[0]))
     } else {
-      announce("Added {desk.add(typed).with_noun("record", "records")}.")
+      announce("Added {desk.add([typed]).with_noun("record", "records")}.")
     }
 
     true
