@@ -66,7 +66,12 @@ pub fn sequence(covered: Period, gap: Gap, broken: Break) -> Text {
     event(leg.to)
   }
 
-  between = if gap.set_aside_in(broken).is_empty() { "nothing" } else { "only what a ruling set aside" }
+  between = if gap.set_aside_in(broken).is_empty() {
+    "nothing"
+  } else {
+    "only what a ruling set aside"
+  }
+
   "The client {from}, and next {to}, with {between} in between."
 }
 

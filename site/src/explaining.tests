@@ -34,8 +34,7 @@ test "leaving a country twice is impossible" {
 test "the end of the period isn't described as a departure" {
   out = "12-20 leaves PT, 12-20 enters US"
   gap = only_gap(out, out)
-  expect sequence(year(), gap, gap.breaks[0])
-    .contains("next ends the period in Portugal")
+  expect sequence(year(), gap, gap.breaks[0]).contains("next ends the period in Portugal")
 }
 
 // Reads journeys that take no night, as in "03-01 PT US, 03-10 US PT". A lone end has a ? beside

@@ -82,7 +82,7 @@ fn breaks_of(found: Reconciliation, side: Side) -> List<route.Leg> {
 
 // The countries that she leaves and enters, in order.
 fn route_of(found: Reconciliation, side: Side) -> List<(Direction, Country)> {
-  found.account(side).legs.map(it => (it.to.direction, it.to.country))
+  found.account(side).listed.map(it => (it.to.direction, it.to.country))
 }
 
 // The gaps that share a day with this one, each with its verdicts, its breaks and each side's

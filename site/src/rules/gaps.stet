@@ -27,9 +27,14 @@ pub data Gap {
   silenced: List<Side>,
   // Whether both sides have her leave and enter the same countries there, in the same order.
   has_one_route: Bool,
+  // A disputed journey of two nights can have an end in the next gap, to be ruled on there.
+  beyond: List<Crossing>,
 }
 
-pub fn Gap.ends(self) -> List<Crossing> { @pairs.flat_map(it => it.ends()) }
+// The crossings that a ruling on the gap accepts or rejects.
+pub fn Gap.ends(self) -> List<Crossing> {
+  @pairs.flat_map(it => it.ends()).filter(it => not @beyond.has(it))
+}
 
 pub fn Gap.touches(self, window: Span) -> Bool {
   claim result == any day in window.start..window.end { @span.has(day) }
@@ -81,18 +86,24 @@ pub fn find(found: Reconciliation) -> Findings {
   claim every gap in result.gaps { has_its_set_aside(found, gap.span, gap.set_aside) }
 
   claim every gap in result.gaps {
-    gap.has_one_route == (route_in(found, gap.span, :diary) == route_in(found, gap.span, :documents))
+    gap.has_one_route
+      == (route_in(found, gap.span, :diary) == route_in(found, gap.span, :documents))
   }
 
   spans = disputed_spans(found)
   (diary, documents) =
-    (trips.trips_along(found.diary.legs), trips.trips_along(found.documents.legs))
+    (trips.trips_along(found.diary.listed), trips.trips_along(found.documents.listed))
   pairs = trips.pair_up(found.period, diary, documents, spans)
   gaps = spans.map(span => {
+    within = trips.touching(pairs, found.period, span)
     overruled = set_aside_in(found, span, :diary) + set_aside_in(found, span, :documents)
     Gap {
       span,
-      pairs: trips.touching(pairs, found.period, span),
+      beyond: within
+        .filter(it => it.diary != it.documents)
+        .flat_map(it => it.ends())
+        .filter(it => not span.has(found.period.day_of(it.date))),
+      pairs: within,
       breaks: breaks_in(found, span),
       ties: legs_in(found.period, span, found.diary.ties.legs, found.documents.ties.legs),
       middles: legs_in(found.period, span, found.diary.ties.middles, found.documents.ties.middles),
@@ -123,7 +134,9 @@ fn set_aside_in(found: Reconciliation, span: Span, side: Side) -> List<SetAside>
 }
 
 fn crossings_in(found: Reconciliation, span: Span, side: Side) -> List<Crossing> {
-  found.account(side).legs[1..].filter(it => span.has(found.period.day_of(it.from.date))).map(it => it.from)
+  found.account(side).listed[1..]
+    .filter(it => span.has(found.period.day_of(it.from.date)))
+    .map(it => it.from)
 }
 
 fn route_in(found: Reconciliation, span: Span, side: Side) -> List<(Direction, Country)> {
@@ -137,7 +150,7 @@ fn is_silenced(found: Reconciliation, span: Span, side: Side, overruled: [SetAsi
 
 pub spec fn has_its_trips(found: Reconciliation, span: Span, pairs: [Pair]) -> Bool {
   (diary, documents) =
-    (trips.trips_along(found.diary.legs), trips.trips_along(found.documents.legs))
+    (trips.trips_along(found.diary.listed), trips.trips_along(found.documents.listed))
   (every trip in diary {
     not trip.touches(found.period, span) or pairs.any(it => it.diary == trip)
   })
@@ -180,14 +193,14 @@ fn is_broken_in(period: Period, span: Span, leg: Leg) -> Bool {
 }
 
 pub spec fn has_its_breaks(found: Reconciliation, span: Span, breaks: [Break]) -> Bool {
-  (every leg in found.diary.legs + found.documents.legs {
+  (every leg in found.diary.listed + found.documents.listed {
     not is_broken_in(found.period, span, leg) or breaks.any(it => it.leg == leg)
   })
     and every broken in breaks {
       is_broken_in(found.period, span, broken.leg)
         and not broken.sides.is_empty()
         and broken.sides
-          == sides_with(found.diary.legs.has(broken.leg), found.documents.legs.has(broken.leg))
+          == sides_with(found.diary.listed.has(broken.leg), found.documents.listed.has(broken.leg))
     }
 }
 
@@ -201,8 +214,8 @@ table sides_with(in_diary: Bool, in_documents: Bool) -> List<Side> {
 fn breaks_in(found: Reconciliation, span: Span) -> List<Break> {
   claim has_its_breaks(found, span, result)
 
-  diary = found.diary.legs.filter(leg => is_broken_in(found.period, span, leg))
-  documents = found.documents.legs.filter(leg => is_broken_in(found.period, span, leg))
+  diary = found.diary.listed.filter(leg => is_broken_in(found.period, span, leg))
+  documents = found.documents.listed.filter(leg => is_broken_in(found.period, span, leg))
   merged(diary, documents)
 }
 

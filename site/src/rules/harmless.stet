@@ -103,7 +103,7 @@ pub proof fn clearing_fills_in_no_missing_trip(
 
   require every stake in stakes { all.has(stake.gap) }
   require clearing.clear(file, before, offered, reason, today) returns _
-  require before.account(side).legs.has(leg) and leg.place() == :unknown
+  require before.account(side).listed.has(leg) and leg.place() == :unknown
   require calendar.covers(before.period, leg, day)
 
   spec cleared = clearing.clear(file, before, offered, reason, today)

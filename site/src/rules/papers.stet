@@ -86,7 +86,7 @@ pub proof fn no_missing_trip_is_left_off(
   day: Int,
 ) {
   require found.windows.has(window) and window.outcome == :undecided and window.span.has(day)
-  require found.account(side).legs.has(leg) and leg.hides_a_trip()
+  require found.account(side).listed.has(leg) and leg.hides_a_trip()
   require calendar.covers(found.period, leg, day)
 
   spec all = gaps.find(found).gaps
@@ -113,7 +113,7 @@ pub proof fn no_missing_trip_is_left_off(
 }
 
 proof fn is_uncertain(found: Reconciliation, side: Side, leg: Leg, day: Int) {
-  require found.account(side).legs.has(leg)
+  require found.account(side).listed.has(leg)
     and leg.hides_a_trip()
     and calendar.covers(found.period, leg, day)
   claim 0 <= day < found.verdicts.size and found.verdicts[day] == :uncertain
@@ -133,7 +133,7 @@ proof fn begins_in_the_gap(
   at: Int,
   day: Int,
 ) {
-  require found.account(side).legs.has(leg)
+  require found.account(side).listed.has(leg)
     and leg.hides_a_trip()
     and calendar.covers(found.period, leg, day)
   require every on, verdict in found.verdicts {

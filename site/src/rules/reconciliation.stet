@@ -4,26 +4,37 @@ import ./calendar { Day }
 import ./counting { Outcome, Rule, Tally, Verdict }
 import ./countries { Country }
 import ./dossier { Dossier }
+import ./listing { Told }
 import ./ordering { Ties }
 import ./period { Period, Span }
 import ./records { Crossing, Side }
 import ./route { Leg }
 import ./set_aside { SetAside }
 
-// What one side says. `recorded_on` has the dates of its own records that are in force.
+// What one side says. The counts and the gaps' dates come from `legs` and `days`.
 pub data Account {
   legs: List<Leg>,
   ties: Ties,
   days: List<Day>,
+  // The legs as they're shown (listing.stet), and their days if that's another order.
+  listed: List<Leg>,
+  reordered_days: List<Day>?,
+  // The dates of its own records that are in force.
   recorded_on: List<Date>,
   set_aside: List<SetAside>,
+}
+
+pub fn Account.listed_days(self) -> [Day] {
+  if @reordered_days is some(days) { days } else { @days }
 }
 
 pub fn Account.crossings(self) -> List<Crossing> { @legs[1..].map(it => it.from) }
 
 spec fn Account.is_laid_out(self, period: Period) -> Bool {
   route.is_joined(period, @legs)
+    and listing.is_listing_of(@listed, @legs)
     and @days.size == period.size()
+    and @listed_days().size == period.size()
     and every at, day in @days { day.places == calendar.places_on(period, @legs, at) }
 }
 
@@ -31,14 +42,23 @@ fn account(file: Dossier, side: Side) -> Account {
   legs = route.legs(file.period, file.crossings(side))
   ties = ordering.ties(file.period, legs[1..].map(it => it.from))
   own = file.in_force().filter(it => it.record.source.side == side)
+  listed = listing.in_told_order(legs, told_by(file, side), told_by(file, side.other()))
   Account {
     days: calendar.lay_out(file.period, legs, ties.legs),
+    reordered_days: if listed == legs {
+      none
+    } else {
+      calendar.lay_out(file.period, listed, ties.legs)
+    },
+    listed,
     legs,
     ties,
     recorded_on: own.map(it => it.record.crossing.date),
     set_aside: set_aside.of(file, side),
   }
 }
+
+fn told_by(file: Dossier, side: Side) -> Told { Told(file.crossings(side), file.journeys(side)) }
 
 pub data Window { span: Span, tally: Tally, outcome: Outcome }
 

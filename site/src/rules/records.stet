@@ -24,7 +24,9 @@ pub table Side | label: Str {
   documents    | "Documents"
 }
 
-pub fn Side.other(self) -> Side { if self == :diary { :documents } else { :diary } }
+pub fn Side.other(self) -> Side {
+  if self == :diary { :documents } else { :diary }
+}
 
 pub table Source | label: Str | side: Side {
   diary          | "Diary"    | :diary

@@ -26,11 +26,16 @@ pub fn points(file: Dossier, gap: Gap) -> List<Point> {
 }
 
 // A side can settle a gap only if its story holds together there, and is its own.
-pub fn can_follow(gap: Gap, side: Side) -> Bool { gap.is_unbroken(side) and not gap.silenced.has(side) }
+pub fn can_follow(gap: Gap, side: Side) -> Bool {
+  gap.is_unbroken(side) and not gap.silenced.has(side)
+}
 
 // The gap's crossings as one side has them.
 pub fn version(gap: Gap, side: Side) -> List<Crossing> {
-  gap.pairs.filter_map(it => it.on(side)).flat_map(it => it.ends())
+  gap.pairs
+    .filter_map(it => it.on(side))
+    .flat_map(it => it.ends())
+    .filter(it => not gap.beyond.has(it))
 }
 
 // `accepted` is all that the adviser says happened in the gap, including any trip that no record

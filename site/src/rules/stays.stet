@@ -173,7 +173,7 @@ fn stopovers_in(found: Reconciliation, window: Span) -> List<Stay> {
 fn stopovers_on(account: Account, covered: Period, day: Int) -> List<Stay> {
   claim every stay in result { stay.full_days == 0 }
 
-  places = account.days[day].places
+  places = account.listed_days()[day].places
   var stays = List<Stay>()
   for at, place in places {
     (is_first, is_last) = (at == 0, at == places.size - 1)

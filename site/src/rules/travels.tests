@@ -61,9 +61,8 @@ pub fn dossier_with(flights: [Flight], slip_of: fn(Int, Side) -> Slip) -> Dossie
   file.set_period(Period { ..file.period, ends_in: flights.last()?.to else :portugal })
   for at, flight in flights {
     for source in [Source.diary, Source.ticket] {
-      for crossing in told(flight, slip_of(at, source.side)) {
-        file.add(Record { source, crossing })
-      }
+      file.add_travel(told(flight, slip_of(at, source.side))
+        .map(crossing => Record { source, crossing }))
     }
   }
 

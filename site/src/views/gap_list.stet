@@ -118,7 +118,9 @@ view Comparison(gap: Gap) {
           }
           if @pairs.all(it => it.on(side) is none) {
             is_overruled = gap.set_aside.any(it => it.record.source.side == side)
-            <p class="muted">if is_overruled { "Set aside, as below" } else { "No record" }</p>
+            <p class="muted">
+              if is_overruled { "Set aside, as below" } else { "No record" }
+            </p>
           }
         </div>
       }

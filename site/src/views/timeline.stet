@@ -85,7 +85,7 @@ view Ribbons() {
 }
 
 view CountryRibbon(side: Side) {
-  live runs = drawing.runs(desk.found.account(side).days.map(drawing.country_at_end))
+  live runs = drawing.runs(desk.found.account(side).listed_days().map(drawing.country_at_end))
   live hues = drawing.hues(desk.found)
 
   <div class="ribbon" id="ribbon-{side.name}">

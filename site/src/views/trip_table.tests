@@ -1,6 +1,6 @@
 // The order in which a date's stopovers are listed, wherever the page lists them.
 import test_tabs { BrowserTab, css, open_tab }
-import ../helpers { counts, new_client, paste_rows }
+import ../helpers { counts, new_client, paste_rows, type_journey }
 
 with test_tabs
 
@@ -96,4 +96,28 @@ test "any route through three stopovers is listed as it was entered, in whatever
   paste_as(tab, "stamp", as_stamps(rows + [journeys[3]]).sorted())
   expect trips(tab) == entered and statuses(tab).all(it => it == "Agreed")
   expect stays(tab).map(it => it.cut_text(" | ").0) == route.map(it => it.1) + ["Portugal"]
+}
+
+test "journeys that are typed whole give the order too, in the form for travel or in rulings" {
+  set_time_limit(120s)
+  (opener, button) = each(("Add travel", "Save"), ("Confirm the missing trip…", "Confirm ruling"))
+  tab = open_diary(journeys[3..])
+  paste_as(tab, "ticket", journeys[3..])
+  for (from, to) in [("PT", "GB"), ("GB", "CA"), ("CA", "US")] {
+    tab.click(opener)
+    type_journey(tab, from, "2024-06-01", to, "2024-06-01")
+    tab.click(button)
+  }
+
+  expect trips(tab) == routes
+}
+
+test "the days' spreadsheet has the same order" {
+  tab = open_diary(journeys)
+  tab.click("Export")
+  tab.click("This window's days, as CSV")
+  expect tab.downloads()[0]
+    .text()
+    .lines()
+    .has("2024-06-01,Uncertain,Portugal → United Kingdom → Canada → United States,Portugal")
 }
