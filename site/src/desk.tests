@@ -413,3 +413,35 @@ test "a paste that missed another tab's change counts just its own rows, or is d
     expect tab.is_visible("Added 1 record.")
   }
 }
+
+const not_saved = "Your changes couldn't be saved on this device."
+
+fn february(source: Str) -> Text {
+  "{source}, PT, 2024-02-01, US, 2024-02-01\n{source}, US, 2024-02-20, PT, 2024-02-20"
+}
+
+fn clients_of(tab: BrowserTab) -> List<Text> {
+  tab.click("Clients")
+  names = tab.texts(css("[role=menuitemradio]"))
+  tab.press("escape")
+  names
+}
+
+test "once there's room, the next change saves all that wasn't saved, and keeps another tab's client" {
+  one = open_tab("/")
+  new_client(one, "Ada")
+  other = open_tab("/")
+  one.set_storage_full(true)
+  paste_rows(one, february("diary"))
+  expect one.screen().contains(not_saved)
+  one.set_storage_full(false)
+  new_client(other, "Bea")
+  paste_rows(one, february("ticket"))
+  for tab in [one, other] {
+    expect clients_of(tab) == ["Nora Whitlock (example)", "Ada", "Bea"]
+  }
+
+  one.reload()
+  pick(one, "Ada")
+  expect one.is_visible("Records (8)") and counts(one) == "Met 346 346"
+}
