@@ -445,3 +445,49 @@ test "once there's room, the next change saves all that wasn't saved, and keeps 
   pick(one, "Ada")
   expect one.is_visible("Records (8)") and counts(one) == "Met 346 346"
 }
+
+type Work = edits_ada | edits_nora | adds_a_client | deletes_ada
+
+// Does some work that leaves this mark in the file, unless it's a deletion.
+fn work_in(tab: BrowserTab, work: Work, mark: Str) {
+  if work == :edits_nora { pick(tab, "Nora Whitlock (example)") }
+  match work {
+    :edits_ada | :edits_nora => retype(tab, "Counting rule", "Threshold, in days", mark)
+    :adds_a_client => {
+      new_client(tab, "Client {mark}")
+      retype(tab, "Counting rule", "Threshold, in days", mark)
+    }
+    :deletes_ada => make(:client_deleted, tab)
+  }
+}
+
+test "whatever two tabs do around a failed save, both end with the work of both, and a clash is told" {
+  set_time_limit(120s)
+  (unsaved, theirs) = (Work.all[each(0..Work.all.size)], Work.all[each(0..Work.all.size)])
+  (one, other) = two_tabs()
+  one.set_storage_full(true)
+  work_in(one, unsaved, "301")
+  one.set_storage_full(false)
+  work_in(other, theirs, "302")
+  paste_rows(
+    one,
+    "stamp, , , ES, 2024-06-01, Page 303".replace(
+      "2024",
+      if unsaved is :edits_nora | :deletes_ada { "2025" } else { "2024" },
+    ),
+  )
+
+  saved = saved_by(other)
+  expect saved.contains(`"threshold":301`) == (unsaved != :deletes_ada)
+  expect saved.contains(`"threshold":302`) == (theirs != :deletes_ada)
+  expect saved.contains("Page 303") and clients_of(one) == clients_of(other)
+
+  // The tab is still on the client that it was working on.
+  if unsaved != :deletes_ada { expect one.has_text(css("#question"), "301 full days") }
+  is_clash = (unsaved, theirs) is (:edits_ada, :edits_ada | :deletes_ada)
+    | (:deletes_ada, :edits_ada)
+    | (:edits_nora, :edits_nora)
+  expect one.screen().contains("Another tab also changed") == is_clash
+  if unsaved == :deletes_ada { expect clients_of(one).has("Ada") == is_clash }
+  if theirs == :deletes_ada { expect clients_of(one).has("Ada") == is_clash }
+}
