@@ -1,8 +1,10 @@
 // The adviser's clients, which are saved in the browser, and all that follows from the open one.
+import json
 import locale
 import storage
 import time { Date }
 import extra/undo
+import widgets/toasts
 import ./dialogs
 import ./example
 import ./rules/bearing
@@ -18,8 +20,13 @@ import ./rules/records { Record }
 import ./rules/stays
 import ./rules/tax_year { TaxYear }
 
+const storage_key = "clients"
+
 live store =
-  storage.slot("clients", Clients(example.dossier()), on.outside_change: hear_other_tab())
+  storage.slot(storage_key, Clients(example.dossier()), on.outside_change: hear_other_tab())
+
+// What the browser held when a save last failed. This tab's unsaved changes were made to that.
+var stored_at_failure: Text? = none
 
 // Each tab can have its own client open.
 var open_id = @store.value.last_opened
@@ -53,15 +60,56 @@ fn hear_other_tab() {
   if @client == @last_seen { return }
   @history.clear()
   dialogs.close_if_overtaken(@last_seen, @client, @findings.gaps)
+
+  // Another tab can delete this client, and a form mustn't then be saved to the next one.
+  if @client.id != @last_seen.id { dialogs.close() }
   @last_seen = @client
 }
 
 // A tab that's frozen misses other tabs' saves. Returns false if one of those has closed the form
 // or deleted the client, so that the change in hand has to be dropped.
 pub fn catch_up() -> Bool {
-  (id, form) = (@client.id, copy dialogs.current)
+  form = copy dialogs.current
+  id = rejoin(@client.id)
   @store.read_again()
   @client.id == id and dialogs.current == form
+}
+
+// While it has unsaved changes, the slot neither takes in another tab's save nor writes over it. So
+// the two are joined here, before each change. That can renumber this tab's clients, so it returns
+// the id that this one now has.
+fn rejoin(id: Int) -> Int {
+  if not @store.has_failed { return id }
+  stored = Storage.get(:local, storage_key)
+  if stored == @stored_at_failure { return id }
+  base = read_clients(@stored_at_failure) else Clients(example.dossier())
+  merged = @store.value.merged_with(read_clients(stored) else base, base, example.dossier())
+  @open_id = merged.moved.get(@client.id) else @client.id
+  @last_seen.id = @open_id
+  @store.set(merged.clients)
+  note_failure()
+  hear_other_tab()
+  for name in merged.clashes {
+    toasts.show(
+      "Another tab also changed {name} while this one couldn't save. Each version of the file is under Clients.",
+      kind: :warning,
+      duration: 0s,
+    )
+  }
+
+  merged.moved.get(id) else id
+}
+
+fn read_clients(text: Text?) -> Clients? { json.try_decode<Clients>(try text) }
+
+fn note_failure() {
+  @stored_at_failure = if @store.has_failed { Storage.get(:local, storage_key) } else { none }
+}
+
+fn write<R: Owned>(make_change: pure fn(edit Clients) -> R) -> R {
+  answer = @store.change(make_change)
+  note_failure()
+  answer
 }
 
 pub fn slide_to(day: Int) { @window_start = day }
@@ -81,7 +129,7 @@ fn change(make_change: pure fn(edit Dossier)) {
 
 fn save(make_change: pure fn(edit Dossier)) {
   id = @client.id
-  @store.change(saved => saved.change(id, make_change))
+  write(saved => saved.change(id, make_change))
   @last_seen = @client
 }
 
@@ -154,17 +202,23 @@ pub fn set_details(name: Str, extent: Period) {
   show_best_window()
 }
 
-pub fn open_client(id: Int) {
-  @store.change(saved => saved.last_opened = id)
+pub fn open_client(chosen: Int) {
+  id = rejoin(chosen)
+  write(saved => saved.last_opened = id)
   @open_id = id
   @last_seen = @client
   @history.clear()
+  dialogs.close()
   show_best_window()
 }
 
-pub fn add_client(added: Dossier) { open_client(@store.change(saved => saved.add(added))) }
+pub fn add_client(added: Dossier) {
+  _ = rejoin(@client.id)
+  open_client(write(saved => saved.add(added)))
+}
 
-pub fn delete_client(id: Int) {
-  @store.change(saved => saved.remove(id, example.dossier()))
+pub fn delete_client(chosen: Int) {
+  id = rejoin(chosen)
+  write(saved => saved.remove(id, example.dossier()))
   open_client(@client.id)
 }

@@ -433,7 +433,7 @@ test "once there's room, the next change saves all that wasn't saved, and keeps 
   other = open_tab("/")
   one.set_storage_full(true)
   paste_rows(one, february("diary"))
-  expect one.screen().contains(not_saved)
+  expect one.is_visible(not_saved)
   one.set_storage_full(false)
   new_client(other, "Bea")
   paste_rows(one, february("ticket"))
@@ -444,6 +444,10 @@ test "once there's room, the next change saves all that wasn't saved, and keeps 
   one.reload()
   pick(one, "Ada")
   expect one.is_visible("Records (8)") and counts(one) == "Met 346 346"
+}
+
+fn is_told_of_a_clash(tab: BrowserTab) -> Bool {
+  tab.texts(css(".toast")).any(it => it.starts_with("Another tab also changed"))
 }
 
 type Work = edits_ada | edits_nora | adds_a_client | deletes_ada
@@ -469,13 +473,8 @@ test "whatever two tabs do around a failed save, both end with the work of both,
   work_in(one, unsaved, "301")
   one.set_storage_full(false)
   work_in(other, theirs, "302")
-  paste_rows(
-    one,
-    "stamp, , , ES, 2024-06-01, Page 303".replace(
-      "2024",
-      if unsaved is :edits_nora | :deletes_ada { "2025" } else { "2024" },
-    ),
-  )
+  year = if unsaved is :edits_nora | :deletes_ada { 2025 } else { 2024 }
+  paste_rows(one, "stamp, , , ES, {year}-06-01, Page 303")
 
   saved = saved_by(other)
   expect saved.contains(`"threshold":301`) == (unsaved != :deletes_ada)
@@ -487,7 +486,52 @@ test "whatever two tabs do around a failed save, both end with the work of both,
   is_clash = (unsaved, theirs) is (:edits_ada, :edits_ada | :deletes_ada)
     | (:deletes_ada, :edits_ada)
     | (:edits_nora, :edits_nora)
-  expect one.screen().contains("Another tab also changed") == is_clash
-  if unsaved == :deletes_ada { expect clients_of(one).has("Ada") == is_clash }
-  if theirs == :deletes_ada { expect clients_of(one).has("Ada") == is_clash }
+  expect is_told_of_a_clash(one) == is_clash
+  if [unsaved, theirs].has(:deletes_ada) { expect clients_of(one).has("Ada") == is_clash }
+  expect one.texts(css("h1"))[0].ends_with("(second copy)") == (is_clash and unsaved == theirs)
+}
+
+test "work that still doesn't fit beside another tab's is saved once it does" {
+  set_time_limit(120s)
+  (one, other) = two_tabs()
+  for (threshold, name) in [("301", "Bea"), ("302", "Cleo")] {
+    one.set_storage_full(true)
+    retype(one, "Counting rule", "Threshold, in days", threshold)
+    one.set_storage_full(false)
+    new_client(other, name)
+  }
+
+  paste_rows(one, february("diary"))
+  expect not is_told_of_a_clash(one)
+  one.click("Undo")
+  one.reload()
+  expect clients_of(one) == ["Nora Whitlock (example)", "Ada", "Bea", "Cleo"]
+  pick(one, "Ada")
+  expect one.has_text(css("#question"), "302 full days") and one.is_visible("Records (8)")
+}
+
+// Bea and Cleo are given the same id, each in her own tab.
+test "a client that couldn't be saved isn't taken for one that another tab has added" {
+  set_time_limit(120s)
+  (one, other) = two_tabs()
+  one.set_storage_full(true)
+  new_client(one, "Bea")
+  one.set_storage_full(false)
+  new_client(other, "Cleo")
+  is_deleted = each(true, false)
+  if is_deleted { make(:client_deleted, one) } else { pick(one, "Bea") }
+  expect clients_of(other)[2..].join(", ") == if is_deleted { "Cleo" } else { "Cleo, Bea" }
+  expect is_deleted or one.texts(css("h1")) == ["Bea"]
+}
+
+test "a change that couldn't be saved is kept if room is made by emptying the browser's storage" {
+  (one, other) = two_tabs()
+  other.close()
+  one.set_storage_full(true)
+  set_threshold(one)
+  one.set_storage_full(false)
+  one.store(:local, "clients", none)
+  paste_rows(one, february("diary"))
+  one.reload()
+  expect one.has_text(css("#question"), "300 full days") and one.is_visible("Records (12)")
 }

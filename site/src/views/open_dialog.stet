@@ -11,13 +11,6 @@ import ./ruling_dialog { RulingDialog }
 import ./year_dialog { YearDialog }
 
 pub view OpenDialog() {
-  // Another tab can delete this client, and a form mustn't then be saved to the next one.
-  task close_with_client {
-    restart on desk.client.id
-
-    dialogs.close()
-  }
-
   current = dialogs.current else return
 
   match current {

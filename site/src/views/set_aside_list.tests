@@ -67,7 +67,10 @@ const denials: List<Str> = [
   "with nothing in between.", "Only one end", "One end missing",
 ]
 
-fn denied(tab: BrowserTab) -> List<Str> { denials.filter(it => tab.screen().contains(it)) }
+fn denied(tab: BrowserTab) -> List<Str> {
+  said = tab.texts(css("#standing, .gap, #requests, #trips tbody")).join(" ")
+  denials.filter(it => said.contains(it))
+}
 
 // The later records are of the same visit, whether their dates are the same, or within or around
 // the first ones, or a day off.

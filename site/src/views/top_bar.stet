@@ -59,7 +59,8 @@ action ask_to_delete() {
     accept: "Delete",
     is_destructive: true,
   ) {
-    desk.delete_client(id)
+    // The id can come to be another client's while the question is open (desk.rejoin).
+    if desk.client.id == id { desk.delete_client(id) }
   }
 }
 
