@@ -249,3 +249,30 @@ test "a threshold isn't met by a day that hangs on the order of two stopovers" {
   expect tab.texts(css("#requests p"))
     == ["Itinerary that shows where the overnight journey on Mar 2, 2024 began and ended"]
 }
+
+test "two returns that are both missing are each asked for, with no choice between them" {
+  again = "PT, 2024-03-20, US, 2024-03-20"
+  tab = open_with(
+    [out, again, "US, 2024-03-05, PT, 2024-03-06"],
+    [out, again, "US, 2024-03-25, PT, 2024-03-26"],
+  )
+  expect counts(tab) == "Undecided 60 366"
+  expect tab.texts(css("#requests p")) == [
+    "Ticket or stamp for United States → Portugal, Mar 5 – Mar 6, 2024",
+    "Boarding pass, or the client's word, for United States → Portugal, Mar 25 – Mar 26, 2024",
+  ]
+  expect tab.texts(css("#trips .badge")) == ["Agreed", "No documents", "Agreed", "Not in diary"]
+}
+
+test "the travel on one date is asked for once" {
+  rows = [
+    "PT, 2024-06-01, ES, 2024-06-01",
+    "ES, 2024-06-01, ,",
+    "US, 2024-06-01, ,",
+    "ES, 2024-09-01, PT, 2024-09-01",
+  ]
+  tab = open_with(rows, rows)
+  expect counts(tab) == "Undecided 273 366"
+  expect tab.texts(css("#requests p")).filter(it => it.ends_with(" Jun 1, 2024"))
+    == ["Tickets or stamps for all travel on Jun 1, 2024"]
+}
