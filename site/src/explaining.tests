@@ -3,6 +3,7 @@ import ./rules/countries { Country }
 import ./rules/helpers { dossier_of, year }
 import ./rules/reconciliation
 import ./rules/records { Record, Side, Source }
+import ./rules/travels
 
 with Intl = messages.English {}
 
@@ -256,5 +257,46 @@ test "a missed flight that one side has is asked for once, by its own date" (mov
     if by_date[0].contains("to choose between") { continue }
     (first, last) = (flights.get(at - 1)?.day else 0, flights.get(at + 1)?.day else 364)
     expect not papers.has(at_some_time(flight, first, last))
+  }
+}
+
+// Each of these flights is true, so two that are offered as a choice are two flights.
+test "she's never asked to choose between two flights that each side has missed one of" (
+  moves: List<Move>,
+) {
+  // Few drawings have two such flights on one route, so each is tried with every two forgotten.
+  flown = flights_of(moves).first_items(7)
+  for one in 0..flown.size {
+    for other in 0..flown.size {
+      flights = List.filled_by(flown.size, at => Flight {
+        ..flown[at],
+        sides: Side.all.filter(it => at != if it == :diary { one } else { other }),
+      })
+
+      if one == other or not is_missed(flights, one) or not is_missed(flights, other) { continue }
+      papers = gaps_among(flights).flat_map(wanted)
+      expect papers.size == 2 and not papers.any(it => it.contains("to choose between"))
+      for at in [one, other] {
+        expect papers.any(it => it.ends_with(locale.date(year().date_of(flights[at].day))))
+      }
+    }
+  }
+}
+
+test "a gap's list has no line twice, and says \"on\" a single date" (
+  moves: List<travels.Move>,
+  on_tickets: List<travels.Slip>,
+) {
+  flights = travels.flights_of(moves)
+  file = travels.dossier_with(flights, (at, side) => if side == :diary {
+    flights[at].slip
+  } else {
+    on_tickets.get(at) else flights[at].slip
+  })
+
+  for gap in gaps.find(reconciliation.reconcile(file)).gaps {
+    lines = wanted(gap)
+    expect Set.of(lines).size == lines.size
+    expect lines.filter(it => it.contains(" in ") and not it.contains(" – ")) == []
   }
 }
