@@ -87,14 +87,16 @@ pub fn other_reading(middle: Leg) -> Text {
     + "that day, confirm that one instead."
 }
 
-// The papers that would settle a gap.
+// The papers that would settle a gap, once each.
 pub fn wanted(gap: Gap) -> List<Text> {
-  papers.for_gap(gap).map(paper => match paper {
+  lines = papers.for_gap(gap).map(paper => match paper {
     :between(leg) => paper_between(leg)
     :trip(pair) => paper_for(pair)
     :itinerary(date) =>
       "Itinerary that shows where the overnight journey on {locale.date(date)} began and ended"
   })
+
+  Set.of(lines).keys()
 }
 
 fn paper_for(pair: Pair) -> Text {
@@ -109,8 +111,13 @@ fn paper_for(pair: Pair) -> Text {
 
 fn paper_between(leg: Leg) -> Text {
   dates = wording.dates(leg.from.date, leg.to.date)
-  if not leg.lacks_a_trip() { return "Tickets or stamps for all travel in {dates}" }
-  "Ticket or stamp for {leg.from.country.label} → {leg.to.country.label}, at some time in {dates}"
+  is_one_date = leg.nights() == 0
+  if not leg.lacks_a_trip() {
+    return "Tickets or stamps for all travel {if is_one_date { "on" } else { "in" }} {dates}"
+  }
+
+  when = if is_one_date { "on" } else { "at some time in" }
+  "Ticket or stamp for {leg.from.country.label} → {leg.to.country.label}, {when} {dates}"
 }
 
 pub table verdict_on(weight: Weight) -> Text {

@@ -123,7 +123,7 @@ test "a lone stamp has the rest of its round trip asked for, unless the diary ha
 test "a connection's middle journey is asked for once, and only if another order lacks it" {
   connection = "06-01 US PT, 06-01 PT ES"
   expect papers_wanted(connection, connection).filter(it => it.contains("Spain → United States"))
-    == ["Ticket or stamp for Spain → United States, at some time in Jun 1, 2025"]
+    == ["Ticket or stamp for Spain → United States, on Jun 1, 2025"]
   expect papers_wanted("{connection}, 06-01 ES US", connection)
       .filter(it => it.contains("Spain → United States"))
     == ["Ticket or stamp for Spain → United States, Jun 1, 2025"]
@@ -136,7 +136,7 @@ test "the trips that a connection leaves missing could be on either side of a da
   expect papers_wanted(told, told) == [
     "Ticket or stamp for Portugal → Spain, at some time in Jan 1 – Jun 1, 2025",
     "Ticket or stamp for United States → Portugal, at some time in Jun 1 – Dec 31, 2025",
-    "Ticket or stamp for United States → Spain, at some time in Jun 1, 2025",
+    "Ticket or stamp for United States → Spain, on Jun 1, 2025",
   ]
 }
 
@@ -178,6 +178,16 @@ test "a record that may be another visit's doesn't keep a missing trip off the l
   )
   expect papers_wanted(diary, tickets)
     .has("Ticket or stamp for {route}, at some time in {dates}, 2025")
+}
+
+test "two returns in stages are both asked for, but a flight that's misdated between two breaks is one" {
+  (both, stages) = ("03-01 PT US, 03-20 PT US", "03-05 US FR, 03-06 FR ES, 03-07 ES PT")
+  papers = papers_wanted("{both}, {stages}", "{both}, {stages.replace("03-0", "03-2")}")
+  expect papers.count(it => it.contains("France → Spain")) == 2
+  expect not papers.any(it => it.contains("to choose between"))
+  expect papers_wanted("03-01 PT US, 06-03 PT US", "03-01 PT US, 06-01 PT US").has(
+    "Boarding pass for Portugal → United States, to choose between Jun 3, 2025 and Jun 1, 2025"
+  )
 }
 
 test "a ticket that's a week later than the diary allows is still taken for the same trip" {

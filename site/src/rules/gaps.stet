@@ -93,7 +93,9 @@ pub fn find(found: Reconciliation) -> Findings {
   spans = disputed_spans(found)
   (diary, documents) =
     (trips.trips_along(found.diary.listed), trips.trips_along(found.documents.listed))
-  pairs = trips.pair_up(found.period, diary, documents, spans)
+  missed = trips.missing_from(found.diary.listed, documents)
+    + trips.missing_from(found.documents.listed, diary)
+  pairs = trips.pair_up(found.period, diary, documents, spans, Set.of(missed))
   gaps = spans.map(span => {
     within = trips.touching(pairs, found.period, span)
     overruled = set_aside_in(found, span, :diary) + set_aside_in(found, span, :documents)

@@ -54,6 +54,25 @@ pub fn trips_along(legs: [Leg]) -> List<Trip> {
   trips
 }
 
+// Those of the other side's trips that make up, in whole or in part, a trip that these legs show to
+// be missing. `others` are in order.
+pub fn missing_from(legs: [Leg], others: [Trip]) -> List<Trip> {
+  legs.filter(it => it.hides_a_trip()).flat_map(leg => {
+    later = others[others.partition_point(it => it.first_date() < leg.from.date)..]
+    during = later[..later.partition_point(it => it.first_date() <= leg.to.date)]
+    leaves = during.find_where(
+      it => leg.from.direction == :arrival and it.departure?.country == leg.from.country
+    )
+    lands = during.find_last_where(
+      it => leg.to.direction == :departure and it.arrival?.country == leg.to.country
+    )
+    match (leaves, lands) {
+      (some(first), some(last)) if first <= last => during[first..last + 1].list()
+      else => [leaves, lands].filter_map(at => during[try at])
+    }
+  })
+}
+
 // The same trip as each side tells it.
 pub data Pair { diary: Trip?, documents: Trip? } where diary is not none or documents is not none
 
@@ -118,8 +137,15 @@ pub spec fn is_drawn_from(pair: Pair, diary: [Trip], documents: [Trip]) -> Bool 
 }
 
 // Trips that differ are paired only within one disputed stretch, so that two separate visits to a
-// country aren't taken for one. The pairs explain a gap, and no count depends on them.
-pub fn pair_up(period: Period, diary: [Trip], documents: [Trip], disputed: [Span]) -> List<Pair> {
+// country aren't taken for one. `missed` has each side's trips that the other is missing. The pairs
+// explain a gap, and no count depends on them.
+pub fn pair_up(
+  period: Period,
+  diary: [Trip],
+  documents: [Trip],
+  disputed: [Span],
+  missed: Set<Trip>,
+) -> List<Pair> {
   // No trip is lost or made up.
   claim every trip in diary { result.any(it => it.diary == trip) }
   claim every trip in documents { result.any(it => it.documents == trip) }
@@ -127,8 +153,10 @@ pub fn pair_up(period: Period, diary: [Trip], documents: [Trip], disputed: [Span
 
   undocumented = diary.filter(it => not documents.has(it))
   var unpaired = documents.filter(it => not diary.has(it))
-  nearest =
-    Map.of(unpaired, other => (other, undocumented.filter_map(it => distance(it, other)).min()))
+  nearest = Map.of(
+    unpaired,
+    other => (other, undocumented.filter_map(it => distance(it, other, missed)).min()),
+  )
   var pairs = List<Pair>()
   for done, trip in diary {
     invariant every pair in pairs { is_drawn_from(pair, diary, documents) }
@@ -145,7 +173,7 @@ pub fn pair_up(period: Period, diary: [Trip], documents: [Trip], disputed: [Span
 
     stretches = disputed.filter(span => trip.touches(period, span))
     nearby = unpaired.filter(other => stretches.any(span => other.touches(period, span)))
-    partner = closest(trip, nearby, nearest)
+    partner = closest(trip, nearby, nearest, missed)
     unpaired.retain(it => it != partner)
     pairs.push(Pair { diary: trip, documents: partner })
   }
@@ -157,16 +185,19 @@ pub fn pair_up(period: Period, diary: [Trip], documents: [Trip], disputed: [Span
 
 // The candidate that's most like the trip, leaving out any that's more like one of its rivals.
 // `nearest` has each candidate's least distance from the trip or a rival.
-fn closest(trip: Trip, candidates: [Trip], nearest: Map<Trip, Int?>) -> Trip? {
+fn closest(trip: Trip, candidates: [Trip], nearest: Map<Trip, Int?>, missed: Set<Trip>) -> Trip? {
   claim if result is some(chosen) { candidates.has(chosen) }
 
-  suitable = candidates.filter(it => distance(trip, it) is some(own) and nearest[it] == own)
-  suitable.min_by(it => distance(trip, it) else 0)
+  suitable = candidates.filter(it => distance(trip, it, missed) is some(own) and nearest[it] == own)
+  suitable.min_by(it => distance(trip, it, missed) else 0)
 }
 
 // How many days apart two tellings are, or none if they can't be of the same trip.
-fn distance(a: Trip, b: Trip) -> Int? {
+fn distance(a: Trip, b: Trip, missed: Set<Trip>) -> Int? {
   shared = shared_ends(a, b)
-  if not have_same_route(a, b) and not shared.any(((x, y)) => x == y) { return none }
+
+  // If each is one that the other side is missing, both can be true.
+  could_be_misdated = have_same_route(a, b) and not (missed.has(a) and missed.has(b))
+  if not could_be_misdated and not shared.any(((x, y)) => x == y) { return none }
   shared.sum(((x, y)) => (x.date.day_number() - y.date.day_number()).abs())
 }

@@ -7,7 +7,7 @@ fn agreements(
   documents: Str,
   disputed: [Span] = [Span { start: 0, end: 365 }],
 ) -> List<Agreement> {
-  pair_up(year(), trips_in(diary), trips_in(documents), disputed).map(it => it.agreement())
+  pair_up(year(), trips_in(diary), trips_in(documents), disputed, Set()).map(it => it.agreement())
 }
 
 const out = "03-01 leaves PT, 03-01 enters US"

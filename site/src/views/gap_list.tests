@@ -151,11 +151,13 @@ test "a connection isn't taken for a round trip, and the trips that it leaves mi
   is_in_diary = each(true, false)
   tab = open_with(connection.filter(_ => is_in_diary), connection)
   expect counts(tab) == "Undecided 0 366"
-  expect tab.texts(css("#requests p")).filter(it => it.contains("at some time")) == [
-    "Ticket or stamp for Portugal → Spain, at some time in Jan 1 – Jun 1, 2024",
-    "Ticket or stamp for United States → Portugal, at some time in Jun 1 – Dec 31, 2024",
-    "Ticket or stamp for United States → Spain, at some time in Jun 1, 2024",
-  ]
+  expect tab.texts(css("#requests p"))
+      .filter(it => it.contains("at some time") or it.contains(", on "))
+    == [
+      "Ticket or stamp for Portugal → Spain, at some time in Jan 1 – Jun 1, 2024",
+      "Ticket or stamp for United States → Portugal, at some time in Jun 1 – Dec 31, 2024",
+      "Ticket or stamp for United States → Spain, on Jun 1, 2024",
+    ]
 }
 
 test "a connection puts in doubt only the days between its neighbors" {
