@@ -62,7 +62,7 @@ pub fn Gap.has_set_aside(self, pair: Pair, side: Side) -> Bool {
 pub fn Gap.set_aside_in(self, broken: Break) -> List<Crossing> {
   @set_aside
     .filter(it => broken.sides.has(it.record.source.side))
-    .filter(it => it.is_within(broken.leg.from.date, broken.leg.to.date))
+    .filter(it => broken.leg.from.date <= it.date() <= broken.leg.to.date)
     .map(it => it.record.crossing)
 }
 
@@ -84,11 +84,6 @@ pub fn find(found: Reconciliation) -> Findings {
 
   // It has each record that a ruling has set aside within its dates.
   claim every gap in result.gaps { has_its_set_aside(found, gap.span, gap.set_aside) }
-
-  claim every gap in result.gaps {
-    gap.has_one_route
-      == (route_in(found, gap.span, :diary) == route_in(found, gap.span, :documents))
-  }
 
   spans = disputed_spans(found)
   (diary, documents) =
@@ -121,33 +116,32 @@ pub fn find(found: Reconciliation) -> Findings {
 
 spec fn has_its_set_aside(found: Reconciliation, span: Span, shown: [SetAside]) -> Bool {
   every it in found.diary.set_aside + found.documents.set_aside {
-    not span.has(found.period.day_of(it.record.crossing.date)) or shown.has(it)
+    not span.has(found.period.day_of(it.date())) or shown.has(it)
   }
 }
 
 fn set_aside_in(found: Reconciliation, span: Span, side: Side) -> List<SetAside> {
-  all = found.account(side).set_aside
-  if all.is_empty() { return [] }
-  (own, others) = (found.account(side).crossings(), crossings_in(found, span, side.other()))
+  (all, own) = (found.account(side).set_aside, found.account(side).legs)
+  others = crossings_in(found, span, side.other())
   (first, last) = (found.period.date_of(span.start), found.period.date_of(span.end - 1))
   set_aside.running_in(all, own, others, first, :arrival)
-    + all.filter(it => span.has(found.period.day_of(it.record.crossing.date)))
+    + all.filter(it => first <= it.date() <= last)
     + set_aside.running_in(all, own, others, last, :departure)
 }
 
+fn is_silenced(found: Reconciliation, span: Span, side: Side, overruled: [SetAside]) -> Bool {
+  (first, last) = (found.period.date_of(span.start), found.period.date_of(span.end - 1))
+  overruled.any(it => it.record.source.side == side)
+    and not first.through(last).any(it => found.account(side).recorded_on.has(it))
+}
+
 fn crossings_in(found: Reconciliation, span: Span, side: Side) -> List<Crossing> {
-  found.account(side).listed[1..]
-    .filter(it => span.has(found.period.day_of(it.from.date)))
-    .map(it => it.from)
+  (first, last) = (found.period.date_of(span.start), found.period.date_of(span.end - 1))
+  route.crossings_between(found.account(side).listed, first, last)
 }
 
 fn route_in(found: Reconciliation, span: Span, side: Side) -> List<(Direction, Country)> {
   crossings_in(found, span, side).map(it => (it.direction, it.country))
-}
-
-fn is_silenced(found: Reconciliation, span: Span, side: Side, overruled: [SetAside]) -> Bool {
-  overruled.any(it => it.record.source.side == side)
-    and not found.account(side).recorded_on.any(it => span.has(found.period.day_of(it)))
 }
 
 pub spec fn has_its_trips(found: Reconciliation, span: Span, pairs: [Pair]) -> Bool {

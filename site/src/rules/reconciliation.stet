@@ -7,7 +7,7 @@ import ./dossier { Dossier }
 import ./listing { Told }
 import ./ordering { Ties }
 import ./period { Period, Span }
-import ./records { Crossing, Side }
+import ./records { Side }
 import ./route { Leg }
 import ./set_aside { SetAside }
 
@@ -20,15 +20,13 @@ pub data Account {
   listed: List<Leg>,
   reordered_days: List<Day>?,
   // The dates of its own records that are in force.
-  recorded_on: List<Date>,
+  recorded_on: Set<Date>,
   set_aside: List<SetAside>,
 }
 
 pub fn Account.listed_days(self) -> [Day] {
   if @reordered_days is some(days) { days } else { @days }
 }
-
-pub fn Account.crossings(self) -> List<Crossing> { @legs[1..].map(it => it.from) }
 
 spec fn Account.is_laid_out(self, period: Period) -> Bool {
   route.is_joined(period, @legs)
@@ -38,11 +36,11 @@ spec fn Account.is_laid_out(self, period: Period) -> Bool {
     and every at, day in @days { day.places == calendar.places_on(period, @legs, at) }
 }
 
-fn account(file: Dossier, side: Side) -> Account {
+fn account(file: Dossier, side: Side, own: Told, other: Told) -> Account {
   legs = route.legs(file.period, file.crossings(side))
   ties = ordering.ties(file.period, legs[1..].map(it => it.from))
-  own = file.in_force().filter(it => it.record.source.side == side)
-  listed = listing.in_told_order(legs, told_by(file, side), told_by(file, side.other()))
+  in_force = file.in_force().filter(it => it.record.source.side == side)
+  listed = listing.in_told_order(legs, own, other)
   Account {
     days: calendar.lay_out(file.period, legs, ties.legs),
     reordered_days: if listed == legs {
@@ -53,7 +51,7 @@ fn account(file: Dossier, side: Side) -> Account {
     listed,
     legs,
     ties,
-    recorded_on: own.map(it => it.record.crossing.date),
+    recorded_on: Set.of(in_force.map(it => it.record.crossing.date)),
     set_aside: set_aside.of(file, side),
   }
 }
@@ -98,7 +96,9 @@ pub fn reconcile(file: Dossier) -> Reconciliation {
   claim result.documents.set_aside == set_aside.of(file, :documents)
   claim result.windows.map(it => it.span) == file.period.windows()
 
-  (diary, documents) = (account(file, :diary), account(file, :documents))
+  (in_diary, in_documents) = (told_by(file, :diary), told_by(file, :documents))
+  diary = account(file, :diary, in_diary, in_documents)
+  documents = account(file, :documents, in_documents, in_diary)
   verdicts =
     List.filled_by(file.period.size(), day => file.rule.judge(diary.days[day], documents.days[day]))
   windows = file.period.windows().map(span => count_window(span, verdicts, file.rule))

@@ -1,5 +1,5 @@
 // Puts one account's crossings in order, and says where the client was between each and the next.
-import time
+import time { Date }
 import ./countries { Country }
 import ./ordering
 import ./period { Period }
@@ -96,6 +96,12 @@ pub fn legs(period: Period, crossings: [Crossing]) -> List<Leg> {
 
   joined.push(Leg { from, to: period.closing() })
   joined
+}
+
+// The crossings along these legs from the one date to the other, in order.
+pub fn crossings_between(along: [Leg], first: Date, last: Date) -> List<Crossing> {
+  later = along[1..][along[1..].partition_point(it => it.from.date < first)..]
+  later[..later.partition_point(it => it.from.date <= last)].map(it => it.from)
 }
 
 // The crossings that are in the period. A ticket and a stamp that say the same thing count once.

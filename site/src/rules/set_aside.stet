@@ -2,14 +2,14 @@
 import time { Date }
 import ./dossier { Dossier }
 import ./records { Crossing, Direction, Record, Side }
+import ./route { Leg, crossings_between }
 
 // Rulings are numbered from 1, as the page lists them.
 pub data SetAside { record: Record, ruling_number: Int }
 
-pub fn SetAside.is_within(self, first: Date, last: Date) -> Bool {
-  first <= @record.crossing.date <= last
-}
+pub fn SetAside.date(self) -> Date { @record.crossing.date }
 
+// They're in date order.
 pub fn of(file: Dossier, side: Side) -> List<SetAside> {
   // It has each of the side's records that's set aside, with a ruling that did so, and no others.
   claim every entry in file.entries {
@@ -34,25 +34,31 @@ pub fn of(file: Dossier, side: Side) -> List<SetAside> {
   file.entries
     .filter(it => it.record.source.side == side)
     .filter_map(it => SetAside { record: it.record, ruling_number: try numbers.get(it.id) })
+    .sorted_by(it => it.date())
 }
 
 // A visit that was set aside can run into a gap from outside its dates. This gives the side's
 // records on their nearest date, if they begin a visit that the other side begins in the gap. That
 // date is before `edge` for an `:arrival`, and for a `:departure` it's after, and they end one.
-// `own` has all of the side's crossings, and `others` has the other side's in the gap, in order.
+// `own` has the side's legs, and `others` has the other side's crossings in the gap, in order.
 pub fn running_in(
   all: [SetAside],
-  own: [Crossing],
+  own: [Leg],
   others: [Crossing],
   edge: Date,
   heading: Direction,
 ) -> List<SetAside> {
-  claim every it in result { all.has(it) }
+  at = if heading == :arrival {
+    all.partition_point(it => it.date() < edge) - 1
+  } else {
+    all.partition_point(it => it.date() <= edge)
+  }
 
-  outside = all.map(it => days_outside(it.record.crossing, edge, heading)).filter(it => it > 0)
-  nearest = outside.min() else return []
-  if own.any(it => 0 < days_outside(it, edge, heading) < nearest) { return [] }
-  beside = all.filter(it => days_outside(it.record.crossing, edge, heading) == nearest)
+  date = all.get(at)?.date() else return []
+  passed = crossings_between(own, min(date, edge), max(date, edge))
+  if passed.any(it => it.date != date and it.date != edge) { return [] }
+  beside =
+    all[all.partition_point(it => it.date() < date)..all.partition_point(it => it.date() <= date)]
   crossings = beside.map(it => it.record.crossing)
   runs_in = crossings.filter(it => it.direction == heading).any(end => {
     there = others.filter(it => it.country == end.country)
@@ -60,13 +66,10 @@ pub fn running_in(
 
     // A day trip runs into nothing, but one on the very next date may just be a day off.
     is_day_trip = crossings.any(it => it.country == end.country and it.direction != heading)
-    like.direction == heading and not own.has(like) and (nearest == 1 or not is_day_trip)
+    like.direction == heading
+      and not crossings_between(own, like.date, like.date).has(like)
+      and (not is_day_trip or time.days_between(date, edge).abs() == 1)
   })
 
-  if runs_in { beside } else { [] }
-}
-
-fn days_outside(crossing: Crossing, edge: Date, heading: Direction) -> Int {
-  before = time.days_between(crossing.date, edge)
-  if heading == :arrival { before } else { -before }
+  if runs_in { beside.list() } else { [] }
 }

@@ -5,9 +5,8 @@ import ../wording
 import ./ruling_list
 
 pub view SetAsideList(gap: Gap, can_reopen: Bool = false) {
-  live by_ruling = gap.set_aside
-    .sorted_by(it => (it.ruling_number, it.record.crossing.date))
-    .group_by(it => it.ruling_number)
+  live by_ruling =
+    gap.set_aside.sorted_by(it => (it.ruling_number, it.date())).group_by(it => it.ruling_number)
 
   for number, overruled in @by_ruling {
     <div class="set-aside">
