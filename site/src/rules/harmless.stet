@@ -7,6 +7,7 @@ import ./coverage { days_in, is_firmly_covered, is_possibly_covered }
 import ./counting
 import ./dossier { Dossier }
 import ./gaps { Gain, Gap, Stake }
+import ./papers
 import ./period { Span }
 import ./reconciliation { Reconciliation, Window, reconcile }
 import ./records { Side }
@@ -109,6 +110,26 @@ pub proof fn clearing_fills_in_no_missing_trip(
   spec cleared = clearing.clear(file, before, offered, reason, today)
   claim every gap in cleared.settled { not gap.span.has(day) }
   claim cleared.found.account(side).days[day].places.has(:unknown)
+
+  // A gap that has the day has the break too, so it isn't offered.
+  papers.is_uncertain(before, side, leg, day)
+  prove every at in 0..all.size { not all[at].span.has(day) or not all[at].breaks.is_empty() } by {
+    if all[at].span.has(day) { has_the_break(before, all, side, leg, at, day) }
+  }
+
+  prove every gap in offered { all.has(gap) and gap.breaks.is_empty() }
+  prove every gap in offered { not gap.span.has(day) }
+}
+
+proof fn has_the_break(found: Reconciliation, all: [Gap], side: Side, leg: Leg, at: Int, day: Int) {
+  require gaps.find(found) returns _ and all == gaps.find(found).gaps
+  require found.account(side).listed.has(leg) and leg.place() == :unknown
+  require calendar.covers(found.period, leg, day) and 0 <= at < all.size and all[at].span.has(day)
+  claim not all[at].breaks.is_empty()
+
+  papers.begins_in_the_gap(found, all, side, leg, at, day)
+  prove gaps.has_its_breaks(found, all[at].span, all[at].breaks)
+  prove (found.diary.listed + found.documents.listed).has(leg)
 }
 
 // Whether the window is undecided, and has one of the gap's uncertain days.

@@ -28,11 +28,19 @@ fn are_alike(one: Leg, other: Leg) -> Bool {
     and (one.place() == :unknown) == (other.place() == :unknown)
 }
 
+// Whether it goes end to end through the same crossings, and each leg is like the one in its place.
 pub spec fn is_listing_of(listed: [Leg], legs: [Leg]) -> Bool {
-  listed.size == legs.size and every at, leg in legs { are_alike(listed[at], leg) }
+  listed.size == legs.size
+    and (every at, leg in legs { are_alike(listed[at], leg) })
+    and (every at in 1..legs.size { listed[at].from == listed[at - 1].to })
+    and listed.last()?.to == legs.last()?.to
+    and every it: Crossing { starts(listed).has(it) == starts(legs).has(it) }
 }
 
+fn starts(legs: [Leg]) -> List<Crossing> { legs.map(it => it.from) }
+
 pub fn in_told_order(legs: [Leg], own: Told, other: Told) -> List<Leg> {
+  proved require every at in 1..legs.size { legs[at].from == legs[at - 1].to }
   claim is_listing_of(result, legs)
 
   var listed = legs.list()
@@ -41,17 +49,37 @@ pub fn in_told_order(legs: [Leg], own: Told, other: Told) -> List<Leg> {
 
     stopovers = legs[first + 1..last].chunks(2).map(it => it[0])
     ordered = stopovers.chunks_by(it => it.from.date).flat_map(day => order_of(day, own, other))
-    joined = by_way_of(legs[first].from, ordered, legs[last].to)
-
-    // An order that would make a break, or mend one, isn't just another order of the stopovers.
-    if List.filled_by(joined.size, at => are_alike(joined[at], legs[first + at])).has(false) {
-      continue
-    }
-
-    for at, leg in joined { listed[first + at] = leg }
+    joined = by_way_of(listed[first].from, ordered, listed[last].to)
+    if could_replace(joined, listed[first..last + 1]) { put(edit listed, first, joined) }
   }
 
   listed
+}
+
+// An order that would make a break, or mend one, isn't just another order of the stopovers.
+fn could_replace(joined: [Leg], run: [Leg]) -> Bool {
+  claim if result {
+    is_listing_of(joined, run) and joined.first()?.from == run.first()?.from
+  }
+
+  if joined.size != run.size or Set.of(starts(joined)) != Set.of(starts(run)) { return false }
+  for at, leg in joined {
+    if not are_alike(leg, run[at]) or (at > 0 and leg.from != joined[at - 1].to) { return false }
+  }
+
+  joined.first()?.from == run.first()?.from and joined.last()?.to == run.last()?.to
+}
+
+fn put(edit listed: List<Leg>, first: Int, joined: [Leg]) {
+  require 0 <= first <= listed.size - joined.size
+  claim listed == old listed[..first] + joined + old listed[first + joined.size..]
+  claim every it: Crossing {
+    if starts(joined).has(it) == starts(old listed[first..first + joined.size]).has(it) {
+      starts(listed).has(it) == starts(old listed).has(it)
+    }
+  }
+
+  for at, leg in joined { listed[first + at] = leg }
 }
 
 // The positions of the legs into and out of each run of stopovers, which may go on past midnight.

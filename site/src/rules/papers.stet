@@ -112,20 +112,24 @@ pub proof fn no_missing_trip_is_left_off(
   }
 }
 
-proof fn is_uncertain(found: Reconciliation, side: Side, leg: Leg, day: Int) {
+pub proof fn is_uncertain(found: Reconciliation, side: Side, leg: Leg, day: Int) {
   require found.account(side).listed.has(leg)
-    and leg.hides_a_trip()
+    and leg.place() == :unknown
     and calendar.covers(found.period, leg, day)
   claim 0 <= day < found.verdicts.size and found.verdicts[day] == :uncertain
+  claim found.account(side).days[day].places.has(:unknown)
 
+  // The leg that's counted in its place is a break over the same dates.
   legs = found.account(side).legs
-  prove legs.filter(it => calendar.covers(found.period, it, day)).has(leg)
-  prove stopovers.place_among(legs, leg) == :unknown
-  prove calendar.places_on(found.period, legs, day).has(:unknown)
+  if found.account(side).listed.find(leg) is some(at) {
+    prove legs.filter(it => calendar.covers(found.period, it, day)).has(legs[at])
+    prove stopovers.place_among(legs, legs[at]) == :unknown
+    prove calendar.places_on(found.period, legs, day).has(:unknown)
+  }
 }
 
 // A break's days are all uncertain, and gaps don't touch, so they're all in one gap.
-proof fn begins_in_the_gap(
+pub proof fn begins_in_the_gap(
   found: Reconciliation,
   all: [Gap],
   side: Side,
@@ -134,7 +138,7 @@ proof fn begins_in_the_gap(
   day: Int,
 ) {
   require found.account(side).listed.has(leg)
-    and leg.hides_a_trip()
+    and leg.place() == :unknown
     and calendar.covers(found.period, leg, day)
   require every on, verdict in found.verdicts {
     verdict != :uncertain or all.any(it => it.span.has(on))

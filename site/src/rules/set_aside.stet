@@ -1,6 +1,6 @@
 // What rulings have taken from one side, which a gap has to show lest that side seem to lack it.
 import time { Date }
-import ./dossier { Dossier }
+import ./dossier { Dossier, Ruling }
 import ./records { Crossing, Direction, Record, Side }
 import ./route { Leg, crossings_between }
 
@@ -26,15 +26,29 @@ pub fn of(file: Dossier, side: Side) -> List<SetAside> {
       }
   }
 
-  var numbers = Map<Int, Int>()
-  for at, ruling in file.rulings {
-    for id in ruling.set_aside { numbers[id] = at + 1 }
-  }
-
+  numbers = ruling_numbers(file.rulings)
   file.entries
     .filter(it => it.record.source.side == side)
     .filter_map(it => SetAside { record: it.record, ruling_number: try numbers.get(it.id) })
     .sorted_by(it => it.date())
+}
+
+// The number of the ruling that has set aside each of those ids.
+fn ruling_numbers(rulings: [Ruling]) -> Map<Int, Int> {
+  claim every ruling in rulings {
+    every id in ruling.set_aside { result.has(id) }
+  }
+
+  claim every id, number in result {
+    1 <= number <= rulings.size and rulings[number - 1].set_aside.has(id)
+  }
+
+  var numbers = Map<Int, Int>()
+  for at, ruling in rulings {
+    for id in ruling.set_aside { numbers[id] = at + 1 }
+  }
+
+  numbers
 }
 
 // A visit that was set aside can run into a gap from outside its dates. This gives the side's
