@@ -49,12 +49,14 @@ pub fn Gap.is_unbroken(self, side: Side) -> Bool { not @breaks.any(it => it.side
 
 // Whether a ruling may be why the side lacks this trip, or one end of it.
 pub fn Gap.has_set_aside(self, pair: Pair, side: Side) -> Bool {
-  @set_aside.any(it => {
-    crossing = it.record.crossing
-    country = pair.fullest().end(crossing.direction)?.country else crossing.country
-    it.record.source.side == side
-      and pair.on(side)?.end(crossing.direction) is none
-      and (country == crossing.country or @silenced.has(side))
+  (own, fullest, has_none_left) = (pair.on(side), pair.fullest(), @silenced.has(side))
+  Direction.all.filter(direction => own?.end(direction) is none).any(direction => {
+    country = fullest.end(direction)?.country
+    @set_aside.any(it => {
+      it.record.source.side == side
+        and it.record.crossing.direction == direction
+        and (has_none_left or country is none or country == it.record.crossing.country)
+    })
   })
 }
 

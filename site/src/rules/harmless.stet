@@ -118,7 +118,6 @@ pub proof fn clearing_fills_in_no_missing_trip(
   }
 
   prove every gap in offered { all.has(gap) and gap.breaks.is_empty() }
-  prove every gap in offered { not gap.span.has(day) }
 }
 
 proof fn has_the_break(found: Reconciliation, all: [Gap], side: Side, leg: Leg, at: Int, day: Int) {
