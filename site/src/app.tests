@@ -1,5 +1,5 @@
 import test_tabs { BrowserTab, css, in_row, open_tab }
-import ./helpers { counts, new_client }
+import ./helpers { counts, follow, june_gap, new_client, september_gap }
 
 with test_tabs
 
@@ -17,19 +17,11 @@ test "the example opens on its best window, which is undecided" {
   expect tab.is_visible("Start here: Missing trip from the United States to Portugal ↓")
 }
 
-fn follow_diary(tab: BrowserTab, gap: Str) {
-  tab.click(in_row(gap, "Follow the diary…"))
-  tab.click("Confirm ruling")
-}
-
-const june = "Dates differ for the trip to Portugal"
-const september = "The trip to the United States isn't in the diary"
-
 test "Undo and Redo step through the changes, by button or by key" {
   tab = open_tab("/")
   expect tab.is_disabled("Undo")
-  follow_diary(tab, june)
-  follow_diary(tab, september)
+  follow(tab, "diary", gap: june_gap)
+  follow(tab, "diary", gap: september_gap)
   expect counts(tab) == "Undecided 329 351"
   tab.click("Undo")
   expect counts(tab) == "Undecided 324 351"
@@ -42,16 +34,16 @@ test "Undo and Redo step through the changes, by button or by key" {
 
 test "Undo doesn't reach from one client to another" {
   tab = open_tab("/")
-  follow_diary(tab, june)
+  follow(tab, "diary", gap: june_gap)
   new_client(tab, "Ada")
   expect tab.is_disabled("Undo")
 }
 
 test "two tabs keep each other's rulings, and a gap isn't ruled on twice" {
   (one, other) = (open_tab("/"), open_tab("/"))
-  follow_diary(one, june)
-  one.click(in_row(september, "Follow the documents…"))
-  follow_diary(other, september)
+  follow(one, "diary", gap: june_gap)
+  one.click(in_row(september_gap, "Follow the documents…"))
+  follow(other, "diary", gap: september_gap)
   expect one.is_visible("That has just been changed in another tab.")
   expect not one.is_visible("Confirm ruling") and one.is_disabled("Undo")
   expect counts(one) == "Undecided 329 351" and counts(other) == "Undecided 329 351"

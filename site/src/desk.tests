@@ -1,8 +1,8 @@
 // These tests work in two tabs at once.
 import test_tabs { BrowserTab, css, open_tab }
 import ./helpers {
-  choose_country, choose_year, clear_button, counts, new_client, open_three_trips, paste_rows, pick,
-  saved_tax_year, show_tab, type_journey,
+  choose_country, choose_year, clear_button, counts, new_client, on_both_sides, open_ada,
+  paste_rows, pick, rows_from, saved_tax_year, show_tab, three_trips, type_journey, visit,
 }
 
 with test_tabs
@@ -18,15 +18,8 @@ const day_trip = """
   """
 
 // Ada has visited Spain, and both sides have any later journeys too.
-fn two_tabs(and_then: [Str] = []) -> (BrowserTab, BrowserTab) {
-  one = open_tab("/")
-  new_client(one, "Ada")
-  visit = ["PT, 2024-06-01, ES, 2024-06-01", "ES, 2024-06-03, PT, 2024-06-03"]
-  paste_rows(
-    one,
-    (visit.list() + and_then.list()).map(it => "diary, {it}\nticket, {it}").join("\n"),
-  )
-  (one, open_tab("/"))
+fn two_tabs(and_then: [Text] = []) -> (BrowserTab, BrowserTab) {
+  (open_ada(on_both_sides(visit("ES", "06-01", "06-03") + and_then)), open_tab("/"))
 }
 
 fn end_in_america(tab: BrowserTab) {
@@ -140,7 +133,7 @@ test "a ruling's form doesn't confirm again what another tab has reopened" {
 }
 
 test "the clearing's form closes when another tab changes the threshold, and makes no ruling" {
-  one = open_three_trips()
+  one = open_ada(three_trips())
   other = open_tab("/")
   one.click(clear_button)
   retype(other, "Counting rule", "Threshold, in days", "356")
@@ -149,7 +142,7 @@ test "the clearing's form closes when another tab changes the threshold, and mak
 }
 
 test "the clearing's form stays open when another tab changes another client" {
-  one = open_three_trips()
+  one = open_ada(three_trips())
   other = open_tab("/")
   one.click(clear_button)
   make(:another_client, other)
@@ -159,7 +152,7 @@ test "the clearing's form stays open when another tab changes another client" {
 }
 
 test "two tabs that are both asked don't clear the gaps twice" {
-  one = open_three_trips()
+  one = open_ada(three_trips())
   other = open_tab("/")
   for tab in [one, other] { tab.click(clear_button) }
   other.click("Confirm")
@@ -416,9 +409,7 @@ test "a paste that missed another tab's change counts just its own rows, or is d
 
 const not_saved = "Your changes couldn't be saved on this device."
 
-fn february(source: Str) -> Text {
-  "{source}, PT, 2024-02-01, US, 2024-02-01\n{source}, US, 2024-02-20, PT, 2024-02-20"
-}
+fn february(source: Str) -> Text { rows_from(source, visit("US", "02-01", "02-20")) }
 
 fn clients_of(tab: BrowserTab) -> List<Text> {
   tab.click("Clients")

@@ -1,5 +1,7 @@
 import test_tabs { BrowserTab, css, in_row, open_tab }
-import ./helpers { choose_year, counts, covered, open_the_move, saved_tax_year, three_visits }
+import ./helpers {
+  choose_year, counts, covered, follow, june_gap, open_the_move, saved_tax_year, three_visits,
+}
 
 with test_tabs
 
@@ -23,7 +25,7 @@ test "the spreadsheet has a row for each date in the window" {
 }
 
 test "the spreadsheet of stays has the table's rows" {
-  tab = open_the_move(tickets_only: three_visits)
+  tab = open_the_move(and_then: three_visits)
   choose_year(tab)
   expect download(tab, "This window's stays, as CSV")
       .lines()
@@ -41,8 +43,7 @@ test "the spreadsheet of stays has the table's rows" {
 
 test "a client's file opens in another browser, with its rulings" {
   tab = open_tab("/")
-  tab.click(in_row("Dates differ for the trip to Portugal", "Follow the diary…"))
-  tab.click("Confirm ruling")
+  follow(tab, "diary", gap: june_gap)
   saved = download(tab, "Client file, to open later")
 
   other = open_tab("/", browser: "colleague")

@@ -1,4 +1,5 @@
-import test_tabs { BrowserTab, css, open_tab }
+// What the page tests share. The tests of the rules have rules/helpers.tests.
+import test_tabs { BrowserTab, css, in_row, open_tab }
 
 // The result, the firm days and the possible days.
 pub fn counts(tab: BrowserTab) -> Text { tab.texts(css("#outcome, #counts dd")).join(" ") }
@@ -31,48 +32,61 @@ pub fn pick(tab: BrowserTab, item: Str) {
   tab.click(item)
 }
 
-// A client who begins and ends 2024 at home.
-pub fn new_client(tab: BrowserTab, name: Str, home: Str = "Portugal") {
-  new_client_over(tab, name, 2024, home, 2024, home)
-}
+// A period of whole years, and where the client is at each end of it.
+pub data Years { first: Int = 2024, starts_in: Text = "PT", last: Int = 2024, ends_in: Text = "PT" }
 
-fn new_client_over(
-  tab: BrowserTab,
-  name: Str,
-  first: Int,
-  starts_in: Str,
-  last: Int,
-  ends_in: Str,
-) {
+pub fn new_client(tab: BrowserTab, name: Str, over: Years = Years {}) {
   pick(tab, "New client…")
   tab.type("Name", name)
-  tab.type("First day", "{first}-01-01")
-  choose_country(tab, "Began it in", starts_in)
-  tab.type("Last day", "{last}-12-31")
-  choose_country(tab, "Ended it in", ends_in)
+  tab.type("First day", "{over.first}-01-01")
+  choose_country(tab, "Began it in", over.starts_in)
+  tab.type("Last day", "{over.last}-12-31")
+  choose_country(tab, "Ended it in", over.ends_in)
   tab.click("Save")
 }
 
-// Ada's period is of whole years, and both sides have the `agreed` journeys.
-pub fn open_ada(
-  first: Int,
-  starts_in: Str,
-  last: Int,
-  ends_in: Str,
-  agreed: [Str],
-  tickets_only: [Str] = [],
-) -> BrowserTab {
+// Opens the page, makes a client called Ada, and pastes these rows.
+pub fn open_ada(rows: Str, over: Years = Years {}) -> BrowserTab {
   tab = open_tab("/")
-  new_client_over(tab, "Ada", first, starts_in, last, ends_in)
-  rows = agreed.map(it => "diary, {it}\nticket, {it}") + tickets_only.map(it => "ticket, {it}")
-  paste_rows(tab, rows.join("\n"))
+  new_client(tab, "Ada", over: over)
+  paste_rows(tab, rows)
   tab
 }
 
+// A journey is a row without its source. Each row ends its line, so `+` joins two lots of them.
+pub fn rows_from(source: Str, journeys: [Text]) -> Text {
+  journeys.map(it => "{source}, {it}\n").join("")
+}
+
+pub fn on_both_sides(journeys: [Text]) -> Text {
+  journeys.map(it => "diary, {it}\nticket, {it}\n").join("")
+}
+
+// The journeys from Portugal and back, on dates in 2024 such as "06-01".
+pub fn visit(code: Str, leaves: Str, returns: Str) -> List<Text> {
+  ["PT, 2024-{leaves}, {code}, 2024-{leaves}", "{code}, 2024-{returns}, PT, 2024-{returns}"]
+}
+
 // Ada moves to Portugal in the middle of 2024, and her period runs to the end of 2025.
-pub fn open_the_move(and_then: [Str] = [], tickets_only: [Str] = []) -> BrowserTab {
-  agreed = ["US, 2024-06-30, PT, 2024-07-01"].list() + and_then.list()
-  open_ada(2024, "US", 2025, "PT", agreed, tickets_only: tickets_only)
+pub fn open_the_move(and_then: Str = "") -> BrowserTab {
+  rows = on_both_sides(["US, 2024-06-30, PT, 2024-07-01"]) + and_then
+  open_ada(rows, over: Years { starts_in: "US", last: 2025 })
+}
+
+// Rules for a side. `gap` is the gap's title, which is needed if there are several.
+pub fn follow(tab: BrowserTab, side: Str, gap: Str = "") {
+  button = "Follow the {side}…"
+  if gap.is_empty() { tab.click(button) } else { tab.click(in_row(gap, button)) }
+  tab.click("Confirm ruling")
+}
+
+// Two of the example's gaps.
+pub const june_gap = "Dates differ for the trip to Portugal"
+pub const september_gap = "The trip to the United States isn't in the diary"
+
+// Each row of the table of stays.
+pub fn stays(tab: BrowserTab) -> List<Text> {
+  tab.texts(css("#stays tbody tr > *")).chunks(4).map(it => it.join(" | "))
 }
 
 pub const maximum_field = "Maximum exclusion, in dollars"
@@ -107,32 +121,37 @@ pub fn window_shown(tab: BrowserTab) -> Text {
 }
 
 // After the move she flies to America and has no return on record, and then visits France.
-pub const lost_return: List<Str> = [
+pub const lost_return = on_both_sides([
   "PT, 2024-08-10, US, 2024-08-10",
   "PT, 2024-09-20, FR, 2024-09-20",
   "FR, 2024-09-23, PT, 2024-09-23",
-]
+])
 
-pub fn confirm_lost_return(tab: BrowserTab) {
+pub fn confirm_trip(tab: BrowserTab, from: Str, leaves: Str, to: Str, lands: Str) {
   tab.click("Confirm the missing trip…")
-  type_journey(tab, "US", "2024-08-19", "PT", "2024-08-19")
+  type_journey(tab, from, leaves, to, lands)
   tab.click("Confirm ruling")
 }
 
-pub const three_visits: List<Str> = [
+pub fn confirm_lost_return(tab: BrowserTab) {
+  confirm_trip(tab, "US", "2024-08-19", "PT", "2024-08-19")
+}
+
+// After the move, only the tickets have these.
+pub const three_visits = rows_from("ticket", [
   "PT, 2024-10-01, US, 2024-10-01",
   "US, 2024-10-05, PT, 2024-10-05",
   "PT, 2025-03-01, US, 2025-03-01",
   "US, 2025-03-12, PT, 2025-03-12",
   "PT, 2025-11-01, US, 2025-11-01",
   "US, 2025-11-10, PT, 2025-11-10",
-]
+])
 
 pub const clear_button = "Clear the harmless gaps…"
 
 // Rows for trips to Spain and France in this year, and to America in 2024. In each, the diary is a
 // day off the ticket at one end.
-pub fn three_trips(year: Int, home_on: Str) -> Text {
+pub fn three_trips(year: Int = 2024, home_on: Str = "2024-08-20") -> Text {
   [
     ("PT", "ES", "{year}-03-03", "{year}-03-04"),
     ("ES", "PT", "{year}-03-09", "{year}-03-09"),
@@ -142,14 +161,7 @@ pub fn three_trips(year: Int, home_on: Str) -> Text {
     ("US", "PT", "{home_on}", "{home_on}"),
   ]
     .map(((from, to, noted, flown)) => {
-      "diary, {from}, {noted}, {to}, {noted}\nticket, {from}, {flown}, {to}, {flown}"
+      "diary, {from}, {noted}, {to}, {noted}\nticket, {from}, {flown}, {to}, {flown}\n"
     })
-    .join("\n")
-}
-
-pub fn open_three_trips(home_on: Str = "2024-08-20") -> BrowserTab {
-  tab = open_tab("/")
-  new_client(tab, "Ada")
-  paste_rows(tab, three_trips(2024, home_on))
-  tab
+    .join("")
 }

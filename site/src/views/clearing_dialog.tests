@@ -1,7 +1,7 @@
 import test_tabs { BrowserTab, css, in_row }
 import ../helpers {
-  choose_year, clear_button, counts, covered, is_in_sight, open_ada, open_three_trips, paste_rows,
-  show_tab, three_trips, window_shown,
+  Years, choose_year, clear_button, counts, covered, follow, is_in_sight, on_both_sides, open_ada,
+  open_the_move, paste_rows, show_tab, stays, three_trips, window_shown,
 }
 
 with test_tabs
@@ -32,7 +32,7 @@ const august = "Confirmed: Left Portugal on Aug 10, 2024"
 const usual = "Reason: Followed the documents"
 
 test "three harmless gaps get a ruling each, in date order, and the stays are all settled" {
-  tab = open_three_trips()
+  tab = open_ada(three_trips())
   expect counts(tab) == "Met 355 356"
   tab.click(clear_button)
   expect asked(tab) == ["355 → 355", "356 → 355", "Met", "This settles 3 gaps."]
@@ -43,7 +43,7 @@ test "three harmless gaps get a ruling each, in date order, and the stays are al
   tab.reload()
   expect counts(tab) == "Met 355 355"
   expect rulings(tab) == ["{march} | {usual}", "{may} | {usual}", "{august} | {usual}"]
-  expect tab.texts(css("#stays tbody tr > *")).chunks(4).map(it => it.join(" | ")) == [
+  expect stays(tab) == [
     "Portugal |  | Mar 4, 2024 | 63",
     "Spain | Mar 4, 2024 | Mar 9, 2024 | 4",
     "Portugal | Mar 9, 2024 | May 10, 2024 | 61",
@@ -55,7 +55,7 @@ test "three harmless gaps get a ruling each, in date order, and the stays are al
 }
 
 test "one Undo takes them all back, one Redo restores them, and each can be reopened" {
-  tab = open_three_trips()
+  tab = open_ada(three_trips())
   clear(tab, reason: "  ")
   tab.click("Undo")
   expect (gap_dates(tab).size, rulings(tab).size, counts(tab)) == (3, 0, "Met 355 356")
@@ -74,7 +74,7 @@ test "one Undo takes them all back, one Redo restores them, and each can be reop
 }
 
 test "it saves just what following the documents for each gap would have" {
-  tab = open_three_trips()
+  tab = open_ada(three_trips())
   clear(tab)
   together = tab.stored(:local, "clients")
   tab.click("Undo")
@@ -88,7 +88,7 @@ test "it saves just what following the documents for each gap would have" {
 }
 
 test "a gap that could decide the result is left, with its papers" {
-  tab = open_three_trips(home_on: "2024-09-15")
+  tab = open_ada(three_trips(home_on: "2024-09-15"))
   papers = tab.texts(css("#requests p"))
   card = tab.texts(css(".gap:first-child"))
   expect counts(tab) == "Undecided 329 330" and papers.size == 1
@@ -99,14 +99,8 @@ test "a gap that could decide the result is left, with its papers" {
   expect tab.texts(css(".gap")) == card and tab.texts(css("#requests p")) == papers
 }
 
-fn open_two_years() -> BrowserTab {
-  tab = open_ada(2024, "US", 2025, "PT", ["US, 2024-06-30, PT, 2024-07-01"])
-  paste_rows(tab, three_trips(2025, "2024-08-20"))
-  tab
-}
-
 test "a gap outside the window is left until the window is dragged over it" {
-  tab = open_two_years()
+  tab = open_the_move(and_then: three_trips(year: 2025))
   expect window_shown(tab) == "Aug 21, 2024 – Aug 20, 2025: Met 365 365"
   expect tab.count(css(".gap .badge", text: "Can't change this result")) == 3
   clear(tab)
@@ -121,7 +115,7 @@ test "a gap outside the window is left until the window is dragged over it" {
 }
 
 test "a gap that bears on the tax year is left, and the year's figures don't change" {
-  tab = open_two_years()
+  tab = open_the_move(and_then: three_trips(year: 2025))
   choose_year(tab)
   figures = ("Jun 8, 2024 – Jun 7, 2025: Met 330 331", "207 $71,545 208 $71,890")
   expect (window_shown(tab), covered(tab)) == figures
@@ -133,7 +127,7 @@ test "a gap that bears on the tax year is left, and the year's figures don't cha
 
 // The last window has least of the diary's visit. Without it, the first of 366 days is the best.
 test "the window stays where it is, though another has become the best" {
-  tab = open_ada(2023, "PT", 2024, "PT", ["PT, 2023-02-20, US, 2023-02-20"])
+  tab = open_ada(on_both_sides(["PT, 2023-02-20, US, 2023-02-20"]), over: Years { first: 2023 })
   paste_rows(tab, "diary, US, 2024-01-02, PT, 2024-01-02\nticket, US, 2023-02-28, PT, 2023-02-28")
   expect window_shown(tab) == "Jan 1 – Dec 31, 2024: Met 364 366"
   clear(tab)
@@ -143,7 +137,7 @@ test "the window stays where it is, though another has become the best" {
 }
 
 test "Cancel and Escape change nothing, and drop what was typed" {
-  tab = open_three_trips()
+  tab = open_ada(three_trips())
   saved = tab.stored(:local, "clients")
   tab.click(clear_button)
   tab.type("Reason, for the file", "Client agrees")
@@ -154,10 +148,10 @@ test "Cancel and Escape change nothing, and drop what was typed" {
 }
 
 test "a harmless gap in which the documents can't be followed isn't offered, but is counted as left" {
-  tab = open_ada(2024, "PT", 2024, "PT", ["PT, 2024-12-20, US, 2024-12-20"])
+  tab = open_ada(on_both_sides(["PT, 2024-12-20, US, 2024-12-20"]))
   expect tab.texts(css(".gap .badge")) == ["Can't change this result"]
   expect not tab.is_visible(clear_button)
-  paste_rows(tab, three_trips(2024, "2024-08-20"))
+  paste_rows(tab, three_trips())
   clear(tab)
   expect tab.is_visible("Settled 3 gaps. 1 left in this window.")
   expect gap_dates(tab) == ["Dec 20 – Dec 31, 2024"]
@@ -174,10 +168,10 @@ const four_gaps = """
   """
 
 test "a visit that one side lacks and a missing return are left for the adviser's own ruling" {
-  tab = open_ada(2024, "PT", 2024, "PT", [
+  tab = open_ada(on_both_sides([
     "ES, 2024-03-09, PT, 2024-03-09",
     "PT, 2024-12-10, US, 2024-12-10",
-  ])
+  ]))
   paste_rows(tab, four_gaps)
   expect counts(tab) == "Met 334 366"
   expect tab.count(css(".gap .badge", text: "Can't change this result")) == 4
@@ -187,13 +181,12 @@ test "a visit that one side lacks and a missing return are left for the adviser'
   expect tab.is_visible("Settled 1 gap. 3 left in this window.")
   expect rulings(tab) == ["{march} | {usual}"] and not tab.is_visible(clear_button)
 
-  tab.click(in_row("Missing trip from the United States to Portugal", "Follow the documents…"))
-  tab.click("Confirm ruling")
+  follow(tab, "documents", gap: "Missing trip from the United States to Portugal")
   expect counts(tab) == "Met 345 355"
 }
 
 test "the button isn't printed" {
-  tab = open_three_trips()
+  tab = open_ada(three_trips())
   expect tab.is_visible(clear_button)
   tab.set_printing(true)
   expect not tab.is_visible(clear_button) and tab.is_visible("Gaps that matter most")
@@ -202,7 +195,7 @@ test "the button isn't printed" {
 test "in a small window, the form keeps its buttons and its counts in sight" {
   set_time_limit(120s)
   (width, height) = each((1280, 400), (360, 560))
-  tab = open_three_trips()
+  tab = open_ada(three_trips())
   tab.resize(width, height)
   tab.click(clear_button)
   expect is_in_sight(tab, "Confirm") and is_in_sight(tab, "Cancel")

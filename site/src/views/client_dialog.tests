@@ -1,5 +1,7 @@
 import test_tabs { BrowserTab, css, open_tab }
-import ../helpers { choose_country, counts, new_client, paste_rows, pick, show_tab, type_journey }
+import ../helpers {
+  choose_country, counts, new_client, open_ada, paste_rows, pick, show_tab, type_journey,
+}
 
 with test_tabs
 
@@ -57,9 +59,7 @@ fn move_period_to(tab: BrowserTab, first: Str, last: Str) {
 }
 
 test "a period that has none of the records has no result, and keeps them in reach" {
-  tab = open_tab("/")
-  new_client(tab, "Ada")
-  paste_rows(tab, "diary, PT, 2024-12-20, US, 2024-12-20")
+  tab = open_ada("diary, PT, 2024-12-20, US, 2024-12-20")
   move_period_to(tab, "2023-01-01", "2023-12-31")
   expect counts(tab) == "" and tab.is_visible("Start with the diary")
   expect tab.is_visible("All of this client's records are outside the period.")

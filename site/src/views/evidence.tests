@@ -1,5 +1,5 @@
 import test_tabs { css, in_row, open_tab }
-import ../helpers { counts, show_tab }
+import ../helpers { counts, june_gap, show_tab }
 
 with test_tabs
 
@@ -17,7 +17,7 @@ test "the trips are paired, with each side's dates" {
 
 test "a ruling is listed with its reason, and reopening it brings its gap back" {
   tab = open_tab("/")
-  tab.click(in_row("Dates differ for the trip to Portugal", "Follow the documents…"))
+  tab.click(in_row(june_gap, "Follow the documents…"))
   tab.type("Reason, for the file", "The stamp is clear.")
   tab.click("Confirm ruling")
   expect tab.texts(css("#trips tbody tr:nth-child(5)"))

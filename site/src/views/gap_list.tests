@@ -1,5 +1,7 @@
 import test_tabs { BrowserTab, css, open_tab }
-import ../helpers { counts, new_client, paste_rows, show_tab, type_journey }
+import ../helpers {
+  Years, confirm_trip, counts, follow, on_both_sides, open_ada, rows_from, show_tab,
+}
 
 with test_tabs
 
@@ -53,30 +55,21 @@ const back = "US, 2024-03-11, PT, 2024-03-12"
 const to_spain = "PT, 2024-03-20, ES, 2024-03-20"
 const from_spain = "ES, 2024-03-20, PT, 2024-03-20"
 
-fn open_with(diary: [Str], tickets: [Str], home: Str = "Portugal") -> BrowserTab {
-  tab = open_tab("/")
-  new_client(tab, "Ada", home: home)
-  paste_rows(tab, (diary.map(it => "diary, {it}") + tickets.map(it => "ticket, {it}")).join("\n"))
-  tab
-}
-
 test "a return that's missing before a day trip leaves only the days up to it in doubt" {
-  tab = open_with([out, to_spain, from_spain], [out, to_spain, from_spain])
+  tab = open_ada(on_both_sides([out, to_spain, from_spain]))
   expect counts(tab) == "Met 346 366"
   expect tab.texts(css(".gap h3, .gap .stake")) == [
     "Missing trip from the United States to Portugal",
     "Mar 1 – Mar 20, 2024 · 20 uncertain days in this window",
   ]
 
-  tab.click("Confirm the missing trip…")
-  type_journey(tab, "US", "2024-03-11", "PT", "2024-03-12")
-  tab.click("Confirm ruling")
+  confirm_trip(tab, "US", "2024-03-11", "PT", "2024-03-12")
   expect counts(tab) == "Met 354 354" and tab.count(css(".gap")) == 0
 }
 
 test "a day trip after a break began in the country that she next leaves" {
-  trips = [out, to_spain, from_spain, "ES, 2024-03-25, PT, 2024-03-25"]
-  tab = open_with(trips, trips)
+  trips: List<Text> = [out, to_spain, from_spain, "ES, 2024-03-25, PT, 2024-03-25"]
+  tab = open_ada(on_both_sides(trips))
   expect counts(tab) == "Met 346 366"
   expect tab.texts(css(".gap h3, .gap .stake")) == [
     "Missing trip from the United States to Spain",
@@ -85,7 +78,7 @@ test "a day trip after a break began in the country that she next leaves" {
 }
 
 test "a return that only the diary has, before a day trip, is all that's in doubt" {
-  tab = open_with([out, back, to_spain, from_spain], [out, to_spain, from_spain])
+  tab = open_ada(on_both_sides([out, to_spain, from_spain]) + rows_from("diary", [back]))
   expect counts(tab) == "Met 346 366"
   expect tab.texts(css(".gap .stake"))
     == ["Mar 1 – Mar 20, 2024 · 20 uncertain days in this window"]
@@ -97,8 +90,7 @@ test "a return that only the diary has, before a day trip, is all that's in doub
   expect tab.texts(css("#requests p"))
     == ["Ticket or stamp for United States → Portugal, Mar 11 – Mar 12, 2024"]
 
-  tab.click("Follow the diary…")
-  tab.click("Confirm ruling")
+  follow(tab, "diary")
   expect counts(tab) == "Met 354 354"
 }
 
@@ -106,27 +98,25 @@ test "a return that only the diary has, before a day trip, is all that's in doub
 // which.
 test "a missing return that could be on either side of a day trip leaves both sides uncertain" {
   (came_home, result) = each(("2024-01-20", "Not met 9 9"), ("2024-12-20", "Met 343 343"))
-  trips = [
+  trips: List<Text> = [
     "US, 2024-01-10, CA, 2024-01-10",
     "US, 2024-12-15, CA, 2024-12-15",
     "CA, 2024-12-15, US, 2024-12-15",
   ]
-  tab = open_with(trips, trips, home: "US")
+  tab = open_ada(on_both_sides(trips), over: Years { starts_in: "US", ends_in: "US" })
   expect counts(tab) == "Undecided 0 357"
   expect tab.has_text(css(".gap"), "what's missing could be before that date or after it")
   expect tab.texts(css("#requests p"))
     == ["Ticket or stamp for Canada → United States, at some time in Jan 10 – Dec 31, 2024"]
 
-  tab.click("Confirm the missing trip…")
-  type_journey(tab, "CA", came_home, "US", came_home)
-  tab.click("Confirm ruling")
+  confirm_trip(tab, "CA", came_home, "US", came_home)
   expect counts(tab) == result and tab.count(css(".gap")) == 0
 }
 
-fn counts_with(rows: [Str]) -> Text { counts(open_with(rows, rows)) }
+fn counts_with(rows: [Text]) -> Text { counts(open_ada(on_both_sides(rows))) }
 
 test "two journeys that could have come in either order leave the months between them uncertain" {
-  rows = [
+  rows: List<Text> = [
     "PT, 2024-03-01, ES, 2024-03-01",
     "GB, 2024-03-01, US, 2024-03-01",
     "US, 2024-09-01, GB, 2024-09-01",
@@ -136,20 +126,23 @@ test "two journeys that could have come in either order leave the months between
 }
 
 test "a day that could as well end with a departure leaves the stay after it uncertain" {
-  departures = ["PT, 2024-06-01, ES, 2024-06-01", "ES, 2024-06-01, ,", "US, 2024-06-01, ,"]
+  departures: List<Text> = [
+    "PT, 2024-06-01, ES, 2024-06-01",
+    "ES, 2024-06-01, ,",
+    "US, 2024-06-01, ,",
+  ]
   expect counts_with(departures + ["ES, 2024-09-01, PT, 2024-09-01"]) == "Undecided 273 366"
 }
 
 test "a night that's a journey in one order and a break in another is uncertain" {
-  arrivals = ["PT, 2024-05-31, US, 2024-06-01", ", , PT, 2024-06-01"]
+  arrivals: List<Text> = ["PT, 2024-05-31, US, 2024-06-01", ", , PT, 2024-06-01"]
   expect counts_with(arrivals + ["US, 2024-09-01, PT, 2024-09-01"]) == "Undecided 272 366"
 }
 
-const connection = ["ES, 2024-06-01, PT, 2024-06-01", "PT, 2024-06-01, US, 2024-06-01"]
+const connection: List<Text> = ["ES, 2024-06-01, PT, 2024-06-01", "PT, 2024-06-01, US, 2024-06-01"]
 
 test "a connection isn't taken for a round trip, and the trips that it leaves missing are asked for" {
-  is_in_diary = each(true, false)
-  tab = open_with(connection.filter(_ => is_in_diary), connection)
+  tab = open_ada(each(on_both_sides(connection), rows_from("ticket", connection)))
   expect counts(tab) == "Undecided 0 366"
   expect tab.texts(css("#requests p"))
       .filter(it => it.contains("at some time") or it.contains(", on "))
@@ -161,27 +154,21 @@ test "a connection isn't taken for a round trip, and the trips that it leaves mi
 }
 
 test "a connection puts in doubt only the days between its neighbors" {
-  rows = connection.list() + [
+  rows = connection + [
     "PT, 2024-05-10, FR, 2024-05-10",
     "FR, 2024-05-20, PT, 2024-05-20",
     "PT, 2024-06-10, FR, 2024-06-10",
     "FR, 2024-06-12, PT, 2024-06-12",
   ]
-  tab = open_with(rows, rows)
+  tab = open_ada(on_both_sides(rows))
   expect counts(tab) == "Met 344 366"
   expect tab.texts(css(".gap .stake"))
     == ["May 20 – Jun 10, 2024 · 22 uncertain days in this window"]
 }
 
-fn confirm_trip(tab: BrowserTab, from: Str, leaves: Str, to: Str, lands: Str) {
-  tab.click("Confirm the missing trip…")
-  type_journey(tab, from, leaves, to, lands)
-  tab.click("Confirm ruling")
-}
-
 test "the trips that a connection leaves missing can be confirmed in either order" {
   (is_return_first, between) = each((false, "Undecided 152 366"), (true, "Not met 122 275"))
-  tab = open_with(connection, connection)
+  tab = open_ada(on_both_sides(connection))
   for (is_return, after) in [(is_return_first, between), (not is_return_first, "Not met 274 274")] {
     if is_return {
       confirm_trip(tab, "US", "2024-08-30", "PT", "2024-08-31")
@@ -196,7 +183,7 @@ test "the trips that a connection leaves missing can be confirmed in either orde
 }
 
 test "confirming the middle journey makes a connection a round trip, until that's reopened" {
-  tab = open_with(connection, connection)
+  tab = open_ada(on_both_sides(connection))
   expect tab.texts(css(".gap h3, .gap .muted")) == [
     "Missing trip from Portugal to Spain",
     "The travel on Jun 1, 2024 is read as a connection. If it lacks a journey from the United States to Spain that day, confirm that one instead.",
@@ -213,7 +200,7 @@ const missing_return =
 
 test "a return that neither side has is asked for, though only one side has the trip out" {
   is_in_diary = each(true, false)
-  tab = if is_in_diary { open_with([out], []) } else { open_with([], [out]) }
+  tab = open_ada(rows_from(if is_in_diary { "diary" } else { "ticket" }, [out]))
   paper = if is_in_diary { "Ticket or stamp" } else { "Boarding pass, or the client's word," }
   papers: List<Text> = [missing_return, "{paper} for Portugal → United States, Mar 1, 2024"]
   expect counts(tab) == "Undecided 60 366"
@@ -224,7 +211,9 @@ test "a return that neither side has is asked for, though only one side has the 
 
 test "a return that one side has is asked for just once, by its own dates" {
   is_in_diary = each(true, false)
-  tab = if is_in_diary { open_with([out, back], [out]) } else { open_with([out], [out, back]) }
+  tab = open_ada(
+    on_both_sides([out]) + rows_from(if is_in_diary { "diary" } else { "ticket" }, [back])
+  )
   paper = if is_in_diary { "Ticket or stamp" } else { "Boarding pass, or the client's word," }
   expect tab.texts(css("#requests p"))
     == ["{paper} for United States → Portugal, Mar 11 – Mar 12, 2024"]
@@ -233,12 +222,12 @@ test "a return that one side has is asked for just once, by its own dates" {
 // She may have flown overnight from Puerto Rico or from Spain, and March 2 counts only if it was
 // Spain.
 test "a threshold isn't met by a day that hangs on the order of two stopovers" {
-  legs = [
+  legs: List<Text> = [
     "PT, 2024-03-01, ES, 2024-03-01",
     "ES, 2024-03-01, PR, 2024-03-01",
     "PR, 2024-03-01, PT, 2024-03-02",
   ]
-  tab = open_with(legs, legs)
+  tab = open_ada(on_both_sides(legs))
   expect counts(tab) == "Met 364 364" and tab.count(css(".gap")) == 0
 
   tab.click("Counting rule")
@@ -254,9 +243,9 @@ test "a threshold isn't met by a day that hangs on the order of two stopovers" {
 
 test "two returns that are both missing are each asked for, with no choice between them" {
   again = "PT, 2024-03-20, US, 2024-03-20"
-  tab = open_with(
-    [out, again, "US, 2024-03-05, PT, 2024-03-06"],
-    [out, again, "US, 2024-03-25, PT, 2024-03-26"],
+  tab = open_ada(
+    on_both_sides([out, again])
+      + "diary, US, 2024-03-05, PT, 2024-03-06\nticket, US, 2024-03-25, PT, 2024-03-26"
   )
   expect counts(tab) == "Undecided 60 366"
   expect tab.texts(css("#requests p")) == [
@@ -267,13 +256,13 @@ test "two returns that are both missing are each asked for, with no choice betwe
 }
 
 test "the travel on one date is asked for once" {
-  rows = [
+  rows: List<Text> = [
     "PT, 2024-06-01, ES, 2024-06-01",
     "ES, 2024-06-01, ,",
     "US, 2024-06-01, ,",
     "ES, 2024-09-01, PT, 2024-09-01",
   ]
-  tab = open_with(rows, rows)
+  tab = open_ada(on_both_sides(rows))
   expect counts(tab) == "Undecided 273 366"
   expect tab.texts(css("#requests p")).filter(it => it.ends_with(" Jun 1, 2024"))
     == ["Tickets or stamps for all travel on Jun 1, 2024"]

@@ -1,5 +1,5 @@
 import test_tabs { in_row, open_tab }
-import ../helpers { counts, new_client, paste_rows }
+import ../helpers { counts, follow, new_client, open_ada, paste_rows, september_gap }
 
 with test_tabs
 
@@ -34,8 +34,7 @@ fn september_rows(note: Str) -> Text {
 
 test "a boarding pass for a flight whose booking was set aside puts its days back in doubt" {
   tab = open_tab("/")
-  tab.click(in_row("The trip to the United States isn't in the diary", "Follow the diary…"))
-  tab.click("Confirm ruling")
+  follow(tab, "diary", gap: september_gap)
   expect counts(tab) == "Undecided 325 351"
 
   // The same spreadsheet can be pasted again without undoing the ruling.
@@ -60,10 +59,8 @@ fn with_ditto_marks() -> Text {
 }
 
 test "ditto marks refuse the whole paste, which stays in the form to be put right" {
-  tab = open_tab("/")
-  new_client(tab, "Ada")
   text = with_ditto_marks().replace(",", each(",", "\t"))
-  paste_rows(tab, text)
+  tab = open_ada(text)
   expect tab.is_visible("Line 2 can't be read. Check its quotation marks.")
   expect tab.value("Rows") == text and tab.is_visible("Start with the diary")
 

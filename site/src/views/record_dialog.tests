@@ -1,9 +1,8 @@
 import test_tabs { css, in_row, open_tab }
-import ../helpers { counts, show_tab, type_journey }
+import ../helpers { counts, follow, june_gap, show_tab, type_journey }
 
 with test_tabs
 
-const june = "Dates differ for the trip to Portugal"
 const diary_return = "diary: Left the United States on Jun 22, 2025"
 
 test "entering the trip that the diary forgot closes its gap" {
@@ -27,8 +26,7 @@ test "a ticket for the missing return changes no count until the adviser follows
   tab.type("Arrival date", "2025-12-28")
   tab.click("Save")
   expect counts(tab) == "Undecided 320 351"
-  tab.click(in_row(missing, "Follow the documents…"))
-  tab.click("Confirm ruling")
+  follow(tab, "documents", gap: missing)
   expect counts(tab) == "Met 332 341"
 }
 
@@ -53,8 +51,7 @@ test "correcting the diary's date moves the counts" {
 
 test "deleting a record reopens the ruling that set it aside" {
   tab = open_tab("/")
-  tab.click(in_row(june, "Follow the documents…"))
-  tab.click("Confirm ruling")
+  follow(tab, "documents", gap: june_gap)
   show_tab(tab, "Records")
   expect tab.texts(css("#records tbody tr:has(.badge)")) == [
     "Jun 22, 2025 Departure United States Diary Flew back on the Sunday, I think Set aside",
@@ -67,8 +64,7 @@ test "deleting a record reopens the ruling that set it aside" {
 
 test "a record that was set aside can be entered again as another document" {
   tab = open_tab("/")
-  tab.click(in_row(june, "Follow the diary…"))
-  tab.click("Confirm ruling")
+  follow(tab, "diary", gap: june_gap)
   tab.click("Add travel")
   tab.type("Source", "ticket")
   type_journey(tab, "US", "2025-06-26", "PT", "2025-06-27")

@@ -1,8 +1,8 @@
 // The gaps and the papers that bear on the tax year.
 import test_tabs { BrowserTab, css, open_tab }
 import ../helpers {
-  choose_year, confirm_lost_return, covered, lost_return, open_ada, open_the_move, three_visits,
-  window_shown,
+  choose_year, confirm_lost_return, covered, lost_return, on_both_sides, open_ada, open_the_move,
+  rows_from, three_visits, visit, window_shown,
 }
 
 with test_tabs
@@ -34,7 +34,7 @@ test "a missing return that could add to the year is asked for, though the windo
 }
 
 test "the gaps that add most to the year come first, whichever window is showing" {
-  tab = open_the_move(tickets_only: three_visits)
+  tab = open_the_move(and_then: three_visits)
   choose_year(tab)
   expect covered(tab) == "201 $69,471 218 $75,346"
   expect window_shown(tab) == "Jun 14, 2024 – Jun 13, 2025: Met 330 347"
@@ -51,7 +51,7 @@ test "the gaps that add most to the year come first, whichever window is showing
 
 // At 345, the last window is undecided by March's 12 days and November's 10.
 test "the window's own gaps and papers follow the year's, with none twice" {
-  tab = open_the_move(tickets_only: three_visits)
+  tab = open_the_move(and_then: three_visits)
   choose_year(tab)
   tab.click("Counting rule")
   tab.type("Threshold, in days", "345")
@@ -71,19 +71,8 @@ test "the window's own gaps and papers follow the year's, with none twice" {
 test "gaps that add nothing alone matter together, and are listed by date" {
   // June's is the longer visit in the ticket's case, and the shorter in the other.
   (june, october) = each(("05", "04"), ("04", "05"))
-  tab = open_ada(
-    2024,
-    "PT",
-    2024,
-    "PT",
-    ["PT, 2024-02-01, US, 2024-02-01", "US, 2024-03-05, PT, 2024-03-05"],
-    tickets_only: [
-      "PT, 2024-06-01, US, 2024-06-01",
-      "US, 2024-06-{june}, PT, 2024-06-{june}",
-      "PT, 2024-10-01, US, 2024-10-01",
-      "US, 2024-10-{october}, PT, 2024-10-{october}",
-    ],
-  )
+  tickets = visit("US", "06-01", "06-{june}") + visit("US", "10-01", "10-{october}")
+  tab = open_ada(on_both_sides(visit("US", "02-01", "03-05")) + rows_from("ticket", tickets))
   choose_year(tab)
   expect window_shown(tab) == "Jan 1 – Dec 31, 2024: Undecided 323 332"
   expect covered(tab) == "0 $0 366 $126,500" and tab.count(css("#cited li")) == 0

@@ -1,9 +1,9 @@
 import test_tabs { BrowserTab, css, in_row, open_tab }
-import ../helpers { counts, is_in_sight, new_client, paste_rows, show_tab }
+import ../helpers {
+  counts, follow, is_in_sight, june_gap, on_both_sides, open_ada, paste_rows, show_tab,
+}
 
 with test_tabs
-
-const june = "Dates differ for the trip to Portugal"
 
 fn type_return(tab: BrowserTab, leaves: Str, lands: Str) {
   tab.type("Departure date", leaves)
@@ -16,10 +16,10 @@ test "following a side narrows the counts as its preview said" {
     ("Follow the documents…", "320 → 320 351 → 347", "Undecided 320 347"),
   )
   tab = open_tab("/")
-  tab.click(in_row(june, button))
+  tab.click(in_row(june_gap, button))
   expect tab.texts(css("#preview dd"))[..2].join(" ") == preview
   tab.click("Confirm ruling")
-  expect counts(tab) == after and not tab.is_visible(june)
+  expect counts(tab) == after and not tab.is_visible(june_gap)
   tab.reload()
   expect counts(tab) == after
 }
@@ -45,9 +45,7 @@ test "a missing return has no dates until the adviser gives them, and no effect 
 }
 
 test "the form offers the missing trip, though another break comes first in its gap" {
-  tab = open_tab("/")
-  new_client(tab, "Ada")
-  paste_rows(tab, "diary, PT, 2024-03-01, US, 2024-03-01\nstamp, , , US, 2024-03-01")
+  tab = open_ada("diary, PT, 2024-03-01, US, 2024-03-01\nstamp, , , US, 2024-03-01")
   expect tab.texts(css(".gap h3")) == ["Missing trip from the United States to Portugal"]
   tab.click("Confirm the missing trip…")
   expect (tab.value("Departure from"), tab.value("Arrival in")) == ("United States", "Portugal")
@@ -77,7 +75,7 @@ test "a return outside its gap is refused, and so is a ruling that changes nothi
 
 test "ticks that contradict each other are shown not to close the gap" {
   tab = open_tab("/")
-  tab.click(in_row(june, "Follow the diary…"))
+  tab.click(in_row(june_gap, "Follow the diary…"))
   expect tab.is_visible("This closes the gap.")
   expect tab.texts(css(".point small")) == ["Diary", "Diary", "Ticket", "Ticket, Stamp"]
   expect tab.texts(css(".point.rejected q")) == ["Rebooked flight", "Rebooked flight"]
@@ -103,8 +101,7 @@ test "a ticket that contradicts a confirmed return puts its days back in doubt" 
 test "a ruling leaves the window where its preview had it, even if another is now better" {
   tab = open_tab("/")
   paste_rows(tab, "diary, PT, 2025-03-01, GU, 2025-03-01\ndiary, GU, 2025-04-10, PT, 2025-04-10")
-  tab.click(in_row("No documents for the trip to Guam", "Follow the diary…"))
-  tab.click("Confirm ruling")
+  follow(tab, "diary", gap: "No documents for the trip to Guam")
   expect counts(tab) == "Not met 279 310"
   tab.click("Go to the best window")
   expect tab.texts(css("#counts dd"))[0] == "301"
@@ -122,10 +119,8 @@ test "the buttons and the preview stay in sight once the missing trip has its da
 // The gap runs from March 1 to the end of the year with or without the diary's return, so the
 // dialog stays open.
 test "a return that's deleted while the dialog is open isn't confirmed unseen" {
-  one = open_tab("/")
-  new_client(one, "Ada")
-  out = "PT, 2024-03-01, US, 2024-03-01"
-  paste_rows(one, "diary, {out}\nticket, {out}\ndiary, US, 2024-03-11, PT, 2024-03-12")
+  out = on_both_sides(["PT, 2024-03-01, US, 2024-03-01"])
+  one = open_ada(out + "diary, US, 2024-03-11, PT, 2024-03-12")
   one.click("Follow the diary…")
 
   other = open_tab("/")
@@ -142,7 +137,7 @@ test "a return that's deleted while the dialog is open isn't confirmed unseen" {
 
 test "Enter in a field confirms the ruling, with its reason" {
   tab = open_tab("/")
-  tab.click(in_row(june, "Follow the diary…"))
+  tab.click(in_row(june_gap, "Follow the diary…"))
   tab.type("Reason, for the file", " She rang. ")
   tab.press("enter")
   expect counts(tab) == "Undecided 324 351"

@@ -1,32 +1,21 @@
 // What the page shows of a ruling, once later records have opened a gap beside it.
 import test_tabs { BrowserTab, css }
-import ../helpers { counts, open_ada, paste_rows }
+import ../helpers { counts, follow, on_both_sides, open_ada, paste_rows, rows_from, visit }
 
 with test_tabs
 
-// Rows for a visit to America in 2024.
-fn visit(source: Str, leaves: Str, returns: Str) -> Text {
-  "{source}, PT, 2024-{leaves}, US, 2024-{leaves}\n{source}, US, 2024-{returns}, PT, 2024-{returns}"
+fn in_america(source: Str, leaves: Str, returns: Str) -> Text {
+  rows_from(source, visit("US", leaves, returns))
 }
 
-fn open_with_february() -> BrowserTab {
-  open_ada(2024, "PT", 2024, "PT", [
-    "PT, 2024-02-01, US, 2024-02-01",
-    "US, 2024-02-20, PT, 2024-02-20",
-  ])
-}
-
-fn follow(tab: BrowserTab, side: Str) {
-  tab.click("Follow the {side}…")
-  tab.click("Confirm ruling")
-}
+const february = on_both_sides(visit("US", "02-01", "02-20"))
 
 fn open_with_late_tickets() -> BrowserTab {
-  tab = open_with_february()
-  paste_rows(tab, visit("diary", "06-01", "06-30"))
+  tab = open_ada(february)
+  paste_rows(tab, in_america("diary", "06-01", "06-30"))
   follow(tab, "documents")
   expect counts(tab) == "Met 346 346"
-  paste_rows(tab, visit("ticket", "06-01", "06-30"))
+  paste_rows(tab, in_america("ticket", "06-01", "06-30"))
   expect counts(tab) == "Undecided 316 346" and tab.count(css(".gap")) == 1
   tab
 }
@@ -86,11 +75,11 @@ test "neither side is said to lack a visit that was set aside, or can be followe
     (("06-01", "06-20"), ("06-10", "06-30")),
     (("06-01", "06-01"), ("06-02", "06-02")),
   )
-  tab = open_with_february()
-  paste_rows(tab, visit(early, first.0, first.1))
+  tab = open_ada(february)
+  paste_rows(tab, in_america(early, first.0, first.1))
   expect denied(tab).size == 4 - Int(side == "diary")
   follow(tab, other)
-  paste_rows(tab, visit(late, then.0, then.1))
+  paste_rows(tab, in_america(late, then.0, then.1))
   expect denied(tab) == [] and tab.count(css(".gap .set-aside p")) == 4
   expect tab.is_visible("Follow the {other}…") and not tab.is_visible("Follow the {side}…")
 }
@@ -102,8 +91,8 @@ test "a return isn't called missing if a ruling set it aside, or one end of it" 
     "Arrived in Portugal on Jun 30, 2024",
   ]
   unticked = each(ends, ends[..1].list(), ends[1..].list())
-  tab = open_with_february()
-  paste_rows(tab, "{visit("diary", "06-01", "06-30")}\nticket, PT, 2024-06-01, US, 2024-06-01")
+  tab = open_ada(february)
+  paste_rows(tab, in_america("diary", "06-01", "06-30") + "ticket, PT, 2024-06-01, US, 2024-06-01")
   expect denied(tab).has("Missing trip") and denied(tab).has("with nothing in between.")
   tab.click("Follow the diary…")
   for end in unticked { tab.click(end) }
@@ -122,10 +111,10 @@ test "a ruling on another visit doesn't keep the page from saying what a side do
   set_time_limit(120s)
   (leaves, returns) =
     each(("03-01", "03-05"), ("05-20", "05-31"), ("05-30", "05-30"), ("07-01", "07-09"))
-  tab = open_with_february()
-  paste_rows(tab, visit("diary", leaves, returns))
+  tab = open_ada(february)
+  paste_rows(tab, in_america("diary", leaves, returns))
   follow(tab, "documents")
-  paste_rows(tab, visit("ticket", "06-01", "06-30"))
+  paste_rows(tab, in_america("ticket", "06-01", "06-30"))
   expect denied(tab) == ["isn't in the diary", "Not in diary", "No record", "—"]
   expect tab.is_visible("Follow the diary…") and tab.count(css(".set-aside")) == 0
 }

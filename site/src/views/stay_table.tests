@@ -1,19 +1,15 @@
 import test_tabs { BrowserTab, css, open_tab }
 import ../helpers {
-  choose_year, confirm_lost_return, lost_return, new_client, open_the_move, three_visits,
+  choose_year, confirm_lost_return, lost_return, new_client, open_the_move, stays, three_visits,
 }
 
 with test_tabs
 
-fn rows(tab: BrowserTab) -> List<Text> {
-  tab.texts(css("#stays tbody tr > *")).chunks(4).map(it => it.join(" | "))
-}
-
 test "with no year, the stays follow the window, and their dates may lie outside it" {
   tab = open_the_move()
-  expect rows(tab) == ["Portugal | Jul 1, 2024 |  | 365"]
+  expect stays(tab) == ["Portugal | Jul 1, 2024 |  | 365"]
   tab.type("Window start", "0")
-  expect rows(tab) == ["United States |  | Jun 30, 2024 | 181", "Portugal | Jul 1, 2024 |  | 183"]
+  expect stays(tab) == ["United States |  | Jun 30, 2024 | 181", "Portugal | Jul 1, 2024 |  | 183"]
 }
 
 test "the stays count full days, whatever the rule" {
@@ -22,13 +18,13 @@ test "the stays count full days, whatever the rule" {
   tab.click("183 days in a country")
   tab.click("Save")
   tab.type("Window start", "0")
-  expect rows(tab) == ["United States |  | Jun 30, 2024 | 181", "Portugal | Jul 1, 2024 |  | 183"]
+  expect stays(tab) == ["United States |  | Jun 30, 2024 | 181", "Portugal | Jul 1, 2024 |  | 183"]
 }
 
 test "a missing return is an unsettled row, until it's confirmed" {
   tab = open_the_move(and_then: lost_return)
   choose_year(tab)
-  expect rows(tab) == [
+  expect stays(tab) == [
     "Unsettled | Aug 10, 2024 | Sep 20, 2024 | ",
     "France | Sep 20, 2024 | Sep 23, 2024 | 2",
     "Portugal | Sep 23, 2024 |  | 327",
@@ -36,7 +32,7 @@ test "a missing return is an unsettled row, until it's confirmed" {
 
   confirm_lost_return(tab)
   tab.click("Go to the best window")
-  expect rows(tab) == [
+  expect stays(tab) == [
     "United States |  | Jun 30, 2024 | 23",
     "Portugal | Jul 1, 2024 | Aug 10, 2024 | 39",
     "United States | Aug 10, 2024 | Aug 19, 2024 | 8",
@@ -47,9 +43,9 @@ test "a missing return is an unsettled row, until it's confirmed" {
 }
 
 test "a crossing that only the tickets have leaves its date unsettled" {
-  tab = open_the_move(tickets_only: three_visits)
+  tab = open_the_move(and_then: three_visits)
   choose_year(tab)
-  expect rows(tab) == [
+  expect stays(tab) == [
     "United States |  | Jun 30, 2024 | 16",
     "Portugal | Jul 1, 2024 | Unsettled | 91",
     "Unsettled | Oct 1, 2024 | Oct 5, 2024 | ",
@@ -75,12 +71,12 @@ test "the printed report has every stay, however many there are" {
   tab.paste("Rows", pasted)
   tab.click("Add these")
   tab.set_printing(true)
-  printed = rows(tab)
+  printed = stays(tab)
   expect printed.size == 121 and printed[119] == "Spain | Jul 19, 2024 | Jul 19, 2024 | 0"
 }
 
 test "the year and all four columns of the stays fit a phone" {
-  tab = open_the_move(tickets_only: three_visits)
+  tab = open_the_move(and_then: three_visits)
   choose_year(tab)
   tab.resize(360, 800)
   expect not tab.overflows_horizontally(css("html"))

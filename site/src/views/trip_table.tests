@@ -1,6 +1,6 @@
 // The order in which a date's stopovers are listed, wherever the page lists them.
 import test_tabs { BrowserTab, css, open_tab }
-import ../helpers { counts, new_client, paste_rows, type_journey }
+import ../helpers { counts, on_both_sides, open_ada, paste_rows, rows_from, stays, type_journey }
 
 with test_tabs
 
@@ -18,24 +18,9 @@ const routes: List<Text> = [
   "United States → Portugal",
 ]
 
-fn paste_as(tab: BrowserTab, source: Str, rows: [Text]) {
-  paste_rows(tab, rows.map(it => "{source}, {it}").join("\n"))
-}
-
-fn open_diary(rows: [Text]) -> BrowserTab {
-  tab = open_tab("/")
-  new_client(tab, "Ada")
-  paste_as(tab, "diary", rows)
-  tab
-}
-
 fn trips(tab: BrowserTab) -> List<Text> { tab.texts(css("#trips tbody tr > :first-child")) }
 
 fn statuses(tab: BrowserTab) -> List<Text> { tab.texts(css("#trips .badge")) }
-
-fn stays(tab: BrowserTab) -> List<Text> {
-  tab.texts(css("#stays tbody tr > *")).chunks(4).map(it => it.join(" | ").replace(", 2024", ""))
-}
 
 // A stamp for each end of each journey.
 fn as_stamps(rows: [Text]) -> List<Text> {
@@ -46,33 +31,33 @@ fn as_stamps(rows: [Text]) -> List<Text> {
 }
 
 test "the gap, the trips and the list have just the journeys that were entered" {
-  tab = open_diary(each(journeys, journeys.reversed()))
+  tab = open_ada(rows_from("diary", each(journeys, journeys.reversed())))
   if each(false, true) { tab.reload() }
   dated = List.filled_by(4, at => (routes[at], if at < 3 { "Jun 1, 2024" } else { "Aug 1, 2024" }))
   expect counts(tab) == "Undecided 304 366" and trips(tab) == routes
   expect tab.texts(css(".gap .says-diary p")) == dated.map(it => "{it.0} {it.1}")
   expect tab.texts(css("#requests p")) == dated.map(it => "Ticket or stamp for {it.0}, {it.1}")
 
-  paste_as(tab, "ticket", journeys[..1])
+  paste_rows(tab, rows_from("ticket", journeys[..1]))
   expect trips(tab) == routes and statuses(tab)[0] == "Agreed"
 }
 
 test "tickets or lone stamps agree with those journeys, and the stays are in their order" {
-  tab = open_diary(journeys)
+  tab = open_ada(rows_from("diary", journeys))
   (source, rows) = each(
     ("ticket", journeys),
     ("stamp", as_stamps(journeys)),
     ("stamp", as_stamps(journeys).sorted()),
   )
-  paste_as(tab, source, rows)
+  paste_rows(tab, rows_from(source, rows))
   expect counts(tab) == "Not met 304 304" and tab.count(css(".gap")) == 0
   expect trips(tab) == routes and statuses(tab) == List.filled(4, Text("Agreed"))
   expect stays(tab) == [
-    "Portugal |  | Jun 1 | 152",
-    "United Kingdom | Jun 1 | Jun 1 | 0",
-    "Canada | Jun 1 | Jun 1 | 0",
-    "United States | Jun 1 | Aug 1 | 60",
-    "Portugal | Aug 1 |  | 152",
+    "Portugal |  | Jun 1, 2024 | 152",
+    "United Kingdom | Jun 1, 2024 | Jun 1, 2024 | 0",
+    "Canada | Jun 1, 2024 | Jun 1, 2024 | 0",
+    "United States | Jun 1, 2024 | Aug 1, 2024 | 60",
+    "Portugal | Aug 1, 2024 |  | 152",
   ]
 }
 
@@ -89,11 +74,11 @@ test "any route through three stopovers is listed as it was entered, in whatever
     "{route[at].0}, 2024-06-0{leaves}, {route[at + 1].0}, 2024-06-0{lands}"
   })
 
-  tab = open_diary([rows[2], journeys[3], rows[0], rows[3], rows[1]])
+  tab = open_ada(rows_from("diary", [rows[2], journeys[3], rows[0], rows[3], rows[1]]))
   entered = List.filled_by(4, at => "{route[at].1} → {route[at + 1].1}") + [routes[3]]
   expect trips(tab) == entered
 
-  paste_as(tab, "stamp", as_stamps(rows + [journeys[3]]).sorted())
+  paste_rows(tab, rows_from("stamp", as_stamps(rows + [journeys[3]]).sorted()))
   expect trips(tab) == entered and statuses(tab).all(it => it == "Agreed")
   expect stays(tab).map(it => it.cut_text(" | ").0) == route.map(it => it.1) + ["Portugal"]
 }
@@ -101,8 +86,7 @@ test "any route through three stopovers is listed as it was entered, in whatever
 test "journeys that are typed whole give the order too, in the form for travel or in rulings" {
   set_time_limit(120s)
   (opener, button) = each(("Add travel", "Save"), ("Confirm the missing trip…", "Confirm ruling"))
-  tab = open_diary(journeys[3..])
-  paste_as(tab, "ticket", journeys[3..])
+  tab = open_ada(on_both_sides(journeys[3..]))
   for (from, to) in [("PT", "GB"), ("GB", "CA"), ("CA", "US")] {
     tab.click(opener)
     type_journey(tab, from, "2024-06-01", to, "2024-06-01")
@@ -113,7 +97,7 @@ test "journeys that are typed whole give the order too, in the form for travel o
 }
 
 test "the days' spreadsheet has the same order" {
-  tab = open_diary(journeys)
+  tab = open_ada(rows_from("diary", journeys))
   tab.click("Export")
   tab.click("This window's days, as CSV")
   expect tab.downloads()[0]

@@ -1,5 +1,8 @@
 import test_tabs { BrowserTab, css }
-import ../helpers { choose_year, covered, open_ada, open_the_move, saved_tax_year, window_shown }
+import ../helpers {
+  Years, choose_year, covered, on_both_sides, open_ada, open_the_move, saved_tax_year, visit,
+  window_shown,
+}
 
 with test_tabs
 
@@ -30,14 +33,17 @@ test "the move's best window gives way to the one that has most of the year" {
 }
 
 fn open_with_visit(leaves: Str, returns: Str) -> BrowserTab {
-  visit = ["PT, {leaves}, US, {leaves}", "US, {returns}, PT, {returns}"]
-  tab = open_ada(2023, "PT", 2025, "PT", visit.map(it => it[..]))
+  tab = open_ada(on_both_sides(visit("US", leaves, returns)), over: Years {
+    first: 2023,
+    last: 2025,
+  })
+
   choose_year(tab)
   tab
 }
 
 test "two windows cover a year that isn't met by itself, and a click goes to either" {
-  tab = open_with_visit("2024-06-01", "2024-07-20")
+  tab = open_with_visit("06-01", "07-20")
   expect covered(tab) == "366 $126,500 366 $126,500"
   expect cited(tab) == [
     "Jul 7, 2023 – Jul 6, 2024",
@@ -56,7 +62,7 @@ test "two windows cover a year that isn't met by itself, and a click goes to eit
 }
 
 test "of two cited windows that have as much of the year, the earlier is the best" {
-  tab = open_with_visit("2024-05-01", "2024-08-31")
+  tab = open_with_visit("05-01", "08-31")
   expect covered(tab) == "314 $108,527 314 $108,527"
   expect cited(tab) == [
     "Jun 6, 2023 – Jun 5, 2024",
@@ -68,7 +74,12 @@ test "of two cited windows that have as much of the year, the earlier is the bes
 }
 
 test "with no window to cite, the best is one that touches the year, though another is met" {
-  tab = open_ada(2023, "PT", 2025, "US", ["PT, 2024-03-01, US, 2024-03-01"])
+  tab = open_ada(on_both_sides(["PT, 2024-03-01, US, 2024-03-01"]), over: Years {
+    first: 2023,
+    last: 2025,
+    ends_in: "US",
+  })
+
   expect window_shown(tab) == "Mar 1, 2023 – Feb 29, 2024: Met 366 366"
   choose_year(tab, year: "2025", maximum: "130000")
   expect covered(tab) == "0 $0 0 $0" and cited(tab).is_empty()
