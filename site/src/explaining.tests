@@ -3,7 +3,7 @@ import ./rules/countries { Country }
 import ./rules/helpers { dossier_of, year }
 import ./rules/reconciliation
 import ./rules/records { Record, Side, Source }
-import ./rules/travels
+import ./rules/travels { Flight, Move, Slip, Stop, spaced_flights }
 
 with Intl = messages.English {}
 
@@ -194,45 +194,24 @@ test "a ticket that's a week later than the diary allows is still taken for the 
   expect undated("01-10 PT US, 01-30 ES PT", "01-10 PT US, 02-06 US ES, 02-09 ES PT") == ""
 }
 
-type Choice = Int where 0 <= it <= 2
-data Move { to: Choice, is_in_diary: Bool, has_ticket: Bool }
-data Flight { from: Country, to: Country, day: Int, sides: List<Side> }
+// Which of a client's flights each side has, by their numbers.
+data Recorded { in_diary: [Bool; 10], has_ticket: [Bool; 10] }
 
-const places: List<Country> = [:portugal, :united_states, :spain]
-
-// A client's true flights, ten days apart, each of which either side may lack.
-fn flights_of(moves: [Move]) -> List<Flight> {
-  var flights = List<Flight>(), here = Country.portugal
-  for move in moves.first_items(10) {
-    to = places[move.to]
-    if to == here { continue }
-    sides = Side.all.filter(it => if it == :diary { move.is_in_diary } else { move.has_ticket })
-    flights.push(Flight { from: here, to, day: 10 + 10 * flights.size, sides })
-    here = to
-  }
-
-  flights
-}
-
-fn gaps_among(flights: [Flight]) -> List<Gap> {
-  var file = dossier_of("", "")
-  file.set_period(Period { ..file.period, ends_in: flights.last()?.to else :portugal })
-  for flight in flights {
-    on = year().date_of(flight.day)
-    for source in [Source.diary, Source.ticket].filter(it => flight.sides.has(it.side)) {
-      file.add(Record { source, crossing: records.departure(on, flight.from) })
-      file.add(Record { source, crossing: records.arrival(on, flight.to) })
-    }
-  }
-
-  gaps.find(reconciliation.reconcile(file)).gaps
+fn Recorded.has(self, at: Int, side: Side) -> Bool {
+  if side == :diary { @in_diary[at] } else { @has_ticket[at] }
 }
 
 // Whether a side lacks this flight and has those on both sides of it, which shows that it's
 // missing.
-fn is_missed(flights: [Flight], at: Int) -> Bool {
-  neighbors = [flights.get(at - 1), flights.get(at + 1)].filter_map(it => it)
-  Side.all.any(side => not flights[at].sides.has(side) and neighbors.all(it => it.sides.has(side)))
+fn Recorded.is_missed(self, flights: [Flight], at: Int) -> Bool {
+  neighbors = [at - 1, at + 1].filter(it => 0 <= it < flights.size)
+  Side.all.any(side => not @has(at, side) and neighbors.all(it => @has(it, side)))
+}
+
+fn Recorded.papers_for(self, flights: [Flight]) -> List<Text> {
+  file =
+    travels.dossier_with(flights, (at, side) => if @has(at, side) { :exact } else { :forgotten })
+  gaps.find(reconciliation.reconcile(file)).gaps.flat_map(wanted)
 }
 
 fn at_some_time(flight: Flight, first_day: Int, last_day: Int) -> Text {
@@ -241,61 +220,69 @@ fn at_some_time(flight: Flight, first_day: Int, last_day: Int) -> Text {
 }
 
 test "a missed flight that neither side has is asked for, between dates that it falls in" (
-  moves: List<Move>,
+  stops: List<Stop>,
+  recorded: Recorded,
 ) {
-  flights = flights_of(moves)
-  papers = gaps_among(flights).flat_map(wanted)
-  days = [0, 364].list() + flights.map(it => it.day)
+  flights = spaced_flights(stops)
+  papers = recorded.papers_for(flights)
+  days = [0, 364].list() + flights.map(it => it.leaves)
   for at, flight in flights {
-    if not flight.sides.is_empty() or not is_missed(flights, at) { continue }
-    (earlier, later) = (days.filter(it => it < flight.day), days.filter(it => it > flight.day))
+    if Side.all.any(side => recorded.has(at, side)) or not recorded.is_missed(flights, at) {
+      continue
+    }
+
+    (earlier, later) =
+      (days.filter(it => it < flight.leaves), days.filter(it => it > flight.leaves))
     expect earlier.any(first => later.any(last => papers.has(at_some_time(flight, first, last))))
   }
 }
 
-test "a missed flight that one side has is asked for once, by its own date" (moves: List<Move>) {
-  flights = flights_of(moves)
-  found = gaps_among(flights)
-  papers = found.flat_map(wanted)
+test "a missed flight that one side has is asked for once, by its own date" (
+  stops: List<Stop>,
+  recorded: Recorded,
+) {
+  flights = spaced_flights(stops)
+  papers = recorded.papers_for(flights)
   for at, flight in flights {
-    if flight.sides.is_empty() or not is_missed(flights, at) { continue }
-    date = locale.date(year().date_of(flight.day))
+    if not Side.all.any(side => recorded.has(at, side)) or not recorded.is_missed(flights, at) {
+      continue
+    }
+
+    date = locale.date(year().date_of(flight.leaves))
     by_date = papers.filter(it => it.contains(date) and not it.contains("at some time"))
     expect by_date.size == 1
 
     // A record that may be another flight's, misdated, doesn't show that this one is on record.
     if by_date[0].contains("to choose between") { continue }
-    (first, last) = (flights.get(at - 1)?.day else 0, flights.get(at + 1)?.day else 364)
+    (first, last) = (flights.get(at - 1)?.leaves else 0, flights.get(at + 1)?.leaves else 364)
     expect not papers.has(at_some_time(flight, first, last))
   }
 }
 
 // Each of these flights is true, so two that are offered as a choice are two flights.
 test "she's never asked to choose between two flights that each side has missed one of" (
-  moves: List<Move>,
+  stops: List<Stop>,
 ) {
   // Few drawings have two such flights on one route, so each is tried with every two forgotten.
-  flown = flights_of(moves).first_items(7)
-  for one in 0..flown.size {
-    for other in 0..flown.size {
-      flights = List.filled_by(flown.size, at => Flight {
-        ..flown[at],
-        sides: Side.all.filter(it => at != if it == :diary { one } else { other }),
-      })
-
-      if one == other or not is_missed(flights, one) or not is_missed(flights, other) { continue }
-      papers = gaps_among(flights).flat_map(wanted)
+  flights = spaced_flights(stops).first_items(7)
+  for one in 0..flights.size {
+    for other in 0..flights.size {
+      var recorded = Recorded { in_diary: [true; 10], has_ticket: [true; 10] }
+      recorded.in_diary[one] = false
+      recorded.has_ticket[other] = false
+      if one == other or not [one, other].all(at => recorded.is_missed(flights, at)) { continue }
+      papers = recorded.papers_for(flights)
       expect papers.size == 2 and not papers.any(it => it.contains("to choose between"))
       for at in [one, other] {
-        expect papers.any(it => it.ends_with(locale.date(year().date_of(flights[at].day))))
+        expect papers.any(it => it.ends_with(locale.date(year().date_of(flights[at].leaves))))
       }
     }
   }
 }
 
 test "a gap's list has no line twice, and says \"on\" a single date" (
-  moves: List<travels.Move>,
-  on_tickets: List<travels.Slip>,
+  moves: List<Move>,
+  on_tickets: List<Slip>,
 ) {
   flights = travels.flights_of(moves)
   file = travels.dossier_with(flights, (at, side) => if side == :diary {

@@ -3,7 +3,7 @@ import ./bearing
 import ./counting { Threshold }
 import ./countries { Country }
 import ./coverage
-import ./helpers { crossings, date, dossier_of }
+import ./helpers { crossings, date, dossier_of, visit }
 import ./reconciliation { reconcile }
 import ./tax_year { TaxYear }
 import ./visits { Story, years_of }
@@ -164,10 +164,6 @@ test "a missing return is never filled in, whichever side has it" {
   expect outcome(easy(out, "{out}, {back}")) == ("", "03-01")
   expect outcome(easy("{out}, {back}", out)) == ("", "03-01")
   expect outcome(easy(out, out)) == ("", "03-01")
-}
-
-fn visit(code: Str, leaves: Str, returns: Str) -> Text {
-  "{leaves} leaves PT, {leaves} enters {code}, {returns} leaves {code}, {returns} enters PT"
 }
 
 test "a gap is settled only if both sides have the same countries in the same order" {

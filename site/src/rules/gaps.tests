@@ -1,13 +1,9 @@
 import ./countries { Country }
 import ./dossier
-import ./helpers { date, dossier_of }
+import ./helpers { date, dossier_of, visit }
 import ./papers
 import ./records { Record, Source }
 import ./travels { Flight, Slip }
-
-fn visit(code: Str, leaves: Str, returns: Str) -> Text {
-  "{leaves} leaves PT, {leaves} enters {code}, {returns} leaves {code}, {returns} enters PT"
-}
 
 // Only the diary has these, so they put 0, 3 and 10 days abroad in doubt.
 const undocumented = [

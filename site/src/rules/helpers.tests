@@ -1,3 +1,4 @@
+// What the tests of the rules share. Their generated clients are in travels.tests and visits.tests.
 import time { Date }
 import ./calendar { Day }
 import ./countries
@@ -29,6 +30,11 @@ pub fn crossings(text: Str) -> List<Crossing> {
       country: countries.named(code) else panic("{code} isn't a country"),
     }
   })
+}
+
+// The crossings from Portugal and back, on journeys that take no night.
+pub fn visit(code: Str, leaves: Str, returns: Str) -> Text {
+  "{leaves} leaves PT, {leaves} enters {code}, {returns} leaves {code}, {returns} enters PT"
 }
 
 // A client who needs 330 full days abroad in 2025.

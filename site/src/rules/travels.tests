@@ -28,6 +28,16 @@ pub fn flights_of(moves: [Move]) -> List<Flight> {
   flights
 }
 
+// One of the first three places. With so few, the same route is often flown twice.
+pub type Stop = Int where 0 <= it <= 2
+
+// Up to ten flights by day, ten days apart.
+pub fn spaced_flights(stops: [Stop]) -> List<Flight> {
+  var flights = List<Flight>()
+  for stop in stops.first_items(10) { fly(edit flights, places[stop], 10, 0) }
+  flights
+}
+
 // A country can be left once and entered once a day, so she waits a day more if she has to.
 pub fn fly(edit flights: List<Flight>, to: Country, waits: Int, nights: Int, slip: Slip = :exact) {
   from = flights.last()?.to else :portugal
