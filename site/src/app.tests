@@ -39,16 +39,6 @@ test "Undo doesn't reach from one client to another" {
   expect tab.is_disabled("Undo")
 }
 
-test "two tabs keep each other's rulings, and a gap isn't ruled on twice" {
-  (one, other) = (open_tab("/"), open_tab("/"))
-  follow(one, "diary", gap: june_gap)
-  one.click(in_row(september_gap, "Follow the documents…"))
-  follow(other, "diary", gap: september_gap)
-  expect one.is_visible("That has just been changed in another tab.")
-  expect not one.is_visible("Confirm ruling") and one.is_disabled("Undo")
-  expect counts(one) == "Undecided 329 351" and counts(other) == "Undecided 329 351"
-}
-
 test "the page fits a phone" {
   tab = open_tab("/")
   tab.resize(360, 800)

@@ -1,8 +1,7 @@
 import messages
-import ./rules/countries { Country }
 import ./rules/helpers { dossier_of, year }
 import ./rules/reconciliation
-import ./rules/records { Record, Side, Source }
+import ./rules/records { Side }
 import ./rules/travels { Flight, Move, Slip, Stop, spaced_flights }
 
 with Intl = messages.English {}

@@ -147,6 +147,12 @@ pub const three_visits = rows_from("ticket", [
   "US, 2025-11-10, PT, 2025-11-10",
 ])
 
+// Ada lives in Portugal, so a trip is missing both before this and after it.
+pub const connection: List<Text> = [
+  "ES, 2024-06-01, PT, 2024-06-01",
+  "PT, 2024-06-01, US, 2024-06-01",
+]
+
 pub const clear_button = "Clear the harmless gaps…"
 
 // Rows for trips to Spain and France in this year, and to America in 2024. In each, the diary is a

@@ -106,14 +106,3 @@ test "a client is deleted only on a yes, and the last one gives way to the examp
     expect tab.texts(css("h1")) == [left]
   }
 }
-
-test "a form isn't saved to another client when its own is deleted in a second tab" {
-  tab = open_tab("/")
-  new_client(tab, "Ada")
-  tab.click("Add travel")
-  expect tab.is_visible("Save")
-  other = open_tab("/")
-  pick(other, "Delete this client…")
-  other.click("Delete")
-  expect not tab.is_visible("Save") and counts(tab) == "Undecided 320 351"
-}

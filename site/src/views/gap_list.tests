@@ -1,6 +1,6 @@
 import test_tabs { BrowserTab, css, open_tab }
 import ../helpers {
-  Years, confirm_trip, counts, follow, on_both_sides, open_ada, rows_from, show_tab,
+  Years, connection, confirm_trip, counts, follow, on_both_sides, open_ada, rows_from, show_tab,
 }
 
 with test_tabs
@@ -29,25 +29,6 @@ test "the gaps are listed by what's at stake, with what each side says" {
     == ["United States → Portugal Jun 22 – Jun 23, 2025"]
   expect tab.texts(css(".gap:nth-child(3) .says-documents p"))
     == ["United States → Portugal Jun 26 – Jun 27, 2025"]
-}
-
-test "only the documents that could change the result are asked for" {
-  tab = open_tab("/")
-  papers: List<Text> = [
-    "Ticket or stamp for United States → Portugal, at some time in Dec 19, 2025 – Jan 9, 2026",
-    "Boarding pass, or the client's word, for Portugal → United States, Sep 24, 2025",
-    "Boarding pass, or the client's word, for United States → Portugal, Sep 27 – Sep 28, 2025",
-    "Boarding pass for United States → Portugal, to choose between Jun 22 – Jun 23, 2025 and Jun 26 – Jun 27, 2025",
-  ]
-  expect tab.texts(css("#requests p")) == papers
-  expect tab.texts(css("#requests b")) == ["22 days", "5 days", "4 days"]
-  tab.click("Copy list")
-  expect tab.copied() == "Could you look for these?\n- {papers.join("\n- ")}"
-
-  tab.type("Window start", "181")
-  expect tab.count(css("#requests p")) == 0
-    and tab.has_text(css("#no-requests"), "Another window does better")
-  expect tab.texts(css(".gap .stake b"))[2..] == ["Outside this window", "Outside this window"]
 }
 
 const out = "PT, 2024-03-01, US, 2024-03-01"
@@ -139,20 +120,6 @@ test "a night that's a journey in one order and a break in another is uncertain"
   expect counts_with(arrivals + ["US, 2024-09-01, PT, 2024-09-01"]) == "Undecided 272 366"
 }
 
-const connection: List<Text> = ["ES, 2024-06-01, PT, 2024-06-01", "PT, 2024-06-01, US, 2024-06-01"]
-
-test "a connection isn't taken for a round trip, and the trips that it leaves missing are asked for" {
-  tab = open_ada(each(on_both_sides(connection), rows_from("ticket", connection)))
-  expect counts(tab) == "Undecided 0 366"
-  expect tab.texts(css("#requests p"))
-      .filter(it => it.contains("at some time") or it.contains(", on "))
-    == [
-      "Ticket or stamp for Portugal → Spain, at some time in Jan 1 – Jun 1, 2024",
-      "Ticket or stamp for United States → Portugal, at some time in Jun 1 – Dec 31, 2024",
-      "Ticket or stamp for United States → Spain, on Jun 1, 2024",
-    ]
-}
-
 test "a connection puts in doubt only the days between its neighbors" {
   rows = connection + [
     "PT, 2024-05-10, FR, 2024-05-10",
@@ -195,30 +162,6 @@ test "confirming the middle journey makes a connection a round trip, until that'
   expect counts(tab) == "Undecided 0 366"
 }
 
-const missing_return =
-  "Ticket or stamp for United States → Portugal, at some time in Mar 1 – Dec 31, 2024"
-
-test "a return that neither side has is asked for, though only one side has the trip out" {
-  is_in_diary = each(true, false)
-  tab = open_ada(rows_from(if is_in_diary { "diary" } else { "ticket" }, [out]))
-  paper = if is_in_diary { "Ticket or stamp" } else { "Boarding pass, or the client's word," }
-  papers: List<Text> = [missing_return, "{paper} for Portugal → United States, Mar 1, 2024"]
-  expect counts(tab) == "Undecided 60 366"
-  expect tab.texts(css("#requests p")) == papers and tab.texts(css("#requests b")) == ["306 days"]
-  tab.click("Copy list")
-  expect tab.copied() == "Could you look for these?\n- {papers.join("\n- ")}"
-}
-
-test "a return that one side has is asked for just once, by its own dates" {
-  is_in_diary = each(true, false)
-  tab = open_ada(
-    on_both_sides([out]) + rows_from(if is_in_diary { "diary" } else { "ticket" }, [back])
-  )
-  paper = if is_in_diary { "Ticket or stamp" } else { "Boarding pass, or the client's word," }
-  expect tab.texts(css("#requests p"))
-    == ["{paper} for United States → Portugal, Mar 11 – Mar 12, 2024"]
-}
-
 // She may have flown overnight from Puerto Rico or from Spain, and March 2 counts only if it was
 // Spain.
 test "a threshold isn't met by a day that hangs on the order of two stopovers" {
@@ -239,31 +182,4 @@ test "a threshold isn't met by a day that hangs on the order of two stopovers" {
     == ["The order of the stopovers isn't known", "Mar 2, 2024 · 1 uncertain day in this window"]
   expect tab.texts(css("#requests p"))
     == ["Itinerary that shows where the overnight journey on Mar 2, 2024 began and ended"]
-}
-
-test "two returns that are both missing are each asked for, with no choice between them" {
-  again = "PT, 2024-03-20, US, 2024-03-20"
-  tab = open_ada(
-    on_both_sides([out, again])
-      + "diary, US, 2024-03-05, PT, 2024-03-06\nticket, US, 2024-03-25, PT, 2024-03-26"
-  )
-  expect counts(tab) == "Undecided 60 366"
-  expect tab.texts(css("#requests p")) == [
-    "Ticket or stamp for United States → Portugal, Mar 5 – Mar 6, 2024",
-    "Boarding pass, or the client's word, for United States → Portugal, Mar 25 – Mar 26, 2024",
-  ]
-  expect tab.texts(css("#trips .badge")) == ["Agreed", "No documents", "Agreed", "Not in diary"]
-}
-
-test "the travel on one date is asked for once" {
-  rows: List<Text> = [
-    "PT, 2024-06-01, ES, 2024-06-01",
-    "ES, 2024-06-01, ,",
-    "US, 2024-06-01, ,",
-    "ES, 2024-09-01, PT, 2024-09-01",
-  ]
-  tab = open_ada(on_both_sides(rows))
-  expect counts(tab) == "Undecided 273 366"
-  expect tab.texts(css("#requests p")).filter(it => it.ends_with(" Jun 1, 2024"))
-    == ["Tickets or stamps for all travel on Jun 1, 2024"]
 }

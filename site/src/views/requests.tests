@@ -1,12 +1,98 @@
-// The gaps and the papers that bear on the tax year.
+// The list of documents to ask for.
 import test_tabs { BrowserTab, css, open_tab }
 import ../helpers {
-  choose_year, confirm_lost_return, covered, lost_return, on_both_sides, open_ada, open_the_move,
-  rows_from, three_visits, visit, window_shown,
+  connection, choose_year, confirm_lost_return, counts, covered, lost_return, on_both_sides,
+  open_ada, open_the_move, rows_from, three_visits, visit, window_shown,
 }
 
 with test_tabs
 
+test "only the documents that could change the result are asked for" {
+  tab = open_tab("/")
+  papers: List<Text> = [
+    "Ticket or stamp for United States → Portugal, at some time in Dec 19, 2025 – Jan 9, 2026",
+    "Boarding pass, or the client's word, for Portugal → United States, Sep 24, 2025",
+    "Boarding pass, or the client's word, for United States → Portugal, Sep 27 – Sep 28, 2025",
+    "Boarding pass for United States → Portugal, to choose between Jun 22 – Jun 23, 2025 and Jun 26 – Jun 27, 2025",
+  ]
+  expect tab.texts(css("#requests p")) == papers
+  expect tab.texts(css("#requests b")) == ["22 days", "5 days", "4 days"]
+  tab.click("Copy list")
+  expect tab.copied() == "Could you look for these?\n- {papers.join("\n- ")}"
+
+  tab.type("Window start", "181")
+  expect tab.count(css("#requests p")) == 0
+    and tab.has_text(css("#no-requests"), "Another window does better")
+  expect tab.texts(css(".gap .stake b"))[2..] == ["Outside this window", "Outside this window"]
+}
+
+const out = "PT, 2024-03-01, US, 2024-03-01"
+const back = "US, 2024-03-11, PT, 2024-03-12"
+
+const missing_return =
+  "Ticket or stamp for United States → Portugal, at some time in Mar 1 – Dec 31, 2024"
+
+test "a return that neither side has is asked for, though only one side has the trip out" {
+  is_in_diary = each(true, false)
+  tab = open_ada(rows_from(if is_in_diary { "diary" } else { "ticket" }, [out]))
+  paper = if is_in_diary { "Ticket or stamp" } else { "Boarding pass, or the client's word," }
+  papers: List<Text> = [missing_return, "{paper} for Portugal → United States, Mar 1, 2024"]
+  expect counts(tab) == "Undecided 60 366"
+  expect tab.texts(css("#requests p")) == papers and tab.texts(css("#requests b")) == ["306 days"]
+  tab.click("Copy list")
+  expect tab.copied() == "Could you look for these?\n- {papers.join("\n- ")}"
+}
+
+test "a return that one side has is asked for just once, by its own dates" {
+  is_in_diary = each(true, false)
+  tab = open_ada(
+    on_both_sides([out]) + rows_from(if is_in_diary { "diary" } else { "ticket" }, [back])
+  )
+  paper = if is_in_diary { "Ticket or stamp" } else { "Boarding pass, or the client's word," }
+  expect tab.texts(css("#requests p"))
+    == ["{paper} for United States → Portugal, Mar 11 – Mar 12, 2024"]
+}
+
+test "two returns that are both missing are each asked for, with no choice between them" {
+  again = "PT, 2024-03-20, US, 2024-03-20"
+  tab = open_ada(
+    on_both_sides([out, again])
+      + "diary, US, 2024-03-05, PT, 2024-03-06\nticket, US, 2024-03-25, PT, 2024-03-26"
+  )
+  expect counts(tab) == "Undecided 60 366"
+  expect tab.texts(css("#requests p")) == [
+    "Ticket or stamp for United States → Portugal, Mar 5 – Mar 6, 2024",
+    "Boarding pass, or the client's word, for United States → Portugal, Mar 25 – Mar 26, 2024",
+  ]
+  expect tab.texts(css("#trips .badge")) == ["Agreed", "No documents", "Agreed", "Not in diary"]
+}
+
+test "the travel on one date is asked for once" {
+  rows: List<Text> = [
+    "PT, 2024-06-01, ES, 2024-06-01",
+    "ES, 2024-06-01, ,",
+    "US, 2024-06-01, ,",
+    "ES, 2024-09-01, PT, 2024-09-01",
+  ]
+  tab = open_ada(on_both_sides(rows))
+  expect counts(tab) == "Undecided 273 366"
+  expect tab.texts(css("#requests p")).filter(it => it.ends_with(" Jun 1, 2024"))
+    == ["Tickets or stamps for all travel on Jun 1, 2024"]
+}
+
+test "a connection isn't taken for a round trip, and the trips that it leaves missing are asked for" {
+  tab = open_ada(each(on_both_sides(connection), rows_from("ticket", connection)))
+  expect counts(tab) == "Undecided 0 366"
+  expect tab.texts(css("#requests p"))
+      .filter(it => it.contains("at some time") or it.contains(", on "))
+    == [
+      "Ticket or stamp for Portugal → Spain, at some time in Jan 1 – Jun 1, 2024",
+      "Ticket or stamp for United States → Portugal, at some time in Jun 1 – Dec 31, 2024",
+      "Ticket or stamp for United States → Spain, on Jun 1, 2024",
+    ]
+}
+
+// The rest are about the papers, and their gaps, that bear on the tax year.
 fn badges(tab: BrowserTab) -> List<Text> { tab.texts(css(".gap .badge")) }
 
 // The date at the end of each paper.

@@ -1,7 +1,5 @@
 import test_tabs { BrowserTab, css, in_row, open_tab }
-import ../helpers {
-  counts, follow, is_in_sight, june_gap, on_both_sides, open_ada, paste_rows, show_tab,
-}
+import ../helpers { counts, follow, is_in_sight, june_gap, open_ada, paste_rows, show_tab }
 
 with test_tabs
 
@@ -114,25 +112,6 @@ test "the buttons and the preview stay in sight once the missing trip has its da
   type_return(tab, "2025-12-29", "2025-12-30")
   expect is_in_sight(tab, "Confirm ruling") and is_in_sight(tab, "Cancel")
   expect is_in_sight(tab, css("#preview"))
-}
-
-// The gap runs from March 1 to the end of the year with or without the diary's return, so the
-// dialog stays open.
-test "a return that's deleted while the dialog is open isn't confirmed unseen" {
-  out = on_both_sides(["PT, 2024-03-01, US, 2024-03-01"])
-  one = open_ada(out + "diary, US, 2024-03-11, PT, 2024-03-12")
-  one.click("Follow the diary…")
-
-  other = open_tab("/")
-  show_tab(other, "Records")
-  other.click("Delete diary: Left the United States on Mar 11, 2024")
-  other.click("Delete diary: Arrived in Portugal on Mar 12, 2024")
-  expect one.texts(css(".point .what"))
-    == ["Left Portugal on Mar 1, 2024", "Arrived in the United States on Mar 1, 2024"]
-
-  one.click("Confirm ruling")
-  expect counts(other) == "Undecided 60 366"
-  expect one.is_visible("This would change nothing. Untick a record, or add what's missing.")
 }
 
 test "Enter in a field confirms the ruling, with its reason" {

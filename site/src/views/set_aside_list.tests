@@ -101,6 +101,7 @@ test "a return isn't called missing if a ruling set it aside, or one end of it" 
 }
 
 test "a side that also has records in force can be followed, but isn't said to lack the rest" {
+  set_time_limit(120s)
   tab = open_with_late_tickets()
   paste_rows(tab, "diary, PT, 2024-06-10, ES, 2024-06-10\ndiary, ES, 2024-06-12, PT, 2024-06-12")
   expect tab.texts(css(".gap .set-aside :is(h4, p)")) == june

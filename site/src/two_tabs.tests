@@ -1,8 +1,9 @@
-// These tests work in two tabs at once.
-import test_tabs { BrowserTab, css, open_tab }
+// Work in two tabs at once: forms, Undo, a tab that has missed a save, and saves that fail.
+import test_tabs { BrowserTab, css, in_row, open_tab }
 import ./helpers {
-  choose_country, choose_year, clear_button, counts, new_client, on_both_sides, open_ada,
-  paste_rows, pick, rows_from, saved_tax_year, show_tab, three_trips, type_journey, visit,
+  choose_country, choose_year, clear_button, counts, follow, june_gap, new_client, on_both_sides,
+  open_ada, paste_rows, pick, rows_from, saved_tax_year, september_gap, show_tab, three_trips,
+  type_journey, visit,
 }
 
 with test_tabs
@@ -130,6 +131,46 @@ test "a ruling's form doesn't confirm again what another tab has reopened" {
   show_tab(other, "Rulings")
   other.click("Reopen ruling 1")
   expect is_overtaken(one)
+}
+
+test "two tabs keep each other's rulings, and a gap isn't ruled on twice" {
+  (one, other) = (open_tab("/"), open_tab("/"))
+  follow(one, "diary", gap: june_gap)
+  one.click(in_row(september_gap, "Follow the documents…"))
+  follow(other, "diary", gap: september_gap)
+  expect one.is_visible("That has just been changed in another tab.")
+  expect not one.is_visible("Confirm ruling") and one.is_disabled("Undo")
+  expect counts(one) == "Undecided 329 351" and counts(other) == "Undecided 329 351"
+}
+
+// The gap runs from March 1 to the end of the year with or without the diary's return, so the
+// dialog stays open.
+test "a return that's deleted while the dialog is open isn't confirmed unseen" {
+  out = on_both_sides(["PT, 2024-03-01, US, 2024-03-01"])
+  one = open_ada(out + "diary, US, 2024-03-11, PT, 2024-03-12")
+  one.click("Follow the diary…")
+
+  other = open_tab("/")
+  show_tab(other, "Records")
+  other.click("Delete diary: Left the United States on Mar 11, 2024")
+  other.click("Delete diary: Arrived in Portugal on Mar 12, 2024")
+  expect one.texts(css(".point .what"))
+    == ["Left Portugal on Mar 1, 2024", "Arrived in the United States on Mar 1, 2024"]
+
+  one.click("Confirm ruling")
+  expect counts(other) == "Undecided 60 366"
+  expect one.is_visible("This would change nothing. Untick a record, or add what's missing.")
+}
+
+test "a form isn't saved to another client when its own is deleted in a second tab" {
+  tab = open_tab("/")
+  new_client(tab, "Ada")
+  tab.click("Add travel")
+  expect tab.is_visible("Save")
+  other = open_tab("/")
+  pick(other, "Delete this client…")
+  other.click("Delete")
+  expect not tab.is_visible("Save") and counts(tab) == "Undecided 320 351"
 }
 
 test "the clearing's form closes when another tab changes the threshold, and makes no ruling" {
