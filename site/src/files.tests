@@ -1,6 +1,7 @@
 import test_tabs { BrowserTab, css, in_row, open_tab }
 import ./helpers {
-  choose_year, counts, covered, follow, june_gap, open_the_move, saved_tax_year, three_visits,
+  choose_year, clients_of, counts, covered, follow, june_gap, on_both_sides, open_ada,
+  open_the_move, saved_tax_year, stays, three_visits,
 }
 
 with test_tabs
@@ -77,6 +78,26 @@ test "a client from before there were tax years has none, in a file or in the br
   }
 
   expect tab.texts(css("h1")) == ["Ada"] and saved_tax_year(tab) == ("", "")
+}
+
+test "a file opens as another client with its stopovers in order, even if it kept no whole journeys" {
+  set_time_limit(120s)
+  tab = open_ada(on_both_sides([
+    "PT, 2024-06-01, GB, 2024-06-01",
+    "GB, 2024-06-01, CA, 2024-06-01",
+    "CA, 2024-06-01, US, 2024-06-01",
+    "US, 2024-08-01, PT, 2024-08-01",
+  ]))
+  saved = download(tab, "Client file, to open later")
+  (head, some(rest)) = saved.cut_text(`"links":[`) else panic("it has links")
+  without_links = "{head}{rest.cut_text("],").1 else panic("they end")}"
+  open_file(tab, each(saved, without_links))
+  expect clients_of(tab) == ["Nora Whitlock (example)", "Ada", "Ada"]
+
+  // The first Ada has a paste to undo, so this is the second.
+  expect tab.is_disabled("Undo") and counts(tab) == "Not met 304 304"
+  expect stays(tab).map(it => it.cut_text(" | ").0)
+    == ["Portugal", "United Kingdom", "Canada", "United States", "Portugal"]
 }
 
 test "a file that's damaged, or that covers the future, is refused" {

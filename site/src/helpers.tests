@@ -32,6 +32,13 @@ pub fn pick(tab: BrowserTab, item: Str) {
   tab.click(item)
 }
 
+pub fn clients_of(tab: BrowserTab) -> List<Text> {
+  tab.click("Clients")
+  names = tab.texts(css("[role=menuitemradio]"))
+  tab.press("escape")
+  names
+}
+
 // A period of whole years, and where the client is at each end of it.
 pub data Years { first: Int = 2024, starts_in: Text = "PT", last: Int = 2024, ends_in: Text = "PT" }
 
@@ -73,7 +80,8 @@ pub fn open_the_move(and_then: Str = "") -> BrowserTab {
   open_ada(rows, over: Years { starts_in: "US", last: 2025 })
 }
 
-// Rules for a side. `gap` is the gap's title, which is needed if there are several.
+// Rules for a side. If there are several gaps, `gap` is the whole of one line of the one that's
+// meant.
 pub fn follow(tab: BrowserTab, side: Str, gap: Str = "") {
   button = "Follow the {side}…"
   if gap.is_empty() { tab.click(button) } else { tab.click(in_row(gap, button)) }
@@ -83,6 +91,11 @@ pub fn follow(tab: BrowserTab, side: Str, gap: Str = "") {
 // Two of the example's gaps.
 pub const june_gap = "Dates differ for the trip to Portugal"
 pub const september_gap = "The trip to the United States isn't in the diary"
+
+// Each row of the table of trips: the route, each side's dates and the status.
+pub fn trip_rows(tab: BrowserTab) -> List<Text> {
+  tab.texts(css("#trips tbody tr > *")).chunks(4).map(it => it.join(" | "))
+}
 
 // Each row of the table of stays.
 pub fn stays(tab: BrowserTab) -> List<Text> {

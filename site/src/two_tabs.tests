@@ -1,9 +1,9 @@
 // Work in two tabs at once: forms, Undo, a tab that has missed a save, and saves that fail.
 import test_tabs { BrowserTab, css, in_row, open_tab }
 import ./helpers {
-  choose_country, choose_year, clear_button, counts, follow, june_gap, new_client, on_both_sides,
-  open_ada, paste_rows, pick, rows_from, saved_tax_year, september_gap, show_tab, three_trips,
-  type_journey, visit,
+  choose_country, choose_year, clear_button, clients_of, counts, follow, june_gap, new_client,
+  on_both_sides, open_ada, paste_rows, pick, rows_from, saved_tax_year, september_gap, show_tab,
+  three_trips, type_journey, visit,
 }
 
 with test_tabs
@@ -451,13 +451,6 @@ test "a paste that missed another tab's change counts just its own rows, or is d
 const not_saved = "Your changes couldn't be saved on this device."
 
 fn february(source: Str) -> Text { rows_from(source, visit("US", "02-01", "02-20")) }
-
-fn clients_of(tab: BrowserTab) -> List<Text> {
-  tab.click("Clients")
-  names = tab.texts(css("[role=menuitemradio]"))
-  tab.press("escape")
-  names
-}
 
 test "once there's room, the next change saves all that wasn't saved, and keeps another tab's client" {
   one = open_tab("/")

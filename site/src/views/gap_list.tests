@@ -1,6 +1,7 @@
 import test_tabs { BrowserTab, css, open_tab }
 import ../helpers {
-  Years, connection, confirm_trip, counts, follow, on_both_sides, open_ada, rows_from, show_tab,
+  Years, clear_button, confirm_trip, connection, counts, follow, on_both_sides, open_ada, rows_from,
+  show_tab, trip_rows, visit,
 }
 
 with test_tabs
@@ -29,6 +30,59 @@ test "the gaps are listed by what's at stake, with what each side says" {
     == ["United States → Portugal Jun 22 – Jun 23, 2025"]
   expect tab.texts(css(".gap:nth-child(3) .says-documents p"))
     == ["United States → Portugal Jun 26 – Jun 27, 2025"]
+}
+
+test "the longest gap is first, and those that are as long follow by date" {
+  in_diary =
+    visit("US", "04-01", "04-10") + visit("US", "06-01", "06-20") + visit("US", "09-01", "09-10")
+  tab = open_ada(on_both_sides(visit("US", "02-01", "02-20")) + rows_from("diary", in_diary))
+  expect counts(tab) == "Undecided 306 346"
+  expect tab.texts(css(".gap .badge, .gap .stake")) == [
+    "Could rule it out alone",
+    "Jun 1 – Jun 20, 2024 · 20 uncertain days in this window",
+    "Matters together with others",
+    "Apr 1 – Apr 10, 2024 · 10 uncertain days in this window",
+    "Matters together with others",
+    "Sep 1 – Sep 10, 2024 · 10 uncertain days in this window",
+  ]
+}
+
+test "two foreign countries for the same dates make a gap that counts the same, and isn't cleared" {
+  tab = open_ada(
+    rows_from("diary", visit("ES", "03-01", "03-05"))
+      + rows_from("ticket", visit("FR", "03-01", "03-05"))
+  )
+  expect counts(tab) == "Met 366 366" and not tab.is_visible(clear_button)
+  expect tab.texts(css(".gap h3, .gap .stake"))
+    == ["The accounts differ", "Mar 1 – Mar 5, 2024 · Counts the same either way"]
+  expect trip_rows(tab) == [
+    "Portugal → Spain, or Portugal → France | Mar 1, 2024 | Mar 1, 2024 | Countries differ",
+    "Spain → Portugal, or France → Portugal | Mar 5, 2024 | Mar 5, 2024 | Countries differ",
+  ]
+}
+
+test "a stray stamp makes an impossible sequence, which setting it aside closes" {
+  tab = open_ada(on_both_sides(visit("US", "06-01", "06-10")) + "stamp, PT, 2024-05-28, ,")
+  expect counts(tab) == "Met 352 357"
+  expect tab.texts(css(".gap h3, .gap .stake"))
+    == ["Impossible sequence", "May 28 – Jun 1, 2024 · 5 uncertain days in this window"]
+  expect tab.texts(css(".gap button"))
+    == ["Follow the diary…", "Rule on each record…", "Add a document…"]
+
+  tab.click("Rule on each record…")
+  tab.click("Left Portugal on May 28, 2024")
+  tab.click("Confirm ruling")
+  expect counts(tab) == "Met 356 356"
+  expect tab.is_visible("The diary and the documents agree on every day.")
+}
+
+test "a lone ticket home makes a break from the start of the period, and there's no diary" {
+  tab = open_ada("ticket, US, 2024-03-01, PT, 2024-03-01")
+  expect counts(tab) == "Undecided 305 366"
+  expect tab.is_visible("There's no diary yet, so the firm days rest on the documents alone.")
+  expect tab.texts(css(".gap .break")) == [
+    "Documents: The client starts the period in Portugal, and next leaves the United States on Mar 1, 2024, with nothing in between.",
+  ]
 }
 
 const out = "PT, 2024-03-01, US, 2024-03-01"

@@ -1,5 +1,5 @@
 import test_tabs { css, open_tab }
-import ../helpers { choose_country, counts }
+import ../helpers { choose_country, counts, on_both_sides, open_ada, visit }
 
 with test_tabs
 
@@ -25,6 +25,16 @@ test "days can be counted in one country, with the days of travel" {
   expect tab.texts(css("#question"))
     == ["Are there 183 days or part days in the United States in twelve months?"]
   expect counts(tab) == "Not met 53 74"
+}
+
+test "midnights can be counted in the country where the period ends" {
+  tab = open_ada(on_both_sides(visit("US", "06-01", "06-30")))
+  tab.click("Counting rule")
+  tab.click("183 midnights")
+  tab.click("Save")
+  expect tab.texts(css("#question")) == ["Are there 183 midnights in Portugal in twelve months?"]
+  expect counts(tab) == "Met 337 337"
+  expect tab.texts(css("#countries tbody tr")) == ["Portugal 337 337", "United States 29 29"]
 }
 
 test "a threshold that isn't a number of days is refused" {

@@ -1,6 +1,8 @@
 // What the page shows of a ruling, once later records have opened a gap beside it.
 import test_tabs { BrowserTab, css }
-import ../helpers { counts, follow, on_both_sides, open_ada, paste_rows, rows_from, visit }
+import ../helpers {
+  counts, follow, on_both_sides, open_ada, paste_rows, rows_from, trip_rows, visit,
+}
 
 with test_tabs
 
@@ -48,6 +50,44 @@ test "a ruling can be reopened from the gap, and one Undo brings back both" {
   tab.click("Undo")
   expect counts(tab) == "Undecided 316 346" and tab.is_visible("Rulings (1)")
   expect tab.texts(css(".gap .set-aside :is(h4, p)")) == june
+}
+
+test "a gap has the records of each ruling, and the rest are numbered anew when one is reopened" {
+  tab = open_ada(in_america("diary", "06-01", "06-10") + in_america("diary", "06-20", "06-30"))
+  follow(tab, "documents", gap: "Jun 1 – Jun 10, 2024 · 10 uncertain days in this window")
+  follow(tab, "documents")
+  paste_rows(tab, in_america("ticket", "06-01", "06-30"))
+  expect counts(tab) == "Met 336 366"
+  expect tab.texts(css(".gap h3")) == ["A ruling has set aside records of this travel"]
+  expect tab.texts(css(".gap .says-diary p")) == ["Set aside, as below"]
+  expect tab.texts(css(".gap .set-aside :is(h4, button)"))
+    == ["Set aside by ruling 1", "Reopen ruling 1", "Set aside by ruling 2", "Reopen ruling 2"]
+  expect trip_rows(tab) == [
+    "Portugal → United States | Set aside | Jun 1, 2024 | Records set aside",
+    "United States → Portugal | Set aside | Jun 30, 2024 | Records set aside",
+  ]
+
+  tab.click("Reopen ruling 1")
+  expect counts(tab) == "Met 336 356"
+  expect tab.texts(css(".gap .set-aside :is(h4, p)")) == [
+    "Set aside by ruling 1",
+    "Diary: Left Portugal on Jun 20, 2024",
+    "Diary: Arrived in the United States on Jun 20, 2024",
+    "Diary: Left the United States on Jun 30, 2024",
+    "Diary: Arrived in Portugal on Jun 30, 2024",
+  ]
+}
+
+test "a break says that only what a ruling set aside is in it" {
+  tab = open_ada(in_america("diary", "06-01", "06-30") + "ticket, PT, 2024-06-01, US, 2024-06-01")
+  tab.click("Follow the diary…")
+  tab.click("Left the United States on Jun 30, 2024")
+  tab.click("Arrived in Portugal on Jun 30, 2024")
+  tab.click("Confirm ruling")
+  expect counts(tab) == "Undecided 152 366"
+  expect tab.texts(css(".gap .break")) == [
+    "Diary and Documents: The client arrives in the United States on Jun 1, 2024, and next ends the period in Portugal, with only what a ruling set aside in between.",
+  ]
 }
 
 // Each way in which the page can say that a side lacks a trip, or one end of it.
