@@ -3,7 +3,7 @@ stet 56 sha384:658c0ceddce032c2ec93ad0d6c2df790ca35b82e3f3ce2910de0543e517042ed5
 // The sites that the page may load from or send to. It checks each address against this as it runs (stet doc NEEDS, Pages).
 limits site
   may connect to self
-  // Every change to a client is saved by the desk, where the claims in app.stet can see it.
-  only site/src/desk may use Storage
+  // Every change to a client is saved by that module, where the claims in app.stet can see it.
+  only site/src/saving may use Storage
 
 ui site/

@@ -3,6 +3,7 @@ import widgets/dialog
 import widgets/shortcuts
 import widgets/toasts
 import widgets/tooltips
+import ./commands
 import ./desk
 import ./example
 import ./files
@@ -10,6 +11,7 @@ import ./rules/clearing
 import ./rules/dossier
 import ./rules/settling
 import ./ruling_form
+import ./saving
 import ./views/clearing_dialog
 import ./views/client_dialog
 import ./views/country_table { CountryTable }
@@ -30,18 +32,23 @@ import ./views/timeline { Timeline }
 import ./views/top_bar { TopBar }
 import ./views/year_summary { YearSummary }
 
-// "Confirm ruling" makes the ruling that its form comes to. The preview tries one on a copy.
-claim before desk.settle(decision) { ruling_form.RulingForm.decision returned decision }
+// A client is changed only by a command that has caught up with other tabs, and wasn't called off.
+claim before saving.change(_) { commands.is_ready returned true }
 
-claim never uses desk.settle except [ruling_dialog.ConfirmButton]
+claim never uses saving.change except [commands.commit, commands.step_back, commands.step_forward]
+
+// "Confirm ruling" makes the ruling that its form comes to. The preview tries one on a copy.
+claim before commands.settle(decision) { ruling_form.RulingForm.decision returned decision }
+
+claim never uses commands.settle except [ruling_dialog.ConfirmButton]
 claim never uses settling.preview except [ruling_dialog.Preview]
 
 // The only other way to make one is to confirm a clearing. Until then, it's only tried on a copy.
-claim never uses dossier.Dossier.settle except [desk.settle, settling.preview, clearing.clear]
-claim never uses desk.clear_gaps except [clearing_dialog.ConfirmButton]
+claim never uses dossier.Dossier.settle except [commands.settle, settling.preview, clearing.clear]
+claim never uses commands.clear_gaps except [clearing_dialog.ConfirmButton]
 
 claim never uses clearing.clear except [
-  desk.clear_gaps,
+  commands.clear_gaps,
   clearing.can_clear,
   clearing_dialog.Preview,
 ]
@@ -57,14 +64,14 @@ claim never uses dossier.Dossier.correct except [record_dialog.RecordDialog]
 
 // Nor can a missing return be hidden by deleting the trip out.
 claim never uses dossier.Dossier.remove except [record_table.Actions]
-claim never uses desk.set_details except [client_dialog.ClientDialog]
-claim never uses dossier.Dossier.set_period except [desk.set_details]
+claim never uses commands.set_details except [client_dialog.ClientDialog]
+claim never uses dossier.Dossier.set_period except [commands.set_details]
 
 type Step = back | forward
 
 view Page() {
   var listener = shortcuts.Listener()
-  live commands = [
+  live keys = [
     shortcuts.Command { id: Step.back, label: "Undo", keys: "mod+z" },
     shortcuts.Command { id: Step.forward, label: "Redo", keys: "mod+shift+z" },
   ]
@@ -72,13 +79,13 @@ view Page() {
   <main
     on.drop={for dropped in event.files { files.open_client(dropped) }}
     on.keydown={
-      if @listener.press(event, @commands) is some(step) {
-        if step == :back { desk.step_back() } else { desk.step_forward() }
+      if @listener.press(event, @keys) is some(step) {
+        if step == :back { commands.step_back() } else { commands.step_forward() }
       }
     }
   >
     <TopBar/>
-    if desk.is_unreadable {
+    if saving.is_unreadable {
       <p class="alert danger" role="alert">
         "The clients that this browser had saved couldn't be read, so this is the example."
       </p>
@@ -91,7 +98,7 @@ view Page() {
         <Evidence/>
       }
     } else {
-      <Results key={desk.client.id}/>
+      <Results key={saving.client.id}/>
     }
     <footer class="small-print">
       "Everything stays in this browser, so export a client's file to keep a copy. "

@@ -25,12 +25,16 @@ pub fn open(dialog: Dialog) { @current = dialog }
 
 pub fn close() { @current = none }
 
-// Another tab has changed the client. `open_gaps` are those that she has now.
-pub fn close_if_overtaken(before: Client, now: Client, open_gaps: [Gap]) {
-  if @current is some(dialog) and dialog.is_overtaken(before, now, open_gaps) {
-    toasts.show("That has just been changed in another tab.", kind: :warning)
-    close()
+// Another tab has changed the client. `open_gaps` are those that she has now. Returns whether it
+// closed a dialog.
+pub fn close_if_overtaken(before: Client, now: Client, open_gaps: [Gap]) -> Bool {
+  if @current is not some(dialog) or not dialog.is_overtaken(before, now, open_gaps) {
+    return false
   }
+
+  toasts.show("That has just been changed in another tab.", kind: :warning)
+  close()
+  true
 }
 
 // Whether the dialog edits something that differs between these two, so that saving it could undo

@@ -3,6 +3,7 @@ import browser
 import csv
 import json
 import widgets/toasts
+import ./commands
 import ./desk
 import ./rules/dossier { Dossier }
 import ./rules/period { Period, Span }
@@ -61,6 +62,6 @@ pub action open_client(chosen: File) {
     none => toasts.show("That isn't a client file from this page.", kind: :error)
     some(file) if file.period.last >= desk.today() =>
       toasts.show("That file's period isn't over yet, so its days can't be counted.", kind: :error)
-    some(file) => desk.add_client(file)
+    some(file) => commands.add_client(file)
   }
 }

@@ -1,6 +1,7 @@
 // Where the adviser confirms that the documents are to be followed for all the harmless gaps.
 import widgets/dialog
 import widgets/toasts
+import ../commands
 import ../desk
 import ../dialogs
 import ../rules/clearing
@@ -38,8 +39,8 @@ pub view ClearingDialog() {
 // presses it too.
 view ConfirmButton(reason: Str) {
   fn confirm() {
-    if not desk.catch_up() { return }
-    settled = desk.clear_gaps(if reason.is_blank() { usual_reason } else { reason.trim() })
+    settled =
+      commands.clear_gaps(if reason.is_blank() { usual_reason } else { reason.trim() }) else return
     dialogs.close()
     left = desk.findings.gaps.count(it => it.touches(desk.window.span))
     rest = if left == 0 { "None" } else { "{left}" }

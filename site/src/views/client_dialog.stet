@@ -1,6 +1,7 @@
 // The form for a client's name, and for the period that her records cover.
 import time { Date }
 import widgets/dialog
+import ../commands
 import ../desk
 import ../dialogs
 import ../journey { Mistake }
@@ -49,9 +50,9 @@ pub view ClientDialog(file: Dossier?) {
     }
 
     if file is none {
-      desk.add_client(Dossier(@name.trim(), covered, counting.physical_presence))
+      commands.add_client(Dossier(@name.trim(), covered, counting.physical_presence))
     } else {
-      desk.set_details(@name.trim(), covered)
+      commands.set_details(@name.trim(), covered)
     }
 
     dialogs.close()

@@ -1,6 +1,7 @@
 // Adds many journeys at once, from a spreadsheet.
 import widgets/dialog
 import widgets/toasts
+import ../commands
 import ../desk
 import ../dialogs
 import ../spreadsheet
@@ -17,22 +18,16 @@ pub view PasteDialog() {
   var problem: Text? = none
 
   fn add() {
-    if not desk.catch_up() { return }
-    rows = spreadsheet.read_rows(@text, desk.file.period) catch mistake {
+    outcome = commands.add(() => spreadsheet.read_rows(@text, desk.file.period)) catch mistake {
       @problem = mistake.message
       return
     }
 
-    added = desk.add(rows)
-    read = rows.flatten()
-    repeats = if added < read.size {
-      " Skipped {(read.size - added).with_noun("repeat", "repeats")}."
-    } else {
-      ""
-    }
-
-    toasts.show("Added {added.with_noun("record", "records")}.{repeats}")
-    if read.any(it => desk.file.has_set_aside(it)) {
+    added = outcome else return
+    skipped = added.entered.size - added.new
+    repeats = if skipped > 0 { " Skipped {skipped.with_noun("repeat", "repeats")}." } else { "" }
+    toasts.show("Added {added.new.with_noun("record", "records")}.{repeats}")
+    if added.entered.any(it => desk.file.has_set_aside(it)) {
       toasts.show(
         "A ruling has set aside some of those repeats. If they're other documents, say which in their notes.",
         kind: :warning,

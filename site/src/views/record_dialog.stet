@@ -1,6 +1,7 @@
 // The form for a diary entry, a ticket or a stamp.
 import widgets/dialog
 import widgets/toasts
+import ../commands
 import ../desk
 import ../dialogs
 import ../journey { Ends, Journey, Mistake }
@@ -38,20 +39,24 @@ pub view RecordDialog(id: Int?, first_source: Source, first_trip: Journey, first
     typed
   }
 
-  fn save() -> Bool {
-    if not desk.catch_up() { return false }
-    typed = typed_records() catch mistake {
-      @problem = mistake.message
-      return false
-    }
-
+  fn send() -> Bool {
     if id is some(corrected) {
-      announce("Corrected the record.", reopened: desk.correct(corrected, typed[0]))
+      reopened = commands.correct(corrected, () => typed_records()[0]) else return false
+      announce("Corrected the record.", reopened: reopened)
     } else {
-      announce("Added {desk.add([typed]).with_noun("record", "records")}.")
+      added = commands.add(() => [typed_records()]) else return false
+      announce("Added {added.new.with_noun("record", "records")}.")
     }
 
     true
+  }
+
+  // Returns whether it was saved.
+  fn save() -> Bool {
+    send() catch mistake {
+      @problem = mistake.message
+      false
+    }
   }
 
   // The next journey most likely starts where this one ended.

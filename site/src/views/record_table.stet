@@ -4,6 +4,7 @@ import icons { Icon }
 import locale
 import time { Date }
 import extra/data_table
+import ../commands
 import ../desk
 import ../dialogs
 import ../rules/dossier { Dossier, Entry }
@@ -85,7 +86,7 @@ view Actions(id: Int, name: Str) {
     class="ghost icon small"
     aria-label="Delete {name}"
     data-tip="Delete"
-    on.click={announce("Deleted the record.", reopened: desk.remove(id))}
+    on.click={announce("Deleted the record.", reopened: commands.remove(id))}
   >
     <Icon name={icons.trash_2}/>
   </button>

@@ -1,5 +1,6 @@
 // Where the adviser sets how days are counted, and what threshold matters.
 import widgets/dialog
+import ../commands
 import ../desk
 import ../dialogs
 import ../journey { Mistake }
@@ -49,7 +50,7 @@ pub view RuleDialog(rule: Rule) {
       return
     }
 
-    desk.set_rule(chosen)
+    commands.set_rule(chosen)
     dialogs.close()
   }
 

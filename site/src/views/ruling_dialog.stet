@@ -1,6 +1,7 @@
 // Where the adviser rules on a gap, and sees what the ruling would do before confirming it.
 import widgets/dialog
 import widgets/toasts
+import ../commands
 import ../desk
 import ../dialogs
 import ../explaining
@@ -65,13 +66,12 @@ pub view RulingDialog(gap: Gap, follows: Side?) {
 // presses it too.
 view ConfirmButton(gap: Gap, form: RulingForm, edit problem: Text?) {
   fn confirm() {
-    if not desk.catch_up() { return }
-    decided = form.decision(desk.file, gap) catch mistake {
+    is_made = commands.confirm_ruling(form, gap) catch mistake {
       @problem = mistake.message
       return
     }
 
-    desk.settle(decided)
+    if not is_made { return }
     dialogs.close()
     toasts.show("Ruling made: {wording.counts(desk.window)}.", kind: :success)
   }

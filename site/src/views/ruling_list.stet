@@ -1,12 +1,13 @@
 // What the adviser has confirmed and set aside, with her reasons.
 import locale
 import widgets/toasts
+import ../commands
 import ../desk
 import ../rules/dossier { Ruling }
 import ../wording
 
 pub fn reopen(ruling_id: Int) {
-  desk.reopen(ruling_id)
+  commands.reopen(ruling_id)
   toasts.show("Ruling reopened: {wording.counts(desk.window)}.")
 }
 

@@ -3,10 +3,12 @@ import icons { Icon }
 import uploads
 import widgets/dialog
 import widgets/menus
+import ../commands
 import ../desk
 import ../dialogs
 import ../example
 import ../files
+import ../saving
 
 pub view TopBar() {
   <header class="bar">
@@ -20,8 +22,8 @@ pub view TopBar() {
         class="ghost icon"
         aria-label="Undo"
         data-tip="Undo"
-        disabled={not desk.history.can_undo()}
-        on.click={desk.step_back()}
+        disabled={not commands.history.can_undo()}
+        on.click={commands.step_back()}
       >
         <Icon name={icons.undo_2}/>
       </button>
@@ -29,8 +31,8 @@ pub view TopBar() {
         class="ghost icon"
         aria-label="Redo"
         data-tip="Redo"
-        disabled={not desk.history.can_redo()}
-        on.click={desk.step_forward()}
+        disabled={not commands.history.can_redo()}
+        on.click={commands.step_forward()}
       >
         <Icon name={icons.redo_2}/>
       </button>
@@ -51,7 +53,7 @@ pub view TopBar() {
 action ask_to_delete() {
   skip if running
 
-  (id, name) = (desk.client.id, copy desk.file.client)
+  (id, name) = (saving.client.id, copy desk.file.client)
   detail = "All of this client's records and rulings will be erased from this browser."
   if await dialog.confirm(
     "Delete {name}?",
@@ -59,22 +61,26 @@ action ask_to_delete() {
     accept: "Delete",
     is_destructive: true,
   ) {
-    // The id can come to be another client's while the question is open (desk.rejoin).
-    if desk.client.id == id { desk.delete_client(id) }
+    commands.delete_client(id)
   }
 }
 
 view ClientMenu() {
   <menus.Menu class="ghost">
     view label() { <Icon name={icons.users}/>"Clients" }
-    for client in desk.all_clients {
-      <menus.RadioItem checked={client.id == desk.client.id} on.click={desk.open_client(client.id)}>
+    for client in saving.all_clients {
+      <menus.RadioItem
+        checked={client.id == saving.client.id}
+        on.click={commands.open_client(client.id)}
+      >
         {client.file.client}
       </menus.RadioItem>
     }
     <hr/>
     <menus.MenuItem on.click={dialogs.open(:new_client)}>"New client…"</menus.MenuItem>
-    <menus.MenuItem on.click={desk.add_client(example.dossier())}>"Add the example"</menus.MenuItem>
+    <menus.MenuItem on.click={commands.add_client(example.dossier())}>
+      "Add the example"
+    </menus.MenuItem>
     <menus.MenuItem on.click={ask_to_delete()}>"Delete this client…"</menus.MenuItem>
   </menus.Menu>
 }

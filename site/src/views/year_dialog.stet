@@ -1,6 +1,7 @@
 // Where the adviser chooses the tax year, and gives its maximum exclusion.
 import time { Year }
 import widgets/dialog
+import ../commands
 import ../desk
 import ../dialogs
 import ../journey { Mistake }
@@ -23,7 +24,7 @@ pub view YearDialog(year: Year?) {
       return
     }
 
-    desk.set_tax_year(year.map(it => TaxYear { year: it, maximum: typed }))
+    commands.set_tax_year(year.map(it => TaxYear { year: it, maximum: typed }))
     dialogs.close()
   }
 
