@@ -8,13 +8,6 @@ import ./rules/route { Leg }
 import ./rules/trips { Pair, Trip }
 import ./wording
 
-pub fn disputed_pairs(gap: Gap) -> List<Pair> { gap.pairs.filter(it => it.diary != it.documents) }
-
-// Whether the sides agree and neither is broken, which leaves nothing to rule on.
-pub fn is_only_unordered(gap: Gap) -> Bool {
-  not gap.unordered.is_empty() and gap.breaks.is_empty() and disputed_pairs(gap).is_empty()
-}
-
 // Whether a ruling may be why the gap lacks what it does.
 fn is_due_to_a_ruling(gap: Gap) -> Bool {
   if gap.breaks.first_where(it => it.leg.lacks_a_trip()) is some(broken) {
@@ -24,7 +17,7 @@ fn is_due_to_a_ruling(gap: Gap) -> Bool {
       or broken.sides.all(it => gap.silenced.has(it))
   }
 
-  disputed_pairs(gap).any(pair => Side.all.any(side => gap.has_set_aside(pair, side)))
+  gap.disputed_pairs().any(pair => Side.all.any(side => gap.has_set_aside(pair, side)))
 }
 
 pub fn headline(gap: Gap) -> Text {
@@ -33,8 +26,8 @@ pub fn headline(gap: Gap) -> Text {
     return "Missing trip from {wording.country(leg.from.country)} to {wording.country(leg.to.country)}"
   }
 
-  disputed = disputed_pairs(gap)
-  if is_only_unordered(gap) { return "The order of the stopovers isn't known" }
+  disputed = gap.disputed_pairs()
+  if gap.is_only_unordered() { return "The order of the stopovers isn't known" }
   first = disputed.first() else return "Impossible sequence"
   if disputed.all(it => it.agreement() == :incomplete) {
     return "Only one end of a trip is on record"

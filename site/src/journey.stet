@@ -44,7 +44,7 @@ pub fn wanted_in(gap: Gap) -> Journey {
   }
 
   if (gap.missing_trip() else gap.breaks.first()?.leg) is some(leg) { return missing_in(leg) }
-  trip = gap.pairs.first_where(it => it.diary != it.documents)?.fullest() else return Journey {}
+  trip = gap.pairs.first_where(it => it.is_disputed())?.fullest() else return Journey {}
   Journey { from: trip.departure?.country.label else "", to: trip.arrival?.country.label else "" }
 }
 

@@ -35,11 +35,8 @@ pub fn RulingForm.decision(self, file: Dossier, gap: Gap) -> Decision {
     every crossing in result.rejected { gap.ends().has(crossing) and not @ticked.has(crossing) }
   }
 
-  added = if @adds_trip {
-    @trip.crossings(file.period.date_of(gap.span.start), file.period.date_of(gap.span.end - 1))
-  } else {
-    []
-  }
+  (first, last) = file.period.first_and_last(gap.span)
+  added = if @adds_trip { @trip.crossings(first, last) } else { [] }
 
   // A tick outlasts its box if the record is deleted while the form is open.
   boxes = gap.ends()

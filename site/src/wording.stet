@@ -20,7 +20,8 @@ pub fn dates(first: Date, last: Date) -> Text {
 }
 
 pub fn span(covered: Period, days_in: Span) -> Text {
-  dates(covered.date_of(days_in.start), covered.date_of(days_in.end - 1))
+  (first, last) = covered.first_and_last(days_in)
+  dates(first, last)
 }
 
 // A country's name as it goes in a sentence.
@@ -116,12 +117,10 @@ pub fn stay_cells(covered: Period, row: Row, write: fn(Date) -> Text) -> [Text; 
       stay_end(it.left, write),
       "{it.full_days}",
     ]
-    :gap(it) => [
-      unsettled,
-      write(covered.date_of(it.start)),
-      write(covered.date_of(it.end - 1)),
-      "",
-    ]
+    :gap(it) => {
+      (first, last) = covered.first_and_last(it)
+      [unsettled, write(first), write(last), ""]
+    }
   }
 }
 

@@ -99,7 +99,7 @@ fn is_in_any(found: Reconciliation, year: Span, gap: Span, open: [Window]) -> Bo
 
   claim result == bears_on(found, year, gap)
 
-  open.any(window => uncertain_in(found, gap, window) > 0)
+  open.any(window => found.uncertain_in(gap, window) > 0)
 }
 
 fn covered_with(found: Reconciliation, year: Span, gap: Span) -> Size {
@@ -108,25 +108,13 @@ fn covered_with(found: Reconciliation, year: Span, gap: Span) -> Size {
 
   met = found.windows.filter(
     it => it.days_of(year) > 0
-      and it.tally.qualifying + uncertain_in(found, gap, it) >= found.rule.threshold
+      and it.tally.qualifying + found.uncertain_in(gap, it) >= found.rule.threshold
   )
   prove every day in year.start..year.end {
     met.any(it => it.span.has(day)) == would_be_covered(found, gap, day)
   }
 
   days_covered(widest(met, year), year)
-}
-
-fn uncertain_in(found: Reconciliation, gap: Span, window: Window) -> Size {
-  require window.span.end <= found.verdicts.size
-  spec days = gap.overlap(window.span)
-  claim result == found.verdicts[days.start..days.end].count(it => it == :uncertain)
-  claim (result > 0) == any day, verdict in found.verdicts {
-    verdict == :uncertain and gap.has(day) and window.span.has(day)
-  }
-
-  shared = gap.overlap(window.span)
-  found.verdicts[shared.start..shared.end].count(it => it == :uncertain)
 }
 
 // The gaps that bear on the year are weighed against it, and lead by most days gained and then by

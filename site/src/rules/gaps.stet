@@ -42,6 +42,13 @@ pub fn Gap.touches(self, window: Span) -> Bool {
   @span.overlap(window).size() > 0
 }
 
+pub fn Gap.disputed_pairs(self) -> List<Pair> { @pairs.filter(it => it.is_disputed()) }
+
+// Whether the sides agree and neither is broken, which leaves nothing to rule on.
+pub fn Gap.is_only_unordered(self) -> Bool {
+  not @unordered.is_empty() and @breaks.is_empty() and @disputed_pairs().is_empty()
+}
+
 // The first break that names both ends of a missing trip.
 pub fn Gap.missing_trip(self) -> Leg? { @breaks.first_where(it => it.leg.lacks_a_trip())?.leg }
 
@@ -99,7 +106,7 @@ pub fn find(found: Reconciliation) -> Findings {
     Gap {
       span,
       beyond: within
-        .filter(it => it.diary != it.documents)
+        .filter(it => it.is_disputed())
         .flat_map(it => it.ends())
         .filter(it => not span.has(found.period.day_of(it.date))),
       pairs: within,
@@ -125,20 +132,20 @@ spec fn has_its_set_aside(found: Reconciliation, span: Span, shown: [SetAside]) 
 fn set_aside_in(found: Reconciliation, span: Span, side: Side) -> List<SetAside> {
   (all, own) = (found.account(side).set_aside, found.account(side).legs)
   others = crossings_in(found, span, side.other())
-  (first, last) = (found.period.date_of(span.start), found.period.date_of(span.end - 1))
+  (first, last) = found.period.first_and_last(span)
   set_aside.running_in(all, own, others, first, :arrival)
     + all.filter(it => first <= it.date() <= last)
     + set_aside.running_in(all, own, others, last, :departure)
 }
 
 fn is_silenced(found: Reconciliation, span: Span, side: Side, overruled: [SetAside]) -> Bool {
-  (first, last) = (found.period.date_of(span.start), found.period.date_of(span.end - 1))
+  (first, last) = found.period.first_and_last(span)
   overruled.any(it => it.record.source.side == side)
     and not first.through(last).any(it => found.account(side).recorded_on.has(it))
 }
 
 fn crossings_in(found: Reconciliation, span: Span, side: Side) -> List<Crossing> {
-  (first, last) = (found.period.date_of(span.start), found.period.date_of(span.end - 1))
+  (first, last) = found.period.first_and_last(span)
   route.crossings_between(found.account(side).listed, first, last)
 }
 
@@ -187,7 +194,7 @@ fn disputed_spans(found: Reconciliation) -> List<Span> {
 }
 
 fn is_broken_in(period: Period, span: Span, leg: Leg) -> Bool {
-  leg.place() == :unknown and span.has(period.day_of(leg.from.date))
+  leg.is_break() and span.has(period.day_of(leg.from.date))
 }
 
 pub spec fn has_its_breaks(found: Reconciliation, span: Span, breaks: [Break]) -> Bool {
@@ -313,7 +320,6 @@ spec fn is_weighed_right(stake: Stake, found: Reconciliation, window: Window) ->
 fn stake_in(found: Reconciliation, gap: Gap, window: Window) -> Stake {
   claim result.gap == gap and is_weighed_right(result, found, window)
 
-  shared = gap.span.overlap(window.span)
-  days = counting.tally(found.verdicts[shared.start..shared.end]).uncertain
+  days = found.uncertain_in(gap.span, window)
   Stake { gap, days, weight: weigh(window.tally, found.rule.threshold, days) }
 }

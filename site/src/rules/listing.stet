@@ -25,7 +25,7 @@ fn Told.has(self, leg: Leg) -> Bool { @crossings.has(leg.from) and @crossings.ha
 fn are_alike(one: Leg, other: Leg) -> Bool {
   one.from.date == other.from.date
     and one.to.date == other.to.date
-    and (one.place() == :unknown) == (other.place() == :unknown)
+    and one.is_break() == other.is_break()
 }
 
 // Whether it goes end to end through the same crossings, and each leg is like the one in its place.

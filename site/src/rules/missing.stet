@@ -234,7 +234,7 @@ fn told_during(gap: Gap, leg: Leg, other: Side) -> List<Pair> {
     leg.from.date <= date <= leg.to.date
       and (trip.arrival?.date else date) <= leg.to.date
       and (trip.is_whole() or leg.from.date < date < leg.to.date)
-      and pair.diary != pair.documents
+      and pair.is_disputed()
       and not pair.ends().has(leg.from)
       and (is_same_visit or (date != leg.from.date and pair.trips().size == 1))
   })

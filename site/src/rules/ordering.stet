@@ -14,7 +14,7 @@ Misfit is Ordered
 // crossing of every order that begins the same way and fits as well.
 data Reading { order: List<Crossing>, endings: List<Crossing>, misfit: Misfit }
 
-fn is_break(from: Crossing, to: Crossing) -> Bool { (Leg { from, to }).place() == :unknown }
+fn is_break(from: Crossing, to: Crossing) -> Bool { (Leg { from, to }).is_break() }
 
 fn Reading.misfit_after(self, from: Crossing) -> Misfit {
   Misfit { ..@misfit, breaks: @misfit.breaks + Int(is_break(from, @order[0])) }

@@ -33,7 +33,7 @@ pub fn for_gap(gap: Gap) -> List<Paper> {
 
   missing.to_ask_about(gap).map(leg => Paper.between(widened(leg, gap.ties)))
     + unrecorded_middles(gap).map(leg => Paper.between(leg))
-    + gap.pairs.filter(it => it.diary != it.documents).map(pair => Paper.trip(pair))
+    + gap.disputed_pairs().map(pair => Paper.trip(pair))
     + gap.unordered.map(date => Paper.itinerary(date))
 }
 

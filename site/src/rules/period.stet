@@ -70,6 +70,12 @@ pub fn Period.date_of(self, day: Int) -> Date {
   @first.plus_days(day) else panic("the day is far outside the period")
 }
 
+pub fn Period.first_and_last(self, span: Span) -> (Date, Date) {
+  claim @day_of(result.0) == span.start and @day_of(result.1) == span.end - 1
+
+  (@date_of(span.start), @date_of(span.end - 1))
+}
+
 pub spec fn Period.is_twelve_months(self, span: Span) -> Bool {
   365 <= span.size() <= 366 and every date: Date {
     @day_of(date) != span.start or span.size() == days_in_twelve_months(date)

@@ -127,6 +127,19 @@ pub fn Reconciliation.account(self, side: Side) -> read Account {
   if side == :diary { @diary } else { @documents }
 }
 
+// How many of a gap's days are uncertain, and in the window.
+pub fn Reconciliation.uncertain_in(self, gap: Span, window: Window) -> Size {
+  require window.span.end <= @verdicts.size
+  spec days = gap.overlap(window.span)
+  claim result == @verdicts[days.start..days.end].count(it => it == :uncertain)
+  claim (result > 0) == any day, verdict in @verdicts {
+    verdict == :uncertain and gap.has(day) and window.span.has(day)
+  }
+
+  shared = gap.overlap(window.span)
+  @verdicts[shared.start..shared.end].count(it => it == :uncertain)
+}
+
 // The window that starts on this day, or the nearest one that there is.
 pub fn Reconciliation.window_from(self, day: Int) -> Window {
   claim @windows.has(result)

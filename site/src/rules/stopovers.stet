@@ -72,7 +72,7 @@ fn dates_of_breaks(legs: [Leg]) -> Set<Date> {
 
   var dates = Set<Date>()
   for leg in legs {
-    if leg.place() != :unknown { continue }
+    if not leg.is_break() { continue }
     dates.add(leg.from.date)
     dates.add(leg.to.date)
   }

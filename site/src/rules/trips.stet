@@ -80,6 +80,8 @@ pub fn Pair.on(self, side: Side) -> Trip? {
   if side == :diary { @diary } else { @documents }
 }
 
+pub fn Pair.is_disputed(self) -> Bool { @diary != @documents }
+
 // The trip, if this side has it and the other has no record of it.
 pub fn Pair.only_on(self, side: Side) -> Trip? {
   if @diary is none or @documents is none { @on(side) } else { none }

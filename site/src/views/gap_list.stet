@@ -67,7 +67,7 @@ view GapCard(stake: Stake) {
     }
     <Comparison gap={stake.gap}/>
     <SetAsideList gap={stake.gap} can_reopen={true}/>
-    if explaining.is_only_unordered(stake.gap) {
+    if stake.gap.is_only_unordered() {
       <p class="muted">
         "Records have no times, so they don't show whether the overnight journey was between foreign countries. "
         "No ruling can give the order, so this stays uncertain."
@@ -104,7 +104,7 @@ view Choices(gap: Gap) {
 
 // The disputed trips, as each side tells them.
 view Comparison(gap: Gap) {
-  live pairs = explaining.disputed_pairs(gap)
+  live pairs = gap.disputed_pairs()
 
   if not @pairs.is_empty() {
     <div class="comparison">
