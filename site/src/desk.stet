@@ -8,6 +8,7 @@ import ./rules/coverage
 import ./rules/gaps
 import ./rules/reconciliation
 import ./rules/stays
+import ./rules/weighing
 import ./saving
 
 // Until the adviser moves the window, it follows the best one.
@@ -21,7 +22,7 @@ pub live covered = @file.tax_year.map(it => coverage.of(@found, it.year))
 pub live best_window = @covered?.best else @found.best_window()
 pub live window = if @window_start is some(day) { @found.window_from(day) } else { @best_window }
 live gains = @file.tax_year.map(it => bearing.gains(@found, @findings.gaps, it.year)) else Map()
-pub live stakes = bearing.put_first(gaps.rank(@found, @findings.gaps, @window), @gains)
+pub live stakes = bearing.put_first(weighing.rank(@found, @findings.gaps, @window), @gains)
 pub live harmless = clearing.candidates(@stakes, @window.span)
 pub live stay_rows = stays.rows(@found, @findings.gaps, @window.span)
 

@@ -1,11 +1,14 @@
 // Puts a gap into words: what's wrong, what would settle it, and how much it matters.
 import locale
-import ./rules/gaps { Break, Gain, Gap, Stake, Weight }
+import ./rules/breaks { Break }
+import ./rules/coverage { Gain }
+import ./rules/gaps { Gap }
 import ./rules/papers
 import ./rules/period { Period }
 import ./rules/records { Crossing, Side }
 import ./rules/route { Leg }
 import ./rules/trips { Pair, Trip }
+import ./rules/weighing { Stake, Weight }
 import ./wording
 
 // Whether a ruling may be why the gap lacks what it does.

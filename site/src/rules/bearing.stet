@@ -1,9 +1,10 @@
 // Finds the gaps that bear on the tax year, and puts them ahead of the rest.
 import time { Year }
-import ./coverage { days_covered, days_in, is_firmly_covered, widest }
-import ./gaps { Gain, Gap, Stake }
+import ./coverage { Gain, days_covered, days_in, is_firmly_covered, widest }
+import ./gaps { Gap }
 import ./period { Span }
 import ./reconciliation { Reconciliation, Window }
+import ./weighing { Stake }
 
 // Whether the window is undecided, and has a date of the year that isn't firmly covered.
 spec fn is_open(found: Reconciliation, year: Span, window: Window) -> Bool {

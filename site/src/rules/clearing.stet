@@ -2,10 +2,11 @@
 import time { Date }
 import ./calendar { Day }
 import ./dossier { Dossier }
-import ./gaps { Gap, Stake }
+import ./gaps { Gap }
 import ./period { Span }
 import ./reconciliation { Reconciliation }
 import ./settling { can_follow, version }
+import ./weighing { Stake }
 
 // The harmless gaps in which just the dates differ, in date order.
 pub fn candidates(stakes: [Stake], window: Span) -> List<Gap> {

@@ -16,7 +16,7 @@ const today = date("2026-01-05")
 fn offered_in(file: Dossier, found: Reconciliation, start: Int) -> List<Gap> {
   (all, window) = (gaps.find(found).gaps, found.window_from(start))
   gains = file.tax_year.map(it => bearing.gains(found, all, it.year)) else Map()
-  candidates(bearing.put_first(gaps.rank(found, all, window), gains), window.span)
+  candidates(bearing.put_first(weighing.rank(found, all, window), gains), window.span)
 }
 
 fn by_hand(file: Dossier, gap: Gap) -> Dossier {

@@ -13,6 +13,9 @@ pub data Coverage {
   best: Window,
 }
 
+// The firmly covered days that a tax year would gain if one gap's uncertain days all qualified.
+pub data Gain { year: Year, days: Size }
+
 pub spec fn is_firmly_covered(found: Reconciliation, day: Int) -> Bool {
   any window in found.windows { window.outcome == :met and window.span.has(day) }
 }

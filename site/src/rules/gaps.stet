@@ -1,34 +1,33 @@
-// Finds the stretches where the two sides don't agree, and weighs each against the threshold.
-import time { Date, Year }
-import ./counting { Outcome, Tally, Threshold }
+// Finds the stretches where the two sides don't agree, and gathers what each side says there.
+import time { Date }
+import ./breaks { Break, breaks_in, has_its_breaks }
 import ./countries { Country }
 import ./period { Period, Span }
-import ./reconciliation { Reconciliation, Window }
+import ./reconciliation { Reconciliation }
 import ./records { Crossing, Direction, Side }
 import ./route { Leg }
 import ./set_aside { SetAside }
 import ./trips { Pair }
 
-// Two crossings in a row that can't both be right unless another is missing.
-pub data Break { leg: Leg, sides: List<Side> }
-
-// A stretch of disputed days, with the trips and the impossible sequences that fall in it.
-// `ties` and `middles` have either side's there, in order (ordering.Ties), and `unordered` has its
-// dates that hang on the order of some stopovers. `silenced` has each side that has records there,
-// all of which are set aside.
+// A run of days that are uncertain, or that the sides tell differently.
 pub data Gap {
   span: Span,
+  // The trips that touch it, as each side tells them.
   pairs: List<Pair>,
+  // A disputed journey of two nights can have an end in the next gap, to be ruled on there.
+  beyond: List<Crossing>,
   breaks: List<Break>,
+  // The legs on which a side's possible orders disagree, in date order (ordering.Ties).
   ties: List<Leg>,
+  // The journeys that would make a round trip of what's read as a connection, in date order.
   middles: List<Leg>,
+  // The dates whose count hangs on the order of some stopovers.
   unordered: List<Date>,
   set_aside: List<SetAside>,
+  // Each side that has records there, all of which are set aside.
   silenced: List<Side>,
   // Whether both sides have her leave and enter the same countries there, in the same order.
   has_one_route: Bool,
-  // A disputed journey of two nights can have an end in the next gap, to be ruled on there.
-  beyond: List<Crossing>,
 }
 
 // The crossings that a ruling on the gap accepts or rejects.
@@ -100,27 +99,35 @@ pub fn find(found: Reconciliation) -> Findings {
   missed = trips.missing_from(found.diary.listed, documents)
     + trips.missing_from(found.documents.listed, diary)
   pairs = trips.pair_up(found.period, diary, documents, spans, Set.of(missed))
-  gaps = spans.map(span => {
-    within = trips.touching(pairs, found.period, span)
-    overruled = set_aside_in(found, span, :diary) + set_aside_in(found, span, :documents)
-    Gap {
-      span,
-      beyond: within
-        .filter(it => it.is_disputed())
-        .flat_map(it => it.ends())
-        .filter(it => not span.has(found.period.day_of(it.date))),
-      pairs: within,
-      breaks: breaks_in(found, span),
-      ties: legs_in(found.period, span, found.diary.ties.legs, found.documents.ties.legs),
-      middles: legs_in(found.period, span, found.diary.ties.middles, found.documents.ties.middles),
-      unordered: unordered_in(found, span),
-      silenced: Side.all.filter(side => is_silenced(found, span, side, overruled)),
-      set_aside: overruled,
-      has_one_route: route_in(found, span, :diary) == route_in(found, span, :documents),
-    }
-  })
-
+  gaps = spans.map(span => gap_over(found, span, trips.touching(pairs, found.period, span)))
   Findings { pairs, gaps }
+}
+
+fn gap_over(found: Reconciliation, span: Span, take pairs: List<Pair>) -> Gap {
+  claim result.span == span and result.pairs == old pairs
+  claim has_its_breaks(found, span, result.breaks)
+  claim has_its_set_aside(found, span, result.set_aside)
+
+  overruled = set_aside_in(found, span, :diary) + set_aside_in(found, span, :documents)
+  Gap {
+    span,
+    beyond: disputed_ends_beyond(found.period, span, pairs),
+    pairs,
+    breaks: breaks_in(found, span),
+    ties: legs_in(found.period, span, found.diary.ties.legs, found.documents.ties.legs),
+    middles: legs_in(found.period, span, found.diary.ties.middles, found.documents.ties.middles),
+    unordered: unordered_in(found, span),
+    silenced: Side.all.filter(side => is_silenced(found, span, side, overruled)),
+    set_aside: overruled,
+    has_one_route: route_in(found, span, :diary) == route_in(found, span, :documents),
+  }
+}
+
+fn disputed_ends_beyond(period: Period, span: Span, pairs: [Pair]) -> List<Crossing> {
+  pairs
+    .filter(it => it.is_disputed())
+    .flat_map(it => it.ends())
+    .filter(it => not span.has(period.day_of(it.date)))
 }
 
 spec fn has_its_set_aside(found: Reconciliation, span: Span, shown: [SetAside]) -> Bool {
@@ -165,7 +172,7 @@ pub spec fn has_its_trips(found: Reconciliation, span: Span, pairs: [Pair]) -> B
     and every pair in pairs { trips.is_drawn_from(pair, diary, documents) }
 }
 
-fn is_disputed(found: Reconciliation, day: Int) -> Bool {
+fn is_in_dispute(found: Reconciliation, day: Int) -> Bool {
   found.verdicts[day] == :uncertain or found.diary.days[day] != found.documents.days[day]
 }
 
@@ -175,14 +182,14 @@ pub fn disputed_days(found: Reconciliation, within: Span) -> Int {
 
 fn disputed_spans(found: Reconciliation) -> List<Span> {
   claim every day in 0..found.verdicts.size {
-    is_disputed(found, day) == result.any(it => it.has(day))
+    is_in_dispute(found, day) == result.any(it => it.has(day))
   }
 
   claim every i in 1..result.size { result[i - 1].end < result[i].start }
 
   var spans = List<Span>()
   for day in 0..found.verdicts.size {
-    if not is_disputed(found, day) { continue }
+    if not is_in_dispute(found, day) { continue }
     if spans.last() is some(last) and last.end == day {
       spans[spans.size - 1].end += 1
     } else {
@@ -191,53 +198,6 @@ fn disputed_spans(found: Reconciliation) -> List<Span> {
   }
 
   spans
-}
-
-fn is_broken_in(period: Period, span: Span, leg: Leg) -> Bool {
-  leg.is_break() and span.has(period.day_of(leg.from.date))
-}
-
-pub spec fn has_its_breaks(found: Reconciliation, span: Span, breaks: [Break]) -> Bool {
-  (every leg in found.diary.listed + found.documents.listed {
-    not is_broken_in(found.period, span, leg) or breaks.any(it => it.leg == leg)
-  })
-    and every broken in breaks {
-      is_broken_in(found.period, span, broken.leg)
-        and not broken.sides.is_empty()
-        and broken.sides
-          == sides_with(found.diary.listed.has(broken.leg), found.documents.listed.has(broken.leg))
-    }
-}
-
-table sides_with(in_diary: Bool, in_documents: Bool) -> List<Side> {
-  true  | true  => [:diary, :documents]
-  true  | false => [:diary]
-  false | true  => [:documents]
-  false | false => []
-}
-
-fn breaks_in(found: Reconciliation, span: Span) -> List<Break> {
-  claim has_its_breaks(found, span, result)
-
-  diary = found.diary.listed.filter(leg => is_broken_in(found.period, span, leg))
-  documents = found.documents.listed.filter(leg => is_broken_in(found.period, span, leg))
-  merged(diary, documents)
-}
-
-fn merged(diary: [Leg], documents: [Leg]) -> List<Break> {
-  claim every leg: Leg {
-    result.any(it => it.leg == leg) == (diary.has(leg) or documents.has(leg))
-  }
-
-  claim every it in result {
-    it.sides == sides_with(diary.has(it.leg), documents.has(it.leg))
-  }
-
-  (in_diary, in_documents) = (Set.of(diary), Set.of(documents))
-  legs = (diary.list() + documents.filter(leg => not in_diary.has(leg))).sorted_by(
-    it => it.from.date.day_number()
-  )
-  legs.map(leg => Break { leg, sides: sides_with(in_diary.has(leg), in_documents.has(leg)) })
 }
 
 // Either side's legs that begin in the span, once each.
@@ -256,70 +216,4 @@ fn unordered_in(found: Reconciliation, span: Span) -> List<Date> {
   }
 
   dates
-}
-
-// The firmly covered days that a tax year would gain if one gap's uncertain days all qualified.
-pub data Gain { year: Year, days: Size }
-
-// What settling one gap could do to a window's result, or to the tax year if it bears on that
-// (bearing.stet).
-pub type Weight = decides | could_meet | could_fail | with_others | no_effect | for_year(Gain)
-
-// The outcome once `days` uncertain days are settled, and `gained` of them turn out to qualify.
-spec fn outcome_after(tally: Tally, threshold: Int, days: Int, gained: Int) -> Outcome {
-  if tally.qualifying + gained >= threshold { return :met }
-  if tally.qualifying + tally.uncertain - (days - gained) < threshold {
-    :not_met
-  } else {
-    :undecided
-  }
-}
-
-pub fn weigh(tally: Tally, threshold: Threshold, days: Size) -> Weight {
-  require days <= tally.uncertain
-  spec is_open = tally.outcome(threshold) == :undecided
-  claim (result is :decides | :could_meet)
-    == (is_open and outcome_after(tally, threshold, days, days) == :met)
-  claim (result is :decides | :could_fail)
-    == (is_open and outcome_after(tally, threshold, days, 0) == :not_met)
-  claim (result == :no_effect) == (not is_open or days == 0)
-
-  // The adviser is never told to ignore a gap that could change the result.
-  claim every gained in 0..=days {
-    result != :no_effect
-      or outcome_after(tally, threshold, days, gained) == tally.outcome(threshold)
-  }
-
-  if days == 0 or tally.outcome(threshold) != :undecided { return :no_effect }
-  match (tally.qualifying + days >= threshold, tally.possible() - days < threshold) {
-    (true, true) => :decides
-    (true, false) => :could_meet
-    (false, true) => :could_fail
-    (false, false) => :with_others
-  }
-}
-
-// A gap, with the number of the window's uncertain days that it accounts for.
-pub data Stake { gap: Gap, days: Size, weight: Weight }
-
-// Puts the gaps that matter most to this window first.
-pub fn rank(found: Reconciliation, gaps: [Gap], window: Window) -> List<Stake> {
-  claim result.size == gaps.size and every gap in gaps { result.any(it => it.gap == gap) }
-  claim every i in 1..result.size { result[i - 1].days >= result[i].days }
-  claim every stake in result { is_weighed_right(stake, found, window) }
-
-  gaps.map(gap => stake_in(found, gap, window)).sorted_by(it => -it.days)
-}
-
-spec fn is_weighed_right(stake: Stake, found: Reconciliation, window: Window) -> Bool {
-  shared = stake.gap.span.overlap(window.span)
-  stake.days == found.verdicts[shared.start..shared.end].count(it => it == :uncertain)
-    and stake.weight == weigh(window.tally, found.rule.threshold, stake.days)
-}
-
-fn stake_in(found: Reconciliation, gap: Gap, window: Window) -> Stake {
-  claim result.gap == gap and is_weighed_right(result, found, window)
-
-  days = found.uncertain_in(gap.span, window)
-  Stake { gap, days, weight: weigh(window.tally, found.rule.threshold, days) }
 }

@@ -5,28 +5,6 @@ import ./papers
 import ./records { Record, Source }
 import ./travels { Flight, Slip }
 
-// Only the diary has these, so they put 0, 3 and 10 days abroad in doubt.
-const undocumented = [
-  visit("ES", "02-01", "02-20"),
-  visit("US", "04-01", "04-03"),
-  visit("US", "08-01", "08-10"),
-].join(", ")
-
-fn stakes(threshold: Threshold) -> List<(Size, Weight)> {
-  var file = dossier_of(undocumented, "")
-  file.rule.threshold = threshold
-  found = reconciliation.reconcile(file)
-  rank(found, find(found).gaps, found.windows[0]).map(it => (it.days, it.weight))
-}
-
-test "the gaps are ranked by their days, and weighed against what the threshold still needs" {
-  expect stakes(352) == [(10, :no_effect), (3, :no_effect), (0, :no_effect)]
-  expect stakes(355) == [(10, :could_meet), (3, :could_meet), (0, :no_effect)]
-  expect stakes(356) == [(10, :decides), (3, :with_others), (0, :no_effect)]
-  expect stakes(363) == [(10, :could_fail), (3, :could_fail), (0, :no_effect)]
-  expect stakes(366) == [(10, :no_effect), (3, :no_effect), (0, :no_effect)]
-}
-
 test "a return that both sides lack is one break, in one gap" {
   out = "12-20 leaves PT, 12-20 enters US"
   [gap] = find(reconciliation.reconcile(dossier_of(out, out))).gaps else panic("one gap")
@@ -36,7 +14,12 @@ test "a return that both sides lack is one break, in one gap" {
 }
 
 test "records that agree leave no gap" {
-  expect find(reconciliation.reconcile(dossier_of(undocumented, undocumented))).gaps.is_empty()
+  trips = [
+    visit("ES", "02-01", "02-20"),
+    visit("US", "04-01", "04-03"),
+    visit("US", "08-01", "08-10"),
+  ].join(", ")
+  expect find(reconciliation.reconcile(dossier_of(trips, trips))).gaps.is_empty()
 }
 
 const many_flights = 3000

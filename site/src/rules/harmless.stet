@@ -1,17 +1,19 @@
 // Proves that clearing the harmless gaps does no harm.
 import time { Date }
 import ./bearing { bears_on }
+import ./breaks
 import ./calendar
 import ./clearing { follows_in }
-import ./coverage { days_in, is_firmly_covered, is_possibly_covered }
+import ./coverage { Gain, days_in, is_firmly_covered, is_possibly_covered }
 import ./counting
 import ./dossier { Dossier }
-import ./gaps { Gain, Gap, Stake }
+import ./gaps { Gap }
 import ./papers
 import ./period { Span }
 import ./reconciliation { Reconciliation, Window, reconcile }
 import ./records { Side }
 import ./route { Leg }
+import ./weighing { Stake }
 
 // It changes no certain day, nor the window's result, nor the tax year's covered days. The
 // requirements say just how desk.stet comes by each value.
@@ -27,14 +29,14 @@ pub proof fn clearing_does_no_harm(
 
   spec before = reconcile(file)
 
-  require before.windows.has(window) and gaps.rank(before, all, window) returns _
+  require before.windows.has(window) and weighing.rank(before, all, window) returns _
   require if file.tax_year is some(it) {
     bearing.gains(before, all, it.year) returns _ and bearing.gains(before, all, it.year) == gains
   }
 
-  require bearing.put_first(gaps.rank(before, all, window), gains) returns _
+  require bearing.put_first(weighing.rank(before, all, window), gains) returns _
 
-  spec stakes = bearing.put_first(gaps.rank(before, all, window), gains)
+  spec stakes = bearing.put_first(weighing.rank(before, all, window), gains)
 
   require clearing.candidates(stakes, window.span) returns _
 
@@ -127,7 +129,7 @@ proof fn has_the_break(found: Reconciliation, all: [Gap], side: Side, leg: Leg, 
   claim not all[at].breaks.is_empty()
 
   papers.begins_in_the_gap(found, all, side, leg, at, day)
-  prove gaps.has_its_breaks(found, all[at].span, all[at].breaks)
+  prove breaks.has_its_breaks(found, all[at].span, all[at].breaks)
   prove (found.diary.listed + found.documents.listed).has(leg)
 }
 
@@ -147,9 +149,9 @@ proof fn means_what_it_says(
   gap: Gap,
 ) {
   require found.windows.has(window)
-  require gaps.rank(found, all, window) returns _
-  require bearing.put_first(gaps.rank(found, all, window), gains) returns _
-  require bearing.put_first(gaps.rank(found, all, window), gains)
+  require weighing.rank(found, all, window) returns _
+  require bearing.put_first(weighing.rank(found, all, window), gains) returns _
+  require bearing.put_first(weighing.rank(found, all, window), gains)
     .any(it => it.gap == gap and it.weight == :no_effect)
   claim all.has(gap) and not gains.has(gap.span) and not could_sway(found, gap, window)
 }

@@ -1,6 +1,7 @@
 // Picks the breaks in a gap that need a request of their own, as no trip on record stands for them.
 import time
-import ./gaps { Break, Gap }
+import ./breaks { Break }
+import ./gaps { Gap }
 import ./records { Crossing, Side }
 import ./route { Leg }
 import ./trips { Pair, Trip }

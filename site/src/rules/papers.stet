@@ -1,13 +1,14 @@
 // The documents that could change the result.
 import time { Date }
 import ./calendar
-import ./gaps { Gap, Stake }
+import ./gaps { Gap }
 import ./missing
 import ./reconciliation { Reconciliation, Window }
 import ./records { Crossing, Side }
 import ./route { Leg }
 import ./stopovers
 import ./trips { Pair, Trip }
+import ./weighing { Stake }
 
 // What's asked for: the travel that a break hides, a trip that the sides disagree on, or the order
 // of the stopovers beside a night's journey.
@@ -90,9 +91,9 @@ pub proof fn no_missing_trip_is_left_off(
   require calendar.covers(found.period, leg, day)
 
   spec all = gaps.find(found).gaps
-  spec stakes = gaps.rank(found, all, window)
+  spec stakes = weighing.rank(found, all, window)
 
-  require gaps.find(found) returns _ and gaps.rank(found, all, window) returns _
+  require gaps.find(found) returns _ and weighing.rank(found, all, window) returns _
 
   claim any stake in worth_asking(stakes) {
     any broken in stake.gap.breaks { broken.leg == leg }

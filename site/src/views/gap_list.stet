@@ -6,9 +6,10 @@ import ../dialogs
 import ../explaining
 import ../journey
 import ../rules/clearing
-import ../rules/gaps { Gap, Stake }
+import ../rules/gaps { Gap }
 import ../rules/records { Side }
 import ../rules/settling
+import ../rules/weighing { Stake }
 import ../wording
 import ./set_aside_list { SetAsideList }
 
