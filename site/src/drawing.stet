@@ -39,11 +39,12 @@ pub fn country_at_end(day: Day) -> Country? {
 
 const hue_count = 7
 
-// Hue 0 is kept for the United States. The others go round in order of first appearance.
+// Hue 0 is kept for the United States. The others go round in order of first appearance in the
+// counted routes, so that the order of stopovers changes no color.
 pub fn hues(found: Reconciliation) -> Map<Country, Int> {
   var chosen = Map<Country, Int>()
   chosen[:united_states] = 0
-  for leg in found.diary.legs + found.documents.legs {
+  for leg in found.diary.counted.legs + found.documents.counted.legs {
     if not chosen.has(leg.to.country) { chosen[leg.to.country] = (chosen.size - 1) % hue_count + 1 }
   }
 

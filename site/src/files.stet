@@ -35,8 +35,8 @@ fn days_as_csv(found: Reconciliation, span: Span) -> Text {
     out.write_row([
       "{found.period.date_of(day)}",
       found.verdicts[day].label,
-      wording.whereabouts(found.diary.listed_days()[day]),
-      wording.whereabouts(found.documents.listed_days()[day]),
+      wording.whereabouts(found.diary.shown().days[day]),
+      wording.whereabouts(found.documents.shown().days[day]),
     ])
   }
 

@@ -48,7 +48,7 @@ pub fn whereabouts(on_date: Day) -> Text {
 
 pub fn day(found: Reconciliation, at: Int) -> Text {
   "{locale.date(found.period.date_of(at))}: {found.verdicts[at].name}. "
-    + "Diary: {whereabouts(found.diary.listed_days()[at])}. Documents: {whereabouts(found.documents.listed_days()[at])}."
+    + "Diary: {whereabouts(found.diary.shown().days[at])}. Documents: {whereabouts(found.documents.shown().days[at])}."
 }
 
 pub fn crossing(end: Crossing) -> Text {

@@ -18,15 +18,15 @@ pub spec fn is_unbroken(period: Period, legs: [Leg]) -> Bool {
 // whatever the other side says, a firm day truly counts, and a nonqualifying day truly doesn't.
 pub proof fn no_certain_day_is_wrong(found: Reconciliation, side: Side, truth: [Leg], day: Int) {
   require 0 <= day < found.verdicts.size and is_unbroken(found.period, truth)
-  require is_permutation(crossings_along(found.account(side).legs), crossings_along(truth))
-  require every leg in found.account(side).legs { leg.place() != :unknown }
+  require is_permutation(crossings_along(found.account(side).counted.legs), crossings_along(truth))
+  require every leg in found.account(side).counted.legs { leg.place() != :unknown }
 
   spec places = truth.filter(leg => covers(found.period, leg, day)).map(leg => leg.place())
   claim found.verdicts[day] == :uncertain
     or (found.verdicts[day] == :qualifying) == should_count(found.rule, places, :against)
 
   doubt = if found.verdicts[day] == :qualifying { Doubt.against } else { Doubt.in_favor }
-  both_count_alike(found.period, found.account(side).legs, truth, found.rule, doubt, day)
+  both_count_alike(found.period, found.account(side).counted.legs, truth, found.rule, doubt, day)
   doubt_takes_in_the_truth(found.period, truth, found.rule, day)
 }
 

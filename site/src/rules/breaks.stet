@@ -14,14 +14,16 @@ fn is_broken_in(period: Period, span: Span, leg: Leg) -> Bool {
 }
 
 pub spec fn has_its_breaks(found: Reconciliation, span: Span, breaks: [Break]) -> Bool {
-  (every leg in found.diary.listed + found.documents.listed {
+  (every leg in found.diary.shown().legs + found.documents.shown().legs {
     not is_broken_in(found.period, span, leg) or breaks.any(it => it.leg == leg)
   })
     and every broken in breaks {
       is_broken_in(found.period, span, broken.leg)
         and not broken.sides.is_empty()
-        and broken.sides
-          == sides_with(found.diary.listed.has(broken.leg), found.documents.listed.has(broken.leg))
+        and broken.sides == sides_with(
+          found.diary.shown().legs.has(broken.leg),
+          found.documents.shown().legs.has(broken.leg),
+        )
     }
 }
 
@@ -35,8 +37,8 @@ table sides_with(in_diary: Bool, in_documents: Bool) -> List<Side> {
 pub fn breaks_in(found: Reconciliation, span: Span) -> List<Break> {
   claim has_its_breaks(found, span, result)
 
-  diary = found.diary.listed.filter(leg => is_broken_in(found.period, span, leg))
-  documents = found.documents.listed.filter(leg => is_broken_in(found.period, span, leg))
+  diary = found.diary.shown().legs.filter(leg => is_broken_in(found.period, span, leg))
+  documents = found.documents.shown().legs.filter(leg => is_broken_in(found.period, span, leg))
   merged(diary, documents)
 }
 

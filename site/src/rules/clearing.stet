@@ -39,13 +39,14 @@ pub data Clearing { settled: List<Gap>, file: Dossier, found: Reconciliation }
 
 // Whether the diary has taken the documents' days in those gaps, and no other day has changed.
 pub spec fn follows_in(chosen: [Gap], before: Reconciliation, after: Reconciliation) -> Bool {
-  after.documents.days == before.documents.days and every at, day in after.diary.days {
-    if any gap in chosen { gap.span.has(at) } {
-      day == before.documents.days[at]
-    } else {
-      day == before.diary.days[at]
+  after.documents.counted.days == before.documents.counted.days
+    and every at, day in after.diary.counted.days {
+      if any gap in chosen { gap.span.has(at) } {
+        day == before.documents.counted.days[at]
+      } else {
+        day == before.diary.counted.days[at]
+      }
     }
-  }
 }
 
 // Whether the file has gained a ruling for each of those gaps, in order, and is otherwise the same.
@@ -142,13 +143,17 @@ fn attempt(
   after = reconciliation.reconcile(ruled)
   wanted = List.filled_by(found.verdicts.size, day => {
     if chosen.any(it => it.span.has(day)) {
-      found.documents.days[day]
+      found.documents.counted.days[day]
     } else {
-      found.diary.days[day]
+      found.diary.counted.days[day]
     }
   })
 
-  if after.diary.days != wanted or after.documents.days != found.documents.days { return none }
+  if after.diary.counted.days != wanted
+      or after.documents.counted.days != found.documents.counted.days {
+    return none
+  }
+
   Clearing { settled: chosen, file: ruled, found: after }
 }
 
@@ -156,13 +161,13 @@ fn attempt(
 // Another order only pays off at a break or a night's journey, and doesn't get past a date that has
 // just one journey, or one end of one. With no night's journey in the gap, it needs both sides.
 fn is_fenced(found: Reconciliation, gap: Gap) -> Bool {
-  (days, start, end) = (found.diary.days, gap.span.start, gap.span.end)
+  (days, start, end) = (found.diary.counted.days, gap.span.start, gap.span.end)
   nearest = [
     days[..start].last_where(it => not is_open(it)),
     days[end..].first_where(it => not is_open(it)),
   ]
   nearest.all(it => it is not some(day) or day.places is [_, _] | [_, :journey(_, _, 0), _])
-    or (nearest.has(none) and found.documents.days[start..end].all(is_between_stays))
+    or (nearest.has(none) and found.documents.counted.days[start..end].all(is_between_stays))
 }
 
 // Whether another order could pass through the day: it has no crossing, or is an unbroken route

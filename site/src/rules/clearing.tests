@@ -65,8 +65,8 @@ fn checked(file: Dossier, start: Int = 0) -> Clearing {
         and cleared.settled.any(other => other != gap and it.touches(other.span))
     )
     expect is_joined or gaps_in(after, gap) == gaps_in(singly, gap)
-    expect after.diary.days[gap.span.start..gap.span.end]
-      == before.documents.days[gap.span.start..gap.span.end]
+    expect after.diary.counted.days[gap.span.start..gap.span.end]
+      == before.documents.counted.days[gap.span.start..gap.span.end]
   }
 
   for gap in gaps.find(before).gaps.filter(it => not cleared.settled.has(it)) {
@@ -77,12 +77,12 @@ fn checked(file: Dossier, start: Int = 0) -> Clearing {
 }
 
 fn breaks_of(found: Reconciliation, side: Side) -> List<route.Leg> {
-  found.account(side).legs.filter(it => it.place() == :unknown)
+  found.account(side).counted.legs.filter(it => it.place() == :unknown)
 }
 
 // The countries that she leaves and enters, in order.
 fn route_of(found: Reconciliation, side: Side) -> List<(Direction, Country)> {
-  found.account(side).listed.map(it => (it.to.direction, it.to.country))
+  found.account(side).shown().legs.map(it => (it.to.direction, it.to.country))
 }
 
 // The gaps that share a day with this one, each with its verdicts, its breaks and each side's

@@ -95,9 +95,9 @@ pub fn find(found: Reconciliation) -> Findings {
 
   spans = disputed_spans(found)
   (diary, documents) =
-    (trips.trips_along(found.diary.listed), trips.trips_along(found.documents.listed))
-  missed = trips.missing_from(found.diary.listed, documents)
-    + trips.missing_from(found.documents.listed, diary)
+    (trips.trips_along(found.diary.shown().legs), trips.trips_along(found.documents.shown().legs))
+  missed = trips.missing_from(found.diary.shown().legs, documents)
+    + trips.missing_from(found.documents.shown().legs, diary)
   pairs = trips.pair_up(found.period, diary, documents, spans, Set.of(missed))
   gaps = spans.map(span => gap_over(found, span, trips.touching(pairs, found.period, span)))
   Findings { pairs, gaps }
@@ -137,7 +137,7 @@ spec fn has_its_set_aside(found: Reconciliation, span: Span, shown: [SetAside]) 
 }
 
 fn set_aside_in(found: Reconciliation, span: Span, side: Side) -> List<SetAside> {
-  (all, own) = (found.account(side).set_aside, found.account(side).legs)
+  (all, own) = (found.account(side).set_aside, found.account(side).shown().legs)
   others = crossings_in(found, span, side.other())
   (first, last) = found.period.first_and_last(span)
   set_aside.running_in(all, own, others, first, :arrival)
@@ -153,7 +153,7 @@ fn is_silenced(found: Reconciliation, span: Span, side: Side, overruled: [SetAsi
 
 fn crossings_in(found: Reconciliation, span: Span, side: Side) -> List<Crossing> {
   (first, last) = found.period.first_and_last(span)
-  route.crossings_between(found.account(side).listed, first, last)
+  route.crossings_between(found.account(side).shown().legs, first, last)
 }
 
 fn route_in(found: Reconciliation, span: Span, side: Side) -> List<(Direction, Country)> {
@@ -162,7 +162,7 @@ fn route_in(found: Reconciliation, span: Span, side: Side) -> List<(Direction, C
 
 pub spec fn has_its_trips(found: Reconciliation, span: Span, pairs: [Pair]) -> Bool {
   (diary, documents) =
-    (trips.trips_along(found.diary.listed), trips.trips_along(found.documents.listed))
+    (trips.trips_along(found.diary.shown().legs), trips.trips_along(found.documents.shown().legs))
   (every trip in diary {
     not trip.touches(found.period, span) or pairs.any(it => it.diary == trip)
   })
@@ -173,7 +173,8 @@ pub spec fn has_its_trips(found: Reconciliation, span: Span, pairs: [Pair]) -> B
 }
 
 fn is_in_dispute(found: Reconciliation, day: Int) -> Bool {
-  found.verdicts[day] == :uncertain or found.diary.days[day] != found.documents.days[day]
+  found.verdicts[day] == :uncertain
+    or found.diary.counted.days[day] != found.documents.counted.days[day]
 }
 
 pub fn disputed_days(found: Reconciliation, within: Span) -> Int {
@@ -210,7 +211,7 @@ fn legs_in(period: Period, span: Span, diary: [Leg], documents: [Leg]) -> List<L
 fn unordered_in(found: Reconciliation, span: Span) -> List<Date> {
   var dates = List<Date>()
   for day in span.start..span.end {
-    if Side.all.any(side => found.rule.hangs_on_order(found.account(side).days[day])) {
+    if Side.all.any(side => found.rule.hangs_on_order(found.account(side).counted.days[day])) {
       dates.push(found.period.date_of(day))
     }
   }

@@ -106,12 +106,12 @@ pub proof fn clearing_fills_in_no_missing_trip(
 
   require every stake in stakes { all.has(stake.gap) }
   require clearing.clear(file, before, offered, reason, today) returns _
-  require before.account(side).listed.has(leg) and leg.place() == :unknown
+  require before.account(side).shown().legs.has(leg) and leg.place() == :unknown
   require calendar.covers(before.period, leg, day)
 
   spec cleared = clearing.clear(file, before, offered, reason, today)
   claim every gap in cleared.settled { not gap.span.has(day) }
-  claim cleared.found.account(side).days[day].places.has(:unknown)
+  claim cleared.found.account(side).counted.days[day].places.has(:unknown)
 
   // A gap that has the day has the break too, so it isn't offered.
   papers.is_uncertain(before, side, leg, day)
@@ -124,13 +124,13 @@ pub proof fn clearing_fills_in_no_missing_trip(
 
 proof fn has_the_break(found: Reconciliation, all: [Gap], side: Side, leg: Leg, at: Int, day: Int) {
   require gaps.find(found) returns _ and all == gaps.find(found).gaps
-  require found.account(side).listed.has(leg) and leg.place() == :unknown
+  require found.account(side).shown().legs.has(leg) and leg.place() == :unknown
   require calendar.covers(found.period, leg, day) and 0 <= at < all.size and all[at].span.has(day)
   claim not all[at].breaks.is_empty()
 
   papers.begins_in_the_gap(found, all, side, leg, at, day)
   prove breaks.has_its_breaks(found, all[at].span, all[at].breaks)
-  prove (found.diary.listed + found.documents.listed).has(leg)
+  prove (found.diary.shown().legs + found.documents.shown().legs).has(leg)
 }
 
 // Whether the window is undecided, and has one of the gap's uncertain days.

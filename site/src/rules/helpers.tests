@@ -51,5 +51,5 @@ pub fn dossier_of(diary: Str, tickets: Str, stamps: Str = "") -> Dossier {
 pub fn days_of(told: [Crossing]) -> List<Day> {
   var file = dossier_of("", "")
   for crossing in told { file.add(Record { source: :diary, crossing }) }
-  reconciliation.reconcile(file).diary.days
+  reconciliation.reconcile(file).diary.counted.days
 }

@@ -1,5 +1,5 @@
-// Puts each date's stopovers in the order given by the journeys that were entered whole. That's how
-// the page lists them, and no count or gap's dates rest on it.
+// Puts each date's stopovers in the order given by the journeys that were entered whole. That makes
+// the shown route (accounts.stet), and no count or gap's dates rest on it.
 import time { Date }
 import ./countries { Country }
 import ./records { Crossing }

@@ -27,7 +27,7 @@ fn enter_route(edit file: Dossier, source: Source, route: Str) {
 }
 
 fn entered_by(file: Dossier, side: Side) -> Text {
-  ends = reconcile(file).account(side).listed.map(it => it.to)
+  ends = reconcile(file).account(side).shown().legs.map(it => it.to)
   ends.filter(it => it.direction == :arrival).map(it => it.country.code).join(" ")
 }
 
@@ -89,7 +89,7 @@ test "a true diary is listed as she flew" (moves: List<Move>) {
       flights[at].slip
     })
   )
-  expect found.diary.listed[1..].map(it => it.from)
+  expect found.diary.shown().legs[1..].map(it => it.from)
     == flights.flat_map(it => travels.told(it, :exact))
 }
 
@@ -130,8 +130,8 @@ test "whole journeys change no count, nor any gap's dates, nor which crossings a
   expect found.windows == plain.windows and found.verdicts == plain.verdicts
   expect gaps.find(found).gaps.map(it => it.span) == gaps.find(plain).gaps.map(it => it.span)
   for side in Side.all {
-    (listed, legs) = (found.account(side).listed, plain.account(side).listed)
-    expect legs == plain.account(side).legs
+    (listed, legs) = (found.account(side).shown().legs, plain.account(side).shown().legs)
+    expect legs == plain.account(side).counted.legs
     expect Set.of(listed.map(it => it.to)) == Set.of(legs.map(it => it.to))
     for at in 1..listed.size { expect listed[at].from == listed[at - 1].to }
   }

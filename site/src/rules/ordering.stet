@@ -1,5 +1,6 @@
 // Records have no times, so the crossings on one date are read in the order that fits best. If they
-// make a connection, that stays possible too, however badly it fits the other dates.
+// make a connection, that stays possible too, however badly it fits the other dates. This makes the
+// counted route (accounts.stet).
 import ./period { Period }
 import ./records { Crossing }
 import ./route { Leg }

@@ -102,7 +102,7 @@ fn check(days: [List<Crossing>], ends_in: Country) {
   var file = dossier_of("", "")
   file.set_period(Period { ..file.period, ends_in })
   for crossing in days.flatten() { file.add(Record { source: :diary, crossing }) }
-  read = reconciliation.reconcile(file).diary.days
+  read = reconciliation.reconcile(file).diary.counted.days
   possible = possible_orders(file.period, days)
   rules = travels.all_rules()
   for at, told in tellings(file.period, possible) {

@@ -87,7 +87,7 @@ pub proof fn no_missing_trip_is_left_off(
   day: Int,
 ) {
   require found.windows.has(window) and window.outcome == :undecided and window.span.has(day)
-  require found.account(side).listed.has(leg) and leg.hides_a_trip()
+  require found.account(side).shown().legs.has(leg) and leg.hides_a_trip()
   require calendar.covers(found.period, leg, day)
 
   spec all = gaps.find(found).gaps
@@ -114,15 +114,15 @@ pub proof fn no_missing_trip_is_left_off(
 }
 
 pub proof fn is_uncertain(found: Reconciliation, side: Side, leg: Leg, day: Int) {
-  require found.account(side).listed.has(leg)
+  require found.account(side).shown().legs.has(leg)
     and leg.place() == :unknown
     and calendar.covers(found.period, leg, day)
   claim 0 <= day < found.verdicts.size and found.verdicts[day] == :uncertain
-  claim found.account(side).days[day].places.has(:unknown)
+  claim found.account(side).counted.days[day].places.has(:unknown)
 
   // The leg that's counted in its place is a break over the same dates.
-  legs = found.account(side).legs
-  if found.account(side).listed.find(leg) is some(at) {
+  legs = found.account(side).counted.legs
+  if found.account(side).shown().legs.find(leg) is some(at) {
     prove legs.filter(it => calendar.covers(found.period, it, day)).has(legs[at])
     prove stopovers.place_among(legs, legs[at]) == :unknown
     prove calendar.places_on(found.period, legs, day).has(:unknown)
@@ -138,7 +138,7 @@ pub proof fn begins_in_the_gap(
   at: Int,
   day: Int,
 ) {
-  require found.account(side).listed.has(leg)
+  require found.account(side).shown().legs.has(leg)
     and leg.place() == :unknown
     and calendar.covers(found.period, leg, day)
   require every on, verdict in found.verdicts {

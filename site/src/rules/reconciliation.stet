@@ -1,62 +1,13 @@
 // Compares the diary's calendar with the documents', and slides the window across both.
-import time { Date }
-import ./calendar { Day }
+import ./accounts { Account }
+import ./calendar
 import ./counting { Outcome, Rule, Tally, Verdict }
 import ./countries { Country }
 import ./dossier { Dossier }
-import ./listing { Told }
-import ./ordering { Ties }
 import ./period { Period, Span }
 import ./records { Side }
-import ./route { Leg }
-import ./set_aside { SetAside }
-
-// What one side says. The counts and the gaps' dates come from `legs` and `days`.
-pub data Account {
-  legs: List<Leg>,
-  ties: Ties,
-  days: List<Day>,
-  // The legs as they're shown (listing.stet), and their days if that's another order.
-  listed: List<Leg>,
-  reordered_days: List<Day>?,
-  // The dates of its own records that are in force.
-  recorded_on: Set<Date>,
-  set_aside: List<SetAside>,
-}
-
-pub fn Account.listed_days(self) -> [Day] {
-  if @reordered_days is some(days) { days } else { @days }
-}
-
-spec fn Account.is_laid_out(self, period: Period) -> Bool {
-  route.is_joined(period, @legs)
-    and listing.is_listing_of(@listed, @legs)
-    and @days.size == period.size()
-    and @listed_days().size == period.size()
-    and every at, day in @days { day.places == calendar.places_on(period, @legs, at) }
-}
-
-fn account(file: Dossier, side: Side, own: Told, other: Told) -> Account {
-  legs = route.legs(file.period, file.crossings(side))
-  ties = ordering.ties(file.period, legs[1..].map(it => it.from))
-  in_force = file.in_force().filter(it => it.record.source.side == side)
-  listed = listing.in_told_order(legs, own, other)
-  Account {
-    days: calendar.lay_out(file.period, legs, ties.legs),
-    reordered_days: if listed == legs {
-      none
-    } else {
-      calendar.lay_out(file.period, listed, ties.legs)
-    },
-    listed,
-    legs,
-    ties,
-    recorded_on: Set.of(in_force.map(it => it.record.crossing.date)),
-    set_aside: set_aside.of(file, side),
-  }
-}
-
-fn told_by(file: Dossier, side: Side) -> Told { Told(file.crossings(side), file.journeys(side)) }
+import ./route
+import ./set_aside
 
 pub data Window { span: Span, tally: Tally, outcome: Outcome }
 
@@ -72,9 +23,10 @@ pub type Reconciliation {
 }
   claim @diary.is_laid_out(@period) and @documents.is_laid_out(@period) and not @windows.is_empty()
   // Every date has one verdict, and every window counts each of its dates once.
-  claim @diary.days.size == @verdicts.size and @documents.days.size == @verdicts.size
+  claim @diary.counted.days.size == @verdicts.size
+    and @documents.counted.days.size == @verdicts.size
   claim every day, verdict in @verdicts {
-    verdict == @rule.judge(@diary.days[day], @documents.days[day])
+    verdict == @rule.judge(@diary.counted.days[day], @documents.counted.days[day])
   }
   claim every window in @windows {
     window.span.end <= @verdicts.size and is_counted_right(window, @verdicts, @rule)
@@ -86,21 +38,21 @@ pub type Reconciliation {
 
 pub fn reconcile(file: Dossier) -> Reconciliation {
   claim result.period == file.period and result.rule == file.rule
-  claim result.diary.legs == route.legs(file.period, file.crossings(:diary))
-  claim result.documents.legs == route.legs(file.period, file.crossings(:documents))
-  claim result.diary.days
-    == calendar.lay_out(file.period, result.diary.legs, result.diary.ties.legs)
-  claim result.documents.days
-    == calendar.lay_out(file.period, result.documents.legs, result.documents.ties.legs)
+  claim result.diary.counted.legs == route.legs(file.period, file.crossings(:diary))
+  claim result.documents.counted.legs == route.legs(file.period, file.crossings(:documents))
+  claim result.diary.counted.days
+    == calendar.lay_out(file.period, result.diary.counted.legs, result.diary.ties.legs)
+  claim result.documents.counted.days
+    == calendar.lay_out(file.period, result.documents.counted.legs, result.documents.ties.legs)
   claim result.diary.set_aside == set_aside.of(file, :diary)
   claim result.documents.set_aside == set_aside.of(file, :documents)
   claim result.windows.map(it => it.span) == file.period.windows()
 
-  (in_diary, in_documents) = (told_by(file, :diary), told_by(file, :documents))
-  diary = account(file, :diary, in_diary, in_documents)
-  documents = account(file, :documents, in_documents, in_diary)
-  verdicts =
-    List.filled_by(file.period.size(), day => file.rule.judge(diary.days[day], documents.days[day]))
+  (diary, documents) = accounts.of_both_sides(file)
+  verdicts = List.filled_by(
+    file.period.size(),
+    day => file.rule.judge(diary.counted.days[day], documents.counted.days[day]),
+  )
   windows = file.period.windows().map(span => count_window(span, verdicts, file.rule))
   Reconciliation { period: file.period, rule: file.rule, diary, documents, verdicts, windows }
 }
@@ -201,7 +153,8 @@ pub fn Reconciliation.days_by_country(self, span: Span) -> List<CountryDays> {
 spec fn Reconciliation.is_ever_in(self, country: Country, day: Int) -> Bool {
   require 0 <= day < @verdicts.size
 
-  @diary.days[day].places.has(:stay(country)) or @documents.days[day].places.has(:stay(country))
+  @diary.counted.days[day].places.has(:stay(country))
+    or @documents.counted.days[day].places.has(:stay(country))
 }
 
 fn Reconciliation.countries_in(self, span: Span) -> Set<Country> {
@@ -218,39 +171,12 @@ fn Reconciliation.countries_in(self, span: Span) -> Set<Country> {
   visited
 }
 
-fn Account.add_countries(self, edit visited: Set<Country>, period: Period, span: Span) {
-  proved require @is_laid_out(period) and span.end <= @days.size
-  claim every country in old visited { visited.has(country) }
-  claim every day in span.start..span.end {
-    every country: Country {
-      if @days[day].places.has(:stay(country)) { visited.has(country) }
-    }
-  }
-
-  for done, leg in @legs {
-    invariant every country in old visited { visited.has(country) }
-    invariant every seen in @legs[..done] {
-      if period.day_of(seen.from.date) < span.end
-          and period.day_of(seen.to.date) >= span.start
-          and seen.place() is :stay(country) {
-        visited.has(country)
-      }
-    }
-
-    if period.day_of(leg.from.date) < span.end and period.day_of(leg.to.date) >= span.start {
-      if leg.place() is :stay(country) { visited.add(country) }
-      if span.has(period.day_of(leg.from.date)) { visited.add(leg.from.country) }
-      if span.has(period.day_of(leg.to.date)) { visited.add(leg.to.country) }
-    }
-  }
-}
-
 spec fn Reconciliation.is_tally_of(self, country: Country, span: Span, tally: Tally) -> Bool {
   require span.end <= @verdicts.size
 
   rule = Rule { ..@rule, region: :country(country) }
-  verdicts =
-    range_list(span.start, span.end).map(day => rule.judge(@diary.days[day], @documents.days[day]))
+  verdicts = range_list(span.start, span.end)
+    .map(day => rule.judge(@diary.counted.days[day], @documents.counted.days[day]))
   tally.qualifying == verdicts.count(it => it == :qualifying)
     and tally.uncertain == verdicts.count(it => it == :uncertain)
     and tally.possible() + tally.nonqualifying == span.size()
@@ -264,7 +190,10 @@ fn Reconciliation.days_in(self, country: Country, span: Span) -> Tally {
   counting.tally(
     List.filled_by(
       span.size(),
-      at => rule.judge(@diary.days[span.start + at], @documents.days[span.start + at]),
+      at => rule.judge(
+        @diary.counted.days[span.start + at],
+        @documents.counted.days[span.start + at],
+      ),
     )
   )
 }

@@ -142,7 +142,7 @@ fn wrong_days(flights: [Flight], found: Reconciliation, rules: [Rule]) -> List<(
   var wrong = List<(Rule, Int)>()
   for rule in rules {
     for day in 0..(flights.last()?.lands else 0) + 5 {
-      verdict = rule.judge(found.diary.days[day], found.documents.days[day])
+      verdict = rule.judge(found.diary.counted.days[day], found.documents.counted.days[day])
       if verdict != :uncertain and (verdict == :qualifying) != truly_qualifies(flights, day, rule) {
         wrong.push((rule, day))
       }

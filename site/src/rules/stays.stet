@@ -1,10 +1,11 @@
 // The stays that Form 2555 asks for, as far as both calendars agree on them.
 import time { Date }
+import ./accounts { Account }
 import ./counting { Rule }
 import ./countries { Country }
 import ./gaps { Gap }
 import ./period { Period, Span }
-import ./reconciliation { Account, Reconciliation }
+import ./reconciliation { Reconciliation }
 import ./records { Side }
 
 // A stay begins or ends with the period, by a crossing that both calendars have, or by one that
@@ -20,8 +21,10 @@ spec fn firm_full_days(found: Reconciliation, country: Country, start: Int, end:
   require 0 <= start <= end <= found.verdicts.size
 
   rule = Rule { ..found.rule, region: :country(country), presence: :whole_day }
-  range_list(start, end)
-    .count(day => rule.judge(found.diary.days[day], found.documents.days[day]) == :qualifying)
+  range_list(start, end).count(
+    day => rule.judge(found.diary.counted.days[day], found.documents.counted.days[day])
+      == :qualifying
+  )
 }
 
 spec fn Row.full_days_in(self, country: Country) -> Int {
@@ -110,7 +113,7 @@ fn overnight_stays(found: Reconciliation, window: Span) -> List<Stay> {
 fn is_full_day(found: Reconciliation, country: Country, day: Int) -> Bool {
   rule = Rule { ..found.rule, region: :country(country), presence: :whole_day }
   0 <= day < found.verdicts.size
-    and rule.judge(found.diary.days[day], found.documents.days[day]) == :qualifying
+    and rule.judge(found.diary.counted.days[day], found.documents.counted.days[day]) == :qualifying
 }
 
 // The country where both calendars have her spend the night before this day. The period's first day
@@ -127,8 +130,8 @@ fn woke_in(found: Reconciliation, day: Int) -> Country? {
 
 // A day can be tied by the night after it alone, so the ties themselves are looked at.
 fn woke_by(account: Account, covered: Period, day: Int) -> Country? {
-  some(:stay(country)) = account.days[day].places.first() else return none
-  is_tied = account.days[day].is_tied
+  some(:stay(country)) = account.counted.days[day].places.first() else return none
+  is_tied = account.counted.days[day].is_tied
     and account.ties.legs.any(
       it => covered.day_of(it.from.date) < day <= covered.day_of(it.to.date)
     )
@@ -153,7 +156,7 @@ fn stay_around(found: Reconciliation, country: Country, day: Int) -> Stay {
 // A calendar that has her in one place all day lacks the crossing.
 fn end_on(found: Reconciliation, day: Int) -> End {
   if not (0 <= day < found.verdicts.size) { return :with_period }
-  is_shared = Side.all.all(side => found.account(side).days[day].places.size > 1)
+  is_shared = Side.all.all(side => found.account(side).counted.days[day].places.size > 1)
   if is_shared { :on(found.period.date_of(day)) } else { :unsettled }
 }
 
@@ -173,17 +176,17 @@ fn stopovers_in(found: Reconciliation, window: Span) -> List<Stay> {
 fn stopovers_on(account: Account, covered: Period, day: Int) -> List<Stay> {
   claim every stay in result { stay.full_days == 0 }
 
-  places = account.listed_days()[day].places
+  places = account.shown().days[day].places
   var stays = List<Stay>()
   for at, place in places {
     (is_first, is_last) = (at == 0, at == places.size - 1)
-    if (is_first and day > 0) or (is_last and day < account.days.size - 1) { continue }
+    if (is_first and day > 0) or (is_last and day < account.counted.days.size - 1) { continue }
     :stay(country) = place else continue
     date = covered.date_of(day)
 
     // If another order has her begin or end the day there, it may be no stopover.
     (arrival, departure) = (records.arrival(date, country), records.departure(date, country))
-    if account.days[day].is_tied
+    if account.counted.days[day].is_tied
         and account.ties.legs.any(it => it.from == arrival or it.to == departure) {
       continue
     }

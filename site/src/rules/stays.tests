@@ -83,7 +83,7 @@ data Told { country: Country, from: Int, to: Int, is_opening: Bool, is_closing: 
 
 fn stays_told(covered: Period, account: Account) -> List<Told> {
   var told = List<Told>()
-  for at, leg in account.listed {
+  for at, leg in account.shown().legs {
     :stay(country) = leg.place() else continue
     is_tied = account.ties.legs.any(it => if leg.nights() > 0 {
       (it.from.date, it.to.date) == (leg.from.date, leg.to.date)
@@ -98,7 +98,7 @@ fn stays_told(covered: Period, account: Account) -> List<Told> {
       from,
       to,
       is_opening: at == 0,
-      is_closing: at == account.legs.size - 1,
+      is_closing: at == account.counted.legs.size - 1,
     })
   }
 

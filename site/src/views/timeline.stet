@@ -85,7 +85,7 @@ view Ribbons() {
 }
 
 view CountryRibbon(side: Side) {
-  live runs = drawing.runs(desk.found.account(side).listed_days().map(drawing.country_at_end))
+  live runs = drawing.runs(desk.found.account(side).shown().days.map(drawing.country_at_end))
   live hues = drawing.hues(desk.found)
 
   <div class="ribbon" id="ribbon-{side.name}">
@@ -121,7 +121,7 @@ view Stretch(span: Span, label: Str, children: view(), ...div) {
 
 view CountryKey() {
   live hues = drawing.hues(desk.found)
-  live legs = desk.found.diary.legs + desk.found.documents.legs
+  live legs = desk.found.diary.counted.legs + desk.found.documents.counted.legs
 
   <ul class="legend key">
     for country, hue in @hues {
