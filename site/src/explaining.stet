@@ -5,26 +5,14 @@ import ./rules/coverage { Gain }
 import ./rules/gaps { Gap }
 import ./rules/papers
 import ./rules/period { Period }
-import ./rules/records { Crossing, Side }
+import ./rules/records { Crossing }
 import ./rules/route { Leg }
 import ./rules/trips { Pair, Trip }
 import ./rules/weighing { Stake, Weight }
 import ./wording
 
-// Whether a ruling may be why the gap lacks what it does.
-fn is_due_to_a_ruling(gap: Gap) -> Bool {
-  if gap.breaks.first_where(it => it.leg.lacks_a_trip()) is some(broken) {
-    ends = gap.set_aside_in(broken).map(it => (it.direction, it.country))
-    return ends.has((:departure, broken.leg.from.country))
-      or ends.has((:arrival, broken.leg.to.country))
-      or broken.sides.all(it => gap.silenced.has(it))
-  }
-
-  gap.disputed_pairs().any(pair => Side.all.any(side => gap.has_set_aside(pair, side)))
-}
-
 pub fn headline(gap: Gap) -> Text {
-  if is_due_to_a_ruling(gap) { return "A ruling has set aside records of this travel" }
+  if gap.is_due_to_a_ruling() { return "A ruling has set aside records of this travel" }
   if gap.missing_trip() is some(leg) {
     return "Missing trip from {wording.country(leg.from.country)} to {wording.country(leg.to.country)}"
   }
@@ -62,10 +50,10 @@ pub fn sequence(covered: Period, gap: Gap, broken: Break) -> Text {
     event(leg.to)
   }
 
-  between = if gap.set_aside_in(broken).is_empty() {
-    "nothing"
-  } else {
+  between = if gap.set_aside.has_any_during(broken) {
     "only what a ruling set aside"
+  } else {
+    "nothing"
   }
 
   "The client {from}, and next {to}, with {between} in between."

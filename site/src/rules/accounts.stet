@@ -15,7 +15,7 @@ import ./dossier { Dossier }
 import ./listing { Told }
 import ./ordering { Ties }
 import ./period { Period, Span }
-import ./records { Side }
+import ./records { Crossing, Side }
 import ./route { Leg }
 import ./set_aside { SetAside }
 
@@ -37,6 +37,11 @@ pub type Account {
 // Take this to name her trips, breaks or stopovers, or the order that they came in.
 pub fn Account.shown(self) -> read Route {
   if @reordered is some(other) { other } else { @counted }
+}
+
+// The crossings from the one date to the other, as they're shown.
+pub fn Account.crossings_between(self, first: Date, last: Date) -> List<Crossing> {
+  route.crossings_between(@shown().legs, first, last)
 }
 
 pub spec fn Account.is_laid_out(self, period: Period) -> Bool {

@@ -21,7 +21,7 @@ pub data Decision {
   journey: Leg? = none,
 }
 
-// A ruling sets records aside by their ids, so one that's entered later is never overruled unseen.
+// A ruling sets records aside by their ids, so one that's entered later is never set aside unseen.
 pub data Ruling {
   key id: Int,
   made_on: Date,
@@ -166,7 +166,7 @@ pub fn Dossier.twin_of(self, record: Record) -> Entry? {
     else alike.first_where(it => it.record == record)
 }
 
-pub fn Dossier.has_set_aside(self, record: Record) -> Bool {
+pub fn Dossier.is_repeat_of_one_set_aside(self, record: Record) -> Bool {
   @twin_of(record) is some(twin) and @is_set_aside(twin.id)
 }
 
@@ -265,9 +265,9 @@ pub fn Dossier.settle(edit self, decision: Decision, today: Date) {
     every other in @entries { one.id != other.id or one == other }
   }
 
-  overruled = @in_force().filter(it => decision.rejected.has(it.record.crossing))
-  set_aside = overruled.map(it => it.id)
-  prove every entry in @entries { set_aside.has(entry.id) == overruled.has(entry) }
+  rejected = @in_force().filter(it => decision.rejected.has(it.record.crossing))
+  set_aside = rejected.map(it => it.id)
+  prove every entry in @entries { set_aside.has(entry.id) == rejected.has(entry) }
 
   @rulings.push(Ruling {
     id: @next_id,

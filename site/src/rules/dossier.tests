@@ -22,7 +22,7 @@ test "a ruling corrects both sides, and reopening it brings the records back" {
   expect file.crossings(:documents) == crossings(by_ticket)
 }
 
-test "a stamp that turns up later isn't overruled by an earlier ruling" {
+test "a stamp that turns up later isn't set aside by an earlier ruling" {
   var file = settled_by_ticket()
   expect file.add(Record { source: :stamp, crossing: crossings(by_diary)[0] })
   expect file.crossings(:documents).has(crossings(by_diary)[0])

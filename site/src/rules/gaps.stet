@@ -2,11 +2,11 @@
 import time { Date }
 import ./breaks { Break, breaks_in, has_its_breaks }
 import ./countries { Country }
+import ./lacking { SetAsideInGap, has_its_set_aside }
 import ./period { Period, Span }
 import ./reconciliation { Reconciliation }
 import ./records { Crossing, Direction, Side }
 import ./route { Leg }
-import ./set_aside { SetAside }
 import ./trips { Pair }
 
 // A run of days that are uncertain, or that the sides tell differently.
@@ -23,9 +23,8 @@ pub data Gap {
   middles: List<Leg>,
   // The dates whose count hangs on the order of some stopovers.
   unordered: List<Date>,
-  set_aside: List<SetAside>,
-  // Each side that has records there, all of which are set aside.
-  silenced: List<Side>,
+  // What rulings have set aside there, which may be why a side lacks something.
+  set_aside: SetAsideInGap,
   // Whether both sides have her leave and enter the same countries there, in the same order.
   has_one_route: Bool,
 }
@@ -53,28 +52,16 @@ pub fn Gap.missing_trip(self) -> Leg? { @breaks.first_where(it => it.leg.lacks_a
 
 pub fn Gap.is_unbroken(self, side: Side) -> Bool { not @breaks.any(it => it.sides.has(side)) }
 
-// Whether a ruling may be why the side lacks this trip, or one end of it.
-pub fn Gap.has_set_aside(self, pair: Pair, side: Side) -> Bool {
-  (own, fullest, has_none_left) = (pair.on(side), pair.fullest(), @silenced.has(side))
-  Direction.all.filter(direction => own?.end(direction) is none).any(direction => {
-    country = fullest.end(direction)?.country
-    @set_aside.any(it => {
-      it.record.source.side == side
-        and it.record.crossing.direction == direction
-        and (has_none_left or country is none or country == it.record.crossing.country)
-    })
-  })
-}
-
-// The crossings that rulings have taken out of a break.
-pub fn Gap.set_aside_in(self, broken: Break) -> List<Crossing> {
-  @set_aside
-    .filter(it => broken.sides.has(it.record.source.side))
-    .filter(it => broken.leg.from.date <= it.date() <= broken.leg.to.date)
-    .map(it => it.record.crossing)
-}
+pub fn Gap.is_due_to_a_ruling(self) -> Bool { @set_aside.explains_gap(@breaks, @disputed_pairs()) }
 
 pub data Findings { pairs: List<Pair>, gaps: List<Gap> }
+
+// Each trip, with the side that lacks it, where a ruling may be the reason.
+pub fn Findings.trips_set_aside(self) -> Set<(Pair, Side)> {
+  Set.of(@gaps.flat_map(gap => Side.all.flat_map(side => {
+    gap.pairs.filter(it => gap.set_aside.explains_trip(it, side)).map(it => (it, side))
+  })))
+}
 
 pub fn find(found: Reconciliation) -> Findings {
   // No day is left uncertain without a gap that shows why, and no two gaps share a day.
@@ -91,7 +78,7 @@ pub fn find(found: Reconciliation) -> Findings {
   claim every gap in result.gaps { has_its_trips(found, gap.span, gap.pairs) }
 
   // It has each record that a ruling has set aside within its dates.
-  claim every gap in result.gaps { has_its_set_aside(found, gap.span, gap.set_aside) }
+  claim every gap in result.gaps { has_its_set_aside(found, gap.span, gap.set_aside.records) }
 
   spans = disputed_spans(found)
   (diary, documents) =
@@ -106,9 +93,8 @@ pub fn find(found: Reconciliation) -> Findings {
 fn gap_over(found: Reconciliation, span: Span, take pairs: List<Pair>) -> Gap {
   claim result.span == span and result.pairs == old pairs
   claim has_its_breaks(found, span, result.breaks)
-  claim has_its_set_aside(found, span, result.set_aside)
+  claim has_its_set_aside(found, span, result.set_aside.records)
 
-  overruled = set_aside_in(found, span, :diary) + set_aside_in(found, span, :documents)
   Gap {
     span,
     beyond: disputed_ends_beyond(found.period, span, pairs),
@@ -117,8 +103,7 @@ fn gap_over(found: Reconciliation, span: Span, take pairs: List<Pair>) -> Gap {
     ties: legs_in(found.period, span, found.diary.ties.legs, found.documents.ties.legs),
     middles: legs_in(found.period, span, found.diary.ties.middles, found.documents.ties.middles),
     unordered: unordered_in(found, span),
-    silenced: Side.all.filter(side => is_silenced(found, span, side, overruled)),
-    set_aside: overruled,
+    set_aside: SetAsideInGap(found, span),
     has_one_route: route_in(found, span, :diary) == route_in(found, span, :documents),
   }
 }
@@ -130,34 +115,9 @@ fn disputed_ends_beyond(period: Period, span: Span, pairs: [Pair]) -> List<Cross
     .filter(it => not span.has(period.day_of(it.date)))
 }
 
-spec fn has_its_set_aside(found: Reconciliation, span: Span, shown: [SetAside]) -> Bool {
-  every it in found.diary.set_aside + found.documents.set_aside {
-    not span.has(found.period.day_of(it.date())) or shown.has(it)
-  }
-}
-
-fn set_aside_in(found: Reconciliation, span: Span, side: Side) -> List<SetAside> {
-  (all, own) = (found.account(side).set_aside, found.account(side).shown().legs)
-  others = crossings_in(found, span, side.other())
-  (first, last) = found.period.first_and_last(span)
-  set_aside.running_in(all, own, others, first, :arrival)
-    + all.filter(it => first <= it.date() <= last)
-    + set_aside.running_in(all, own, others, last, :departure)
-}
-
-fn is_silenced(found: Reconciliation, span: Span, side: Side, overruled: [SetAside]) -> Bool {
-  (first, last) = found.period.first_and_last(span)
-  overruled.any(it => it.record.source.side == side)
-    and not first.through(last).any(it => found.account(side).recorded_on.has(it))
-}
-
-fn crossings_in(found: Reconciliation, span: Span, side: Side) -> List<Crossing> {
-  (first, last) = found.period.first_and_last(span)
-  route.crossings_between(found.account(side).shown().legs, first, last)
-}
-
 fn route_in(found: Reconciliation, span: Span, side: Side) -> List<(Direction, Country)> {
-  crossings_in(found, span, side).map(it => (it.direction, it.country))
+  (first, last) = found.period.first_and_last(span)
+  found.account(side).crossings_between(first, last).map(it => (it.direction, it.country))
 }
 
 pub spec fn has_its_trips(found: Reconciliation, span: Span, pairs: [Pair]) -> Bool {

@@ -108,7 +108,7 @@ fn by_way_of(start: Crossing, stopovers: [Leg], end: Crossing) -> List<Leg> {
 }
 
 // Both sides' journeys are heard, so that sides with the same stopovers list them alike. A side
-// that lacks one of them can't overrule this one's own order.
+// that lacks one of them can't change this one's own order.
 fn order_of(day: [Leg], own: Told, other: Told) -> List<Leg> {
   if day.size == 1 { return day.list() }
   date = day[0].from.date

@@ -1,13 +1,15 @@
-// What rulings have taken from one side, which a gap has to show lest that side seem to lack it.
+// The records that rulings have set aside from one side. lacking.stet says what that means for a
+// gap.
 import time { Date }
 import ./dossier { Dossier, Ruling }
-import ./records { Crossing, Direction, Record, Side }
-import ./route { Leg, crossings_between }
+import ./records { Record, Side }
 
 // Rulings are numbered from 1, as the page lists them.
 pub data SetAside { record: Record, ruling_number: Int }
 
 pub fn SetAside.date(self) -> Date { @record.crossing.date }
+
+pub fn SetAside.side(self) -> Side { @record.source.side }
 
 // They're in date order.
 pub fn of(file: Dossier, side: Side) -> List<SetAside> {
@@ -49,41 +51,4 @@ fn ruling_numbers(rulings: [Ruling]) -> Map<Int, Int> {
   }
 
   numbers
-}
-
-// A visit that was set aside can run into a gap from outside its dates. This gives the side's
-// records on their nearest date, if they begin a visit that the other side begins in the gap. That
-// date is before `edge` for an `:arrival`, and for a `:departure` it's after, and they end one.
-// `own` has the side's legs, and `others` has the other side's crossings in the gap, in order.
-pub fn running_in(
-  all: [SetAside],
-  own: [Leg],
-  others: [Crossing],
-  edge: Date,
-  heading: Direction,
-) -> List<SetAside> {
-  at = if heading == :arrival {
-    all.partition_point(it => it.date() < edge) - 1
-  } else {
-    all.partition_point(it => it.date() <= edge)
-  }
-
-  date = all.get(at)?.date() else return []
-  passed = crossings_between(own, min(date, edge), max(date, edge))
-  if passed.any(it => it.date != date and it.date != edge) { return [] }
-  beside =
-    all[all.partition_point(it => it.date() < date)..all.partition_point(it => it.date() <= date)]
-  crossings = beside.map(it => it.record.crossing)
-  runs_in = crossings.filter(it => it.direction == heading).any(end => {
-    there = others.filter(it => it.country == end.country)
-    like = (if heading == :arrival { there.first() } else { there.last() }) else return false
-
-    // A day trip runs into nothing, but one on the very next date may just be a day off.
-    is_day_trip = crossings.any(it => it.country == end.country and it.direction != heading)
-    like.direction == heading
-      and not crossings_between(own, like.date, like.date).has(like)
-      and (not is_day_trip or time.days_between(date, edge).abs() == 1)
-  })
-
-  if runs_in { beside.list() } else { [] }
 }

@@ -27,7 +27,7 @@ pub fn points(file: Dossier, gap: Gap) -> List<Point> {
 
 // A side can settle a gap only if its story holds together there, and is its own.
 pub fn can_follow(gap: Gap, side: Side) -> Bool {
-  gap.is_unbroken(side) and not gap.silenced.has(side)
+  gap.is_unbroken(side) and not gap.set_aside.has_all_of(side)
 }
 
 // The gap's crossings as one side has them.

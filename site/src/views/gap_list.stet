@@ -118,9 +118,8 @@ view Comparison(gap: Gap) {
             }
           }
           if @pairs.all(it => it.on(side) is none) {
-            is_overruled = gap.set_aside.any(it => it.record.source.side == side)
             <p class="muted">
-              if is_overruled { "Set aside, as below" } else { "No record" }
+              if gap.set_aside.has_any_of(side) { "Set aside, as below" } else { "No record" }
             </p>
           }
         </div>

@@ -27,7 +27,7 @@ pub view PasteDialog() {
     skipped = added.entered.size - added.new
     repeats = if skipped > 0 { " Skipped {skipped.with_noun("repeat", "repeats")}." } else { "" }
     toasts.show("Added {added.new.with_noun("record", "records")}.{repeats}")
-    if added.entered.any(it => desk.file.has_set_aside(it)) {
+    if added.entered.any(it => desk.file.is_repeat_of_one_set_aside(it)) {
       toasts.show(
         "A ruling has set aside some of those repeats. If they're other documents, say which in their notes.",
         kind: :warning,

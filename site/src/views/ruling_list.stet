@@ -21,7 +21,7 @@ pub view RulingList() {
 }
 
 view RulingRow(number: Int, ruling: Ruling) {
-  live overruled = desk.file.entries.filter(it => ruling.set_aside.has(it.id))
+  live set_aside = desk.file.entries.filter(it => ruling.set_aside.has(it.id))
 
   <li>
     <div>
@@ -29,7 +29,7 @@ view RulingRow(number: Int, ruling: Ruling) {
       for i, crossing in ruling.confirmed key i {
         <p><b>"Confirmed: "</b>{wording.crossing(crossing)}</p>
       }
-      for entry in @overruled {
+      for entry in @set_aside {
         <p>
           <b>"{entry.record.source.label} set aside: "</b>{wording.crossing(entry.record.crossing)}
         </p>

@@ -5,14 +5,15 @@ import ../wording
 import ./ruling_list
 
 pub view SetAsideList(gap: Gap, can_reopen: Bool = false) {
-  live by_ruling =
-    gap.set_aside.sorted_by(it => (it.ruling_number, it.date())).group_by(it => it.ruling_number)
+  live by_ruling = gap.set_aside.records
+    .sorted_by(it => (it.ruling_number, it.date()))
+    .group_by(it => it.ruling_number)
 
-  for number, overruled in @by_ruling {
+  for number, records in @by_ruling {
     <div class="set-aside">
       <div>
         <h4>"Set aside by ruling {number}"</h4>
-        for i, it in overruled key i {
+        for i, it in records key i {
           <p><b>"{it.record.source.label}: "</b>{wording.crossing(it.record.crossing)}</p>
         }
       </div>

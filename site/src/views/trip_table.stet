@@ -12,14 +12,11 @@ Line is fields.Fields
 
 const settled = "Settled by ruling"
 
-// Each trip that a side lacks, in whole or in part, where a ruling may be the reason.
-live overruled = Set.of(desk.findings.gaps.flat_map(gap => Side.all.flat_map(side => {
-  gap.pairs.filter(it => gap.has_set_aside(it, side)).map(it => (it, side))
-})))
+live set_aside = desk.findings.trips_set_aside()
 
 fn dates_on(pair: Pair, side: Side) -> Text {
   pair.on(side).map(wording.trip_dates)
-    else if @overruled.has((pair, side)) { "Set aside" } else { "—" }
+    else if @set_aside.has((pair, side)) { "Set aside" } else { "—" }
 }
 
 fn line_for(file: Dossier, id: Int, pair: Pair) -> Line {
@@ -36,7 +33,7 @@ fn line_for(file: Dossier, id: Int, pair: Pair) -> Line {
     documents: dates_on(pair, :documents),
     status: if is_settled {
       settled
-    } else if Side.all.any(side => @overruled.has((pair, side))) {
+    } else if Side.all.any(side => @set_aside.has((pair, side))) {
       "Records set aside"
     } else {
       pair.agreement().label
