@@ -107,7 +107,7 @@ fn settle(decision: Decision) {
 pub fn clear_gaps(reason: Str) -> Int? {
   if not is_ready() { return none }
   desk.hold_window()
-  cleared = clearing.clear(desk.file, desk.found, desk.harmless, reason, desk.today())
+  cleared = clearing.clear(desk.file, desk.found, desk.gaps_to_clear, reason, desk.today())
   commit(it => it = copy cleared.file)
   cleared.settled.size
 }

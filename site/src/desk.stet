@@ -23,7 +23,7 @@ pub live best_window = @covered?.best else @found.best_window()
 pub live window = if @window_start is some(day) { @found.window_from(day) } else { @best_window }
 live gains = @file.tax_year.map(it => bearing.gains(@found, @findings.gaps, it.year)) else Map()
 pub live stakes = bearing.put_first(weighing.rank(@found, @findings.gaps, @window), @gains)
-pub live harmless = clearing.candidates(@stakes, @window.span)
+pub live gaps_to_clear = clearing.candidates(@stakes, @window.span)
 pub live stay_rows = stays.rows(@found, @findings.gaps, @window.span)
 
 pub fn slide_to(day: Int) { @window_start = day }

@@ -12,6 +12,9 @@ pub fn Day.is_known(self) -> Bool {
   not @places.is_empty() and not @places.has(:unknown) and not @is_tied
 }
 
+// Each of a day's crossings ends one place and begins the next.
+pub fn Day.crossing_count(self) -> Int { @places.size - 1 }
+
 pub spec fn covers(period: Period, leg: Leg, day: Int) -> Bool {
   period.day_of(leg.from.date) <= day <= period.day_of(leg.to.date)
 }

@@ -158,24 +158,33 @@ fn attempt(
 }
 
 // Whether a ruling is sure to stay in the gap, which saves reading the whole period again to see.
-// Another order only pays off at a break or a night's journey, and doesn't get past a date that has
-// just one journey, or one end of one. With no night's journey in the gap, it needs both sides.
+// Another order only pays off at a break or a night's journey, and doesn't get past a fence. With
+// no night's journey in the gap, it needs to get through on both sides.
 fn is_fenced(found: Reconciliation, gap: Gap) -> Bool {
   (days, start, end) = (found.diary.counted.days, gap.span.start, gap.span.end)
   nearest = [
-    days[..start].last_where(it => not is_open(it)),
-    days[end..].first_where(it => not is_open(it)),
+    days[..start].last_where(it => not lets_an_order_through(it)),
+    days[end..].first_where(it => not lets_an_order_through(it)),
   ]
-  nearest.all(it => it is not some(day) or day.places is [_, _] | [_, :journey(_, _, 0), _])
+  nearest.all(it => it is not some(day) or is_fence(day))
     or (nearest.has(none) and found.documents.counted.days[start..end].all(is_between_stays))
 }
 
-// Whether another order could pass through the day: it has no crossing, or is an unbroken route
-// with stopovers.
-fn is_open(day: Day) -> Bool {
-  day.places.size == 1 or (day.places.size > 3 and is_between_stays(day))
+// No other order gets past a date that has just one journey, or one end of one.
+fn is_fence(day: Day) -> Bool { day.crossing_count() == 1 or has_just_one_journey(day) }
+
+fn has_just_one_journey(day: Day) -> Bool {
+  day.crossing_count() == ends_of_a_journey and day.places.any(it => it is :journey(_, _, 0))
 }
 
+const ends_of_a_journey = 2
+
+// Another order can pass through a day that has no crossing, or an unbroken route with stopovers.
+fn lets_an_order_through(day: Day) -> Bool {
+  day.crossing_count() == 0 or (day.crossing_count() > ends_of_a_journey and is_between_stays(day))
+}
+
+// Whether the day is known, and neither begins nor ends on a journey.
 fn is_between_stays(day: Day) -> Bool {
-  day.is_known() and day.places is [:stay(_)] | [:stay(_), .., :stay(_)]
+  day.is_known() and day.places.first() is some(:stay(_)) and day.places.last() is some(:stay(_))
 }

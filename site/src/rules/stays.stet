@@ -156,7 +156,7 @@ fn stay_around(found: Reconciliation, country: Country, day: Int) -> Stay {
 // A calendar that has her in one place all day lacks the crossing.
 fn end_on(found: Reconciliation, day: Int) -> End {
   if not (0 <= day < found.verdicts.size) { return :with_period }
-  is_shared = Side.all.all(side => found.account(side).counted.days[day].places.size > 1)
+  is_shared = Side.all.all(side => found.account(side).counted.days[day].crossing_count() > 0)
   if is_shared { :on(found.period.date_of(day)) } else { :unsettled }
 }
 

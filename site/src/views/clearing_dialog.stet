@@ -55,7 +55,8 @@ view ConfirmButton(reason: Str) {
 
 view Preview() {
   // The rulings' reason and date make no difference to the counts.
-  live cleared = clearing.clear(desk.file, desk.found, desk.harmless, "", desk.file.period.last)
+  live cleared =
+    clearing.clear(desk.file, desk.found, desk.gaps_to_clear, "", desk.file.period.last)
 
   <NewCounts after={@cleared.found}>
     "This settles {@cleared.settled.size.with_noun("gap", "gaps")}."

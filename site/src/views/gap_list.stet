@@ -14,7 +14,7 @@ import ../wording
 import ./set_aside_list { SetAsideList }
 
 pub view GapList() {
-  live can_clear = clearing.can_clear(desk.file, desk.found, desk.harmless)
+  live can_clear = clearing.can_clear(desk.file, desk.found, desk.gaps_to_clear)
 
   <section class="sheet" aria-labelledby="gaps-title">
     <header class="sheet-head">

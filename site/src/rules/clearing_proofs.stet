@@ -1,14 +1,13 @@
 // Proves that clearing the harmless gaps does no harm.
 import time { Date }
 import ./bearing { bears_on }
-import ./breaks
+import ./break_proofs
 import ./calendar
 import ./clearing { follows_in }
 import ./coverage { Gain, days_in, is_firmly_covered, is_possibly_covered }
 import ./counting
 import ./dossier { Dossier }
 import ./gaps { Gap }
-import ./papers
 import ./period { Span }
 import ./reconciliation { Reconciliation, Window, reconcile }
 import ./records { Side }
@@ -16,7 +15,7 @@ import ./route { Leg }
 import ./weighing { Stake }
 
 // It changes no certain day, nor the window's result, nor the tax year's covered days. The
-// requirements say just how desk.stet comes by each value.
+// requirements say just how the page comes by each value.
 pub proof fn clearing_does_no_harm(
   file: Dossier,
   all: [Gap],
@@ -114,23 +113,12 @@ pub proof fn clearing_fills_in_no_missing_trip(
   claim cleared.found.account(side).counted.days[day].places.has(:unknown)
 
   // A gap that has the day has the break too, so it isn't offered.
-  papers.is_uncertain(before, side, leg, day)
+  break_proofs.is_uncertain(before, side, leg, day)
   prove every at in 0..all.size { not all[at].span.has(day) or not all[at].breaks.is_empty() } by {
-    if all[at].span.has(day) { has_the_break(before, all, side, leg, at, day) }
+    if all[at].span.has(day) { break_proofs.has_the_break(before, all, side, leg, at, day) }
   }
 
   prove every gap in offered { all.has(gap) and gap.breaks.is_empty() }
-}
-
-proof fn has_the_break(found: Reconciliation, all: [Gap], side: Side, leg: Leg, at: Int, day: Int) {
-  require gaps.find(found) returns _ and all == gaps.find(found).gaps
-  require found.account(side).shown().legs.has(leg) and leg.place() == :unknown
-  require calendar.covers(found.period, leg, day) and 0 <= at < all.size and all[at].span.has(day)
-  claim not all[at].breaks.is_empty()
-
-  papers.begins_in_the_gap(found, all, side, leg, at, day)
-  prove breaks.has_its_breaks(found, all[at].span, all[at].breaks)
-  prove (found.diary.shown().legs + found.documents.shown().legs).has(leg)
 }
 
 // Whether the window is undecided, and has one of the gap's uncertain days.
