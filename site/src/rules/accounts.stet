@@ -106,4 +106,22 @@ pub fn Account.add_countries(self, edit visited: Set<Country>, period: Period, s
       if span.has(period.day_of(leg.to.date)) { visited.add(leg.to.country) }
     }
   }
+
+  prove every day in span.start..span.end {
+    every country: Country {
+      if @counted.days[day].places.has(:stay(country)) { visited.has(country) }
+    }
+  } by {
+    stays_come_from_legs(period, @counted.legs, day)
+  }
+}
+
+proof fn stays_come_from_legs(period: Period, legs: [Leg], day: Int) {
+  claim every country: Country {
+    if calendar.places_on(period, legs, day).has(:stay(country)) {
+      any leg in legs {
+        calendar.covers(period, leg, day) and leg.place() == :stay(country)
+      }
+    }
+  }
 }

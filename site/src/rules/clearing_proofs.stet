@@ -1,5 +1,5 @@
 // Proves that clearing the harmless gaps does no harm.
-import time { Date }
+import time { Date, Year }
 import ./bearing { bears_on }
 import ./break_proofs
 import ./calendar
@@ -76,8 +76,10 @@ pub proof fn clearing_does_no_harm(
     means_what_it_says(before, all, window, gains, gap)
   }
 
-  prove window == before.windows[window.span.start]
+  certain_days_stand(before, after, chosen)
+  window_stands(before, after, chosen, window)
   if file.tax_year is some(it) {
+    none_bears_on_the_year(before, all, it.year, chosen)
     year_stands(before, after, chosen, file.period.part_in(it.year))
   }
 }
@@ -161,6 +163,13 @@ proof fn only_doubts_change(before: Reconciliation, after: Reconciliation, chose
   claim differ_only_in_doubts(before, after, chosen)
 }
 
+proof fn certain_days_stand(before: Reconciliation, after: Reconciliation, chosen: [Gap]) {
+  require differ_only_in_doubts(before, after, chosen)
+  claim every day, verdict in before.verdicts {
+    verdict == :uncertain or after.verdicts[day] == verdict
+  }
+}
+
 spec fn keeps_results(before: Reconciliation, after: Reconciliation, chosen: [Gap]) -> Bool {
   after.windows.size == before.windows.size and every at, window in before.windows {
     after.windows[at].span == window.span
@@ -189,6 +198,29 @@ proof fn windows_stand(before: Reconciliation, after: Reconciliation, chosen: [G
       before.verdicts[start..end] == after.verdicts[start..end]
     }
   }
+}
+
+proof fn window_stands(
+  before: Reconciliation,
+  after: Reconciliation,
+  chosen: [Gap],
+  window: Window,
+) {
+  require keeps_results(before, after, chosen) and before.windows.has(window)
+  require every gap in chosen { not could_sway(before, gap, window) }
+  claim after.window_from(window.span.start).span == window.span
+  claim after.window_from(window.span.start).outcome == window.outcome
+
+  prove window == before.windows[window.span.start]
+}
+
+proof fn none_bears_on_the_year(found: Reconciliation, all: [Gap], year: Year, chosen: [Gap]) {
+  require found.period.touches(year) and bearing.gains(found, all, year) returns _
+  require every gap in chosen {
+    all.has(gap) and not bearing.gains(found, all, year).has(gap.span)
+  }
+
+  claim every gap in chosen { not bears_on(found, found.period.part_in(year), gap.span) }
 }
 
 // A window that can change has no date of the year but those that a met one already covers.
