@@ -91,7 +91,6 @@ pub fn Account.add_countries(self, edit visited: Set<Country>, period: Period, s
   }
 
   for done, leg in @counted.legs {
-    invariant every country in old visited { visited.has(country) }
     invariant every seen in @counted.legs[..done] {
       if period.day_of(seen.from.date) < span.end
           and period.day_of(seen.to.date) >= span.start

@@ -63,13 +63,10 @@ pub proof fn clearing_does_no_harm(
   }
 
   chosen = cleared.settled
-  prove follows_in(chosen, before, after)
   prove after.period == before.period and after.rule == before.rule
-  prove after.windows.map(it => it.span) == before.windows.map(it => it.span)
   only_doubts_change(before, after, chosen)
   windows_stand(before, after, chosen)
 
-  prove every gap in chosen { stakes.any(it => it.gap == gap and it.weight == :no_effect) }
   prove every gap in chosen {
     all.has(gap) and not gains.has(gap.span) and not could_sway(before, gap, window)
   } by {
@@ -210,8 +207,6 @@ proof fn window_stands(
   require every gap in chosen { not could_sway(before, gap, window) }
   claim after.window_from(window.span.start).span == window.span
   claim after.window_from(window.span.start).outcome == window.outcome
-
-  prove window == before.windows[window.span.start]
 }
 
 proof fn none_bears_on_the_year(found: Reconciliation, all: [Gap], year: Year, chosen: [Gap]) {

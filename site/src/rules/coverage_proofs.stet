@@ -45,6 +45,7 @@ pub proof fn covered_days_end_in_range(found: Reconciliation, year: Year, later:
       and (if ends_covered(found, later, day) { is_possibly_covered(found, day) })
   }
 
+  // The counts are then in that order too.
   prove days.count(day => is_firmly_covered(found, day))
     <= days.count(day => ends_covered(found, later, day))
   prove days.count(day => ends_covered(found, later, day))

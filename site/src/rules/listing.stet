@@ -45,8 +45,6 @@ pub fn in_told_order(legs: [Leg], own: Told, other: Told) -> List<Leg> {
 
   var listed = legs.list()
   for (first, last) in runs_of_stopovers(legs) {
-    invariant is_listing_of(listed, legs)
-
     stopovers = legs[first + 1..last].chunks(2).map(it => it[0])
     ordered = stopovers.chunks_by(it => it.from.date).flat_map(day => order_of(day, own, other))
     joined = by_way_of(listed[first].from, ordered, listed[last].to)

@@ -104,8 +104,6 @@ pub proof fn no_missing_trip_is_left_off(
     gap = all[at]
     break_proofs.begins_in_the_gap(found, all, side, leg, at, day)
     if stakes.first_where(it => it.gap == gap) is some(stake) {
-      shared = gap.span.overlap(window.span)
-      prove found.verdicts[shared.start..shared.end][day - shared.start] == :uncertain
       prove stake.days > 0
       prove worth_asking(stakes).has(stake)
       prove gap.breaks.any(it => it.leg == leg)
