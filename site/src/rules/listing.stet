@@ -21,11 +21,11 @@ pub fn Told.new(crossings: [Crossing], whole: [Leg]) -> Told {
 fn Told.has(self, leg: Leg) -> Bool { @crossings.has(leg.from) and @crossings.has(leg.to) }
 
 // Whether one could stand for the other, as they have the same dates and both or neither is a
-// break.
+// break. The spec below rests on this, so it doesn't use `is_break`.
 fn are_alike(one: Leg, other: Leg) -> Bool {
   one.from.date == other.from.date
     and one.to.date == other.to.date
-    and one.is_break() == other.is_break()
+    and (one.place() == :unknown) == (other.place() == :unknown)
 }
 
 // Whether it goes end to end through the same crossings, and each leg is like the one in its place.
