@@ -53,7 +53,7 @@ pub fn Leg.place(self) -> Place {
 
 // Whether the two crossings don't fit together. Specs and plain models ask for the place instead,
 // so that they don't share this with the code that they check.
-pub fn Leg.is_break(self) -> Bool { @place() == :unknown }
+pub inline fn Leg.is_break(self) -> Bool { @place() == :unknown }
 
 // Whether she arrives in one country and next leaves another.
 pub fn Leg.lacks_a_trip(self) -> Bool {
