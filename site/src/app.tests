@@ -1,4 +1,4 @@
-import test_tabs { BrowserTab, css, in_row, open_tab }
+import test_tabs { css, open_tab }
 import ./helpers { counts, follow, june_gap, new_client, september_gap }
 
 with test_tabs

@@ -7,7 +7,7 @@ import ./rules/papers
 import ./rules/period { Period }
 import ./rules/records { Crossing }
 import ./rules/route { Leg }
-import ./rules/trips { Pair, Trip }
+import ./rules/trips { Pair }
 import ./rules/weighing { Stake, Weight }
 import ./wording
 

@@ -1,4 +1,4 @@
-import test_tabs { BrowserTab, css, in_row, open_tab }
+import test_tabs { BrowserTab, css, open_tab }
 import ./helpers {
   choose_year, clients_of, counts, covered, follow, june_gap, on_both_sides, open_ada,
   open_the_move, saved_tax_year, stays, three_visits,

@@ -1,5 +1,5 @@
 // The order in which a date's stopovers are listed, wherever the page lists them.
-import test_tabs { BrowserTab, css, open_tab }
+import test_tabs { BrowserTab, css }
 import ./helpers { counts, on_both_sides, open_ada, paste_rows, rows_from, stays, type_journey }
 
 with test_tabs

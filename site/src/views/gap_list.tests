@@ -1,4 +1,4 @@
-import test_tabs { BrowserTab, css, open_tab }
+import test_tabs { css, open_tab }
 import ../helpers {
   Years, clear_button, confirm_trip, connection, counts, follow, on_both_sides, open_ada, rows_from,
   show_tab, trip_rows, visit,

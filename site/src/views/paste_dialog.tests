@@ -1,4 +1,4 @@
-import test_tabs { in_row, open_tab }
+import test_tabs { open_tab }
 import ../helpers { counts, follow, new_client, open_ada, paste_rows, september_gap }
 
 with test_tabs

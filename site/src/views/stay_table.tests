@@ -1,4 +1,4 @@
-import test_tabs { BrowserTab, css, open_tab }
+import test_tabs { css, open_tab }
 import ../helpers {
   choose_year, confirm_lost_return, lost_return, new_client, open_the_move, stays, three_visits,
 }
