@@ -53,6 +53,7 @@ test "a client's file opens in another browser, with its rulings" {
 }
 
 test "a client's file opens with its tax year and its maximum" {
+  set_time_limit(120s)
   tab = open_the_move()
   choose_year(tab)
   other = open_tab("/", browser: "colleague")

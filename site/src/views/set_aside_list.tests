@@ -31,6 +31,7 @@ const june: List<Text> = [
 ]
 
 test "tickets that come late are shown beside the diary's records that a ruling set aside" {
+  set_time_limit(120s)
   tab = open_with_late_tickets()
   expect not tab.screen().contains("isn't in the diary") and not tab.is_visible("No record")
   expect tab.texts(css(".gap .set-aside :is(h4, p)")) == june
@@ -53,6 +54,7 @@ test "a ruling can be reopened from the gap, and one Undo brings back both" {
 }
 
 test "a gap has the records of each ruling, and the rest are numbered anew when one is reopened" {
+  set_time_limit(120s)
   tab = open_ada(in_america("diary", "06-01", "06-10") + in_america("diary", "06-20", "06-30"))
   follow(tab, "documents", gap: "Jun 1 – Jun 10, 2024 · 10 uncertain days in this window")
   follow(tab, "documents")

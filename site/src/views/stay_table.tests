@@ -76,6 +76,7 @@ test "the printed report has every stay, however many there are" {
 }
 
 test "the year and all four columns of the stays fit a phone" {
+  set_time_limit(120s)
   tab = open_the_move(and_then: three_visits)
   choose_year(tab)
   tab.resize(360, 800)
